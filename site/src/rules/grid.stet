@@ -1,0 +1,46 @@
+// The grid that a slab lies on. x grows to the right, and y grows downward.
+
+pub data Square { x: Int, y: Int }
+
+// A square of the cutter, counted from its chocolate chip. It has a type of its own so that it
+// can't be mistaken for a square of the slab.
+pub data Offset { x: Int, y: Int }
+
+// The line between two squares that touch. `first` is the one to the left, or above.
+pub data Edge { first: Square, second: Square }
+
+pub table Direction | x: Int | y: Int {
+  up                | 0      | -1
+  right             | 1      | 0
+  down              | 0      | 1
+  left              | -1     | 0
+}
+
+pub fn Square.new(x: Int, y: Int) -> Square { Square { x, y } }
+
+pub fn Square.step(self, direction: Direction) -> Square {
+  Square(@x + direction.x, @y + direction.y)
+}
+
+pub fn Square.neighbors(self) -> List<Square> { Direction.all.map(direction => @step(direction)) }
+
+pub fn Offset.new(x: Int, y: Int) -> Offset { Offset { x, y } }
+
+pub fn Offset.neighbors(self) -> List<Offset> {
+  [Offset(@x, @y - 1), Offset(@x + 1, @y), Offset(@x, @y + 1), Offset(@x - 1, @y)]
+}
+
+pub fn Offset.touches(self, other: Offset) -> Bool {
+  (@x - other.x).abs() + (@y - other.y).abs() == 1
+}
+
+// How many steps it is from the chip.
+pub fn Offset.distance(self) -> Int { @x.abs() + @y.abs() }
+
+pub fn Edge.between(a: Square, b: Square) -> Edge {
+  if (a.y, a.x) < (b.y, b.x) { Edge { first: a, second: b } } else { Edge { first: b, second: a } }
+}
+
+expect Edge.between(Square(2, 1), Square(1, 1)) == Edge.between(Square(1, 1), Square(2, 1))
+expect Edge.between(Square(0, 3), Square(0, 2)).first == Square(0, 2)
+expect Offset(1, 1).touches(Offset(1, 2)) and not Offset(1, 1).touches(Offset(2, 2))
