@@ -1,0 +1,54 @@
+// The shape that every cookie shares, and where it can have been pressed.
+import ./grid { Offset, Square }
+import ./pose { Pose }
+import ./slab { Slab, Topping }
+
+pub const max_squares = 7
+pub const chip_offset = Offset { x: 0, y: 0 }
+
+// This may be only part of a cutter, as it is while a search or a player is building one up.
+// `is_sound` says whether it's one that the rules allow.
+pub data Cutter { squares: List<Offset>, cherry: Offset? }
+
+// The squares are listed outward from the chip, each touching an earlier one. They can be put in
+// such an order just when they're all in one piece.
+pub fn Cutter.is_sound(self) -> Bool {
+  1 <= @squares.size <= max_squares
+    and @squares[0] == chip_offset
+    and grows_outward(@squares)
+    and @cherry is some(cherry)
+    and cherry != chip_offset
+    and @squares.has(cherry)
+}
+
+fn grows_outward(squares: [Offset]) -> Bool {
+  for at in 1..squares.size {
+    (earlier, square) = (squares[..at], squares[at])
+    if earlier.has(square) or not earlier.any(other => other.touches(square)) { return false }
+  }
+
+  true
+}
+
+pub fn Cutter.topping(self, offset: Offset) -> Topping {
+  if offset == chip_offset { :chip } else if @cherry == offset { :cherry } else { :plain }
+}
+
+pub fn Cutter.covers(self, pose: Pose, square: Square) -> Bool {
+  @squares.has(pose.offset_of(square))
+}
+
+// The squares of the slab that the cutter takes in this pose.
+pub fn Cutter.cookie(self, pose: Pose) -> List<Square> {
+  @squares.map(offset => pose.place(offset))
+}
+
+// Whether each square lands on dough with the right topping, and no seam runs through the cookie.
+pub fn Cutter.fits(self, slab: Slab, pose: Pose) -> Bool {
+  @squares.all(offset => slab.toppings.get(pose.place(offset)) == @topping(offset))
+    and not slab.seams.any(seam => @covers(pose, seam.first) and @covers(pose, seam.second))
+}
+
+pub fn Cutter.overlaps(self, a: Pose, b: Pose) -> Bool {
+  @squares.any(offset => @covers(b, a.place(offset)))
+}

@@ -1,0 +1,43 @@
+// Small slabs and cutters for the tests to share.
+import ./cutter { Cutter }
+import ./division { Division }
+import ./grid { Edge, Offset, Square }
+import ./pose { Orientation, Pose }
+import ./slab { Slab, Topping }
+
+// In a picture, "." is plain dough, "o" has a chip and "*" has a cherry.
+pub fn slab_of(rows: [Str]) -> Slab {
+  var toppings = Map<Square, Topping>()
+  for y, row in rows {
+    for x, letter in row.bytes {
+      match letter {
+        '.' => toppings[Square(x, y)] = :plain
+        'o' => toppings[Square(x, y)] = :chip
+        '*' => toppings[Square(x, y)] = :cherry
+        else => {}
+      }
+    }
+  }
+
+  Slab { toppings }
+}
+
+pub fn pose_at(x: Int, y: Int, orientation: Orientation) -> Pose {
+  Pose { chip: Square(x, y), orientation }
+}
+
+pub fn right_of(x: Int, y: Int) -> Edge { Edge.between(Square(x, y), Square(x + 1, y)) }
+
+pub fn below(x: Int, y: Int) -> Edge { Edge.between(Square(x, y), Square(x, y + 1)) }
+
+//   o.*
+//   .
+pub fn ell() -> Cutter {
+  Cutter { squares: [Offset(0, 0), Offset(1, 0), Offset(2, 0), Offset(0, 1)], cherry: Offset(2, 0) }
+}
+
+pub fn two_ells_slab() -> Slab { slab_of(["o.*.", ".*.o"]) }
+
+pub fn two_ells() -> Division {
+  Division { cutter: ell(), poses: [pose_at(0, 0, :upright), pose_at(3, 1, :around)] }
+}
