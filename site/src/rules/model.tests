@@ -1,0 +1,74 @@
+// A slow, plain solver for the tests to compare with. It knows nothing of cutters or poses: it
+// tries every way to cut the slab into connected pieces, and compares the pieces' pictures.
+import ./grid { Square }
+import ./slab { Slab }
+
+// Every solution, each as a list of pieces.
+pub fn solutions(slab: Slab) -> List<List<List<Square>>> {
+  var found = List<List<List<Square>>>()
+  for size in 2..=7 {
+    if size * slab.chips().size == slab.toppings.size {
+      extend(slab, size, [], slab.squares(), edit found)
+    }
+  }
+
+  found
+}
+
+fn extend(
+  slab: Slab,
+  size: Int,
+  done: [List<Square>],
+  left: [Square],
+  edit found: List<List<List<Square>>>,
+) {
+  start = left.first() else return found.push(done.list())
+  for piece in pieces_from(start, size, left) {
+    if not is_cookie(slab, piece) { continue }
+    if done.first() is some(first) and picture(slab, first) != picture(slab, piece) { continue }
+    extend(slab, size, done + [piece], left.filter(square => not piece.has(square)), edit found)
+  }
+}
+
+fn pieces_from(start: Square, size: Int, left: [Square]) -> Set<List<Square>> {
+  var pieces = Set<List<Square>>()
+  if size == 1 {
+    pieces.add([start])
+    return pieces
+  }
+
+  for smaller in pieces_from(start, size - 1, left) {
+    for next in smaller.flat_map(square => square.neighbors()) {
+      if left.has(next) and not smaller.has(next) { pieces.add(in_order(smaller + [next])) }
+    }
+  }
+
+  pieces
+}
+
+pub fn in_order(squares: [Square]) -> List<Square> {
+  squares.sorted_by(square => (square.y, square.x))
+}
+
+fn is_cookie(slab: Slab, piece: [Square]) -> Bool {
+  piece.count(square => slab.toppings.get(square) == :chip) == 1
+    and piece.count(square => slab.toppings.get(square) == :cherry) == 1
+    and not slab.seams.any(seam => piece.has(seam.first) and piece.has(seam.second))
+}
+
+// The least of the piece's eight images, which is the same for any two pieces that match.
+fn picture(slab: Slab, piece: [Square]) -> List<(Int, Int, Int)> {
+  var image = piece.map(
+    square => (square.x, square.y, Int(slab.toppings.get(square) else panic("off the slab")))
+  )
+  var images = List<List<(Int, Int, Int)>>()
+  for step in 0..8 {
+    image = image
+      .map(((x, y, topping)) => if step == 4 { (-x, y, topping) } else { (-y, x, topping) })
+      .sorted()
+    (left, top, _) = image[0]
+    images.push(image.map(((x, y, topping)) => (x - left, y - top, topping)))
+  }
+
+  images.sorted()[0]
+}
