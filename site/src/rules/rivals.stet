@@ -15,8 +15,10 @@ pub fn find_rival(slab: Slab, answer: Division) -> Division? {
   poses = search.chips.flat_map(chip => Pose.all_at(chip))
   for y in 1 - max_squares..max_squares {
     for x in 1 - max_squares..max_squares {
-      start = Cutter { squares: [chip_offset], cherry: Offset(x, y) }
-      if search.grow(start, [], poses) is some(rival) { return rival }
+      cherry = Offset(x, y)
+      aimed = poses.filter(pose => slab.toppings.get(pose.place(cherry)) == :cherry)
+      start = Cutter { squares: [chip_offset], cherry }
+      if search.grow(start, [], aimed) is some(rival) { return rival }
     }
   }
 
