@@ -1,0 +1,37 @@
+// The setter, which reveals seams until a slab can be divided in only one way.
+import ./division { Division }
+import ./grid { Edge }
+import ./rivals { find_rival }
+import ./slab { Slab }
+
+pub type Puzzle { pub readonly slab: Slab, pub readonly answer: Division }
+
+// Returns none if the cookies break a rule, as by overlapping.
+pub fn Puzzle.set(answer: Division) -> Puzzle? {
+  var slab = answer.fused()
+  if not answer.divides(slab) { return none }
+
+  while find_rival(slab, answer) is some(rival) {
+    slab.seams.push(try telling_seam(slab, answer, rival))
+  }
+
+  // A later seam may also rule out all that an earlier one did.
+  for seam in copy slab.seams {
+    sparer = Slab { ..slab, seams: slab.seams.filter(other => other != seam) }
+    if find_rival(sparer, answer) is none { slab = sparer }
+  }
+
+  Puzzle { slab, answer }
+}
+
+// A border of the answer that runs through one of the rival's cookies. Taking the middle one keeps
+// the seams from gathering in the top row.
+fn telling_seam(slab: Slab, answer: Division, rival: Division) -> Edge? {
+  edges = slab.inner_edges().filter(edge => answer.separates(edge) and not rival.separates(edge))
+  edges.get(edges.size / 2)
+}
+
+pub fn Puzzle.cookie_count(self) -> Int { @answer.poses.size }
+
+// This gives nothing away, since it's the number of squares divided by the number of chips.
+pub fn Puzzle.cookie_size(self) -> Int { @answer.cutter.squares.size }
