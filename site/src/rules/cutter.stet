@@ -52,3 +52,11 @@ pub fn Cutter.fits(self, slab: Slab, pose: Pose) -> Bool {
 pub fn Cutter.overlaps(self, a: Pose, b: Pose) -> Bool {
   @squares.any(offset => @covers(b, a.place(offset)))
 }
+
+// Whether the two poses make the same cookie, as they can if the cutter is symmetrical.
+pub fn Cutter.looks_the_same(self, a: Pose, b: Pose) -> Bool {
+  @squares.all(offset => {
+    image = b.offset_of(a.place(offset))
+    @squares.has(image) and @topping(image) == @topping(offset)
+  })
+}

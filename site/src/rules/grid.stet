@@ -44,3 +44,20 @@ pub fn Edge.between(a: Square, b: Square) -> Edge {
 expect Edge.between(Square(2, 1), Square(1, 1)) == Edge.between(Square(1, 1), Square(2, 1))
 expect Edge.between(Square(0, 3), Square(0, 2)).first == Square(0, 2)
 expect Offset(1, 1).touches(Offset(1, 2)) and not Offset(1, 1).touches(Offset(2, 2))
+
+// The smallest rectangle around some squares.
+pub data Bounds { left: Int, top: Int, width: Int, height: Int }
+
+pub fn Bounds.around(squares: [Square]) -> Bounds {
+  require not squares.is_empty()
+
+  xs = squares.map(square => square.x).sorted()
+  ys = squares.map(square => square.y).sorted()
+  last = squares.size - 1
+  Bounds { left: xs[0], top: ys[0], width: xs[last] - xs[0] + 1, height: ys[last] - ys[0] + 1 }
+}
+
+pub fn Bounds.area(self) -> Int { @width * @height }
+
+expect Bounds.around([Square(2, 5), Square(-1, 6)])
+  == Bounds { left: -1, top: 5, width: 4, height: 2 }

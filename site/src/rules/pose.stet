@@ -36,6 +36,12 @@ fn Orientation.inverse(self) -> Orientation {
   }
 }
 
+pub fn Orientation.turned_around(self) -> Orientation {
+  degrees = (@degrees + 180) % 360
+  Orientation.all.first_where(other => other.is_flipped == @is_flipped and other.degrees == degrees)
+    else panic("every turn is in the table")
+}
+
 // Where one cookie lies: the square that has its chip, and which way the cutter faced.
 pub data Pose { chip: Square, orientation: Orientation }
 

@@ -31,13 +31,13 @@ fn Search.grow(self, part: Cutter, gaps: [Offset], poses: [Pose]) -> Division? {
   if not @chips.all(chip => fitting.any(pose => pose.chip == chip)) { return none }
 
   if part.squares.size < max_squares and undecided(part, gaps) is some(next) {
-    larger = Cutter { ..part, squares: part.squares + [next] }
+    larger = Cutter { ..part, squares: copy part.squares + [next] }
     if @grow(larger, gaps, fitting) is some(rival) { return rival }
     return @grow(part, gaps + [next], fitting)
   }
 
   if not (part.cherry is some(cherry) and part.squares[1..].has(cherry)) { return none }
-  @cover(Division { cutter: part, poses: [] }, fitting)
+  @cover(Division { cutter: copy part, poses: [] }, fitting)
 }
 
 // A square beside the cutter that has been neither added nor ruled out.
@@ -58,7 +58,7 @@ fn Search.cover(self, placed: Division, poses: [Pose]) -> Division? {
 
   for pose in poses {
     if not placed.cutter.covers(pose, bare) { continue }
-    further = Division { ..placed, poses: placed.poses + [pose] }
+    further = Division { ..placed, poses: copy placed.poses + [pose] }
     clear = poses.filter(other => not placed.cutter.overlaps(pose, other))
     if @cover(further, clear) is some(rival) { return rival }
   }
