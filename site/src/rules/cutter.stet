@@ -16,12 +16,20 @@ pub fn Cutter.is_sound(self) -> Bool {
   1 <= @squares.size <= max_squares
     and @squares[0] == chip_offset
     and grows_outward(@squares)
-    and @cherry is some(cherry)
-    and cherry != chip_offset
-    and @squares.has(cherry)
+    and @has_cherry()
+}
+
+pub fn Cutter.has_cherry(self) -> Bool {
+  @cherry is some(cherry) and cherry != chip_offset and @squares.has(cherry)
 }
 
 fn grows_outward(squares: [Offset]) -> Bool {
+  claim if result {
+    every at in 1..squares.size {
+      any earlier in 0..at { squares[earlier].touches(squares[at]) }
+    }
+  }
+
   for at in 1..squares.size {
     (earlier, square) = (squares[..at], squares[at])
     if earlier.has(square) or not earlier.any(other => other.touches(square)) { return false }

@@ -5,6 +5,11 @@ import ./rivals { find_rival }
 import ./slab { Slab }
 
 pub type Puzzle { pub readonly slab: Slab, pub readonly answer: Division }
+  claim @answer.divides(@slab)
+  // No other cutter, and no other way to lay this one, fits the slab and its seams.
+  claim every other: Division {
+    if other.divides(@slab) and other.agrees_with(@answer, @slab) returns agrees { agrees }
+  }
 
 // Returns none if the cookies break a rule, as by overlapping.
 pub fn Puzzle.set(answer: Division) -> Puzzle? {
@@ -21,7 +26,15 @@ pub fn Puzzle.set(answer: Division) -> Puzzle? {
     if find_rival(sparer, answer) is none { slab = sparer }
   }
 
-  Puzzle { slab, answer }
+  Puzzle.checked(slab, answer)
+}
+
+fn Puzzle.checked(slab: Slab, answer: Division) -> Puzzle? {
+  if answer.divides(slab) and find_rival(slab, answer) is none {
+    Puzzle { slab, answer }
+  } else {
+    none
+  }
 }
 
 // A border of the answer that runs through one of the rival's cookies. Taking the middle one keeps
