@@ -43,8 +43,3 @@ fn telling_seam(slab: Slab, answer: Division, rival: Division) -> Edge? {
   edges = slab.inner_edges().filter(edge => answer.separates(edge) and not rival.separates(edge))
   edges.get(edges.size / 2)
 }
-
-pub fn Puzzle.cookie_count(self) -> Int { @answer.poses.size }
-
-// This gives nothing away, since it's the number of squares divided by the number of chips.
-pub fn Puzzle.cookie_size(self) -> Int { @answer.cutter.squares.size }

@@ -15,7 +15,7 @@ test "a slab that has only one solution gets no seams" {
   in_a_row = Division { cutter: ell(), poses: [pose_at(0, 0, :upright), pose_at(3, 0, :upright)] }
   puzzle = Puzzle.set(in_a_row) else panic("these cookies keep the rules")
   expect puzzle.slab.seams.is_empty()
-  expect (puzzle.cookie_count(), puzzle.cookie_size()) == (2, 4)
+  expect (puzzle.slab.chips().size, puzzle.slab.cookie_size()) == (2, 4)
 }
 
 test "cookies that overlap make no puzzle" {

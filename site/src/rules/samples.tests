@@ -4,6 +4,7 @@ import ./division { Division }
 import ./grid { Edge, Offset, Square }
 import ./pose { Orientation, Pose }
 import ./slab { Slab, Topping }
+import ./work { Work }
 
 // In a picture, "." is plain dough, "o" has a chip and "*" has a cherry.
 pub fn slab_of(rows: [Str]) -> Slab {
@@ -41,3 +42,17 @@ pub fn two_ells_slab() -> Slab { slab_of(["o.*.", ".*.o"]) }
 pub fn two_ells() -> Division {
   Division { cutter: ell(), poses: [pose_at(0, 0, :upright), pose_at(3, 1, :around)] }
 }
+
+// Work that has this much of the cutter sketched, and these stamps.
+pub fn work_with(cutter: Cutter, stamps: [Pose]) -> Work {
+  var work = Work {}
+  for offset in cutter.squares[1..] {
+    work.sketch.set(offset, if cutter.cherry == offset { :cherry } else { :dough }, 7)
+  }
+
+  for pose in stamps { work.stamp(pose) }
+  work
+}
+
+// The ell without its foot.
+pub fn ell_stem() -> Cutter { Cutter { ..ell(), squares: ell().squares[..3] } }

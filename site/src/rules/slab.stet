@@ -25,3 +25,12 @@ pub fn Slab.inner_edges(self) -> List<Edge> {
 
   edges
 }
+
+pub fn Slab.can_cut(self, edge: Edge) -> Bool {
+  @has(edge.first) and @has(edge.second) and not @seams.has(edge)
+}
+
+// Each cookie has one chip, so this gives away nothing that the player couldn't count.
+pub fn Slab.cookie_size(self) -> Int {
+  @toppings.size / @toppings.count((_, topping) => topping == :chip)
+}

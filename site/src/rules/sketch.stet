@@ -1,0 +1,60 @@
+// The cutter as far as the player has worked it out.
+import ./cutter { Cutter, chip_offset, max_squares }
+import ./grid { Offset }
+
+// A gap is a square that's known not to be in the cutter.
+pub type Mark = dough | cherry | gap
+
+pub table Refusal | message: Str {
+  chip_stays      | "The chip stays where it is. Build the cutter around it."
+  too_far         | "That's too far from the chip to be in the same cookie."
+  full            | "The cutter has all its squares. Take one away first."
+  second_chip     | "A cookie has only one chip."
+  second_cherry   | "A cookie has only one cherry."
+  border          | "A cookie can't cross a border."
+  taken           | "That square is already in another cookie."
+  no_fit          | "Your cutter doesn't fit on this chip, however it's turned."
+}
+
+pub type Sketch { pub readonly cutter: Cutter, pub readonly gaps: List<Offset> }
+  claim @cutter.squares.has(chip_offset) and @cutter.squares.size <= max_squares
+  claim @cutter.cherry is none or @cutter.has_cherry()
+  claim every gap in @gaps { not @cutter.squares.has(gap) }
+
+pub fn Sketch.new() -> Sketch {
+  Sketch { cutter: Cutter { squares: [chip_offset], cherry: none }, gaps: [] }
+}
+
+pub fn Sketch.size(self) -> Int { @cutter.squares.size }
+
+pub fn Sketch.mark_at(self, offset: Offset) -> Mark? {
+  if @cutter.cherry == offset { return :cherry }
+  if @cutter.squares.has(offset) { return :dough }
+  if @gaps.has(offset) { :gap } else { none }
+}
+
+// Marks a square, or clears it. `limit` is how many squares a cookie has. If the cherry moves, it
+// takes its square with it.
+pub fn Sketch.set(edit self, offset: Offset, mark: Mark?, limit: Int) {
+  require limit <= max_squares
+  claim if fails { identical(self, old self) } else { @mark_at(offset) == mark }
+
+  if offset == chip_offset { fail Refusal.chip_stays }
+  var squares = @cutter.squares.filter(other => other != offset)
+  var gaps = @gaps.filter(other => other != offset)
+  var cherry = if @cutter.cherry == offset { none } else { @cutter.cherry }
+  if mark == :cherry {
+    squares.retain(other => cherry != other)
+    cherry = offset
+  }
+
+  if mark == :gap {
+    gaps.push(offset)
+  } else if mark is not none {
+    if offset.distance() >= limit { fail Refusal.too_far }
+    if squares.size >= limit { fail Refusal.full }
+    squares.push(offset)
+  }
+
+  self = Sketch { cutter: Cutter { squares, cherry }, gaps }
+}

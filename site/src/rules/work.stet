@@ -1,0 +1,82 @@
+// All that the player has done on a slab. A stamp holds only a pose, so whatever is added to the
+// sketch shows at once on every cookie that has been stamped.
+import ./grid { Edge, Square }
+import ./pose { Orientation, Pose }
+import ./sketch { Sketch }
+import ./slab { Slab }
+
+// `stamps` has the orientation that's been chosen for each chip.
+pub data Work {
+  cuts: List<Edge> = [],
+  sketch: Sketch = Sketch(),
+  stamps: Map<Square, Orientation> = Map(),
+}
+
+pub fn Work.set_cut(edit self, slab: Slab, edge: Edge, is_cut: Bool) {
+  if not is_cut {
+    @cuts.retain(other => other != edge)
+  } else if slab.can_cut(edge) and not @cuts.has(edge) {
+    @cuts.push(edge)
+  }
+}
+
+pub fn Work.stamp(edit self, pose: Pose) { @stamps[pose.chip] = pose.orientation }
+
+pub fn Work.lift(edit self, chip: Square) { @stamps.retain((other, _) => other != chip) }
+
+pub fn Work.pose_at(self, chip: Square) -> Pose? {
+  Pose { chip, orientation: try @stamps.get(chip) }
+}
+
+pub fn Work.poses(self) -> List<Pose> {
+  @stamps.map((chip, orientation) => Pose { chip, orientation })
+}
+
+pub fn Work.poses_over(self, square: Square) -> List<Pose> {
+  @poses().filter(pose => @sketch.cutter.covers(pose, square))
+}
+
+// The slab with the player's cuts counted as seams, since no cookie may cross either.
+pub fn Work.cut_slab(self, slab: Slab) -> Slab { Slab { ..slab, seams: slab.seams + @cuts } }
+
+// The poses on a chip that fit the slab, the cuts and the other chips' stamps.
+pub fn Work.ways_at(self, slab: Slab, chip: Square) -> List<Pose> {
+  cutter = @sketch.cutter
+  cut = @cut_slab(slab)
+  others = @poses().filter(pose => pose.chip != chip)
+  Pose.all_at(chip).filter(
+    pose => cutter.fits(cut, pose) and not others.any(other => cutter.overlaps(pose, other))
+  )
+}
+
+// The stamps that can't be right as they are.
+pub fn Work.misfits(self, slab: Slab) -> List<Pose> {
+  @poses().filter(pose => not @ways_at(slab, pose.chip).has(pose))
+}
+
+pub fn Work.bare_chips(self, slab: Slab) -> List<Square> {
+  slab.chips().filter(chip => not @stamps.has(chip))
+}
+
+// The cookies that have no stamp yet, and can lie only one way.
+pub fn Work.known_poses(self, slab: Slab) -> List<Pose> {
+  @bare_chips(slab)
+    .filter_map(chip => if @ways_at(slab, chip) is [only] { some(only) } else { none })
+}
+
+// A border is a seam, a cut, or a side of a stamped cookie that's known to end there.
+pub fn Work.borders(self, slab: Slab) -> List<Edge> {
+  slab.inner_edges().filter(edge => {
+    slab.seams.has(edge)
+      or @cuts.has(edge)
+      or @ends_between(slab, edge.first, edge.second)
+      or @ends_between(slab, edge.second, edge.first)
+  })
+}
+
+fn Work.ends_between(self, slab: Slab, inside: Square, outside: Square) -> Bool {
+  @poses_over(inside).any(pose => match @sketch.mark_at(pose.offset_of(outside)) {
+    some(mark) => mark == :gap
+    none => @sketch.size() == slab.cookie_size() or not @poses_over(outside).is_empty()
+  })
+}
