@@ -16,6 +16,10 @@ pub table Direction | x: Int | y: Int {
   left              | -1     | 0
 }
 
+pub fn Direction.turned(self, quarters: Int) -> Direction {
+  Direction.all[(Int(self) + quarters).floor_mod(4)]
+}
+
 pub fn Square.new(x: Int, y: Int) -> Square { Square { x, y } }
 
 pub fn Square.step(self, direction: Direction) -> Square {

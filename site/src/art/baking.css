@@ -1,0 +1,14 @@
+path { stroke-linecap: round; stroke-linejoin: round }
+
+.dough-shadow { fill: #0000002b; stroke: #00000014; stroke-width: 0.12 }
+.dough-side { fill: #a2642a }
+.dough-crust { fill: #d6974b }
+.dough-top { fill: #efc583; stroke: #e5b169; stroke-width: 0.09 }
+.dough-specks { stroke: #c88c4566; stroke-width: 0.04 }
+
+.topping-shadow { fill: #4a240a3d }
+.chocolate-body { fill: #45240f }
+.chocolate-shine { fill: none; stroke: #8b5a38; stroke-width: 0.05 }
+.cherry-body { fill: #d81e3b; stroke: #9c0f27; stroke-width: 0.025 }
+.cherry-shine { fill: none; stroke: #ffd5da; stroke-width: 0.045 }
+.cherry-stem { fill: none; stroke: #4c7a2a; stroke-width: 0.045 }

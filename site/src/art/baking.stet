@@ -1,0 +1,56 @@
+// Drawings of dough and toppings. Their colors are in baking.css.
+import ../rules/grid { Square }
+import ../rules/slab { Slab }
+import ./paths
+
+pub view Dough(squares: [Square], inset: F64 = -0.1) {
+  live edge = paths.outline(squares, inset, wobble: 0.025)
+
+  <path class="dough-shadow" transform="translate(0.03 0.17)" d={@edge}/>
+  <path class="dough-side" transform="translate(0 0.09)" d={@edge}/>
+  <path class="dough-crust" d={@edge}/>
+  <path class="dough-top" d={paths.outline(squares, inset + 0.11, wobble: 0.025)}/>
+  <path class="dough-specks" d={specks(squares)}/>
+}
+
+fn specks(squares: [Square]) -> Text {
+  var path = ""
+  for square in squares {
+    for speck in 1..=3 {
+      seed = F64(square.x * 37 + square.y * 91 + speck * 53)
+      (x, y) = (F64(square.x) + 0.36 * seed.sin(), F64(square.y) + 0.36 * (seed * 1.7).cos())
+      path.add("M{x.to_fixed(2)} {y.to_fixed(2)}h0.01")
+    }
+  }
+
+  path
+}
+
+pub view Toppings(slab: Slab) {
+  for square, topping in slab.toppings {
+    match topping {
+      :plain => {}
+      :chip => <Chip square={square}/>
+      :cherry => <Cherry square={square}/>
+    }
+  }
+}
+
+pub view Chip(square: Square) {
+  <g class="chocolate" transform="translate({square.x} {square.y})">
+    <path class="topping-shadow" transform="translate(0.01 0.04)" d={chip_shape}/>
+    <path class="chocolate-body" d={chip_shape}/>
+    <path class="chocolate-shine" d="M-0.13 0.02Q-0.1 -0.08 -0.02 -0.14"/>
+  </g>
+}
+
+const chip_shape = "M-0.07 -0.22Q0.02 -0.29 0.09 -0.19L0.24 0.07Q0.29 0.2 0.14 0.22Q0 0.24 -0.15 0.21Q-0.29 0.18 -0.23 0.05Z"
+
+pub view Cherry(square: Square) {
+  <g class="cherry" transform="translate({square.x} {square.y})">
+    <circle class="topping-shadow" cx="0.01" cy="0.08" r="0.21"/>
+    <circle class="cherry-body" cy="0.04" r="0.2"/>
+    <path class="cherry-shine" d="M-0.12 0.02Q-0.11 -0.05 -0.06 -0.07"/>
+    <path class="cherry-stem" d="M0.02 -0.1Q0.03 -0.26 0.17 -0.31"/>
+  </g>
+}

@@ -1,0 +1,15 @@
+// The game's state: which tray is out, and what the player has done on it.
+import router
+import ./rules/tray { Serving, Tray }
+
+pub live tray = addressed_tray() else Tray { serving: :nibble, number: 1 }
+pub live puzzle = @tray.puzzle()
+pub live slab = @puzzle.slab
+
+fn addressed_tray() -> Tray? {
+  serving = try Serving.from_name(try router.query("size"))
+  number = try (try router.query("tray")).to_int()
+  if 1 <= number < Int.max_value() { Tray { serving, number } } else { none }
+}
+
+pub fn address_of(wanted: Tray) -> Href { "?size={wanted.serving.name}&tray={wanted.number}" }
