@@ -31,6 +31,10 @@ pub fn Square.neighbors(self) -> List<Square> { Direction.all.map(direction => @
 pub fn Offset.new(x: Int, y: Int) -> Offset { Offset { x, y } }
 
 pub fn Offset.neighbors(self) -> List<Offset> {
+  claim every other: Offset {
+    if @touches(other) { result.has(other) }
+  }
+
   [Offset(@x, @y - 1), Offset(@x + 1, @y), Offset(@x, @y + 1), Offset(@x - 1, @y)]
 }
 

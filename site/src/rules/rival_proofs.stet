@@ -46,19 +46,9 @@ pub proof fn a_part_fits(whole: Cutter, part: Cutter, slab: Slab, pose: Pose) {
   claim part.fits(slab, pose)
 }
 
-pub proof fn each_pose_is_on_a_chip(division: Division, slab: Slab) {
-  require division.divides(slab)
-  claim every pose in division.poses { slab.toppings.get(pose.chip) == :chip }
-}
-
 pub proof fn each_chip_has_a_pose(division: Division, slab: Slab, chip: Square) {
   require division.divides(slab) and slab.toppings.get(chip) == :chip
   claim any pose in division.poses { pose.chip == chip }
-}
-
-proof fn each_square_touches_an_earlier_one(cutter: Cutter, at: Int) {
-  require cutter.is_sound() and 1 <= at < cutter.squares.size
-  claim any earlier in 0..at { cutter.squares[earlier].touches(cutter.squares[at]) }
 }
 
 proof fn each_square_is_near_the_chip(cutter: Cutter, at: Int) {
@@ -67,7 +57,6 @@ proof fn each_square_is_near_the_chip(cutter: Cutter, at: Int) {
   decreases at
 
   if at == 0 { return }
-  each_square_touches_an_earlier_one(cutter, at)
   prove every earlier in 0..at {
     cutter.squares[earlier].x.abs() + cutter.squares[earlier].y.abs() < at
   } by {
@@ -82,7 +71,6 @@ proof fn nothing_gets_past_the_wall(whole: Cutter, part: Cutter, gaps: [Offset],
   decreases at
 
   if at == 0 { return }
-  each_square_touches_an_earlier_one(whole, at)
   prove every earlier in 0..at { part.squares.has(whole.squares[earlier]) } by {
     nothing_gets_past_the_wall(whole, part, gaps, earlier)
   }
@@ -137,6 +125,4 @@ pub proof fn cookies_stay_apart(whole: Division, cutter: Cutter, slab: Slab, a: 
 pub proof fn some_cookie_covers(whole: Division, cutter: Cutter, slab: Slab, square: Square) {
   require whole.divides(slab) and are_alike(whole.cutter, cutter) and slab.squares().has(square)
   claim any pose in whole.poses { cutter.covers(pose, square) }
-
-  prove whole.chip_of(square) is not none
 }

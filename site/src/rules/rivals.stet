@@ -22,14 +22,11 @@ pub fn find_rival(slab: Slab, answer: Division) -> Division? {
   prove every pose: Pose {
     if slab.toppings.get(pose.chip) == :chip { poses.has(pose) }
   } by {
-    prove search.chips.has(pose.chip)
     prove Pose.all_at(pose.chip).has(pose)
   }
 
   prove every other: Division {
     if other.divides(slab) { is_within(other.poses, poses) }
-  } by {
-    rival_proofs.each_pose_is_on_a_chip(other, slab)
   }
 
   cherries = offsets_in_reach()
@@ -63,16 +60,7 @@ fn offsets_in_reach() -> List<Offset> {
       if offset.x.abs() < max_squares and -max_squares < offset.y < y { offsets.has(offset) }
     }
 
-    for x in 1 - max_squares..max_squares {
-      invariant every offset: Offset {
-        if offset.x.abs() < max_squares
-            and (-max_squares < offset.y < y or offset.y == y and offset.x < x) {
-          offsets.has(offset)
-        }
-      }
-
-      offsets.push(Offset(x, y))
-    }
+    for x in 1 - max_squares..max_squares { offsets.push(Offset(x, y)) }
   }
 
   offsets
@@ -90,13 +78,6 @@ fn Search.aim(self, cherry: Offset, poses: [Pose]) -> Division? {
 
   start = Cutter { squares: [chip_offset], cherry }
   aimed = poses.filter(pose => @slab.toppings.get(pose.place(cherry)) == :cherry)
-  prove every other: Division {
-    if other.divides(@slab) and other.cutter.cherry == cherry and is_within(other.poses, poses) {
-      extends(other.cutter, start, []) and is_within(other.poses, aimed)
-    }
-  } by {
-    rival_proofs.the_cherry_is_in_reach(other, @slab)
-  }
 
   @grow(start, [], aimed)
 }
@@ -112,14 +93,12 @@ fn Search.grow(self, part: Cutter, gaps: [Offset], poses: [Pose]) -> Division? {
     }
   }
 
-  prove every whole: Cutter {
-    if extends(whole, part, gaps) { extends(whole, part, []) }
-  }
-
   fitting = @fitting(part, poses) else return none
   if part.squares.size < max_squares and undecided(part, gaps) is some(next) {
     larger = Cutter { ..part, squares: copy part.squares + [next] }
     more_gaps = gaps + [next]
+
+    // A cutter either has the square or hasn't, so the two branches leave none out.
     prove every whole: Cutter {
       if extends(whole, part, gaps) {
         extends(whole, larger, gaps) or extends(whole, part, more_gaps)
@@ -182,6 +161,10 @@ fn undecided(part: Cutter, gaps: [Offset]) -> Offset? {
   for square in part.squares {
     for next in square.neighbors() {
       if not part.squares.has(next) and not gaps.has(next) { return next }
+    }
+
+    prove every next: Offset {
+      if square.touches(next) { square.neighbors().has(next) }
     }
   }
 
