@@ -5,13 +5,12 @@ import ./division { Division }
 import ./grid { Bounds, Offset, Square }
 import ./pose { Orientation, Pose }
 
-const cutters_tried = 3
-const packings_tried = 3
+const packings_tried = 5
 const center = Square { x: 0, y: 0 }
 
 // A ragged outline gives the cutter away, so this bakes a few batches and keeps the tightest.
-pub fn bake(size: Int, cookies: Int, edit rng: Rng) -> Division {
-  require size >= 3
+pub fn bake(size: Int, cookies: Int, cutters_tried: Int, edit rng: Rng) -> Division {
+  require size >= 3 and cutters_tried >= 1
 
   in_pairs = cookies % 2 == 0 and rng.chance(0.5)
   var batches = List<Division>()
@@ -28,7 +27,18 @@ pub fn bake(size: Int, cookies: Int, edit rng: Rng) -> Division {
     }
   }
 
-  batches.max_by(tightness) else panic("a batch was baked")
+  moved_to_corner(batches.max_by(tightness) else panic("a batch was baked"))
+}
+
+// Makes the slab's rows and columns start at 0.
+fn moved_to_corner(batch: Division) -> Division {
+  bounds = Bounds.around(batch.fused().squares())
+  poses = batch.poses.map(pose => Pose {
+    ..pose,
+    chip: Square(pose.chip.x - bounds.left, pose.chip.y - bounds.top),
+  })
+
+  Division { ..batch, poses }
 }
 
 fn tightness(batch: Division) -> Int {
@@ -49,8 +59,10 @@ fn invent_cutter(size: Int, edit rng: Rng) -> Cutter {
   }
 }
 
-// A rectangle is dull, and a symmetrical cookie has no one orientation for the player to find.
+// A rectangle is dull, and a symmetrical cookie has no one orientation for the player to find. In
+// a larger cookie, a cherry right beside the chip would make the two too easy to pair up.
 fn is_interesting(cutter: Cutter) -> Bool {
+  if cutter.squares.size > 4 and cutter.cherry?.distance() == 1 { return false }
   poses = Pose.all_at(center)
   Bounds.around(cutter.cookie(poses[0])).area() > cutter.squares.size
     and not poses[1..].any(pose => cutter.looks_the_same(poses[0], pose))

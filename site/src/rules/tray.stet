@@ -3,11 +3,13 @@ import random
 import ./baker
 import ./puzzle { Puzzle }
 
-pub table Serving | title: Str | squares: Int | cookies: Int {
-  nibble          | "Nibble"   | 4            | 4
-  snack           | "Snack"    | 5            | 6
-  feast           | "Feast"    | 6            | 10
-  giant           | "Giant"    | 7            | 14
+// Many large cutters pack badly, so the baker gets several tries. There are few small ones, and
+// with a choice it would pick the same ones again and again.
+pub table Serving | title: Str | squares: Int | cookies: Int | cutters_tried: Int {
+  nibble          | "Nibble"   | 4            | 4            | 1
+  snack           | "Snack"    | 5            | 6            | 2
+  feast           | "Feast"    | 6            | 10           | 3
+  giant           | "Giant"    | 7            | 14           | 5
 }
 
 pub data Tray { serving: Serving, number: Int }
@@ -16,6 +18,6 @@ pub fn Tray.title(self) -> Text { "{@serving.title} no. {@number}" }
 
 pub fn Tray.puzzle(self) -> Puzzle {
   var rng = random.stream(@number, Int(@serving))
-  cookies = baker.bake(@serving.squares, @serving.cookies, edit rng)
+  cookies = baker.bake(@serving.squares, @serving.cookies, @serving.cutters_tried, edit rng)
   Puzzle.set(cookies) else panic("the baker's cookies keep the rules")
 }

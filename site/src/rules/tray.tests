@@ -1,4 +1,5 @@
 import ./model
+import ./samples { slab_of }
 import ./slab { Slab }
 
 test "the plain solver finds just the setter's answer, and needs every seam" {
@@ -21,4 +22,9 @@ test "a tray has as many cookies and squares as its serving says" {
   slab = Tray { serving, number: each(7, Int.max_value()) }.puzzle().slab
   expect slab.chips().size == serving.cookies
   expect slab.squares().size == serving.cookies * serving.squares
+}
+
+test "a tray's number always gives the same slab, since links and saved games rely on it" {
+  expect Tray { serving: :nibble, number: 1 }.puzzle().slab
+    == slab_of([" .o*.", "..*o..", ".o**o."])
 }
