@@ -1,6 +1,7 @@
 // The page's frame: its heading, the choice of tray, and the places for the slab and the cutter.
 import icons { Icon }
 import site
+import ./status { Status }
 import ./board { Board }
 import ./game
 import ./rules/tray { Serving, Tray }
@@ -17,6 +18,7 @@ view Page() {
       <section class="counter" aria-label="The tray">
         <header><TrayTitle/></header>
         <div class="tray"><Board/></div>
+        <Status/>
       </section>
     </main>
   </div>

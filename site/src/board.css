@@ -3,3 +3,11 @@ path { stroke-linecap: round; stroke-linejoin: round }
 .grid { stroke: #a96a2b70; stroke-width: 0.022; stroke-dasharray: 0.04 0.06 }
 .seams { stroke: #2b1408; stroke-width: 0.17 }
 .seam-stitches { stroke: #fff3dc; stroke-width: 0.06; stroke-dasharray: 0 0.1999 }
+.cut-crust { stroke: #c98a42; stroke-width: 0.16 }
+.cuts { stroke: #4d2a12; stroke-width: 0.08 }
+.aim { stroke: #4d2a1259; stroke-width: 0.12 }
+
+.cut-out { fill: #fff6e0a6 }
+.spoiled { fill: #5a2a1040 }
+
+#board { cursor: crosshair; touch-action: pinch-zoom; user-select: none; -webkit-tap-highlight-color: transparent }

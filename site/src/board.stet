@@ -3,15 +3,47 @@ import ./art/baking { Dough, Toppings }
 import ./art/frame { Frame }
 import ./art/paths
 import ./game
+import ./hand
 
 live frame = Frame.around(game.slab.squares(), 0.5)
 
 pub view Board() {
-  <svg id="board" viewBox={@frame.view_box()} role="img" aria-label="The slab">
+  <svg
+    id="board"
+    viewBox={@frame.view_box()}
+    role="img"
+    aria-label="The slab"
+    on.pointerdown={if event.button == 0 { hand.press(event.id, @frame.point_of(event)) }}
+    on.pointermove={hand.move(event.id, @frame.point_of(event))}
+    on.pointerup={hand.release(event.id)}
+    on.pointercancel={hand.cancel()}
+    on.pointerleave={hand.leave()}
+  >
     <Dough squares={game.slab.squares()}/>
+    <Pieces/>
     <path class="grid" d={paths.lines(game.slab.inner_edges())}/>
-    <path class="seams" d={paths.lines(game.slab.seams)}/>
-    <path class="seam-stitches" d={paths.lines(game.slab.seams)}/>
+    <Borders/>
     <Toppings slab={game.slab}/>
+    if hand.aim is some(edge) { <path class="aim" d={paths.lines([edge])}/> }
   </svg>
+}
+
+// When a cut goes wrong it spoils both sides, and marking the smaller one shows where to look.
+view Pieces() {
+  live spoiled =
+    game.pieces.filter(piece => piece.is_spoiled(game.slab)).min_by(piece => piece.squares.size)
+
+  for piece in game.pieces if piece.is_cookie(game.slab) key piece.squares[0] {
+    <path class="cut-out" d={paths.outline(piece.squares, 0.1)}/>
+  }
+  if @spoiled is some(piece) {
+    <path class="spoiled" d={paths.outline(piece.squares, 0.1)}/>
+  }
+}
+
+view Borders() {
+  <path class="cut-crust" d={paths.lines(hand.draft.cuts)}/>
+  <path class="cuts" d={paths.lines(hand.draft.cuts)}/>
+  <path class="seams" d={paths.lines(game.slab.seams)}/>
+  <path class="seam-stitches" d={paths.lines(game.slab.seams)}/>
 }

@@ -19,4 +19,14 @@ pub fn Frame.view_box(self) -> Text {
   "{@center.x - @width / 2.0} {@center.y - @height / 2.0} {@width} {@height}"
 }
 
+// The point under the pointer. The browser makes the drawing as large as will fit in its element,
+// and centers it.
+pub fn Frame.point_of(self, event: PointerEvent) -> Point {
+  scale = max(@width / event.width, @height / event.height)
+  Point {
+    x: @center.x + (event.x - event.width / 2.0) * scale,
+    y: @center.y + (event.y - event.height / 2.0) * scale,
+  }
+}
+
 expect Frame.around([Square(0, 0), Square(2, 1)], 0.5).view_box() == "-1 -1 4 3"

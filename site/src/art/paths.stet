@@ -6,6 +6,14 @@ pub data Point { x: F64, y: F64 }
 
 pub fn Point.at(square: Square) -> Point { Point { x: F64(square.x), y: F64(square.y) } }
 
+pub fn Point.square(self) -> Square { Square(nearest_int(@x), nearest_int(@y)) }
+
+fn nearest_int(number: F64) -> Int {
+  number.round().to_int() else panic("a point is on the screen")
+}
+
+pub fn Point.distance_to(self, other: Point) -> F64 { (@x - other.x).hypot(@y - other.y) }
+
 pub fn Point.moved(self, direction: Direction, distance: F64) -> Point {
   Point { x: @x + F64(direction.x) * distance, y: @y + F64(direction.y) * distance }
 }

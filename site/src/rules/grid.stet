@@ -26,6 +26,12 @@ pub fn Square.step(self, direction: Direction) -> Square {
   Square(@x + direction.x, @y + direction.y)
 }
 
+// This is none unless `goal` is another square in the same row or column.
+pub fn Square.direction_to(self, goal: Square) -> Direction? {
+  heading = ((goal.x - @x).clamp(-1, 1), (goal.y - @y).clamp(-1, 1))
+  Direction.all.first_where(direction => (direction.x, direction.y) == heading)
+}
+
 pub fn Square.neighbors(self) -> List<Square> { Direction.all.map(direction => @step(direction)) }
 
 pub fn Offset.new(x: Int, y: Int) -> Offset { Offset { x, y } }

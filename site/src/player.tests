@@ -1,0 +1,35 @@
+// Steps that the page tests share. Most of them play Nibble no. 1, whose slab and answer are:
+//
+//        012345    012345
+//     0   .o*.      AAAB
+//     1  ..*o..    CABBBD
+//     2  .o**o.    CCCDDD
+import test_tabs { BrowserTab, css }
+
+pub fn hold_along(tab: BrowserTab, points: [(F64, F64)]) {
+  tab.point_at(css("#board"), points[0].0, points[0].1)
+  tab.pointer_down()
+  for (x, y) in points[1..] { tab.point_at(css("#board"), x, y) }
+}
+
+pub fn drag_along(tab: BrowserTab, points: [(F64, F64)]) {
+  hold_along(tab, points)
+  tab.pointer_up()
+}
+
+pub fn click_at(tab: BrowserTab, x: F64, y: F64) { drag_along(tab, [(x, y)]) }
+
+pub fn cut_out_c(tab: BrowserTab) {
+  drag_along(tab, [(0.5, 0.5), (0.5, 1.5), (2.5, 1.5), (2.5, 2.5)])
+}
+
+pub fn cut_out_the_rest(tab: BrowserTab) {
+  drag_along(tab, [(2.5, 1.5), (4.5, 1.5), (4.5, 0.5)])
+  drag_along(tab, [(1.5, 1.5), (1.5, 0.5), (3.5, 0.5), (3.5, -0.5)])
+}
+
+pub fn cuts(tab: BrowserTab) -> Text? { tab.attribute(css(".cuts"), "d") }
+
+pub fn status(tab: BrowserTab) -> Text { tab.texts(css(".status-line p")).join("") }
+
+pub fn tally(tab: BrowserTab) -> Text { tab.texts(css(".tally")).join("") }
