@@ -56,6 +56,22 @@ main { display: grid; grid-template-columns: minmax(0, 1fr) 21.5rem; gap: 1.5rem
 
 .tray > svg { position: absolute; inset: 0; width: 100%; height: 100%; border-radius: 18px }
 
+.panel {
+  display: flex;
+  flex-direction: column;
+  gap: 1rem;
+  padding: 1rem 1.15rem;
+  border: 1px solid var(--paper-edge);
+  border-radius: 20px;
+  background: var(--paper);
+  box-shadow: 0 6px 18px #3b241014;
+}
+
+.panel section { display: grid; gap: 0.65rem }
+.panel section + section { padding-top: 1rem; border-top: 2px dotted var(--paper-edge) }
+.panel header { display: flex; align-items: baseline; justify-content: space-between }
+.panel h2 { margin: 0; font-family: var(--font-heading); font-size: 1.15rem }
+
 @media (max-width: 52rem) {
   .kitchen { gap: 0.6rem; padding: 0.6rem }
   .servings { order: 1; width: 100% }

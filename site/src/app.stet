@@ -1,6 +1,7 @@
 // The page's frame: its heading, the choice of tray, and the places for the slab and the cutter.
 import icons { Icon }
 import site
+import ./bench { Bench }
 import ./status { Status }
 import ./board { Board }
 import ./game
@@ -20,6 +21,7 @@ view Page() {
         <div class="tray"><Board/></div>
         <Status/>
       </section>
+      <aside class="panel"><Bench/></aside>
     </main>
   </div>
 }

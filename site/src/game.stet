@@ -1,5 +1,6 @@
 // The game's state: which tray is out, and what the player has done on it.
 import router
+import ./rules/sketch { Refusal }
 import ./rules/pieces { are_solution, pieces_of }
 import ./rules/work { Work }
 import ./rules/tray { Serving, Tray }
@@ -14,8 +15,24 @@ pub live work = @works.get(@tray) else Work {}
 pub live pieces = pieces_of(@slab, @work.borders(@slab))
 pub live is_solved = are_solution(@pieces, @puzzle)
 
-// Every move ends here.
-pub fn commit(take changed: Work) { @works[@tray] = changed }
+// What the page has to say about the last move, such as why it was refused.
+pub var notice: Text? = none
+
+task change_trays {
+  restart on @tray
+
+  @notice = none
+}
+
+// Every move goes through here. One that's refused changes nothing.
+pub fn change(move: fn(edit Work) fails Refusal) {
+  var changed = @work
+  move(edit changed) catch refusal { return say(refusal.message) }
+  @notice = none
+  @works[@tray] = changed
+}
+
+pub fn say(message: Str) { @notice = message }
 
 fn addressed_tray() -> Tray? {
   serving = try Serving.from_name(try router.query("size"))

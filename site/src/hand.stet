@@ -49,7 +49,7 @@ pub fn release(pointer: Int) {
   if ended.stroke.edges.is_empty() {
     toggle_cut(nearest_edge(ended.start))
   } else {
-    game.commit(@draft)
+    game.change(work => ended.stroke.apply(game.slab, edit work))
   }
 
   @drag = none
@@ -63,7 +63,5 @@ pub fn cancel() {
 pub fn leave() { @aim = none }
 
 fn toggle_cut(edge: Edge) {
-  var work = game.work
-  work.set_cut(game.slab, edge, not game.work.cuts.has(edge))
-  game.commit(work)
+  game.change(work => work.set_cut(game.slab, edge, not work.cuts.has(edge)))
 }

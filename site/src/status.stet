@@ -13,6 +13,7 @@ pub view Status() {
 
 fn advice() -> Text {
   if game.is_solved { return "Every cookie matches, toppings and all." }
+  if game.notice is some(notice) { return notice }
   if game.pieces.any(piece => piece.is_spoiled(game.slab)) {
     return "The burnt piece can't make whole cookies. Each needs {game.slab.cookie_size()} squares, one chip and one cherry."
   }

@@ -12,3 +12,4 @@ path { stroke-linecap: round; stroke-linejoin: round }
 .cherry-body { fill: #d81e3b; stroke: #9c0f27; stroke-width: 0.025 }
 .cherry-shine { fill: none; stroke: #ffd5da; stroke-width: 0.045 }
 .cherry-stem { fill: none; stroke: #4c7a2a; stroke-width: 0.045 }
+.cross { stroke: #9b7655; stroke-width: 0.08 }

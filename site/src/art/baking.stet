@@ -1,4 +1,6 @@
 // Drawings of dough and toppings. Their colors are in baking.css.
+import ../rules/cutter { Cutter }
+import ../rules/pose { Pose }
 import ../rules/grid { Square }
 import ../rules/slab { Slab }
 import ./paths
@@ -36,7 +38,12 @@ pub view Toppings(slab: Slab) {
   }
 }
 
-pub view Chip(square: Square) {
+pub view CutterToppings(cutter: Cutter, pose: Pose) {
+  <Chip square={pose.chip}/>
+  if cutter.cherry is some(cherry) { <Cherry square={pose.place(cherry)}/> }
+}
+
+view Chip(square: Square) {
   <g class="chocolate" transform="translate({square.x} {square.y})">
     <path class="topping-shadow" transform="translate(0.01 0.04)" d={chip_shape}/>
     <path class="chocolate-body" d={chip_shape}/>
@@ -53,4 +60,8 @@ pub view Cherry(square: Square) {
     <path class="cherry-shine" d="M-0.12 0.02Q-0.11 -0.05 -0.06 -0.07"/>
     <path class="cherry-stem" d="M0.02 -0.1Q0.03 -0.26 0.17 -0.31"/>
   </g>
+}
+
+pub view Cross(square: Square) {
+  <path class="cross" d="M{square.x} {square.y}m-0.15 -0.15l0.3 0.3m0 -0.3l-0.3 0.3"/>
 }

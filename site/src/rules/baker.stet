@@ -3,7 +3,7 @@ import random { Rng }
 import ./cutter { Cutter, chip_offset }
 import ./division { Division }
 import ./grid { Bounds, Offset, Square }
-import ./pose { Orientation, Pose }
+import ./pose { Orientation, Pose, at_rest }
 
 const packings_tried = 5
 const center = Square { x: 0, y: 0 }
@@ -72,11 +72,10 @@ fn is_interesting(cutter: Cutter) -> Bool {
 // that's turned around, the twins can often trade squares, and it takes a seam to tell which is
 // right.
 fn pack_pairs(cutter: Cutter, pairs: Int, edit rng: Rng) -> List<Pose> {
-  upright = Pose { chip: center, orientation: :upright }
-  twin = snuggest(cutter.squares, [:around], Set.of(cutter.cookie(upright)), edit rng)
-  pair = cutter.squares + cutter.cookie(twin).map(square => upright.offset_of(square))
+  twin = snuggest(cutter.squares, [:around], Set.of(cutter.cookie(at_rest)), edit rng)
+  pair = cutter.squares + cutter.cookie(twin).map(square => at_rest.offset_of(square))
   pack(pair, pairs, edit rng).flat_map(pose => {
-    chip = pose.place(upright.offset_of(twin.chip))
+    chip = pose.place(at_rest.offset_of(twin.chip))
     [pose, Pose { chip, orientation: pose.orientation.turned_around() }]
   })
 }

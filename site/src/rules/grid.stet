@@ -51,6 +51,9 @@ pub fn Offset.touches(self, other: Offset) -> Bool {
 // How many steps it is from the chip.
 pub fn Offset.distance(self) -> Int { @x.abs() + @y.abs() }
 
+// Which of the square rings around the chip it's on.
+pub fn Offset.ring(self) -> Int { max(@x.abs(), @y.abs()) }
+
 pub fn Edge.between(a: Square, b: Square) -> Edge {
   if (a.y, a.x) < (b.y, b.x) { Edge { first: a, second: b } } else { Edge { first: b, second: a } }
 }

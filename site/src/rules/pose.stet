@@ -45,6 +45,9 @@ pub fn Orientation.turned_around(self) -> Orientation {
 // Where one cookie lies: the square that has its chip, and which way the cutter faced.
 pub data Pose { chip: Square, orientation: Orientation }
 
+// The pose that leaves every square of the cutter where it is.
+pub const at_rest = Pose { chip: Square { x: 0, y: 0 }, orientation: :upright }
+
 pub fn Pose.all_at(chip: Square) -> List<Pose> {
   Orientation.all.map(orientation => Pose { chip, orientation })
 }

@@ -40,6 +40,7 @@ pub fn Sketch.set(edit self, offset: Offset, mark: Mark?, limit: Int) {
   claim if fails { identical(self, old self) } else { @mark_at(offset) == mark }
 
   if offset == chip_offset { fail Refusal.chip_stays }
+  if offset.distance() >= limit { fail Refusal.too_far }
   var squares = @cutter.squares.filter(other => other != offset)
   var gaps = @gaps.filter(other => other != offset)
   var cherry = if @cutter.cherry == offset { none } else { @cutter.cherry }
@@ -51,7 +52,6 @@ pub fn Sketch.set(edit self, offset: Offset, mark: Mark?, limit: Int) {
   if mark == :gap {
     gaps.push(offset)
   } else if mark is not none {
-    if offset.distance() >= limit { fail Refusal.too_far }
     if squares.size >= limit { fail Refusal.full }
     squares.push(offset)
   }

@@ -1,0 +1,41 @@
+import test_tabs { css, open_tab }
+import ./player { status }
+
+with test_tabs
+
+test "the cutter is built a square at a time, up to a cookie's size" {
+  tab = open_tab("/")
+  for square in ["1 left", "1 left, 1 down", "Cherry", "1 right"] { tab.click(square) }
+  expect tab.texts(css(".square-count")) == ["4 of 4 squares"]
+  squares = [Square(0, 0), Square(-1, 0), Square(-1, 1), Square(1, 0)]
+  expect tab.attribute(css(".steel"), "d") == paths.outline(squares, 0.02)
+  expect tab.attribute(css(".pad .cherry"), "transform") == "translate(1 0)"
+  tab.click("Dough")
+  tab.click("1 up")
+  expect status(tab).starts_with("The cutter has all its squares")
+  tab.click("1 left: Dough")
+  expect tab.texts(css(".square-count")) == ["3 of 4 squares"]
+  expect not status(tab).starts_with("The cutter has all its squares")
+}
+
+test "a right click rules a square out, and the chip can't be changed" {
+  tab = open_tab("/")
+  tab.right_click("2 up")
+  expect tab.is_visible("2 up: Not here") and tab.count(css(".pad .cross")) == 1
+  tab.click("The chip")
+  expect status(tab).starts_with("The chip stays")
+}
+
+test "the grid grows to hold the longest cutter" {
+  tab = open_tab("/?size=giant&tray=1")
+  expect not tab.is_visible("4 right")
+  for x in 1..=6 { tab.click("{x} right") }
+  expect tab.texts(css(".square-count")) == ["7 of 7 squares"] and not tab.is_visible("7 right")
+}
+
+test "the arrow keys move around the cutter's squares" {
+  tab = open_tab("/")
+  tab.focus("The chip")
+  for key in ["right", "up", "up", "up", "enter"] { tab.press(key) }
+  expect tab.is_focused("1 right, 2 up: Dough")
+}
