@@ -9,6 +9,7 @@ pub table Refusal | message: Str {
   chip_stays      | "The chip stays where it is. Build the cutter around it."
   too_far         | "That's too far from the chip to be in the same cookie."
   full            | "The cutter has all its squares. Take one away first."
+  off_slab        | "There's no dough there."
   second_chip     | "A cookie has only one chip."
   second_cherry   | "A cookie has only one cherry."
   border          | "A cookie can't cross a border."
@@ -31,6 +32,19 @@ pub fn Sketch.mark_at(self, offset: Offset) -> Mark? {
   if @cutter.cherry == offset { return :cherry }
   if @cutter.squares.has(offset) { return :dough }
   if @gaps.has(offset) { :gap } else { none }
+}
+
+// The unmarked squares that the cutter could grow into next, if a cookie has `limit` squares.
+pub fn Sketch.frontier(self, limit: Int) -> List<Offset> {
+  var frontier = List<Offset>()
+  if @size() >= limit { return frontier }
+  for next in @cutter.squares.flat_map(square => square.neighbors()) {
+    if @mark_at(next) is none and next.distance() < limit and not frontier.has(next) {
+      frontier.push(next)
+    }
+  }
+
+  frontier
 }
 
 // Marks a square, or clears it. `limit` is how many squares a cookie has. If the cherry moves, it

@@ -1,0 +1,79 @@
+// The moves that carry knowledge between a cookie on the slab and the cutter. A move that fails may
+// leave the work half changed, so callers make it on a copy.
+import ./grid { Edge, Square }
+import ./pieces { pieces_of }
+import ./pose { Pose }
+import ./sketch { Refusal }
+import ./slab { Slab }
+import ./work { Work }
+
+// Adds squares of the slab to a chip's cookie, and so to the cutter. A chip with no stamp gets the
+// one that asks least of the cutter.
+pub fn ice(edit work: Work, slab: Slab, chip: Square, squares: [Square]) {
+  pose = work.pose_at(chip)
+    else (work.ways_at(slab, chip).min_by(way => cost_of_icing(work, slab, way, squares))
+      else fail Refusal.no_fit)
+  spread(edit work, slab, pose, squares)
+}
+
+// In order, this has whether it's refused, how large the cutter gets and how many stamps then
+// clash.
+fn cost_of_icing(work: Work, slab: Slab, pose: Pose, squares: [Square]) -> (Bool, Int, Int) {
+  var trial = copy work
+  spread(edit trial, slab, pose, squares) catch _ { return (true, 0, 0) }
+  (false, trial.sketch.size(), trial.misfits(slab).size)
+}
+
+fn spread(edit work: Work, slab: Slab, pose: Pose, squares: [Square]) {
+  work.stamp(pose)
+  for square in squares {
+    if work.sketch.cutter.covers(pose, square) { continue }
+    if obstacle(work, slab, pose, square) is some(refusal) { fail refusal }
+    is_cherry = slab.toppings.get(square) == :cherry
+    work.sketch.set(
+      pose.offset_of(square),
+      if is_cherry { :cherry } else { :dough },
+      slab.cookie_size(),
+    )
+  }
+}
+
+// Why a square that isn't in a cookie can't be added to it.
+fn obstacle(work: Work, slab: Slab, pose: Pose, square: Square) -> Refusal? {
+  cutter = work.sketch.cutter
+  topping = slab.toppings.get(square) else return :off_slab
+  if topping == :chip { return :second_chip }
+  if topping == :cherry and cutter.has_cherry() { return :second_cherry }
+  if not work.poses_over(square).is_empty() { return :taken }
+  walls = work.cut_slab(slab).seams
+  is_walled_off = square.neighbors()
+    .any(next => cutter.covers(pose, next) and walls.has(Edge.between(square, next)))
+  if is_walled_off { :border } else { none }
+}
+
+// Stamps a chip in the next orientation that fits. After the last, the stamp is lifted.
+pub fn turn(edit work: Work, slab: Slab, chip: Square) {
+  ways = work.ways_at(slab, chip)
+  current = work.pose_at(chip) else return work.stamp(ways.first() else fail Refusal.no_fit)
+  next = if ways.find(current) is some(at) { at + 1 } else { 0 }
+  if ways.get(next) is some(pose) { work.stamp(pose) } else { work.lift(chip) }
+}
+
+// The squares of a chip's cookie, if it has been cut out.
+pub fn cut_out_around(work: Work, slab: Slab, chip: Square) -> List<Square>? {
+  pieces_of(slab, work.borders(slab))
+    .first_where(piece => piece.squares.has(chip) and piece.is_cookie(slab))?.squares
+}
+
+// Puts all that's known of one cookie's borders into the cutter, and so onto every other stamp.
+pub fn copy_borders(edit work: Work, slab: Slab, pose: Pose) {
+  if cut_out_around(work, slab, pose.chip) is some(squares) {
+    return spread(edit work, slab, pose, squares)
+  }
+
+  for offset in work.sketch.frontier(slab.cookie_size()) {
+    if obstacle(work, slab, pose, pose.place(offset)) is not none {
+      work.sketch.set(offset, :gap, slab.cookie_size())
+    }
+  }
+}
