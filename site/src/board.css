@@ -3,6 +3,7 @@ path { stroke-linecap: round; stroke-linejoin: round }
 .grid { stroke: #a96a2b70; stroke-width: 0.022; stroke-dasharray: 0.04 0.06 }
 .seams { stroke: #2b1408; stroke-width: 0.17 }
 .seam-stitches { stroke: #fff3dc; stroke-width: 0.06; stroke-dasharray: 0 0.1999 }
+.borders { stroke: #9a5f28; stroke-width: 0.06 }
 .cut-crust { stroke: #c98a42; stroke-width: 0.16 }
 .cuts { stroke: #4d2a12; stroke-width: 0.08 }
 .aim { stroke: #4d2a1259; stroke-width: 0.12 }
@@ -11,3 +12,10 @@ path { stroke-linecap: round; stroke-linejoin: round }
 .spoiled { fill: #5a2a1040 }
 
 #board { cursor: crosshair; touch-action: pinch-zoom; user-select: none; -webkit-tap-highlight-color: transparent }
+
+.stamp { transform-box: fill-box; transform-origin: center; animation: press 0.22s ease-out }
+.misfit :global(.icing) { fill-opacity: 0.5; stroke: #d4142f; stroke-width: 0.05; stroke-dasharray: 0.1 0.11 }
+.selected { fill: none; stroke: #4d2a12; stroke-width: 0.035 }
+.handle { fill: #ffffff38; cursor: pointer }
+
+@keyframes press { from { opacity: 0; scale: 1.15 } }

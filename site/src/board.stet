@@ -1,5 +1,6 @@
 // The slab on its baking tray.
-import ./art/baking { Dough, Toppings }
+import ./stamping
+import ./art/baking { Dough, Icing, Pointer, Toppings }
 import ./art/frame { Frame }
 import ./art/paths
 import ./game
@@ -22,9 +23,14 @@ pub view Board() {
     <Dough squares={game.slab.squares()}/>
     <Pieces/>
     <path class="grid" d={paths.lines(game.slab.inner_edges())}/>
+    <Stamps/>
     <Borders/>
     <Toppings slab={game.slab}/>
-    if hand.aim is some(edge) { <path class="aim" d={paths.lines([edge])}/> }
+    for pose in hand.draft.poses() key pose.chip { <Pointer pose={pose}/> }
+    if stamping.selected is some(chip) {
+      <circle class="selected" cx={chip.x} cy={chip.y} r="0.34"/>
+    }
+    <Aim/>
   </svg>
 }
 
@@ -41,7 +47,34 @@ view Pieces() {
   }
 }
 
+view Stamps() {
+  live misfits = hand.draft.misfits(game.slab)
+
+  for number, chip in game.slab.chips() key chip {
+    pose = hand.draft.pose_at(chip) else continue
+    squares = hand.draft.sketch.cutter.cookie(pose)
+    <g class="stamp" class.misfit={@misfits.has(pose)} data-chip="{chip.x},{chip.y}">
+      <Icing squares={squares} number={number}/>
+    </g>
+  }
+}
+
+// Shows what a click would do.
+view Aim() {
+  match hand.hovered {
+    some(:line(edge)) => <path class="aim" d={paths.lines([edge])}/>
+    some(:square(square)) if stamping.cookie_at(square) is not none => <circle
+      class="handle"
+      cx={square.x}
+      cy={square.y}
+      r="0.34"
+    />
+    else => {}
+  }
+}
+
 view Borders() {
+  <path class="borders" d={paths.lines(hand.draft.borders(game.slab))}/>
   <path class="cut-crust" d={paths.lines(hand.draft.cuts)}/>
   <path class="cuts" d={paths.lines(hand.draft.cuts)}/>
   <path class="seams" d={paths.lines(game.slab.seams)}/>

@@ -1,67 +1,118 @@
-// What the pointer is doing on the slab. A drag changes nothing until it's let go, so one that's
-// interrupted can simply be forgotten.
+// What the pointer is doing on the slab. A drag from the middle of a cookie's square spreads icing,
+// and any other drag cuts. Nothing changes until it's let go, so an interrupted one is just
+// forgotten.
 import ./art/paths { Point }
 import ./game
 import ./knife { Stroke, nearest_edge }
-import ./rules/grid { Edge }
+import ./rules/grid { Edge, Square }
+import ./rules/moves
 import ./rules/work { Work }
+import ./stamping
 
-data Drag { pointer: Int, start: Point, stroke: Stroke }
+// A point means a square if it's this close to the center, and otherwise it means a line.
+const square_radius = 0.33
+
+// Icing enters a square only this close to its center, so that clipping a corner doesn't count.
+const icing_radius = 0.5
+
+pub type Target = line(Edge) | square(Square)
+type Tool = knife(Stroke) | icing(chip: Square, trail: List<Square>)
+data Drag { pointer: Int, start: Target, tool: Tool, has_moved: Bool = false }
 
 var drag: Drag? = none
-
-// The line that a click would cut.
-pub var aim: Edge? = none
+pub var hovered: Target? = none
 
 // The work as it would be if the drag were let go now.
 pub live draft = drafted()
 
-task let_go_of_old_tray {
-  restart on game.tray
+// A drag makes sense only for the work that it began on.
+task drop_stale_drag {
+  restart on game.tray, game.work
 
-  cancel()
+  @drag = none
 }
 
 fn drafted() -> Work {
   var work = game.work
-  if @drag is some(drag) { drag.stroke.apply(game.slab, edit work) }
+  if @drag is some(drag) {
+    drag.tool.apply(edit work) catch _ { return game.work }
+  }
+
   work
+}
+
+fn Tool.apply(self, edit work: Work) {
+  match self {
+    :knife(stroke) => stroke.apply(game.slab, edit work)
+    :icing(chip, trail) => moves.ice(edit work, game.slab, chip, trail)
+  }
+}
+
+fn target_at(point: Point) -> Target {
+  edge = nearest_edge(point)
+  is_central = point.off_center() <= square_radius
+  if is_central or not game.slab.can_cut(edge) { :square(point.square()) } else { :line(edge) }
 }
 
 pub fn press(pointer: Int, point: Point) {
   if @drag is some(drag) and drag.pointer != pointer { return }
-  @drag = Drag { pointer, start: point, stroke: Stroke(point) }
-  @aim = none
+  square = point.square()
+  var tool = Tool.knife(Stroke(point))
+  if point.off_center() <= square_radius and stamping.cookie_at(square) is some(chip) {
+    tool = :icing(chip, [square])
+  }
+
+  @drag = Drag { pointer, start: target_at(point), tool }
+  @hovered = none
 }
 
 pub fn move(pointer: Int, point: Point) {
-  if edit @drag is some(drag) {
-    if drag.pointer == pointer { drag.stroke.extend_to(point) }
-  } else {
-    edge = nearest_edge(point)
-    @aim = if game.slab.can_cut(edge) { edge } else { none }
+  held = @drag else {
+    @hovered = target_at(point)
+    return
+  }
+
+  if held.pointer != pointer { return }
+  var tool = held.tool
+  match edit tool {
+    :knife(stroke) => stroke.extend_to(point)
+    :icing(chip, trail) => extend_trail(chip, edit trail, point)
+  }
+
+  if tool != held.tool { @drag = Drag { ..held, tool, has_moved: true } }
+}
+
+// A trail may double back on itself, since that's how to draw a cookie that branches.
+fn extend_trail(chip: Square, edit trail: List<Square>, point: Point) {
+  goal = point.square()
+  if trail.last() == goal or point.off_center() > icing_radius { return }
+
+  stamping.select(chip)
+  while trail.last() is some(last) and last.direction_to(goal) is some(direction) {
+    longer = copy trail + [last.step(direction)]
+    var trial = copy game.work
+    moves.ice(edit trial, game.slab, chip, longer) catch refusal {
+      return game.say(refusal.message)
+    }
+
+    trail = longer
   }
 }
 
 pub fn release(pointer: Int) {
   ended = @drag else return
   if ended.pointer != pointer { return }
-  if ended.stroke.edges.is_empty() {
-    toggle_cut(nearest_edge(ended.start))
-  } else {
-    game.change(work => ended.stroke.apply(game.slab, edit work))
+  @drag = none
+  if ended.has_moved { game.change(work => ended.tool.apply(edit work)) } else { tap(ended.start) }
+}
+
+pub fn tap(target: Target) {
+  match target {
+    :line(edge) => game.change(work => work.set_cut(game.slab, edge, not work.cuts.has(edge)))
+    :square(square) => stamping.tap(square)
   }
-
-  @drag = none
 }
 
-pub fn cancel() {
-  @drag = none
-  @aim = none
-}
+pub fn cancel() { @drag = none }
 
-pub fn leave() { @aim = none }
-
-fn toggle_cut(edge: Edge) {
-  game.change(work => work.set_cut(game.slab, edge, not work.cuts.has(edge)))
-}
+pub fn leave() { @hovered = none }

@@ -5,6 +5,8 @@
 //     1  ..*o..    CABBBD
 //     2  .o**o.    CCCDDD
 import test_tabs { BrowserTab, css }
+import ./art/paths
+import ./rules/grid { Square }
 
 pub fn hold_along(tab: BrowserTab, points: [(F64, F64)]) {
   tab.point_at(css("#board"), points[0].0, points[0].1)
@@ -33,3 +35,15 @@ pub fn cuts(tab: BrowserTab) -> Text? { tab.attribute(css(".cuts"), "d") }
 pub fn status(tab: BrowserTab) -> Text { tab.texts(css(".status-line p")).join("") }
 
 pub fn tally(tab: BrowserTab) -> Text { tab.texts(css(".tally")).join("") }
+
+// Whether the icing on a chip's cookie is drawn over just these squares, of which the chip is
+// first.
+pub fn is_iced(tab: BrowserTab, squares: [(Int, Int)]) -> Bool {
+  drawn = tab.attribute(css(".stamp[data-chip='{squares[0].0},{squares[0].1}'] .icing"), "d")
+  drawn == paths.outline(squares.map(((x, y)) => Square(x, y)), 0.11, wobble: 0.015)
+}
+
+// Ices cookie C's chip, its cherry and the square behind the chip, which leaves out its foot.
+pub fn ice_stem_of_c(tab: BrowserTab) { drag_along(tab, [(1.0, 2.0), (2.0, 2.0), (0.0, 2.0)]) }
+
+pub fn ice_foot_of_c(tab: BrowserTab) { drag_along(tab, [(0.0, 2.0), (0.0, 1.0)]) }

@@ -14,6 +14,11 @@ pub view Status() {
 fn advice() -> Text {
   if game.is_solved { return "Every cookie matches, toppings and all." }
   if game.notice is some(notice) { return notice }
+  work = game.work
+  if not work.misfits(game.slab).is_empty() {
+    return "A stamp with a red edge doesn't fit. Click its chip to turn it, or change the cutter."
+  }
+
   if game.pieces.any(piece => piece.is_spoiled(game.slab)) {
     return "The burnt piece can't make whole cookies. Each needs {game.slab.cookie_size()} squares, one chip and one cherry."
   }
@@ -22,5 +27,17 @@ fn advice() -> Text {
     return "The cookies that you've cut out don't all match."
   }
 
-  "Click or drag along the grid lines to cut."
+  if work.stamps.is_empty() and not @cookies.is_empty() {
+    return "Click the chip of a cookie that you've cut out, to copy it into the cutter."
+  }
+
+  if work.sketch.size() == 1 {
+    return "Drag from a chip over the squares that must be in its cookie, or drag along the lines to cut."
+  }
+
+  if work.sketch.size() == game.slab.cookie_size() {
+    return "That's a whole cutter. Does it fit on every chip?"
+  }
+
+  "Click a chip to stamp your cutter on it. Whatever you add to one cookie shows on them all."
 }

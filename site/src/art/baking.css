@@ -8,8 +8,11 @@ path { stroke-linecap: round; stroke-linejoin: round }
 
 .topping-shadow { fill: #4a240a3d }
 .chocolate-body { fill: #45240f }
-.chocolate-shine { fill: none; stroke: #8b5a38; stroke-width: 0.05 }
+.chocolate-shine { fill: none; stroke: #7d4f30; stroke-width: 0.04 }
 .cherry-body { fill: #d81e3b; stroke: #9c0f27; stroke-width: 0.025 }
 .cherry-shine { fill: none; stroke: #ffd5da; stroke-width: 0.045 }
 .cherry-stem { fill: none; stroke: #4c7a2a; stroke-width: 0.045 }
 .cross { stroke: #9b7655; stroke-width: 0.08 }
+
+.icing { stroke: #ffffff8c; stroke-width: 0.03 }
+.pointer { fill: #fff8ec; stroke: #fff8ec; stroke-width: 0.03 }

@@ -28,6 +28,30 @@ fn specks(squares: [Square]) -> Text {
   path
 }
 
+const flavors: List<Literal> = [
+  "#ffc2d4", "#b9e8cf", "#bfdcff", "#dcc8fa", "#fff8ec", "#aee6ea", "#dff0a8",
+]
+
+// `number` picks the color.
+pub view Icing(squares: [Square], number: Int, inset: F64 = 0.11) {
+  live shape = paths.outline(squares, inset, wobble: 0.015)
+
+  <path class="topping-shadow" transform="translate(0 0.04)" d={@shape}/>
+  <path class="icing" style.fill={flavors[number % flavors.size]} d={@shape}/>
+}
+
+// A little flag on the chip. It looks different in all eight orientations, as a cutter that's only
+// partly known may not.
+pub view Pointer(pose: Pose) {
+  live flip = if pose.orientation.is_flipped { -1 } else { 1 }
+
+  <path
+    class="pointer"
+    transform="translate({pose.chip.x} {pose.chip.y}) rotate({pose.orientation.degrees}) scale({@flip} 1)"
+    d="M-0.03 0.12V-0.11L0.09 -0.04L-0.03 0.02"
+  />
+}
+
 pub view Toppings(slab: Slab) {
   for square, topping in slab.toppings {
     match topping {
@@ -47,7 +71,7 @@ view Chip(square: Square) {
   <g class="chocolate" transform="translate({square.x} {square.y})">
     <path class="topping-shadow" transform="translate(0.01 0.04)" d={chip_shape}/>
     <path class="chocolate-body" d={chip_shape}/>
-    <path class="chocolate-shine" d="M-0.13 0.02Q-0.1 -0.08 -0.02 -0.14"/>
+    <path class="chocolate-shine" d="M-0.17 0.05Q-0.12 -0.09 -0.03 -0.18"/>
   </g>
 }
 

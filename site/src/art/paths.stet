@@ -14,6 +14,9 @@ fn nearest_int(number: F64) -> Int {
 
 pub fn Point.distance_to(self, other: Point) -> F64 { (@x - other.x).hypot(@y - other.y) }
 
+// How far it is from the center of its square.
+pub fn Point.off_center(self) -> F64 { @distance_to(Point.at(@square())) }
+
 pub fn Point.moved(self, direction: Direction, distance: F64) -> Point {
   Point { x: @x + F64(direction.x) * distance, y: @y + F64(direction.y) * distance }
 }

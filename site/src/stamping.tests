@@ -1,0 +1,59 @@
+import test_tabs { css, open_tab }
+import ./player {
+  click_at, cut_out_c, drag_along, ice_foot_of_c, ice_stem_of_c, is_iced, status, tally,
+}
+
+with test_tabs
+
+test "dragging from a chip ices its cookie and builds the cutter" {
+  tab = open_tab("/")
+  ice_stem_of_c(tab)
+  expect is_iced(tab, [(1, 2), (2, 2), (0, 2)])
+  expect tab.is_visible("1 right: Cherry") and tab.is_visible("1 left: Dough")
+  click_at(tab, 0.0, 1.0)
+  expect tab.is_visible("1 left, 1 up: Dough") and tally(tab) == "1 of 4 cut out"
+  click_at(tab, 0.0, 1.0)
+  expect is_iced(tab, [(1, 2), (2, 2), (0, 2)])
+}
+
+test "what's added to one cookie shows on another, and a wrong flip can be turned" {
+  tab = open_tab("/")
+  ice_stem_of_c(tab)
+  click_at(tab, 2.0, 0.0)
+  expect is_iced(tab, [(2, 0), (3, 0), (1, 0)])
+  ice_foot_of_c(tab)
+  expect is_iced(tab, [(2, 0), (3, 0), (1, 0), (1, -1)])
+  expect tab.attribute(css(".misfit"), "data-chip") == "2,0"
+  expect status(tab).starts_with("A stamp with a red edge")
+
+  // The first click only picks the cookie.
+  click_at(tab, 2.0, 0.0)
+  expect tab.count(css(".misfit")) == 1
+  click_at(tab, 2.0, 0.0)
+  expect is_iced(tab, [(2, 0), (3, 0), (1, 0), (1, 1)]) and tab.count(css(".misfit")) == 0
+}
+
+test "icing stops at a second cherry, and says why" {
+  tab = open_tab("/")
+  player.hold_along(tab, [(1.0, 2.0), (5.0, 2.0)])
+  expect status(tab) == "A cookie has only one cherry."
+  tab.pointer_up()
+  expect is_iced(tab, [(1, 2), (2, 2)])
+}
+
+test "a cookie that has been cut out is copied by a click on its chip" {
+  tab = open_tab("/")
+  cut_out_c(tab)
+  click_at(tab, 1.0, 2.0)
+  expect tab.texts(css(".square-count")) == ["4 of 4 squares"]
+  click_at(tab, 4.0, 2.0)
+  click_at(tab, 2.0, 0.0)
+  expect status(tab).starts_with("Every cookie matches")
+}
+
+test "a cutter that can't fit a chip isn't stamped on it" {
+  tab = open_tab("/")
+  drag_along(tab, [(1.0, 2.0), (1.0, 1.0), (2.0, 1.0)])
+  click_at(tab, 4.0, 2.0)
+  expect status(tab).starts_with("Your cutter doesn't fit") and tab.count(css(".stamp")) == 1
+}
