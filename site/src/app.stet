@@ -1,6 +1,8 @@
 // The page's frame: its heading, the choice of tray, and the places for the slab and the cutter.
 import icons { Icon }
 import site
+import widgets/tooltips
+import ./turner { Turner }
 import ./bench { Bench }
 import ./status { Status }
 import ./board { Board }
@@ -21,8 +23,9 @@ view Page() {
         <div class="tray"><Board/></div>
         <Status/>
       </section>
-      <aside class="panel"><Bench/></aside>
+      <aside class="panel"><Bench/><Turner/></aside>
     </main>
+    <tooltips.Tooltips/>
   </div>
 }
 

@@ -1,5 +1,5 @@
 // The side panel in which the player builds up the cutter.
-import ./art/baking { Cherry, Cross, CutterToppings }
+import ./art/baking { Cherry, Cross, CutterToppings, Pointer }
 import ./art/paths
 import ./game
 import ./keys { arrow_of }
@@ -62,6 +62,7 @@ view Drawing() {
     <path class="filling steel" d={@shape}/>
     <path class="steel-shine" d={@shape}/>
     <CutterToppings cutter={@sketch.cutter} pose={at_rest}/>
+    <Pointer pose={at_rest}/>
     for gap in @sketch.gaps key gap { <Cross square={at_rest.place(gap)}/> }
   </svg>
 }

@@ -1,9 +1,12 @@
 // Which cookie the player has picked, and what a click on a square does.
+import ./rules/sketch { Refusal }
+import ./rules/pose { Pose }
 import ./game
 import ./rules/grid { Square }
 import ./rules/moves
 
 pub var selected: Square? = none
+pub live selected_pose = if @selected is some(chip) { game.work.pose_at(chip) } else { none }
 
 task forget_old_tray {
   restart on game.tray
@@ -38,10 +41,47 @@ fn tap_chip(chip: Square) {
   @selected = chip
 
   // Picking a cookie mustn't undo the work of orienting it.
-  if is_stamped and not was_selected { return }
+  is_misfit = game.work.misfits(game.slab).any(pose => pose.chip == chip)
+  if is_stamped and not was_selected and not is_misfit { return }
   if not is_stamped and moves.cut_out_around(game.work, game.slab, chip) is some(squares) {
     game.change(work => moves.ice(edit work, game.slab, chip, squares))
   } else {
     game.change(work => moves.turn(edit work, game.slab, chip))
   }
+}
+
+pub fn toggle(pose: Pose) {
+  game.change(work => if work.pose_at(pose.chip) == pose {
+    work.lift(pose.chip)
+  } else {
+    work.stamp(pose)
+  })
+}
+
+pub fn copy_borders() {
+  pose = @selected_pose else return
+  before = game.work
+  game.change(work => moves.copy_borders(edit work, game.slab, pose))
+  if game.work == before and game.notice is none {
+    game.say("The cutter already has all of this cookie's borders.")
+  }
+}
+
+pub fn stamp_known() {
+  bare = game.work.bare_chips(game.slab)
+  if bare.is_empty() { return game.say("Every chip has a stamp already.") }
+  if bare.first_where(chip => game.work.ways_at(game.slab, chip).is_empty()) is some(stranded) {
+    @selected = stranded
+    return game.say(Refusal.no_fit.message)
+  }
+
+  known = game.work.known_poses(game.slab)
+  if known.is_empty() {
+    return game.say("The cutter still fits each bare chip in more than one way. Add to it first.")
+  }
+
+  game.change(work => for pose in known { work.stamp(pose) })
+  game.say(
+    "Stamped {known.size.with_noun("cookie", "cookies")} where the cutter fits only one way."
+  )
 }

@@ -25,10 +25,6 @@ test "what's added to one cookie shows on another, and a wrong flip can be turne
   expect is_iced(tab, [(2, 0), (3, 0), (1, 0), (1, -1)])
   expect tab.attribute(css(".misfit"), "data-chip") == "2,0"
   expect status(tab).starts_with("A stamp with a red edge")
-
-  // The first click only picks the cookie.
-  click_at(tab, 2.0, 0.0)
-  expect tab.count(css(".misfit")) == 1
   click_at(tab, 2.0, 0.0)
   expect is_iced(tab, [(2, 0), (3, 0), (1, 0), (1, 1)]) and tab.count(css(".misfit")) == 0
 }
@@ -56,4 +52,48 @@ test "a cutter that can't fit a chip isn't stamped on it" {
   drag_along(tab, [(1.0, 2.0), (1.0, 1.0), (2.0, 1.0)])
   click_at(tab, 4.0, 2.0)
   expect status(tab).starts_with("Your cutter doesn't fit") and tab.count(css(".stamp")) == 1
+}
+
+test "a stamp that fits is picked by one click, and turned by the next" {
+  tab = open_tab("/")
+  ice_stem_of_c(tab)
+  click_at(tab, 2.0, 0.0)
+  click_at(tab, 1.0, 2.0)
+  expect tab.name_of(css(".way[aria-pressed=true]")) == "Upright"
+  expect tab.texts(css(".way-count")) == ["Fits this chip 2 ways"]
+  click_at(tab, 1.0, 2.0)
+  expect tab.name_of(css(".way[aria-pressed=true]")) == "Flipped and turned around"
+}
+
+test "the panel sets any orientation, and lifts the one that's set" {
+  tab = open_tab("/")
+  expect tab.is_disabled("Upright") and tab.is_disabled("Copy borders")
+  ice_stem_of_c(tab)
+  tab.click("Turned right, doesn't fit")
+  expect is_iced(tab, [(1, 2), (1, 3), (1, 1)])
+  tab.click("Turned right, doesn't fit")
+  expect tab.count(css(".stamp")) == 0
+}
+
+test "the others are stamped only once their orientation is known" {
+  tab = open_tab("/")
+  ice_stem_of_c(tab)
+  tab.click("Stamp others")
+  expect tab.count(css(".stamp")) == 1 and status(tab).contains("more than one way")
+  ice_foot_of_c(tab)
+  tab.click("Stamp others")
+  expect status(tab).starts_with("Every cookie matches")
+}
+
+test "a cut beside one cookie is copied onto another" {
+  tab = open_tab("/")
+  click_at(tab, 3.5, 0.0)
+  ice_stem_of_c(tab)
+  click_at(tab, 2.0, 0.0)
+  beyond_cherry_of_c = "M2.50 1.50v1"
+  expect not (tab.attribute(css(".borders"), "d") else "").contains(beyond_cherry_of_c)
+  tab.click("Copy borders")
+  expect (tab.attribute(css(".borders"), "d") else "").contains(beyond_cherry_of_c)
+  tab.click("Copy borders")
+  expect status(tab).starts_with("The cutter already has")
 }

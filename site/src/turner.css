@@ -1,0 +1,10 @@
+.ways { display: grid; grid-template-columns: repeat(4, minmax(0, 1fr)); gap: 0.4rem }
+.way { height: 4.1rem; padding: 0.2rem }
+.way svg { width: 100%; height: 100% }
+.way.ruled-out { border-style: dashed; background: none; box-shadow: none }
+.way.ruled-out svg { filter: grayscale(1); opacity: 0.3 }
+.way[aria-pressed="true"] { border-color: var(--primary-text); box-shadow: 0 0 0 2px var(--primary-text) }
+.shape { fill: #efc583; stroke: #c98a42; stroke-width: 0.08 }
+
+.actions { display: grid; grid-template-columns: 1fr 1fr; gap: 0.4rem }
+.actions button { min-height: 2.5rem; padding-inline: 0.4rem }
