@@ -2,6 +2,7 @@
 import icons { Icon }
 import site
 import widgets/tooltips
+import ./toolbar { Toolbar }
 import ./turner { Turner }
 import ./bench { Bench }
 import ./status { Status }
@@ -12,14 +13,14 @@ import ./rules/tray { Serving, Tray }
 const config = site.Config { base: "./" }
 
 view Page() {
-  <div class="kitchen">
+  <div class="kitchen" on.keydown={toolbar.press(event)}>
     <header class="masthead">
       <h1>"One Cutter, " <em>"One Giant Cookie"</em></h1>
       <Servings/>
     </header>
     <main>
       <section class="counter" aria-label="The tray">
-        <header><TrayTitle/></header>
+        <header><TrayTitle/><Toolbar/></header>
         <div class="tray"><Board/></div>
         <Status/>
       </section>

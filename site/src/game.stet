@@ -1,17 +1,30 @@
 // The game's state: which tray is out, and what the player has done on it.
 import router
+import storage
+import extra/undo
+import ./rules/diary { Diary }
 import ./rules/sketch { Refusal }
 import ./rules/pieces { are_solution, pieces_of }
 import ./rules/work { Work }
 import ./rules/tray { Serving, Tray }
 
-pub live tray = addressed_tray() else Tray { serving: :nibble, number: 1 }
+// Undo would erase what another tab has just done, so its steps go when that happens.
+live saved = storage.slot("diary", Diary {}, on.outside_change: @history.clear())
+pub var history = undo.History<Work>.new()
+
+// This is read once, so that a move in another tab doesn't change this one's tray.
+var resumed = @saved.value.last_played
+
+pub live tray = addressed_tray() else @resumed
 pub live puzzle = @tray.puzzle()
 pub live slab = @puzzle.slab
 
-var works = Map<Tray, Work>()
+pub live work = if @saved.value.works.get(@tray) is some(kept) and kept.belongs_on(@slab) {
+  kept
+} else {
+  Work {}
+}
 
-pub live work = @works.get(@tray) else Work {}
 pub live pieces = pieces_of(@slab, @work.borders(@slab))
 pub live is_solved = are_solution(@pieces, @puzzle)
 
@@ -22,14 +35,39 @@ task change_trays {
   restart on @tray
 
   @notice = none
+  @history.clear()
 }
 
 // Every move goes through here. One that's refused changes nothing.
 pub fn change(move: fn(edit Work) fails Refusal) {
   var changed = @work
   move(edit changed) catch refusal { return say(refusal.message) }
+  step_to(changed)
+}
+
+pub fn start_over() { step_to(Work {}) }
+
+pub fn undo_move() {
+  var earlier = @work
+  if @history.undo(edit earlier) { save(earlier) }
+}
+
+pub fn redo_move() {
+  var later = @work
+  if @history.redo(edit later) { save(later) }
+}
+
+fn step_to(take changed: Work) {
   @notice = none
-  @works[@tray] = changed
+  if changed == @work { return }
+  @history.record(@work)
+  save(changed)
+}
+
+fn save(take changed: Work) {
+  played = @tray
+  @notice = none
+  @saved.change(diary => diary.record(played, changed))
 }
 
 pub fn say(message: Str) { @notice = message }

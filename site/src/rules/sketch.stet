@@ -1,4 +1,5 @@
 // The cutter as far as the player has worked it out.
+import json { Json }
 import ./cutter { Cutter, chip_offset, max_squares }
 import ./grid { Offset }
 
@@ -21,6 +22,8 @@ pub type Sketch { pub readonly cutter: Cutter, pub readonly gaps: List<Offset> }
   claim @cutter.squares.has(chip_offset) and @cutter.squares.size <= max_squares
   claim @cutter.cherry is none or @cutter.has_cherry()
   claim every gap in @gaps { not @cutter.squares.has(gap) }
+
+pub Sketch is Json
 
 pub fn Sketch.new() -> Sketch {
   Sketch { cutter: Cutter { squares: [chip_offset], cherry: none }, gaps: [] }

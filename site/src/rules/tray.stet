@@ -14,6 +14,8 @@ pub table Serving | title: Str | squares: Int | cookies: Int | cutters_tried: In
 
 pub data Tray { serving: Serving, number: Int }
 
+pub const first_tray = Tray { serving: :nibble, number: 1 }
+
 pub fn Tray.title(self) -> Text { "{@serving.title} no. {@number}" }
 
 pub fn Tray.puzzle(self) -> Puzzle {

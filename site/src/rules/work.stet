@@ -12,6 +12,18 @@ pub data Work {
   stamps: Map<Square, Orientation> = Map(),
 }
 
+// Saved work may have been edited, or made on a slab that another version of the page baked.
+pub fn Work.belongs_on(self, slab: Slab) -> Bool {
+  (edges, chips, size) = (slab.inner_edges(), slab.chips(), slab.cookie_size())
+  marks = @sketch.cutter.squares + @sketch.gaps
+  @cuts.all(cut => edges.has(cut))
+    and @stamps.all((chip, _) => chips.has(chip))
+    and @sketch.size() <= size
+    and marks.all(
+      mark => -size < mark.x < size and -size < mark.y < size and mark.distance() < size
+    )
+}
+
 pub fn Work.set_cut(edit self, slab: Slab, edge: Edge, is_cut: Bool) {
   if not is_cut {
     @cuts.retain(other => other != edge)

@@ -1,0 +1,66 @@
+import test_tabs { css, open_tab }
+import ./player { click_at, cut_out_c, cuts, ice_stem_of_c, is_iced, tally }
+
+with test_tabs
+
+test "a whole drag is one step to undo, and starting over can be undone too" {
+  tab = open_tab("/")
+  expect tab.is_disabled("Undo") and tab.is_disabled("Start over")
+  cut_out_c(tab)
+  tab.press("ctrl+z")
+  expect cuts(tab) == "" and tab.is_disabled("Undo")
+  tab.click("Redo")
+  tab.click("Start over")
+  expect cuts(tab) == ""
+  tab.click("Undo")
+  expect tally(tab) == "1 of 4 cut out"
+}
+
+test "each tray keeps its own work, through a reload" {
+  tab = open_tab("/")
+  ice_stem_of_c(tab)
+  tab.click("Next tray")
+  expect tab.count(css(".stamp, .selected")) == 0 and tab.is_disabled("Undo")
+  tab.reload()
+  tab.click("Previous tray")
+  expect is_iced(tab, [(1, 2), (2, 2), (0, 2)])
+}
+
+test "a visit resumes the tray that was played last" {
+  tab = open_tab("/?size=snack&tray=3")
+  tab.click("1 up")
+  tab.visit("/")
+  expect tab.is_visible("Snack no. 3") and tab.is_visible("1 up: Dough")
+}
+
+test "two tabs share a tray, and neither can undo the other's move" {
+  (first, second) = (open_tab("/"), open_tab("/"))
+  first.click("1 up")
+  second.click("1 down")
+  expect first.texts(css(".square-count")) == ["3 of 4 squares"] and first.is_disabled("Undo")
+  second.click("Snack")
+  second.click("1 down")
+  expect first.is_visible("Nibble no. 1")
+}
+
+test "an undo in the middle of a drag drops the drag" {
+  tab = open_tab("/")
+  click_at(tab, 3.5, 0.0)
+  player.hold_along(tab, [(0.5, 1.5), (1.5, 1.5)])
+  tab.press("ctrl+z")
+  tab.pointer_up()
+  expect cuts(tab) == ""
+}
+
+test "saved work that doesn't suit the slab is set aside" {
+  tab = open_tab("/")
+  tab.click("3 right")
+  stored = tab.stored(:local, "diary") else panic("the move was saved")
+  tab.store(
+    :local,
+    "diary",
+    stored.replace(`"x":3`, each(`"x":4`, `"x":-9223372036854775808`, "oops")),
+  )
+  tab.reload()
+  expect tab.texts(css(".square-count")) == ["1 of 4 squares"]
+}

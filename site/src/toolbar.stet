@@ -1,0 +1,59 @@
+// The buttons above the tray, and the keyboard's shortcuts.
+import icons { Icon }
+import widgets/shortcuts { Command }
+import ./rules/work { Work }
+import ./game
+import ./stamping
+
+pub type Action = undo | redo | stamp_others | copy_borders
+
+pub const commands: List<Command<Action>> = [
+  Command { id: :undo, label: "Undo", keys: "mod+z" },
+  Command { id: :redo, label: "Redo", keys: "mod+shift+z" },
+  Command { id: :stamp_others, label: "Stamp others", keys: "s" },
+  Command { id: :copy_borders, label: "Copy borders", keys: "c" },
+]
+
+var listener = shortcuts.Listener()
+
+pub fn press(event: KeyEvent) {
+  chosen = @listener.press(event, commands) else return
+  match chosen {
+    :undo => game.undo_move()
+    :redo => game.redo_move()
+    :stamp_others => stamping.stamp_known()
+    :copy_borders => stamping.copy_borders()
+  }
+}
+
+pub view Toolbar() {
+  <div class="tools">
+    <button
+      class="icon"
+      aria-label="Undo"
+      data-tip="Undo"
+      disabled={not game.history.can_undo()}
+      on.click={game.undo_move()}
+    >
+      <Icon name={icons.undo_2}/>
+    </button>
+    <button
+      class="icon"
+      aria-label="Redo"
+      data-tip="Redo"
+      disabled={not game.history.can_redo()}
+      on.click={game.redo_move()}
+    >
+      <Icon name={icons.redo_2}/>
+    </button>
+    <button
+      class="icon"
+      aria-label="Start over"
+      data-tip="Start over"
+      disabled={game.work == Work {}}
+      on.click={game.start_over()}
+    >
+      <Icon name={icons.eraser}/>
+    </button>
+  </div>
+}
