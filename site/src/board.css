@@ -17,5 +17,7 @@ path { stroke-linecap: round; stroke-linejoin: round }
 .misfit :global(.icing) { fill-opacity: 0.5; stroke: #d4142f; stroke-width: 0.05; stroke-dasharray: 0.1 0.11 }
 .selected { fill: none; stroke: #4d2a12; stroke-width: 0.035 }
 .handle { fill: #ffffff38; cursor: pointer }
+.spotlight { fill: none; stroke: #1560d4; stroke-width: 0.07; animation: pulse 0.7s 4 alternate }
 
+@keyframes pulse { to { stroke-width: 0.16 } }
 @keyframes press { from { opacity: 0; scale: 1.15 } }

@@ -30,6 +30,11 @@ pub view Board() {
     if stamping.selected is some(chip) {
       <circle class="selected" cx={chip.x} cy={chip.y} r="0.34"/>
     }
+    if game.notice is some(notice) {
+      for square in Set.of(notice.spotlight) key square {
+        <circle class="spotlight" cx={square.x} cy={square.y} r="0.42"/>
+      }
+    }
     <Aim/>
   </svg>
 }

@@ -2,6 +2,8 @@
 import router
 import storage
 import extra/undo
+import ./rules/grid { Square }
+import ./rules/hints { hint_for }
 import ./rules/diary { Diary }
 import ./rules/sketch { Refusal }
 import ./rules/pieces { are_solution, pieces_of }
@@ -29,7 +31,9 @@ pub live pieces = pieces_of(@slab, @work.borders(@slab))
 pub live is_solved = are_solution(@pieces, @puzzle)
 
 // What the page has to say about the last move, such as why it was refused.
-pub var notice: Text? = none
+pub data Notice { text: Text, spotlight: List<Square> = [] }
+
+pub var notice: Notice? = none
 
 task change_trays {
   restart on @tray
@@ -70,7 +74,13 @@ fn save(take changed: Work) {
   @saved.change(diary => diary.record(played, changed))
 }
 
-pub fn say(message: Str) { @notice = message }
+pub fn say(text: Str) { @notice = Notice { text } }
+
+pub fn take_hint() {
+  hint = hint_for(@work, @puzzle) else return
+  change(work => hint.step.apply(edit work, @slab))
+  @notice = Notice { text: hint.text, spotlight: hint.spotlight }
+}
 
 fn addressed_tray() -> Tray? {
   serving = try Serving.from_name(try router.query("size"))

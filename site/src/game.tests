@@ -64,3 +64,14 @@ test "saved work that doesn't suit the slab is set aside" {
   tab.reload()
   expect tab.texts(css(".square-count")) == ["1 of 4 squares"]
 }
+
+test "a hint mends a wrong cut, shows where, and can be undone" {
+  tab = open_tab("/")
+  click_at(tab, 3.5, 0.0)
+  click_at(tab, 1.5, 2.0)
+  tab.click("Hint")
+  expect cuts(tab) == "M3.50 -0.50v1" and player.status(tab).ends_with("has been mended.")
+  expect tab.count(css(".spotlight[cy='2']")) == 2
+  tab.click("Undo")
+  expect cuts(tab) == "M3.50 -0.50v1 M1.50 1.50v1" and tab.count(css(".spotlight")) == 0
+}

@@ -13,7 +13,7 @@ pub view Status() {
 
 fn advice() -> Text {
   if game.is_solved { return "Every cookie matches, toppings and all." }
-  if game.notice is some(notice) { return notice }
+  if game.notice is some(notice) { return notice.text }
   work = game.work
   if not work.misfits(game.slab).is_empty() {
     return "A stamp with a red edge doesn't fit. Click its chip to turn it, or change the cutter."

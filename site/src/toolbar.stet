@@ -5,11 +5,12 @@ import ./rules/work { Work }
 import ./game
 import ./stamping
 
-pub type Action = undo | redo | stamp_others | copy_borders
+pub type Action = undo | redo | hint | stamp_others | copy_borders
 
 pub const commands: List<Command<Action>> = [
   Command { id: :undo, label: "Undo", keys: "mod+z" },
   Command { id: :redo, label: "Redo", keys: "mod+shift+z" },
+  Command { id: :hint, label: "Hint", keys: "h" },
   Command { id: :stamp_others, label: "Stamp others", keys: "s" },
   Command { id: :copy_borders, label: "Copy borders", keys: "c" },
 ]
@@ -21,6 +22,7 @@ pub fn press(event: KeyEvent) {
   match chosen {
     :undo => game.undo_move()
     :redo => game.redo_move()
+    :hint => game.take_hint()
     :stamp_others => stamping.stamp_known()
     :copy_borders => stamping.copy_borders()
   }
@@ -54,6 +56,9 @@ pub view Toolbar() {
       on.click={game.start_over()}
     >
       <Icon name={icons.eraser}/>
+    </button>
+    <button aria-label="Hint" on.click={game.take_hint()}>
+      <Icon name={icons.lightbulb}/><span class="wide-only">"Hint"</span>
     </button>
   </div>
 }

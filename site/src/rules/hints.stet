@@ -1,0 +1,153 @@
+// A hint takes back a mistake if there is one. Otherwise it makes one step, and gives the reason or
+// admits to having looked at the answer.
+import ./cutter { Cutter }
+import ./deduction { Deduction, deduce, is_viable }
+import ./division { Division }
+import ./grid { Edge, Offset, Square }
+import ./pose { Orientation, Pose }
+import ./puzzle { Puzzle }
+import ./sketch { Mark }
+import ./slab { Slab }
+import ./work { Work }
+
+pub type Step = mend(Edge) | mark(Offset, Mark?) | lift(Square) | stamp(Pose)
+
+// `spotlight` has the squares that the text is about.
+pub data Hint { step: Step, text: Text, spotlight: List<Square> }
+
+pub fn Step.apply(self, edit work: Work, slab: Slab) {
+  match self {
+    :mend(edge) => work.set_cut(slab, edge, false)
+    :mark(offset, mark) => work.sketch.set(offset, mark, slab.cookie_size())
+    :lift(chip) => work.lift(chip)
+    :stamp(pose) => work.stamp(pose)
+  }
+}
+
+// Returns none once the cutter is whole and on every chip.
+pub fn hint_for(work: Work, puzzle: Puzzle) -> Hint? {
+  answer = as_the_player_holds_it(puzzle.answer, work)
+  if mistake(work, answer) is some(hint) { return hint }
+  if not work.sketch.cutter.has_cherry() { return cherry_hint(work, puzzle.slab, answer) }
+  if deduce(work, puzzle.slab) is some(found) { return explained(found, work) }
+  peek(work, puzzle.slab, answer)
+}
+
+// The player may draw the cutter any way up, so this picks the way that suits their work best.
+fn as_the_player_holds_it(answer: Division, work: Work) -> Division {
+  choices = Orientation.all.map(orientation => turned(answer, orientation))
+  choices.min_by(choice => (wrong_marks(work, choice).size, wrong_stamps(work, choice).size))
+    else panic("there are eight choices")
+}
+
+// The same cookies, described by a cutter that has been turned.
+fn turned(answer: Division, orientation: Orientation) -> Division {
+  cutter = Cutter {
+    squares: answer.cutter.squares.map(offset => orientation.apply(offset)),
+    cherry: answer.cutter.cherry.map(offset => orientation.apply(offset)),
+  }
+
+  // A knight's move lands somewhere different in each orientation, so it tells them apart.
+  probe = Offset(2, 1)
+  poses = answer.poses.flat_map(
+    pose => Pose.all_at(pose.chip)
+      .filter(other => other.place(orientation.apply(probe)) == pose.place(probe))
+  )
+  Division { cutter, poses }
+}
+
+fn wrong_marks(work: Work, answer: Division) -> List<Offset> {
+  (drawn, real) = (work.sketch.cutter, answer.cutter)
+  drawn.squares.filter(
+    offset => not real.squares.has(offset) or drawn.topping(offset) != real.topping(offset)
+  ) + work.sketch.gaps.filter(gap => real.squares.has(gap))
+}
+
+fn wrong_stamps(work: Work, answer: Division) -> List<Pose> {
+  work.poses().filter(pose => not answer.poses.has(pose))
+}
+
+fn mistake(work: Work, answer: Division) -> Hint? {
+  if work.cuts.first_where(cut => not answer.separates(cut)) is some(cut) {
+    text = "These two squares are in the same cookie, so the cut between them has been mended."
+    return Hint { step: :mend(cut), text, spotlight: [cut.first, cut.second] }
+  }
+
+  if wrong_marks(work, answer).last() is some(offset) {
+    text = "One square of your cutter was marked wrongly, and has been cleared."
+    return Hint { step: :mark(offset, none), text, spotlight: images_of(offset, work) }
+  }
+
+  pose = try wrong_stamps(work, answer).last()
+  text = "This cookie is turned or flipped another way, so its stamp has been lifted."
+  Hint { step: :lift(pose.chip), text, spotlight: [pose.chip] }
+}
+
+fn images_of(offset: Offset, work: Work) -> List<Square> {
+  work.poses().map(pose => pose.place(offset))
+}
+
+fn cherry_hint(work: Work, slab: Slab, answer: Division) -> Hint? {
+  cherry = try answer.cutter.cherry
+  pose = work.poses().first() else answer.poses[0]
+  spacings = Orientation.all.map(orientation => orientation.apply(cherry))
+  has_other_spacing = slab.toppings.any((square, topping) => {
+    offset = pose.offset_of(square)
+    topping == :cherry and not spacings.has(offset) and is_viable(work, slab, offset, :cherry)
+  })
+
+  text = if has_other_spacing {
+    "A peek at the answer: this chip and this cherry are in the same cookie."
+  } else {
+    "Every chip needs a cherry the same distance away, and only this spacing works for them all."
+  }
+
+  Hint { step: :mark(cherry, :cherry), text, spotlight: [pose.chip, pose.place(cherry)] }
+}
+
+fn explained(found: Deduction, work: Work) -> Hint {
+  match found {
+    :only_way(pose) => Hint {
+      step: :stamp(pose),
+      text: "Your cutter fits on this chip in only one way.",
+      spotlight: [pose.chip],
+    }
+    :only_growth(offset) => Hint {
+      step: :mark(offset, :dough),
+      text: "The cutter needs another square, and there's only one that every cookie has room for.",
+      spotlight: images_of(offset, work),
+    }
+    :only_owner(square, pose) if work.stamps.has(pose.chip) => Hint {
+      step: :mark(pose.offset_of(square), :dough),
+      text: "Only one cookie can take this square, so every cookie has one like it.",
+      spotlight: [square],
+    }
+    :only_owner(square, pose) => Hint {
+      step: :stamp(pose),
+      text: "Only this chip's cookie can take this square, and only if it lies this way.",
+      spotlight: [pose.chip, square],
+    }
+  }
+}
+
+// A square of the cutter tells more than an orientation does, once there's a stamp to show it on.
+fn peek(work: Work, slab: Slab, answer: Division) -> Hint? {
+  missing = answer.cutter.squares.first_where(offset => work.sketch.mark_at(offset) is none)
+  if missing is some(offset) and not work.stamps.is_empty() {
+    text = "A peek at the answer: every cookie has this square."
+    return Hint { step: :mark(offset, :dough), text, spotlight: images_of(offset, work) }
+  }
+
+  bare = answer.poses.filter(pose => not work.stamps.has(pose.chip))
+  pose = try bare.min_by(other => work.ways_at(slab, other.chip).size)
+  is_free_choice = work.stamps.is_empty()
+    and work.sketch.gaps.is_empty()
+    and work.ways_at(slab, pose.chip).all(way => work.sketch.cutter.looks_the_same(way, pose))
+  text = if is_free_choice {
+    "Your cutter covers the same squares here either way, so the first stamp can be either one."
+  } else {
+    "A peek at the answer: this cookie lies this way."
+  }
+
+  Hint { step: :stamp(pose), text, spotlight: [pose.chip] }
+}

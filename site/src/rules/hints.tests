@@ -1,0 +1,57 @@
+import ./samples
+import ./pieces { are_solution, pieces_of }
+import ./tray { Serving, Tray }
+
+fn hints_to_the_end(take work: Work, puzzle: Puzzle) -> List<Hint> {
+  var hints = List<Hint>()
+  while hint_for(work, puzzle) is some(hint) {
+    hint.step.apply(edit work, puzzle.slab)
+    hints.push(hint)
+    expect hints.size < 200
+  }
+
+  expect are_solution(pieces_of(puzzle.slab, work.borders(puzzle.slab)), puzzle)
+  hints
+}
+
+// The deductions never see the answer, so a false one would cost extra hints to take back.
+test "hints solve a fresh tray without a wrong step, and mostly without peeking" {
+  set_time_limit(2m)
+  serving = Serving.all[each(0..4)]
+  var hints = List<Hint>()
+  for number in 1..=10 {
+    steps = hints_to_the_end(Work {}, Tray { serving, number }.puzzle())
+    expect steps.size == serving.squares - 1 + serving.cookies
+    hints.append(steps)
+  }
+
+  expect hints.count(hint => hint.text.starts_with("A peek")) < hints.size / 3
+}
+
+type Near = Int where -2 <= it <= 2
+type Scribble = cut(u8) | mark(Near, Near, Mark) | stamp(u8, Orientation)
+
+const snack_tray = Tray { serving: :snack, number: 1 }
+
+test "hints lead out of any mess" (scribbles: List<Scribble>) {
+  snack = snack_tray.puzzle()
+  (edges, chips) = (snack.slab.inner_edges(), snack.slab.chips())
+  var work = Work {}
+  for scribble in scribbles {
+    match scribble {
+      :cut(at) => work.set_cut(snack.slab, edges[Int(at) % edges.size], true)
+      :mark(x, y, mark) => work.sketch.set(Offset(x, y), mark, 5) catch _ {}
+      :stamp(at, orientation) => work.stamp(Pose { chip: chips[Int(at) % chips.size], orientation })
+    }
+  }
+
+  expect work.belongs_on(snack.slab)
+  _ = hints_to_the_end(work, snack)
+}
+
+test "a right cutter is no mistake, whichever way up it's drawn" (orientation: Orientation) {
+  snack = snack_tray.puzzle()
+  answer = turned(snack.answer, orientation)
+  expect answer.divides(snack.slab)
+  expect hint_for(samples.work_with(answer.cutter, answer.poses), snack) is none
+}
