@@ -73,6 +73,9 @@ main { display: grid; grid-template-columns: minmax(0, 1fr) 21.5rem; gap: 1.5rem
 .panel header { display: flex; align-items: baseline; justify-content: space-between }
 .panel h2 { margin: 0; font-family: var(--font-heading); font-size: 1.15rem }
 
+.leaflet { width: min(42rem, 100vw - 1.5rem); max-width: none; border-radius: 20px; background: var(--paper) }
+.leaflet h2 { font-family: var(--font-heading); font-size: 1.4rem }
+
 @media (max-width: 52rem) {
   .kitchen { gap: 0.6rem; padding: 0.6rem }
   .servings { order: 1; width: 100% }

@@ -2,6 +2,8 @@
 import icons { Icon }
 import site
 import widgets/tooltips
+import ./finale { Applause, Cookies }
+import ./jar { Jar }
 import ./toolbar { Toolbar }
 import ./turner { Turner }
 import ./bench { Bench }
@@ -17,14 +19,19 @@ view Page() {
     <header class="masthead">
       <h1>"One Cutter, " <em>"One Giant Cookie"</em></h1>
       <Servings/>
+      <div class="tools"><Jar/></div>
     </header>
     <main>
       <section class="counter" aria-label="The tray">
         <header><TrayTitle/><Toolbar/></header>
-        <div class="tray"><Board/></div>
+        <div class="tray">
+          if game.is_solved { <Cookies/> } else { <Board/> }
+        </div>
         <Status/>
       </section>
-      <aside class="panel"><Bench/><Turner/></aside>
+      <aside class="panel">
+        if game.is_solved { <Applause/> } else { <Bench/><Turner/> }
+      </aside>
     </main>
     <tooltips.Tooltips/>
   </div>
@@ -34,7 +41,7 @@ view Servings() {
   <nav class="servings" aria-label="Size">
     for serving in Serving.all {
       <a
-        href={game.address_of(Tray { serving, number: 1 })}
+        href={game.address_of(game.diary.next_unsolved(Tray { serving, number: 1 }))}
         aria-current={if serving == game.tray.serving { "true" }}
       >
         {serving.title}

@@ -12,16 +12,17 @@ import ./rules/tray { Serving, Tray }
 
 // Undo would erase what another tab has just done, so its steps go when that happens.
 live saved = storage.slot("diary", Diary {}, on.outside_change: @history.clear())
+pub live diary = @saved.value
 pub var history = undo.History<Work>.new()
 
 // This is read once, so that a move in another tab doesn't change this one's tray.
-var resumed = @saved.value.last_played
+var resumed = @diary.last_played
 
 pub live tray = addressed_tray() else @resumed
 pub live puzzle = @tray.puzzle()
 pub live slab = @puzzle.slab
 
-pub live work = if @saved.value.works.get(@tray) is some(kept) and kept.belongs_on(@slab) {
+pub live work = if @diary.works.get(@tray) is some(kept) and kept.belongs_on(@slab) {
   kept
 } else {
   Work {}
@@ -71,7 +72,12 @@ fn step_to(take changed: Work) {
 fn save(take changed: Work) {
   played = @tray
   @notice = none
-  @saved.change(diary => diary.record(played, changed))
+  solves = are_solution(pieces_of(@slab, changed.borders(@slab)), @puzzle)
+  cutter = @puzzle.answer.cutter
+  @saved.change(it => {
+    it.record(played, changed)
+    if solves { it.jar[played] = cutter }
+  })
 }
 
 pub fn say(text: Str) { @notice = Notice { text } }

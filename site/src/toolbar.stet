@@ -22,6 +22,7 @@ pub fn press(event: KeyEvent) {
   match chosen {
     :undo => game.undo_move()
     :redo => game.redo_move()
+    _ if game.is_solved => {}
     :hint => game.take_hint()
     :stamp_others => stamping.stamp_known()
     :copy_borders => stamping.copy_borders()
@@ -57,7 +58,7 @@ pub view Toolbar() {
     >
       <Icon name={icons.eraser}/>
     </button>
-    <button aria-label="Hint" on.click={game.take_hint()}>
+    <button aria-label="Hint" disabled={game.is_solved} on.click={game.take_hint()}>
       <Icon name={icons.lightbulb}/><span class="wide-only">"Hint"</span>
     </button>
   </div>

@@ -16,3 +16,5 @@ path { stroke-linecap: round; stroke-linejoin: round }
 
 .icing { stroke: #ffffff8c; stroke-width: 0.03 }
 .pointer { fill: #fff8ec; stroke: #fff8ec; stroke-width: 0.03 }
+.biscuit { fill: #efc583; stroke: #cf8f44; stroke-width: 0.05 }
+.sprinkles { stroke: #ffffffd9; stroke-width: 0.07 }

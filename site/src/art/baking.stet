@@ -1,26 +1,27 @@
 // Drawings of dough and toppings. Their colors are in baking.css.
+import ./frame { Frame }
 import ../rules/cutter { Cutter }
-import ../rules/pose { Pose }
+import ../rules/pose { Pose, at_rest }
 import ../rules/grid { Square }
 import ../rules/slab { Slab }
 import ./paths
 
-pub view Dough(squares: [Square], inset: F64 = -0.1) {
-  live edge = paths.outline(squares, inset, wobble: 0.025)
+pub view Dough(squares: [Square]) {
+  live edge = paths.outline(squares, -0.1, wobble: 0.025)
 
   <path class="dough-shadow" transform="translate(0.03 0.17)" d={@edge}/>
   <path class="dough-side" transform="translate(0 0.09)" d={@edge}/>
   <path class="dough-crust" d={@edge}/>
-  <path class="dough-top" d={paths.outline(squares, inset + 0.11, wobble: 0.025)}/>
-  <path class="dough-specks" d={specks(squares)}/>
+  <path class="dough-top" d={paths.outline(squares, 0.01, wobble: 0.025)}/>
+  <path class="dough-specks" d={specks(squares, 0.36)}/>
 }
 
-fn specks(squares: [Square]) -> Text {
+fn specks(squares: [Square], spread: F64) -> Text {
   var path = ""
   for square in squares {
     for speck in 1..=3 {
       seed = F64(square.x * 37 + square.y * 91 + speck * 53)
-      (x, y) = (F64(square.x) + 0.36 * seed.sin(), F64(square.y) + 0.36 * (seed * 1.7).cos())
+      (x, y) = (F64(square.x) + spread * seed.sin(), F64(square.y) + spread * (seed * 1.7).cos())
       path.add("M{x.to_fixed(2)} {y.to_fixed(2)}h0.01")
     }
   }
@@ -88,4 +89,25 @@ pub view Cherry(square: Square) {
 
 pub view Cross(square: Square) {
   <path class="cross" d="M{square.x} {square.y}m-0.15 -0.15l0.3 0.3m0 -0.3l-0.3 0.3"/>
+}
+
+// A finished cookie, with its chip at the origin. It has no shadow, since it may be turned or
+// flipped.
+pub view Cookie(cutter: Cutter, number: Int) {
+  live squares = cutter.cookie(at_rest)
+
+  <path class="biscuit" d={paths.outline(@squares, 0.03, wobble: 0.015)}/>
+  <Icing squares={@squares} number={number} inset={0.14}/>
+  <path class="sprinkles" d={specks(@squares, 0.24)}/>
+  <CutterToppings cutter={cutter} pose={at_rest}/>
+}
+
+pub view Portrait(cutter: Cutter, number: Int) {
+  <svg
+    class="portrait"
+    viewBox={Frame.around(cutter.cookie(at_rest), 0.15).view_box()}
+    aria-hidden="true"
+  >
+    <Cookie cutter={cutter} number={number}/>
+  </svg>
 }

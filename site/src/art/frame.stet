@@ -29,4 +29,30 @@ pub fn Frame.point_of(self, event: PointerEvent) -> Point {
   }
 }
 
+// Lays out `count` copies of a smaller frame in centered rows, as large as will fit. Returns the
+// center of one of them, and their scale.
+pub fn Frame.slot(self, number: Int, count: Int, item: Frame) -> (Point, F64) {
+  var columns = 1, scale = 0.0
+  for across in 1..=count {
+    fit = min(
+      @width / (F64(across) * item.width),
+      @height / (F64(count.ceil_div(across)) * item.height),
+    )
+    if fit > scale { (columns, scale) = (across, fit) }
+  }
+
+  row = number / columns
+  x = from_middle(number % columns, min(columns, count - row * columns)) * item.width
+  y = from_middle(row, count.ceil_div(columns)) * item.height
+  (Point { x: @center.x + x * scale, y: @center.y + y * scale }, scale)
+}
+
+fn from_middle(at: Int, count: Int) -> F64 { F64(at) - F64(count - 1) / 2.0 }
+
+test "a short last row is centered" {
+  square = Frame { center: Point { x: 0.0, y: 0.0 }, width: 4.0, height: 4.0 }
+  expect square.slot(0, 3, square) == (Point { x: -1.0, y: -1.0 }, 0.5)
+  expect square.slot(2, 3, square) == (Point { x: 0.0, y: 1.0 }, 0.5)
+}
+
 expect Frame.around([Square(0, 0), Square(2, 1)], 0.5).view_box() == "-1 -1 4 3"
