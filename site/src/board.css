@@ -12,6 +12,7 @@ path { stroke-linecap: round; stroke-linejoin: round }
 .spoiled { fill: #5a2a1040 }
 
 #board { cursor: crosshair; touch-action: pinch-zoom; user-select: none; -webkit-tap-highlight-color: transparent }
+#board:focus:not(:focus-visible) { outline: none }
 
 .stamp { transform-box: fill-box; transform-origin: center; animation: press 0.22s ease-out }
 .misfit :global(.icing) { fill-opacity: 0.5; stroke: #d4142f; stroke-width: 0.05; stroke-dasharray: 0.1 0.11 }

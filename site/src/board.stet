@@ -1,4 +1,5 @@
 // The slab on its baking tray.
+import ./cursor { Commentary, Cursor }
 import ./stamping
 import ./art/baking { Dough, Icing, Pointer, Toppings }
 import ./art/frame { Frame }
@@ -12,9 +13,15 @@ pub view Board() {
   <svg
     id="board"
     viewBox={@frame.view_box()}
-    role="img"
-    aria-label="The slab"
-    on.pointerdown={if event.button == 0 { hand.press(event.id, @frame.point_of(event)) }}
+    role="application"
+    tabindex="0"
+    aria-label="The slab. Arrows move, Shift and an arrow cuts, and Enter stamps a chip or ices a square."
+    on.keydown={cursor.press(event)}
+    on.blur={cursor.hide()}
+    on.pointerdown={
+      cursor.hide()
+      if event.button == 0 { hand.press(event.id, @frame.point_of(event)) }
+    }
     on.pointermove={hand.move(event.id, @frame.point_of(event))}
     on.pointerup={hand.release(event.id)}
     on.pointercancel={hand.cancel()}
@@ -36,7 +43,9 @@ pub view Board() {
       }
     }
     <Aim/>
+    <Cursor/>
   </svg>
+  <Commentary/>
 }
 
 // When a cut goes wrong it spoils both sides, and marking the smaller one shows where to look.
