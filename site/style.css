@@ -29,8 +29,10 @@ body {
 }
 
 .masthead { display: flex; flex-wrap: wrap; align-items: center; gap: 0.5rem 1rem }
-.masthead h1 { margin: 0 auto 0 0; font-size: clamp(1.05rem, 4.2vw, 1.7rem); letter-spacing: -0.02em }
-.masthead em { color: var(--primary-text) }
+.masthead .name { flex: 1 }
+.masthead p { margin: 0; color: var(--muted-foreground) }
+.masthead h1 { margin: 0; font-size: clamp(1.05rem, 2.4vw, 1.7rem); letter-spacing: -0.02em }
+.masthead em { white-space: nowrap; color: var(--primary-text) }
 
 .servings { display: flex; padding: 3px; border: 1px solid var(--paper-edge); border-radius: 2rem; background: var(--paper) }
 .servings a { flex: 1; padding: 0.4rem 1rem; border-radius: 2rem; color: inherit; font-weight: 600; text-align: center; text-decoration: none }

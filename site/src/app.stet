@@ -2,6 +2,7 @@
 import icons { Icon }
 import site
 import widgets/tooltips
+import ./help { Help }
 import ./finale { Applause, Cookies }
 import ./jar { Jar }
 import ./toolbar { Toolbar }
@@ -17,9 +18,14 @@ const config = site.Config { base: "./" }
 view Page() {
   <div class="kitchen" on.keydown={toolbar.press(event)}>
     <header class="masthead">
-      <h1>"One Cutter, " <em>"One Giant Cookie"</em></h1>
+      <div class="name">
+        <h1>"One Cutter, " <em>"One Giant Cookie"</em></h1>
+        <p class="wide-only">
+          "Cut the slab into identical cookies, toppings and all. They may be turned or flipped."
+        </p>
+      </div>
       <Servings/>
-      <div class="tools"><Jar/></div>
+      <div class="tools"><Jar/><Help/></div>
     </header>
     <main>
       <section class="counter" aria-label="The tray">

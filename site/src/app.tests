@@ -78,3 +78,23 @@ test "a touch that's interrupted cuts nothing" {
   tab.cancel_touch()
   expect cuts(tab) == ""
 }
+
+test "the rules open and close, and shortcuts don't reach the game behind them" {
+  tab = open_tab("/")
+  tab.click("How to play")
+  expect tab.is_visible("The cookies have fused!")
+  tab.press("h")
+  tab.press("escape")
+  expect tab.count(css("dialog")) == 0 and tab.is_disabled("Undo")
+}
+
+test "the largest tray fits a small phone" {
+  tab = open_tab("/?size=giant&tray=12")
+  tab.resize(340, 700)
+  expect not tab.overflows_horizontally(css("html"))
+}
+
+test "random use never breaks the page" {
+  set_time_limit(2m)
+  open_tab("/").run_random_steps(80)
+}
