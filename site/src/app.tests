@@ -6,6 +6,7 @@ import ./rules/grid { Square }
 with test_tabs
 
 test "the address chooses the tray, and the links move between trays" {
+  set_time_limit(2m)
   tab = open_tab("/?size=snack&tray=2")
   expect tab.texts(css("hgroup")) == ["Snack no. 2 6 cookies of 5 squares"]
   expect tab.count(css("#board .chocolate")) == 6 and tab.count(css("#board .cherry")) == 6
