@@ -79,7 +79,9 @@ pub fn move(pointer: Int, point: Point) {
     :icing(chip, trail) => extend_trail(chip, edit trail, point)
   }
 
-  if tool != held.tool { @drag = Drag { ..held, tool, has_moved: true } }
+  // Icing that's refused goes nowhere, but it's still a drag, and mustn't be taken for a click.
+  has_left_start = tool is :icing(_, _) and held.start != :square(point.square())
+  if tool != held.tool or has_left_start { @drag = Drag { ..held, tool, has_moved: true } }
 }
 
 // A trail may double back on itself, since that's how to draw a cookie that branches.
@@ -102,8 +104,10 @@ fn extend_trail(chip: Square, edit trail: List<Square>, point: Point) {
 pub fn release(pointer: Int) {
   ended = @drag else return
   if ended.pointer != pointer { return }
+  has_effect = @draft != game.work
   @drag = none
-  if ended.has_moved { game.change(work => ended.tool.apply(edit work)) } else { tap(ended.start) }
+  if not ended.has_moved { return tap(ended.start) }
+  if has_effect { game.change(work => ended.tool.apply(edit work)) }
 }
 
 pub fn tap(target: Target) {

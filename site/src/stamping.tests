@@ -97,3 +97,11 @@ test "a cut beside one cookie is copied onto another" {
   tab.click("Copy borders")
   expect status(tab).starts_with("The cutter already has")
 }
+
+test "a drag that's refused isn't taken for a click" {
+  tab = open_tab("/")
+  ice_stem_of_c(tab)
+  drag_along(tab, [(2.0, 2.0), (3.0, 2.0)])
+  expect is_iced(tab, [(1, 2), (2, 2), (0, 2)])
+  expect status(tab) == "A cookie has only one cherry."
+}

@@ -21,6 +21,7 @@ pub table Refusal | message: Str {
 pub type Sketch { pub readonly cutter: Cutter, pub readonly gaps: List<Offset> }
   claim @cutter.squares.has(chip_offset) and @cutter.squares.size <= max_squares
   claim @cutter.cherry is none or @cutter.has_cherry()
+  // allow(slow-guard): The inner loop is over at most seven squares.
   claim every gap in @gaps { not @cutter.squares.has(gap) }
 
 pub Sketch is Json
