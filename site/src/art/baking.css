@@ -14,6 +14,7 @@ path { stroke-linecap: round; stroke-linejoin: round }
 .cherry-stem { fill: none; stroke: #4c7a2a; stroke-width: 0.045 }
 .cross { stroke: #9b7655; stroke-width: 0.08 }
 
+.threads { stroke-width: 0.1 }
 .icing { stroke: #ffffff8c; stroke-width: 0.03 }
 .pointer { fill: #fff8ec; stroke: #fff8ec; stroke-width: 0.03 }
 .biscuit { fill: #efc583; stroke: #cf8f44; stroke-width: 0.05 }

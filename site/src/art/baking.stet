@@ -37,6 +37,7 @@ const flavors: List<Literal> = [
 pub view Icing(squares: [Square], number: Int, inset: F64 = 0.11) {
   live shape = paths.outline(squares, inset, wobble: 0.015)
 
+  <path class="threads" style.stroke={flavors[number % flavors.size]} d={paths.threads(squares)}/>
   <path class="topping-shadow" transform="translate(0 0.04)" d={@shape}/>
   <path class="icing" style.fill={flavors[number % flavors.size]} d={@shape}/>
 }

@@ -104,3 +104,20 @@ pub fn lines(edges: [Edge]) -> Text {
     })
     .join(" ")
 }
+
+// The shortest lines that join up squares that don't touch.
+pub fn threads(squares: [Square]) -> Text {
+  var joined = squares.first_items(1).list(), path = ""
+  while shortest_link(joined, squares) is some((from, to)) {
+    if not from.neighbors().has(to) { path.add("M{from.x} {from.y}L{to.x} {to.y}") }
+    joined.push(to)
+  }
+
+  path
+}
+
+fn shortest_link(joined: [Square], squares: [Square]) -> (Square, Square)? {
+  loose = squares.filter(square => not joined.has(square))
+  links = joined.flat_map(from => loose.map(to => (from, to)))
+  links.min_by(((from, to)) => (from.x - to.x).pow(2) + (from.y - to.y).pow(2))
+}

@@ -11,3 +11,5 @@ test "a hole gets a ring of its own" {
   expect rings_of(Set.of(slab_of(["...", ". .", "..."]).squares())).map(ring => ring.size)
     == [12, 4]
 }
+
+expect threads([Square(0, 0), Square(3, 1), Square(1, 0)]) == "M1 0L3 1"
