@@ -43,6 +43,7 @@ main { display: grid; grid-template-columns: minmax(0, 1fr) 21.5rem; gap: 1.5rem
 
 .counter { display: grid; grid-template: auto minmax(20rem, 1fr) auto / minmax(0, 1fr); gap: 0.6rem }
 .counter > header { display: flex; flex-wrap: wrap; align-items: center; justify-content: space-between }
+.tools button:not(.ghost) { border: 1px solid var(--paper-edge); background: var(--paper) }
 .tools { display: flex; gap: 0.3rem }
 .tray-title { display: flex; align-items: center }
 .tray-title hgroup { margin-right: 0.5rem }
@@ -82,8 +83,8 @@ main { display: grid; grid-template-columns: minmax(0, 1fr) 21.5rem; gap: 1.5rem
   .kitchen { gap: 0.6rem; padding: 0.6rem }
   .servings { order: 1; width: 100% }
   main { grid-template-columns: minmax(0, 1fr); align-content: start; gap: 0.6rem }
-  .counter { grid-template-rows: auto min(100vw, 70dvh) auto }
-  .tray { border-width: 5px; border-radius: 22px }
+  .counter { grid-template-rows: none }
+  .tray { height: min(var(--slab-shape) * 96vw, 70dvh); border-width: 5px; border-radius: 22px }
 }
 
 @media (prefers-reduced-motion: reduce) {

@@ -30,7 +30,7 @@ view Page() {
     <main>
       <section class="counter" aria-label="The tray">
         <header><TrayTitle/><Toolbar/></header>
-        <div class="tray">
+        <div class="tray" style.--slab-shape="{board.frame.height / board.frame.width}">
           if game.is_solved { <Cookies/> } else { <Board/> }
         </div>
         <Status/>

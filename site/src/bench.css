@@ -1,4 +1,4 @@
-.pad { position: relative; width: min(100%, max(15rem, 38dvh)); aspect-ratio: 1; margin-inline: auto }
+.pad { position: relative; width: min(100%, max(13rem, 60dvh - 11rem)); aspect-ratio: 1; margin-inline: auto }
 .pad > * { position: absolute; inset: 0; width: 100%; height: 100% }
 .pad > svg { z-index: 1; overflow: visible; pointer-events: none }
 

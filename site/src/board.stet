@@ -7,7 +7,7 @@ import ./art/paths
 import ./game
 import ./hand
 
-live frame = Frame.around(game.slab.squares(), 0.5)
+pub live frame = Frame.around(game.slab.squares(), 0.5)
 
 pub view Board() {
   <svg

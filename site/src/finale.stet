@@ -1,5 +1,6 @@
 // A solved tray. The cookies come apart, and then turn and flip into rows to show that they match.
 import icons { Icon }
+import ./board
 import ./art/baking { Cookie, Portrait }
 import ./art/frame { Frame }
 import ./art/paths { Point }
@@ -14,7 +15,6 @@ const apart_scale = 0.88
 var layout = Layout.fused
 
 live cutter = game.puzzle.answer.cutter
-live tray_frame = Frame.around(game.slab.squares(), 0.5)
 live cookie_frame = Frame.around(@cutter.cookie(at_rest), 0.22)
 
 action come_apart() {
@@ -39,7 +39,7 @@ pub view Cookies() {
   <svg
     id="cookies"
     key={game.tray}
-    viewBox={@tray_frame.view_box()}
+    viewBox={board.frame.view_box()}
     role="img"
     aria-label="The finished cookies"
   >
@@ -54,7 +54,7 @@ view MovingCookie(pose: Pose, number: Int) {
   (center, scale) = match @layout {
     :fused => (center_on_slab(pose), 1.0)
     :apart => (center_on_slab(pose), apart_scale)
-    :lined_up => @tray_frame.slot(number, game.puzzle.answer.poses.size, @cookie_frame)
+    :lined_up => board.frame.slot(number, game.puzzle.answer.poses.size, @cookie_frame)
   }
 
   facing = if @layout == :lined_up { at_rest.orientation } else { pose.orientation }

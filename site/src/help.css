@@ -1,6 +1,6 @@
 h2 { outline: none }
 
-.example { display: grid; grid-template-columns: repeat(3, 1fr); gap: 0.5rem }
+.example { display: grid; grid-template-columns: repeat(3, 1fr); gap: 0.5rem; margin-block: 1rem }
 figure { margin: 0 }
 figure svg { width: 100% }
 figcaption { color: var(--muted-foreground); font-size: 0.85rem; text-align: center }

@@ -2,6 +2,7 @@
 import icons { Icon }
 import widgets/dialog
 import widgets/shortcuts
+import ./rules/rivals { find_rival }
 import ./art/baking { Dough, Icing, Toppings }
 import ./art/frame { Frame }
 import ./rules/cutter { Cutter }
@@ -22,7 +23,7 @@ const example = Division {
   ],
 }
 
-expect example.divides(example.fused())
+expect example.divides(example.fused()) and find_rival(example.fused(), example) is none
 
 pub view Help() {
   var is_open = false

@@ -1,5 +1,5 @@
 .ways { display: grid; grid-template-columns: repeat(4, minmax(0, 1fr)); gap: 0.4rem }
-.way { height: 4.1rem; padding: 0.2rem }
+.way { height: clamp(2.6rem, 16dvh - 3.7rem, 4.4rem); padding: 0.2rem }
 .way svg { width: 100%; height: 100% }
 .way.ruled-out { border-style: dashed; background: none; box-shadow: none }
 .way.ruled-out svg { filter: grayscale(1); opacity: 0.3 }
