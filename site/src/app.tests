@@ -99,3 +99,25 @@ test "random use never breaks the page" {
   set_time_limit(2m)
   open_tab("/").run_random_steps(80)
 }
+
+test "each topping is drawn on its own square" {
+  tab = open_tab("/")
+  for at in ["2 0", "3 1", "1 2", "4 2"] {
+    expect tab.count(css("#board .chocolate[transform='translate({at})']")) == 1
+  }
+
+  for at in ["3 0", "2 1", "2 2", "3 2"] {
+    expect tab.count(css("#board .cherry[transform='translate({at})']")) == 1
+  }
+}
+
+test "a second finger neither cuts nor ends the first one's stroke" {
+  tab = open_tab("/")
+  tab.finger_down(css("#board"), 0.5, 1.5)
+  tab.finger_move(css("#board"), 1.5, 1.5)
+  tab.finger_down(css("#board"), 3.5, 0.0, finger: 2)
+  tab.finger_up(finger: 2)
+  expect tab.is_disabled("Undo")
+  tab.finger_up()
+  expect cuts(tab) == "M0.50 1.50h1"
+}

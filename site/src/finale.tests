@@ -9,8 +9,10 @@ test "the solved cookies line up the same way round, and can be put back" {
   cut_out_the_rest(tab)
   upright = css(".moving[style*='rotate(0deg)']")
   expect tab.count(css(".moving")) == 4 and tab.count(upright) == 0
+  flipped = css(".moving[style*='scale(-']")
+  expect tab.count(flipped) == 3
   wait(3s)
-  expect tab.count(upright) == 4
+  expect tab.count(upright) == 4 and tab.count(flipped) == 0
   tab.click("Put them back")
   expect tab.count(upright) == 0
   tab.click("Undo")

@@ -105,3 +105,19 @@ test "a drag that's refused isn't taken for a click" {
   expect is_iced(tab, [(1, 2), (2, 2), (0, 2)])
   expect status(tab) == "A cookie has only one cherry."
 }
+
+test "a chip's flag shows how its stamp is turned and flipped" {
+  tab = open_tab("/")
+  click_at(tab, 1.0, 2.0)
+  tab.click("Flipped and turned right")
+  expect tab.attribute(css("#board .pointer"), "transform")
+    == "translate(1 2) rotate(90) scale(-1 1)"
+}
+
+test "if the cutter can't fit some chip, stamping the others picks that one and stamps none" {
+  tab = open_tab("/")
+  drag_along(tab, [(1.0, 2.0), (1.0, 1.0), (2.0, 1.0)])
+  tab.click("Stamp others")
+  expect tab.count(css(".stamp")) == 1 and tab.count(css(".selected[cx='2'][cy='0']")) == 1
+  expect tab.texts(css(".way-count")) == ["Doesn't fit this chip"]
+}
