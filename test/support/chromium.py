@@ -61,12 +61,24 @@ class Tab:
         self.call("Emulation.setDeviceMetricsOverride", width=width, height=height, deviceScaleFactor=2, mobile=False)
         self.call("Page.navigate", url=self.origin)
         self.wait_for("document.querySelector('#board')")
+        self.root = self.call("DOM.getDocument")["root"]["nodeId"]
 
     def press(self, label):
         self.run(f"press({json.dumps(label)})")
 
+    def click_slab(self, x, y):
+        self.run("scrollTo(0, 0)")
+        point = self.run(f"new DOMPoint({x}, {y}).matrixTransform(board.getScreenCTM()).toJSON()")
+        for kind in ["mousePressed", "mouseReleased"]:
+            self.call("Input.dispatchMouseEvent", type=kind, x=point["x"], y=point["y"], button="left", clickCount=1)
+
     def has(self, selector):
         return self.run(f"document.querySelector({json.dumps(selector)}) != null")
+
+    def set_hovered(self, is_hovered):
+        """Styles every button as if the pointer were on it, or stops doing so."""
+        for node in self.call("DOM.querySelectorAll", nodeId=self.root, selector="button, a, summary")["nodeIds"]:
+            self.call("CSS.forcePseudoState", nodeId=node, forcedPseudoClasses=["hover"] if is_hovered else [])
 
     def read_buttons(self):
         """The colors of each button that can be pressed, as ink.js reads them off the screen."""

@@ -53,6 +53,8 @@ function read(button, pen) {
   return {
     label: labelOf(button),
     has_words: words != null,
+    is_main: button.matches(".primary"),
+    is_square: button.matches(".cells button"),
     colors: [ink, background].map(color => "#" + color.toString(16).padStart(6, "0")).join(" on "),
     contrast: contrast(ink, background),
   }
