@@ -6,6 +6,7 @@ It's a web page of HTML and SVG, written in Stet. Stet's pages are experimental,
 
     stet run --watch    # serves the page, and needs Node 22.15 or later
     stet test           # runs the tests, many of which need Chromium
+    stet test --scripts # checks the buttons' colors too, and needs Python 3.10 or later
     stet prove          # proves the claims
     stet release        # writes the site to site/dist
 
@@ -26,6 +27,10 @@ There are four sizes, from 4 cookies of 4 squares to 14 of 7, each with an endle
 
 The brief could be read as asking for every border that a rival disputes. The setter shows only enough seams to rule out every rival, and none that could be spared, so some trays have none. Two solutions count as the same if they put every square in the same cookie.
 
+## On the screen
+
+- Every button that can be pressed is easy to read, in light and dark mode and in the dialogs. Its words have a contrast of at least 4.5 to 1, or its icon 3 to 1. The squares of the cutter's grid are blank until they're marked.
+
 ## What's proved
 
 - A `Puzzle` can't exist unless its answer keeps rules 1 and 2, with no seam through a cookie, and no other cutter or division does too. Both are checked on every tray as it's set. The search behind that check is proved to miss no rival, whatever its cutter.
@@ -42,6 +47,7 @@ The proofs take the rules as `Division.divides` states them. They say nothing ab
 - Icing, stamping, copying borders, and finding the borders that stamps imply.
 - That hints never make a wrong step, and lead out of any mess.
 - All that the page draws and does: the pointer, touch, keys, undo, saving and a second tab.
+- That the buttons can be read. A page test can't see colors, so test/buttons.py reads them from screenshots of each screen.
 
 ## The code
 

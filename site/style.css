@@ -43,7 +43,6 @@ main { display: grid; grid-template-columns: minmax(0, 1fr) 21.5rem; gap: 1.5rem
 
 .counter { display: grid; grid-template: auto minmax(20rem, 1fr) auto / minmax(0, 1fr); gap: 0.6rem }
 .counter > header { display: flex; flex-wrap: wrap; align-items: center; justify-content: space-between }
-.tools button:not(.ghost) { border: 1px solid var(--paper-edge); background: var(--paper) }
 .tools { display: flex; gap: 0.3rem }
 .tray-title { display: flex; align-items: center }
 .tray-title hgroup { margin-right: 0.5rem }

@@ -1,0 +1,1 @@
+button { border: 1px solid var(--paper-edge); background: var(--paper) }
