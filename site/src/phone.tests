@@ -1,8 +1,13 @@
 // On a phone, the whole slab and the message line stay in sight, whichever control is used.
-import test_tabs { BoundingBox, BrowserTab, css, open_tab }
+import test_tabs { BoundingBox, BrowserTab, css, open_blank_tab, open_tab, role, wait }
 import ./player { click_at, drag_along, status }
 
 with test_tabs
+
+// Each has its width first. The short ones are what's left between a browser's bars, or
+// on a split screen.
+const upright = [(390, 800), (390, 664), (430, 932), (360, 640), (340, 700), (320, 520), (390, 380)]
+const sideways = [(844, 390), (932, 430), (800, 300), (667, 375), (568, 320)]
 
 data Phone { tab: BrowserTab, width: Int, height: Int }
 
@@ -39,7 +44,9 @@ test "upright, Stamp others solves the slab in plain sight" {
 }
 
 test "upright, a Giant stays in sight of the panel, with squares at least 24 pixels wide" {
-  phone = open_phone("/?size=giant&tray=3", 390, 800)
+  set_time_limit(2m)
+  (width, height) = each((390, 800), (360, 640))
+  phone = open_phone("/?size=giant&tray=3", width, height)
   click_at(phone.tab, 5.0, 5.0)
   for control in ["1 up", "Not here", "Flipped and turned left", "Copy borders"] {
     phone.play(control)
@@ -56,4 +63,80 @@ test "sideways, a hint's rings and its text are on the screen together" {
   phone.play("Hint")
   expect phone.tab.bounding_boxes(css(".spotlight")).all(ring => phone.shows(ring))
   phone.play("Stamp others")
+}
+
+// A touch screen makes the buttons and their words larger.
+fn on_each_phone(address: Str, has_touch: Bool, check: fn(Phone)) {
+  tab = open_blank_tab()
+  if has_touch { tab.add_touch_screen() }
+  tab.visit(address)
+  for (width, height) in upright[..] + sideways {
+    tab.resize(width, height)
+    check(Phone { tab, width, height })
+  }
+}
+
+test "no scrolling takes the slab out of sight or covers it, and none goes sideways" {
+  set_time_limit(4m)
+  (address, has_touch) =
+    each(("/", true), ("/?size=giant&tray=3", true), ("/?size=giant&tray=12", false))
+  on_each_phone(address, has_touch, phone => {
+    for distance in [-2000.0, 200.0, 2000.0] {
+      phone.tab.scroll_by(css(".tray"), 0.0, distance)
+      phone.expect_slab_in_sight()
+
+      // Hovering fails if something else is in the way.
+      for part in [".tray", ".status-line"] { phone.tab.hover(css(part)) }
+    }
+
+    expect not phone.tab.overflows_horizontally(css("html, .panel, .servings"))
+  })
+}
+
+test "each kind of control can be reached with the slab in sight" {
+  set_time_limit(4m)
+  on_each_phone("/?size=giant&tray=3", true, phone => {
+    click_at(phone.tab, 5.0, 5.0)
+    for control in [
+      "Cherry", "3 up", "Dough", "3 down", css(".way:nth-child(2)"), "Copy borders", "Stamp others",
+      "Hint", "Undo", "Redo", "Start over",
+    ] {
+      phone.play(control)
+    }
+  })
+}
+
+test "no tooltip covers the slab or the message line" {
+  set_time_limit(4m)
+  on_each_phone("/?size=giant&tray=3", false, phone => {
+    for control in ["Copy borders", "Stamp others", "Undo", "Redo", "Start over"] {
+      // Scrolling to the control may hide its tooltip until the pointer comes to it again.
+      button = role(:button, control)
+      for target in [button, css(".tally"), button] { phone.tab.hover(target) }
+      wait(500ms)
+      tip = phone.tab.bounding_box(role(:tooltip))
+      expect not phone.tab.bounding_boxes(css(".tray, .status-line")).any(it => it.overlaps(tip))
+    }
+  })
+}
+
+test "going back up the panel by keyboard shows each control, and the slab too" {
+  phone = open_phone("/?size=giant&tray=3", 390, 800)
+  phone.tab.focus("Stamp others")
+  while not phone.tab.is_focused("Hint") {
+    phone.tab.press("shift+tab")
+    phone.expect_slab_in_sight()
+    if phone.tab.is_focused(css("#board")) { continue }
+    (focused, line) =
+      (phone.tab.bounding_box(css(":focus")), phone.tab.bounding_box(css(".status-line")))
+    expect phone.shows(focused) and focused.y >= line.y + line.height
+  }
+}
+
+test "every hint of a game can be read whole, down to the last" {
+  set_time_limit(4m)
+  (width, height) = each((320, 520), (568, 320), (844, 390))
+  phone = open_phone("/?size=feast&tray=1", width, height)
+  while not phone.tab.is_disabled("Hint") { phone.play("Hint") }
+  for control in ["Line them up", "Bake another tray"] { phone.play(control) }
 }
