@@ -9,14 +9,13 @@
   --gingham: light-dark(#c9433f0b, #ffffff04);
   --paper: light-dark(#fffdf7, #2c231d);
   --paper-edge: light-dark(#e6d6ba, #4a3c31);
-}
-
-body {
-  background:
+  --tablecloth:
     repeating-linear-gradient(0deg, var(--gingham) 0 28px, transparent 28px 56px),
     repeating-linear-gradient(90deg, var(--gingham) 0 28px, transparent 28px 56px),
     var(--cloth);
 }
+
+body { background: var(--tablecloth) }
 
 .kitchen {
   display: grid;
@@ -49,6 +48,8 @@ main { display: grid; grid-template-columns: minmax(0, 1fr) 21.5rem; gap: 1.5rem
 .tray-title h2 { margin: 0; font-size: 1.15rem }
 .tray-title p { margin: 0; color: var(--muted-foreground); font-size: 0.85rem }
 
+.stage { display: contents }
+
 .tray {
   position: relative;
   border: 10px solid #5f7078;
@@ -78,12 +79,49 @@ main { display: grid; grid-template-columns: minmax(0, 1fr) 21.5rem; gap: 1.5rem
 .leaflet { width: min(42rem, 100vw - 1.5rem); max-width: none; border-radius: 20px; background: var(--paper) }
 .leaflet h2 { font-family: var(--font-heading); font-size: 1.4rem }
 
-@media (max-width: 52rem) {
-  .kitchen { gap: 0.6rem; padding: 0.6rem }
+@media (max-width: 52rem), (max-height: 32rem) {
+  .kitchen { gap: 0.5rem; padding: 0.5rem }
   .servings { order: 1; width: 100% }
-  main { grid-template-columns: minmax(0, 1fr); align-content: start; gap: 0.6rem }
-  .counter { grid-template-rows: none }
-  .tray { height: min(var(--slab-shape) * 96vw, 70dvh); border-width: 5px; border-radius: 22px }
+  .servings a { padding-inline: 0 }
+  main, .counter { display: contents }
+  .stage { display: grid; grid-template: minmax(0, 1fr) auto / minmax(0, 1fr); gap: 0.5rem }
+  .tray { border-width: 5px; border-radius: 22px }
+  .counter .tools { margin-left: auto }
+  .panel { padding-inline: 0.6rem }
+}
+
+/* On a phone that's upright, the slab and its message stick to the top, and the controls slide under them. */
+@media (max-width: 52rem) and (orientation: portrait), (width < 34rem) {
+  .kitchen { display: flex; flex-direction: column }
+  .counter > header, .panel { order: 1 }
+
+  /* The stage leaves 21rem for the controls, but not at the cost of a Giant's 24-pixel squares.
+     It always leaves room for the masthead. */
+  main { --stage-height: min(var(--slab-shape) * 96vw + 6rem, max(100svh - 21rem, 26.25rem), 100svh - 7rem) }
+
+  .stage {
+    position: sticky;
+    top: 0;
+    z-index: 3;
+    height: var(--stage-height);
+    margin: -0.5rem;
+    padding: 0.5rem;
+    background: var(--tablecloth);
+  }
+
+  /* A control that gets the focus comes out from under the stage. */
+  :is(.counter > header, .panel) * { scroll-margin-top: calc(var(--stage-height) + 0.5rem) }
+}
+
+/* On a phone that's sideways, they fill the left side, and everything else scrolls past on the right. */
+@media (orientation: landscape) and (width >= 34rem) and ((max-width: 52rem) or (max-height: 32rem)) {
+  .kitchen { grid-template: auto auto 1fr / minmax(0, 1fr) min(24rem, 53%) }
+  .stage { position: sticky; top: 0.5rem; grid-area: 1 / 1 / -1; height: calc(100dvh - 1rem) }
+  .masthead h1 { font-size: 1.05rem }
+  .wide-only { display: none }
+
+  /* A wider one would reach across to the slab. */
+  [role="tooltip"] { max-width: 8.5rem }
 }
 
 @media (prefers-reduced-motion: reduce) {

@@ -27,13 +27,15 @@ view Page() {
       <Servings/>
       <div class="tools"><Jar/><Help/></div>
     </header>
-    <main>
+    <main style.--slab-shape="{board.frame.height / board.frame.width}">
       <section class="counter" aria-label="The tray">
         <header><TrayTitle/><Toolbar/></header>
-        <div class="tray" style.--slab-shape="{board.frame.height / board.frame.width}">
-          if game.is_solved { <Cookies/> } else { <Board/> }
+        <div class="stage">
+          <div class="tray">
+            if game.is_solved { <Cookies/> } else { <Board/> }
+          </div>
+          <Status/>
         </div>
-        <Status/>
       </section>
       <aside class="panel">
         if game.is_solved { <Applause/> } else { <Bench/><Turner/> }

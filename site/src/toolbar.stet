@@ -1,4 +1,4 @@
-// The buttons above the tray, and the keyboard's shortcuts.
+// The tray's buttons, and the keyboard's shortcuts.
 import icons { Icon }
 import widgets/shortcuts { Command }
 import ./rules/work { Work }

@@ -67,7 +67,6 @@ class Tab:
         self.run(f"press({json.dumps(label)})")
 
     def click_slab(self, x, y):
-        self.run("scrollTo(0, 0)")
         point = self.run(f"new DOMPoint({x}, {y}).matrixTransform(board.getScreenCTM()).toJSON()")
         for kind in ["mousePressed", "mouseReleased"]:
             self.call("Input.dispatchMouseEvent", type=kind, x=point["x"], y=point["y"], button="left", clickCount=1)
