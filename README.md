@@ -23,9 +23,9 @@ There are four sizes, from 4 cookies of 4 squares to 14 of 7, each with an endle
 
 1. All the pieces match exactly, toppings included, and cover the slab without overlap.
 2. The cutter is one connected piece of at most seven squares, with one chip and one cherry.
-3. The setter reveals a seam wherever another cutter or another division would also fit, so there's one solution.
+3. The setter reveals just enough seams to leave one solution, and none that could be spared. A tray may have none.
 
-The brief could be read as asking for every border that a rival disputes. The setter shows only enough seams to rule out every rival, and none that could be spared, so some trays have none. Two solutions count as the same if they put every square in the same cookie.
+Two solutions count as the same if they put every square in the same cookie.
 
 ## On the screen
 
