@@ -1,6 +1,6 @@
 // On a phone, the whole slab and the message line stay in sight, whichever control is used.
 import test_tabs { BoundingBox, BrowserTab, css, open_blank_tab, open_tab, role, wait }
-import ./player { click_at, drag_along, status }
+import ./player { click_at, drag_along, status, tally, whole_but_undecided }
 
 with test_tabs
 
@@ -139,4 +139,17 @@ test "every hint of a game can be read whole, down to the last" {
   phone = open_phone("/?size=feast&tray=1", width, height)
   while not phone.tab.is_disabled("Hint") { phone.play("Hint") }
   for control in ["Line them up", "Bake another tray"] { phone.play(control) }
+}
+
+test "all of the message about a whole cutter can be read" {
+  set_time_limit(2m)
+  (width, height) = each((390, 800), (320, 520))
+  phone = open_phone("/?size=giant&tray=16", width, height)
+  drag_along(phone.tab, [
+    (1.0, 8.0), (0.0, 8.0), (3.0, 8.0), (2.0, 8.0), (2.0, 7.0), (1.0, 7.0), (1.0, 6.0),
+  ])
+  phone.play("Stamp others")
+  expect status(phone.tab) == "Stamped 9 cookies where the cutter fits only one way."
+  phone.play("Stamp others")
+  expect status(phone.tab) == whole_but_undecided and tally(phone.tab) == "10 of 14 cut out"
 }

@@ -47,3 +47,6 @@ pub fn is_iced(tab: BrowserTab, squares: [(Int, Int)]) -> Bool {
 pub fn ice_stem_of_c(tab: BrowserTab) { drag_along(tab, [(1.0, 2.0), (2.0, 2.0), (0.0, 2.0)]) }
 
 pub fn ice_foot_of_c(tab: BrowserTab) { drag_along(tab, [(0.0, 2.0), (0.0, 1.0)]) }
+
+pub const whole_but_undecided =
+  "The cutter is whole, but fits each bare chip in more than one way. Click a chip to try one."
