@@ -1,6 +1,18 @@
 // The message line never asks for more squares once the cutter has them all.
+import json
+import random
 import test_tabs { BrowserTab, css, open_tab }
 import ./player { click_at, drag_along, status, tally, whole_but_undecided }
+import ./rules/diary { Diary }
+import ./rules/grid { Direction, Square }
+import ./rules/moves
+import ./rules/pose { Pose }
+import ./rules/puzzle { Puzzle }
+import ./rules/samples { work_with }
+import ./rules/sketch { Mark }
+import ./rules/slab { Slab }
+import ./rules/tray { Tray }
+import ./rules/work { Work }
 
 with test_tabs
 
@@ -59,4 +71,157 @@ test "a whole cutter that's wrong gets the same message as a right one" {
   for square in ["1 right", "1 right, 1 up", "1 right, 1 down"] { tab.click(square) }
   tab.click("Stamp others")
   expect status(tab) == whole_but_undecided and tab.count(css(".stamp")) == 0
+}
+
+test "a cookie that's been cut out isn't to be copied into a whole cutter" {
+  tab = open_tab("/")
+  player.cut_out_c(tab)
+  for square in ["1 up", "1 down"] { tab.click(square) }
+  expect status(tab).ends_with("to copy it into the cutter.")
+  tab.click("1 left")
+  expect status(tab) == "That's a whole cutter. Does it fit on every chip?"
+}
+
+test "a square is to be dragged to only if that needs no more room in the cutter" {
+  how_to_ice = "To ice a square, drag to it from its cookie's chip."
+  tab = open_tab("/")
+  player.ice_stem_of_c(tab)
+  click_at(tab, 5.0, 1.0)
+  expect status(tab) == how_to_ice
+  player.ice_foot_of_c(tab)
+  click_at(tab, 5.0, 1.0)
+  expect status(tab) == how_to_ice
+
+  // The one cookie that could have covered the square now lies another way.
+  click_at(tab, 4.0, 2.0)
+  tab.click("Upright, doesn't fit")
+  click_at(tab, 1.0, 2.0)
+  click_at(tab, 5.0, 1.0)
+  expect status(tab)
+    == "The cutter is whole. To cover that square, turn a stamp or change the cutter."
+}
+
+test "a message goes when another tab changes the work that it was about, and not before" {
+  (first, second) = (open_tab("/"), open_tab(nibble_5))
+  first.click("Cherry")
+  first.click("1 right")
+  first.click("Stamp others")
+  second.click("1 up")
+  expect status(first).ends_with("Add to it first.")
+  second.visit("/?size=nibble&tray=1")
+  for square in ["1 left", "1 left, 1 up"] { second.click(square) }
+  expect status(first) == "That's a whole cutter. Does it fit on every chip?"
+}
+
+// How each line begins that asks for no more squares. Any other has to be read, and added here,
+// before it can be shown beside a whole cutter.
+const suits_a_whole_cutter: List<Text> = [
+  "That's a whole cutter.",
+  "The cutter is whole",
+  "The cutter already has",
+  "Stamped ",
+  "Every chip has a stamp",
+  "Every cookie matches",
+  "A stamp with a red edge",
+  "The burnt piece",
+  "The cookies that you've cut out don't",
+  "Your cutter fits on this chip",
+  "Your cutter covers",
+  "This cookie is turned",
+  "Only this chip's cookie",
+  "A peek at the answer: this cookie lies",
+  "These two squares",
+  "The cutter has all its squares.",
+  "Your cutter doesn't fit",
+  "A cookie has only",
+  "A cookie can't cross",
+  "That square is already",
+  "That's too far",
+]
+
+// The cutter is right, or else grown at random. Some chips are stamped, in any orientation, and a
+// cookie may be cut out.
+fn work_with_whole_cutter(puzzle: Puzzle, edit rng: random.Rng) -> Work {
+  (slab, answer) = (puzzle.slab, puzzle.answer)
+  var work = if rng.chance(0.5) { work_with(answer.cutter, []) } else { Work {} }
+  while work.sketch.size() < slab.cookie_size() {
+    room = work.sketch.frontier(slab.cookie_size())
+    mark = if rng.chance(0.3) { Mark.cherry } else { :dough }
+    work.sketch.set(room[rng.below(room.size)], mark, slab.cookie_size())
+  }
+
+  for pose in answer.poses[..rng.below(3) * answer.poses.size / 2] {
+    work.stamp(if rng.chance(0.3) { Pose.all_at(pose.chip)[rng.below(8)] } else { pose })
+  }
+
+  if rng.chance(0.5) {
+    cookie = answer.cutter.cookie(answer.poses[0])
+    for edge in slab.inner_edges() {
+      if cookie.has(edge.first) != cookie.has(edge.second) { work.set_cut(slab, edge, true) }
+    }
+  }
+
+  work
+}
+
+fn is_iced_from_some_chip(work: Work, slab: Slab, square: Square) -> Bool {
+  slab.chips().any(chip => {
+    var trial = copy work
+    moves.ice(edit trial, slab, chip, [square]) catch _ { return false }
+    true
+  })
+}
+
+fn saved_work(tab: BrowserTab, tray: Tray) -> Work {
+  json.decode<Diary>(tab.stored(:local, "diary") else panic("it was stored")).works[tray]
+}
+
+fn expect_no_call_for_more(line: Str) {
+  expect suits_a_whole_cutter.any(start => line.starts_with(start))
+}
+
+// Walks the keyboard's cursor a little way at random, and clicks the square that it comes to.
+fn click_nearby(tab: BrowserTab, slab: Slab, edit cursor: Square, edit rng: random.Rng) {
+  for _ in 0..4 {
+    direction = Direction.all[rng.below(4)]
+    tab.press_in(css("#board"), direction.name)
+    if slab.has(cursor.step(direction)) { cursor = cursor.step(direction) }
+  }
+
+  tab.press("enter")
+}
+
+test "whatever a whole cutter is like, and whatever is pressed, the line asks for no more squares" {
+  set_time_limit(4m)
+  tray = Tray { serving: each(:nibble, :snack), number: each(1..=8) }
+  puzzle = tray.puzzle()
+  slab = puzzle.slab
+  var rng = random.new(tray.number), cursor = slab.chips()[0]
+  tab = open_tab("/?size={tray.serving.name}&tray={tray.number}")
+  tab.click("Stamp others")
+  for _ in 0..8 {
+    // The work comes from another tab, while the last message is still up.
+    var diary = Diary {}
+    diary.record(tray, work_with_whole_cutter(puzzle, edit rng))
+    tab.store(:local, "diary", json.encode(diary))
+    expect_no_call_for_more(status(tab))
+
+    for _ in 0..6 {
+      if tab.is_disabled("Hint") { break }
+      if rng.chance(0.4) {
+        click_nearby(tab, slab, edit cursor, edit rng)
+      } else {
+        // These are Stamp others, Copy borders and Hint.
+        tab.press_in(css("#board"), ["s", "s", "c", "h"][rng.below(4)])
+      }
+
+      work = saved_work(tab, tray)
+      if work.sketch.size() < slab.cookie_size() { break }
+      if status(tab).starts_with("To ice a square") {
+        expect is_iced_from_some_chip(work, slab, cursor)
+      } else {
+        expect_no_call_for_more(status(tab))
+      }
+    }
+  }
 }
