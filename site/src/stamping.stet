@@ -77,7 +77,13 @@ pub fn stamp_known() {
 
   known = game.work.known_poses(game.slab)
   if known.is_empty() {
-    return game.say("The cutter still fits each bare chip in more than one way. Add to it first.")
+    return game.say(
+      if game.work.has_whole_cutter(game.slab) {
+        "The cutter is whole, but fits each bare chip in more than one way. Click a chip to try one."
+      } else {
+        "The cutter still fits each bare chip in more than one way. Add to it first."
+      }
+    )
   }
 
   game.change(work => for pose in known { work.stamp(pose) })

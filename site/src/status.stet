@@ -35,9 +35,7 @@ fn advice() -> Text {
     return "Drag from a chip over the squares that must be in its cookie, or drag along the lines to cut."
   }
 
-  if work.sketch.size() == game.slab.cookie_size() {
-    return "That's a whole cutter. Does it fit on every chip?"
-  }
+  if work.has_whole_cutter(game.slab) { return "That's a whole cutter. Does it fit on every chip?" }
 
   "Click a chip to stamp your cutter on it. Whatever you add to one cookie shows on them all."
 }

@@ -66,6 +66,9 @@ pub fn Work.misfits(self, slab: Slab) -> List<Pose> {
   @poses().filter(pose => not @ways_at(slab, pose.chip).has(pose))
 }
 
+// Whether the cutter has all its squares, be they right or wrong.
+pub fn Work.has_whole_cutter(self, slab: Slab) -> Bool { @sketch.size() == slab.cookie_size() }
+
 pub fn Work.bare_chips(self, slab: Slab) -> List<Square> {
   slab.chips().filter(chip => not @stamps.has(chip))
 }
@@ -89,6 +92,6 @@ pub fn Work.borders(self, slab: Slab) -> List<Edge> {
 fn Work.ends_between(self, slab: Slab, inside: Square, outside: Square) -> Bool {
   @poses_over(inside).any(pose => match @sketch.mark_at(pose.offset_of(outside)) {
     some(mark) => mark == :gap
-    none => @sketch.size() == slab.cookie_size() or not @poses_over(outside).is_empty()
+    none => @has_whole_cutter(slab) or not @poses_over(outside).is_empty()
   })
 }
