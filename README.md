@@ -29,7 +29,8 @@ Two solutions count as the same if they put every square in the same cookie.
 
 ## On the screen
 
-- The page never tells you to add to a cutter that has all its squares, be it right or wrong. If *Stamp others* finds that such a cutter fits every bare chip in more than one way, it changes nothing, and says to click a chip.
+- The page never tells you to add to a cutter that has all its squares, be it right or wrong. If *Stamp others* finds that such a cutter fits every bare chip in more than one way, it changes nothing, and says to click a chip. A click on a square that it can't cover from any bare chip says to turn a stamp or change the cutter.
+- A message about a move goes when another tab changes the same tray.
 - Every button that can be pressed is easy to read, in light and dark mode and in the dialogs. Its words have a contrast of at least 4.5 to 1, or its icon 3 to 1. The squares of the cutter's grid are blank until they're marked.
 - On a phone, the whole slab and the message line stay on the screen, uncovered, while any move is made. Upright, they stick to the top and the controls scroll under them. Sideways, they fill the left and the controls scroll on the right. Nothing scrolls sideways.
 - Upright, at 360 by 640 or more, the squares of Giant no. 3 are at least 24 pixels wide. A wider slab or a smaller window gets smaller squares, so that the slab stays whole.
@@ -50,6 +51,7 @@ The proofs take the rules as `Division.divides` states them. They say nothing ab
 - Icing, stamping, copying borders, and finding the borders that stamps imply.
 - That hints never make a wrong step, and lead out of any mess.
 - All that the page draws and does: the pointer, touch, keys, undo, saving and a second tab.
+- That no message asks you to add to a whole cutter, which is tried with random cutters, stamps and moves on 16 trays.
 - That the buttons can be read. A page test can't see colors, so test/buttons.py reads them from screenshots of each screen.
 - That the slab stays in sight on a phone, which is tried in twelve sizes of window.
 

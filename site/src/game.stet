@@ -32,14 +32,17 @@ pub live pieces = pieces_of(@slab, @work.borders(@slab))
 pub live is_solved = are_solution(@pieces, @puzzle)
 
 // What the page has to say about the last move, such as why it was refused.
-pub data Notice { text: Text, spotlight: List<Square> = [] }
+pub data Notice { text: Text, about: Work, spotlight: List<Square> = [] }
 
-pub var notice: Notice? = none
+var last_notice: Notice? = none
+
+// Another tab may have changed the work since, and then the notice is out of date.
+pub live notice = if @last_notice?.about == @work { @last_notice } else { none }
 
 task change_trays {
   restart on @tray
 
-  @notice = none
+  @last_notice = none
   @history.clear()
 }
 
@@ -63,7 +66,7 @@ pub fn redo_move() {
 }
 
 fn step_to(take changed: Work) {
-  @notice = none
+  @last_notice = none
   if changed == @work { return }
   @history.record(@work)
   save(changed)
@@ -71,7 +74,7 @@ fn step_to(take changed: Work) {
 
 fn save(take changed: Work) {
   played = @tray
-  @notice = none
+  @last_notice = none
   solves = are_solution(pieces_of(@slab, changed.borders(@slab)), @puzzle)
   cutter = @puzzle.answer.cutter
   @saved.change(it => {
@@ -80,12 +83,12 @@ fn save(take changed: Work) {
   })
 }
 
-pub fn say(text: Str) { @notice = Notice { text } }
+pub fn say(text: Str) { @last_notice = Notice { text, about: @work } }
 
 pub fn take_hint() {
   hint = hint_for(@work, @puzzle) else return
   change(work => hint.step.apply(edit work, @slab))
-  @notice = Notice { text: hint.text, spotlight: hint.spotlight }
+  @last_notice = Notice { text: hint.text, about: @work, spotlight: hint.spotlight }
 }
 
 fn addressed_tray() -> Tray? {

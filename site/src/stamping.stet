@@ -31,7 +31,13 @@ pub fn tap(square: Square) {
   } else if @selected is some(chip) and square.neighbors().any(next => cookie_at(next) == chip) {
     game.change(work => moves.ice(edit work, game.slab, chip, [square]))
   } else if game.slab.has(square) {
-    game.say("To ice a square, drag to it from its cookie's chip.")
+    game.say(
+      if game.work.is_out_of_reach(game.slab, square) {
+        "The cutter is whole. To cover that square, turn a stamp or change the cutter."
+      } else {
+        "To ice a square, drag to it from its cookie's chip."
+      }
+    )
   }
 }
 

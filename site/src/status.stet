@@ -27,6 +27,8 @@ fn advice() -> Text {
     return "The cookies that you've cut out don't all match."
   }
 
+  if work.has_whole_cutter(game.slab) { return "That's a whole cutter. Does it fit on every chip?" }
+
   if work.stamps.is_empty() and not @cookies.is_empty() {
     return "Click the chip of a cookie that you've cut out, to copy it into the cutter."
   }
@@ -34,8 +36,6 @@ fn advice() -> Text {
   if work.sketch.size() == 1 {
     return "Drag from a chip over the squares that must be in its cookie, or drag along the lines to cut."
   }
-
-  if work.has_whole_cutter(game.slab) { return "That's a whole cutter. Does it fit on every chip?" }
 
   "Click a chip to stamp your cutter on it. Whatever you add to one cookie shows on them all."
 }

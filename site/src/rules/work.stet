@@ -79,6 +79,13 @@ pub fn Work.known_poses(self, slab: Slab) -> List<Pose> {
     .filter_map(chip => if @ways_at(slab, chip) is [only] { some(only) } else { none })
 }
 
+// Whether the cutter can't grow, and wouldn't cover the square from any bare chip.
+pub fn Work.is_out_of_reach(self, slab: Slab, square: Square) -> Bool {
+  @has_whole_cutter(slab)
+    and not @bare_chips(slab)
+      .any(chip => @ways_at(slab, chip).any(way => @sketch.cutter.covers(way, square)))
+}
+
 // A border is a seam, a cut, or a side of a stamped cookie that's known to end there.
 pub fn Work.borders(self, slab: Slab) -> List<Edge> {
   slab.inner_edges().filter(edge => {
