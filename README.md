@@ -40,6 +40,7 @@ Two solutions count as the same if they put every square in the same cookie.
 - A `Puzzle` can't exist unless its answer keeps rules 1 and 2, with no seam through a cookie, and no other cutter or division does too. Both are checked on every tray as it's set. The search behind that check is proved to miss no rival, whatever its cutter.
 - The player's cutter always has its chip and at most seven squares, and no square is both in it and ruled out. A mark that's refused changes nothing, and one that's accepted is there afterward.
 - If the player has placed the cherry and made no mistake, a cookie's true orientation is always among those that fit its chip. So where only one fits, it's the right one. That wrong ones are ruled out is only tested.
+- *Stamp others* chooses just those bare chips where the cutter fits in one way, and chooses that way. Putting the stamps down, and stopping if some chip has no way at all, are only tested.
 - Turning or flipping keeps neighboring squares together, and placing a square on the slab can be undone exactly.
 
 The proofs take the rules as `Division.divides` states them. They say nothing about a call that panics, as one would with coordinates that overflow 64 bits.
