@@ -29,7 +29,7 @@ Two solutions count as the same if they put every square in the same cookie.
 
 ## On the screen
 
-- The page never tells you to add to a cutter that has all its squares, be it right or wrong. If *Stamp others* finds that such a cutter fits every bare chip in more than one way, it changes nothing, and says to click a chip. A click on a square that it can't cover from any bare chip says to turn a stamp or change the cutter.
+- The page never tells you to add to a cutter that has all its squares, be it right or wrong. If *Stamp others* finds that such a cutter fits every bare chip in more than one way, it changes nothing, and says to click a chip. A click on a square that it can't cover from any bare chip says to turn a stamp or change the cutter. A hint that adds the last square still gives its reason, such as "The cutter needs another square".
 - A message about a move goes when another tab changes the same tray.
 - Every button that can be pressed is easy to read, in light and dark mode and in the dialogs. Its words have a contrast of at least 4.5 to 1, or its icon 3 to 1. The squares of the cutter's grid are blank until they're marked.
 - On a phone, the whole slab and the message line stay on the screen, uncovered, while any move is made. Upright, they stick to the top and the controls scroll under them. Sideways, they fill the left and the controls scroll on the right. Nothing scrolls sideways.
