@@ -12,7 +12,8 @@ const center = Square { x: 0, y: 0 }
 pub fn bake(size: Int, cookies: Int, cutters_tried: Int, edit rng: Rng) -> Division {
   require size >= 3 and cutters_tried >= 1
 
-  in_pairs = cookies % 2 == 0 and rng.chance(0.5)
+  // Stet promises that `float` and `below` stay the same from release to release, but not `chance`.
+  in_pairs = cookies % 2 == 0 and rng.float() < 0.5
   var batches = List<Division>()
   for _ in 0..cutters_tried {
     cutter = invent_cutter(size, edit rng)
