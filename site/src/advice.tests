@@ -2,7 +2,7 @@
 import json
 import random
 import test_tabs { BrowserTab, css, open_tab }
-import ./player { click_at, drag_along, status, tally, whole_but_undecided }
+import ./player { click_at, drag_along, status, store_work, tally, whole_but_undecided }
 import ./rules/diary { Diary }
 import ./rules/grid { Direction, Square }
 import ./rules/moves
@@ -201,9 +201,7 @@ test "whatever a whole cutter is like, and whatever is pressed, the line asks fo
   tab.click("Stamp others")
   for _ in 0..8 {
     // The work comes from another tab, while the last message is still up.
-    var diary = Diary {}
-    diary.record(tray, work_with_whole_cutter(puzzle, edit rng))
-    tab.store(:local, "diary", json.encode(diary))
+    store_work(tab, tray, work_with_whole_cutter(puzzle, edit rng))
     expect_no_call_for_more(status(tab))
 
     for _ in 0..6 {

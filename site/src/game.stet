@@ -28,8 +28,9 @@ pub live work = if @diary.works.get(@tray) is some(kept) and kept.belongs_on(@sl
   Work {}
 }
 
-pub live pieces = pieces_of(@slab, @work.borders(@slab))
-pub live is_solved = are_solution(@pieces, @puzzle)
+live borders = @work.borders(@slab)
+pub live pieces = pieces_of(@slab, @borders)
+pub live is_solved = are_solution(@borders, @puzzle)
 
 // What the page has to say about the last move, such as why it was refused.
 pub data Notice { text: Text, about: Work, spotlight: List<Square> = [] }
@@ -75,7 +76,7 @@ fn step_to(take changed: Work) {
 fn save(take changed: Work) {
   played = @tray
   @last_notice = none
-  solves = are_solution(pieces_of(@slab, changed.borders(@slab)), @puzzle)
+  solves = are_solution(changed.borders(@slab), @puzzle)
   cutter = @puzzle.answer.cutter
   @saved.change(it => {
     it.record(played, changed)

@@ -4,9 +4,13 @@
 //     0   .o*.      AAAB
 //     1  ..*o..    CABBBD
 //     2  .o**o.    CCCDDD
+import json
 import test_tabs { BrowserTab, css }
 import ./art/paths
+import ./rules/diary { Diary }
 import ./rules/grid { Square }
+import ./rules/tray { Tray }
+import ./rules/work { Work }
 
 pub fn hold_along(tab: BrowserTab, points: [(F64, F64)]) {
   tab.point_at(css("#board"), points[0].0, points[0].1)
@@ -50,3 +54,10 @@ pub fn ice_foot_of_c(tab: BrowserTab) { drag_along(tab, [(0.0, 2.0), (0.0, 1.0)]
 
 pub const whole_but_undecided =
   "The cutter is whole, but fits each bare chip in more than one way. Click a chip to try one."
+
+// The page hears of it as if another tab had made the moves.
+pub fn store_work(tab: BrowserTab, tray: Tray, work: Work) {
+  var diary = Diary {}
+  diary.record(tray, work)
+  tab.store(:local, "diary", json.encode(diary))
+}

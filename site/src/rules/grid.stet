@@ -32,7 +32,15 @@ pub fn Square.direction_to(self, goal: Square) -> Direction? {
   Direction.all.first_where(direction => (direction.x, direction.y) == heading)
 }
 
-pub fn Square.neighbors(self) -> List<Square> { Direction.all.map(direction => @step(direction)) }
+pub fn Square.neighbors(self) -> List<Square> {
+  claim every other: Square { result.has(other) == are_side_by_side(self, other) }
+
+  [@step(:up), @step(:right), @step(:down), @step(:left)]
+}
+
+pub spec fn are_side_by_side(a: Square, b: Square) -> Bool {
+  (a.x - b.x).abs() + (a.y - b.y).abs() == 1
+}
 
 pub fn Offset.new(x: Int, y: Int) -> Offset { Offset { x, y } }
 

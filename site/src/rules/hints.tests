@@ -1,5 +1,5 @@
 import ./samples
-import ./pieces { are_solution, pieces_of }
+import ./pieces { are_solution }
 import ./tray { Serving, Tray }
 
 fn hints_to_the_end(take work: Work, puzzle: Puzzle) -> List<Hint> {
@@ -10,7 +10,7 @@ fn hints_to_the_end(take work: Work, puzzle: Puzzle) -> List<Hint> {
     expect hints.size < 200
   }
 
-  expect are_solution(pieces_of(puzzle.slab, work.borders(puzzle.slab)), puzzle)
+  expect are_solution(work.borders(puzzle.slab), puzzle)
   hints
 }
 

@@ -1,6 +1,6 @@
 // A slow, plain solver for the tests to compare with. It knows nothing of cutters or poses: it
 // tries every way to cut the slab into connected pieces, and compares the pieces' pictures.
-import ./grid { Square }
+import ./grid { Edge, Square }
 import ./slab { Slab }
 
 // Every solution, each as a list of pieces.
@@ -71,4 +71,25 @@ fn picture(slab: Slab, piece: [Square]) -> List<(Int, Int, Int)> {
   }
 
   images.sorted()[0]
+}
+
+// The lines that part these pieces.
+pub fn lines_between(pieces: [List<Square>], slab: Slab) -> List<Edge> {
+  slab.inner_edges()
+    .filter(edge => not pieces.any(piece => piece.has(edge.first) and piece.has(edge.second)))
+}
+
+// Each square starts as a piece, and two become one wherever they touch without a border.
+pub fn pieces_left_by(borders: [Edge], slab: Slab) -> Set<List<Square>> {
+  var pieces = slab.squares().map(square => [square].list())
+  for a in slab.squares() {
+    for b in [Square(a.x + 1, a.y), Square(a.x, a.y + 1)] {
+      if not slab.has(b) or borders.has(Edge { first: a, second: b }) { continue }
+      merged = pieces.filter(piece => piece.has(a) or piece.has(b)).flatten()
+      pieces.retain(piece => not piece.has(a) and not piece.has(b))
+      pieces.push(in_order(merged))
+    }
+  }
+
+  Set.of(pieces)
 }

@@ -1,6 +1,8 @@
 // The pieces that the player's borders cut the slab into, and whether they're right.
 import ./cutter { Cutter }
+import ./division { Division }
 import ./grid { Edge, Square }
+import ./piece_proofs { are_fused, cuts_out, has_one_owner, holds_together, is_piece }
 import ./pose { Pose }
 import ./puzzle { Puzzle }
 import ./slab { Slab, Topping }
@@ -8,22 +10,63 @@ import ./slab { Slab, Topping }
 pub data Piece { squares: List<Square> }
 
 pub fn pieces_of(slab: Slab, borders: [Edge]) -> List<Piece> {
+  claim every piece in result { is_piece(piece.squares, slab, borders) }
+  claim every square in slab.squares() {
+    any piece in result { piece.squares.has(square) }
+  }
+
   walls = Set.of(borders)
   var pieces = List<Piece>()
-  for square in slab.squares() {
+  for at, square in slab.squares() {
+    invariant every piece in pieces { is_piece(piece.squares, slab, borders) }
+    invariant every done in slab.squares()[..at] {
+      any piece in pieces { piece.squares.has(done) }
+    }
+
     if not pieces.any(piece => piece.squares.has(square)) {
-      pieces.push(piece_around(square, slab, walls))
+      pieces.push(piece_around(square, slab, walls, proof_only(borders)))
     }
   }
 
   pieces
 }
 
-fn piece_around(start: Square, slab: Slab, walls: Set<Edge>) -> Piece {
+fn piece_around(
+  start: Square,
+  slab: Slab,
+  walls: Set<Edge>,
+  borders: ProofOnly<List<Edge>>,
+) -> Piece {
+  proved require slab.has(start) and every edge: Edge { walls.has(edge) == borders.has(edge) }
+  claim result.squares.has(start) and is_piece(result.squares, slab, borders)
+
   var squares = [start].list(), unvisited = [start].list()
   while unvisited.pop() is some(square) {
-    for next in square.neighbors() {
+    invariant squares.has(start) and every a in squares { slab.has(a) }
+    invariant every a in unvisited { squares.has(a) }
+    invariant holds_together(squares, slab, borders)
+    invariant every a in squares {
+      unvisited.has(a) or every b: Square {
+        if are_fused(a, b, slab, borders) { squares.has(b) }
+      }
+    }
+
+    for at, next in square.neighbors() {
+      invariant squares.has(start) and squares.has(square) and every a in squares { slab.has(a) }
+      invariant every a in unvisited { squares.has(a) }
+      invariant holds_together(squares, slab, borders)
+      invariant every a in squares {
+        a == square or unvisited.has(a) or every b: Square {
+          if are_fused(a, b, slab, borders) { squares.has(b) }
+        }
+      }
+
+      invariant every b in square.neighbors()[..at] {
+        if are_fused(square, b, slab, borders) { squares.has(b) }
+      }
+
       if slab.has(next) and not walls.has(Edge.between(square, next)) and not squares.has(next) {
+        proof piece_proofs.a_fused_square_is_held(squares, square, next, slab, borders)
         squares.push(next)
         unvisited.push(next)
       }
@@ -63,8 +106,57 @@ pub fn all_match(cookies: [Piece], slab: Slab) -> Bool {
   cookies.all(cookie => cutters.has(cookie.cutters(slab)[0]))
 }
 
-// A puzzle has one solution, so the pieces keep the rules just when they're the answer's cookies.
-pub fn are_solution(pieces: [Piece], puzzle: Puzzle) -> Bool {
-  cookies = puzzle.answer.poses.map(pose => Set.of(puzzle.answer.cutter.cookie(pose)))
-  pieces.size == cookies.size and pieces.all(piece => cookies.has(Set.of(piece.squares)))
+// Whether the borders cut the slab into cookies that keep the rules. A puzzle has one solution, so
+// it's enough to compare the pieces with the answer's cookies.
+pub fn are_solution(borders: [Edge], puzzle: Puzzle) -> Bool {
+  claim if result { cuts_out(puzzle.answer, puzzle.slab, borders) }
+  claim every division: Division {
+    if division.divides(puzzle.slab) and cuts_out(division, puzzle.slab, borders) { result }
+  }
+
+  (slab, answer) = (puzzle.slab, puzzle.answer)
+  pieces = pieces_of(slab, borders)
+  if pieces.first_where(piece => not piece.is_cookie_of(answer)) is some(wrong) {
+    prove every division: Division {
+      if division.divides(slab) and cuts_out(division, slab, borders) { false }
+    } by {
+      piece_proofs.every_solution_is_cut_out_alike(division, puzzle, borders)
+      piece_proofs.each_piece_is_a_cookie(wrong.squares, answer, slab, borders)
+    }
+
+    return false
+  }
+
+  prove every square in slab.squares() {
+    any piece in pieces {
+      piece.squares.has(square) and has_one_owner(piece.squares, answer)
+    }
+  }
+
+  prove every piece in pieces {
+    every a in piece.squares {
+      every b in slab.squares() {
+        if are_fused(a, b, slab, borders) { answer.chip_of(a) == answer.chip_of(b) }
+      }
+    }
+  }
+
+  prove piece_proofs.no_cookies_stick(answer, slab, borders)
+  prove every lifted: List<Square> {
+    if piece_proofs.comes_away(lifted, slab, borders) {
+      every square in slab.squares() {
+        answer.chip_of(square) is some(chip) and lifted.has(chip) == lifted.has(square)
+      }
+    }
+  }
+
+  prove piece_proofs.no_cookie_breaks(answer, slab, borders)
+  true
+}
+
+fn Piece.is_cookie_of(self, division: Division) -> Bool {
+  claim result == has_one_owner(@squares, division)
+
+  chip = division.chip_of(@squares.first() else return false) else return false
+  @squares.has(chip) and @squares.all(square => division.chip_of(square) == chip)
 }

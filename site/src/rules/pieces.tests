@@ -1,5 +1,6 @@
 import ./model
 import ./samples { below, right_of, slab_of, two_ells }
+import ./tray { Serving, Tray }
 
 test "a cut that doesn't go all the way through leaves one piece" {
   slab = slab_of(["o*", "*o"])
@@ -36,10 +37,40 @@ test "of all the ways to cut a small slab, just those that the plain solver allo
     }
 
     pieces = pieces_of(puzzle.slab, borders)
-    expect are_solution(pieces, puzzle)
+    expect are_solution(borders, puzzle)
       == allowed.has(pieces.map(piece => model.in_order(piece.squares)))
-    if are_solution(pieces, puzzle) { wins += 1 }
+    if are_solution(borders, puzzle) { wins += 1 }
   }
 
   expect wins == 1
+}
+
+// The near misses are the solution with one line changed, and each way of cutting that only the
+// seams rule out.
+test "on real trays, a near miss is a solution just when the plain solver says so" {
+  set_time_limit(2m)
+  var nicked = 0, rivals = 0
+  for (serving, count) in [(Serving.nibble, 12), (:snack, 8), (:feast, 4), (:giant, 1)] {
+    for number in 1..=count {
+      puzzle = Tray { serving, number }.puzzle()
+      slab = puzzle.slab
+      [cookies] = model.solutions(slab) else panic("a tray has one solution")
+      right = model.lines_between(cookies, slab)
+      expect are_solution(right, puzzle)
+      for changed in slab.inner_edges() {
+        borders = slab.inner_edges().filter(edge => right.has(edge) != (edge == changed))
+        is_solved = model.pieces_left_by(borders, slab) == Set.of(cookies)
+        expect are_solution(borders, puzzle) == is_solved
+        if is_solved { nicked += 1 }
+      }
+
+      for pieces in model.solutions(Slab { ..slab, seams: [] }) {
+        if pieces == cookies { continue }
+        expect not are_solution(model.lines_between(pieces, slab), puzzle)
+        rivals += 1
+      }
+    }
+  }
+
+  expect nicked > 0 and rivals > 0
 }

@@ -8,7 +8,9 @@ pub type Puzzle { pub readonly slab: Slab, pub readonly answer: Division }
   claim @answer.divides(@slab)
   // No other cutter, and no other way to lay this one, fits the slab and its seams.
   claim every other: Division {
-    if other.divides(@slab) and other.agrees_with(@answer, @slab) returns agrees { agrees }
+    if other.divides(@slab) {
+      every square in @slab.squares() { other.chip_of(square) == @answer.chip_of(square) }
+    }
   }
 
 // Returns none if the cookies break a rule, as by overlapping.

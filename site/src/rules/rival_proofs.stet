@@ -6,7 +6,8 @@ import ./pose { Pose }
 import ./slab { Slab }
 
 pub spec fn is_rival(other: Division, slab: Slab, answer: Division) -> Bool {
-  other.divides(slab) and not other.agrees_with(answer, slab)
+  other.divides(slab)
+    and any square in slab.squares() { other.chip_of(square) != answer.chip_of(square) }
 }
 
 pub spec fn is_within<T: Equal>(few: [T], many: [T]) -> Bool {

@@ -183,7 +183,7 @@ fn Search.cover(self, placed: Division, poses: [Pose]) -> Division? {
     if not placed.agrees_with(@answer, @slab) { return placed }
     prove every other: Division {
       if other.divides(@slab) and finishes(other, placed, poses) {
-        other.agrees_with(@answer, @slab)
+        not is_rival(other, @slab, @answer)
       }
     } by {
       prove every square in @slab.squares() { other.chip_of(square) == placed.chip_of(square) } by {
