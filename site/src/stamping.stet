@@ -74,26 +74,23 @@ pub fn copy_borders() {
 }
 
 pub fn stamp_known() {
-  bare = game.work.bare_chips(game.slab)
-  if bare.is_empty() { return game.say("Every chip has a stamp already.") }
-  if bare.first_where(chip => game.work.ways_at(game.slab, chip).is_empty()) is some(stranded) {
-    @selected = stranded
-    return game.say(Refusal.no_fit.message)
-  }
-
-  known = game.work.known_poses(game.slab)
-  if known.is_empty() {
-    return game.say(
+  var stamped = copy game.work
+  match moves.stamp_known(edit stamped, game.slab) {
+    :no_bare_chips => game.say("Every chip has a stamp already.")
+    :stranded(chip) => {
+      @selected = chip
+      game.say(Refusal.no_fit.message)
+    }
+    :undecided => game.say(
       if game.work.has_whole_cutter(game.slab) {
         "The cutter is whole, but fits each bare chip in more than one way. Click a chip to try one."
       } else {
         "The cutter still fits each bare chip in more than one way. Add to it first."
       }
     )
+    :stamped(count) => {
+      game.change(work => work = copy stamped)
+      game.say("Stamped {count.with_noun("cookie", "cookies")} where the cutter fits only one way.")
+    }
   }
-
-  game.change(work => for pose in known { work.stamp(pose) })
-  game.say(
-    "Stamped {known.size.with_noun("cookie", "cookies")} where the cutter fits only one way."
-  )
 }

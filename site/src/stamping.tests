@@ -121,3 +121,14 @@ test "if the cutter can't fit some chip, stamping the others picks that one and 
   expect tab.count(css(".stamp")) == 1 and tab.count(css(".selected[cx='2'][cy='0']")) == 1
   expect tab.texts(css(".way-count")) == ["Doesn't fit this chip"]
 }
+
+test "with no cherry placed, stamping the others puts down just the stamps that it counts" {
+  tab = open_tab("/")
+  for square in ["1 left", "1 left, 1 up"] { tab.click(square) }
+  tab.click("Stamp others")
+  expect status(tab) == "Stamped 2 cookies where the cutter fits only one way."
+  expect tab.count(css(".stamp")) == 2
+  expect is_iced(tab, [(2, 0), (1, 0), (1, 1)]) and is_iced(tab, [(3, 1), (4, 1), (4, 0)])
+  tab.click("Undo")
+  expect tab.count(css(".stamp")) == 0 and tab.is_visible("1 left, 1 up: Dough")
+}

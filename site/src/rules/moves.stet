@@ -1,10 +1,12 @@
 // The moves that carry knowledge between a cookie on the slab and the cutter. A move that fails may
 // leave the work half changed, so callers make it on a copy.
+import ./division { Division }
 import ./grid { Edge, Square }
 import ./pieces { pieces_of }
 import ./pose { Pose }
 import ./sketch { Refusal }
 import ./slab { Slab }
+import ./stamp_proofs { has_just_gained, is_right_so_far }
 import ./work { Work }
 
 // Adds squares of the slab to a chip's cookie, and so to the cutter. A chip with no stamp gets the
@@ -57,6 +59,65 @@ pub fn turn(edit work: Work, slab: Slab, chip: Square) {
   current = work.pose_at(chip) else return work.stamp(ways.first() else fail Refusal.no_fit)
   next = if ways.find(current) is some(at) { at + 1 } else { 0 }
   if ways.get(next) is some(pose) { work.stamp(pose) } else { work.lift(chip) }
+}
+
+// What came of Stamp others. A chip is stranded if the cutter doesn't fit it in any way.
+pub type Stamping = stamped(count: Int) | no_bare_chips | stranded(Square) | undecided
+
+// Stamps each bare chip where the cutter fits in only one way, unless some chip is stranded.
+pub fn stamp_known(edit work: Work, slab: Slab) -> Stamping {
+  spec before = old work
+  spec known = before.known_poses(slab)
+  claim (result is :stranded(_))
+    == any chip in before.bare_chips(slab) { before.ways_at(slab, chip).is_empty() }
+  claim match result {
+    :stamped(count) => count == known.size and count > 0 and has_just_gained(work, before, known)
+    :stranded(chip) => identical(work, before)
+      and before.bare_chips(slab).has(chip)
+      and before.ways_at(slab, chip).is_empty()
+    :no_bare_chips => identical(work, before) and before.bare_chips(slab).is_empty()
+    :undecided =>
+      identical(work, before) and known.is_empty() and not before.bare_chips(slab).is_empty()
+  }
+
+  // It never leads a player astray, or objects to work that's right.
+  claim every solution: Division {
+    if is_right_so_far(before, slab, solution) {
+      is_right_so_far(work, slab, solution) and result is not :stranded(_)
+    }
+  }
+
+  bare = work.bare_chips(slab)
+  if bare.is_empty() { return :no_bare_chips }
+  if bare.first_where(chip => work.ways_at(slab, chip).is_empty()) is some(chip) {
+    prove every solution: Division { not is_right_so_far(work, slab, solution) } by {
+      if is_right_so_far(work, slab, solution) {
+        stamp_proofs.each_chip_keeps_its_true_way(work, slab, solution, chip)
+      }
+    }
+
+    return :stranded(chip)
+  }
+
+  poses = work.known_poses(slab)
+  if poses.is_empty() { return :undecided }
+  for at, pose in poses {
+    invariant has_just_gained(work, before, poses[..at])
+
+    work.stamp(pose)
+  }
+
+  prove every solution: Division {
+    if is_right_so_far(before, slab, solution) { is_right_so_far(work, slab, solution) }
+  } by {
+    prove every pose in poses { solution.poses.has(pose) } by {
+      stamp_proofs.each_chip_keeps_its_true_way(before, slab, solution, pose.chip)
+    }
+
+    stamp_proofs.true_stamps_keep_it_right(work, before, poses, slab, solution)
+  }
+
+  :stamped(poses.size)
 }
 
 // The squares of a chip's cookie, if it has been cut out.

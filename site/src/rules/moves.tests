@@ -56,3 +56,17 @@ test "copying a cookie that has been cut out finishes the cutter" {
   copy_borders(edit work, two_ells_slab(), pose_at(3, 1, :around))
   expect work.sketch.cutter == ell()
 }
+
+test "the others can be stamped before the cherry is placed" {
+  elbow = Cutter { squares: [Offset(0, 0), Offset(1, 0), Offset(1, 1)], cherry: none }
+  slab = slab_of(["o.*o", "*..."])
+  var work = work_with(elbow, [])
+  expect stamp_known(edit work, slab) == :stamped(2)
+  expect work == work_with(elbow, [pose_at(0, 0, :upright), pose_at(3, 0, :right)])
+  expect stamp_known(edit work, slab) == :no_bare_chips
+}
+
+test "plain dough where the cherry belongs is a mistake, and may strand a chip" {
+  var work = work_with(Cutter { ..ell(), cherry: none }, [])
+  expect stamp_known(edit work, two_ells_slab()) == :stranded(Square(0, 0))
+}

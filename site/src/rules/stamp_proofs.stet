@@ -1,14 +1,23 @@
 // Shows that stamping never leads a player astray. None of this is built.
+import ./cutter { Cutter }
 import ./division { Division }
+import ./grid { Square }
 import ./pose { Pose }
-import ./rival_proofs { extends, is_within }
+import ./rival_proofs { is_within }
 import ./slab { Slab }
 import ./work { Work }
 
-// The cherry has been placed, and the cuts, the sketch and the stamps all agree with a solution.
-spec fn is_right_so_far(work: Work, slab: Slab, solution: Division) -> Bool {
+// The cherry may be missing from the part, but then so is its square.
+pub spec fn is_part_of(whole: Cutter, part: Cutter) -> Bool {
+  every offset in part.squares {
+    whole.squares.has(offset) and whole.topping(offset) == part.topping(offset)
+  }
+}
+
+// The cuts, the cutter and the stamps all agree with a solution.
+pub spec fn is_right_so_far(work: Work, slab: Slab, solution: Division) -> Bool {
   solution.divides(work.cut_slab(slab))
-    and extends(solution.cutter, work.sketch.cutter, [])
+    and is_part_of(solution.cutter, work.sketch.cutter)
     and is_within(work.poses(), solution.poses)
 }
 
@@ -22,11 +31,57 @@ pub proof fn the_true_way_is_never_ruled_out(
   require is_right_so_far(work, slab, solution) and solution.poses.has(pose)
   claim work.ways_at(slab, pose.chip).has(pose)
 
-  rival_proofs.a_part_fits(solution.cutter, work.sketch.cutter, work.cut_slab(slab), pose)
+  a_part_fits(solution.cutter, work.sketch.cutter, work.cut_slab(slab), pose)
   prove Pose.all_at(pose.chip).has(pose)
   prove every other in work.poses() {
     if other != pose { not work.sketch.cutter.overlaps(pose, other) }
   } by {
     prove not solution.cutter.overlaps(pose, other)
+  }
+}
+
+proof fn a_part_fits(whole: Cutter, part: Cutter, slab: Slab, pose: Pose) {
+  require whole.fits(slab, pose) and is_part_of(whole, part)
+  claim part.fits(slab, pose)
+}
+
+pub proof fn each_chip_keeps_its_true_way(
+  work: Work,
+  slab: Slab,
+  solution: Division,
+  chip: Square,
+) {
+  require is_right_so_far(work, slab, solution) and slab.toppings.get(chip) == :chip
+  claim any pose in work.ways_at(slab, chip) { solution.poses.has(pose) }
+
+  rival_proofs.each_chip_has_a_pose(solution, work.cut_slab(slab), chip)
+  if solution.poses.first_where(pose => pose.chip == chip) is some(pose) {
+    the_true_way_is_never_ruled_out(work, slab, solution, pose)
+  }
+}
+
+// Whether these stamps have been put down, and nothing else has changed.
+pub spec fn has_just_gained(work: Work, before: Work, poses: [Pose]) -> Bool {
+  identical(work, Work { ..before, stamps: work.stamps })
+    and (every pose in poses { work.stamps.get(pose.chip) == pose.orientation })
+    and every chip: Square {
+      work.stamps.get(chip) == before.stamps.get(chip) or any pose in poses { pose.chip == chip }
+    }
+}
+
+pub proof fn true_stamps_keep_it_right(
+  work: Work,
+  before: Work,
+  poses: [Pose],
+  slab: Slab,
+  solution: Division,
+) {
+  require is_right_so_far(before, slab, solution) and has_just_gained(work, before, poses)
+  require is_within(poses, solution.poses)
+  claim is_right_so_far(work, slab, solution)
+
+  prove every pose in work.poses() { solution.poses.has(pose) } by {
+    prove work.stamps.get(pose.chip) == pose.orientation
+    prove poses.has(pose) or before.poses().has(pose)
   }
 }

@@ -76,7 +76,9 @@ pub fn Work.bare_chips(self, slab: Slab) -> List<Square> {
 // The cookies that have no stamp yet, and can lie only one way.
 pub fn Work.known_poses(self, slab: Slab) -> List<Pose> {
   claim every pose in result {
-    not @stamps.has(pose.chip) and @ways_at(slab, pose.chip) == [pose]
+    @bare_chips(slab).has(pose.chip)
+      and not @stamps.has(pose.chip)
+      and @ways_at(slab, pose.chip) == [pose]
   }
 
   claim every chip in @bare_chips(slab) {
