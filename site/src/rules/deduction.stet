@@ -1,6 +1,6 @@
 // What follows from the player's work, if it's right so far. Nothing here sees the answer.
 import ./grid { Offset, Square }
-import ./pose { Pose }
+import ./pose { Orientation, Pose }
 import ./sketch { Mark }
 import ./slab { Slab }
 import ./work { Work }
@@ -20,8 +20,28 @@ pub fn deduce(work: Work, slab: Slab) -> Deduction? {
   only_owner(work, slab)
 }
 
+// Whether any other place that the cherry could go is just this one with the cutter held another
+// way. A stamp or a lopsided mark settles how it's held, so that those places then differ.
+pub fn is_only_place_for_cherry(work: Work, slab: Slab, cherry: Offset) -> Bool {
+  alike = Orientation.all
+    .filter(orientation => is_unchanged_by(orientation, work))
+    .map(orientation => orientation.apply(cherry))
+  not Pose.all_at(slab.chips()[0]).any(pose => slab.toppings.any((square, topping) => {
+    offset = pose.offset_of(square)
+    topping == :cherry and not alike.has(offset) and is_viable(work, slab, offset, :cherry)
+  }))
+}
+
+fn is_unchanged_by(orientation: Orientation, work: Work) -> Bool {
+  sketch = work.sketch
+  (orientation == :upright or work.stamps.is_empty())
+    and (sketch.cutter.squares + sketch.gaps).all(
+      offset => sketch.mark_at(orientation.apply(offset)) == sketch.mark_at(offset)
+    )
+}
+
 // Whether every chip could still have a cookie if the cutter had this mark.
-pub fn is_viable(work: Work, slab: Slab, offset: Offset, mark: Mark) -> Bool {
+fn is_viable(work: Work, slab: Slab, offset: Offset, mark: Mark) -> Bool {
   if work.sketch.mark_at(offset) is not none { return false }
   var trial = copy work
   trial.sketch.set(offset, mark, slab.cookie_size()) catch _ { return false }

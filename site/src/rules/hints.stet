@@ -1,7 +1,7 @@
 // A hint takes back a mistake if there is one. Otherwise it makes one step, and gives the reason or
 // admits to having looked at the answer.
 import ./cutter { Cutter }
-import ./deduction { Deduction, deduce, is_viable }
+import ./deduction { Deduction, deduce, is_only_place_for_cherry }
 import ./division { Division }
 import ./grid { Edge, Offset, Square }
 import ./pose { Orientation, Pose }
@@ -90,16 +90,10 @@ fn images_of(offset: Offset, work: Work) -> List<Square> {
 fn cherry_hint(work: Work, slab: Slab, answer: Division) -> Hint? {
   cherry = try answer.cutter.cherry
   pose = work.poses().first() else answer.poses[0]
-  spacings = Orientation.all.map(orientation => orientation.apply(cherry))
-  has_other_spacing = slab.toppings.any((square, topping) => {
-    offset = pose.offset_of(square)
-    topping == :cherry and not spacings.has(offset) and is_viable(work, slab, offset, :cherry)
-  })
-
-  text = if has_other_spacing {
-    "A peek at the answer: this chip and this cherry are in the same cookie."
-  } else {
+  text = if is_only_place_for_cherry(work, slab, cherry) {
     "Every chip needs a cherry the same distance away, and only this spacing works for them all."
+  } else {
+    "A peek at the answer: this chip and this cherry are in the same cookie."
   }
 
   Hint { step: :mark(cherry, :cherry), text, spotlight: [pose.chip, pose.place(cherry)] }
@@ -114,7 +108,7 @@ fn explained(found: Deduction, work: Work) -> Hint {
     }
     :only_growth(offset) => Hint {
       step: :mark(offset, :dough),
-      text: "The cutter needs another square, and there's only one that every cookie has room for.",
+      text: "The cutter needs another square, and every cookie has room for only one beside it.",
       spotlight: images_of(offset, work),
     }
     :only_owner(square, pose) if work.stamps.has(pose.chip) => Hint {

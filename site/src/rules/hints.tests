@@ -55,3 +55,20 @@ test "a right cutter is no mistake, whichever way up it's drawn" (orientation: O
   expect answer.divides(snack.slab)
   expect hint_for(samples.work_with(answer.cutter, answer.poses), snack) is none
 }
+
+fn next_hint(work: Work, serving: Serving, number: Int) -> Text {
+  (hint_for(work, Tray { serving, number }.puzzle()) else panic("it isn't solved")).text
+}
+
+test "the cherry's spacing isn't called the only one while another fits beside the marked square" {
+  var work = Work {}
+  work.sketch.set(Offset(0, -1), :dough, 5)
+  expect next_hint(work, :snack, 37).starts_with("A peek")
+}
+
+test "a hint admits to a peek if a mark or a stamp leaves two places for the cherry at one spacing" {
+  expect next_hint(Work {}, :nibble, 1).starts_with("Every chip needs a cherry")
+  var work = Work {}
+  each(work.sketch.set(Offset(0, -1), :dough, 4), work.stamp(samples.pose_at(2, 0, :upright)))
+  expect next_hint(work, :nibble, 1).starts_with("A peek")
+}

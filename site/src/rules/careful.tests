@@ -1,0 +1,78 @@
+// A careful player's work, and a plain way to tell that work has no mistake in it.
+import random { Rng }
+import ./cutter { Cutter }
+import ./division { Division }
+import ./grid { Offset }
+import ./model { in_order }
+import ./pose { Orientation, Pose }
+import ./puzzle { Puzzle }
+import ./sketch { Mark }
+import ./work { Work }
+
+// The answer, with its cutter drawn each of the eight ways up.
+fn readings_of(answer: Division) -> List<Division> {
+  cherry = answer.cutter.cherry else panic("the answer has a cherry")
+  Orientation.all.map(orientation => {
+    squares = answer.cutter.squares.map(offset => orientation.apply(offset))
+    cutter = Cutter { squares, cherry: orientation.apply(cherry) }
+    poses = answer.poses.flat_map(pose => Pose.all_at(pose.chip).filter(other => {
+      in_order(cutter.cookie(other)) == in_order(answer.cutter.cookie(pose))
+        and other.place(orientation.apply(cherry)) == pose.place(cherry)
+    }))
+
+    Division { cutter, poses }
+  })
+}
+
+fn true_mark(cutter: Cutter, offset: Offset) -> Mark {
+  if cutter.cherry == offset { :cherry } else if cutter.squares.has(offset) { :dough } else { :gap }
+}
+
+pub fn has_no_mistake(work: Work, puzzle: Puzzle) -> Bool {
+  marked = work.sketch.cutter.squares + work.sketch.gaps
+  work.cuts.all(cut => puzzle.answer.separates(cut)) and readings_of(puzzle.answer).any(reading => {
+    marked.all(offset => work.sketch.mark_at(offset) == true_mark(reading.cutter, offset))
+      and work.poses().all(pose => reading.poses.has(pose))
+  })
+}
+
+// Every offset that the cutter's panel offers, but for the chip's.
+pub fn offsets_within(limit: Int) -> List<Offset> {
+  var offsets = List<Offset>()
+  for y in -limit..=limit {
+    for x in -limit..=limit {
+      if 0 < x.abs() + y.abs() < limit { offsets.push(Offset(x, y)) }
+    }
+  }
+
+  offsets
+}
+
+// Some of the true marks, stamps and cuts, in no order. So the cutter may be in separate pieces, or
+// lack its cherry.
+pub fn careful_work(puzzle: Puzzle, edit rng: Rng) -> Work {
+  (slab, limit) = (puzzle.slab, puzzle.slab.cookie_size())
+  reading = readings_of(puzzle.answer)[rng.below(8)]
+  (squares, gaps, stamps, cuts) =
+    (rng.float(), share(edit rng) / 2.0, share(edit rng), share(edit rng))
+  var work = Work {}
+  for offset in offsets_within(limit) {
+    mark = true_mark(reading.cutter, offset)
+    if rng.chance(if mark == :gap { gaps } else { squares }) {
+      work.sketch.set(offset, mark, limit)
+    }
+  }
+
+  for pose in reading.poses {
+    if rng.chance(stamps) { work.stamp(pose) }
+  }
+
+  for edge in slab.inner_edges() {
+    if reading.separates(edge) and rng.chance(cuts) { work.set_cut(slab, edge, true) }
+  }
+
+  work
+}
+
+// Half the time, a player has done none of something.
+fn share(edit rng: Rng) -> F64 { max(0.0, 2.0 * rng.float() - 1.0) }
