@@ -3,6 +3,7 @@ import json
 import random
 import test_tabs { BrowserTab, css, open_tab }
 import ./player { click_at, drag_along, status, store_work, tally, whole_but_undecided }
+import ./rules/careful { offsets_within }
 import ./rules/diary { Diary }
 import ./rules/grid { Direction, Square }
 import ./rules/moves
@@ -11,8 +12,8 @@ import ./rules/puzzle { Puzzle }
 import ./rules/samples { work_with }
 import ./rules/sketch { Mark }
 import ./rules/slab { Slab }
-import ./rules/tray { Tray }
-import ./rules/work { Work }
+import ./rules/tray { Serving, Tray }
+import ./rules/work { Reach, Work }
 
 with test_tabs
 
@@ -101,6 +102,16 @@ test "a square is to be dragged to only if that needs no more room in the cutter
     == "The cutter is whole. To cover that square, turn a stamp or change the cutter."
 }
 
+test "a square that only a loose piece covers is to be stamped, since a drag can't get there" {
+  tab = open_tab("/")
+  for square in ["1 left", "2 up", "Cherry", "1 right"] { tab.click(square) }
+  click_at(tab, 1.0, 0.0)
+  expect status(tab)
+    == "The cutter is whole, but has a loose piece. To cover that square, click a chip."
+  click_at(tab, 1.0, 2.0)
+  expect player.is_iced(tab, [(1, 2), (0, 2), (1, 0), (2, 2)])
+}
+
 test "a message goes when another tab changes the work that it was about, and not before" {
   (first, second) = (open_tab("/"), open_tab(nibble_5))
   first.click("Cherry")
@@ -131,6 +142,7 @@ const suits_a_whole_cutter: List<Text> = [
   "Only this chip's cookie",
   "A peek at the answer: this cookie lies",
   "These two squares",
+  "One square of your cutter was marked wrongly",
   "The cutter has all its squares.",
   "Your cutter doesn't fit",
   "A cookie has only",
@@ -139,17 +151,31 @@ const suits_a_whole_cutter: List<Text> = [
   "That's too far",
 ]
 
-// The cutter is right, or else grown at random. Some chips are stamped, in any orientation, and a
-// cookie may be cut out.
-fn work_with_whole_cutter(puzzle: Puzzle, edit rng: random.Rng) -> Work {
-  (slab, answer) = (puzzle.slab, puzzle.answer)
-  var work = if rng.chance(0.5) { work_with(answer.cutter, []) } else { Work {} }
-  while work.sketch.size() < slab.cookie_size() {
-    room = work.sketch.frontier(slab.cookie_size())
-    mark = if rng.chance(0.3) { Mark.cherry } else { :dough }
-    work.sketch.set(room[rng.below(room.size)], mark, slab.cookie_size())
+// A grown cutter is in one piece. A loosened one is the right one with a square moved, and a
+// scattered one has its squares anywhere, so those are mostly in separate pieces.
+type Build = right | grown | loosened | scattered
+
+fn whole_cutter(build: Build, puzzle: Puzzle, edit rng: random.Rng) -> Work {
+  limit = puzzle.slab.cookie_size()
+  var work = if build is :right | :loosened { work_with(puzzle.answer.cutter, []) } else { Work {} }
+  if build == :loosened {
+    work.sketch.set(work.sketch.cutter.squares[1 + rng.below(limit - 1)], none, limit)
   }
 
+  while work.sketch.size() < limit {
+    room = if build == :grown { work.sketch.frontier(limit) } else { offsets_within(min(limit, 4)) }
+    mark =
+      [Mark.dough, :dough, :dough, :cherry, :gap][rng.below(if build == :grown { 4 } else { 5 })]
+    work.sketch.set(room[rng.below(room.size)], mark, limit)
+  }
+
+  work
+}
+
+// Some chips are stamped, in any orientation, and a cookie may be cut out.
+fn work_with_whole_cutter(build: Build, puzzle: Puzzle, edit rng: random.Rng) -> Work {
+  (slab, answer) = (puzzle.slab, puzzle.answer)
+  var work = whole_cutter(build, puzzle, edit rng)
   for pose in answer.poses[..rng.below(3) * answer.poses.size / 2] {
     work.stamp(if rng.chance(0.3) { Pose.all_at(pose.chip)[rng.below(8)] } else { pose })
   }
@@ -164,11 +190,29 @@ fn work_with_whole_cutter(puzzle: Puzzle, edit rng: random.Rng) -> Work {
   work
 }
 
+// A drag goes from square to square, and stops at the first that's refused. It may double back.
+fn can_be_dragged_to(goal: Square, trail: [Square], work: Work, slab: Slab) -> Bool {
+  var trial = copy work
+  moves.ice(edit trial, slab, trail[0], trail) catch _ { return false }
+  trail.has(goal)
+    or trail
+      .flat_map(square => square.neighbors())
+      .any(next => not trail.has(next) and can_be_dragged_to(goal, trail + [next], work, slab))
+}
+
 fn is_iced_from_some_chip(work: Work, slab: Slab, square: Square) -> Bool {
-  slab.chips().any(chip => {
+  slab.chips().any(chip => can_be_dragged_to(square, [chip], work, slab))
+}
+
+fn is_stamped_from_some_chip(work: Work, slab: Slab, square: Square) -> Bool {
+  work.bare_chips(slab).any(chip => {
     var trial = copy work
-    moves.ice(edit trial, slab, chip, [square]) catch _ { return false }
-    true
+    for _ in 0..8 {
+      moves.turn(edit trial, slab, chip) catch _ { return false }
+      if not trial.poses_over(square).is_empty() { return true }
+    }
+
+    false
   })
 }
 
@@ -199,9 +243,9 @@ test "whatever a whole cutter is like, and whatever is pressed, the line asks fo
   var rng = random.new(tray.number), cursor = slab.chips()[0]
   tab = open_tab("/?size={tray.serving.name}&tray={tray.number}")
   tab.click("Stamp others")
-  for _ in 0..8 {
+  for round in 0..16 {
     // The work comes from another tab, while the last message is still up.
-    store_work(tab, tray, work_with_whole_cutter(puzzle, edit rng))
+    store_work(tab, tray, work_with_whole_cutter(Build.all[round % 4], puzzle, edit rng))
     expect_no_call_for_more(status(tab))
 
     for _ in 0..6 {
@@ -222,4 +266,29 @@ test "whatever a whole cutter is like, and whatever is pressed, the line asks fo
       }
     }
   }
+}
+
+// The page is too slow for a click on every square, so this asks the rules what each would get.
+test "each bare square is to be dragged to, or stamped, just when that would cover it" {
+  set_time_limit(2m)
+  var seen = Set<Reach>()
+  for serving in [Serving.nibble, :snack] {
+    for number in 1..=8 {
+      puzzle = Tray { serving, number }.puzzle()
+      slab = puzzle.slab
+      var rng = random.new(number)
+      for round in 0..16 {
+        work = work_with_whole_cutter(Build.all[round % 4], puzzle, edit rng)
+        for square in slab.squares() {
+          if slab.chips().has(square) or not work.poses_over(square).is_empty() { continue }
+          reach = work.reach_of(slab, square)
+          expect (reach == :by_dragging) == is_iced_from_some_chip(work, slab, square)
+          expect (reach != :out_of_reach) == is_stamped_from_some_chip(work, slab, square)
+          seen.add(reach)
+        }
+      }
+    }
+  }
+
+  expect seen == Set.of(Reach.all)
 }

@@ -4,6 +4,7 @@ import ./rules/pose { Pose }
 import ./game
 import ./rules/grid { Square }
 import ./rules/moves
+import ./rules/work { Reach }
 
 pub var selected: Square? = none
 pub live selected_pose = if @selected is some(chip) { game.work.pose_at(chip) } else { none }
@@ -31,14 +32,14 @@ pub fn tap(square: Square) {
   } else if @selected is some(chip) and square.neighbors().any(next => cookie_at(next) == chip) {
     game.change(work => moves.ice(edit work, game.slab, chip, [square]))
   } else if game.slab.has(square) {
-    game.say(
-      if game.work.is_out_of_reach(game.slab, square) {
-        "The cutter is whole. To cover that square, turn a stamp or change the cutter."
-      } else {
-        "To ice a square, drag to it from its cookie's chip."
-      }
-    )
+    game.say(advice_for(game.work.reach_of(game.slab, square)))
   }
+}
+
+table advice_for(reach: Reach) -> Str {
+  :by_dragging  => "To ice a square, drag to it from its cookie's chip."
+  :by_stamping  => "The cutter is whole, but has a loose piece. To cover that square, click a chip."
+  :out_of_reach => "The cutter is whole. To cover that square, turn a stamp or change the cutter."
 }
 
 fn tap_chip(chip: Square) {

@@ -38,6 +38,17 @@ pub fn Sketch.mark_at(self, offset: Offset) -> Mark? {
   if @gaps.has(offset) { :gap } else { none }
 }
 
+// The squares that are in one piece with the chip. A player may mark others too.
+pub fn Sketch.joined_to_chip(self) -> List<Offset> {
+  var joined = [chip_offset].list()
+  for _ in 1..@size() {
+    joined =
+      @cutter.squares.filter(next => joined.any(other => other == next or other.touches(next)))
+  }
+
+  joined
+}
+
 // The unmarked squares that the cutter could grow into next, if a cookie has `limit` squares.
 pub fn Sketch.frontier(self, limit: Int) -> List<Offset> {
   var frontier = List<Offset>()

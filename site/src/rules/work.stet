@@ -89,11 +89,17 @@ pub fn Work.known_poses(self, slab: Slab) -> List<Pose> {
     .filter_map(chip => if @ways_at(slab, chip) is [only] { some(only) } else { none })
 }
 
-// Whether the cutter can't grow, and wouldn't cover the square from any bare chip.
-pub fn Work.is_out_of_reach(self, slab: Slab, square: Square) -> Bool {
-  @has_whole_cutter(slab)
-    and not @bare_chips(slab)
-      .any(chip => @ways_at(slab, chip).any(way => @sketch.cutter.covers(way, square)))
+// How a bare square could come to be iced. A drag can't jump to a loose piece of a whole cutter.
+pub type Reach = by_dragging | by_stamping | out_of_reach
+
+pub fn Work.reach_of(self, slab: Slab, square: Square) -> Reach {
+  if not @has_whole_cutter(slab) { return :by_dragging }
+  covering = @bare_chips(slab)
+    .flat_map(chip => @ways_at(slab, chip))
+    .filter(way => @sketch.cutter.covers(way, square))
+  if covering.is_empty() { return :out_of_reach }
+  joined = @sketch.joined_to_chip()
+  if covering.any(way => joined.has(way.offset_of(square))) { :by_dragging } else { :by_stamping }
 }
 
 // A border is a seam, a cut, or a side of a stamped cookie that's known to end there.
