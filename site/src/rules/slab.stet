@@ -14,10 +14,23 @@ pub fn Slab.chips(self) -> List<Square> {
   @squares().filter(square => @toppings.get(square) == :chip)
 }
 
+pub spec fn is_inner(edge: Edge, slab: Slab) -> Bool {
+  (across, down) = (edge.second.x - edge.first.x, edge.second.y - edge.first.y)
+  slab.has(edge.first)
+    and slab.has(edge.second)
+    and (across == 1 and down == 0 or across == 0 and down == 1)
+}
+
 // The edges that have dough on both sides, which are the ones that can be cut.
 pub fn Slab.inner_edges(self) -> List<Edge> {
+  claim every edge: Edge { result.has(edge) == is_inner(edge, self) }
+
   var edges = List<Edge>()
   for square, _ in @toppings {
+    invariant every edge: Edge {
+      edges.has(edge) == (is_inner(edge, self) and not _rest.has(edge.first))
+    }
+
     for next in [square.step(:right), square.step(:down)] {
       if @has(next) { edges.push(Edge.between(square, next)) }
     }
@@ -32,5 +45,11 @@ pub fn Slab.can_cut(self, edge: Edge) -> Bool {
 
 // Each cookie has one chip, so this gives away nothing that the player couldn't count.
 pub fn Slab.cookie_size(self) -> Int {
+  claim result == squares_per_chip(self)
+
   @toppings.size / @toppings.count((_, topping) => topping == :chip)
+}
+
+pub spec fn squares_per_chip(slab: Slab) -> Int {
+  slab.toppings.size / max(1, slab.toppings.count((_, topping) => topping == :chip))
 }

@@ -2,9 +2,10 @@
 import ./cutter { Cutter }
 import ./division { Division }
 import ./grid { Square }
+import ./piece_proofs
 import ./pose { Pose }
 import ./rival_proofs { is_within }
-import ./slab { Slab }
+import ./slab { Slab, squares_per_chip }
 import ./work { Work }
 
 // The cherry may be missing from the part, but then so is its square.
@@ -83,5 +84,35 @@ pub proof fn true_stamps_keep_it_right(
   prove every pose in work.poses() { solution.poses.has(pose) } by {
     prove work.stamps.get(pose.chip) == pose.orientation
     prove poses.has(pose) or before.poses().has(pose)
+  }
+}
+
+// Borders are also drawn from the squares that are ruled out, and around a cutter that's whole.
+pub spec fn has_no_mistake(work: Work, slab: Slab, solution: Division) -> Bool {
+  is_right_so_far(work, slab, solution)
+    and (every gap in work.sketch.gaps { not solution.cutter.squares.has(gap) })
+    and work.sketch.cutter.squares.all_distinct(it => it)
+    and solution.cutter.squares.size == squares_per_chip(slab)
+}
+
+pub spec fn are_in_different_cookies(a: Square, b: Square, solution: Division) -> Bool {
+  every pose in solution.poses {
+    not (solution.cutter.covers(pose, a) and solution.cutter.covers(pose, b))
+  }
+}
+
+pub proof fn a_stamp_is_within_its_cookie(
+  work: Work,
+  slab: Slab,
+  solution: Division,
+  stamp: Pose,
+  square: Square,
+) {
+  require is_right_so_far(work, slab, solution)
+  require work.poses().has(stamp) and work.sketch.cutter.covers(stamp, square)
+  claim every pose in solution.poses {
+    if solution.cutter.covers(pose, square) { pose == stamp }
+  } by {
+    piece_proofs.a_square_has_one_cookie(solution, work.cut_slab(slab), stamp, pose, square)
   }
 }

@@ -1,9 +1,12 @@
 // All that the player has done on a slab. A stamp holds only a pose, so whatever is added to the
 // sketch shows at once on every cookie that has been stamped.
+import ./division { Division }
 import ./grid { Edge, Square }
 import ./pose { Orientation, Pose }
+import ./rival_proofs { is_within }
 import ./sketch { Sketch }
-import ./slab { Slab }
+import ./slab { Slab, is_inner }
+import ./stamp_proofs { are_in_different_cookies, has_no_mistake }
 
 // `stamps` has the orientation that's been chosen for each chip.
 pub data Work {
@@ -51,8 +54,24 @@ pub fn Work.poses_over(self, square: Square) -> List<Pose> {
 // The slab with the player's cuts counted as seams, since no cookie may cross either.
 pub fn Work.cut_slab(self, slab: Slab) -> Slab { Slab { ..slab, seams: slab.seams + @cuts } }
 
+// Each square lands on its own topping and on no other stamp, and no seam or cut runs between two.
+spec fn lies_clear(pose: Pose, work: Work, slab: Slab) -> Bool {
+  cutter = work.sketch.cutter
+  (every offset in cutter.squares {
+    slab.toppings.get(pose.place(offset)) == cutter.topping(offset)
+      and every other in work.poses() {
+        other.chip == pose.chip or not cutter.covers(other, pose.place(offset))
+      }
+  })
+    and every edge in slab.seams + work.cuts {
+      not (cutter.covers(pose, edge.first) and cutter.covers(pose, edge.second))
+    }
+}
+
 // The poses on a chip that fit the slab, the cuts and the other chips' stamps.
 pub fn Work.ways_at(self, slab: Slab, chip: Square) -> List<Pose> {
+  claim every way in result { way.chip == chip and lies_clear(way, self, slab) }
+
   cutter = @sketch.cutter
   cut = @cut_slab(slab)
   others = @poses().filter(pose => pose.chip != chip)
@@ -104,6 +123,24 @@ pub fn Work.reach_of(self, slab: Slab, square: Square) -> Reach {
 
 // A border is a seam, a cut, or a side of a stamped cookie that's known to end there.
 pub fn Work.borders(self, slab: Slab) -> List<Edge> {
+  claim every edge in slab.seams + @cuts { result.has(edge) == is_inner(edge, slab) }
+  claim if @stamps.is_empty() { is_within(result, slab.seams + @cuts) }
+
+  // What's known of one cookie can be stamped onto the others, and never draws a false border.
+  claim every solution: Division {
+    if has_no_mistake(self, slab, solution) {
+      every edge in result { are_in_different_cookies(edge.first, edge.second, solution) }
+    }
+  }
+
+  prove every solution: Division {
+    if has_no_mistake(self, slab, solution) {
+      every edge in slab.seams + @cuts {
+        are_in_different_cookies(edge.first, edge.second, solution)
+      }
+    }
+  }
+
   slab.inner_edges().filter(edge => {
     slab.seams.has(edge)
       or @cuts.has(edge)
@@ -113,8 +150,29 @@ pub fn Work.borders(self, slab: Slab) -> List<Edge> {
 }
 
 fn Work.ends_between(self, slab: Slab, inside: Square, outside: Square) -> Bool {
-  @poses_over(inside).any(pose => match @sketch.mark_at(pose.offset_of(outside)) {
+  claim if @stamps.is_empty() { not result }
+  claim every solution: Division {
+    if result and has_no_mistake(self, slab, solution) {
+      are_in_different_cookies(inside, outside, solution)
+    }
+  }
+
+  stamp = @poses_over(inside).first_where(pose => match @sketch.mark_at(pose.offset_of(outside)) {
     some(mark) => mark == :gap
     none => @has_whole_cutter(slab) or not @poses_over(outside).is_empty()
-  })
+  }) else return false
+
+  prove every solution: Division {
+    if has_no_mistake(self, slab, solution) { are_in_different_cookies(inside, outside, solution) }
+  } by {
+    pigeonhole(@sketch.cutter.squares, it => it, solution.cutter.squares)
+    if @poses_over(outside).first() is some(other) {
+      stamp_proofs.a_stamp_is_within_its_cookie(self, slab, solution, other, outside)
+    }
+
+    stamp_proofs.a_stamp_is_within_its_cookie(self, slab, solution, stamp, inside)
+    prove not solution.cutter.covers(stamp, outside)
+  }
+
+  true
 }
