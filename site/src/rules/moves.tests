@@ -1,6 +1,13 @@
+import json
+import random
+import ./careful { careful_work, has_no_mistake }
 import ./cutter { Cutter }
 import ./grid { Offset }
 import ./samples { below, ell, ell_stem, pose_at, right_of, slab_of, two_ells_slab, work_with }
+import ./diary { Diary }
+import ./pose { Orientation }
+import ./sketch { Mark }
+import ./tray { Serving, Tray }
 
 test "icing one cookie ices every stamped cookie, each in its own orientation" {
   var work = work_with(ell_stem(), [pose_at(0, 0, :upright), pose_at(3, 1, :around)])
@@ -69,4 +76,81 @@ test "the others can be stamped before the cherry is placed" {
 test "plain dough where the cherry belongs is a mistake, and may strand a chip" {
   var work = work_with(Cutter { ..ell(), cherry: none }, [])
   expect stamp_known(edit work, two_ells_slab()) == :stranded(Square(0, 0))
+}
+
+test "copying borders, or icing a stamp's own squares, never puts a mistake in careful work" {
+  set_time_limit(2m)
+  var gained = 0, finished = 0
+  for (serving, count) in [(Serving.nibble, 12), (:snack, 8), (:feast, 4)] {
+    for number in 1..=count {
+      puzzle = Tray { serving, number }.puzzle()
+      slab = puzzle.slab
+      var rng = random.new(number)
+      for _ in 0..10 {
+        work = careful_work(puzzle, edit rng)
+        expect work.borders(slab).all(edge => puzzle.answer.separates(edge))
+        for pose in work.poses() {
+          var copied = copy work
+          copy_borders(edit copied, slab, pose)
+          expect has_no_mistake(copied, puzzle) and copied.stamps == work.stamps
+          expect work.borders(slab).all(edge => copied.borders(slab).has(edge))
+          gained += copied.sketch.gaps.size - work.sketch.gaps.size
+          if copied.sketch.size() > work.sketch.size() { finished += 1 }
+
+          var iced = copy work
+          cookie = slab.squares().filter(square => puzzle.answer.chip_of(square) == pose.chip)
+          ice(edit iced, slab, pose.chip, cookie)
+          expect has_no_mistake(iced, puzzle) and iced.has_whole_cutter(slab)
+        }
+      }
+    }
+  }
+
+  expect gained > 0 and finished > 0
+}
+
+type Near = Int where -5 <= it <= 5
+
+type Move =
+  | cut(u8, Bool)
+  | mark(Near, Near, Mark?)
+  | ice(u8, Near, Near)
+  | turn(u8)
+  | stamp(u8, Orientation)
+  | copy_borders(u8)
+  | stamp_others
+
+fn Move.make(self, edit work: Work, slab: Slab) {
+  (edges, chips) = (slab.inner_edges(), slab.chips())
+  match self {
+    :cut(at, is_cut) => work.set_cut(slab, edges[Int(at) % edges.size], is_cut)
+    :mark(x, y, mark) => work.sketch.set(Offset(x, y), mark, slab.cookie_size())
+    :ice(at, x, y) => {
+      chip = chips[Int(at) % chips.size]
+      ice(edit work, slab, chip, [Square(chip.x + x, chip.y + y)])
+    }
+    :turn(at) => turn(edit work, slab, chips[Int(at) % chips.size])
+    :stamp(at, orientation) => work.stamp(Pose { chip: chips[Int(at) % chips.size], orientation })
+    :copy_borders(at) => if work.pose_at(chips[Int(at) % chips.size]) is some(pose) {
+      copy_borders(edit work, slab, pose)
+    }
+    :stamp_others => _ = stamp_known(edit work, slab)
+  }
+}
+
+// The page reads its work back after each move, and sets aside any that doesn't suit the slab. So a
+// move that broke this would wipe the player's tray.
+test "whatever moves are made, the work can be saved and read back" (moves: List<Move>) {
+  tray = Tray { serving: :snack, number: 4 }
+  slab = tray.puzzle().slab
+  var work = Work {}, diary = Diary {}
+  for move in moves {
+    var changed = copy work
+    move.make(edit changed, slab) catch _ { continue }
+    work = changed
+    expect work.belongs_on(slab)
+  }
+
+  diary.record(tray, work)
+  expect json.decode<Diary>(json.encode(diary)) == diary
 }

@@ -67,6 +67,18 @@ pub fn Sketch.frontier(self, limit: Int) -> List<Offset> {
 pub fn Sketch.set(edit self, offset: Offset, mark: Mark?, limit: Int) {
   require limit <= max_squares
   claim if fails { identical(self, old self) } else { @mark_at(offset) == mark }
+  claim every other: Offset {
+    if succeeds and other != offset {
+      @mark_at(other)
+        == if mark == :cherry and old @cutter.cherry == other {
+          none
+        } else {
+          (old self).mark_at(other)
+        }
+    }
+  }
+
+  claim if (old @cutter.squares).all_distinct(it => it) { @cutter.squares.all_distinct(it => it) }
 
   if offset == chip_offset { fail Refusal.chip_stays }
   if offset.distance() >= limit { fail Refusal.too_far }

@@ -11,6 +11,8 @@ pub fn Slab.has(self, square: Square) -> Bool { @toppings.has(square) }
 pub fn Slab.squares(self) -> List<Square> { @toppings.keys() }
 
 pub fn Slab.chips(self) -> List<Square> {
+  claim every square: Square { result.has(square) == (@toppings.get(square) == :chip) }
+
   @squares().filter(square => @toppings.get(square) == :chip)
 }
 

@@ -44,6 +44,10 @@ pub fn Work.pose_at(self, chip: Square) -> Pose? {
 }
 
 pub fn Work.poses(self) -> List<Pose> {
+  claim every pose: Pose {
+    result.has(pose) == (@stamps.get(pose.chip) == pose.orientation)
+  }
+
   @stamps.map((chip, orientation) => Pose { chip, orientation })
 }
 
