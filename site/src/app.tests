@@ -20,7 +20,15 @@ test "the address chooses the tray, and the links move between trays" {
 }
 
 test "an address that names no tray gets the first one" {
-  tab = open_tab(each("/", "/?size=huge&tray=2", "/?size=snack&tray=0", "/?size=snack&tray=x"))
+  tab = open_tab(
+    each(
+      "/",
+      "/?size=huge&tray=2",
+      "/?size=snack&tray=0",
+      "/?size=snack&tray=x",
+      "/?size=snack&tray=9223372036854775807",
+    )
+  )
   expect tab.is_visible("Nibble no. 1")
 }
 

@@ -23,6 +23,13 @@ test "icing from a bare chip turns the cutter to follow" {
   expect work.sketch.cutter == domino and work.poses() == [pose_at(0, 0, :right)]
 }
 
+test "icing from a bare chip takes the flip that keeps the other stamps fitting" {
+  slab = two_ells_slab()
+  var work = work_with(ell_stem(), [pose_at(0, 0, each(:upright, :flipped_around))])
+  ice(edit work, slab, Square(3, 1), [Square(3, 0)])
+  expect work.has_whole_cutter(slab) and work.misfits(slab).is_empty()
+}
+
 test "icing is refused where a cookie can't go" {
   slab = Slab { ..slab_of(["o.*.", ".o*.", "...."]), seams: [below(0, 0)] }
   var work = work_with(ell_stem(), [pose_at(0, 0, :upright)])

@@ -25,6 +25,16 @@ test "cookies match if they're turned, but not if a topping has moved" {
   expect not all_match(pieces_of(moved, rows), moved)
 }
 
+test "one odd cookie is noticed wherever it is" {
+  var rows: List<Text> = ["o*.", "o*.", "o*."]
+  rows[each(0..3)] = "o.*"
+  slab = slab_of(rows.map(row => row[..]))
+  expect not all_match(
+    pieces_of(slab, slab.inner_edges().filter(edge => edge.first.y != edge.second.y)),
+    slab,
+  )
+}
+
 test "of all the ways to cut a small slab, just those that the plain solver allows are solutions" {
   puzzle = Puzzle.set(two_ells()) else panic("these cookies keep the rules")
   allowed = model.solutions(puzzle.slab)

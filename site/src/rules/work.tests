@@ -49,3 +49,17 @@ test "a full cutter has a border all the way around" {
   work = work_with(ell(), [pose_at(0, 0, :upright)])
   expect work.borders(two_ells_slab()) == [below(1, 0), right_of(2, 0), below(2, 0), right_of(0, 1)]
 }
+
+test "work doesn't belong on a slab that lacks its cuts, its chips or room for its cutter" {
+  slab = two_ells_slab()
+  work = Work { ..work_with(ell(), [pose_at(3, 1, :around)]), cuts: [below(3, 0)] }
+  expect work.belongs_on(slab)
+  var other = copy work
+  each(
+    other.cuts.push(below(3, 1)),
+    other.stamp(pose_at(3, 0, :around)),
+    other.sketch.set(Offset(1, 1), :dough, 7),
+    other.sketch.set(Offset(2, 2), :gap, 7),
+  )
+  expect not other.belongs_on(slab)
+}
