@@ -110,6 +110,7 @@ pub fn stamp_known(edit work: Work, slab: Slab) -> Stamping {
   prove every solution: Division {
     if is_right_so_far(before, slab, solution) { is_right_so_far(work, slab, solution) }
   } by {
+    // A chip's true way is among those that fit, so an only way is the true one.
     prove every pose in poses { solution.poses.has(pose) } by {
       stamp_proofs.each_chip_keeps_its_true_way(before, slab, solution, pose.chip)
     }

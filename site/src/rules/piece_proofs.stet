@@ -2,6 +2,7 @@
 // built.
 import ./division { Division }
 import ./grid { Edge, Offset, Square, are_side_by_side }
+import ./pieces { Piece }
 import ./pose { Pose }
 import ./puzzle { Puzzle }
 import ./slab { Slab }
@@ -76,6 +77,24 @@ pub spec fn has_one_owner(squares: [Square], division: Division) -> Bool {
   any chip in squares { are_owned_by(squares, chip, division) }
 }
 
+// Part of a piece, which goes on only from `waiting` squares and the `current` one.
+pub spec fn is_spreading(
+  squares: [Square],
+  waiting: [Square],
+  current: Square?,
+  slab: Slab,
+  borders: [Edge],
+) -> Bool {
+  holds_together(squares, slab, borders)
+    and (every a in waiting { squares.has(a) })
+    and (every a in squares { slab.has(a) })
+    and every a in squares {
+      current == a or waiting.has(a) or every b: Square {
+        if are_fused(a, b, slab, borders) { squares.has(b) }
+      }
+    }
+}
+
 pub proof fn a_fused_square_is_held(
   squares: [Square],
   held: Square,
@@ -87,11 +106,6 @@ pub proof fn a_fused_square_is_held(
     and squares.has(held)
     and are_fused(held, next, slab, borders)
   claim holds_together(squares + [next], slab, borders)
-
-  prove are_fused(next, held, slab, borders)
-  prove every lifted: List<Square> {
-    if comes_away(lifted, slab, borders) { lifted.has(held) == lifted.has(next) }
-  }
 }
 
 pub proof fn a_square_has_one_cookie(
@@ -106,7 +120,6 @@ pub proof fn a_square_has_one_cookie(
   claim a == b
 
   prove a.place(a.offset_of(square)) == square
-  prove division.cutter.overlaps(a, b)
 }
 
 proof fn a_chip_is_in_its_own_cookie(division: Division, slab: Slab, square: Square) {
@@ -150,8 +163,6 @@ pub proof fn each_piece_is_a_cookie(
 
   a_chip_is_in_its_own_cookie(division, slab, piece[0])
   if division.chip_of(piece[0]) is some(chip) {
-    prove slab.squares().has(chip) and slab.squares().has(piece[0])
-    prove are_in_one_cookie(chip, piece[0], division)
     prove piece.has(chip) by {
       a_cookie_is_lifted_whole(piece, piece[0], chip, division, slab, borders)
     }
@@ -166,18 +177,59 @@ pub proof fn each_piece_is_a_cookie(
       prove are_in_one_cookie(a, b, division)
     }
 
-    prove comes_away(cookie, slab, borders)
     prove cookie.has(chip)
     prove every square in piece { cookie.has(square) }
-    prove every square in piece { division.chip_of(square) == chip }
     prove are_owned_by(piece, chip, division)
   }
+}
+
+pub proof fn owned_pieces_are_the_cookies(
+  pieces: [Piece],
+  answer: Division,
+  slab: Slab,
+  borders: [Edge],
+) {
+  require every piece in pieces {
+    is_piece(piece.squares, slab, borders) and has_one_owner(piece.squares, answer)
+  }
+
+  require every square in slab.squares() {
+    any piece in pieces { piece.squares.has(square) }
+  }
+
+  claim cuts_out(answer, slab, borders)
+
+  prove every square in slab.squares() {
+    any piece in pieces {
+      piece.squares.has(square) and has_one_owner(piece.squares, answer)
+    }
+  }
+
+  prove every piece in pieces {
+    every a in piece.squares {
+      every b in slab.squares() {
+        if are_fused(a, b, slab, borders) { answer.chip_of(a) == answer.chip_of(b) }
+      }
+    }
+  }
+
+  prove no_cookies_stick(answer, slab, borders)
+  prove every lifted: List<Square> {
+    if comes_away(lifted, slab, borders) {
+      every square in slab.squares() {
+        answer.chip_of(square) is some(chip) and lifted.has(chip) == lifted.has(square)
+      }
+    }
+  }
+
+  prove no_cookie_breaks(answer, slab, borders)
 }
 
 pub proof fn every_solution_is_cut_out_alike(division: Division, puzzle: Puzzle, borders: [Edge]) {
   require division.divides(puzzle.slab) and cuts_out(division, puzzle.slab, borders)
   claim cuts_out(puzzle.answer, puzzle.slab, borders)
 
+  // This is where it matters that a puzzle has only one solution.
   prove every square in puzzle.slab.squares() {
     division.chip_of(square) == puzzle.answer.chip_of(square)
   }
@@ -200,7 +252,6 @@ pub proof fn cutting_around_the_cookies_is_enough(division: Division, slab: Slab
     } by {
       if division.poses.first_where(pose => division.cutter.covers(pose, square)) is some(pose)
           and division.cutter.squares.find(pose.offset_of(square)) is some(at) {
-        prove pose.place(division.cutter.squares[at]) == square
         a_square_comes_with_its_chip(lifted, pose, at, division, slab, borders)
       }
     }
@@ -251,12 +302,7 @@ proof fn a_square_comes_with_its_chip(
   }
 }
 
-pub proof fn a_placed_square_has_its_chip(
-  division: Division,
-  slab: Slab,
-  pose: Pose,
-  offset: Offset,
-) {
+proof fn a_placed_square_has_its_chip(division: Division, slab: Slab, pose: Pose, offset: Offset) {
   require division.divides(slab)
     and division.poses.has(pose)
     and division.cutter.squares.has(offset)
@@ -264,7 +310,6 @@ pub proof fn a_placed_square_has_its_chip(
 
   square = pose.place(offset)
   prove slab.squares().has(square)
-  prove pose.offset_of(square) == offset
   if division.poses.first_where(other => division.cutter.covers(other, square)) is some(owner) {
     a_square_has_one_cookie(division, slab, pose, owner, square)
   }

@@ -2,7 +2,7 @@
 import ./cutter { Cutter }
 import ./division { Division }
 import ./grid { Edge, Square }
-import ./piece_proofs { are_fused, cuts_out, has_one_owner, holds_together, is_piece }
+import ./piece_proofs { are_fused, cuts_out, has_one_owner, is_piece, is_spreading }
 import ./pose { Pose }
 import ./puzzle { Puzzle }
 import ./slab { Slab, Topping }
@@ -17,12 +17,7 @@ pub fn pieces_of(slab: Slab, borders: [Edge]) -> List<Piece> {
 
   walls = Set.of(borders)
   var pieces = List<Piece>()
-  for at, square in slab.squares() {
-    invariant every piece in pieces { is_piece(piece.squares, slab, borders) }
-    invariant every done in slab.squares()[..at] {
-      any piece in pieces { piece.squares.has(done) }
-    }
-
+  for square in slab.squares() {
     if not pieces.any(piece => piece.squares.has(square)) {
       pieces.push(piece_around(square, slab, walls, proof_only(borders)))
     }
@@ -42,25 +37,11 @@ fn piece_around(
 
   var squares = [start].list(), unvisited = [start].list()
   while unvisited.pop() is some(square) {
-    invariant squares.has(start) and every a in squares { slab.has(a) }
-    invariant every a in unvisited { squares.has(a) }
-    invariant holds_together(squares, slab, borders)
-    invariant every a in squares {
-      unvisited.has(a) or every b: Square {
-        if are_fused(a, b, slab, borders) { squares.has(b) }
-      }
-    }
+    invariant squares.has(start) and is_spreading(squares, unvisited, none, slab, borders)
 
     for at, next in square.neighbors() {
-      invariant squares.has(start) and squares.has(square) and every a in squares { slab.has(a) }
-      invariant every a in unvisited { squares.has(a) }
-      invariant holds_together(squares, slab, borders)
-      invariant every a in squares {
-        a == square or unvisited.has(a) or every b: Square {
-          if are_fused(a, b, slab, borders) { squares.has(b) }
-        }
-      }
-
+      invariant squares.has(start) and squares.has(square)
+      invariant is_spreading(squares, unvisited, square, slab, borders)
       invariant every b in square.neighbors()[..at] {
         if are_fused(square, b, slab, borders) { squares.has(b) }
       }
@@ -118,7 +99,7 @@ pub fn are_solution(borders: [Edge], puzzle: Puzzle) -> Bool {
   pieces = pieces_of(slab, borders)
   if pieces.first_where(piece => not piece.is_cookie_of(answer)) is some(wrong) {
     prove every division: Division {
-      if division.divides(slab) and cuts_out(division, slab, borders) { false }
+      if division.divides(slab) and cuts_out(division, slab, borders) { wrong.is_cookie_of(answer) }
     } by {
       piece_proofs.every_solution_is_cut_out_alike(division, puzzle, borders)
       piece_proofs.each_piece_is_a_cookie(wrong.squares, answer, slab, borders)
@@ -127,30 +108,7 @@ pub fn are_solution(borders: [Edge], puzzle: Puzzle) -> Bool {
     return false
   }
 
-  prove every square in slab.squares() {
-    any piece in pieces {
-      piece.squares.has(square) and has_one_owner(piece.squares, answer)
-    }
-  }
-
-  prove every piece in pieces {
-    every a in piece.squares {
-      every b in slab.squares() {
-        if are_fused(a, b, slab, borders) { answer.chip_of(a) == answer.chip_of(b) }
-      }
-    }
-  }
-
-  prove piece_proofs.no_cookies_stick(answer, slab, borders)
-  prove every lifted: List<Square> {
-    if piece_proofs.comes_away(lifted, slab, borders) {
-      every square in slab.squares() {
-        answer.chip_of(square) is some(chip) and lifted.has(chip) == lifted.has(square)
-      }
-    }
-  }
-
-  prove piece_proofs.no_cookie_breaks(answer, slab, borders)
+  proof piece_proofs.owned_pieces_are_the_cookies(pieces, answer, slab, borders)
   true
 }
 

@@ -80,11 +80,6 @@ pub proof fn true_stamps_keep_it_right(
   require is_right_so_far(before, slab, solution) and has_just_gained(work, before, poses)
   require is_within(poses, solution.poses)
   claim is_right_so_far(work, slab, solution)
-
-  prove every pose in work.poses() { solution.poses.has(pose) } by {
-    prove work.stamps.get(pose.chip) == pose.orientation
-    prove poses.has(pose) or before.poses().has(pose)
-  }
 }
 
 // Borders are also drawn from the squares that are ruled out, and around a cutter that's whole.

@@ -93,15 +93,17 @@ pub fn Work.misfits(self, slab: Slab) -> List<Pose> {
 pub fn Work.has_whole_cutter(self, slab: Slab) -> Bool { @sketch.size() == slab.cookie_size() }
 
 pub fn Work.bare_chips(self, slab: Slab) -> List<Square> {
+  claim every square: Square {
+    result.has(square) == (slab.toppings.get(square) == :chip and not @stamps.has(square))
+  }
+
   slab.chips().filter(chip => not @stamps.has(chip))
 }
 
 // The cookies that have no stamp yet, and can lie only one way.
 pub fn Work.known_poses(self, slab: Slab) -> List<Pose> {
   claim every pose in result {
-    @bare_chips(slab).has(pose.chip)
-      and not @stamps.has(pose.chip)
-      and @ways_at(slab, pose.chip) == [pose]
+    @bare_chips(slab).has(pose.chip) and @ways_at(slab, pose.chip) == [pose]
   }
 
   claim every chip in @bare_chips(slab) {
@@ -134,14 +136,6 @@ pub fn Work.borders(self, slab: Slab) -> List<Edge> {
   claim every solution: Division {
     if has_no_mistake(self, slab, solution) {
       every edge in result { are_in_different_cookies(edge.first, edge.second, solution) }
-    }
-  }
-
-  prove every solution: Division {
-    if has_no_mistake(self, slab, solution) {
-      every edge in slab.seams + @cuts {
-        are_in_different_cookies(edge.first, edge.second, solution)
-      }
     }
   }
 
