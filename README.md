@@ -25,11 +25,14 @@ There are four sizes, from 4 cookies of 4 squares to 14 of 7, each with an endle
 2. The cutter is one connected piece of at most seven squares, with one chip and one cherry.
 3. The setter reveals just enough seams to leave one solution, and none that could be spared. A tray may have none.
 
-Two solutions count as the same if they put every square in the same cookie.
+Two solutions count as the same if they put every square in the same cookie. A slab is solved once its borders part it into just the cookies of a solution, even if one has a nick in it. A border is a seam, a cut, or a side of a stamp that's known to end there.
+
+In the cutter, *Dough* means plain dough. So it's a mistake on the cherry's square, even before the cherry is placed.
 
 ## On the screen
 
-- The page never tells you to add to a cutter that has all its squares, be it right or wrong. If *Stamp others* finds that such a cutter fits every bare chip in more than one way, it changes nothing, and says to click a chip. A click on a square that it can't cover from any bare chip says to turn a stamp or change the cutter. A hint that adds the last square still gives its reason, such as "The cutter needs another square".
+- The page never tells you to add to a cutter that has all its squares, be it right or wrong. If *Stamp others* finds that such a cutter fits every bare chip in more than one way, it changes nothing, and says to click a chip. A click on a square that it can't cover from any bare chip says to turn a stamp or change the cutter, and one on a square that only a loose piece of it covers says to click a chip. A hint that adds the last square still gives its reason, such as "The cutter needs another square".
+- A hint's reason is true of the work as it stands, taking the player's *Not here* marks as given. If a mark or a stamp leaves two different places for the cherry, the hint that picks one is a peek, even if both are the same distance from the chip.
 - A message about a move goes when another tab changes the same tray.
 - Every button that can be pressed is easy to read, in light and dark mode and in the dialogs. Its words have a contrast of at least 4.5 to 1, or its icon 3 to 1. The squares of the cutter's grid are blank until they're marked.
 - On a phone, the whole slab and the message line stay on the screen, uncovered, while any move is made. Upright, they stick to the top and the controls scroll under them. Sideways, they fill the left and the controls scroll on the right. Nothing scrolls sideways.
@@ -38,21 +41,25 @@ Two solutions count as the same if they put every square in the same cookie.
 ## What's proved
 
 - A `Puzzle` can't exist unless its answer keeps rules 1 and 2, with no seam through a cookie, and no other cutter or division does too. Both are checked on every tray as it's set. The search behind that check is proved to miss no rival, whatever its cutter.
-- The player's cutter always has its chip and at most seven squares, and no square is both in it and ruled out. A mark that's refused changes nothing, and one that's accepted is there afterward.
-- If the player has placed the cherry and made no mistake, a cookie's true orientation is always among those that fit its chip. So where only one fits, it's the right one. That wrong ones are ruled out is only tested.
-- *Stamp others* chooses just those bare chips where the cutter fits in one way, and chooses that way. Putting the stamps down, and stopping if some chip has no way at all, are only tested.
+- The check for a solved slab says yes just when the borders part it into the cookies of some solution: no two stick together, and none falls apart. Cutting around each cookie is always enough.
+- Every cut and seam between two neighboring squares is a border, and with no stamps nothing else is. If the player has made no mistake, no border runs through a cookie. That proof takes it as given that a cookie's size is the slab's squares divided by its chips.
+- The player's cutter always has its chip and at most seven squares, and no square is both in it and ruled out. A mark that's refused changes nothing. One that's accepted is there afterward and changes no other, except that a cherry leaves its old square.
+- A way that's said to fit a chip puts each square on its own topping, and crosses no seam, cut or other stamp. If the player has made no mistake, the cookie's true orientation is always among those ways, whether or not the cherry is placed. So where only one fits, it's the right one.
+- *Stamp others* stamps just those bare chips where the cutter fits in one way, in that way, and changes nothing else. It changes nothing at all if some bare chip has no way. If the player has made no mistake, that never happens, and it adds no wrong stamp.
 - Turning or flipping keeps neighboring squares together, and placing a square on the slab can be undone exactly.
 
-The proofs take the rules as `Division.divides` states them. They say nothing about a call that panics, as one would with coordinates that overflow 64 bits.
+The proofs stop at site/src/rules, and take the rules as `Division.divides` states them. "No mistake" means that the cuts, marks and stamps all agree with one solution. They say nothing about a call that panics, as one would with coordinates that overflow 64 bits.
 
 ## What's only tested
 
 - That `Division.divides` says what the brief does, that the setter succeeds, and that every seam is needed. 51 trays are compared with a plain solver that knows nothing of cutters.
-- That the page calls a slab solved just when it is, which is tried for every way of cutting one small slab.
-- Icing, stamping, copying borders, and finding the borders that stamps imply.
-- That hints never make a wrong step, and lead out of any mess.
+- That an address stays the same puzzle. 226 trays are pinned with their seams, including very large numbers. The page itself is checked at six addresses, and on a game in its saved form.
+- That the page asks the proved checks about the right work, and shows and saves what they return. The check for a solved slab is also compared with the plain solver, on every way of cutting one small slab and on near misses in 25 trays.
+- Icing, turning a stamp and copying borders, and that stamps draw all the borders that they should. On random work with no mistake, copying borders adds none.
+- That no move leaves work which the page would set aside when it reads it back.
+- That hints never make a wrong step, lead out of any mess, and give true reasons. A plain model tries every possibility behind each reason, in 488 games. A hint with new words fails that test until site/src/rules/reasons.tests can check it.
 - All that the page draws and does: the pointer, touch, keys, undo, saving and a second tab.
-- That no message asks you to add to a whole cutter, which is tried with random cutters, stamps and moves on 16 trays.
+- That no message asks you to add to a whole cutter, which is tried with random cutters, in one piece or several, and random stamps and moves on 16 trays.
 - That the buttons can be read. A page test can't see colors, so test/buttons.py reads them from screenshots of each screen.
 - That the slab stays in sight on a phone, which is tried in twelve sizes of window.
 
@@ -62,8 +69,9 @@ The proofs take the rules as `Division.divides` states them. They say nothing ab
 |-|-|
 | rules/division, cutter, slab, pose, grid | The rules, and their geometry |
 | rules/rivals, rival_proofs, puzzle | The search for other solutions, its proof, and the setter |
-| rules/baker, tray | Inventing slabs. A change here changes what links and saved games mean |
+| rules/baker, tray | Inventing slabs. A change here, or in which seams the setter picks, changes what links and saved games mean |
 | rules/work, sketch, moves, pieces, diary | What the player has done, and whether it's right |
+| rules/piece_proofs, stamp_proofs | What "cut out" and "no mistake" mean, and the lemmas about them |
 | rules/deduction, hints | Hints |
 | game, hand, knife, stamping, cursor | The page's state, and its gestures |
 | art/ and the rest | The views |
