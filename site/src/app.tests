@@ -79,6 +79,17 @@ test "the seams are drawn, and can't be cut" {
   expect cuts(tab) == ""
 }
 
+test "a piece with a seam inside it is no cookie, and the line says so" {
+  // These cuts leave four squares that match, and the seam is in the one at the bottom left.
+  tab = open_tab("/?size=nibble&tray=10")
+  drag_along(tab, [(1.5, -0.5), (1.5, 3.5)])
+  drag_along(tab, [(-0.5, 1.5), (3.5, 1.5)])
+  expect tally(tab) == "3 of 4 cut out" and tab.count(css(".cut-out")) == 3
+  expect status(tab) == "The burnt piece has a seam in it, and a cookie can't cross a seam."
+  burnt = [Square(0, 2), Square(1, 2), Square(0, 3), Square(1, 3)]
+  expect tab.attribute(css(".spoiled"), "d") == paths.outline(burnt, 0.1)
+}
+
 test "a touch that's interrupted cuts nothing" {
   tab = open_tab("/")
   tab.finger_down(css("#board"), 0.5, 1.5)
