@@ -1,6 +1,7 @@
 import ./model
 import ./samples { below, right_of, slab_of, two_ells }
 import ./tray { Serving, Tray }
+import ./work { Work }
 
 test "a cut that doesn't go all the way through leaves one piece" {
   slab = slab_of(["o*", "*o"])
@@ -83,4 +84,22 @@ test "on real trays, a near miss is a solution just when the plain solver says s
   }
 
   expect nicked > 0 and rivals > 0
+}
+
+// The player sees the tally and the faults, so those mustn't show a finished slab that isn't one.
+test "every piece counts as a cookie, and they all match, just when the slab is solved" {
+  set_time_limit(2m)
+  for (serving, count) in [(Serving.nibble, 40), (:snack, 20), (:feast, 4)] {
+    for number in 1..=count {
+      puzzle = Tray { serving, number }.puzzle()
+      slab = puzzle.slab
+      for cookies in model.solutions(Slab { ..slab, seams: [] }) {
+        borders = Work { cuts: model.lines_between(cookies, slab) }.borders(slab)
+        pieces = pieces_of(slab, borders)
+        is_solved = are_solution(borders, puzzle)
+        expect (pieces.all(piece => piece.is_cookie(slab)) and all_match(pieces, slab)) == is_solved
+        expect pieces.any(piece => piece.is_spoiled(slab)) == not is_solved
+      }
+    }
+  }
 }
