@@ -25,7 +25,7 @@ There are four sizes, from 4 cookies of 4 squares to 14 of 7, each with an endle
 2. The cutter is one connected piece of at most seven squares, with one chip and one cherry.
 3. The setter reveals just enough seams to leave one solution, and none that could be spared. A tray may have none.
 
-Two solutions count as the same if they put every square in the same cookie. A slab is solved once its borders part it into just the cookies of a solution, even if one has a nick in it. A border is a seam, a cut, or a side of a stamp that's known to end there.
+Two solutions count as the same if they put every square in the same cookie. A slab is solved once its borders part it into just the cookies of a solution, even if one has a nick in it. A piece with a seam inside it is no cookie, and shows as burnt. A border is a seam, a cut, or a side of a stamp that's known to end there.
 
 In the cutter, *Dough* means plain dough. So it's a mistake on the cherry's square, even before the cherry is placed.
 

@@ -48,15 +48,11 @@ pub view Board() {
   <Commentary/>
 }
 
-// When a cut goes wrong it spoils both sides, and marking the smaller one shows where to look.
 view Pieces() {
-  live spoiled =
-    game.pieces.filter(piece => piece.is_spoiled(game.slab)).min_by(piece => piece.squares.size)
-
   for piece in game.pieces if piece.is_cookie(game.slab) key piece.squares[0] {
     <path class="cut-out" d={paths.outline(piece.squares, 0.1)}/>
   }
-  if @spoiled is some(piece) {
+  if game.burnt_piece is some(piece) {
     <path class="spoiled" d={paths.outline(piece.squares, 0.1)}/>
   }
 }

@@ -32,6 +32,10 @@ live borders = @work.borders(@slab)
 pub live pieces = pieces_of(@slab, @borders)
 pub live is_solved = are_solution(@borders, @puzzle)
 
+// When a cut goes wrong it spoils both sides, and marking the smaller one shows where to look.
+pub live burnt_piece =
+  @pieces.filter(piece => piece.is_spoiled(@slab)).min_by(piece => piece.squares.size)
+
 // What the page has to say about the last move, such as why it was refused.
 pub data Notice { text: Text, about: Work, spotlight: List<Square> = [] }
 

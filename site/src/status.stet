@@ -19,8 +19,11 @@ fn advice() -> Text {
     return "A stamp with a red edge doesn't fit. Click its chip to turn it, or change the cutter."
   }
 
-  if game.pieces.any(piece => piece.is_spoiled(game.slab)) {
-    return "The burnt piece can't make whole cookies. Each needs {game.slab.cookie_size()} squares, one chip and one cherry."
+  if game.burnt_piece is some(piece) and piece.flaw(game.slab) is some(flaw) {
+    return match flaw {
+      :wrong_count => "The burnt piece can't make whole cookies. Each needs {game.slab.cookie_size()} squares, one chip and one cherry."
+      :seam_inside => "The burnt piece has a seam in it, and a cookie can't cross a seam."
+    }
   }
 
   if not all_match(@cookies, game.slab) {

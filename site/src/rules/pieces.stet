@@ -61,13 +61,23 @@ pub fn Piece.topped_with(self, topping: Topping, slab: Slab) -> List<Square> {
   @squares.filter(square => slab.toppings.get(square) == topping)
 }
 
-// Whether counting alone shows that it can't be cut into whole cookies.
-pub fn Piece.is_spoiled(self, slab: Slab) -> Bool {
+// What shows at a glance that a piece can't be cut into whole cookies.
+pub type Flaw = wrong_count | seam_inside
+
+pub fn Piece.flaw(self, slab: Slab) -> Flaw? {
   chips = @topped_with(:chip, slab).size
-  @topped_with(:cherry, slab).size != chips or @squares.size != chips * slab.cookie_size()
+  if @topped_with(:cherry, slab).size != chips or @squares.size != chips * slab.cookie_size() {
+    return :wrong_count
+  }
+
+  // The dough can hold together around the end of a seam.
+  has_seam = slab.seams.any(seam => @squares.has(seam.first) and @squares.has(seam.second))
+  if chips == 1 and has_seam { :seam_inside } else { none }
 }
 
-// Whether it has a cookie's size and toppings, whatever its shape.
+pub fn Piece.is_spoiled(self, slab: Slab) -> Bool { @flaw(slab) is not none }
+
+// Whether it has a cookie's size and toppings, and no seam inside it, whatever its shape.
 pub fn Piece.is_cookie(self, slab: Slab) -> Bool {
   @squares.size == slab.cookie_size() and not @is_spoiled(slab)
 }
