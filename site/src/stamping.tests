@@ -47,6 +47,14 @@ test "a cookie that has been cut out is copied by a click on its chip" {
   expect status(tab).starts_with("Every cookie matches")
 }
 
+test "a cookie is copied the way up that keeps the Not here marks" {
+  tab = open_tab("/")
+  for square in ["1 left", "Cherry", "1 right", "Not here", "1 left, 1 up"] { tab.click(square) }
+  cut_out_c(tab)
+  click_at(tab, 1.0, 2.0)
+  expect tab.is_visible("1 left, 1 up: Not here") and tab.is_visible("1 left, 1 down: Dough")
+}
+
 test "a cutter that can't fit a chip isn't stamped on it" {
   tab = open_tab("/")
   drag_along(tab, [(1.0, 2.0), (1.0, 1.0), (2.0, 1.0)])
