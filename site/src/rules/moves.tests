@@ -116,6 +116,29 @@ test "copying borders, or icing a stamp's own squares, never puts a mistake in c
   expect gained > 0 and finished > 0
 }
 
+// The cookie's true way keeps every mark, so there's never a need to overrule one.
+test "icing any of a bare chip's own squares keeps all the marks of careful work" {
+  set_time_limit(2m)
+  for (serving, count) in [(Serving.nibble, 12), (:snack, 8), (:feast, 4)] {
+    for number in 1..=count {
+      puzzle = Tray { serving, number }.puzzle()
+      slab = puzzle.slab
+      var rng = random.new(number)
+      for _ in 0..10 {
+        work = careful_work(puzzle, edit rng)
+        marked = work.sketch.cutter.squares + work.sketch.gaps
+        for pose in puzzle.answer.poses.filter(it => not work.stamps.has(it.chip)) {
+          squares = puzzle.answer.cutter.cookie(pose)[..1 + rng.below(serving.squares)].list()
+          var iced = copy work
+          ice(edit iced, slab, pose.chip, squares)
+          expect marked.all(offset => iced.sketch.mark_at(offset) == work.sketch.mark_at(offset))
+          expect squares.all(square => iced.poses_over(square).any(it => it.chip == pose.chip))
+        }
+      }
+    }
+  }
+}
+
 type Near = Int where -5 <= it <= 5
 
 type Move =
