@@ -13,7 +13,7 @@ It's a web page of HTML and SVG, written in Stet. Stet's pages are experimental,
 ## How to play
 
 - **Cut** by clicking or dragging along the grid lines. Do it again to mend a cut.
-- **Build the cutter** in the side panel, or by dragging out from a chip, which ices that cookie.
+- **Build the cutter** in the side panel, or by dragging out from a chip, which ices that cookie. A chip with no stamp gets one that keeps your *Not here* marks, if any does.
 - **Stamp** it on another chip with a click, and click again to turn or flip it. Every stamp follows the cutter as it changes. *Copy borders* puts the borders around one cookie into the cutter, and *Stamp others* stamps each chip where it fits only one way.
 - **Hint** takes back a mistake, or makes one step and says why. If it has to look at the answer for that step, it says so.
 

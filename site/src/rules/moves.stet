@@ -18,12 +18,13 @@ pub fn ice(edit work: Work, slab: Slab, chip: Square, squares: [Square]) {
   spread(edit work, slab, pose, squares)
 }
 
-// In order, this has whether it's refused, how large the cutter gets and how many stamps then
-// clash.
-fn cost_of_icing(work: Work, slab: Slab, pose: Pose, squares: [Square]) -> (Bool, Int, Int) {
+// In order, this has whether it's refused, how many gaps it overrules, how large the cutter gets
+// and how many stamps then clash.
+fn cost_of_icing(work: Work, slab: Slab, pose: Pose, squares: [Square]) -> (Bool, Int, Int, Int) {
   var trial = copy work
-  spread(edit trial, slab, pose, squares) catch _ { return (true, 0, 0) }
-  (false, trial.sketch.size(), trial.misfits(slab).size)
+  spread(edit trial, slab, pose, squares) catch _ { return (true, 0, 0, 0) }
+  overruled = work.sketch.gaps.size - trial.sketch.gaps.size
+  (false, overruled, trial.sketch.size(), trial.misfits(slab).size)
 }
 
 fn spread(edit work: Work, slab: Slab, pose: Pose, squares: [Square]) {
