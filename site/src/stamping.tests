@@ -55,6 +55,24 @@ test "a cookie is copied the way up that keeps the Not here marks" {
   expect tab.is_visible("1 left, 1 up: Not here") and tab.is_visible("1 left, 1 down: Dough")
 }
 
+test "a cutter that sticks out of the cookie being copied is told so, and not that it's full" {
+  tab = open_tab("/")
+  cut_out_c(tab)
+  tab.click("2 up")
+  click_at(tab, 1.0, 2.0)
+  expect tab.texts(css(".square-count")) == ["2 of 4 squares"]
+  expect status(tab) == "Your cutter sticks out of this cookie. Take a square away, or turn it."
+}
+
+test "a stamp with a cut through it isn't said to have all its cookie's borders" {
+  tab = open_tab("/")
+  ice_stem_of_c(tab)
+  ice_foot_of_c(tab)
+  click_at(tab, 1.5, 2.0)
+  tab.click("Copy borders")
+  expect status(tab) == "A cookie can't cross a border."
+}
+
 test "a cutter that can't fit a chip isn't stamped on it" {
   tab = open_tab("/")
   drag_along(tab, [(1.0, 2.0), (1.0, 1.0), (2.0, 1.0)])
