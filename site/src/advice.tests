@@ -1,9 +1,10 @@
-// The message line never asks for more squares once the cutter has them all.
+// What the message line says of the cutter is true. Above all, it never asks for more squares once
+// the cutter has them all.
 import json
 import random
 import test_tabs { BrowserTab, css, open_tab }
 import ./player { click_at, drag_along, status, store_work, tally, whole_but_undecided }
-import ./rules/careful { offsets_within }
+import ./rules/careful { careful_work, offsets_within, slip }
 import ./rules/diary { Diary }
 import ./rules/grid { Direction, Square }
 import ./rules/moves
@@ -181,13 +182,16 @@ fn work_with_whole_cutter(build: Build, puzzle: Puzzle, edit rng: random.Rng) ->
   }
 
   if rng.chance(0.5) {
-    cookie = answer.cutter.cookie(answer.poses[0])
-    for edge in slab.inner_edges() {
-      if cookie.has(edge.first) != cookie.has(edge.second) { work.set_cut(slab, edge, true) }
-    }
+    cut_around(answer.cutter.cookie(answer.poses[0]), edit work, slab)
   }
 
   work
+}
+
+fn cut_around(cookie: [Square], edit work: Work, slab: Slab) {
+  for edge in slab.inner_edges() {
+    if cookie.has(edge.first) != cookie.has(edge.second) { work.set_cut(slab, edge, true) }
+  }
 }
 
 // A drag goes from square to square, and stops at the first that's refused. It may double back.
@@ -291,4 +295,49 @@ test "each bare square is to be dragged to, or stamped, just when that would cov
   }
 
   expect seen == Set.of(Reach.all)
+}
+
+// Whether the stamps would draw each border of this one with no help from the seams and cuts. A
+// square that's too far from the chip can't be marked, so it's left out.
+fn has_all_borders(pose: Pose, work: Work, slab: Slab) -> Bool {
+  cookie = work.sketch.cutter.cookie(pose)
+  drawn = Work { ..work, cuts: [] }.borders(Slab { ..slab, seams: [] })
+  (slab.seams + work.cuts).all(edge => {
+    sides = [edge.first, edge.second]
+    drawn.has(edge)
+      or not sides.any(side => cookie.has(side))
+      or sides.any(side => pose.offset_of(side).distance() >= slab.cookie_size())
+  })
+}
+
+test "whatever the work is like, what's said of the cutter on copying a cookie is true" {
+  set_time_limit(4m)
+  tray = Tray { serving: each(:nibble, :snack), number: each(1..=4) }
+  puzzle = tray.puzzle()
+
+  // The keyboard's cursor starts on this chip.
+  (slab, chip) = (puzzle.slab, puzzle.slab.chips()[0])
+  cookie = slab.squares().filter(square => puzzle.answer.chip_of(square) == chip)
+  var rng = random.new(tray.number)
+  tab = open_tab("/?size={tray.serving.name}&tray={tray.number}")
+  for _ in 0..24 {
+    var start = careful_work(puzzle, edit rng)
+    for _ in 0..rng.below(4) { slip(edit start, slab, edit rng) }
+    if rng.chance(0.6) { cut_around(cookie, edit start, slab) }
+    store_work(tab, tray, start)
+    for key in ["c", "enter", "c"] {
+      if tab.is_disabled("Hint") { break }
+      tab.press_in(css("#board"), key)
+      (work, line) = (saved_work(tab, tray), status(tab))
+      ways = if work.pose_at(chip) is some(pose) { [pose].list() } else { work.ways_at(slab, chip) }
+      if line.starts_with("The cutter has all its squares") {
+        expect work.sketch.size() == slab.cookie_size()
+      } else if line.starts_with("The cutter already has") {
+        expect has_all_borders(ways[0], work, slab)
+      } else if line.starts_with("Your cutter sticks out") {
+        piece = moves.cut_out_around(work, slab, chip) else panic("the cookie has been cut out")
+        expect ways.all(way => work.sketch.cutter.cookie(way).any(square => not piece.has(square)))
+      }
+    }
+  }
 }

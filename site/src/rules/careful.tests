@@ -7,6 +7,7 @@ import ./model { in_order }
 import ./pose { Orientation, Pose }
 import ./puzzle { Puzzle }
 import ./sketch { Mark }
+import ./slab { Slab }
 import ./work { Work }
 
 // The answer, with its cutter drawn each of the eight ways up.
@@ -76,3 +77,16 @@ pub fn careful_work(puzzle: Puzzle, edit rng: Rng) -> Work {
 
 // Half the time, a player has done none of something.
 fn share(edit rng: Rng) -> F64 { max(0.0, 2.0 * rng.float() - 1.0) }
+
+// One cut, stamp or mark at random, which is likely to be a mistake.
+pub fn slip(edit work: Work, slab: Slab, edit rng: Rng) {
+  (edges, chips, offsets) = (slab.inner_edges(), slab.chips(), offsets_within(3))
+  match rng.below(3) {
+    0 => work.set_cut(slab, edges[rng.below(edges.size)], true)
+    1 => work.stamp(Pose.all_at(chips[rng.below(chips.size)])[rng.below(8)])
+    else => {
+      (offset, mark) = (offsets[rng.below(offsets.size)], Mark.all[rng.below(3)])
+      work.sketch.set(offset, mark, slab.cookie_size()) catch _ {}
+    }
+  }
+}

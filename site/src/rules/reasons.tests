@@ -1,13 +1,12 @@
 // Reads each hint as a player would, and checks what it says by trying every possibility. None of
 // this uses the code that finds where a cutter fits or could grow.
-import random { Rng }
-import ./careful { careful_work, has_no_mistake, offsets_within }
+import random
+import ./careful { careful_work, has_no_mistake, offsets_within, slip }
 import ./grid { Offset, Square }
 import ./hints { Hint, hint_for }
 import ./model { in_order }
 import ./pose { Pose }
 import ./puzzle { Puzzle }
-import ./sketch { Mark }
 import ./slab { Slab, Topping }
 import ./tray { Serving, Tray }
 import ./work { Work }
@@ -170,18 +169,6 @@ fn reasons_to_the_end(take work: Work, puzzle: Puzzle) -> List<Reason> {
   }
 
   reasons
-}
-
-fn slip(edit work: Work, slab: Slab, edit rng: Rng) {
-  (edges, chips, offsets) = (slab.inner_edges(), slab.chips(), offsets_within(3))
-  match rng.below(3) {
-    0 => work.set_cut(slab, edges[rng.below(edges.size)], true)
-    1 => work.stamp(Pose.all_at(chips[rng.below(chips.size)])[rng.below(8)])
-    else => {
-      (offset, mark) = (offsets[rng.below(offsets.size)], Mark.all[rng.below(3)])
-      work.sketch.set(offset, mark, slab.cookie_size()) catch _ {}
-    }
-  }
 }
 
 test "each hint's reason is true, from a fresh tray or from work that's under way" {
