@@ -146,6 +146,7 @@ const suits_a_whole_cutter: List<Text> = [
   "One square of your cutter was marked wrongly",
   "The cutter has all its squares.",
   "Your cutter doesn't fit",
+  "Your cutter sticks out",
   "A cookie has only",
   "A cookie can't cross",
   "That square is already",
@@ -330,9 +331,8 @@ test "whatever the work is like, what's said of the cutter on copying a cookie i
       tab.press_in(css("#board"), key)
       (work, line) = (saved_work(tab, tray), status(tab))
       ways = if work.pose_at(chip) is some(pose) { [pose].list() } else { work.ways_at(slab, chip) }
-      if line.starts_with("The cutter has all its squares") {
-        expect work.sketch.size() == slab.cookie_size()
-      } else if line.starts_with("The cutter already has") {
+      expect work.sketch.size() == slab.cookie_size() or not line.starts_with("The cutter has all")
+      if line.starts_with("The cutter already has") {
         expect has_all_borders(ways[0], work, slab)
       } else if line.starts_with("Your cutter sticks out") {
         piece = moves.cut_out_around(work, slab, chip) else panic("the cookie has been cut out")

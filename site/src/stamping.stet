@@ -51,7 +51,7 @@ fn tap_chip(chip: Square) {
   is_misfit = game.work.misfits(game.slab).any(pose => pose.chip == chip)
   if is_stamped and not was_selected and not is_misfit { return }
   if not is_stamped and moves.cut_out_around(game.work, game.slab, chip) is some(squares) {
-    game.change(work => moves.ice(edit work, game.slab, chip, squares))
+    game.change(work => moves.copy_cookie(edit work, game.slab, chip, squares))
   } else {
     game.change(work => moves.turn(edit work, game.slab, chip))
   }

@@ -54,7 +54,11 @@ pub fn Cutter.cookie(self, pose: Pose) -> List<Square> {
 // Whether each square lands on dough with the right topping, and no seam runs through the cookie.
 pub fn Cutter.fits(self, slab: Slab, pose: Pose) -> Bool {
   @squares.all(offset => slab.toppings.get(pose.place(offset)) == @topping(offset))
-    and not slab.seams.any(seam => @covers(pose, seam.first) and @covers(pose, seam.second))
+    and not @crosses_a_seam(slab, pose)
+}
+
+pub fn Cutter.crosses_a_seam(self, slab: Slab, pose: Pose) -> Bool {
+  slab.seams.any(seam => @covers(pose, seam.first) and @covers(pose, seam.second))
 }
 
 pub fn Cutter.overlaps(self, a: Pose, b: Pose) -> Bool {

@@ -12,10 +12,23 @@ import ./work { Work }
 // Adds squares of the slab to a chip's cookie, and so to the cutter. A chip with no stamp gets the
 // one that asks least of the cutter.
 pub fn ice(edit work: Work, slab: Slab, chip: Square, squares: [Square]) {
-  pose = work.pose_at(chip)
-    else (work.ways_at(slab, chip).min_by(way => cost_of_icing(work, slab, way, squares))
-      else fail Refusal.no_fit)
+  pose = choices_at(work, slab, chip).min_by(way => cost_of_icing(work, slab, way, squares))
+    else fail Refusal.no_fit
   spread(edit work, slab, pose, squares)
+}
+
+// Makes the cutter just like a cookie that has been cut out, without taking any square away.
+pub fn copy_cookie(edit work: Work, slab: Slab, chip: Square, squares: [Square]) {
+  choices = choices_at(work, slab, chip)
+  if choices.is_empty() { fail Refusal.no_fit }
+  inside = choices.filter(way => work.sketch.cutter.cookie(way).all(square => squares.has(square)))
+  pose = inside.min_by(way => cost_of_icing(work, slab, way, squares)) else fail Refusal.sticks_out
+  spread(edit work, slab, pose, squares)
+}
+
+// Icing never turns a stamp that's already down.
+fn choices_at(work: Work, slab: Slab, chip: Square) -> List<Pose> {
+  if work.pose_at(chip) is some(pose) { [pose] } else { work.ways_at(slab, chip) }
 }
 
 // In order, this has whether it's refused, how many gaps it overrules, how large the cutter gets
@@ -130,8 +143,9 @@ pub fn cut_out_around(work: Work, slab: Slab, chip: Square) -> List<Square>? {
 
 // Puts all that's known of one cookie's borders into the cutter, and so onto every other stamp.
 pub fn copy_borders(edit work: Work, slab: Slab, pose: Pose) {
+  if work.sketch.cutter.crosses_a_seam(work.cut_slab(slab), pose) { fail Refusal.border }
   if cut_out_around(work, slab, pose.chip) is some(squares) {
-    return spread(edit work, slab, pose, squares)
+    return copy_cookie(edit work, slab, pose.chip, squares)
   }
 
   for offset in work.sketch.frontier(slab.cookie_size()) {

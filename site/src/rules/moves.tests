@@ -130,7 +130,12 @@ test "icing any of a bare chip's own squares keeps all the marks of careful work
         for pose in puzzle.answer.poses.filter(it => not work.stamps.has(it.chip)) {
           squares = puzzle.answer.cutter.cookie(pose)[..1 + rng.below(serving.squares)].list()
           var iced = copy work
-          ice(edit iced, slab, pose.chip, squares)
+          if squares.size == serving.squares and rng.chance(0.5) {
+            copy_cookie(edit iced, slab, pose.chip, squares)
+          } else {
+            ice(edit iced, slab, pose.chip, squares)
+          }
+
           expect marked.all(offset => iced.sketch.mark_at(offset) == work.sketch.mark_at(offset))
           expect squares.all(square => iced.poses_over(square).any(it => it.chip == pose.chip))
         }

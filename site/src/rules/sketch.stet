@@ -16,6 +16,7 @@ pub table Refusal | message: Str {
   border          | "A cookie can't cross a border."
   taken           | "That square is already in another cookie."
   no_fit          | "Your cutter doesn't fit on this chip, however it's turned."
+  sticks_out      | "Your cutter sticks out of this cookie. Take a square away, or turn it."
 }
 
 pub type Sketch { pub readonly cutter: Cutter, pub readonly gaps: List<Offset> }
