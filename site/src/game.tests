@@ -43,6 +43,15 @@ test "two tabs share a tray, and neither can undo the other's move" {
   expect first.is_visible("Nibble no. 1")
 }
 
+test "starting over can still be undone after a move on another tray in another tab" {
+  (first, second) = (open_tab("/"), open_tab("/?size=snack&tray=1"))
+  first.click("1 up")
+  first.click("Start over")
+  second.click("1 down")
+  first.click("Undo")
+  expect first.is_visible("1 up: Dough") and second.is_visible("1 down: Dough")
+}
+
 test "an undo in the middle of a drag drops the drag" {
   tab = open_tab("/")
   click_at(tab, 3.5, 0.0)
