@@ -34,7 +34,7 @@ In the cutter, *Dough* means plain dough. So it's a mistake on the cherry's squa
 - The page never tells you to add to a cutter that has all its squares, be it right or wrong. If *Stamp others* finds that such a cutter fits every bare chip in more than one way, it changes nothing, and says to click a chip. A click on a square that it can't cover from any bare chip says to turn a stamp or change the cutter, and one on a square that only a loose piece of it covers says to click a chip. A hint that adds the last square still gives its reason, such as "The cutter needs another square".
 - Copying a cut-out cookie never takes a square from the cutter, and is refused if the cutter sticks out of it. *Copy borders* is also refused while a seam or a cut runs through the stamp.
 - A hint's reason is true of the work as it stands, taking the player's *Not here* marks as given. If a mark or a stamp leaves two different places for the cherry, the hint that picks one is a peek, even if both are the same distance from the chip.
-- A message about a move goes when another tab changes the same tray.
+- A message about a move goes when another tab changes the same tray, and so do the steps of *Undo* and *Redo*. A move on another tray leaves them alone.
 - Every button that can be pressed is easy to read, in light and dark mode and in the dialogs. Its words have a contrast of at least 4.5 to 1, or its icon 3 to 1. The squares of the cutter's grid are blank until they're marked.
 - On a phone, the whole slab and the message line stay on the screen, uncovered, while any move is made. Upright, they stick to the top and the controls scroll under them. Sideways, they fill the left and the controls scroll on the right. Nothing scrolls sideways.
 - Upright, at 360 by 640 or more, the squares of Giant no. 3 are at least 24 pixels wide. A wider slab or a smaller window gets smaller squares, so that the slab stays whole.

@@ -10,10 +10,12 @@ import ./rules/pieces { are_solution, pieces_of }
 import ./rules/work { Work }
 import ./rules/tray { Serving, Tray }
 
-// Undo would erase what another tab has just done, so its steps go when that happens.
-live saved = storage.slot("diary", Diary {}, on.outside_change: @history.clear())
+live saved = storage.slot("diary", Diary {}, on.outside_change: drop_stale_history())
 pub live diary = @saved.value
 pub var history = undo.History<Work>.new()
+
+// The work as this tab last saved it, which is what the history's steps lead from.
+var own_work = Work {}
 
 // This is read once, so that a move in another tab doesn't change this one's tray.
 var resumed = @diary.last_played
@@ -51,6 +53,11 @@ task change_trays {
   @history.clear()
 }
 
+// Undo would erase what another tab has done to this tray, so its steps go when that happens.
+fn drop_stale_history() {
+  if @work != @own_work { @history.clear() }
+}
+
 // Every move goes through here. One that's refused changes nothing.
 pub fn change(move: fn(edit Work) fails Refusal) {
   var changed = @work
@@ -80,6 +87,7 @@ fn step_to(take changed: Work) {
 fn save(take changed: Work) {
   played = @tray
   @last_notice = none
+  @own_work = changed
   solves = are_solution(changed.borders(@slab), @puzzle)
   cutter = @puzzle.answer.cutter
   @saved.change(it => {
