@@ -33,6 +33,15 @@ test "the grid grows to hold the longest cutter" {
   expect tab.texts(css(".square-count")) == ["7 of 7 squares"] and not tab.is_visible("7 right")
 }
 
+test "the grid doesn't shrink away from a square that's ruled out" {
+  tab = open_tab("/?size=giant&tray=1")
+  tab.click("3 down")
+  tab.right_click("4 down")
+  tab.click("3 down: Dough")
+  tab.right_click("4 down: Not here")
+  expect tab.count(css(".pad .cross")) == 0 and not tab.is_visible("4 down")
+}
+
 test "the arrow keys move around the cutter's squares" {
   tab = open_tab("/")
   tab.focus("The chip")
