@@ -1,5 +1,9 @@
+import random
 import test_tabs { css, open_tab }
-import ./player { status }
+import ./player { status, store_work }
+import ./rules/careful { offsets_within }
+import ./rules/tray { Tray }
+import ./rules/work { Work }
 
 with test_tabs
 
@@ -40,6 +44,25 @@ test "the grid doesn't shrink away from a square that's ruled out" {
   tab.click("3 down: Dough")
   tab.right_click("4 down: Not here")
   expect tab.count(css(".pad .cross")) == 0 and not tab.is_visible("4 down")
+}
+
+test "every mark has a square in the grid, wherever it is" {
+  set_time_limit(2m)
+  tray = Tray { serving: each(:snack, :giant), number: 1 }
+  tab = open_tab("/?size={tray.serving.name}&tray=1")
+  offsets = offsets_within(tray.serving.squares)
+  var rng = random.new(1)
+  for _ in 0..40 {
+    var work = Work {}
+    for _ in 0..=rng.below(3) {
+      (offset, mark) = (offsets[rng.below(offsets.size)], Mark.all[rng.below(3)])
+      work.sketch.set(offset, mark, tray.serving.squares)
+    }
+
+    store_work(tab, tray, work)
+    marks = work.sketch.size() - 1 + work.sketch.gaps.size
+    expect tab.count(css(".cells button[aria-label*=':']")) == marks
+  }
 }
 
 test "the arrow keys move around the cutter's squares" {
