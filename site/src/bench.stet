@@ -16,9 +16,11 @@ var brush = Mark.dough
 live sketch = game.work.sketch
 live limit = game.slab.cookie_size()
 
-// The grid grows when the cutter comes to its edge.
-live reach = min(max(usual_reach, @furthest + 1), @limit - 1)
-live furthest = @sketch.cutter.squares.map(offset => offset.ring()).max() else 0
+// The grid grows when the cutter comes to its edge, and never leaves a gap outside.
+live wanted_reach = max(furthest(@sketch.cutter.squares) + 1, furthest(@sketch.gaps))
+live reach = min(max(usual_reach, @wanted_reach), @limit - 1)
+
+fn furthest(offsets: [Offset]) -> Int { offsets.map(offset => offset.ring()).max() else 0 }
 
 pub view Bench() {
   <section class="bench">
