@@ -132,6 +132,15 @@ test "a drag that's refused isn't taken for a click" {
   expect status(tab) == "A cookie has only one cherry."
 }
 
+test "nor is a drag across the squares that starts off center" {
+  tab = open_tab("/")
+  ice_stem_of_c(tab)
+  drag_along(tab, [(2.0, 2.4), (3.0, 2.0), (4.0, 2.0)])
+  expect is_iced(tab, [(1, 2), (2, 2), (0, 2)])
+  drag_along(tab, [(1.4, 1.0), (4.0, 1.0)])
+  expect player.cuts(tab) == ""
+}
+
 test "a chip's flag shows how its stamp is turned and flipped" {
   tab = open_tab("/")
   click_at(tab, 1.0, 2.0)
