@@ -1,0 +1,27 @@
+import test_tabs { open_tab }
+import ./player { click_at, drag_along, ice_stem_of_c }
+import ./rules/tray { first_tray }
+
+with test_tabs
+
+// The knife cuts only from corner to corner, and icing starts only from a square's center.
+test "wherever a drag starts off center, it changes nothing if it keeps clear of the corners" {
+  set_time_limit(4m)
+  tab = open_tab("/")
+  ice_stem_of_c(tab)
+  click_at(tab, 2.0, 0.0)
+  saved = tab.stored(:local, "diary") else panic("the moves were saved")
+  (across, down, comes_back) = each((0.4, 0.0, false), (0.0, 0.4, false), (-0.4, 0.0, true))
+  for square in first_tray.puzzle().slab.squares() {
+    (x, y) = (F64(square.x), F64(square.y))
+    out = [(x + across, y + down), (x, y), (if x < 3.0 { x + 2.0 } else { x - 2.0 }, y)].list()
+    drag_along(tab, if comes_back { out + out.reversed() } else { out })
+    expect tab.stored(:local, "diary") == saved
+  }
+}
+
+test "a click still counts if the hand shakes" {
+  tab = open_tab("/")
+  drag_along(tab, [(1.4, 1.0), (1.7, 0.95), (1.3, 1.1)])
+  expect player.cuts(tab) == "M1.50 0.50v1"
+}
