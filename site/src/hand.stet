@@ -15,9 +15,12 @@ const square_radius = 0.33
 // Icing enters a square only this close to its center, so that clipping a corner doesn't count.
 const icing_radius = 0.5
 
+// A pointer that strays this far from where it was pressed is no longer making a click.
+const click_radius = 1.0
+
 pub type Target = line(Edge) | square(Square)
 type Tool = knife(Stroke) | icing(chip: Square, trail: List<Square>)
-data Drag { pointer: Int, start: Target, tool: Tool, has_moved: Bool = false }
+data Drag { pointer: Int, start: Point, tool: Tool, has_moved: Bool = false }
 
 var drag: Drag? = none
 pub var hovered: Target? = none
@@ -62,7 +65,7 @@ pub fn press(pointer: Int, point: Point) {
     tool = :icing(chip, [square])
   }
 
-  @drag = Drag { pointer, start: target_at(point), tool }
+  @drag = Drag { pointer, start: point, tool }
   @hovered = none
 }
 
@@ -79,8 +82,12 @@ pub fn move(pointer: Int, point: Point) {
     :icing(chip, trail) => extend_trail(chip, edit trail, point)
   }
 
-  // Icing that's refused goes nowhere, but it's still a drag, and mustn't be taken for a click.
-  has_left_start = tool is :icing(_, _) and held.start != :square(point.square())
+  // Refused icing, or a knife that meets no corner, goes nowhere but mustn't be taken for a click.
+  has_left_start = match tool {
+    :knife(_) => point.distance_to(held.start) >= click_radius
+    :icing(_, _) => point.square() != held.start.square()
+  }
+
   if tool != held.tool or has_left_start { @drag = Drag { ..held, tool, has_moved: true } }
 }
 
@@ -106,7 +113,7 @@ pub fn release(pointer: Int) {
   if ended.pointer != pointer { return }
   has_effect = @draft != game.work
   @drag = none
-  if not ended.has_moved { return tap(ended.start) }
+  if not ended.has_moved { return tap(target_at(ended.start)) }
   if has_effect { game.change(work => ended.tool.apply(edit work)) }
 }
 
