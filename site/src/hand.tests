@@ -25,3 +25,10 @@ test "a click still counts if the hand shakes" {
   drag_along(tab, [(1.4, 1.0), (1.7, 0.95), (1.3, 1.1)])
   expect player.cuts(tab) == "M1.50 0.50v1"
 }
+
+test "a click on a seam leaves the icing beside it alone" {
+  tab = open_tab("/?size=nibble&tray=2")
+  drag_along(tab, [(0.0, 1.0), (0.0, 2.0)])
+  click_at(tab, 0.0, 2.47)
+  expect player.is_iced(tab, [(0, 1), (0, 2)])
+}
