@@ -1,11 +1,9 @@
 // What the message line says of the cutter is true. Above all, it never asks for more squares once
 // the cutter has them all.
-import json
 import random
 import test_tabs { BrowserTab, css, open_tab }
-import ./player { click_at, drag_along, status, store_work, tally, whole_but_undecided }
+import ./player { click_at, drag_along, saved_work, status, store_work, tally, whole_but_undecided }
 import ./rules/careful { careful_work, offsets_within, slip }
-import ./rules/diary { Diary }
 import ./rules/grid { Direction, Square }
 import ./rules/moves
 import ./rules/pose { Pose }
@@ -219,10 +217,6 @@ fn is_stamped_from_some_chip(work: Work, slab: Slab, square: Square) -> Bool {
 
     false
   })
-}
-
-fn saved_work(tab: BrowserTab, tray: Tray) -> Work {
-  json.decode<Diary>(tab.stored(:local, "diary") else panic("it was stored")).works[tray]
 }
 
 fn expect_no_call_for_more(line: Str) {

@@ -1,6 +1,7 @@
 import test_tabs { open_tab }
-import ./player { click_at, drag_along, ice_stem_of_c }
-import ./rules/tray { first_tray }
+import ./player { click_at, drag_along, ice_stem_of_c, saved_work, store_work }
+import ./rules/samples { pose_at, work_with }
+import ./rules/tray { Tray, first_tray }
 
 with test_tabs
 
@@ -31,4 +32,22 @@ test "a click on a seam leaves the icing beside it alone" {
   drag_along(tab, [(0.0, 1.0), (0.0, 2.0)])
   click_at(tab, 0.0, 2.47)
   expect player.is_iced(tab, [(0, 1), (0, 2)])
+}
+
+test "a click on either side of any line cuts just that line, or nothing if it's a seam" {
+  set_time_limit(4m)
+  tray = Tray { serving: :nibble, number: 10 }
+  puzzle = tray.puzzle()
+  tab = open_tab("/?size=nibble&tray=10")
+
+  // This leaves the seam with a bare chip above it, and icing below.
+  var work = work_with(puzzle.answer.cutter, [pose_at(0, 1, :flipped)])
+  store_work(tab, tray, work)
+  for edge in puzzle.slab.inner_edges() {
+    for (near, far) in [(edge.first, edge.second), (edge.second, edge.first)] {
+      click_at(tab, 0.55 * F64(near.x) + 0.45 * F64(far.x), 0.55 * F64(near.y) + 0.45 * F64(far.y))
+      work.cuts = if near == edge.first and not puzzle.slab.seams.has(edge) { [edge] } else { [] }
+      expect saved_work(tab, tray) == work
+    }
+  }
 }

@@ -61,3 +61,7 @@ pub fn store_work(tab: BrowserTab, tray: Tray, work: Work) {
   diary.record(tray, work)
   tab.store(:local, "diary", json.encode(diary))
 }
+
+pub fn saved_work(tab: BrowserTab, tray: Tray) -> Work {
+  json.decode<Diary>(tab.stored(:local, "diary") else panic("it was stored")).works[tray]
+}
