@@ -72,7 +72,7 @@ view Stamps() {
 // Shows what a click would do.
 view Aim() {
   match hand.hovered {
-    some(:line(edge)) => <path class="aim" d={paths.lines([edge])}/>
+    some(:line(edge)) if game.slab.can_cut(edge) => <path class="aim" d={paths.lines([edge])}/>
     some(:square(square)) if stamping.cookie_at(square) is not none => <circle
       class="handle"
       cx={square.x}

@@ -54,7 +54,8 @@ fn Tool.apply(self, edit work: Work) {
 fn target_at(point: Point) -> Target {
   edge = nearest_edge(point)
   is_central = point.off_center() <= square_radius
-  if is_central or not game.slab.can_cut(edge) { :square(point.square()) } else { :line(edge) }
+  is_in_dough = game.slab.has(edge.first) and game.slab.has(edge.second)
+  if is_central or not is_in_dough { :square(point.square()) } else { :line(edge) }
 }
 
 pub fn press(pointer: Int, point: Point) {
