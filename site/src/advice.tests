@@ -111,6 +111,13 @@ test "a square that only a loose piece covers is to be stamped, since a drag can
   expect player.is_iced(tab, [(1, 2), (0, 2), (1, 0), (2, 2)])
 }
 
+test "a hint that adds the last square doesn't say that the cutter needs another" {
+  tab = open_tab(nibble_5)
+  while tab.texts(css(".square-count")) != ["4 of 4 squares"] { tab.click("Hint") }
+  expect status(tab)
+    == "The cutter needed another square, and every cookie had room for only one beside it."
+}
+
 test "a message goes when another tab changes the work that it was about, and not before" {
   (first, second) = (open_tab("/"), open_tab(nibble_5))
   first.click("Cherry")
