@@ -5,6 +5,7 @@ import test_tabs { BrowserTab, css, open_tab }
 import ./player { click_at, drag_along, saved_work, status, store_work, tally, whole_but_undecided }
 import ./rules/careful { careful_work, offsets_within, slip }
 import ./rules/grid { Direction, Square }
+import ./rules/hints { hint_for }
 import ./rules/moves
 import ./rules/pose { Pose }
 import ./rules/puzzle { Puzzle }
@@ -146,6 +147,11 @@ const suits_a_whole_cutter: List<Text> = [
   "Your cutter covers",
   "This cookie is turned",
   "Only this chip's cookie",
+  "Only one cookie can take",
+  "Every chip needs a cherry the same distance away",
+  "The cutter needed another square",
+  "A peek at the answer: this chip and this cherry",
+  "A peek at the answer: every cookie has",
   "A peek at the answer: this cookie lies",
   "These two squares",
   "One square of your cutter was marked wrongly",
@@ -269,6 +275,24 @@ test "whatever a whole cutter is like, and whatever is pressed, the line asks fo
         expect is_iced_from_some_chip(work, slab, cursor)
       } else {
         expect_no_call_for_more(status(tab))
+      }
+    }
+  }
+}
+
+// A hint is read after its step has been made, and that step may be the one that fills the cutter.
+test "no hint that leaves the cutter whole asks for more squares" {
+  set_time_limit(2m)
+  for serving in [Serving.nibble, :snack] {
+    for number in 1..=12 {
+      puzzle = Tray { serving, number }.puzzle()
+      var rng = random.new(number)
+      for round in 0..8 {
+        var work = if round == 0 { Work {} } else { careful_work(puzzle, edit rng) }
+        while hint_for(work, puzzle) is some(hint) {
+          hint.step.apply(edit work, puzzle.slab)
+          if work.sketch.size() == serving.squares { expect_no_call_for_more(hint.text) }
+        }
       }
     }
   }
