@@ -31,7 +31,7 @@ In the cutter, *Dough* means plain dough. So it's a mistake on the cherry's squa
 
 ## On the screen
 
-- The page never tells you to add to a cutter that has all its squares, be it right or wrong. If *Stamp others* finds that such a cutter fits every bare chip in more than one way, it changes nothing, and says to click a chip. A click on a square that it can't cover from any bare chip says to turn a stamp or change the cutter, and one on a square that only a loose piece of it covers says to click a chip. A hint that adds the last square still gives its reason, such as "The cutter needs another square".
+- The page never tells you to add to a cutter that has all its squares, be it right or wrong. If *Stamp others* finds that such a cutter fits every bare chip in more than one way, it changes nothing, and says to click a chip. A click on a square that it can't cover from any bare chip says to turn a stamp or change the cutter, and one on a square that only a loose piece of it covers says to click a chip.
 - Copying a cut-out cookie never takes a square from the cutter, and is refused if the cutter sticks out of it. *Copy borders* is also refused while a seam or a cut runs through the stamp.
 - A hint's reason is true of the work as it stands, taking the player's *Not here* marks as given. If a mark or a stamp leaves two different places for the cherry, the hint that picks one is a peek, even if both are the same distance from the chip.
 - A message about a move goes when another tab changes the same tray, and so do the steps of *Undo* and *Redo*. A move on another tray leaves them alone.

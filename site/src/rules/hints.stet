@@ -108,7 +108,7 @@ fn explained(found: Deduction, work: Work) -> Hint {
     }
     :only_growth(offset) => Hint {
       step: :mark(offset, :dough),
-      text: "The cutter needs another square, and every cookie has room for only one beside it.",
+      text: "The cutter needed another square, and every cookie had room for only one beside it.",
       spotlight: images_of(offset, work),
     }
     :only_owner(square, pose) if work.stamps.has(pose.chip) => Hint {

@@ -82,7 +82,7 @@ table Reason  | start: Str {
   wrong_stamp | "This cookie is turned or flipped another way"
   spacing     | "Every chip needs a cherry the same distance away, and only this spacing works"
   only_way    | "Your cutter fits on this chip in only one way"
-  only_growth | "The cutter needs another square, and every cookie has room for only one beside it"
+  only_growth | "The cutter needed another square, and every cookie had room for only one beside it"
   only_cookie | "Only one cookie can take this square"
   only_chip   | "Only this chip's cookie can take this square, and only if it lies this way"
   either_way  | "Your cutter covers the same squares here either way"
