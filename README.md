@@ -44,7 +44,7 @@ In the cutter, *Dough* means plain dough. So it's a mistake on the cherry's squa
 - A `Puzzle` can't exist unless its answer keeps rules 1 and 2, with no seam through a cookie, and no other cutter or division does too. Both are checked on every tray as it's set. The search behind that check is proved to miss no rival, whatever its cutter.
 - The check for a solved slab says yes just when the borders part it into the cookies of some solution: no two stick together, and none falls apart. Cutting around each cookie is always enough.
 - Every cut and seam between two neighboring squares is a border, and with no stamps nothing else is. If the player has made no mistake, no border runs through a cookie. That proof takes it as given that a cookie's size is the slab's squares divided by its chips.
-- The player's cutter always has its chip and at most seven squares, and no square is both in it and ruled out. A mark that's refused changes nothing. One that's accepted is there afterward and changes no other, except that a cherry leaves its old square.
+- The player's cutter always has its chip and at most seven squares, and no square is both in it and ruled out. A mark is refused only if it's on the chip, is too far from it, or puts dough or the cherry in a full cutter, and then it changes nothing. One that's accepted is there afterward and changes no other, except that a cherry leaves its old square.
 - A way that's said to fit a chip puts each square on its own topping, and crosses no seam, cut or other stamp. If the player has made no mistake, the cookie's true orientation is always among those ways, whether or not the cherry is placed. So where only one fits, it's the right one.
 - *Stamp others* stamps just those bare chips where the cutter fits in one way, in that way, and changes nothing else. It changes nothing at all if some bare chip has no way. If the player has made no mistake, that never happens, and it adds no wrong stamp.
 - Turning or flipping keeps neighboring squares together, and placing a square on the slab can be undone exactly.

@@ -68,6 +68,12 @@ pub fn Sketch.frontier(self, limit: Int) -> List<Offset> {
 pub fn Sketch.set(edit self, offset: Offset, mark: Mark?, limit: Int) {
   require limit <= max_squares
   claim if fails { identical(self, old self) } else { @mark_at(offset) == mark }
+  claim if fails {
+    offset == chip_offset
+      or offset.distance() >= limit
+      or mark is some(:dough | :cherry) and old @cutter.squares.size >= limit
+  }
+
   claim every other: Offset {
     if succeeds and other != offset {
       @mark_at(other)
