@@ -10,6 +10,16 @@ It's a web page of HTML and SVG, written in Stet. Stet's pages are experimental,
     stet prove          # proves the claims
     stet release        # writes the site to site/dist
 
+## Questions for the owner
+
+The brief doesn't settle these. Each says what the page does today.
+
+1. **Should Dough on the cherry's square be a mistake before the cherry is placed?** It is. So the right shape, drawn all in Dough, "doesn't fit on this chip, however it's turned". Dough could stand for either topping until then, or the line could ask for the cherry.
+2. **Should *Stamp others* trust a wrong stamp?** It does, even a red one, which can lead it to add more wrong stamps. A wrong stamp that fits can also get a right cutter told that it doesn't fit another chip. It could refuse while a stamp is red, and say when a stamp is what's in the way.
+3. **Should a hint take back as little as it can?** It keeps the cutter if that's right any way up. So with 14 right stamps, one mirrored square can have the hints lift all 14 instead of clearing that square.
+4. **Should *Start over* ask first?** It doesn't, and *Undo* lasts only until a reload or a change of tray.
+5. **Should one damaged tray cost the whole save?** If any of the saved text can't be read, the page starts with no work and an empty jar, and doesn't say so. The browser keeps the old text, but the page never offers it. No move is known to cause this.
+
 ## How to play
 
 - **Cut** by clicking or dragging along the grid lines. Do it again to mend a cut.
@@ -32,6 +42,7 @@ In the cutter, *Dough* means plain dough. So it's a mistake on the cherry's squa
 ## On the screen
 
 - The page never tells you to add to a cutter that has all its squares, be it right or wrong. If *Stamp others* finds that such a cutter fits every bare chip in more than one way, it changes nothing, and says to click a chip. A click on a square that it can't cover from any bare chip says to turn a stamp or change the cutter, and one on a square that only a loose piece of it covers says to click a chip.
+- A click on a seam does nothing, and a drag of a square or more is never taken for a click.
 - Copying a cut-out cookie never takes a square from the cutter, and is refused if the cutter sticks out of it. *Copy borders* is also refused while a seam or a cut runs through the stamp.
 - A hint's reason is true of the work as it stands, taking the player's *Not here* marks as given. If a mark or a stamp leaves two different places for the cherry, the hint that picks one is a peek, even if both are the same distance from the chip.
 - A message about a move goes when another tab changes the same tray, and so do the steps of *Undo* and *Redo*. A move on another tray leaves them alone.
@@ -56,11 +67,12 @@ The proofs stop at site/src/rules, and take the rules as `Division.divides` stat
 - That `Division.divides` says what the brief does, that the setter succeeds, and that every seam is needed. 51 trays are compared with a plain solver that knows nothing of cutters.
 - That an address stays the same puzzle. 226 trays are pinned with their seams, including very large numbers. The page itself is checked at six addresses, and on a game in its saved form.
 - That the page asks the proved checks about the right work, and shows and saves what they return. The check for a solved slab is also compared with the plain solver, on every way of cutting one small slab and on near misses in 25 trays.
-- Icing, turning a stamp and copying borders, and that stamps draw all the borders that they should. On random work with no mistake, copying borders adds none.
+- That the tally and the burnt piece agree with that check. This is tried on every rival that the seams rule out, in 64 trays.
+- Icing, turning a stamp and copying borders, and that stamps draw all the borders that they should. On random work with no mistake, copying borders adds none, and icing a cookie's own squares keeps every mark. Icing a bare chip still has to guess if several ways would do, and may guess wrong.
 - That no move leaves work which the page would set aside when it reads it back.
 - That hints never make a wrong step, lead out of any mess, and give true reasons. A plain model tries every possibility behind each reason, in 488 games. A hint with new words fails that test until site/src/rules/reasons.tests can check it.
 - All that the page draws and does: the pointer, touch, keys, undo, saving and a second tab.
-- That no message asks you to add to a whole cutter, which is tried with random cutters, in one piece or several, and random stamps and moves on 16 trays.
+- That no message asks you to add to a whole cutter, which is tried with random cutters, in one piece or several, and random stamps and moves on 16 trays, and with the hints of 192 games. What copying says of the cutter is checked on random work too.
 - That the buttons can be read. A page test can't see colors, so test/buttons.py reads them from screenshots of each screen.
 - That the slab stays in sight on a phone, which is tried in twelve sizes of window.
 

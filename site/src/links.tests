@@ -72,7 +72,6 @@ test "so does one whose number is too large for a JavaScript number" {
 }
 
 // A diary in its first saved form, with Snack no. 3 under way and Nibble no. 1 solved.
-// solved.
 const saved_game: [u8] = embed "golden/diary.json"
 
 test "a game that was saved by an earlier page opens as it was left" {
