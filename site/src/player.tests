@@ -65,3 +65,11 @@ pub fn store_work(tab: BrowserTab, tray: Tray, work: Work) {
 pub fn saved_work(tab: BrowserTab, tray: Tray) -> Work {
   json.decode<Diary>(tab.stored(:local, "diary") else panic("it was stored")).works[tray]
 }
+
+// Marks squares in the cutter's panel, and leaves Dough as the brush.
+pub fn mark_cutter(tab: BrowserTab, dough: [Str], cherry: Str) {
+  for square in dough { tab.click(square) }
+  for control in ["Cherry", cherry, "Dough"] { tab.click(control) }
+}
+
+pub fn stamp_count(tab: BrowserTab) -> Int { tab.count(css(".stamp")) }
