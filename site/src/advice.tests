@@ -3,7 +3,7 @@
 import random
 import test_tabs { BrowserTab, css, open_tab }
 import ./player { click_at, drag_along, saved_work, status, store_work, tally, whole_but_undecided }
-import ./rules/careful { careful_work, offsets_within, slip }
+import ./rules/careful { careful_work, cut_around, offsets_within, slip }
 import ./rules/grid { Direction, Square }
 import ./rules/hints { hint_for }
 import ./rules/moves
@@ -198,12 +198,6 @@ fn work_with_whole_cutter(build: Build, puzzle: Puzzle, edit rng: random.Rng) ->
   }
 
   work
-}
-
-fn cut_around(cookie: [Square], edit work: Work, slab: Slab) {
-  for edge in slab.inner_edges() {
-    if cookie.has(edge.first) != cookie.has(edge.second) { work.set_cut(slab, edge, true) }
-  }
 }
 
 // A drag goes from square to square, and stops at the first that's refused. It may double back.

@@ -2,7 +2,7 @@
 import random { Rng }
 import ./cutter { Cutter }
 import ./division { Division }
-import ./grid { Offset }
+import ./grid { Offset, Square }
 import ./model { in_order }
 import ./pose { Orientation, Pose }
 import ./puzzle { Puzzle }
@@ -77,6 +77,12 @@ pub fn careful_work(puzzle: Puzzle, edit rng: Rng) -> Work {
 
 // Half the time, a player has done none of something.
 fn share(edit rng: Rng) -> F64 { max(0.0, 2.0 * rng.float() - 1.0) }
+
+pub fn cut_around(cookie: [Square], edit work: Work, slab: Slab) {
+  for edge in slab.inner_edges() {
+    if cookie.has(edge.first) != cookie.has(edge.second) { work.set_cut(slab, edge, true) }
+  }
+}
 
 // One cut, stamp or mark at random, which is likely to be a mistake.
 pub fn slip(edit work: Work, slab: Slab, edit rng: Rng) {

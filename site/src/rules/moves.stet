@@ -6,12 +6,14 @@ import ./pieces { pieces_of }
 import ./pose { Pose }
 import ./sketch { Refusal }
 import ./slab { Slab }
-import ./stamp_proofs { has_just_gained, is_right_so_far }
+import ./stamp_proofs { has_just_gained, has_right_shape, is_right_so_far }
 import ./work { Work }
 
 // Adds squares of the slab to a chip's cookie, and so to the cutter. A chip with no stamp gets the
 // one that asks least of the cutter.
 pub fn ice(edit work: Work, slab: Slab, chip: Square, squares: [Square]) {
+  claim if fails :no_fit and slab.chips().has(chip) { not has_right_shape(old work.sketch.cutter, slab) }
+
   pose = choices_at(work, slab, chip).min_by(way => cost_of_icing(work, slab, way, squares))
     else fail Refusal.no_fit
   spread(edit work, slab, pose, squares)
@@ -19,6 +21,8 @@ pub fn ice(edit work: Work, slab: Slab, chip: Square, squares: [Square]) {
 
 // Makes the cutter just like a cookie that has been cut out, without taking any square away.
 pub fn copy_cookie(edit work: Work, slab: Slab, chip: Square, squares: [Square]) {
+  claim if fails :no_fit and slab.chips().has(chip) { not has_right_shape(old work.sketch.cutter, slab) }
+
   choices = choices_at(work, slab, chip)
   if choices.is_empty() { fail Refusal.no_fit }
   inside = choices.filter(way => work.sketch.cutter.cookie(way).all(square => squares.has(square)))
@@ -69,6 +73,8 @@ fn obstacle(work: Work, slab: Slab, pose: Pose, square: Square) -> Refusal? {
 
 // Stamps a chip in the next orientation that fits. After the last, the stamp is lifted.
 pub fn turn(edit work: Work, slab: Slab, chip: Square) {
+  claim if fails :no_fit and slab.chips().has(chip) { not has_right_shape(old work.sketch.cutter, slab) }
+
   ways = work.ways_at(slab, chip)
   current = work.pose_at(chip) else return work.stamp(ways.first() else fail Refusal.no_fit)
   next = if ways.find(current) is some(at) { at + 1 } else { 0 }

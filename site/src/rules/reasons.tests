@@ -12,9 +12,9 @@ import ./tray { Serving, Tray }
 import ./work { Work }
 
 // The squares of a cutter, with the topping of each.
-type Shape = List<(Offset, Topping)>
+pub type Shape = List<(Offset, Topping)>
 
-fn shape_of(work: Work) -> Shape {
+pub fn shape_of(work: Work) -> Shape {
   cutter = work.sketch.cutter
   cutter.squares.map(offset => (offset, cutter.topping(offset)))
 }
@@ -23,7 +23,7 @@ fn squares_under(shape: Shape, pose: Pose) -> List<Square> {
   shape.map(((offset, _)) => pose.place(offset))
 }
 
-fn ways_to_lie(shape: Shape, chip: Square, work: Work, slab: Slab) -> List<Pose> {
+pub fn ways_to_lie(shape: Shape, chip: Square, work: Work, slab: Slab) -> List<Pose> {
   Pose.all_at(chip).filter(pose => {
     if (work.pose_at(chip) else pose) != pose { return false }
     if shape.any(((offset, topping)) => slab.toppings.get(pose.place(offset)) != topping) {

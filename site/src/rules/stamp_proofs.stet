@@ -15,6 +15,15 @@ pub spec fn is_part_of(whole: Cutter, part: Cutter) -> Bool {
   }
 }
 
+// Some solution's cutter has all these squares, with the same toppings if the cherry is placed.
+pub spec fn has_right_shape(cutter: Cutter, slab: Slab) -> Bool {
+  any solution: Division {
+    solution.divides(slab)
+      and is_within(cutter.squares, solution.cutter.squares)
+      and (cutter.cherry is none or cutter.cherry == solution.cutter.cherry)
+  }
+}
+
 // The cuts, the cutter and the stamps all agree with a solution.
 pub spec fn is_right_so_far(work: Work, slab: Slab, solution: Division) -> Bool {
   solution.divides(work.cut_slab(slab))
