@@ -14,11 +14,10 @@ It's a web page of HTML and SVG, written in Stet. Stet's pages are experimental,
 
 The brief doesn't settle these. Each says what the page does today.
 
-1. **Should Dough on the cherry's square be a mistake before the cherry is placed?** It is. So the right shape, drawn all in Dough, "doesn't fit on this chip, however it's turned". Dough could stand for either topping until then, or the line could ask for the cherry.
-2. **Should *Stamp others* trust a wrong stamp?** It does, even a red one, which can lead it to add more wrong stamps. A wrong stamp that fits can also get a right cutter told that it doesn't fit another chip. It could refuse while a stamp is red, and say when a stamp is what's in the way.
-3. **Should a hint take back as little as it can?** It keeps the cutter if that's right any way up. So with 14 right stamps, one mirrored square can have the hints lift all 14 instead of clearing that square.
-4. **Should *Start over* ask first?** It doesn't, and *Undo* lasts only until a reload or a change of tray.
-5. **Should one damaged tray cost the whole save?** If any of the saved text can't be read, the page starts with no work and an empty jar, and doesn't say so. The browser keeps the old text, but the page never offers it. No move is known to cause this.
+1. **Should *Stamp others* trust a wrong stamp?** It does, even a red one, which can lead it to add more wrong stamps. It could refuse while a stamp is red.
+2. **Should a hint take back as little as it can?** It keeps the cutter if that's right any way up. So with 14 right stamps, one mirrored square can have the hints lift all 14 instead of clearing that square.
+3. **Should *Start over* ask first?** It doesn't, and *Undo* lasts only until a reload or a change of tray.
+4. **Should one damaged tray cost the whole save?** If any of the saved text can't be read, the page starts with no work and an empty jar, and doesn't say so. The browser keeps the old text, but the page never offers it. No move is known to cause this.
 
 ## How to play
 
@@ -42,6 +41,11 @@ In the cutter, *Dough* means plain dough. So it's a mistake on the cherry's squa
 ## On the screen
 
 - The page never tells you to add to a cutter that has all its squares, be it right or wrong. If *Stamp others* finds that such a cutter fits every bare chip in more than one way, it changes nothing, and says to click a chip. A click on a square that it can't cover from any bare chip says to turn a stamp or change the cutter, and one on a square that only a loose piece of it covers says to click a chip.
+- The message line never says that a right cutter doesn't fit. When a click, a drag or *Stamp others* can't put the cutter on a chip, the line goes by what's on the screen, and never by the answer. It blames the first of these that applies:
+  1. another stamp, if the cutter would fit that chip with the other stamps lifted;
+  2. a cut, if it would fit with those lifted and the cuts mended;
+  3. the Dough, if the cutter has no cherry, and would then fit with a Dough square as the cherry;
+  4. the cutter.
 - A click on a seam does nothing, and a drag of a square or more is never taken for a click.
 - Copying a cut-out cookie never takes a square from the cutter, and is refused if the cutter sticks out of it. *Copy borders* is also refused while a seam or a cut runs through the stamp.
 - A hint's reason is true of the work as it stands, taking the player's *Not here* marks as given. If a mark or a stamp leaves two different places for the cherry, the hint that picks one is a peek, even if both are the same distance from the chip.
@@ -57,6 +61,7 @@ In the cutter, *Dough* means plain dough. So it's a mistake on the cherry's squa
 - Every cut and seam between two neighboring squares is a border, and with no stamps nothing else is. If the player has made no mistake, no border runs through a cookie. That proof takes it as given that a cookie's size is the slab's squares divided by its chips.
 - The player's cutter always has its chip and at most seven squares, and no square is both in it and ruled out. A mark is refused only if it's on the chip, is too far from it, or puts dough or the cherry in a full cutter, and then it changes nothing. One that's accepted is there afterward and changes no other, except that a cherry leaves its old square.
 - A way that's said to fit a chip puts each square on its own topping, and crosses no seam, cut or other stamp. If the player has made no mistake, the cookie's true orientation is always among those ways, whether or not the cherry is placed. So where only one fits, it's the right one.
+- A cutter that's all or part of a solution's is never refused as one that "doesn't fit on this chip", whatever is stamped or cut, and even with Dough on the cherry's square. What gets the blame instead is only tested.
 - *Stamp others* stamps just those bare chips where the cutter fits in one way, in that way, and changes nothing else. It changes nothing at all if some bare chip has no way. If the player has made no mistake, that never happens, and it adds no wrong stamp.
 - Turning or flipping keeps neighboring squares together, and placing a square on the slab can be undone exactly.
 
@@ -69,6 +74,7 @@ The proofs stop at site/src/rules, and take the rules as `Division.divides` stat
 - That the page asks the proved checks about the right work, and shows and saves what they return. The check for a solved slab is also compared with the plain solver, on every way of cutting one small slab and on near misses in 25 trays.
 - That the tally and the burnt piece agree with that check. This is tried on every rival that the seams rule out, in 64 trays.
 - Icing, turning a stamp and copying borders, and that stamps draw all the borders that they should. On random work with no mistake, copying borders adds none, and icing a cookie's own squares keeps every mark. Icing a bare chip still has to guess if several ways would do, and may guess wrong.
+- That the line blames the right thing when the cutter can't go on a chip. Clicks, drags and *Stamp others* are compared with a plain model, on spoiled work in four trays.
 - That no move leaves work which the page would set aside when it reads it back.
 - That hints never make a wrong step, lead out of any mess, and give true reasons. A plain model tries every possibility behind each reason, in 488 games. A hint with new words fails that test until site/src/rules/reasons.tests can check it.
 - All that the page draws and does: the pointer, touch, keys, undo, saving and a second tab.

@@ -156,6 +156,9 @@ const suits_a_whole_cutter: List<Text> = [
   "These two squares",
   "One square of your cutter was marked wrongly",
   "The cutter has all its squares.",
+  "Another stamp is in the way",
+  "A cut is in the way",
+  "Dough can't cover a cherry",
   "Your cutter doesn't fit",
   "Your cutter sticks out",
   "A cookie has only",

@@ -1,5 +1,4 @@
 // Which cookie the player has picked, and what a click on a square does.
-import ./rules/sketch { Refusal }
 import ./rules/pose { Pose }
 import ./game
 import ./rules/grid { Square }
@@ -80,7 +79,7 @@ pub fn stamp_known() {
     :no_bare_chips => game.say("Every chip has a stamp already.")
     :stranded(chip) => {
       @selected = chip
-      game.say(Refusal.no_fit.message)
+      game.say(moves.why_stranded(game.work, game.slab, chip).message)
     }
     :undecided => game.say(
       if game.work.has_whole_cutter(game.slab) {

@@ -57,6 +57,16 @@ pub fn Cutter.fits(self, slab: Slab, pose: Pose) -> Bool {
     and not @crosses_a_seam(slab, pose)
 }
 
+pub fn Cutter.fits_somehow(self, slab: Slab, chip: Square) -> Bool {
+  Pose.all_at(chip).any(pose => @fits(slab, pose))
+}
+
+// Whether it would fit the chip somehow, if one of its squares were made the cherry.
+pub fn Cutter.fits_with_a_cherry(self, slab: Slab, chip: Square) -> Bool {
+  // allow(repeated-copy): There are at most seven squares.
+  @squares.any(offset => Cutter { ..self, cherry: offset }.fits_somehow(slab, chip))
+}
+
 pub fn Cutter.crosses_a_seam(self, slab: Slab, pose: Pose) -> Bool {
   slab.seams.any(seam => @covers(pose, seam.first) and @covers(pose, seam.second))
 }

@@ -12,22 +12,48 @@ import ./work { Work }
 // Adds squares of the slab to a chip's cookie, and so to the cutter. A chip with no stamp gets the
 // one that asks least of the cutter.
 pub fn ice(edit work: Work, slab: Slab, chip: Square, squares: [Square]) {
-  claim if fails :no_fit and slab.chips().has(chip) { not has_right_shape(old work.sketch.cutter, slab) }
+  claim if fails :no_fit and slab.chips().has(chip) {
+    every solution: Division { not has_right_shape(old work.sketch.cutter, slab, solution) }
+  }
 
   pose = choices_at(work, slab, chip).min_by(way => cost_of_icing(work, slab, way, squares))
-    else fail Refusal.no_fit
+    else fail why_stranded(work, slab, chip)
   spread(edit work, slab, pose, squares)
 }
 
 // Makes the cutter just like a cookie that has been cut out, without taking any square away.
 pub fn copy_cookie(edit work: Work, slab: Slab, chip: Square, squares: [Square]) {
-  claim if fails :no_fit and slab.chips().has(chip) { not has_right_shape(old work.sketch.cutter, slab) }
+  claim if fails :no_fit and slab.chips().has(chip) {
+    every solution: Division { not has_right_shape(old work.sketch.cutter, slab, solution) }
+  }
 
   choices = choices_at(work, slab, chip)
-  if choices.is_empty() { fail Refusal.no_fit }
+  if choices.is_empty() { fail why_stranded(work, slab, chip) }
   inside = choices.filter(way => work.sketch.cutter.cookie(way).all(square => squares.has(square)))
   pose = inside.min_by(way => cost_of_icing(work, slab, way, squares)) else fail Refusal.sticks_out
   spread(edit work, slab, pose, squares)
+}
+
+// What to blame when the cutter has no way to lie on a bare chip. This never sees the answer.
+pub fn why_stranded(work: Work, slab: Slab, chip: Square) -> Refusal {
+  claim if result == :no_fit and slab.chips().has(chip) {
+    every solution: Division { not has_right_shape(work.sketch.cutter, slab, solution) }
+  }
+
+  cutter = work.sketch.cutter
+  if cutter.fits_somehow(work.cut_slab(slab), chip) { return :stamp_in_way }
+  if cutter.fits_somehow(slab, chip) { return :cut_in_way }
+  if not cutter.has_cherry() and cutter.fits_with_a_cherry(slab, chip) { return :dough_on_cherry }
+
+  prove every solution: Division {
+    not (has_right_shape(cutter, slab, solution) and slab.chips().has(chip))
+  } by {
+    if has_right_shape(cutter, slab, solution) and slab.chips().has(chip) {
+      stamp_proofs.a_right_shape_fits_every_chip(cutter, slab, solution, chip)
+    }
+  }
+
+  :no_fit
 }
 
 // Icing never turns a stamp that's already down.
@@ -73,10 +99,13 @@ fn obstacle(work: Work, slab: Slab, pose: Pose, square: Square) -> Refusal? {
 
 // Stamps a chip in the next orientation that fits. After the last, the stamp is lifted.
 pub fn turn(edit work: Work, slab: Slab, chip: Square) {
-  claim if fails :no_fit and slab.chips().has(chip) { not has_right_shape(old work.sketch.cutter, slab) }
+  claim if fails :no_fit and slab.chips().has(chip) {
+    every solution: Division { not has_right_shape(old work.sketch.cutter, slab, solution) }
+  }
 
   ways = work.ways_at(slab, chip)
-  current = work.pose_at(chip) else return work.stamp(ways.first() else fail Refusal.no_fit)
+  current =
+    work.pose_at(chip) else return work.stamp(ways.first() else fail why_stranded(work, slab, chip))
   next = if ways.find(current) is some(at) { at + 1 } else { 0 }
   if ways.get(next) is some(pose) { work.stamp(pose) } else { work.lift(chip) }
 }

@@ -15,6 +15,9 @@ pub table Refusal | message: Str {
   second_cherry   | "A cookie has only one cherry."
   border          | "A cookie can't cross a border."
   taken           | "That square is already in another cookie."
+  stamp_in_way    | "Another stamp is in the way on this chip. Turn that stamp, or change the cutter."
+  cut_in_way      | "A cut is in the way on this chip. Mend it, or change the cutter."
+  dough_on_cherry | "Dough can't cover a cherry. Try making one of your Dough squares the cherry."
   no_fit          | "Your cutter doesn't fit on this chip, however it's turned."
   sticks_out      | "Your cutter sticks out of this cookie. Take a square away, or turn it."
 }

@@ -15,13 +15,11 @@ pub spec fn is_part_of(whole: Cutter, part: Cutter) -> Bool {
   }
 }
 
-// Some solution's cutter has all these squares, with the same toppings if the cherry is placed.
-pub spec fn has_right_shape(cutter: Cutter, slab: Slab) -> Bool {
-  any solution: Division {
-    solution.divides(slab)
-      and is_within(cutter.squares, solution.cutter.squares)
-      and (cutter.cherry is none or cutter.cherry == solution.cutter.cherry)
-  }
+// The cutter is all or part of a solution's, though the cherry's square may be drawn as dough.
+pub spec fn has_right_shape(cutter: Cutter, slab: Slab, solution: Division) -> Bool {
+  solution.divides(slab)
+    and is_within(cutter.squares, solution.cutter.squares)
+    and (cutter.cherry is none or cutter.cherry == solution.cutter.cherry)
 }
 
 // The cuts, the cutter and the stamps all agree with a solution.
@@ -53,6 +51,28 @@ pub proof fn the_true_way_is_never_ruled_out(
 proof fn a_part_fits(whole: Cutter, part: Cutter, slab: Slab, pose: Pose) {
   require whole.fits(slab, pose) and is_part_of(whole, part)
   claim part.fits(slab, pose)
+}
+
+pub proof fn a_right_shape_fits_every_chip(
+  cutter: Cutter,
+  slab: Slab,
+  solution: Division,
+  chip: Square,
+) {
+  require has_right_shape(cutter, slab, solution) and slab.toppings.get(chip) == :chip
+  claim cutter.fits_somehow(slab, chip)
+    or cutter.cherry is none and cutter.fits_with_a_cherry(slab, chip)
+
+  rival_proofs.each_chip_has_a_pose(solution, slab, chip)
+  if solution.poses.first_where(pose => pose.chip == chip) is some(pose) {
+    prove Pose.all_at(chip).has(pose)
+    if solution.cutter.cherry is some(cherry) and cutter.squares.has(cherry) {
+      a_part_fits(solution.cutter, Cutter { ..cutter, cherry }, slab, pose)
+      prove Cutter { ..cutter, cherry }.fits_somehow(slab, chip)
+    } else {
+      a_part_fits(solution.cutter, cutter, slab, pose)
+    }
+  }
 }
 
 pub proof fn each_chip_keeps_its_true_way(
