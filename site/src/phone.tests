@@ -153,3 +153,10 @@ test "all of the message about a whole cutter can be read" {
   phone.play("Stamp others")
   expect status(phone.tab) == whole_but_undecided and tally(phone.tab) == "10 of 14 cut out"
 }
+
+test "all of the message about a red stamp can be read" {
+  phone = open_phone("/?size=nibble&tray=5", 320, 520)
+  player.stamp_nibble_5_wrongly(phone.tab)
+  phone.play("Stamp others")
+  expect status(phone.tab) == player.red_stamp_first
+}

@@ -73,3 +73,27 @@ pub fn mark_cutter(tab: BrowserTab, dough: [Str], cherry: Str) {
 }
 
 pub fn stamp_count(tab: BrowserTab) -> Int { tab.count(css(".stamp")) }
+
+pub const red_stamp_first = "A stamp with a red edge doesn't fit. Turn it, or change the cutter, before you stamp others."
+
+// Draws the true cutter of Nibble no. 5, and turns its first stamp so that it's red.
+pub fn stamp_nibble_5_wrongly(tab: BrowserTab) {
+  mark_cutter(tab, ["1 up", "1 right, 1 up"], "2 up")
+  click_at(tab, 0.0, 2.0)
+  tab.click("Turned around, doesn't fit")
+}
+
+// Draws the cutter without its foot, and stamps this many cookies as they'd lie with the foot at
+// "1 left, 1 up".
+pub fn stamp_stems(tab: BrowserTab, count: Int) {
+  mark_cutter(tab, ["1 left"], "1 right")
+  for (x, y, way) in [
+    (1.0, 2.0, "Upright"),
+    (2.0, 0.0, "Flipped and turned around"),
+    (3.0, 1.0, "Flipped"),
+    (4.0, 2.0, "Flipped"),
+  ][..count] {
+    click_at(tab, x, y)
+    if tab.name_of(css(".way[aria-pressed=true]")) != way { tab.click(way) }
+  }
+}

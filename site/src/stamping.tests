@@ -1,6 +1,7 @@
 import test_tabs { css, open_tab }
 import ./player {
-  click_at, cut_out_c, drag_along, ice_foot_of_c, ice_stem_of_c, is_iced, status, tally,
+  click_at, cut_out_c, drag_along, ice_foot_of_c, ice_stem_of_c, is_iced, red_stamp_first,
+  stamp_count, status, tally,
 }
 
 with test_tabs
@@ -166,4 +167,24 @@ test "with no cherry placed, stamping the others puts down just the stamps that 
   expect is_iced(tab, [(2, 0), (1, 0), (1, 1)]) and is_iced(tab, [(3, 1), (4, 1), (4, 0)])
   tab.click("Undo")
   expect tab.count(css(".stamp")) == 0 and tab.is_visible("1 left, 1 up: Dough")
+}
+
+test "stamping the others waits for a red stamp to be turned, and leaves nothing to undo" {
+  tab = open_tab("/?size=nibble&tray=5")
+  player.stamp_nibble_5_wrongly(tab)
+  expect tab.attribute(css(".misfit"), "data-chip") == "0,2"
+  tab.click("Stamp others")
+  expect status(tab) == red_stamp_first and stamp_count(tab) == 1
+  tab.click("Undo")
+  expect tab.name_of(css(".way[aria-pressed=true]")) == "Upright"
+  tab.click("Stamp others")
+  expect status(tab) == "Stamped 1 cookie where the cutter fits only one way."
+}
+
+test "a red stamp is spoken of even when every chip has a stamp" {
+  tab = open_tab("/")
+  player.stamp_stems(tab, 4)
+  tab.click("1 left, 1 down")
+  tab.click("Stamp others")
+  expect status(tab) == red_stamp_first and stamp_count(tab) == 4
 }
