@@ -1,8 +1,11 @@
+import random
 import test_tabs { css, open_tab }
 import ./player {
   click_at, cut_out_c, drag_along, ice_foot_of_c, ice_stem_of_c, is_iced, red_stamp_first,
   stamp_count, status, tally,
 }
+import ./rules/careful { careful_work, has_no_mistake, slip }
+import ./rules/tray { Tray }
 
 with test_tabs
 
@@ -187,4 +190,28 @@ test "a red stamp is spoken of even when every chip has a stamp" {
   tab.click("1 left, 1 down")
   tab.click("Stamp others")
   expect status(tab) == red_stamp_first and stamp_count(tab) == 4
+}
+
+test "whatever the work is like, stamping the others is held up just when a stamp is drawn red" {
+  set_time_limit(2m)
+  tray = Tray { serving: each(:nibble, :snack), number: each(1, 5) }
+  puzzle = tray.puzzle()
+  var rng = random.new(tray.number), seen = Set<Bool>()
+  tab = open_tab("/?size={tray.serving.name}&tray={tray.number}")
+  for round in 0..40 {
+    var work = careful_work(puzzle, edit rng)
+    for _ in 0..round % 3 { slip(edit work, puzzle.slab, edit rng) }
+    player.store_work(tab, tray, work)
+    if tab.is_disabled("Hint") { continue }
+    has_red = tab.count(css(".misfit")) > 0
+    tab.click("Stamp others")
+    if has_red {
+      expect player.saved_work(tab, tray) == work and not has_no_mistake(work, puzzle)
+    }
+
+    expect (status(tab) == red_stamp_first) == has_red
+    seen.add(has_red)
+  }
+
+  expect seen.size == 2
 }
