@@ -14,10 +14,9 @@ It's a web page of HTML and SVG, written in Stet. Stet's pages are experimental,
 
 The brief doesn't settle these. Each says what the page does today.
 
-1. **Should *Stamp others* trust a wrong stamp?** It does, even a red one, which can lead it to add more wrong stamps. It could refuse while a stamp is red.
-2. **Should a hint take back as little as it can?** It keeps the cutter if that's right any way up. So with 14 right stamps, one mirrored square can have the hints lift all 14 instead of clearing that square.
-3. **Should *Start over* ask first?** It doesn't, and *Undo* lasts only until a reload or a change of tray.
-4. **Should one damaged tray cost the whole save?** If any of the saved text can't be read, the page starts with no work and an empty jar, and doesn't say so. The browser keeps the old text, but the page never offers it. No move is known to cause this.
+1. **Should a hint take back as little as it can?** It keeps the cutter if that's right any way up. So with 14 right stamps, one mirrored square can have the hints lift all 14 instead of clearing that square.
+2. **Should *Start over* ask first?** It doesn't, and *Undo* lasts only until a reload or a change of tray.
+3. **Should one damaged tray cost the whole save?** If any of the saved text can't be read, the page starts with no work and an empty jar, and doesn't say so. The browser keeps the old text, but the page never offers it. No move is known to cause this.
 
 ## How to play
 
@@ -46,6 +45,7 @@ In the cutter, *Dough* means plain dough. So it's a mistake on the cherry's squa
   2. a cut, if it would fit with those lifted and the cuts mended;
   3. the Dough, if the cutter has no cherry, and would then fit with a Dough square as the cherry;
   4. the cutter.
+- While any stamp is red, *Stamp others* changes nothing, leaves nothing to undo, and says to turn that stamp or change the cutter. This comes before all its other messages. It trusts a wrong stamp that fits.
 - A click on a seam does nothing, and a drag of a square or more is never taken for a click.
 - Copying a cut-out cookie never takes a square from the cutter, and is refused if the cutter sticks out of it. *Copy borders* is also refused while a seam or a cut runs through the stamp.
 - A hint's reason is true of the work as it stands, taking the player's *Not here* marks as given. If a mark or a stamp leaves two different places for the cherry, the hint that picks one is a peek, even if both are the same distance from the chip.
@@ -62,7 +62,7 @@ In the cutter, *Dough* means plain dough. So it's a mistake on the cherry's squa
 - The player's cutter always has its chip and at most seven squares, and no square is both in it and ruled out. A mark is refused only if it's on the chip, is too far from it, or puts dough or the cherry in a full cutter, and then it changes nothing. One that's accepted is there afterward and changes no other, except that a cherry leaves its old square.
 - A way that's said to fit a chip puts each square on its own topping, and crosses no seam, cut or other stamp. If the player has made no mistake, the cookie's true orientation is always among those ways, whether or not the cherry is placed. So where only one fits, it's the right one.
 - A cutter that's all or part of a solution's is never refused as one that "doesn't fit on this chip", whatever is stamped or cut, and even with Dough on the cherry's square. What gets the blame instead is only tested.
-- *Stamp others* stamps just those bare chips where the cutter fits in one way, in that way, and changes nothing else. It changes nothing at all if some bare chip has no way. If the player has made no mistake, that never happens, and it adds no wrong stamp.
+- *Stamp others* stamps just those bare chips where the cutter fits in one way, in that way, and changes nothing else. It changes nothing at all if some stamp is red, or some bare chip has no way. If the player has made no mistake, neither happens, and it adds no wrong stamp. Any stamp is red that has a square on the wrong topping, or crosses a seam, a cut or another stamp.
 - Turning or flipping keeps neighboring squares together, and placing a square on the slab can be undone exactly.
 
 The proofs stop at site/src/rules, and take the rules as `Division.divides` states them. "No mistake" means that the cuts, marks and stamps all agree with one solution. They say nothing about a call that panics, as one would with coordinates that overflow 64 bits.

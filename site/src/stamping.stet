@@ -76,6 +76,9 @@ pub fn copy_borders() {
 pub fn stamp_known() {
   var stamped = copy game.work
   match moves.stamp_known(edit stamped, game.slab) {
+    :has_misfit => game.say(
+      "A stamp with a red edge doesn't fit. Turn it, or change the cutter, before you stamp others."
+    )
     :no_bare_chips => game.say("Every chip has a stamp already.")
     :stranded(chip) => {
       @selected = chip

@@ -111,16 +111,22 @@ pub fn turn(edit work: Work, slab: Slab, chip: Square) {
 }
 
 // What came of Stamp others. A chip is stranded if the cutter doesn't fit it in any way.
-pub type Stamping = stamped(count: Int) | no_bare_chips | stranded(Square) | undecided
+pub type Stamping = stamped(count: Int) | has_misfit | no_bare_chips | stranded(Square) | undecided
 
-// Stamps each bare chip where the cutter fits in only one way, unless some chip is stranded.
+// Stamps each bare chip where the cutter fits in only one way, unless some stamp is a misfit or
+// some chip is stranded.
 pub fn stamp_known(edit work: Work, slab: Slab) -> Stamping {
   spec before = old work
   spec known = before.known_poses(slab)
-  claim (result is :stranded(_))
-    == any chip in before.bare_chips(slab) { before.ways_at(slab, chip).is_empty() }
+  claim (result == :has_misfit) == not before.misfits(slab).is_empty()
+  claim if result != :has_misfit {
+    (result is :stranded(_))
+      == any chip in before.bare_chips(slab) { before.ways_at(slab, chip).is_empty() }
+  }
+
   claim match result {
     :stamped(count) => count == known.size and count > 0 and has_just_gained(work, before, known)
+    :has_misfit => identical(work, before)
     :stranded(chip) => identical(work, before)
       and before.bare_chips(slab).has(chip)
       and before.ways_at(slab, chip).is_empty()
@@ -135,10 +141,11 @@ pub fn stamp_known(edit work: Work, slab: Slab) -> Stamping {
   // It never leads a player astray, or objects to work that's right.
   claim every solution: Division {
     if is_right_so_far(before, slab, solution) {
-      is_right_so_far(work, slab, solution) and result is not :stranded(_)
+      is_right_so_far(work, slab, solution) and result is not (:has_misfit | :stranded(_))
     }
   }
 
+  if not work.misfits(slab).is_empty() { return :has_misfit }
   bare = work.bare_chips(slab)
   if bare.is_empty() { return :no_bare_chips }
   if bare.first_where(chip => work.ways_at(slab, chip).is_empty()) is some(chip) {

@@ -6,7 +6,7 @@ import ./pose { Orientation, Pose }
 import ./rival_proofs { is_within }
 import ./sketch { Sketch }
 import ./slab { Slab, is_inner }
-import ./stamp_proofs { are_in_different_cookies, has_no_mistake }
+import ./stamp_proofs { are_in_different_cookies, has_no_mistake, is_right_so_far }
 
 // `stamps` has the orientation that's been chosen for each chip.
 pub data Work {
@@ -86,6 +86,21 @@ pub fn Work.ways_at(self, slab: Slab, chip: Square) -> List<Pose> {
 
 // The stamps that can't be right as they are.
 pub fn Work.misfits(self, slab: Slab) -> List<Pose> {
+  claim every pose in @poses() { result.has(pose) or lies_clear(pose, self, slab) }
+  claim every solution: Division {
+    if is_right_so_far(self, slab, solution) { result.is_empty() }
+  }
+
+  prove every solution: Division {
+    if is_right_so_far(self, slab, solution) {
+      every pose in @poses() { @ways_at(slab, pose.chip).has(pose) }
+    }
+  } by {
+    prove every pose in @poses() { @ways_at(slab, pose.chip).has(pose) } by {
+      stamp_proofs.the_true_way_is_never_ruled_out(self, slab, solution, pose)
+    }
+  }
+
   @poses().filter(pose => not @ways_at(slab, pose.chip).has(pose))
 }
 
