@@ -96,3 +96,26 @@ pub fn slip(edit work: Work, slab: Slab, edit rng: Rng) {
     }
   }
 }
+
+// The cutter is drawn for one way up, and each stamp may lie as it would for another.
+pub fn muddled_work(puzzle: Puzzle, edit rng: Rng) -> Work {
+  var work = careful_work(puzzle, edit rng)
+  readings = readings_of(puzzle.answer)
+  for _ in 0..1 + rng.below(2) {
+    stamps = rng.float()
+    for pose in readings[rng.below(8)].poses {
+      if rng.chance(stamps) { work.stamp(pose) }
+    }
+  }
+
+  work
+}
+
+// For each way up, how many marks and how many stamps have to go before the work has no mistake.
+pub fn prices_of_repair(work: Work, puzzle: Puzzle) -> List<(Int, Int)> {
+  marked = work.sketch.cutter.squares + work.sketch.gaps
+  readings_of(puzzle.answer).map(reading => (
+    marked.count(offset => work.sketch.mark_at(offset) != true_mark(reading.cutter, offset)),
+    work.poses().count(pose => not reading.poses.has(pose)),
+  ))
+}

@@ -1,3 +1,5 @@
+import random
+import ./careful { muddled_work, prices_of_repair, slip }
 import ./samples
 import ./pieces { are_solution }
 import ./tray { Serving, Tray }
@@ -28,6 +30,49 @@ test "hints solve a fresh tray without a wrong step, and mostly without peeking"
   expect hints.count(hint => hint.text.starts_with("A peek")) < hints.size / 3
 }
 
+type Loss = cut | mark | stamp
+
+// Follows the hints to the end, and returns how many marks and stamps they took back.
+fn expect_least_taken_back(work: Work, puzzle: Puzzle) -> (Int, Int) {
+  losses = hints_to_the_end(work, puzzle).filter_map(hint => match hint.step {
+    :mend(_) => some(Loss.cut)
+    :mark(_, none) => some(Loss.mark)
+    :lift(_) => some(Loss.stamp)
+    else => none
+  })
+
+  expect losses == losses.sorted_by(it => Int(it))
+  expect losses.count(it => it == :cut) == work.cuts.count(cut => not puzzle.answer.separates(cut))
+  (marks, stamps) = (losses.count(it => it == :mark), losses.count(it => it == :stamp))
+  for (other_marks, other_stamps) in prices_of_repair(work, puzzle) {
+    expect marks + stamps <= other_marks + other_stamps
+    expect marks + stamps < other_marks + other_stamps or marks <= other_marks
+  }
+
+  (marks, stamps)
+}
+
+test "hints take back no more than they must, and in a tie they spare the marks" {
+  set_time_limit(4m)
+  var stamps_spared = 0, ties = 0
+  for (serving, count) in [(Serving.nibble, 16), (:snack, 8), (:feast, 4), (:giant, 2)] {
+    for number in 1..=count {
+      puzzle = Tray { serving, number }.puzzle()
+      var rng = random.stream(number, Int(serving))
+      for round in 0..12 {
+        var work = muddled_work(puzzle, edit rng)
+        for _ in 0..round % 4 { slip(edit work, puzzle.slab, edit rng) }
+        (marks, stamps) = expect_least_taken_back(work, puzzle)
+        prices = prices_of_repair(work, puzzle)
+        if prices.any(it => it.0 < marks) { stamps_spared += 1 }
+        if prices.any(it => it.0 > marks and it.0 + it.1 == marks + stamps) { ties += 1 }
+      }
+    }
+  }
+
+  expect stamps_spared >= 20 and ties >= 20
+}
+
 type Near = Int where -2 <= it <= 2
 type Scribble = cut(u8) | mark(Near, Near, Mark) | stamp(u8, Orientation)
 
@@ -46,7 +91,7 @@ test "hints lead out of any mess" (scribbles: List<Scribble>) {
   }
 
   expect work.belongs_on(snack.slab)
-  _ = hints_to_the_end(work, snack)
+  _ = expect_least_taken_back(work, snack)
 }
 
 test "a right cutter is no mistake, whichever way up it's drawn" (orientation: Orientation) {

@@ -1,7 +1,7 @@
 // Reads each hint as a player would, and checks what it says by trying every possibility. None of
 // this uses the code that finds where a cutter fits or could grow.
 import random
-import ./careful { careful_work, has_no_mistake, offsets_within, slip }
+import ./careful { careful_work, has_no_mistake, muddled_work, offsets_within, slip }
 import ./grid { Offset, Square }
 import ./hints { Hint, hint_for }
 import ./model { in_order }
@@ -79,6 +79,7 @@ fn spacing_of(offset: Offset) -> List<Int> { [offset.x.abs(), offset.y.abs()].so
 table Reason  | start: Str {
   wrong_cut   | "These two squares are in the same cookie"
   wrong_mark  | "One square of your cutter was marked wrongly"
+  ill_suited  | "One square of your cutter doesn't suit the way your stamps lie"
   wrong_stamp | "This cookie is turned or flipped another way"
   spacing     | "Every chip needs a cherry the same distance away, and only this spacing works"
   only_way    | "Your cutter fits on this chip in only one way"
@@ -94,7 +95,8 @@ table Reason  | start: Str {
 fn checked_reason(hint: Hint, work: Work, puzzle: Puzzle) -> Reason {
   (slab, answer, shape) = (puzzle.slab, puzzle.answer, shape_of(work))
   reason = Reason.all.first_where(it => hint.text.starts_with(it.start)) else panic("a new reason")
-  expect (reason is :wrong_cut | :wrong_mark | :wrong_stamp) == not has_no_mistake(work, puzzle)
+  expect (reason is :wrong_cut | :wrong_mark | :ill_suited | :wrong_stamp)
+    == not has_no_mistake(work, puzzle)
   match (reason, hint.step) {
     (:wrong_cut, :mend(cut)) => {
       expect work.cuts.has(cut) and not answer.separates(cut)
@@ -103,6 +105,10 @@ fn checked_reason(hint: Hint, work: Work, puzzle: Puzzle) -> Reason {
     (:wrong_mark, :mark(offset, none)) => {
       expect work.sketch.mark_at(offset) is not none
       expect not has_no_mistake(Work { sketch: work.sketch }, puzzle)
+    }
+    (:ill_suited, :mark(offset, none)) => {
+      expect work.sketch.mark_at(offset) is not none and not work.stamps.is_empty()
+      expect has_no_mistake(Work { sketch: work.sketch }, puzzle)
     }
     (:wrong_stamp, :lift(chip)) => {
       expect work.stamps.has(chip) and hint.spotlight == [chip]
@@ -178,9 +184,14 @@ test "each hint's reason is true, from a fresh tray or from work that's under wa
     for number in 1..=count {
       puzzle = Tray { serving, number }.puzzle()
       var rng = random.stream(number, Int(serving))
-      for round in 0..8 {
-        var work = if round == 0 { Work {} } else { careful_work(puzzle, edit rng) }
-        if round >= 6 { slip(edit work, puzzle.slab, edit rng) }
+      for round in 0..10 {
+        var work = match round {
+          0 => Work {}
+          1..=7 => careful_work(puzzle, edit rng)
+          else => muddled_work(puzzle, edit rng)
+        }
+
+        if round is 6 | 7 | 9 { slip(edit work, puzzle.slab, edit rng) }
         for reason in reasons_to_the_end(work, puzzle) { given.add(reason) }
       }
     }
