@@ -14,9 +14,8 @@ It's a web page of HTML and SVG, written in Stet. Stet's pages are experimental,
 
 The brief doesn't settle these. Each says what the page does today.
 
-1. **Should a hint take back as little as it can?** It keeps the cutter if that's right any way up. So with 14 right stamps, one mirrored square can have the hints lift all 14 instead of clearing that square.
-2. **Should *Start over* ask first?** It doesn't, and *Undo* lasts only until a reload or a change of tray.
-3. **Should one damaged tray cost the whole save?** If any of the saved text can't be read, the page starts with no work and an empty jar, and doesn't say so. The browser keeps the old text, but the page never offers it. No move is known to cause this.
+1. **Should *Start over* ask first?** It doesn't, and *Undo* lasts only until a reload or a change of tray.
+2. **Should one damaged tray cost the whole save?** If any of the saved text can't be read, the page starts with no work and an empty jar, and doesn't say so. The browser keeps the old text, but the page never offers it. No move is known to cause this.
 
 ## How to play
 
@@ -48,6 +47,7 @@ In the cutter, *Dough* means plain dough. So it's a mistake on the cherry's squa
 - While any stamp is red, *Stamp others* changes nothing, leaves nothing to undo, and says to turn that stamp or change the cutter. This comes before all its other messages. It trusts a wrong stamp that fits.
 - A click on a seam does nothing, and a drag of a square or more is never taken for a click.
 - Copying a cut-out cookie never takes a square from the cutter, and is refused if the cutter sticks out of it. *Copy borders* is also refused while a seam or a cut runs through the stamp.
+- Hints take back as little as they can. The cutter may be held any way up, so they go by the way that leaves the fewest marks and stamps to take back, one each, and in a tie the fewest marks. Wrong cuts go first, then marks, and then stamps. If a mark is cleared while all the marks are right for another way up, the hint says that it doesn't suit the stamps, and not that it was wrong.
 - A hint's reason is true of the work as it stands, taking the player's *Not here* marks as given. If a mark or a stamp leaves two different places for the cherry, the hint that picks one is a peek, even if both are the same distance from the chip.
 - A message about a move goes when another tab changes the same tray, and so do the steps of *Undo* and *Redo*. A move on another tray leaves them alone.
 - Every button that can be pressed is easy to read, in light and dark mode and in the dialogs. Its words have a contrast of at least 4.5 to 1, or its icon 3 to 1. The squares of the cutter's grid are blank until they're marked.
@@ -76,7 +76,8 @@ The proofs stop at site/src/rules, and take the rules as `Division.divides` stat
 - Icing, turning a stamp and copying borders, and that stamps draw all the borders that they should. On random work with no mistake, copying borders adds none, and icing a cookie's own squares keeps every mark. Icing a bare chip still has to guess if several ways would do, and may guess wrong.
 - That the line blames the right thing when the cutter can't go on a chip. Clicks, drags and *Stamp others* are compared with a plain model, on spoiled work in four trays.
 - That no move leaves work which the page would set aside when it reads it back.
-- That hints never make a wrong step, lead out of any mess, and give true reasons. A plain model tries every possibility behind each reason, in 488 games. A hint with new words fails that test until site/src/rules/reasons.tests can check it.
+- That hints never make a wrong step, lead out of any mess, and give true reasons. A plain model tries every possibility behind each reason, in 610 games. A hint with new words fails that test until site/src/rules/reasons.tests can check it.
+- That hints take back no more than they must. What they take is counted in 360 games whose cutter and stamps are muddled, and in generated messes, and compared with what each way up would need.
 - All that the page draws and does: the pointer, touch, keys, undo, saving and a second tab.
 - That no message asks you to add to a whole cutter, which is tried with random cutters, in one piece or several, and random stamps and moves on 16 trays, and with the hints of 192 games. What copying says of the cutter is checked on random work too.
 - That the buttons can be read. A page test can't see colors, so test/buttons.py reads them from screenshots of each screen.

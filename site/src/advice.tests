@@ -155,6 +155,7 @@ const suits_a_whole_cutter: List<Text> = [
   "A peek at the answer: this cookie lies",
   "These two squares",
   "One square of your cutter was marked wrongly",
+  "One square of your cutter doesn't suit",
   "The cutter has all its squares.",
   "Another stamp is in the way",
   "A cut is in the way",

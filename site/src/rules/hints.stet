@@ -33,11 +33,17 @@ pub fn hint_for(work: Work, puzzle: Puzzle) -> Hint? {
   peek(work, puzzle.slab, answer)
 }
 
-// The player may draw the cutter any way up, so this picks the way that suits their work best.
+// The player may draw the cutter any way up, so this picks the way that leaves the least to take
+// back. A tie goes to the one that keeps more of the cutter.
 fn as_the_player_holds_it(answer: Division, work: Work) -> Division {
-  choices = Orientation.all.map(orientation => turned(answer, orientation))
-  choices.min_by(choice => (wrong_marks(work, choice).size, wrong_stamps(work, choice).size))
-    else panic("there are eight choices")
+  each_way_up(answer).min_by(choice => {
+    marks = wrong_marks(work, choice).size
+    (marks + wrong_stamps(work, choice).size, marks)
+  }) else panic("there are eight choices")
+}
+
+fn each_way_up(answer: Division) -> List<Division> {
+  Orientation.all.map(orientation => turned(answer, orientation))
 }
 
 // The same cookies, described by a cutter that has been turned.
@@ -74,7 +80,12 @@ fn mistake(work: Work, answer: Division) -> Hint? {
   }
 
   if wrong_marks(work, answer).last() is some(offset) {
-    text = "One square of your cutter was marked wrongly, and has been cleared."
+    text = if each_way_up(answer).any(other => wrong_marks(work, other).is_empty()) {
+      "One square of your cutter doesn't suit the way your stamps lie, and has been cleared."
+    } else {
+      "One square of your cutter was marked wrongly, and has been cleared."
+    }
+
     return Hint { step: :mark(offset, none), text, spotlight: images_of(offset, work) }
   }
 
