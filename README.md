@@ -10,13 +10,6 @@ It's a web page of HTML and SVG, written in Stet. Stet's pages are experimental,
     stet prove          # proves the claims
     stet release        # writes the site to site/dist
 
-## Questions for the owner
-
-The brief doesn't settle these. Each says what the page does today.
-
-1. **Should *Start over* ask first?** It doesn't, and *Undo* lasts only until a reload or a change of tray.
-2. **Should one damaged tray cost the whole save?** If any of the saved text can't be read, the page starts with no work and an empty jar, and doesn't say so. The browser keeps the old text, but the page never offers it. No move is known to cause this.
-
 ## How to play
 
 - **Cut** by clicking or dragging along the grid lines. Do it again to mend a cut.
@@ -50,6 +43,8 @@ In the cutter, *Dough* means plain dough. So it's a mistake on the cherry's squa
 - Hints take back as little as they can. The cutter may be held any way up, so they go by the way that leaves the fewest marks and stamps to take back, one each, and in a tie the fewest marks. Wrong cuts go first, then marks, and then stamps. If a mark is cleared while all the marks are right for another way up, the hint says that it doesn't suit the stamps, and not that it was wrong.
 - A hint's reason is true of the work as it stands, taking the player's *Not here* marks as given. If a mark or a stamp leaves two different places for the cherry, the hint that picks one is a peek, even if both are the same distance from the chip.
 - A message about a move goes when another tab changes the same tray, and so do the steps of *Undo* and *Redo*. A move on another tray leaves them alone.
+- *Start over* doesn't ask first. *Undo* brings the work back, but only until a reload or a change of tray.
+- A save that can't be read isn't recovered. If any of it is damaged, the page starts with no work and an empty jar, and doesn't say so.
 - Every button that can be pressed is easy to read, in light and dark mode and in the dialogs. Its words have a contrast of at least 4.5 to 1, or its icon 3 to 1. The squares of the cutter's grid are blank until they're marked.
 - On a phone, the whole slab and the message line stay on the screen, uncovered, while any move is made. Upright, they stick to the top and the controls scroll under them. Sideways, they fill the left and the controls scroll on the right. Nothing scrolls sideways.
 - Upright, at 360 by 640 or more, the squares of Giant no. 3 are at least 24 pixels wide. A wider slab or a smaller window gets smaller squares, so that the slab stays whole.
@@ -74,6 +69,7 @@ The proofs stop at site/src/rules, and take the rules as `Division.divides` stat
 - That the page asks the proved checks about the right work, and shows and saves what they return. The check for a solved slab is also compared with the plain solver, on every way of cutting one small slab and on near misses in 25 trays.
 - That the tally and the burnt piece agree with that check. This is tried on every rival that the seams rule out, in 64 trays.
 - Icing, turning a stamp and copying borders, and that stamps draw all the borders that they should. On random work with no mistake, copying borders adds none, and icing a cookie's own squares keeps every mark. Icing a bare chip still has to guess if several ways would do, and may guess wrong.
+- That *Stamp others* is held up just when a stamp is drawn red, which is tried on random work in four trays.
 - That the line blames the right thing when the cutter can't go on a chip. Clicks, drags and *Stamp others* are compared with a plain model, on spoiled work in four trays.
 - That no move leaves work which the page would set aside when it reads it back.
 - That hints never make a wrong step, lead out of any mess, and give true reasons. A plain model tries every possibility behind each reason, in 610 games. A hint with new words fails that test until site/src/rules/reasons.tests can check it.
