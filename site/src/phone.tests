@@ -160,3 +160,15 @@ test "all of the message about a red stamp can be read" {
   phone.play("Stamp others")
   expect status(phone.tab) == player.red_stamp_first
 }
+
+test "so can the longest messages about what's in the way, and about a square that's cleared" {
+  phone = open_phone("/", 320, 520)
+  player.stamp_stems(phone.tab, 4)
+  for control in ["1 left, 1 down", "Hint"] { phone.play(control) }
+  expect status(phone.tab).starts_with("One square of your cutter doesn't suit")
+  phone.tab.visit("/?size=nibble&tray=3")
+  player.mark_cutter(phone.tab, ["1 left", "1 left, 1 up"], "2 left")
+  click_at(phone.tab, 2.0, 2.0)
+  phone.play("Stamp others")
+  expect status(phone.tab).starts_with("Another stamp is in the way")
+}
