@@ -68,7 +68,6 @@ pub proof fn a_right_shape_fits_every_chip(
     prove Pose.all_at(chip).has(pose)
     if solution.cutter.cherry is some(cherry) and cutter.squares.has(cherry) {
       a_part_fits(solution.cutter, Cutter { ..cutter, cherry }, slab, pose)
-      prove Cutter { ..cutter, cherry }.fits_somehow(slab, chip)
     } else {
       a_part_fits(solution.cutter, cutter, slab, pose)
     }
