@@ -74,7 +74,8 @@ pub fn mark_cutter(tab: BrowserTab, dough: [Str], cherry: Str) {
 
 pub fn stamp_count(tab: BrowserTab) -> Int { tab.count(css(".stamp")) }
 
-pub const red_stamp_first = "A stamp with a red edge doesn't fit. Turn it, or change the cutter, before you stamp others."
+pub const red_stamp_first =
+  "A stamp with a red edge doesn't fit. Turn it, or change the cutter, before you stamp others."
 
 // Draws the true cutter of Nibble no. 5, and turns its first stamp so that it's red.
 pub fn stamp_nibble_5_wrongly(tab: BrowserTab) {

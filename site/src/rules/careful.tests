@@ -114,8 +114,10 @@ pub fn muddled_work(puzzle: Puzzle, edit rng: Rng) -> Work {
 // For each way up, how many marks and how many stamps have to go before the work has no mistake.
 pub fn prices_of_repair(work: Work, puzzle: Puzzle) -> List<(Int, Int)> {
   marked = work.sketch.cutter.squares + work.sketch.gaps
-  readings_of(puzzle.answer).map(reading => (
-    marked.count(offset => work.sketch.mark_at(offset) != true_mark(reading.cutter, offset)),
-    work.poses().count(pose => not reading.poses.has(pose)),
-  ))
+  readings_of(puzzle.answer).map(
+    reading => (
+      marked.count(offset => work.sketch.mark_at(offset) != true_mark(reading.cutter, offset)),
+      work.poses().count(pose => not reading.poses.has(pose)),
+    )
+  )
 }
