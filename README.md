@@ -13,7 +13,7 @@ It's a web page of HTML and SVG, written in Stet. Stet's pages are experimental,
 ## How to play
 
 - **Cut** by clicking or dragging along the grid lines. Do it again to mend a cut.
-- **Build the cutter** in the side panel, or by dragging out from a chip, which ices that cookie. A chip with no stamp gets one that keeps your *Not here* marks, if any does.
+- **Build the cutter** in the side panel, or by dragging out from a chip, which ices that cookie. If the cookie could lie more than one way, its stamp stays *open*, and shows a question mark.
 - **Stamp** it on another chip with a click, and click again to turn or flip it. Every stamp follows the cutter as it changes. *Copy borders* puts the borders around one cookie into the cutter, and *Stamp others* stamps each chip where it fits only one way.
 - **Hint** takes back a mistake, or makes one step and says why. If it has to look at the answer for that step, it says so.
 
@@ -25,9 +25,32 @@ There are four sizes, from 4 cookies of 4 squares to 14 of 7, each with an endle
 2. The cutter is one connected piece of at most seven squares, with one chip and one cherry.
 3. The setter reveals just enough seams to leave one solution, and none that could be spared. A tray may have none.
 
-Two solutions count as the same if they put every square in the same cookie. A slab is solved once its borders part it into just the cookies of a solution, even if one has a nick in it. A piece with a seam inside it is no cookie, and shows as burnt. A border is a seam, a cut, or a side of a stamp that's known to end there.
+Two solutions count as the same if they put every square in the same cookie. A slab is solved once its borders part it into just the cookies of a solution, even if one has a nick in it. A piece with a seam inside it is no cookie, and shows as burnt. A border is a seam, a cut, or a side of a stamp that's known to end there, in every one of its ways.
 
 In the cutter, *Dough* means plain dough. So it's a mistake on the cherry's square, even before the cherry is placed.
+
+## Open stamps
+
+- **Icing** a bare chip keeps every way in which the cutter, plus the iced squares, would fit there and be no larger than a cookie. Ways that overrule *Not here* count only if there's no other. Icing that leaves no way is refused. With one way, the stamp is *settled*. With more it's *open*, and further icing narrows them. Copying a cut-out cookie counts as icing all of it.
+- **An open stamp shows** its iced squares, and the squares and borders that all its ways share. Only those squares block other stamps. It's red if none of its ways fits. *Stamp it* lights those that do, and counts them.
+- **An iced square waits** on its own cookie, unless all the stamp's ways put it in the same place in the cutter. A click takes it off.
+- **A cookie that's iced whole never waits.** If it would, it settles in its first way, in *Stamp it*'s order. Each other stamp then takes every way that covers what it showed, toppings and all, if there is one.
+- **A choice is free** if the ways differ only in how you hold the cutter: turning or flipping one into another leaves every mark, and every other stamp's set of ways, as it is. Then icing and *Copy borders* go by the first way, and the stamp keeps each way that gives the same result. Otherwise *Copy borders* copies only what holds in all its ways.
+- **To settle** an open stamp, choose a way under *Stamp it*, or click its chip once it's picked, which takes its first way that fits. Its waiting squares join the cutter, or are dropped if that way doesn't fit.
+- ***Stamp others* and hints** treat an open stamp as a bare chip that has only its own ways, and may settle it. A hint lifts it, as one stamp, only if it has no true way or a wrong waiting square, and says which.
+
+These edges were left to the programmer:
+
+- A way that stops fitting, through a cut, a mark or another stamp, is unlit but kept. It still limits what the stamp shows and what *Copy borders* copies, until icing on that cookie drops it.
+- A way is tried against the other stamps as they're shown, and not as they'd grow with the new squares. One that puts a waiting square on *Not here* is unlit, unless all that fit do.
+- A way that isn't one of the stamp's own is unlit too. It can still be chosen, which drops the waiting squares. To lift an open stamp, choose any way twice.
+- The first click on an open stamp's chip only picks it, even if it's red. If none of its ways fits, the next drops its waiting squares, and turns it to a way that the cutter fits, its own first, or else lifts it.
+- A square that the cutter covers in all of a stamp's ways doesn't wait, even if they cover it with different squares. A click on it clears the one that the first way puts there. Taking off a waiting square brings back no ways.
+- If the cutter grows, by any move, until a cookie with waiting squares is whole and isn't red, that counts as icing it whole, in the same step of *Undo*.
+- A way's borders count its waiting squares, so it ends all round if they and the cutter make a whole cookie.
+- A drag that's refused at its first step leaves an open stamp as it was, and gives a bare chip a stamp with every way that fits.
+- If a stamp has both a wrong waiting square and no true way, the hint speaks of the square.
+- On the keyboard, P picks a cookie without stamping it, so that Enter on a square beside it ices from a bare chip.
 
 ## On the screen
 
@@ -37,9 +60,12 @@ In the cutter, *Dough* means plain dough. So it's a mistake on the cherry's squa
   2. a cut, if it would fit with those lifted and the cuts mended;
   3. the Dough, if the cutter has no cherry, and would then fit with a Dough square as the cherry;
   4. the cutter.
+
+  On an open stamp, the first two go by its own ways, and after them the line says that none of its ways fits.
+- When no way is lit under *Stamp it*, the label reads "Blocked on this chip" if another stamp or a cut gets the blame, and otherwise "Doesn't fit this chip".
 - While any stamp is red, *Stamp others* changes nothing, leaves nothing to undo, and says to turn that stamp or change the cutter. This comes before all its other messages. It trusts a wrong stamp that fits.
 - A click on a seam does nothing, and a drag of a square or more is never taken for a click.
-- Copying a cut-out cookie never takes a square from the cutter, and is refused if the cutter sticks out of it. *Copy borders* is also refused while a seam or a cut runs through the stamp.
+- Copying a cut-out cookie never takes a square from the cutter, and is refused if the cutter sticks out of it. *Copy borders* is also refused while a seam or a cut runs through the stamp, in every one of its ways.
 - Hints take back as little as they can. The cutter may be held any way up, so they go by the way that leaves the fewest marks and stamps to take back, one each, and in a tie the fewest marks. Wrong cuts go first, then marks, and then stamps. If a mark is cleared while all the marks are right for another way up, the hint says that it doesn't suit the stamps, and not that it was wrong.
 - A hint's reason is true of the work as it stands, taking the player's *Not here* marks as given. If a mark or a stamp leaves two different places for the cherry, the hint that picks one is a peek, even if both are the same distance from the chip.
 - A message about a move goes when another tab changes the same tray, and so do the steps of *Undo* and *Redo*. A move on another tray leaves them alone.
