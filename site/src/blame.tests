@@ -1,7 +1,9 @@
 // When the cutter can't go on a chip, the message line blames what's really in the way.
 import random { Rng }
 import test_tabs { css, open_tab }
-import ./player { click_at, drag_along, mark_cutter, saved_work, stamp_count, status, store_work }
+import ./player {
+  click_at, drag_along, mark_cutter, saved_work, stamp_count, status, store_work, way_count,
+}
 import ./rules/careful { careful_work, cut_around, has_no_mistake, slip }
 import ./rules/grid { Square }
 import ./rules/pieces { are_solution }
@@ -31,6 +33,7 @@ test "a wrong stamp that's in the way of a right cutter gets the blame" {
     tab.click("Stamp others"),
   )
   expect status(tab) == blames_a_stamp and stamp_count(tab) == 1
+  expect way_count(tab) == "Blocked on this chip"
 }
 
 test "a wrong cut that's in the way of a right cutter gets the blame" {
@@ -43,6 +46,7 @@ test "a wrong cut that's in the way of a right cutter gets the blame" {
     tab.click("Stamp others"),
   )
   expect status(tab) == blames_a_cut and stamp_count(tab) == 0
+  expect way_count(tab) == "Blocked on this chip"
 }
 
 test "the right shape, drawn all in Dough, is asked for its cherry" {
@@ -141,6 +145,9 @@ test "however the cutter is put on a chip that it doesn't fit, the right thing g
     is_right = has_no_mistake(Work { sketch: work.sketch }, puzzle)
     expect status(tab) != blames_the_cutter or not is_right
     expect status(tab) == line and saved_work(tab, tray) == work
+    is_blocked = line == blames_a_stamp or line == blames_a_cut
+    expect way_count(tab)
+      == if is_blocked { "Blocked on this chip" } else { "Doesn't fit this chip" }
     expect tab.count(css(".selected[cx='{chip.x}'][cy='{chip.y}']")) == 1
   }
 }

@@ -98,3 +98,5 @@ pub fn stamp_stems(tab: BrowserTab, count: Int) {
     if tab.name_of(css(".way[aria-pressed=true]")) != way { tab.click(way) }
   }
 }
+
+pub fn way_count(tab: BrowserTab) -> Text { tab.texts(css(".way-count")).join("") }

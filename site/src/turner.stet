@@ -5,6 +5,7 @@ import ./art/frame { Frame }
 import ./art/paths
 import ./game
 import ./rules/grid { Square }
+import ./rules/moves
 import ./rules/pose { Pose }
 import ./stamping
 
@@ -41,11 +42,11 @@ pub view Turner() {
 }
 
 fn summary() -> Text {
-  if stamping.selected is none { return "Pick a chip on the slab" }
-  if @ways.is_empty() {
-    "Doesn't fit this chip"
-  } else {
-    "Fits this chip {@ways.size.with_noun("way", "ways")}"
+  chip = stamping.selected else return "Pick a chip on the slab"
+  if not @ways.is_empty() { return "Fits this chip {@ways.size.with_noun("way", "ways")}" }
+  match moves.why_stranded(game.work, game.slab, chip) {
+    :stamp_in_way | :cut_in_way => "Blocked on this chip"
+    else => "Doesn't fit this chip"
   }
 }
 
