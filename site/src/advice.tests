@@ -223,7 +223,7 @@ fn is_stamped_from_some_chip(work: Work, slab: Slab, square: Square) -> Bool {
     var trial = copy work
     for _ in 0..8 {
       moves.turn(edit trial, slab, chip) catch _ { return false }
-      if not trial.poses_over(square).is_empty() { return true }
+      if not trial.stamps_over(square).is_empty() { return true }
     }
 
     false
@@ -308,7 +308,7 @@ test "each bare square is to be dragged to, or stamped, just when that would cov
       for round in 0..16 {
         work = work_with_whole_cutter(Build.all[round % 4], puzzle, edit rng)
         for square in slab.squares() {
-          if slab.chips().has(square) or not work.poses_over(square).is_empty() { continue }
+          if slab.chips().has(square) or not work.stamps_over(square).is_empty() { continue }
           reach = work.reach_of(slab, square)
           expect (reach == :by_dragging) == is_iced_from_some_chip(work, slab, square)
           expect (reach != :out_of_reach) == is_stamped_from_some_chip(work, slab, square)

@@ -15,7 +15,7 @@ path { stroke-linecap: round; stroke-linejoin: round }
 #board:focus:not(:focus-visible) { outline: none }
 
 .stamp { transform-box: fill-box; transform-origin: center; animation: press 0.22s ease-out }
-.misfit :global(.icing) { fill-opacity: 0.5; stroke: #d4142f; stroke-width: 0.05; stroke-dasharray: 0.1 0.11 }
+.misfit :global(.icing), .misfit :global(.waiting) { fill-opacity: 0.5; stroke: #d4142f; stroke-width: 0.05; stroke-dasharray: 0.1 0.11 }
 .selected { fill: none; stroke: #4d2a12; stroke-width: 0.035 }
 .handle { fill: #ffffff38; cursor: pointer }
 .spotlight { fill: none; stroke: #1560d4; stroke-width: 0.07; animation: pulse 0.7s 4 alternate }

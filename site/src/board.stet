@@ -1,7 +1,7 @@
 // The slab on its baking tray.
 import ./cursor { Commentary, Cursor }
 import ./stamping
-import ./art/baking { Dough, Icing, Pointer, Toppings }
+import ./art/baking { Dough, Icing, Pointer, QuestionMark, Toppings, WetIcing }
 import ./art/frame { Frame }
 import ./art/paths
 import ./game
@@ -34,6 +34,7 @@ pub view Board() {
     <Borders/>
     <Toppings slab={game.slab}/>
     for pose in hand.draft.poses() key pose.chip { <Pointer pose={pose}/> }
+    for chip in hand.draft.open_stamps.keys() key chip { <QuestionMark chip={chip}/> }
     if stamping.selected is some(chip) {
       <circle class="selected" cx={chip.x} cy={chip.y} r="0.34"/>
     }
@@ -61,10 +62,13 @@ view Stamps() {
   live misfits = hand.draft.misfits(game.slab)
 
   for number, chip in game.slab.chips() key chip {
-    pose = hand.draft.pose_at(chip) else continue
-    squares = hand.draft.sketch.cutter.cookie(pose)
-    <g class="stamp" class.misfit={@misfits.has(pose)} data-chip="{chip.x},{chip.y}">
-      <Icing squares={squares} number={number}/>
+    stamp = hand.draft.stamp_at(chip) else continue
+    cutter = hand.draft.sketch.cutter
+    <g class="stamp" class.misfit={@misfits.has(chip)} data-chip="{chip.x},{chip.y}">
+      if not stamp.waiting.is_empty() {
+        <WetIcing squares={stamp.squares(cutter)} number={number}/>
+      }
+      <Icing squares={stamp.shared_squares(cutter)} number={number}/>
     </g>
   }
 }

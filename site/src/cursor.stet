@@ -58,7 +58,7 @@ pub view Commentary() {
 fn description() -> Text {
   topping = game.slab.toppings.get(@square) else panic("the cursor is on the slab")
   var text = "Row {@square.y + 1}, column {@square.x + 1}, {topping.name}"
-  if not game.work.poses_over(@square).is_empty() { text.add(", iced") }
+  if not game.work.stamps_over(@square).is_empty() { text.add(", iced") }
   borders = game.work.borders(game.slab)
   for direction in Direction.all {
     next = @square.step(direction)

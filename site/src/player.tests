@@ -47,6 +47,13 @@ pub fn is_iced(tab: BrowserTab, squares: [(Int, Int)]) -> Bool {
   drawn == paths.outline(squares.map(((x, y)) => Square(x, y)), 0.11, wobble: 0.015)
 }
 
+// Whether a chip's cookie has waiting icing, and with it shows just these squares.
+pub fn is_waiting(tab: BrowserTab, squares: [(Int, Int)]) -> Bool {
+  wet = css(".stamp[data-chip='{squares[0].0},{squares[0].1}'] .waiting")
+  tab.count(wet) == 1
+    and tab.attribute(wet, "d") == paths.outline(squares.map(((x, y)) => Square(x, y)), 0.19)
+}
+
 // Ices cookie C's chip, its cherry and the square behind the chip, which leaves out its foot.
 pub fn ice_stem_of_c(tab: BrowserTab) { drag_along(tab, [(1.0, 2.0), (2.0, 2.0), (0.0, 2.0)]) }
 

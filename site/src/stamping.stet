@@ -19,15 +19,16 @@ pub fn select(chip: Square) { @selected = chip }
 // The chip of the cookie that a square is in, as far as the stamps say.
 pub fn cookie_at(square: Square) -> Square? {
   if game.slab.toppings.get(square) == :chip { return square }
-  game.work.poses_over(square).first()?.chip
+  game.work.stamps_over(square).first()?.chip
 }
 
 pub fn tap(square: Square) {
   if game.slab.toppings.get(square) == :chip {
     tap_chip(square)
-  } else if game.work.poses_over(square).first() is some(pose) {
-    @selected = pose.chip
-    game.change(work => work.sketch.set(pose.offset_of(square), none, game.slab.cookie_size()))
+  } else if game.work.stamps_over(square).first() is some(stamp) {
+    @selected = stamp.chip
+    offset = stamp.ways[0].offset_of(square)
+    game.change(work => work.sketch.set(offset, none, game.slab.cookie_size()))
   } else if @selected is some(chip) and square.neighbors().any(next => cookie_at(next) == chip) {
     game.change(work => moves.ice(edit work, game.slab, chip, [square]))
   } else if game.slab.has(square) {
@@ -47,7 +48,7 @@ fn tap_chip(chip: Square) {
   @selected = chip
 
   // Picking a cookie mustn't undo the work of orienting it.
-  is_misfit = game.work.misfits(game.slab).any(pose => pose.chip == chip)
+  is_misfit = game.work.misfits(game.slab).has(chip)
   if is_stamped and not was_selected and not is_misfit { return }
   if not is_stamped and moves.cut_out_around(game.work, game.slab, chip) is some(squares) {
     game.change(work => moves.copy_cookie(edit work, game.slab, chip, squares))

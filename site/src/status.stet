@@ -32,7 +32,7 @@ fn advice() -> Text {
 
   if work.has_whole_cutter(game.slab) { return "That's a whole cutter. Does it fit on every chip?" }
 
-  if work.stamps.is_empty() and not @cookies.is_empty() {
+  if work.all_stamps().is_empty() and not @cookies.is_empty() {
     return "Click the chip of a cookie that you've cut out, to copy it into the cutter."
   }
 

@@ -43,7 +43,11 @@ pub view Turner() {
 
 fn summary() -> Text {
   chip = stamping.selected else return "Pick a chip on the slab"
-  if not @ways.is_empty() { return "Fits this chip {@ways.size.with_noun("way", "ways")}" }
+  if not @ways.is_empty() {
+    count = @ways.size.with_noun("way", "ways")
+    return if game.work.open_stamps.has(chip) { "Open: {count}" } else { "Fits this chip {count}" }
+  }
+
   match moves.why_stranded(game.work, game.slab, chip) {
     :stamp_in_way | :cut_in_way => "Blocked on this chip"
     else => "Doesn't fit this chip"

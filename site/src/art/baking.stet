@@ -42,6 +42,20 @@ pub view Icing(squares: [Square], number: Int, inset: F64 = 0.11) {
   <path class="icing" style.fill={flavors[number % flavors.size]} d={@shape}/>
 }
 
+// Icing that hasn't set. It's drawn under the rest of its cookie's, so `squares` has those too.
+pub view WetIcing(squares: [Square], number: Int) {
+  <path
+    class="waiting"
+    style.fill={flavors[number % flavors.size]}
+    d={paths.outline(squares, 0.19)}
+  />
+}
+
+// This takes the flag's place on a stamp that could still lie more than one way.
+pub view QuestionMark(chip: Square) {
+  <text class="question" transform="translate({chip.x} {chip.y}) scale(0.02)" y="8">"?"</text>
+}
+
 // A little flag on the chip. It looks different in all eight orientations, as a cutter that's only
 // partly known may not.
 pub view Pointer(pose: Pose) {

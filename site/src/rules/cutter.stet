@@ -38,6 +38,11 @@ fn grows_outward(squares: [Offset]) -> Bool {
   true
 }
 
+// Whether it's small enough, and close enough to its chip, for a cookie of this many squares.
+pub fn Cutter.could_be_a_cookie(self, size: Int) -> Bool {
+  @squares.size <= size and @squares.all(offset => offset.distance() < size)
+}
+
 pub fn Cutter.topping(self, offset: Offset) -> Topping {
   if offset == chip_offset { :chip } else if @cherry == offset { :cherry } else { :plain }
 }
@@ -49,6 +54,20 @@ pub fn Cutter.covers(self, pose: Pose, square: Square) -> Bool {
 // The squares of the slab that the cutter takes in this pose.
 pub fn Cutter.cookie(self, pose: Pose) -> List<Square> {
   @squares.map(offset => pose.place(offset))
+}
+
+// The cutter with these squares of the slab added, as it lies in this pose. A second cherry is
+// added as dough, so the result doesn't fit there.
+pub fn Cutter.grown_by(self, squares: [Square], pose: Pose, slab: Slab) -> Cutter {
+  var grown = self
+  for square in squares {
+    offset = pose.offset_of(square)
+    if grown.squares.has(offset) { continue }
+    grown.squares.push(offset)
+    if grown.cherry is none and slab.toppings.get(square) == :cherry { grown.cherry = offset }
+  }
+
+  grown
 }
 
 // Whether each square lands on dough with the right topping, and no seam runs through the cookie.

@@ -56,7 +56,7 @@ fn only_owner(work: Work, slab: Slab) -> Deduction? {
   reach = possible_squares(work, slab)
   poses = slab.chips().flat_map(chip => open_poses(work, slab, chip))
   for square, topping in slab.toppings {
-    if not work.poses_over(square).is_empty() { continue }
+    if work.stamps_over(square).any(stamp => not stamp.is_open()) { continue }
     owners = poses.filter(pose => {
       offset = pose.offset_of(square)
       reach.has(offset) and work.sketch.cutter.topping(offset) == topping

@@ -34,10 +34,17 @@ pub fn copy_cookie(edit work: Work, slab: Slab, chip: Square, squares: [Square])
   spread(edit work, slab, pose, squares)
 }
 
-// What to blame when the cutter has no way to lie on a bare chip. This never sees the answer.
+// What to blame when the cutter has no way to lie on a chip. This never sees the answer.
 pub fn why_stranded(work: Work, slab: Slab, chip: Square) -> Refusal {
   claim if result == :no_fit and slab.chips().has(chip) {
     every solution: Division { not has_right_shape(work.sketch.cutter, slab, solution) }
+  }
+
+  if work.open_stamp_at(chip) is some(stamp) {
+    alone = Work { ..work, stamps: Map(), open_stamps: Map() }
+    if not alone.fitting_ways(slab, stamp).is_empty() { return :stamp_in_way }
+    is_cut = not Work { ..alone, cuts: [] }.fitting_ways(slab, stamp).is_empty()
+    return if is_cut { :cut_in_way } else { :no_way_left }
   }
 
   cutter = work.sketch.cutter
@@ -90,7 +97,7 @@ fn obstacle(work: Work, slab: Slab, pose: Pose, square: Square) -> Refusal? {
   topping = slab.toppings.get(square) else return :off_slab
   if topping == :chip { return :second_chip }
   if topping == :cherry and cutter.has_cherry() { return :second_cherry }
-  if not work.poses_over(square).is_empty() { return :taken }
+  if not work.stamps_over(square).is_empty() { return :taken }
   walls = work.cut_slab(slab).seams
   is_walled_off = square.neighbors()
     .any(next => cutter.covers(pose, next) and walls.has(Edge.between(square, next)))

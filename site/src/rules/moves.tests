@@ -13,7 +13,8 @@ test "icing one cookie ices every stamped cookie, each in its own orientation" {
   var work = work_with(ell_stem(), [pose_at(0, 0, :upright), pose_at(3, 1, :around)])
   ice(edit work, two_ells_slab(), Square(3, 1), [Square(3, 0)])
   expect work.sketch.cutter == ell()
-  expect work.poses_over(Square(0, 1)) == [pose_at(0, 0, :upright)]
+  expect work.stamps_over(Square(0, 1)).map(stamp => stamp.ways)
+    == [[pose_at(0, 0, :upright)].list()]
 }
 
 test "icing from a bare chip turns the cutter to follow" {
@@ -137,7 +138,7 @@ test "icing any of a bare chip's own squares keeps all the marks of careful work
           }
 
           expect marked.all(offset => iced.sketch.mark_at(offset) == work.sketch.mark_at(offset))
-          expect squares.all(square => iced.poses_over(square).any(it => it.chip == pose.chip))
+          expect squares.all(square => iced.stamps_over(square).any(it => it.chip == pose.chip))
         }
       }
     }

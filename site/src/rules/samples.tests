@@ -4,6 +4,7 @@ import ./division { Division }
 import ./grid { Edge, Offset, Square }
 import ./pose { Orientation, Pose }
 import ./slab { Slab, Topping }
+import ./stamp { Stamp }
 import ./work { Work }
 
 // In a picture, "." is plain dough, "o" has a chip and "*" has a cherry.
@@ -25,6 +26,10 @@ pub fn slab_of(rows: [Str]) -> Slab {
 
 pub fn pose_at(x: Int, y: Int, orientation: Orientation) -> Pose {
   Pose { chip: Square(x, y), orientation }
+}
+
+pub fn stamp_of(x: Int, y: Int, orientations: [Orientation], waiting: [Square]) -> Stamp {
+  Stamp { chip: Square(x, y), ways: orientations.map(it => pose_at(x, y, it)), waiting }
 }
 
 pub fn right_of(x: Int, y: Int) -> Edge { Edge.between(Square(x, y), Square(x + 1, y)) }

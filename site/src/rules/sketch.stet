@@ -19,6 +19,7 @@ pub table Refusal | message: Str {
   cut_in_way      | "A cut is in the way on this chip. Mend it, or change the cutter."
   dough_on_cherry | "Dough can't cover a cherry. Try making one of your Dough squares the cherry."
   no_fit          | "Your cutter doesn't fit on this chip, however it's turned."
+  no_way_left     | "None of this stamp's ways fits. Click its chip to turn it, or change the cutter."
   sticks_out      | "Your cutter sticks out of this cookie. Take a square away, or turn it."
 }
 

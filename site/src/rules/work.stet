@@ -1,18 +1,23 @@
-// All that the player has done on a slab. A stamp holds only a pose, so whatever is added to the
-// sketch shows at once on every cookie that has been stamped.
+// All that the player has done on a slab. A stamp holds poses and no shape, so whatever is added to
+// the sketch shows at once on every cookie that has been stamped.
 import ./division { Division }
 import ./grid { Edge, Square }
 import ./pose { Orientation, Pose }
 import ./rival_proofs { is_within }
 import ./sketch { Sketch }
 import ./slab { Slab, is_inner }
+import ./stamp { Stamp }
 import ./stamp_proofs { are_in_different_cookies, has_no_mistake, is_right_so_far }
 
-// `stamps` has the orientation that's been chosen for each chip.
+pub data OpenStamp { orientations: List<Orientation>, waiting: List<Square> = [] }
+
+// `stamps` has the settled ones. The open ones are saved apart, so that a save from before there
+// were any still reads as it did.
 pub data Work {
   cuts: List<Edge> = [],
   sketch: Sketch = Sketch(),
   stamps: Map<Square, Orientation> = Map(),
+  open_stamps: Map<Square, OpenStamp> = Map(),
 }
 
 // Saved work may have been edited, or made on a slab that another version of the page baked.
@@ -21,10 +26,20 @@ pub fn Work.belongs_on(self, slab: Slab) -> Bool {
   marks = @sketch.cutter.squares + @sketch.gaps
   @cuts.all(cut => edges.has(cut))
     and @stamps.all((chip, _) => chips.has(chip))
+    and @open_stamps.all(
+      (chip, open) => chips.has(chip) and not @stamps.has(chip) and open.belongs_at(chip, slab)
+    )
     and @sketch.size() <= size
     and marks.all(
       mark => -size < mark.x < size and -size < mark.y < size and mark.distance() < size
     )
+}
+
+fn OpenStamp.belongs_at(self, chip: Square, slab: Slab) -> Bool {
+  @orientations.size > 1
+    and @orientations == Orientation.all.filter(it => @orientations.has(it))
+    and Set.of(@waiting).size == @waiting.size
+    and @waiting.all(square => slab.has(square) and square != chip)
 }
 
 pub fn Work.set_cut(edit self, slab: Slab, edge: Edge, is_cut: Bool) {
@@ -35,10 +50,27 @@ pub fn Work.set_cut(edit self, slab: Slab, edge: Edge, is_cut: Bool) {
   }
 }
 
-pub fn Work.stamp(edit self, pose: Pose) { @stamps[pose.chip] = pose.orientation }
+pub fn Work.stamp(edit self, pose: Pose) {
+  @open_stamps.retain((other, _) => other != pose.chip)
+  @stamps[pose.chip] = pose.orientation
+}
 
-pub fn Work.lift(edit self, chip: Square) { @stamps.retain((other, _) => other != chip) }
+// Puts down a stamp of either kind, in place of any that's on its chip.
+pub fn Work.put(edit self, stamp: Stamp) {
+  require stamp.is_open() or stamp.ways.size == 1 and stamp.waiting.is_empty()
 
+  if not stamp.is_open() { return @stamp(stamp.ways[0]) }
+  @stamps.retain((other, _) => other != stamp.chip)
+  orientations = stamp.ways.map(way => way.orientation)
+  @open_stamps[stamp.chip] = OpenStamp { orientations, waiting: stamp.waiting }
+}
+
+pub fn Work.lift(edit self, chip: Square) {
+  @stamps.retain((other, _) => other != chip)
+  @open_stamps.retain((other, _) => other != chip)
+}
+
+// This is none unless the chip has a settled stamp.
 pub fn Work.pose_at(self, chip: Square) -> Pose? {
   Pose { chip, orientation: try @stamps.get(chip) }
 }
@@ -51,8 +83,27 @@ pub fn Work.poses(self) -> List<Pose> {
   @stamps.map((chip, orientation) => Pose { chip, orientation })
 }
 
-pub fn Work.poses_over(self, square: Square) -> List<Pose> {
-  @poses().filter(pose => @sketch.cutter.covers(pose, square))
+fn OpenStamp.at(self, chip: Square) -> Stamp {
+  Stamp {
+    chip,
+    ways: @orientations.map(orientation => Pose { chip, orientation }),
+    waiting: @waiting,
+  }
+}
+
+pub fn Work.open_stamp_at(self, chip: Square) -> Stamp? { (try @open_stamps.get(chip)).at(chip) }
+
+pub fn Work.stamp_at(self, chip: Square) -> Stamp? {
+  if @pose_at(chip) is some(pose) { Stamp { chip, ways: [pose] } } else { @open_stamp_at(chip) }
+}
+
+pub fn Work.all_stamps(self) -> List<Stamp> {
+  @poses().map(pose => Stamp { chip: pose.chip, ways: [pose] })
+    + @open_stamps.map((chip, open) => open.at(chip))
+}
+
+pub fn Work.stamps_over(self, square: Square) -> List<Stamp> {
+  @all_stamps().filter(stamp => stamp.shows(@sketch.cutter, square))
 }
 
 // The slab with the player's cuts counted as seams, since no cookie may cross either.
@@ -72,36 +123,47 @@ spec fn lies_clear(pose: Pose, work: Work, slab: Slab) -> Bool {
     }
 }
 
-// The poses on a chip that fit the slab, the cuts and the other chips' stamps.
+// What a chip has to choose from: an open stamp's own ways, or else all eight.
+pub fn Work.choices_at(self, chip: Square) -> Stamp {
+  @open_stamp_at(chip) else Stamp { chip, ways: Pose.all_at(chip) }
+}
+
+// The choices on a chip that fit the slab, the cuts and the other chips' stamps.
 pub fn Work.ways_at(self, slab: Slab, chip: Square) -> List<Pose> {
   claim every way in result { way.chip == chip and lies_clear(way, self, slab) }
 
-  cutter = @sketch.cutter
-  cut = @cut_slab(slab)
-  others = @poses().filter(pose => pose.chip != chip)
-  Pose.all_at(chip).filter(
-    pose => cutter.fits(cut, pose) and not others.any(other => cutter.overlaps(pose, other))
-  )
+  @fitting_ways(slab, @choices_at(chip))
 }
 
-// The stamps that can't be right as they are.
-pub fn Work.misfits(self, slab: Slab) -> List<Pose> {
-  claim every pose in @poses() { result.has(pose) or lies_clear(pose, self, slab) }
+// The ways of a stamp in which the cutter and the waiting squares fit, and make no more than a
+// cookie. Those that put a waiting square on a gap count only if there's no other.
+pub fn Work.fitting_ways(self, slab: Slab, stamp: Stamp) -> List<Pose> {
+  cutter = @sketch.cutter
+  cut = @cut_slab(slab)
+  others = @all_stamps().filter(other => other.chip != stamp.chip)
+  fitting = stamp.ways.filter(way => {
+    grown = cutter.grown_by(stamp.waiting, way, slab)
+    grown.fits(cut, way)
+      and (stamp.waiting.is_empty() or grown.could_be_a_cookie(slab.cookie_size()))
+      and not grown.cookie(way).any(square => others.any(other => other.shows(cutter, square)))
+  })
+
+  keeping =
+    fitting.filter(way => not stamp.waiting.any(square => @sketch.gaps.has(way.offset_of(square))))
+  if keeping.is_empty() { fitting } else { keeping }
+}
+
+// The chips whose stamps can't be right as they are.
+pub fn Work.misfits(self, slab: Slab) -> List<Square> {
+  claim every stamp in @all_stamps() {
+    result.has(stamp.chip) or any way in stamp.ways { lies_clear(way, self, slab) }
+  }
+
   claim every solution: Division {
     if is_right_so_far(self, slab, solution) { result.is_empty() }
   }
 
-  prove every solution: Division {
-    if is_right_so_far(self, slab, solution) {
-      every pose in @poses() { @ways_at(slab, pose.chip).has(pose) }
-    }
-  } by {
-    prove every pose in @poses() { @ways_at(slab, pose.chip).has(pose) } by {
-      stamp_proofs.the_true_way_is_never_ruled_out(self, slab, solution, pose)
-    }
-  }
-
-  @poses().filter(pose => not @ways_at(slab, pose.chip).has(pose))
+  @all_stamps().filter(stamp => @fitting_ways(slab, stamp).is_empty()).map(stamp => stamp.chip)
 }
 
 // Whether the cutter has all its squares, be they right or wrong.
@@ -142,10 +204,10 @@ pub fn Work.reach_of(self, slab: Slab, square: Square) -> Reach {
   if covering.any(way => joined.has(way.offset_of(square))) { :by_dragging } else { :by_stamping }
 }
 
-// A border is a seam, a cut, or a side of a stamped cookie that's known to end there.
+// A border is a seam, a cut, or a line where a stamped cookie is known to end, in all its ways.
 pub fn Work.borders(self, slab: Slab) -> List<Edge> {
   claim every edge in slab.seams + @cuts { result.has(edge) == is_inner(edge, slab) }
-  claim if @stamps.is_empty() { is_within(result, slab.seams + @cuts) }
+  claim if @stamps.is_empty() and @open_stamps.is_empty() { is_within(result, slab.seams + @cuts) }
 
   // What's known of one cookie can be stamped onto the others, and never draws a false border.
   claim every solution: Division {
@@ -154,38 +216,22 @@ pub fn Work.borders(self, slab: Slab) -> List<Edge> {
     }
   }
 
+  stamps = @all_stamps()
   slab.inner_edges().filter(edge => {
     slab.seams.has(edge)
       or @cuts.has(edge)
-      or @ends_between(slab, edge.first, edge.second)
-      or @ends_between(slab, edge.second, edge.first)
+      or stamps.any(stamp => stamp.ways.all(way => @ends_at(slab, way, stamp.waiting, edge)))
   })
 }
 
-fn Work.ends_between(self, slab: Slab, inside: Square, outside: Square) -> Bool {
-  claim if @stamps.is_empty() { not result }
-  claim every solution: Division {
-    if result and has_no_mistake(self, slab, solution) {
-      are_in_different_cookies(inside, outside, solution)
-    }
-  }
-
-  stamp = @poses_over(inside).first_where(pose => match @sketch.mark_at(pose.offset_of(outside)) {
-    some(mark) => mark == :gap
-    none => @has_whole_cutter(slab) or not @poses_over(outside).is_empty()
-  }) else return false
-
-  prove every solution: Division {
-    if has_no_mistake(self, slab, solution) { are_in_different_cookies(inside, outside, solution) }
-  } by {
-    pigeonhole(@sketch.cutter.squares, it => it, solution.cutter.squares)
-    if @poses_over(outside).first() is some(other) {
-      stamp_proofs.a_stamp_is_within_its_cookie(self, slab, solution, other, outside)
-    }
-
-    stamp_proofs.a_stamp_is_within_its_cookie(self, slab, solution, stamp, inside)
-    prove not solution.cutter.covers(stamp, outside)
-  }
-
-  true
+// Whether a cookie would be known to end at an edge, if it lay this way.
+fn Work.ends_at(self, slab: Slab, way: Pose, waiting: [Square], edge: Edge) -> Bool {
+  cutter = @sketch.cutter
+  has_first = waiting.has(edge.first) or cutter.covers(way, edge.first)
+  has_second = waiting.has(edge.second) or cutter.covers(way, edge.second)
+  if has_first == has_second { return false }
+  outside = if has_first { edge.second } else { edge.first }
+  @sketch.gaps.has(way.offset_of(outside))
+    or cutter.grown_by(waiting, way, slab).squares.size >= slab.cookie_size()
+    or not @stamps_over(outside).is_empty()
 }

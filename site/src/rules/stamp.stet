@@ -1,0 +1,28 @@
+// What a stamp says about its cookie.
+import ./cutter { Cutter }
+import ./grid { Square }
+import ./pose { Pose }
+
+// A settled stamp has one way, and an open one has several, in the order of `Pose.all_at`.
+// `waiting` has the squares that are iced on this cookie, but have no one place in the cutter yet.
+pub data Stamp { chip: Square, ways: List<Pose>, waiting: List<Square> = [] }
+
+pub fn Stamp.is_open(self) -> Bool { @ways.size > 1 }
+
+// Whether the cutter covers the square in every way.
+pub fn Stamp.shares(self, cutter: Cutter, square: Square) -> Bool {
+  @ways.all(way => cutter.covers(way, square))
+}
+
+pub fn Stamp.shows(self, cutter: Cutter, square: Square) -> Bool {
+  @waiting.has(square) or @shares(cutter, square)
+}
+
+pub fn Stamp.shared_squares(self, cutter: Cutter) -> List<Square> {
+  cutter.cookie(@ways[0]).filter(square => @shares(cutter, square))
+}
+
+// All that it shows, starting with its chip.
+pub fn Stamp.squares(self, cutter: Cutter) -> List<Square> {
+  @shared_squares(cutter) + @waiting.filter(square => not @shares(cutter, square))
+}
