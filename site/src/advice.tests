@@ -219,7 +219,7 @@ fn is_iced_from_some_chip(work: Work, slab: Slab, square: Square) -> Bool {
 }
 
 fn is_stamped_from_some_chip(work: Work, slab: Slab, square: Square) -> Bool {
-  work.bare_chips(slab).any(chip => {
+  work.unsettled_chips(slab).any(chip => {
     var trial = copy work
     for _ in 0..8 {
       moves.turn(edit trial, slab, chip) catch _ { return false }

@@ -111,8 +111,8 @@ fn work_that_earns(line: Str, puzzle: Puzzle, edit rng: Rng) -> (Work, Square) {
   loop {
     work = troubled_work(puzzle, edit rng)
     if not work.misfits(slab).is_empty() and rng.chance(0.9) { continue }
-    chip =
-      work.bare_chips(slab).first_where(it => blame_at(it, work, slab) is not none) else continue
+    chip = work.unsettled_chips(slab).first_where(it => blame_at(it, work, slab) is not none)
+      else continue
     is_solved = are_solution(work.borders(slab), puzzle)
     if blame_at(chip, work, slab) == line and not is_solved { return (work, chip) }
   }

@@ -106,4 +106,10 @@ pub fn stamp_stems(tab: BrowserTab, count: Int) {
   }
 }
 
+pub fn open_count(tab: BrowserTab) -> Int { tab.count(css("#board .question")) }
+
+pub fn square_count(tab: BrowserTab) -> Text { tab.texts(css(".square-count")).join("") }
+
+pub fn chosen_way(tab: BrowserTab) -> Text { tab.name_of(css(".way[aria-pressed=true]")) }
+
 pub fn way_count(tab: BrowserTab) -> Text { tab.texts(css(".way-count")).join("") }

@@ -25,10 +25,9 @@ pub fn cookie_at(square: Square) -> Square? {
 pub fn tap(square: Square) {
   if game.slab.toppings.get(square) == :chip {
     tap_chip(square)
-  } else if game.work.stamps_over(square).first() is some(stamp) {
+  } else if game.work.stamps_over(square).min_by(it => not it.waiting.has(square)) is some(stamp) {
     @selected = stamp.chip
-    offset = stamp.ways[0].offset_of(square)
-    game.change(work => work.sketch.set(offset, none, game.slab.cookie_size()))
+    game.change(work => moves.scrape(edit work, game.slab, stamp, square))
   } else if @selected is some(chip) and square.neighbors().any(next => cookie_at(next) == chip) {
     game.change(work => moves.ice(edit work, game.slab, chip, [square]))
   } else if game.slab.has(square) {
@@ -44,12 +43,12 @@ table advice_for(reach: Reach) -> Str {
 
 fn tap_chip(chip: Square) {
   was_selected = @selected == chip
-  is_stamped = game.work.stamps.has(chip)
+  is_stamped = game.work.stamp_at(chip) is not none
   @selected = chip
 
-  // Picking a cookie mustn't undo the work of orienting it.
-  is_misfit = game.work.misfits(game.slab).has(chip)
-  if is_stamped and not was_selected and not is_misfit { return }
+  // Picking a cookie mustn't undo the work of orienting it, or lose its waiting icing.
+  lies_wrongly = game.work.stamps.has(chip) and game.work.misfits(game.slab).has(chip)
+  if is_stamped and not was_selected and not lies_wrongly { return }
   if not is_stamped and moves.cut_out_around(game.work, game.slab, chip) is some(squares) {
     game.change(work => moves.copy_cookie(edit work, game.slab, chip, squares))
   } else {
@@ -61,7 +60,7 @@ pub fn toggle(pose: Pose) {
   game.change(work => if work.pose_at(pose.chip) == pose {
     work.lift(pose.chip)
   } else {
-    work.stamp(pose)
+    moves.settle(edit work, game.slab, pose)
   })
 }
 

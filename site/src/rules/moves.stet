@@ -6,6 +6,7 @@ import ./pieces { pieces_of }
 import ./pose { Pose }
 import ./sketch { Refusal }
 import ./slab { Slab }
+import ./stamp { Stamp }
 import ./stamp_proofs { has_just_gained, has_right_shape, is_right_so_far }
 import ./work { Work }
 
@@ -104,42 +105,72 @@ fn obstacle(work: Work, slab: Slab, pose: Pose, square: Square) -> Refusal? {
   if is_walled_off { :border } else { none }
 }
 
-// Stamps a chip in the next orientation that fits. After the last, the stamp is lifted.
+// Takes the icing off a square that a stamp shows. Unless it was waiting, it leaves the cutter too.
+pub fn scrape(edit work: Work, slab: Slab, stamp: Stamp, square: Square) {
+  if stamp.waiting.has(square) {
+    work.put(Stamp { ..stamp, waiting: stamp.waiting.filter(other => other != square) })
+  } else {
+    work.sketch.set(stamp.ways[0].offset_of(square), none, slab.cookie_size())
+  }
+}
+
+// Gives a chip this one way. Its waiting squares join the cutter, unless the way doesn't fit.
+pub fn settle(edit work: Work, slab: Slab, pose: Pose) {
+  if work.open_stamp_at(pose.chip) is some(stamp) and work.fitting_ways(slab, stamp).has(pose) {
+    work.sketch.grow(stamp.waiting, pose, slab)
+  }
+
+  work.stamp(pose)
+}
+
+// Stamps a chip in the next orientation that fits. After the last, the stamp is lifted. An open
+// stamp settles in its first.
 pub fn turn(edit work: Work, slab: Slab, chip: Square) {
   claim if fails :no_fit and slab.chips().has(chip) {
     every solution: Division { not has_right_shape(old work.sketch.cutter, slab, solution) }
   }
 
   ways = work.ways_at(slab, chip)
+  if work.open_stamp_at(chip) is some(stamp) {
+    return settle(edit work, slab, ways.first() else return turn_misfit(edit work, slab, stamp))
+  }
+
   current =
     work.pose_at(chip) else return work.stamp(ways.first() else fail why_stranded(work, slab, chip))
   next = if ways.find(current) is some(at) { at + 1 } else { 0 }
   if ways.get(next) is some(pose) { work.stamp(pose) } else { work.lift(chip) }
 }
 
+// An open stamp that's red starts again without its waiting squares, and tries its own ways first.
+fn turn_misfit(edit work: Work, slab: Slab, stamp: Stamp) {
+  work.lift(stamp.chip)
+  pose = work.ways_at(slab, stamp.chip).min_by(way => not stamp.ways.has(way)) else return
+  work.stamp(pose)
+}
+
 // What came of Stamp others. A chip is stranded if the cutter doesn't fit it in any way.
 pub type Stamping = stamped(count: Int) | has_misfit | no_bare_chips | stranded(Square) | undecided
 
-// Stamps each bare chip where the cutter fits in only one way, unless some stamp is a misfit or
-// some chip is stranded.
+// Settles each bare chip or open stamp that has only one way that fits, unless some stamp is a
+// misfit or some chip is stranded.
 pub fn stamp_known(edit work: Work, slab: Slab) -> Stamping {
   spec before = old work
   spec known = before.known_poses(slab)
   claim (result == :has_misfit) == not before.misfits(slab).is_empty()
   claim if result != :has_misfit {
     (result is :stranded(_))
-      == any chip in before.bare_chips(slab) { before.ways_at(slab, chip).is_empty() }
+      == any chip in before.unsettled_chips(slab) { before.ways_at(slab, chip).is_empty() }
   }
 
   claim match result {
     :stamped(count) => count == known.size and count > 0 and has_just_gained(work, before, known)
     :has_misfit => identical(work, before)
     :stranded(chip) => identical(work, before)
-      and before.bare_chips(slab).has(chip)
+      and before.unsettled_chips(slab).has(chip)
       and before.ways_at(slab, chip).is_empty()
-    :no_bare_chips => identical(work, before) and before.bare_chips(slab).is_empty()
+    :no_bare_chips => identical(work, before) and before.unsettled_chips(slab).is_empty()
     :undecided =>
-      identical(work, before) and known.is_empty() and not before.bare_chips(slab).is_empty()
+      identical(work, before) and known.is_empty() and not before.unsettled_chips(slab).is_empty()
   }
 
   // It never builds on a stamp that the player can see is wrong.
@@ -153,7 +184,7 @@ pub fn stamp_known(edit work: Work, slab: Slab) -> Stamping {
   }
 
   if not work.misfits(slab).is_empty() { return :has_misfit }
-  bare = work.bare_chips(slab)
+  bare = work.unsettled_chips(slab)
   if bare.is_empty() { return :no_bare_chips }
   if bare.first_where(chip => work.ways_at(slab, chip).is_empty()) is some(chip) {
     prove every solution: Division { not is_right_so_far(work, slab, solution) } by {
@@ -170,7 +201,7 @@ pub fn stamp_known(edit work: Work, slab: Slab) -> Stamping {
   for at, pose in poses {
     invariant has_just_gained(work, before, poses[..at])
 
-    work.stamp(pose)
+    settle(edit work, slab, pose)
   }
 
   prove every solution: Division {

@@ -3,7 +3,9 @@ import random
 import ./careful { careful_work, has_no_mistake }
 import ./cutter { Cutter }
 import ./grid { Offset }
-import ./samples { below, ell, ell_stem, pose_at, right_of, slab_of, two_ells_slab, work_with }
+import ./samples {
+  below, ell, ell_stem, pose_at, right_of, slab_of, stamp_of, two_ells_slab, work_with,
+}
 import ./diary { Diary }
 import ./pose { Orientation }
 import ./sketch { Mark }
@@ -79,6 +81,13 @@ test "the others can be stamped before the cherry is placed" {
   expect stamp_known(edit work, slab) == :stamped(2)
   expect work == work_with(elbow, [pose_at(0, 0, :upright), pose_at(3, 0, :right)])
   expect stamp_known(edit work, slab) == :no_bare_chips
+}
+
+test "when stamping the others settles an open stamp, its waiting square joins the cutter" {
+  var work = work_with(ell_stem(), [])
+  work.put(stamp_of(0, 0, [:upright, :right], [Square(0, 1)]))
+  expect stamp_known(edit work, two_ells_slab()) == :stamped(1)
+  expect work == work_with(ell(), [pose_at(0, 0, :upright)])
 }
 
 test "plain dough where the cherry belongs is a mistake, and may strand a chip" {

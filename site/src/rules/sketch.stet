@@ -1,7 +1,9 @@
 // The cutter as far as the player has worked it out.
 import json { Json }
 import ./cutter { Cutter, chip_offset, max_squares }
-import ./grid { Offset }
+import ./grid { Offset, Square }
+import ./pose { Pose }
+import ./slab { Slab }
 
 // A gap is a square that's known not to be in the cutter.
 pub type Mark = dough | cherry | gap
@@ -109,4 +111,12 @@ pub fn Sketch.set(edit self, offset: Offset, mark: Mark?, limit: Int) {
   }
 
   self = Sketch { cutter: Cutter { squares, cherry }, gaps }
+}
+
+// Adds squares of the slab to the cutter, as it lies in this pose. They overrule any gaps.
+pub fn Sketch.grow(edit self, squares: [Square], pose: Pose, slab: Slab) {
+  require @cutter.grown_by(squares, pose, slab).squares.size <= max_squares
+
+  cutter = @cutter.grown_by(squares, pose, slab)
+  self = Sketch { cutter, gaps: @gaps.filter(gap => not cutter.squares.has(gap)) }
 }

@@ -169,7 +169,8 @@ pub fn Work.misfits(self, slab: Slab) -> List<Square> {
 // Whether the cutter has all its squares, be they right or wrong.
 pub fn Work.has_whole_cutter(self, slab: Slab) -> Bool { @sketch.size() == slab.cookie_size() }
 
-pub fn Work.bare_chips(self, slab: Slab) -> List<Square> {
+// The chips that are bare, or have an open stamp.
+pub fn Work.unsettled_chips(self, slab: Slab) -> List<Square> {
   claim every square: Square {
     result.has(square) == (slab.toppings.get(square) == :chip and not @stamps.has(square))
   }
@@ -177,17 +178,17 @@ pub fn Work.bare_chips(self, slab: Slab) -> List<Square> {
   slab.chips().filter(chip => not @stamps.has(chip))
 }
 
-// The cookies that have no stamp yet, and can lie only one way.
+// The cookies that aren't settled yet, and can lie only one way.
 pub fn Work.known_poses(self, slab: Slab) -> List<Pose> {
   claim every pose in result {
-    @bare_chips(slab).has(pose.chip) and @ways_at(slab, pose.chip) == [pose]
+    @unsettled_chips(slab).has(pose.chip) and @ways_at(slab, pose.chip) == [pose]
   }
 
-  claim every chip in @bare_chips(slab) {
+  claim every chip in @unsettled_chips(slab) {
     if @ways_at(slab, chip) is [only] { result.has(only) }
   }
 
-  @bare_chips(slab)
+  @unsettled_chips(slab)
     .filter_map(chip => if @ways_at(slab, chip) is [only] { some(only) } else { none })
 }
 
@@ -196,7 +197,7 @@ pub type Reach = by_dragging | by_stamping | out_of_reach
 
 pub fn Work.reach_of(self, slab: Slab, square: Square) -> Reach {
   if not @has_whole_cutter(slab) { return :by_dragging }
-  covering = @bare_chips(slab)
+  covering = @unsettled_chips(slab)
     .flat_map(chip => @ways_at(slab, chip))
     .filter(way => @sketch.cutter.covers(way, square))
   if covering.is_empty() { return :out_of_reach }
