@@ -146,6 +146,9 @@ const suits_a_whole_cutter: List<Text> = [
   "Your cutter fits on this chip",
   "Your cutter covers",
   "This cookie is turned",
+  "This cookie lies in none",
+  "A waiting square belongs",
+  "None of this stamp's ways fits",
   "Only this chip's cookie",
   "Only one cookie can take",
   "Every chip needs a cherry the same distance away",

@@ -8,6 +8,7 @@ import ./pose { Orientation, Pose }
 import ./puzzle { Puzzle }
 import ./sketch { Mark }
 import ./slab { Slab }
+import ./stamp { Stamp }
 import ./work { Work }
 
 // The answer, with its cutter drawn each of the eight ways up.
@@ -29,12 +30,23 @@ fn true_mark(cutter: Cutter, offset: Offset) -> Mark {
   if cutter.cherry == offset { :cherry } else if cutter.squares.has(offset) { :dough } else { :gap }
 }
 
-pub fn has_no_mistake(work: Work, puzzle: Puzzle) -> Bool {
+fn is_true(stamp: Stamp, reading: Division) -> Bool {
+  stamp.ways.any(
+    way => reading.poses.has(way) and stamp.waiting.all(it => reading.cutter.cookie(way).has(it))
+  )
+}
+
+// A way up for which all the marks and stamps are right.
+fn true_reading(work: Work, puzzle: Puzzle) -> Division? {
   marked = work.sketch.cutter.squares + work.sketch.gaps
-  work.cuts.all(cut => puzzle.answer.separates(cut)) and readings_of(puzzle.answer).any(reading => {
+  readings_of(puzzle.answer).first_where(reading => {
     marked.all(offset => work.sketch.mark_at(offset) == true_mark(reading.cutter, offset))
-      and work.poses().all(pose => reading.poses.has(pose))
+      and work.all_stamps().all(stamp => is_true(stamp, reading))
   })
+}
+
+pub fn has_no_mistake(work: Work, puzzle: Puzzle) -> Bool {
+  work.cuts.all(cut => puzzle.answer.separates(cut)) and true_reading(work, puzzle) is not none
 }
 
 // Every offset that the cutter's panel offers, but for the chip's.
@@ -73,6 +85,33 @@ pub fn careful_work(puzzle: Puzzle, edit rng: Rng) -> Work {
   }
 
   work
+}
+
+// Careful work in which some stamps are open. Each has its true way among others, which needn't
+// fit, and some of its own squares may wait.
+pub fn open_work(puzzle: Puzzle, edit rng: Rng) -> Work {
+  var work = careful_work(puzzle, edit rng)
+  reading = true_reading(work, puzzle) else panic("it's careful")
+  (stamps, ways, squares) = (rng.float(), rng.float(), share(edit rng))
+  for pose in reading.poses {
+    if not rng.chance(stamps) { continue }
+    mirrored = pose.after(:flipped_around)
+    all = Pose.all_at(pose.chip).filter(way => way == pose or way == mirrored or rng.chance(ways))
+    waiting = reading.cutter.cookie(pose).filter(
+      square => not all.all(way => work.sketch.cutter.covers(way, square)) and rng.chance(squares)
+    )
+    work.put(Stamp { chip: pose.chip, ways: all, waiting })
+  }
+
+  work
+}
+
+// An open stamp at random, which may lack its true way, or have a wrong square waiting.
+pub fn open_slip(edit work: Work, slab: Slab, edit rng: Rng) {
+  chip = slab.chips()[rng.below(slab.chips().size)]
+  ways = Pose.all_at(chip).filter(_ => rng.chance(0.5))
+  waiting = chip.neighbors().filter(square => slab.has(square) and rng.chance(0.2))
+  if ways.size > 1 { work.put(Stamp { chip, ways, waiting }) }
 }
 
 // Half the time, a player has done none of something.
@@ -117,7 +156,7 @@ pub fn prices_of_repair(work: Work, puzzle: Puzzle) -> List<(Int, Int)> {
   readings_of(puzzle.answer).map(
     reading => (
       marked.count(offset => work.sketch.mark_at(offset) != true_mark(reading.cutter, offset)),
-      work.poses().count(pose => not reading.poses.has(pose)),
+      work.all_stamps().count(stamp => not is_true(stamp, reading)),
     )
   )
 }

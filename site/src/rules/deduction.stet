@@ -24,7 +24,7 @@ pub fn deduce(work: Work, slab: Slab) -> Deduction? {
 // way. A stamp or a lopsided mark settles how it's held, so that those places then differ.
 pub fn is_only_place_for_cherry(work: Work, slab: Slab, cherry: Offset) -> Bool {
   alike = Orientation.all
-    .filter(orientation => is_unchanged_by(orientation, work))
+    .filter(orientation => work.is_unchanged_by(orientation))
     .map(orientation => orientation.apply(cherry))
   not Pose.all_at(slab.chips()[0]).any(pose => slab.toppings.any((square, topping) => {
     offset = pose.offset_of(square)
@@ -32,29 +32,21 @@ pub fn is_only_place_for_cherry(work: Work, slab: Slab, cherry: Offset) -> Bool 
   }))
 }
 
-fn is_unchanged_by(orientation: Orientation, work: Work) -> Bool {
-  sketch = work.sketch
-  (orientation == :upright or work.stamps.is_empty())
-    and (sketch.cutter.squares + sketch.gaps).all(
-      offset => sketch.mark_at(orientation.apply(offset)) == sketch.mark_at(offset)
-    )
-}
-
 // Whether every chip could still have a cookie if the cutter had this mark.
 fn is_viable(work: Work, slab: Slab, offset: Offset, mark: Mark) -> Bool {
   if work.sketch.mark_at(offset) is not none { return false }
   var trial = copy work
   trial.sketch.set(offset, mark, slab.cookie_size()) catch _ { return false }
-  slab.chips().all(chip => not open_poses(trial, slab, chip).is_empty())
+  slab.chips().all(chip => not possible_poses(trial, slab, chip).is_empty())
 }
 
-fn open_poses(work: Work, slab: Slab, chip: Square) -> List<Pose> {
+fn possible_poses(work: Work, slab: Slab, chip: Square) -> List<Pose> {
   work.ways_at(slab, chip).filter(way => (work.pose_at(chip) else way) == way)
 }
 
 fn only_owner(work: Work, slab: Slab) -> Deduction? {
   reach = possible_squares(work, slab)
-  poses = slab.chips().flat_map(chip => open_poses(work, slab, chip))
+  poses = slab.chips().flat_map(chip => possible_poses(work, slab, chip))
   for square, topping in slab.toppings {
     if work.stamps_over(square).any(stamp => not stamp.is_open()) { continue }
     owners = poses.filter(pose => {

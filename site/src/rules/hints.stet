@@ -4,10 +4,12 @@ import ./cutter { Cutter }
 import ./deduction { Deduction, deduce, is_only_place_for_cherry }
 import ./division { Division }
 import ./grid { Edge, Offset, Square }
-import ./pose { Orientation, Pose }
+import ./moves
+import ./pose { Orientation, Pose, probe }
 import ./puzzle { Puzzle }
 import ./sketch { Mark }
 import ./slab { Slab }
+import ./stamp { Stamp }
 import ./work { Work }
 
 pub type Step = mend(Edge) | mark(Offset, Mark?) | lift(Square) | stamp(Pose)
@@ -20,11 +22,11 @@ pub fn Step.apply(self, edit work: Work, slab: Slab) {
     :mend(edge) => work.set_cut(slab, edge, false)
     :mark(offset, mark) => work.sketch.set(offset, mark, slab.cookie_size())
     :lift(chip) => work.lift(chip)
-    :stamp(pose) => work.stamp(pose)
+    :stamp(pose) => moves.settle(edit work, slab, pose)
   }
 }
 
-// Returns none once the cutter is whole and on every chip.
+// Returns none once the cutter is whole and settled on every chip.
 pub fn hint_for(work: Work, puzzle: Puzzle) -> Hint? {
   answer = as_the_player_holds_it(puzzle.answer, work)
   if mistake(work, answer) is some(hint) { return hint }
@@ -53,8 +55,6 @@ fn turned(answer: Division, orientation: Orientation) -> Division {
     cherry: answer.cutter.cherry.map(offset => orientation.apply(offset)),
   }
 
-  // A knight's move lands somewhere different in each orientation, so it tells them apart.
-  probe = Offset(2, 1)
   poses = answer.poses.flat_map(
     pose => Pose.all_at(pose.chip)
       .filter(other => other.place(orientation.apply(probe)) == pose.place(probe))
@@ -69,8 +69,14 @@ fn wrong_marks(work: Work, answer: Division) -> List<Offset> {
   ) + work.sketch.gaps.filter(gap => real.squares.has(gap))
 }
 
-fn wrong_stamps(work: Work, answer: Division) -> List<Pose> {
-  work.poses().filter(pose => not answer.poses.has(pose))
+fn wrong_stamps(work: Work, answer: Division) -> List<Stamp> {
+  work.all_stamps().filter(
+    stamp => not stamp.ways.any(way => answer.poses.has(way)) or waits_wrongly(stamp, answer)
+  )
+}
+
+fn waits_wrongly(stamp: Stamp, answer: Division) -> Bool {
+  stamp.waiting.any(square => answer.chip_of(square) != stamp.chip)
 }
 
 fn mistake(work: Work, answer: Division) -> Hint? {
@@ -89,13 +95,20 @@ fn mistake(work: Work, answer: Division) -> Hint? {
     return Hint { step: :mark(offset, none), text, spotlight: images_of(offset, work) }
   }
 
-  pose = try wrong_stamps(work, answer).last()
-  text = "This cookie is turned or flipped another way, so its stamp has been lifted."
-  Hint { step: :lift(pose.chip), text, spotlight: [pose.chip] }
+  stamp = try wrong_stamps(work, answer).last()
+  text = if waits_wrongly(stamp, answer) {
+    "A waiting square belongs to another cookie, so this stamp has been lifted."
+  } else if stamp.is_open() {
+    "This cookie lies in none of the ways that were open, so its stamp has been lifted."
+  } else {
+    "This cookie is turned or flipped another way, so its stamp has been lifted."
+  }
+
+  Hint { step: :lift(stamp.chip), text, spotlight: [stamp.chip] }
 }
 
 fn images_of(offset: Offset, work: Work) -> List<Square> {
-  work.poses().map(pose => pose.place(offset))
+  work.all_stamps().filter_map(stamp => stamp.place(offset))
 }
 
 fn cherry_hint(work: Work, slab: Slab, answer: Division) -> Hint? {
@@ -114,7 +127,11 @@ fn explained(found: Deduction, work: Work) -> Hint {
   match found {
     :only_way(pose) => Hint {
       step: :stamp(pose),
-      text: "Your cutter fits on this chip in only one way.",
+      text: if work.open_stamps.has(pose.chip) {
+        "Your cutter fits on this chip in only one way of those that were open."
+      } else {
+        "Your cutter fits on this chip in only one way."
+      },
       spotlight: [pose.chip],
     }
     :only_growth(offset) => Hint {
@@ -135,7 +152,8 @@ fn explained(found: Deduction, work: Work) -> Hint {
   }
 }
 
-// A square of the cutter tells more than an orientation does, once there's a stamp to show it on.
+// A square of the cutter tells more than an orientation does, once there's a settled stamp to show
+// it.
 fn peek(work: Work, slab: Slab, answer: Division) -> Hint? {
   missing = answer.cutter.squares.first_where(offset => work.sketch.mark_at(offset) is none)
   if missing is some(offset) and not work.stamps.is_empty() {
@@ -143,15 +161,16 @@ fn peek(work: Work, slab: Slab, answer: Division) -> Hint? {
     return Hint { step: :mark(offset, :dough), text, spotlight: images_of(offset, work) }
   }
 
-  bare = answer.poses.filter(pose => not work.stamps.has(pose.chip))
-  pose = try bare.min_by(other => work.ways_at(slab, other.chip).size)
-  is_free_choice = work.stamps.is_empty()
-    and work.sketch.gaps.is_empty()
-    and work.ways_at(slab, pose.chip).all(way => work.sketch.cutter.looks_the_same(way, pose))
-  text = if is_free_choice {
+  unsettled = answer.poses.filter(pose => not work.stamps.has(pose.chip))
+  pose = try unsettled.min_by(other => work.ways_at(slab, other.chip).size)
+  is_free_choice =
+    work.sketch.gaps.is_empty() and work.is_free_choice(work.ways_at(slab, pose.chip))
+  text = if not is_free_choice {
+    "A peek at the answer: this cookie lies this way."
+  } else if work.open_stamps.is_empty() {
     "Your cutter covers the same squares here either way, so the first stamp can be either one."
   } else {
-    "A peek at the answer: this cookie lies this way."
+    "Your cutter covers the same squares here either way, so the first to settle can take either."
   }
 
   Hint { step: :stamp(pose), text, spotlight: [pose.chip] }

@@ -1,5 +1,5 @@
 import random
-import ./careful { muddled_work, prices_of_repair, slip }
+import ./careful { muddled_work, open_slip, open_work, prices_of_repair, slip }
 import ./samples
 import ./pieces { are_solution }
 import ./tray { Serving, Tray }
@@ -71,6 +71,25 @@ test "hints take back no more than they must, and in a tie they spare the marks"
   }
 
   expect stamps_spared >= 20 and ties >= 20
+}
+
+test "hints lift an open stamp as one, and only if it's wrong" {
+  set_time_limit(4m)
+  var lifted = 0
+  for (serving, count) in [(Serving.nibble, 16), (:snack, 8), (:feast, 4), (:giant, 2)] {
+    for number in 1..=count {
+      puzzle = Tray { serving, number }.puzzle()
+      var rng = random.stream(number, Int(serving))
+      for round in 0..8 {
+        var work = open_work(puzzle, edit rng)
+        for _ in 0..round % 4 { open_slip(edit work, puzzle.slab, edit rng) }
+        if round >= 4 { slip(edit work, puzzle.slab, edit rng) }
+        lifted += expect_least_taken_back(work, puzzle).1
+      }
+    }
+  }
+
+  expect lifted >= 100
 }
 
 type Near = Int where -2 <= it <= 2

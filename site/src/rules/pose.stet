@@ -48,6 +48,9 @@ pub data Pose { chip: Square, orientation: Orientation }
 // The pose that leaves every square of the cutter where it is.
 pub const at_rest = Pose { chip: Square { x: 0, y: 0 }, orientation: :upright }
 
+// A knight's move lands somewhere different in each orientation, so it tells them apart.
+pub const probe = Offset { x: 2, y: 1 }
+
 pub fn Pose.all_at(chip: Square) -> List<Pose> {
   Orientation.all.map(orientation => Pose { chip, orientation })
 }
@@ -61,6 +64,12 @@ pub fn Pose.place(self, offset: Offset) -> Square {
 // The square of the cutter that lands on a square of the slab.
 pub fn Pose.offset_of(self, square: Square) -> Offset {
   @orientation.inverse().apply(Offset(square.x - @chip.x, square.y - @chip.y))
+}
+
+// How the cookie lies if the cutter is turned or flipped first, and then put in this pose.
+pub fn Pose.after(self, turn: Orientation) -> Pose {
+  Pose.all_at(@chip).first_where(other => other.place(probe) == @place(turn.apply(probe)))
+    else panic("every turn is in the table")
 }
 
 pub proof fn placing_can_be_undone(pose: Pose, offset: Offset, square: Square) {

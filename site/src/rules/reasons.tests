@@ -1,7 +1,9 @@
 // Reads each hint as a player would, and checks what it says by trying every possibility. None of
 // this uses the code that finds where a cutter fits or could grow.
 import random
-import ./careful { careful_work, has_no_mistake, muddled_work, offsets_within, slip }
+import ./careful {
+  careful_work, has_no_mistake, muddled_work, offsets_within, open_slip, open_work, slip,
+}
 import ./grid { Offset, Square }
 import ./hints { Hint, hint_for }
 import ./model { in_order }
@@ -23,18 +25,53 @@ fn squares_under(shape: Shape, pose: Pose) -> List<Square> {
   shape.map(((offset, _)) => pose.place(offset))
 }
 
-pub fn ways_to_lie(shape: Shape, chip: Square, work: Work, slab: Slab) -> List<Pose> {
-  Pose.all_at(chip).filter(pose => {
-    if (work.pose_at(chip) else pose) != pose { return false }
+// These are none for a bare chip.
+pub fn ways_of(chip: Square, work: Work) -> List<Pose> {
+  Pose.all_at(chip).filter(
+    pose => work.stamps.get(chip) == pose.orientation
+      or work.open_stamps.get(chip) is some(open) and open.orientations.has(pose.orientation)
+  )
+}
+
+pub fn waiting_on(chip: Square, work: Work) -> List<Square> {
+  work.open_stamps.get(chip)?.waiting else []
+}
+
+pub fn shown_on(chip: Square, shape: Shape, work: Work) -> List<Square> {
+  cookies = ways_of(chip, work).map(way => squares_under(shape, way))
+  shared = (cookies.first() else return []).filter(square => cookies.all(it => it.has(square)))
+  Set.of(shared + waiting_on(chip, work)).keys()
+}
+
+pub fn cookie_with(iced: [Square], shape: Shape, pose: Pose) -> List<Square> {
+  Set.of(squares_under(shape, pose) + iced).keys()
+}
+
+// The ways of a chip's stamp, or of a bare chip, that fit with these squares iced as well.
+pub fn ways_with(iced: [Square], shape: Shape, chip: Square, work: Work, slab: Slab) -> List<Pose> {
+  own = ways_of(chip, work)
+  fitting = Pose.all_at(chip).filter(pose => {
+    if not own.is_empty() and not own.has(pose) { return false }
     if shape.any(((offset, topping)) => slab.toppings.get(pose.place(offset)) != topping) {
       return false
     }
 
-    cookie = squares_under(shape, pose)
-    taken = work.poses().filter(it => it.chip != chip).flat_map(it => squares_under(shape, it))
-    not cookie.any(square => taken.has(square))
+    cookie = cookie_with(iced, shape, pose)
+    taken = slab.chips().filter(it => it != chip).flat_map(it => shown_on(it, shape, work))
+    cookie.size <= slab.cookie_size()
+      and cookie.all(square => slab.has(square) and not taken.has(square))
+      and cookie.all(square => pose.offset_of(square).distance() < slab.cookie_size())
+      and cookie.count(square => slab.toppings.get(square) == :chip) == 1
+      and cookie.count(square => slab.toppings.get(square) == :cherry) <= 1
       and not (slab.seams + work.cuts).any(it => cookie.has(it.first) and cookie.has(it.second))
   })
+
+  keeping = fitting.filter(pose => not work.sketch.gaps.any(gap => iced.has(pose.place(gap))))
+  if keeping.is_empty() { fitting } else { keeping }
+}
+
+pub fn ways_to_lie(shape: Shape, chip: Square, work: Work, slab: Slab) -> List<Pose> {
+  ways_with(waiting_on(chip, work), shape, chip, work, slab)
 }
 
 fn every_cookie_has_room(shape: Shape, work: Work, slab: Slab) -> Bool {
@@ -73,6 +110,14 @@ fn takers_of(square: Square, work: Work, slab: Slab) -> List<Pose> {
   takers.keys()
 }
 
+// Where each stamp shows a square of the cutter, if its ways agree.
+fn places_of(offset: Offset, work: Work) -> List<Square> {
+  (work.stamps.keys() + work.open_stamps.keys()).flat_map(chip => {
+    places = Set.of(ways_of(chip, work).map(way => way.place(offset))).keys()
+    places.filter(_ => places.size == 1)
+  })
+}
+
 fn spacing_of(offset: Offset) -> List<Int> { [offset.x.abs(), offset.y.abs()].sorted() }
 
 // A hint with any other text fails the test, until it has a row here and a check below.
@@ -81,8 +126,11 @@ table Reason  | start: Str {
   wrong_mark  | "One square of your cutter was marked wrongly"
   ill_suited  | "One square of your cutter doesn't suit the way your stamps lie"
   wrong_stamp | "This cookie is turned or flipped another way"
+  no_true_way | "This cookie lies in none of the ways that were open"
+  wrong_wait  | "A waiting square belongs to another cookie"
   spacing     | "Every chip needs a cherry the same distance away, and only this spacing works"
-  only_way    | "Your cutter fits on this chip in only one way"
+  only_way    | "Your cutter fits on this chip in only one way."
+  only_open   | "Your cutter fits on this chip in only one way of those that were open"
   only_growth | "The cutter needed another square, and every cookie had room for only one beside it"
   only_cookie | "Only one cookie can take this square"
   only_chip   | "Only this chip's cookie can take this square, and only if it lies this way"
@@ -95,7 +143,8 @@ table Reason  | start: Str {
 fn checked_reason(hint: Hint, work: Work, puzzle: Puzzle) -> Reason {
   (slab, answer, shape) = (puzzle.slab, puzzle.answer, shape_of(work))
   reason = Reason.all.first_where(it => hint.text.starts_with(it.start)) else panic("a new reason")
-  expect (reason is :wrong_cut | :wrong_mark | :ill_suited | :wrong_stamp)
+  expect (reason is :wrong_cut | :wrong_mark | :ill_suited | :wrong_stamp | :no_true_way
+      | :wrong_wait)
     == not has_no_mistake(work, puzzle)
   match (reason, hint.step) {
     (:wrong_cut, :mend(cut)) => {
@@ -107,12 +156,17 @@ fn checked_reason(hint: Hint, work: Work, puzzle: Puzzle) -> Reason {
       expect not has_no_mistake(Work { sketch: work.sketch }, puzzle)
     }
     (:ill_suited, :mark(offset, none)) => {
-      expect work.sketch.mark_at(offset) is not none and not work.stamps.is_empty()
+      expect work.sketch.mark_at(offset) is not none and not work.all_stamps().is_empty()
       expect has_no_mistake(Work { sketch: work.sketch }, puzzle)
     }
     (:wrong_stamp, :lift(chip)) => {
       expect work.stamps.has(chip) and hint.spotlight == [chip]
       expect has_no_mistake(Work { sketch: work.sketch }, puzzle)
+    }
+    (:no_true_way | :wrong_wait, :lift(chip)) => {
+      expect work.open_stamps.has(chip) and hint.spotlight == [chip]
+      expect has_no_mistake(Work { sketch: work.sketch }, puzzle)
+      expect (reason == :wrong_wait) == waiting_on(chip, work).any(it => answer.chip_of(it) != chip)
     }
     (:spacing, :mark(cherry, some(:cherry))) => {
       for other in room_for(:cherry, shape, work, slab) {
@@ -124,13 +178,14 @@ fn checked_reason(hint: Hint, work: Work, puzzle: Puzzle) -> Reason {
         expect has_no_mistake(guessed, puzzle)
       }
     }
-    (:only_way, :stamp(pose)) => {
+    (:only_way | :only_open, :stamp(pose)) => {
+      expect (reason == :only_open) == work.open_stamps.has(pose.chip)
       expect hint.spotlight == [pose.chip] and not work.stamps.has(pose.chip)
       expect ways_to_lie(shape, pose.chip, work, slab) == [pose]
     }
     (:only_growth, :mark(offset, some(:dough))) => {
       expect room_beside(shape, work, slab) == [offset]
-      expect hint.spotlight == work.poses().map(pose => pose.place(offset))
+      expect hint.spotlight == places_of(offset, work)
     }
     (:only_cookie, :mark(offset, some(:dough))) => {
       [square] = hint.spotlight else panic("it's about one square")
@@ -155,7 +210,7 @@ fn checked_reason(hint: Hint, work: Work, puzzle: Puzzle) -> Reason {
       expect answer.chip_of(cherry) == chip and slab.toppings.get(cherry) == :cherry
     }
     (:peek_square, :mark(offset, some(:dough))) => {
-      expect hint.spotlight == work.poses().map(pose => pose.place(offset))
+      expect hint.spotlight == places_of(offset, work)
     }
     (:peek_way, :stamp(pose)) => expect hint.spotlight == [pose.chip]
     else => panic("the step isn't the one that the text describes")
@@ -184,14 +239,16 @@ test "each hint's reason is true, from a fresh tray or from work that's under wa
     for number in 1..=count {
       puzzle = Tray { serving, number }.puzzle()
       var rng = random.stream(number, Int(serving))
-      for round in 0..10 {
+      for round in 0..16 {
         var work = match round {
           0 => Work {}
           1..=7 => careful_work(puzzle, edit rng)
-          else => muddled_work(puzzle, edit rng)
+          8 | 9 => muddled_work(puzzle, edit rng)
+          else => open_work(puzzle, edit rng)
         }
 
-        if round is 6 | 7 | 9 { slip(edit work, puzzle.slab, edit rng) }
+        if round is 6 | 7 | 9 | 15 { slip(edit work, puzzle.slab, edit rng) }
+        if round >= 14 { open_slip(edit work, puzzle.slab, edit rng) }
         for reason in reasons_to_the_end(work, puzzle) { given.add(reason) }
       }
     }

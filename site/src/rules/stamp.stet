@@ -1,6 +1,6 @@
 // What a stamp says about its cookie.
 import ./cutter { Cutter }
-import ./grid { Square }
+import ./grid { Offset, Square }
 import ./pose { Pose }
 
 // A settled stamp has one way, and an open one has several, in the order of `Pose.all_at`.
@@ -25,4 +25,10 @@ pub fn Stamp.shared_squares(self, cutter: Cutter) -> List<Square> {
 // All that it shows, starting with its chip.
 pub fn Stamp.squares(self, cutter: Cutter) -> List<Square> {
   @shared_squares(cutter) + @waiting.filter(square => not @shares(cutter, square))
+}
+
+// Where a square of the cutter lands, if that's the same in every way.
+pub fn Stamp.place(self, offset: Offset) -> Square? {
+  square = @ways[0].place(offset)
+  if @ways.all(way => way.place(offset) == square) { square } else { none }
 }

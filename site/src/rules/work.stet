@@ -192,6 +192,22 @@ pub fn Work.known_poses(self, slab: Slab) -> List<Pose> {
     .filter_map(chip => if @ways_at(slab, chip) is [only] { some(only) } else { none })
 }
 
+// Whether holding the cutter another way leaves every mark, and every stamp's set of ways, as it
+// is.
+pub fn Work.is_unchanged_by(self, turn: Orientation) -> Bool {
+  (@sketch.cutter.squares + @sketch.gaps).all(
+    offset => @sketch.mark_at(turn.apply(offset)) == @sketch.mark_at(offset)
+  ) and @all_stamps().all(stamp => stamp.ways.all(way => stamp.ways.has(way.after(turn))))
+}
+
+// Whether these ways on one chip differ only in how the cutter is held, so that any may be taken.
+pub fn Work.is_free_choice(self, ways: [Pose]) -> Bool {
+  first = ways[0]
+  var rest = self
+  rest.lift(first.chip)
+  Orientation.all.all(turn => not ways.has(first.after(turn)) or rest.is_unchanged_by(turn))
+}
+
 // How a bare square could come to be iced. A drag can't jump to a loose piece of a whole cutter.
 pub type Reach = by_dragging | by_stamping | out_of_reach
 
