@@ -47,6 +47,9 @@ fn drafted() -> Work {
 fn Tool.apply(self, edit work: Work) {
   match self {
     :knife(stroke) => stroke.apply(game.slab, edit work)
+
+    // Only pressing on an open stamp isn't icing it, and mustn't narrow its ways.
+    :icing(chip, [_]) if work.open_stamps.has(chip) => {}
     :icing(chip, trail) => moves.ice(edit work, game.slab, chip, trail)
   }
 }
@@ -115,7 +118,11 @@ pub fn release(pointer: Int) {
   has_effect = @draft != game.work
   @drag = none
   if not ended.has_moved { return tap(target_at(ended.start)) }
-  if has_effect { game.change(work => ended.tool.apply(edit work)) }
+  if not has_effect { return }
+  match ended.tool {
+    :knife(_) => game.change(work => ended.tool.apply(edit work))
+    :icing(chip, trail) => stamping.ice(chip, trail)
+  }
 }
 
 pub fn tap(target: Target) {

@@ -161,6 +161,15 @@ test "all of the message about a red stamp can be read" {
   expect status(phone.tab) == player.red_stamp_first
 }
 
+test "all of the message about waiting icing can be read, and of the hint that lifts it" {
+  phone = open_phone("/", 320, 520)
+  drag_along(phone.tab, [(1.0, 2.0), (0.0, 2.0)])
+  drag_along(phone.tab, [(4.0, 2.0), (4.0, 1.0)])
+  expect status(phone.tab).ends_with("waits to join the cutter.")
+  phone.expect_slab_in_sight()
+  phone.play("Hint")
+}
+
 test "so can the longest messages about what's in the way, and about a square that's cleared" {
   phone = open_phone("/", 320, 520)
   player.stamp_stems(phone.tab, 4)

@@ -29,10 +29,18 @@ pub fn tap(square: Square) {
     @selected = stamp.chip
     game.change(work => moves.scrape(edit work, game.slab, stamp, square))
   } else if @selected is some(chip) and square.neighbors().any(next => cookie_at(next) == chip) {
-    game.change(work => moves.ice(edit work, game.slab, chip, [square]))
+    ice(chip, [square])
   } else if game.slab.has(square) {
     game.say(advice_for(game.work.reach_of(game.slab, square)))
   }
+}
+
+pub const icing_waits =
+  "This cookie could still lie more than one way, so that icing waits to join the cutter."
+
+pub fn ice(chip: Square, squares: [Square]) {
+  game.change(work => moves.ice(edit work, game.slab, chip, squares))
+  if game.work.choices_at(chip).waiting.any(square => squares.has(square)) { game.say(icing_waits) }
 }
 
 table advice_for(reach: Reach) -> Str {

@@ -23,6 +23,7 @@ test "dragging from a chip ices its cookie and builds the cutter" {
 test "what's added to one cookie shows on another, and a wrong flip can be turned" {
   tab = open_tab("/")
   ice_stem_of_c(tab)
+  tab.click("Upright")
   click_at(tab, 2.0, 0.0)
   expect is_iced(tab, [(2, 0), (3, 0), (1, 0)])
   ice_foot_of_c(tab)
@@ -87,6 +88,7 @@ test "a cutter that can't fit a chip isn't stamped on it" {
 test "a stamp that fits is picked by one click, and turned by the next" {
   tab = open_tab("/")
   ice_stem_of_c(tab)
+  tab.click("Upright")
   click_at(tab, 2.0, 0.0)
   click_at(tab, 1.0, 2.0)
   expect tab.name_of(css(".way[aria-pressed=true]")) == "Upright"

@@ -43,6 +43,11 @@ pub fn Cutter.could_be_a_cookie(self, size: Int) -> Bool {
   @squares.size <= size and @squares.all(offset => offset.distance() < size)
 }
 
+// Whether the two differ only in the order of their squares.
+pub fn Cutter.is_like(self, other: Cutter) -> Bool {
+  @cherry == other.cherry and Set.of(@squares) == Set.of(other.squares)
+}
+
 pub fn Cutter.topping(self, offset: Offset) -> Topping {
   if offset == chip_offset { :chip } else if @cherry == offset { :cherry } else { :plain }
 }

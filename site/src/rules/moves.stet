@@ -10,16 +10,74 @@ import ./stamp { Stamp }
 import ./stamp_proofs { has_just_gained, has_right_shape, is_right_so_far }
 import ./work { Work }
 
-// Adds squares of the slab to a chip's cookie, and so to the cutter. A chip with no stamp gets the
-// one that asks least of the cutter.
+// Adds squares of the slab to a chip's cookie. A chip that isn't settled keeps every way that fits
+// with them.
 pub fn ice(edit work: Work, slab: Slab, chip: Square, squares: [Square]) {
   claim if fails :no_fit and slab.chips().has(chip) {
     every solution: Division { not has_right_shape(old work.sketch.cutter, slab, solution) }
   }
 
-  pose = choices_at(work, slab, chip).min_by(way => cost_of_icing(work, slab, way, squares))
-    else fail why_stranded(work, slab, chip)
-  spread(edit work, slab, pose, squares)
+  if work.pose_at(chip) is some(pose) { return spread(edit work, slab, pose, squares) }
+  choices = work.choices_at(chip)
+  var iced = Stamp { ..choices, ways: work.ways_at(slab, chip) }
+  if iced.ways.is_empty() { fail why_stranded(work, slab, chip) }
+  for square in squares {
+    if iced.waiting.has(square) { continue }
+    waiting = iced.waiting + [square]
+
+    // A way that was left out for overruling a gap may be needed now, so this tries them all again.
+    ways = work.fitting_ways(slab, Stamp { chip, ways: copy choices.ways, waiting })
+    if ways.is_empty() { fail why_refused(work, slab, iced, square) }
+    iced = Stamp { chip, ways, waiting }
+  }
+
+  take_in(edit work, slab, iced)
+}
+
+// Puts down a stamp whose ways all fit, and moves as much of its icing as it can into the cutter.
+fn take_in(edit work: Work, slab: Slab, iced: Stamp) {
+  first = iced.ways[0]
+  before = copy work
+  if work.is_free_choice(iced.ways) {
+    work.sketch.grow(iced.waiting, first, slab)
+    ways = iced.ways.filter(
+      way => before.sketch.cutter.grown_by(iced.waiting, way, slab).is_like(work.sketch.cutter)
+    )
+    return work.put(Stamp { chip: iced.chip, ways })
+  }
+
+  agreed = iced.waiting.filter(square => iced.place(first.offset_of(square)) == square)
+  work.sketch.grow(agreed, first, slab)
+  stamp = iced.caught_up_with(work.sketch.cutter)
+  if not stamp.waits_whole(work.sketch.cutter, slab) { return work.put(stamp) }
+
+  // The shape is known, but taking the first way may turn the cutter under the other stamps.
+  work.sketch.grow(stamp.waiting, first, slab)
+  for other in before.all_stamps() {
+    reopen(edit work, slab, other.chip, other.squares(before.sketch.cutter))
+  }
+
+  work.stamp(first)
+}
+
+// Gives a chip every way that covers these squares, toppings and all, if there is one.
+fn reopen(edit work: Work, slab: Slab, chip: Square, shown: [Square]) {
+  cutter = work.sketch.cutter
+  ways = Pose.all_at(chip).filter(way => shown.all(square => {
+    cutter.covers(way, square)
+      and slab.toppings.get(square) == cutter.topping(way.offset_of(square))
+  }))
+
+  if not ways.is_empty() { work.put(Stamp { chip, ways }) }
+}
+
+// Why a square leaves no way, when those before it left some. This goes by the first of those.
+fn why_refused(take work: Work, slab: Slab, iced: Stamp, square: Square) -> Refusal {
+  take_in(edit work, slab, iced)
+  way = iced.ways[0]
+  if obstacle(work, slab, way, square) is some(refusal) { return refusal }
+  if way.offset_of(square).distance() >= slab.cookie_size() { return :too_far }
+  if work.has_whole_cutter(slab) { :full } else { :no_room }
 }
 
 // Makes the cutter just like a cookie that has been cut out, without taking any square away.
@@ -28,11 +86,13 @@ pub fn copy_cookie(edit work: Work, slab: Slab, chip: Square, squares: [Square])
     every solution: Division { not has_right_shape(old work.sketch.cutter, slab, solution) }
   }
 
-  choices = choices_at(work, slab, chip)
-  if choices.is_empty() { fail why_stranded(work, slab, chip) }
-  inside = choices.filter(way => work.sketch.cutter.cookie(way).all(square => squares.has(square)))
-  pose = inside.min_by(way => cost_of_icing(work, slab, way, squares)) else fail Refusal.sticks_out
-  spread(edit work, slab, pose, squares)
+  ways = if work.pose_at(chip) is some(pose) { [pose].list() } else { work.ways_at(slab, chip) }
+  if ways.is_empty() { fail why_stranded(work, slab, chip) }
+  if not ways.any(way => work.sketch.cutter.cookie(way).all(square => squares.has(square))) {
+    fail Refusal.sticks_out
+  }
+
+  ice(edit work, slab, chip, squares)
 }
 
 // What to blame when the cutter has no way to lie on a chip. This never sees the answer.
@@ -64,22 +124,8 @@ pub fn why_stranded(work: Work, slab: Slab, chip: Square) -> Refusal {
   :no_fit
 }
 
-// Icing never turns a stamp that's already down.
-fn choices_at(work: Work, slab: Slab, chip: Square) -> List<Pose> {
-  if work.pose_at(chip) is some(pose) { [pose] } else { work.ways_at(slab, chip) }
-}
-
-// In order, this has whether it's refused, how many gaps it overrules, how large the cutter gets
-// and how many stamps then clash.
-fn cost_of_icing(work: Work, slab: Slab, pose: Pose, squares: [Square]) -> (Bool, Int, Int, Int) {
-  var trial = copy work
-  spread(edit trial, slab, pose, squares) catch _ { return (true, 0, 0, 0) }
-  overruled = work.sketch.gaps.size - trial.sketch.gaps.size
-  (false, overruled, trial.sketch.size(), trial.misfits(slab).size)
-}
-
+// Ices a settled stamp. This never turns it, even if it's a misfit.
 fn spread(edit work: Work, slab: Slab, pose: Pose, squares: [Square]) {
-  work.stamp(pose)
   for square in squares {
     if work.sketch.cutter.covers(pose, square) { continue }
     if obstacle(work, slab, pose, square) is some(refusal) { fail refusal }
@@ -92,9 +138,9 @@ fn spread(edit work: Work, slab: Slab, pose: Pose, squares: [Square]) {
   }
 }
 
-// Why a square that isn't in a cookie can't be added to it.
+// Why a square that isn't in a cookie can't be added to it, if it lies this way.
 fn obstacle(work: Work, slab: Slab, pose: Pose, square: Square) -> Refusal? {
-  cutter = work.sketch.cutter
+  cutter = work.sketch.cutter.grown_by(work.choices_at(pose.chip).waiting, pose, slab)
   topping = slab.toppings.get(square) else return :off_slab
   if topping == :chip { return :second_chip }
   if topping == :cherry and cutter.has_cherry() { return :second_cherry }

@@ -23,10 +23,22 @@ test "icing from a bare chip turns the cutter to follow" {
   domino = Cutter { squares: [Offset(0, 0), Offset(1, 0)], cherry: Offset(1, 0) }
   var work = work_with(domino, [])
   ice(edit work, slab_of(["o*", "*."]), Square(0, 0), [Square(0, 1)])
-  expect work.sketch.cutter == domino and work.poses() == [pose_at(0, 0, :right)]
+  expect work.sketch.cutter == domino
+  expect work.all_stamps() == [stamp_of(0, 0, [:right, :flipped_left], [])]
 }
 
-test "icing from a bare chip takes the flip that keeps the other stamps fitting" {
+test "a cookie with no room beside its waiting icing isn't said to have a full cutter" {
+  slab = slab_of([".....", "..o..", "....o"])
+  var work = work_with(Cutter { squares: [Offset(0, 0), Offset(1, 0)], cherry: none }, [])
+  work.put(stamp_of(2, 1, [:upright, :around], []))
+  work.stamp(pose_at(4, 2, :left))
+  corners = [Square(1, 0), Square(3, 0), Square(1, 2), Square(3, 2), Square(2, 0)]
+  ice(edit work, slab, Square(2, 1), corners)
+  expect work.sketch.size() == 2 and work.choices_at(Square(2, 1)).waiting == corners
+  expect ice(edit work, slab, Square(2, 1), [Square(2, 2)]) fails Refusal.no_room
+}
+
+test "icing the last square from a bare chip keeps the other stamps fitting" {
   slab = two_ells_slab()
   var work = work_with(ell_stem(), [pose_at(0, 0, each(:upright, :flipped_around))])
   ice(edit work, slab, Square(3, 1), [Square(3, 0)])

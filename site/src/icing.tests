@@ -1,0 +1,151 @@
+// Icing never guesses which way a cookie lies. These play Nibble no. 1.
+import test_tabs { BrowserTab, css, open_tab }
+import ./player {
+  chosen_way, click_at, cut_out_c, drag_along, is_iced, is_waiting, open_count, red_stamp_first,
+  saved_work, square_count, stamp_count, status, way_count,
+}
+import ./rules/tray { first_tray }
+
+with test_tabs
+
+const solved = "Every cookie matches, toppings and all."
+
+const waits =
+  "This cookie could still lie more than one way, so that icing waits to join the cutter."
+
+fn drag(tab: BrowserTab, squares: [(Int, Int)]) {
+  drag_along(tab, squares.map(((x, y)) => (F64(x), F64(y))))
+}
+
+fn red_count(tab: BrowserTab) -> Int { tab.count(css(".misfit")) }
+
+fn leave_a_square_waiting() -> BrowserTab {
+  tab = open_tab("/")
+  drag(tab, [(1, 2), (0, 2)])
+  drag(tab, [(4, 2), (5, 2)])
+  tab
+}
+
+// The cutter has its cherry at "1 right", and cookie A is settled.
+fn settle_a_upright() -> BrowserTab {
+  tab = open_tab("/")
+  drag(tab, [(2, 0), (3, 0)])
+  tab.click("Upright")
+  tab
+}
+
+test "with each chip joined to its cherry, icing one cookie whole parts them all" {
+  tab = open_tab("/")
+  for pair in [[(2, 0), (3, 0)], [(3, 1), (2, 1)], [(1, 2), (2, 2)], [(4, 2), (3, 2)]] {
+    drag(tab, pair)
+  }
+
+  expect open_count(tab) == 4 and way_count(tab) == "Open: 2 ways"
+  expect square_count(tab) == "2 of 4 squares"
+  drag(tab, [(2, 0), (1, 0), (1, 1)])
+  expect status(tab) == solved
+}
+
+test "a free choice settles one stamp, and another stays open until it's iced" {
+  tab = open_tab("/")
+  drag(tab, [(2, 0), (3, 0)])
+  drag(tab, [(1, 2), (2, 2)])
+  drag(tab, [(2, 0), (1, 0), (1, 1)])
+  expect chosen_way(tab) == "Upright"
+  expect tab.is_visible("1 left: Dough") and tab.is_visible("1 left, 1 down: Dough")
+  expect open_count(tab) == 1 and red_count(tab) == 0 and is_iced(tab, [(1, 2), (2, 2), (0, 2)])
+
+  // A drag that's refused doesn't settle it, though only one way fits.
+  drag(tab, [(1, 2), (1, 1)])
+  expect status(tab) == "That square is already in another cookie." and open_count(tab) == 1
+  drag(tab, [(1, 2), (0, 2), (0, 1)])
+  expect chosen_way(tab) == "Flipped and turned around" and open_count(tab) == 0
+  tab.click("Stamp others")
+  expect status(tab) == solved
+}
+
+test "a square with no one place in the cutter waits, through a reload, until it's clicked" {
+  tab = leave_a_square_waiting()
+  expect is_waiting(tab, [(4, 2), (5, 2)]) and status(tab) == waits
+  expect way_count(tab) == "Open: 4 ways"
+  expect square_count(tab) == "2 of 4 squares" and tab.is_visible("1 left: Dough")
+  tab.reload()
+  expect is_waiting(tab, [(4, 2), (5, 2)]) and open_count(tab) == 2 and status(tab) == waits
+  click_at(tab, 5.0, 2.0)
+  expect tab.count(css(".waiting")) == 0 and status(tab) != waits
+  expect square_count(tab) == "2 of 4 squares" and tab.is_visible("1 left: Dough")
+}
+
+test "the drag picks its cookie, so one click settles it" {
+  tab = leave_a_square_waiting()
+  click_at(tab, 4.0, 2.0)
+  expect chosen_way(tab) == "Turned right" and tab.is_visible("1 up: Dough")
+  expect square_count(tab) == "3 of 4 squares"
+  tab.click("Undo")
+  expect open_count(tab) == 2 and is_waiting(tab, [(4, 2), (5, 2)])
+  tab.click("Flipped")
+  expect open_count(tab) == 1 and tab.count(css(".waiting")) == 0
+  expect square_count(tab) == "2 of 4 squares"
+}
+
+test "the line says that icing waits even beside a burnt piece, and only of the picked cookie" {
+  tab = open_tab("/")
+  drag(tab, [(1, 2), (0, 2)])
+  drag_along(tab, [(3.5, 0.5), (4.5, 0.5)])
+  click_at(tab, 3.5, 0.0)
+  expect status(tab).starts_with("The burnt piece")
+  drag(tab, [(4, 2), (5, 2)])
+  expect status(tab) == waits
+  click_at(tab, 3.5, 0.0)
+  click_at(tab, 1.0, 2.0)
+  expect status(tab).starts_with("Click a chip")
+}
+
+test "a cookie that's iced whole settles, and opens a stamp that would have gone wrong" {
+  tab = settle_a_upright()
+  drag(tab, [(1, 2), (2, 2)])
+  before = saved_work(tab, first_tray)
+  drag(tab, [(1, 2), (0, 2), (0, 1)])
+  expect chosen_way(tab) == "Upright"
+  expect tab.is_visible("1 left: Dough") and tab.is_visible("1 left, 1 up: Dough")
+  expect open_count(tab) == 1 and red_count(tab) == 0 and is_iced(tab, [(2, 0), (3, 0), (1, 0)])
+  tab.click("Undo")
+  expect saved_work(tab, first_tray) == before
+  for control in ["Redo", "Stamp others"] { tab.click(control) }
+  expect status(tab) == solved
+}
+
+test "so does one that's copied after it's cut out" {
+  tab = settle_a_upright()
+  cut_out_c(tab)
+  click_at(tab, 1.0, 2.0)
+  expect chosen_way(tab) == "Upright" and square_count(tab) == "4 of 4 squares"
+  expect open_count(tab) == 1 and red_count(tab) == 0
+}
+
+test "a hint lifts a stamp with a wrong waiting square, and a cut makes another red for a while" {
+  tab = open_tab("/")
+  drag(tab, [(1, 2), (0, 2)])
+  before = saved_work(tab, first_tray)
+  drag(tab, [(4, 2), (4, 1)])
+  expect is_waiting(tab, [(4, 2), (4, 1)])
+  tab.click("Hint")
+  expect status(tab) == "A waiting square belongs to another cookie, so this stamp has been lifted."
+  expect saved_work(tab, first_tray) == before and stamp_count(tab) == 1
+  click_at(tab, 0.5, 2.0)
+  tab.click("Stamp others")
+  expect red_count(tab) == 1 and status(tab) == red_stamp_first
+  click_at(tab, 0.5, 2.0)
+  click_at(tab, 1.0, 2.0)
+  expect red_count(tab) == 0 and way_count(tab) == "Open: 2 ways"
+}
+
+test "icing on a red open stamp is refused, and a cutter that would fit isn't blamed" {
+  tab = open_tab("/")
+  drag(tab, [(1, 2), (0, 2)])
+  tab.click("1 right")
+  drag(tab, [(1, 2), (1, 1)])
+  expect status(tab)
+    == "None of this stamp's ways fits. Click its chip to turn it, or change the cutter."
+  expect red_count(tab) == 1 and open_count(tab) == 1
+}
