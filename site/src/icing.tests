@@ -4,6 +4,7 @@ import ./player {
   chosen_way, click_at, cut_out_c, drag_along, is_iced, is_waiting, open_count, red_stamp_first,
   saved_work, square_count, stamp_count, status, way_count,
 }
+import ./rules/grid { Offset }
 import ./rules/tray { first_tray }
 
 with test_tabs
@@ -148,4 +149,25 @@ test "icing on a red open stamp is refused, and a cutter that would fit isn't bl
   expect status(tab)
     == "None of this stamp's ways fits. Click its chip to turn it, or change the cutter."
   expect red_count(tab) == 1 and open_count(tab) == 1
+}
+
+fn gaps(tab: BrowserTab) -> Set<Offset> { Set.of(saved_work(tab, first_tray).sketch.gaps) }
+
+test "Copy borders takes from an open stamp only what holds in all its ways" {
+  tab = settle_a_upright()
+  drag(tab, [(4, 2), (3, 2)])
+  tab.click("Copy borders")
+  expect gaps(tab) == Set.of([Offset(2, 0), Offset(1, -1), Offset(1, 1)])
+  expect way_count(tab) == "Open: 2 ways" and open_count(tab) == 1
+  tab.click("Copy borders")
+  expect status(tab)
+    == "The cutter already has all the borders that hold whichever way this cookie lies."
+}
+
+test "if the choice is free, Copy borders goes by the first way" {
+  tab = open_tab("/")
+  drag(tab, [(1, 2), (2, 2)])
+  tab.click("Copy borders")
+  expect gaps(tab) == Set.of([Offset(2, 0), Offset(1, -1), Offset(1, 1), Offset(0, 1)])
+  expect chosen_way(tab) == "Upright"
 }

@@ -6,7 +6,7 @@ import ./rules/moves
 import ./rules/work { Reach }
 
 pub var selected: Square? = none
-pub live selected_pose = if @selected is some(chip) { game.work.pose_at(chip) } else { none }
+pub live selected_stamp = if @selected is some(chip) { game.work.stamp_at(chip) } else { none }
 
 task forget_old_tray {
   restart on game.tray
@@ -73,12 +73,17 @@ pub fn toggle(pose: Pose) {
 }
 
 pub fn copy_borders() {
-  pose = @selected_pose else return
+  stamp = @selected_stamp else return
   before = game.work
-  game.change(work => moves.copy_borders(edit work, game.slab, pose))
-  if game.work == before and game.notice is none {
-    game.say("The cutter already has all of this cookie's borders.")
-  }
+  game.change(work => moves.copy_borders(edit work, game.slab, stamp.chip))
+  if game.work != before or game.notice is not none { return }
+  game.say(
+    if stamp.is_open() {
+      "The cutter already has all the borders that hold whichever way this cookie lies."
+    } else {
+      "The cutter already has all of this cookie's borders."
+    }
+  )
 }
 
 pub fn stamp_known() {

@@ -24,7 +24,7 @@ pub view Turner() {
     </div>
     <div class="actions">
       <button
-        disabled={stamping.selected_pose is none}
+        disabled={stamping.selected_stamp is none}
         data-tip="Puts the borders around the picked cookie into the cutter, and so onto every stamp"
         on.click={stamping.copy_borders()}
       >
@@ -63,7 +63,7 @@ view Way(pose: Pose) {
     class="way"
     class.ruled-out={@is_ruled_out}
     aria-label="{pose.orientation.label}{if @is_ruled_out { ", doesn't fit" } else { "" }}"
-    aria-pressed={stamping.selected_pose == pose}
+    aria-pressed={stamping.selected_stamp?.ways == [pose].list()}
     disabled={stamping.selected is none}
     on.click={stamping.toggle(pose)}
   >

@@ -1,7 +1,7 @@
 // The moves that carry knowledge between a cookie on the slab and the cutter. A move that fails may
 // leave the work half changed, so callers make it on a copy.
 import ./division { Division }
-import ./grid { Edge, Square }
+import ./grid { Edge, Offset, Square }
 import ./pieces { pieces_of }
 import ./pose { Pose }
 import ./sketch { Refusal }
@@ -138,9 +138,10 @@ fn spread(edit work: Work, slab: Slab, pose: Pose, squares: [Square]) {
   }
 }
 
-// Why a square that isn't in a cookie can't be added to it, if it lies this way.
+// Why a square can't be added to a cookie that lies this way, with any squares that wait on it.
 fn obstacle(work: Work, slab: Slab, pose: Pose, square: Square) -> Refusal? {
   cutter = work.sketch.cutter.grown_by(work.choices_at(pose.chip).waiting, pose, slab)
+  if cutter.covers(pose, square) { return none }
   topping = slab.toppings.get(square) else return :off_slab
   if topping == :chip { return :second_chip }
   if topping == :cherry and cutter.has_cherry() { return :second_cherry }
@@ -271,15 +272,36 @@ pub fn cut_out_around(work: Work, slab: Slab, chip: Square) -> List<Square>? {
 }
 
 // Puts all that's known of one cookie's borders into the cutter, and so onto every other stamp.
-pub fn copy_borders(edit work: Work, slab: Slab, pose: Pose) {
-  if work.sketch.cutter.crosses_a_seam(work.cut_slab(slab), pose) { fail Refusal.border }
-  if cut_out_around(work, slab, pose.chip) is some(squares) {
-    return copy_cookie(edit work, slab, pose.chip, squares)
+pub fn copy_borders(edit work: Work, slab: Slab, chip: Square) {
+  var stamp = work.stamp_at(chip) else return
+  cut = work.cut_slab(slab)
+  cutter = work.sketch.cutter
+  if stamp.ways.all(way => cutter.grown_by(stamp.waiting, way, slab).crosses_a_seam(cut, way)) {
+    fail Refusal.border
   }
 
-  for offset in work.sketch.frontier(slab.cookie_size()) {
-    if obstacle(work, slab, pose, pose.place(offset)) is not none {
-      work.sketch.set(offset, :gap, slab.cookie_size())
-    }
+  if cut_out_around(work, slab, chip) is some(squares) {
+    return copy_cookie(edit work, slab, chip, squares)
   }
+
+  if work.is_free_choice(stamp.ways) {
+    // Going by the first way gives any waiting squares their place too.
+    if not stamp.waiting.is_empty() { ice(edit work, slab, chip, []) }
+    ways = (work.stamp_at(chip) else panic("icing lifts no stamp")).ways
+    first = gaps_around(work, slab, ways[0])
+    stamp = Stamp { chip, ways: ways.filter(way => gaps_around(work, slab, way) == first) }
+  }
+
+  gaps = stamp.ways.map(way => gaps_around(work, slab, way))
+  for offset in gaps[0] {
+    if gaps.all(it => it.has(offset)) { work.sketch.set(offset, :gap, slab.cookie_size()) }
+  }
+
+  work.put(stamp)
+}
+
+// Where the cutter couldn't grow, if its cookie lay this way.
+fn gaps_around(work: Work, slab: Slab, way: Pose) -> List<Offset> {
+  work.sketch.frontier(slab.cookie_size())
+    .filter(offset => obstacle(work, slab, way, way.place(offset)) is not none)
 }

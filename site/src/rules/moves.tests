@@ -74,7 +74,7 @@ test "a cut beside one cookie can be copied onto the others" {
   var work = work_with(ell_stem(), [pose_at(0, 0, :upright), pose_at(3, 1, :around)])
   work.set_cut(slab, right_of(0, 1), true)
   expect not work.borders(slab).has(right_of(2, 0))
-  copy_borders(edit work, slab, pose_at(3, 1, :around))
+  copy_borders(edit work, slab, Square(3, 1))
   expect work.borders(slab).has(right_of(2, 0))
   expect work.sketch.frontier(4) == [Offset(0, 1)]
 }
@@ -82,8 +82,20 @@ test "a cut beside one cookie can be copied onto the others" {
 test "copying a cookie that has been cut out finishes the cutter" {
   var work = work_with(ell_stem(), [pose_at(3, 1, :around)])
   work.cuts = [below(1, 0), right_of(2, 0), below(2, 0), right_of(0, 1)]
-  copy_borders(edit work, two_ells_slab(), pose_at(3, 1, :around))
+  copy_borders(edit work, two_ells_slab(), Square(3, 1))
   expect work.sketch.cutter == ell()
+}
+
+test "a waiting square isn't taken for a border, and joins if the choice has come to be free" {
+  (slab, chip) = (two_ells_slab(), Square(0, 0))
+  var work = work_with(Cutter { squares: [Offset(0, 0), Offset(2, 0)], cherry: Offset(2, 0) }, [])
+  work.put(stamp_of(0, 0, [:upright, :flipped_around], [Square(0, 1)]))
+  is_free = each(false, true)
+  if not is_free { work.stamp(pose_at(3, 1, :around)) }
+  copy_borders(edit work, slab, chip)
+  expect work.sketch.mark_at(Offset(-1, 0)) == :gap
+  expect work.sketch.mark_at(Offset(0, 1)) == if is_free { some(Mark.dough) } else { none }
+  expect work.stamps.has(chip) == is_free
 }
 
 test "the others can be stamped before the cherry is placed" {
@@ -120,7 +132,7 @@ test "copying borders, or icing a stamp's own squares, never puts a mistake in c
         expect work.borders(slab).all(edge => puzzle.answer.separates(edge))
         for pose in work.poses() {
           var copied = copy work
-          copy_borders(edit copied, slab, pose)
+          copy_borders(edit copied, slab, pose.chip)
           expect has_no_mistake(copied, puzzle) and copied.stamps == work.stamps
           expect work.borders(slab).all(edge => copied.borders(slab).has(edge))
           gained += copied.sketch.gaps.size - work.sketch.gaps.size
@@ -187,10 +199,9 @@ fn Move.make(self, edit work: Work, slab: Slab) {
       ice(edit work, slab, chip, [Square(chip.x + x, chip.y + y)])
     }
     :turn(at) => turn(edit work, slab, chips[Int(at) % chips.size])
-    :stamp(at, orientation) => work.stamp(Pose { chip: chips[Int(at) % chips.size], orientation })
-    :copy_borders(at) => if work.pose_at(chips[Int(at) % chips.size]) is some(pose) {
-      copy_borders(edit work, slab, pose)
-    }
+    :stamp(at, orientation) =>
+      settle(edit work, slab, Pose { chip: chips[Int(at) % chips.size], orientation })
+    :copy_borders(at) => copy_borders(edit work, slab, chips[Int(at) % chips.size])
     :stamp_others => _ = stamp_known(edit work, slab)
   }
 }
