@@ -291,7 +291,7 @@ test "no hint that leaves the cutter whole asks for more squares" {
       for round in 0..8 {
         var work = if round == 0 { Work {} } else { careful_work(puzzle, edit rng) }
         while hint_for(work, puzzle) is some(hint) {
-          hint.step.apply(edit work, puzzle.slab)
+          moves.play(edit work, puzzle.slab, it => hint.step.apply(edit it, puzzle.slab))
           if work.sketch.size() == serving.squares { expect_no_call_for_more(hint.text) }
         }
       }

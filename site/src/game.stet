@@ -4,6 +4,7 @@ import storage
 import extra/undo
 import ./rules/grid { Square }
 import ./rules/hints { hint_for }
+import ./rules/moves
 import ./rules/diary { Diary }
 import ./rules/sketch { Refusal }
 import ./rules/pieces { are_solution, pieces_of }
@@ -61,7 +62,7 @@ fn drop_stale_history() {
 // Every move goes through here. One that's refused changes nothing.
 pub fn change(move: fn(edit Work) fails Refusal) {
   var changed = @work
-  move(edit changed) catch refusal { return say(refusal.message) }
+  moves.play(edit changed, @slab, move) catch refusal { return say(refusal.message) }
   step_to(changed)
 }
 

@@ -38,7 +38,7 @@ task drop_stale_drag {
 fn drafted() -> Work {
   var work = game.work
   if @drag is some(drag) {
-    drag.tool.apply(edit work) catch _ { return game.work }
+    moves.play(edit work, game.slab, it => drag.tool.apply(edit it)) catch _ { return game.work }
   }
 
   work

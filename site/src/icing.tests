@@ -2,9 +2,9 @@
 import test_tabs { BrowserTab, css, open_tab }
 import ./player {
   chosen_way, click_at, cut_out_c, drag_along, is_iced, is_waiting, open_count, red_stamp_first,
-  saved_work, square_count, stamp_count, status, way_count,
+  saved_work, square_count, stamp_count, status, store_work, way_count,
 }
-import ./rules/grid { Offset }
+import ./rules/grid { Offset, Square }
 import ./rules/tray { first_tray }
 
 with test_tabs
@@ -170,4 +170,25 @@ test "if the choice is free, Copy borders goes by the first way" {
   tab.click("Copy borders")
   expect gaps(tab) == Set.of([Offset(2, 0), Offset(1, -1), Offset(1, 1), Offset(0, 1)])
   expect chosen_way(tab) == "Upright"
+}
+
+test "a cookie stops waiting if the cutter grows until it's whole, in the same step of Undo" {
+  tab = settle_a_upright()
+  drag(tab, [(1, 2), (2, 2)])
+  var work = saved_work(tab, first_tray)
+  work.open_stamps[Square(1, 2)].waiting = [Square(0, 1)]
+  store_work(tab, first_tray, work)
+  each(tab.click("1 left"), drag(tab, [(2, 0), (1, 0)]))
+  expect is_iced(tab, [(1, 2), (2, 2), (0, 2), (0, 1)]) and tab.count(css(".waiting")) == 0
+  expect open_count(tab) == 1 and red_count(tab) == 0 and tab.is_visible("1 left, 1 up: Dough")
+  tab.click("Undo")
+  expect saved_work(tab, first_tray) == work
+}
+
+test "a square stops waiting once the cutter covers it in every way" {
+  tab = leave_a_square_waiting()
+  tab.click("1 up")
+  expect is_waiting(tab, [(4, 2), (5, 2)])
+  tab.click("1 down")
+  expect tab.count(css(".waiting")) == 0 and is_iced(tab, [(4, 2), (4, 1), (5, 2)])
 }

@@ -7,7 +7,7 @@ import ./tray { Serving, Tray }
 fn hints_to_the_end(take work: Work, puzzle: Puzzle) -> List<Hint> {
   var hints = List<Hint>()
   while hint_for(work, puzzle) is some(hint) {
-    hint.step.apply(edit work, puzzle.slab)
+    moves.play(edit work, puzzle.slab, it => hint.step.apply(edit it, puzzle.slab))
     hints.push(hint)
     expect hints.size < 200
   }

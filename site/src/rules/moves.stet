@@ -10,6 +10,21 @@ import ./stamp { Stamp }
 import ./stamp_proofs { has_just_gained, has_right_shape, is_right_so_far }
 import ./work { Work }
 
+// Makes a move. If that adds to the cutter, every stamp grows, which may end some squares' wait.
+pub fn play(edit work: Work, slab: Slab, move: fn(edit Work) fails Refusal) {
+  before = copy work.sketch.cutter
+  move(edit work)
+  if work.sketch.cutter == before or work.sketch.size() < before.squares.size { return }
+  loop {
+    for stamp in work.all_stamps() { work.put(stamp.caught_up_with(work.sketch.cutter)) }
+    misfits = work.misfits(slab)
+    whole = work.all_stamps().first_where(
+      stamp => stamp.waits_whole(work.sketch.cutter, slab) and not misfits.has(stamp.chip)
+    ) else return
+    take_in(edit work, slab, Stamp { ..whole, ways: work.fitting_ways(slab, whole) })
+  }
+}
+
 // Adds squares of the slab to a chip's cookie. A chip that isn't settled keeps every way that fits
 // with them.
 pub fn ice(edit work: Work, slab: Slab, chip: Square, squares: [Square]) {

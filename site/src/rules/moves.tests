@@ -214,7 +214,7 @@ test "whatever moves are made, the work can be saved and read back" (moves: List
   var work = Work {}, diary = Diary {}
   for move in moves {
     var changed = copy work
-    move.make(edit changed, slab) catch _ { continue }
+    play(edit changed, slab, it => move.make(edit it, slab)) catch _ { continue }
     work = changed
     expect work.belongs_on(slab)
   }

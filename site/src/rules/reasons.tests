@@ -7,6 +7,7 @@ import ./careful {
 import ./grid { Offset, Square }
 import ./hints { Hint, hint_for }
 import ./model { in_order }
+import ./moves
 import ./pose { Pose }
 import ./puzzle { Puzzle }
 import ./slab { Slab, Topping }
@@ -224,7 +225,7 @@ fn reasons_to_the_end(take work: Work, puzzle: Puzzle) -> List<Reason> {
   while hint_for(work, puzzle) is some(hint) {
     was_right = has_no_mistake(work, puzzle)
     reasons.push(checked_reason(hint, work, puzzle))
-    hint.step.apply(edit work, puzzle.slab)
+    moves.play(edit work, puzzle.slab, it => hint.step.apply(edit it, puzzle.slab))
     expect has_no_mistake(work, puzzle) or not was_right
     expect reasons.size < 200
   }
