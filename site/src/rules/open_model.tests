@@ -1,0 +1,177 @@
+// Compares open stamps with a plain model of the rules in README.md, on right and wrong work.
+import random { Rng }
+import ./careful { careful_work, open_slip, open_work, slip }
+import ./grid { Edge, Offset, Square }
+import ./moves
+import ./pose { Pose }
+import ./puzzle { Puzzle }
+import ./reasons { cookie_with, shape_of, shown_on, waiting_on, ways_of, ways_to_lie, ways_with }
+import ./sketch { Mark }
+import ./slab { Slab }
+import ./tray { Serving, Tray }
+import ./work { Work }
+
+// Work, without the order that things were done in.
+data Picture {
+  marks: Map<Offset, Mark>,
+  ways: Map<Square, List<Pose>>,
+  waiting: Map<Square, Set<Square>>,
+}
+
+fn picture_of(work: Work, slab: Slab) -> Picture {
+  marked = work.sketch.cutter.squares + work.sketch.gaps
+  Picture {
+    marks: Map.of(marked, it => (it, work.sketch.mark_at(it) else panic("it's marked"))),
+    ways: Map.of(slab.chips(), chip => (chip, ways_of(chip, work))),
+    waiting: Map.of(slab.chips(), chip => (chip, Set.of(waiting_on(chip, work)))),
+  }
+}
+
+fn Picture.marks_with(self, squares: [Square], way: Pose, slab: Slab) -> Map<Offset, Mark> {
+  var marks = @marks
+  for square in squares {
+    marks[way.offset_of(square)] = if slab.toppings.get(square) == :cherry {
+      :cherry
+    } else {
+      :dough
+    }
+  }
+
+  marks
+}
+
+fn Picture.has_square(self, offset: Offset) -> Bool { @marks.get(offset) is some(:dough | :cherry) }
+
+fn Picture.is_free(self, ways: [Pose]) -> Bool {
+  axes = [Offset(1, 0), Offset(0, 1)]
+  ways.all(a => ways.all(b => {
+    @marks.all((offset, mark) => @marks.get(a.offset_of(b.place(offset))) == mark)
+      and @ways.all(
+        (chip, others) => chip == a.chip or others.all(one => others.any(other => {
+          axes.all(axis => other.place(axis) == one.place(a.offset_of(b.place(axis))))
+        }))
+      )
+  }))
+}
+
+type Outcome = refused | free | joined | waits | whole
+
+fn model_icing(work: Work, slab: Slab, chip: Square, squares: [Square]) -> (Outcome, Picture) {
+  before = picture_of(work, slab)
+  iced = waiting_on(chip, work) + squares
+  ways = ways_with(iced, shape_of(work), chip, work, slab)
+  first = ways.first() else return (:refused, before)
+  var after = copy before
+  after.waiting[chip] = Set()
+  if before.is_free(ways) {
+    after.marks = before.marks_with(iced, first, slab)
+    after.ways[chip] = ways.filter(way => before.marks_with(iced, way, slab) == after.marks)
+    return (:free, after)
+  }
+
+  agreed = iced.filter(square => Set.of(ways.map(way => way.offset_of(square))).size == 1)
+  after.marks = before.marks_with(agreed, first, slab)
+  after.ways[chip] = ways
+  shared = slab.squares().filter(square => ways.all(way => after.has_square(way.offset_of(square))))
+  waiting = Set.of(iced.filter(square => not shared.has(square)))
+  if waiting.size == 0 { return (:joined, after) }
+  if shared.size + waiting.size < slab.cookie_size() {
+    after.waiting[chip] = waiting
+    return (:waits, after)
+  }
+
+  after.marks = before.marks_with(iced, first, slab)
+  after.ways[chip] = [first]
+  for other in slab.chips().filter(it => it != chip and not ways_of(it, work).is_empty()) {
+    covering = Pose.all_at(other)
+      .filter(way => shown_on(other, shape_of(work), work).all(square => {
+        match slab.toppings.get(square) {
+          some(:chip) => square == other
+          some(:cherry) => after.marks.get(way.offset_of(square)) == :cherry
+          some(:plain) => after.marks.get(way.offset_of(square)) == :dough
+          none => false
+        }
+      }))
+
+    if covering.is_empty() { continue }
+    after.ways[other] = covering
+    after.waiting[other] = Set()
+  }
+
+  (:whole, after)
+}
+
+fn any_work(round: Int, puzzle: Puzzle, edit rng: Rng) -> Work {
+  var work = if round % 3 == 0 {
+    careful_work(puzzle, edit rng)
+  } else {
+    open_work(puzzle, edit rng)
+  }
+
+  if round % 4 == 0 { slip(edit work, puzzle.slab, edit rng) }
+  if round % 5 == 0 { open_slip(edit work, puzzle.slab, edit rng) }
+  work
+}
+
+fn on_many_trays(check: fn(Work, Puzzle, edit Rng)) {
+  for (serving, count) in [(Serving.nibble, 16), (:snack, 8), (:feast, 3)] {
+    for number in 1..=count {
+      puzzle = Tray { serving, number }.puzzle()
+      var rng = random.stream(number, Int(serving))
+      for round in 0..40 { check(any_work(round, puzzle, edit rng), puzzle, edit rng) }
+    }
+  }
+}
+
+test "icing a chip that isn't settled does what the model does" {
+  set_time_limit(4m)
+  var seen = Map<Outcome, Int>()
+  on_many_trays((work, puzzle, rng) => {
+    slab = puzzle.slab
+    for pose in puzzle.answer.poses.filter(it => not work.stamps.has(it.chip)) {
+      var squares = puzzle.answer.cutter.cookie(pose)[..1 + rng.below(slab.cookie_size())].list()
+      if rng.chance(0.3) {
+        squares.push(squares[rng.below(squares.size)].neighbors()[rng.below(4)])
+      }
+
+      (outcome, expected) = model_icing(work, slab, pose.chip, squares)
+      seen.get_or_insert(outcome, 0) += 1
+      var iced = copy work
+      moves.ice(edit iced, slab, pose.chip, squares) catch _ {
+        expect outcome == :refused
+        continue
+      }
+
+      expect outcome != :refused and picture_of(iced, slab) == expected
+    }
+  })
+
+  expect Outcome.all.all(outcome => (seen.get(outcome) else 0) >= 50)
+}
+
+fn is_border(edge: Edge, work: Work, slab: Slab) -> Bool {
+  shape = shape_of(work)
+  if (slab.seams + work.cuts).has(edge) { return true }
+  slab.chips().any(
+    chip => not ways_of(chip, work).is_empty() and ways_of(chip, work).all(way => {
+      cookie = cookie_with(waiting_on(chip, work), shape, way)
+      [outside] = [edge.first, edge.second].filter(side => not cookie.has(side)) else return false
+      cookie.size >= slab.cookie_size()
+        or work.sketch.gaps.any(gap => way.place(gap) == outside)
+        or slab.chips().any(other => shown_on(other, shape, work).has(outside))
+    })
+  )
+}
+
+test "the borders and the red stamps are the model's" {
+  set_time_limit(4m)
+  on_many_trays((work, puzzle, _) => {
+    slab = puzzle.slab
+    expect work.borders(slab) == slab.inner_edges().filter(edge => is_border(edge, work, slab))
+    for chip in slab.chips() {
+      is_red = not ways_of(chip, work).is_empty()
+        and ways_to_lie(shape_of(work), chip, work, slab).is_empty()
+      expect work.misfits(slab).has(chip) == is_red
+    }
+  })
+}
