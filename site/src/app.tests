@@ -103,6 +103,7 @@ test "the rules open and close, and shortcuts don't reach the game behind them" 
   tab = open_tab("/")
   tab.click("How to play")
   expect tab.is_visible("The cookies have fused!")
+  expect tab.screen().contains("A question mark means") and tab.is_visible("Waiting")
   tab.press("h")
   tab.press("escape")
   expect tab.count(css("dialog")) == 0 and tab.is_disabled("Undo")

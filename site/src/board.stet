@@ -15,7 +15,7 @@ pub view Board() {
     viewBox={@frame.view_box()}
     role="application"
     tabindex="0"
-    aria-label="The slab. Arrows move, Shift and an arrow cuts, and Enter stamps a chip or ices a square."
+    aria-label="The slab. Arrows move, Shift and an arrow cuts, and Enter stamps a chip or ices a square. P picks a chip without stamping it, to ice from there."
     on.keydown={cursor.press(event)}
     on.blur={cursor.hide()}
     on.pointerdown={

@@ -3,6 +3,7 @@ import ./game
 import ./hand
 import ./keys { arrow_of }
 import ./rules/grid { Direction, Edge, Square }
+import ./stamping
 
 var moved_to: Square? = none
 
@@ -25,6 +26,9 @@ pub fn press(event: KeyEvent) {
     }
   } else if event.key is "Enter" | " " {
     hand.tap(:square(@square))
+  } else if event.key is "p" | "P" and not (event.alt or event.ctrl or event.meta) {
+    // Enter would settle the chip. This leaves it as it is, so that icing can start from it.
+    if stamping.cookie_at(@square) is some(chip) { stamping.select(chip) }
   } else {
     return
   }
@@ -58,7 +62,15 @@ pub view Commentary() {
 fn description() -> Text {
   topping = game.slab.toppings.get(@square) else panic("the cursor is on the slab")
   var text = "Row {@square.y + 1}, column {@square.x + 1}, {topping.name}"
-  if not game.work.stamps_over(@square).is_empty() { text.add(", iced") }
+  stamps = game.work.stamps_over(@square)
+  if not stamps.is_empty() { text.add(", iced") }
+  if stamps.any(stamp => stamp.waiting.has(@square)) { text.add(", waiting to join the cutter") }
+  if game.work.open_stamps.has(@square) {
+    count = game.work.ways_at(game.slab, @square).size
+    text.add(", open stamp, {count.with_noun("way fits", "ways fit")}")
+  }
+
+  if stamping.selected == @square and not game.work.stamps.has(@square) { text.add(", picked") }
   borders = game.work.borders(game.slab)
   for direction in Direction.all {
     next = @square.step(direction)

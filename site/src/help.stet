@@ -48,6 +48,9 @@ pub view Help() {
         <p>
           "Tab to the slab. The arrows move, Shift and an arrow cuts, and Enter clicks the square."
         </p>
+        <p>
+          "To ice from a bare chip, press P on it, which picks it without stamping it. Then press Enter on the squares beside its cookie. Enter also takes a waiting square off, and settles a picked chip that has a question mark."
+        </p>
         <shortcuts.Sheet commands={toolbar.commands}/>
       </details>
       <footer><button class="primary" on.click={@is_open = false}>"Let's bake"</button></footer>
@@ -83,6 +86,14 @@ view Controls() {
     <dt>"Stamp"</dt>
     <dd>
       "Click another chip to stamp the cutter there, and again to turn or flip it. Its flag shows which way it faces. Every stamp follows the cutter as it grows."
+    </dd>
+    <dt>"Open"</dt>
+    <dd>
+      "A question mark means that an iced cookie could still lie more than one way, so it shows only what's sure. Ice more to narrow it down. To settle it, pick its chip and click it again, or choose a way under Stamp it."
+    </dd>
+    <dt>"Waiting"</dt>
+    <dd>
+      "Pale icing with a beaded edge waits on its own cookie, until its place in the cutter is known. Click it to take it off."
     </dd>
     <dt>"Seams"</dt>
     <dd>

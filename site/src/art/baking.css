@@ -16,7 +16,7 @@ path { stroke-linecap: round; stroke-linejoin: round }
 
 .threads { stroke-width: 0.1 }
 .icing { stroke: #ffffff8c; stroke-width: 0.03 }
-.waiting { fill-opacity: 0.6; stroke: #4d2a12; stroke-width: 0.05; stroke-dasharray: 0 0.1 }
+.waiting { fill-opacity: 0.6; stroke: #fff; stroke-width: 0.07; stroke-dasharray: 0 0.13 }
 .question { fill: #fff8ec; font-size: 21px; font-weight: 800; text-anchor: middle }
 .pointer { fill: #fff8ec; stroke: #fff8ec; stroke-width: 0.03 }
 .biscuit { fill: #efc583; stroke: #cf8f44; stroke-width: 0.05 }
