@@ -64,8 +64,12 @@ pub fn Cutter.cookie(self, pose: Pose) -> List<Square> {
 // The cutter with these squares of the slab added, as it lies in this pose. A second cherry is
 // added as dough, so the result doesn't fit there.
 pub fn Cutter.grown_by(self, squares: [Square], pose: Pose, slab: Slab) -> Cutter {
+  claim has_grown(result, self, squares, pose, slab)
+
   var grown = self
-  for square in squares {
+  for at, square in squares {
+    invariant has_grown(grown, self, squares[..at], pose, slab)
+
     offset = pose.offset_of(square)
     if grown.squares.has(offset) { continue }
     grown.squares.push(offset)
@@ -73,6 +77,34 @@ pub fn Cutter.grown_by(self, squares: [Square], pose: Pose, slab: Slab) -> Cutte
   }
 
   grown
+}
+
+spec fn has_grown(
+  grown: Cutter,
+  before: Cutter,
+  squares: [Square],
+  pose: Pose,
+  slab: Slab,
+) -> Bool {
+  (every offset in before.squares { grown.squares.has(offset) })
+    and (every square in squares { grown.covers(pose, square) })
+    and (every offset in grown.squares {
+      before.squares.has(offset) or any square in squares { pose.offset_of(square) == offset }
+    })
+    and (if squares.is_empty() { identical(grown, before) })
+    and (if before.squares.all_distinct(it => it) { grown.squares.all_distinct(it => it) })
+    and (if grown.cherry != before.cherry {
+      before.cherry is none and any square in squares {
+        grown.cherry == pose.offset_of(square) and is_new_cherry(square, before, pose, slab)
+      }
+    })
+    and (if grown.cherry is none {
+      every square in squares { not is_new_cherry(square, before, pose, slab) }
+    })
+}
+
+spec fn is_new_cherry(square: Square, cutter: Cutter, pose: Pose, slab: Slab) -> Bool {
+  slab.toppings.get(square) == :cherry and not cutter.covers(pose, square)
 }
 
 // Whether each square lands on dough with the right topping, and no seam runs through the cookie.

@@ -7,7 +7,7 @@ import ./pose { Pose }
 import ./sketch { Refusal }
 import ./slab { Slab }
 import ./stamp { Stamp }
-import ./stamp_proofs { has_just_gained, has_right_shape, is_right_so_far }
+import ./stamp_proofs { has_just_settled, has_right_shape, is_right_so_far }
 import ./work { Work }
 
 // Makes a move. If that adds to the cutter, every stamp grows, which may end some squares' wait.
@@ -178,6 +178,8 @@ pub fn scrape(edit work: Work, slab: Slab, stamp: Stamp, square: Square) {
 
 // Gives a chip this one way. Its waiting squares join the cutter, unless the way doesn't fit.
 pub fn settle(edit work: Work, slab: Slab, pose: Pose) {
+  claim has_just_settled(work, old work, [pose], slab)
+
   if work.open_stamp_at(pose.chip) is some(stamp) and work.fitting_ways(slab, stamp).has(pose) {
     work.sketch.grow(stamp.waiting, pose, slab)
   }
@@ -225,7 +227,8 @@ pub fn stamp_known(edit work: Work, slab: Slab) -> Stamping {
   }
 
   claim match result {
-    :stamped(count) => count == known.size and count > 0 and has_just_gained(work, before, known)
+    :stamped(count) =>
+      count == known.size and count > 0 and has_just_settled(work, before, known, slab)
     :has_misfit => identical(work, before)
     :stranded(chip) => identical(work, before)
       and before.unsettled_chips(slab).has(chip)
@@ -260,8 +263,9 @@ pub fn stamp_known(edit work: Work, slab: Slab) -> Stamping {
 
   poses = work.known_poses(slab)
   if poses.is_empty() { return :undecided }
+
   for at, pose in poses {
-    invariant has_just_gained(work, before, poses[..at])
+    invariant has_just_settled(work, before, poses[..at], slab)
 
     settle(edit work, slab, pose)
   }
@@ -269,12 +273,7 @@ pub fn stamp_known(edit work: Work, slab: Slab) -> Stamping {
   prove every solution: Division {
     if is_right_so_far(before, slab, solution) { is_right_so_far(work, slab, solution) }
   } by {
-    // A chip's true way is among those that fit, so an only way is the true one.
-    prove every pose in poses { solution.poses.has(pose) } by {
-      stamp_proofs.each_chip_keeps_its_true_way(before, slab, solution, pose.chip)
-    }
-
-    stamp_proofs.true_stamps_keep_it_right(work, before, poses, slab, solution)
+    stamp_proofs.true_ways_keep_it_right(work, before, poses, slab, solution)
   }
 
   :stamped(poses.size)

@@ -52,7 +52,7 @@ pub proof fn each_chip_has_a_pose(division: Division, slab: Slab, chip: Square) 
   claim any pose in division.poses { pose.chip == chip }
 }
 
-proof fn each_square_is_near_the_chip(cutter: Cutter, at: Int) {
+pub proof fn each_square_is_near_the_chip(cutter: Cutter, at: Int) {
   require cutter.is_sound() and 0 <= at < cutter.squares.size
   claim cutter.squares[at].x.abs() + cutter.squares[at].y.abs() <= at
   decreases at

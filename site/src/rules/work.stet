@@ -7,7 +7,7 @@ import ./rival_proofs { is_within }
 import ./sketch { Sketch }
 import ./slab { Slab, is_inner }
 import ./stamp { Stamp }
-import ./stamp_proofs { are_in_different_cookies, has_no_mistake, is_right_so_far }
+import ./stamp_proofs { are_in_different_cookies, has_no_mistake, is_right_so_far, is_true_way }
 
 pub data OpenStamp { orientations: List<Orientation>, waiting: List<Square> = [] }
 
@@ -110,12 +110,12 @@ pub fn Work.stamps_over(self, square: Square) -> List<Stamp> {
 pub fn Work.cut_slab(self, slab: Slab) -> Slab { Slab { ..slab, seams: slab.seams + @cuts } }
 
 // Each square lands on its own topping and on no other stamp, and no seam or cut runs between two.
-spec fn lies_clear(pose: Pose, work: Work, slab: Slab) -> Bool {
-  cutter = work.sketch.cutter
+spec fn lies_clear(pose: Pose, waiting: [Square], work: Work, slab: Slab) -> Bool {
+  cutter = work.sketch.cutter.grown_by(waiting, pose, slab)
   (every offset in cutter.squares {
     slab.toppings.get(pose.place(offset)) == cutter.topping(offset)
-      and every other in work.poses() {
-        other.chip == pose.chip or not cutter.covers(other, pose.place(offset))
+      and every other in work.all_stamps() {
+        other.chip == pose.chip or not other.shows(work.sketch.cutter, pose.place(offset))
       }
   })
     and every edge in slab.seams + work.cuts {
@@ -130,7 +130,9 @@ pub fn Work.choices_at(self, chip: Square) -> Stamp {
 
 // The choices on a chip that fit the slab, the cuts and the other chips' stamps.
 pub fn Work.ways_at(self, slab: Slab, chip: Square) -> List<Pose> {
-  claim every way in result { way.chip == chip and lies_clear(way, self, slab) }
+  claim every way in result {
+    way.chip == chip and lies_clear(way, @choices_at(chip).waiting, self, slab)
+  }
 
   @fitting_ways(slab, @choices_at(chip))
 }
@@ -138,6 +140,10 @@ pub fn Work.ways_at(self, slab: Slab, chip: Square) -> List<Pose> {
 // The ways of a stamp in which the cutter and the waiting squares fit, and make no more than a
 // cookie. Those that put a waiting square on a gap count only if there's no other.
 pub fn Work.fitting_ways(self, slab: Slab, stamp: Stamp) -> List<Pose> {
+  claim every way in result {
+    stamp.ways.has(way) and if way.chip == stamp.chip { lies_clear(way, stamp.waiting, self, slab) }
+  }
+
   cutter = @sketch.cutter
   cut = @cut_slab(slab)
   others = @all_stamps().filter(other => other.chip != stamp.chip)
@@ -156,11 +162,21 @@ pub fn Work.fitting_ways(self, slab: Slab, stamp: Stamp) -> List<Pose> {
 // The chips whose stamps can't be right as they are.
 pub fn Work.misfits(self, slab: Slab) -> List<Square> {
   claim every stamp in @all_stamps() {
-    result.has(stamp.chip) or any way in stamp.ways { lies_clear(way, self, slab) }
+    result.has(stamp.chip) or any way in stamp.ways { lies_clear(way, stamp.waiting, self, slab) }
   }
 
   claim every solution: Division {
     if is_right_so_far(self, slab, solution) { result.is_empty() }
+  }
+
+  prove every solution: Division {
+    if is_right_so_far(self, slab, solution) {
+      every stamp in @all_stamps() { not @fitting_ways(slab, stamp).is_empty() }
+    }
+  } by {
+    prove every stamp in @all_stamps() { not @fitting_ways(slab, stamp).is_empty() } by {
+      stamp_proofs.a_right_stamp_fits(self, slab, solution, stamp)
+    }
   }
 
   @all_stamps().filter(stamp => @fitting_ways(slab, stamp).is_empty()).map(stamp => stamp.chip)
@@ -188,8 +204,25 @@ pub fn Work.known_poses(self, slab: Slab) -> List<Pose> {
     if @ways_at(slab, chip) is [only] { result.has(only) }
   }
 
-  @unsettled_chips(slab)
+  claim every solution: Division {
+    if is_right_so_far(self, slab, solution) { is_within(result, solution.poses) }
+  }
+
+  known = @unsettled_chips(slab)
     .filter_map(chip => if @ways_at(slab, chip) is [only] { some(only) } else { none })
+
+  // A chip's true way is among those that fit, so an only way is the true one.
+  prove every solution: Division {
+    if is_right_so_far(self, slab, solution) {
+      every pose in known { solution.poses.has(pose) }
+    }
+  } by {
+    prove every pose in known { solution.poses.has(pose) } by {
+      stamp_proofs.each_chip_keeps_its_true_way(self, slab, solution, pose.chip)
+    }
+  }
+
+  known
 }
 
 // Whether holding the cutter another way leaves every mark, and every stamp's set of ways, as it
@@ -234,6 +267,20 @@ pub fn Work.borders(self, slab: Slab) -> List<Edge> {
   }
 
   stamps = @all_stamps()
+  prove every solution: Division {
+    if has_no_mistake(self, slab, solution) {
+      every stamp in stamps {
+        any way in stamp.ways { is_true_way(way, stamp.waiting, solution) }
+      }
+    }
+  } by {
+    prove every stamp in stamps {
+      any way in stamp.ways { is_true_way(way, stamp.waiting, solution) }
+    } by {
+      stamp_proofs.each_stamp_has_its_true_way(self, slab, solution, stamp)
+    }
+  }
+
   slab.inner_edges().filter(edge => {
     slab.seams.has(edge)
       or @cuts.has(edge)
@@ -243,12 +290,37 @@ pub fn Work.borders(self, slab: Slab) -> List<Edge> {
 
 // Whether a cookie would be known to end at an edge, if it lay this way.
 fn Work.ends_at(self, slab: Slab, way: Pose, waiting: [Square], edge: Edge) -> Bool {
+  claim every solution: Division {
+    if result and has_no_mistake(self, slab, solution) and is_true_way(way, waiting, solution) {
+      are_in_different_cookies(edge.first, edge.second, solution)
+    }
+  }
+
   cutter = @sketch.cutter
   has_first = waiting.has(edge.first) or cutter.covers(way, edge.first)
   has_second = waiting.has(edge.second) or cutter.covers(way, edge.second)
   if has_first == has_second { return false }
-  outside = if has_first { edge.second } else { edge.first }
-  @sketch.gaps.has(way.offset_of(outside))
-    or cutter.grown_by(waiting, way, slab).squares.size >= slab.cookie_size()
-    or not @stamps_over(outside).is_empty()
+  (inside, outside) = if has_first { (edge.first, edge.second) } else { (edge.second, edge.first) }
+  grown = cutter.grown_by(waiting, way, slab)
+  is_shut_out = @sketch.gaps.has(way.offset_of(outside))
+    or grown.squares.size >= slab.cookie_size()
+    or @stamps_over(outside).any(other => other.chip != way.chip)
+  if not is_shut_out { return false }
+
+  prove every solution: Division {
+    if has_no_mistake(self, slab, solution) and is_true_way(way, waiting, solution) {
+      are_in_different_cookies(inside, outside, solution)
+    }
+  } by {
+    stamp_proofs.true_squares_keep_it_a_part(self, slab, solution, way, waiting)
+    pigeonhole(grown.squares, it => it, solution.cutter.squares)
+    if @stamps_over(outside).first_where(other => other.chip != way.chip) is some(other) {
+      stamp_proofs.a_stamp_is_within_its_cookie(self, slab, solution, other, outside)
+    }
+
+    prove solution.cutter.covers(way, inside) and not solution.cutter.covers(way, outside)
+    stamp_proofs.no_two_cookies_cover(inside, solution, slab)
+  }
+
+  true
 }
