@@ -7,7 +7,7 @@ import ./pose { Pose }
 import ./sketch { Refusal }
 import ./slab { Slab }
 import ./stamp { Stamp }
-import ./stamp_proofs { has_just_settled, has_right_shape, is_right_so_far }
+import ./stamp_proofs { has_just_settled, has_right_shape, is_right_so_far, is_true_icing }
 import ./work { Work }
 
 // Makes a move. If that adds to the cutter, every stamp grows, which may end some squares' wait.
@@ -32,17 +32,33 @@ pub fn ice(edit work: Work, slab: Slab, chip: Square, squares: [Square]) {
     every solution: Division { not has_right_shape(old work.sketch.cutter, slab, solution) }
   }
 
+  // A player who has made no mistake can always ice a cookie's own squares.
+  claim if fails and not (old work.stamps).has(chip) {
+    every solution: Division { not is_true_icing(old work, slab, solution, chip, squares) }
+  }
+
   if work.pose_at(chip) is some(pose) { return spread(edit work, slab, pose, squares) }
   choices = work.choices_at(chip)
   var iced = Stamp { ..choices, ways: work.ways_at(slab, chip) }
-  if iced.ways.is_empty() { fail why_stranded(work, slab, chip) }
+  if iced.ways.is_empty() {
+    proof stamp_proofs.true_icing_leaves_a_way(work, slab, chip, squares, work.choices_at(chip))
+    fail why_stranded(work, slab, chip)
+  }
+
   for square in squares {
+    invariant every it in iced.waiting { work.choices_at(chip).waiting.has(it) or squares.has(it) }
+
     if iced.waiting.has(square) { continue }
     waiting = iced.waiting + [square]
 
     // A way that was left out for overruling a gap may be needed now, so this tries them all again.
-    ways = work.fitting_ways(slab, Stamp { chip, ways: copy choices.ways, waiting })
-    if ways.is_empty() { fail why_refused(work, slab, iced, square) }
+    trial = Stamp { chip, ways: copy choices.ways, waiting }
+    ways = work.fitting_ways(slab, trial)
+    if ways.is_empty() {
+      proof stamp_proofs.true_icing_leaves_a_way(work, slab, chip, squares, trial)
+      fail why_refused(work, slab, iced, square)
+    }
+
     iced = Stamp { chip, ways, waiting }
   }
 

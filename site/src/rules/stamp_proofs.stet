@@ -368,3 +368,43 @@ pub proof fn no_two_cookies_cover(square: Square, solution: Division, slab: Slab
     piece_proofs.a_square_has_one_cookie(solution, slab, a, b, square)
   }
 }
+
+// The work has no mistake, and the squares are all in this chip's cookie.
+pub spec fn is_true_icing(
+  work: Work,
+  slab: Slab,
+  solution: Division,
+  chip: Square,
+  squares: [Square],
+) -> Bool {
+  has_no_mistake(work, slab, solution)
+    and any way in solution.poses { way.chip == chip and is_true_way(way, squares, solution) }
+}
+
+pub proof fn true_icing_leaves_a_way(
+  work: Work,
+  slab: Slab,
+  chip: Square,
+  squares: [Square],
+  trial: Stamp,
+) {
+  require trial.chip == chip and trial.ways == work.choices_at(chip).ways
+  require every square in trial.waiting {
+    work.choices_at(chip).waiting.has(square) or squares.has(square)
+  }
+
+  claim every solution: Division {
+    if is_true_icing(work, slab, solution, chip, squares) {
+      not work.fitting_ways(slab, trial).is_empty()
+    }
+  } by {
+    prove every way in solution.poses {
+      if way.chip == chip and is_true_way(way, squares, solution) {
+        work.fitting_ways(slab, trial).has(way)
+      }
+    } by {
+      the_true_way_is_a_choice(work, slab, solution, way)
+      the_true_way_fits(work, slab, solution, trial, way)
+    }
+  }
+}
