@@ -161,25 +161,42 @@ pub fn Work.fitting_ways(self, slab: Slab, stamp: Stamp) -> List<Pose> {
 
 // The chips whose stamps can't be right as they are.
 pub fn Work.misfits(self, slab: Slab) -> List<Square> {
-  claim every stamp in @all_stamps() {
-    result.has(stamp.chip) or any way in stamp.ways { lies_clear(way, stamp.waiting, self, slab) }
-  }
+  claim every stamp in @all_stamps() { result.has(stamp.chip) or has_clear_way(stamp, self, slab) }
 
   claim every solution: Division {
     if is_right_so_far(self, slab, solution) { result.is_empty() }
   }
 
-  prove every solution: Division {
-    if is_right_so_far(self, slab, solution) {
-      every stamp in @all_stamps() { not @fitting_ways(slab, stamp).is_empty() }
+  stamps = @all_stamps()
+  var chips = List<Square>()
+  for at, stamp in stamps {
+    invariant every done in stamps[..at] { chips.has(done.chip) or has_clear_way(done, self, slab) }
+    invariant every solution: Division {
+      if is_right_so_far(self, slab, solution) { chips.is_empty() }
     }
-  } by {
-    prove every stamp in @all_stamps() { not @fitting_ways(slab, stamp).is_empty() } by {
-      stamp_proofs.a_right_stamp_fits(self, slab, solution, stamp)
+
+    ways = @fitting_ways(slab, stamp)
+    if ways.first() is some(way) {
+      prove way.chip == stamp.chip
+        and stamp.ways.has(way)
+        and lies_clear(way, stamp.waiting, self, slab)
+      continue
     }
+
+    prove every solution: Division { not is_right_so_far(self, slab, solution) } by {
+      if is_right_so_far(self, slab, solution) {
+        stamp_proofs.a_right_stamp_fits(self, slab, solution, stamp)
+      }
+    }
+
+    chips.push(stamp.chip)
   }
 
-  @all_stamps().filter(stamp => @fitting_ways(slab, stamp).is_empty()).map(stamp => stamp.chip)
+  chips
+}
+
+spec fn has_clear_way(stamp: Stamp, work: Work, slab: Slab) -> Bool {
+  any way in stamp.ways { lies_clear(way, stamp.waiting, work, slab) }
 }
 
 // Whether the cutter has all its squares, be they right or wrong.
