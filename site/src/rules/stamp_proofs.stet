@@ -87,32 +87,7 @@ pub proof fn true_squares_keep_it_a_part(
   require is_right_so_far(work, slab, solution) and is_true_way(way, squares, solution)
   claim is_part_of(solution.cutter, work.sketch.cutter.grown_by(squares, way, slab))
 
-  prove solution.cutter.fits(slab, way)
-
   covered_squares_have_its_toppings(solution.cutter, slab, way, squares)
-  a_grown_part_is_a_part(solution.cutter, work.sketch.cutter, slab, way, squares)
-}
-
-proof fn a_grown_part_is_a_part(
-  whole: Cutter,
-  part: Cutter,
-  slab: Slab,
-  pose: Pose,
-  squares: [Square],
-) {
-  require is_part_of(whole, part) and (part.cherry is none or part.has_cherry())
-  require every square in squares {
-    whole.covers(pose, square)
-      and slab.toppings.get(square) == whole.topping(pose.offset_of(square))
-  }
-
-  claim is_part_of(whole, part.grown_by(squares, pose, slab))
-
-  grown = part.grown_by(squares, pose, slab)
-  prove grown.cherry is none or grown.cherry == whole.cherry
-  prove if grown.cherry is none {
-    every square in squares { whole.topping(pose.offset_of(square)) != :cherry }
-  }
 }
 
 proof fn covered_squares_have_its_toppings(
@@ -126,8 +101,6 @@ proof fn covered_squares_have_its_toppings(
     if cutter.covers(pose, square) {
       slab.toppings.get(square) == cutter.topping(pose.offset_of(square))
     }
-  } by {
-    prove pose.place(pose.offset_of(square)) == square
   }
 }
 
@@ -351,9 +324,6 @@ pub proof fn a_stamp_is_within_its_cookie(
 
   each_stamp_has_its_true_way(work, slab, solution, stamp)
   if not stamp.shows(work.sketch.cutter, square) { return }
-  prove any way in solution.poses {
-    way.chip == stamp.chip and solution.cutter.covers(way, square)
-  }
 
   no_two_cookies_cover(square, solution, slab)
 }

@@ -167,16 +167,9 @@ pub fn Work.misfits(self, slab: Slab) -> List<Square> {
     if is_right_so_far(self, slab, solution) { result.is_empty() }
   }
 
-  stamps = @all_stamps()
   var chips = List<Square>()
-  for at, stamp in stamps {
-    invariant every done in stamps[..at] { chips.has(done.chip) or has_clear_way(done, self, slab) }
-    invariant every solution: Division {
-      if is_right_so_far(self, slab, solution) { chips.is_empty() }
-    }
-
-    ways = @fitting_ways(slab, stamp)
-    if ways.first() is some(way) {
+  for stamp in @all_stamps() {
+    if @fitting_ways(slab, stamp).first() is some(way) {
       prove way.chip == stamp.chip
         and stamp.ways.has(way)
         and lies_clear(way, stamp.waiting, self, slab)
