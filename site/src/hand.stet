@@ -48,7 +48,7 @@ fn Tool.apply(self, edit work: Work) {
   match self {
     :knife(stroke) => stroke.apply(game.slab, edit work)
 
-    // Only pressing on an open stamp isn't icing it, and mustn't narrow its ways.
+    // A drag that hasn't left its first square ices nothing, so it mustn't narrow the ways.
     :icing(chip, [_]) if work.open_stamps.has(chip) => {}
     :icing(chip, trail) => moves.ice(edit work, game.slab, chip, trail)
   }

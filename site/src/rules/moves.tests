@@ -184,6 +184,7 @@ type Move =
   | cut(u8, Bool)
   | mark(Near, Near, Mark?)
   | ice(u8, Near, Near)
+  | scrape(u8)
   | turn(u8)
   | stamp(u8, Orientation)
   | copy_borders(u8)
@@ -197,6 +198,10 @@ fn Move.make(self, edit work: Work, slab: Slab) {
     :ice(at, x, y) => {
       chip = chips[Int(at) % chips.size]
       ice(edit work, slab, chip, [Square(chip.x + x, chip.y + y)])
+    }
+    :scrape(at) => {
+      square = slab.squares()[Int(at) % slab.toppings.size]
+      if work.stamps_over(square).first() is some(stamp) { scrape(edit work, slab, stamp, square) }
     }
     :turn(at) => turn(edit work, slab, chips[Int(at) % chips.size])
     :stamp(at, orientation) =>

@@ -149,6 +149,38 @@ test "icing a chip that isn't settled does what the model does" {
   expect Outcome.all.all(outcome => (seen.get(outcome) else 0) >= 50)
 }
 
+// The gaps that a settled stamp would copy, unless it's refused or its cookie is cut out.
+fn gaps_if_settled(way: Pose, work: Work, slab: Slab) -> Set<Offset>? {
+  var settled = copy work
+  settled.stamp(way)
+  if moves.cut_out_around(settled, slab, way.chip) is not none { return none }
+  moves.copy_borders(edit settled, slab, way.chip) catch _ { return none }
+  Set.of(settled.sketch.gaps)
+}
+
+test "an open stamp copies the borders that each of its ways would, or a free choice's first" {
+  set_time_limit(4m)
+  var seen = Map<Bool, Int>()
+  on_many_trays((work, puzzle, _) => {
+    slab = puzzle.slab
+    for chip in work.open_stamps.keys().filter(it => waiting_on(it, work).is_empty()) {
+      ways = ways_of(chip, work)
+      gaps = ways.filter_map(way => gaps_if_settled(way, work, slab))
+      if gaps.size < ways.size or not work.misfits(slab).is_empty() { continue }
+      is_free = picture_of(work, slab).is_free(ways)
+      seen.get_or_insert(is_free, 0) += 1
+      var copied = copy work
+      moves.copy_borders(edit copied, slab, chip)
+      expected = gaps[0].keys().filter(gap => is_free or gaps.all(it => it.has(gap)))
+      expect Set.of(copied.sketch.gaps) == Set.of(expected)
+      expect ways_of(chip, copied)
+        == ways.filter(way => not is_free or gaps_if_settled(way, work, slab) == gaps[0])
+    }
+  })
+
+  expect seen.size == 2
+}
+
 fn is_border(edge: Edge, work: Work, slab: Slab) -> Bool {
   shape = shape_of(work)
   if (slab.seams + work.cuts).has(edge) { return true }
