@@ -1,8 +1,8 @@
 // Open stamps and waiting squares on the page, on Nibble no. 1.
 import test_tabs { BrowserTab, css, open_tab }
 import ./player {
-  chosen_way, click_at, is_iced, is_waiting, open_count, red_stamp_first, square_count, stamp_count,
-  status, store_work, way_count,
+  chosen_way, click_at, drag_along, is_iced, is_waiting, open_count, red_stamp_first, saved_work,
+  square_count, stamp_count, status, store_work, way_count,
 }
 import ./rules/grid { Offset, Square }
 import ./rules/samples { stamp_of }
@@ -102,4 +102,14 @@ test "Stamp others settles the open stamps that have one way left, and leaves th
   for control in ["1 left, 1 up", "Stamp others"] { tab.click(control) }
   expect is_iced(tab, [(1, 2), (0, 2), (0, 1)])
   expect open_count(tab) == 1 and is_waiting(tab, [(4, 2), (5, 2)])
+}
+
+test "a stamp that's in the way of an open one gets the blame" {
+  tab = open_c_and_d()
+  var work = saved_work(tab, first_tray)
+  work.put(stamp_of(3, 1, [:around, :flipped], [Square(5, 2)]))
+  store_work(tab, first_tray, work)
+  drag_along(tab, [(4.0, 2.0), (3.0, 2.0)])
+  expect status(tab).starts_with("Another stamp is in the way")
+  expect way_count(tab) == "Blocked on this chip" and saved_work(tab, first_tray) == work
 }
