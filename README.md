@@ -79,14 +79,15 @@ These edges were left to the programmer:
 
 - A `Puzzle` can't exist unless its answer keeps rules 1 and 2, with no seam through a cookie, and no other cutter or division does too. Both are checked on every tray as it's set. The search behind that check is proved to miss no rival, whatever its cutter.
 - The check for a solved slab says yes just when the borders part it into the cookies of some solution: no two stick together, and none falls apart. Cutting around each cookie is always enough.
-- Every cut and seam between two neighboring squares is a border, and with no stamps nothing else is. If the player has made no mistake, no border runs through a cookie. That proof takes it as given that a cookie's size is the slab's squares divided by its chips.
+- Every cut and seam between two neighboring squares is a border, and with no stamps nothing else is. If the player has made no mistake, no border runs through a cookie, whether the stamps are open or settled.
 - The player's cutter always has its chip and at most seven squares, and no square is both in it and ruled out. A mark is refused only if it's on the chip, is too far from it, or puts dough or the cherry in a full cutter, and then it changes nothing. One that's accepted is there afterward and changes no other, except that a cherry leaves its old square.
-- A way that's said to fit a chip puts each square on its own topping, and crosses no seam, cut or other stamp. If the player has made no mistake, the cookie's true orientation is always among those ways, whether or not the cherry is placed. So where only one fits, it's the right one.
+- A way that's said to fit a chip puts each square on its own topping, waiting squares included, and crosses no seam, no cut and nothing that another stamp shows. Working out what a stamp shows is only tested. If the player has made no mistake, the cookie's true orientation is always among those ways, whether or not the cherry is placed. So where only one fits, it's the right one.
+- If the player has made no mistake, icing a cookie's own squares is never refused on a bare chip or an open stamp. That it's never refused on a settled stamp, and that it makes no mistake, are only tested.
 - A cutter that's all or part of a solution's is never refused as one that "doesn't fit on this chip", whatever is stamped or cut, and even with Dough on the cherry's square. What gets the blame instead is only tested.
-- *Stamp others* stamps just those bare chips where the cutter fits in one way, in that way, and changes nothing else. It changes nothing at all if some stamp is red, or some bare chip has no way. If the player has made no mistake, neither happens, and it adds no wrong stamp. Any stamp is red that has a square on the wrong topping, or crosses a seam, a cut or another stamp.
+- *Stamp others* settles just those bare chips and open stamps where one way fits, in that way. It changes nothing else but the marks under their waiting squares, which then match the slab. That those squares do join the cutter, and what follows if that makes another cookie whole, are only tested. It changes nothing at all if some stamp is red, or some bare chip has no way. If the player has made no mistake, neither happens, and it adds no wrong stamp or mark. A stamp is red if in each of its ways it has a square on the wrong topping, or crosses a seam, a cut or another stamp.
 - Turning or flipping keeps neighboring squares together, and placing a square on the slab can be undone exactly.
 
-The proofs stop at site/src/rules, and take the rules as `Division.divides` states them. "No mistake" means that the cuts, marks and stamps all agree with one solution. They say nothing about a call that panics, as one would with coordinates that overflow 64 bits.
+The proofs stop at site/src/rules, and take the rules as `Division.divides` states them. "No mistake" means that the cuts, marks and stamps all agree with one solution, so an open stamp has its true way, and only its own squares wait. The proofs about borders, icing and open stamps take it as given that a cookie's size is the slab's squares divided by its chips. The proofs say nothing about a call that panics, as one would with coordinates that overflow 64 bits.
 
 ## What's only tested
 
@@ -94,12 +95,14 @@ The proofs stop at site/src/rules, and take the rules as `Division.divides` stat
 - That an address stays the same puzzle. 226 trays are pinned with their seams, including very large numbers. The page itself is checked at six addresses, and on a game in its saved form.
 - That the page asks the proved checks about the right work, and shows and saves what they return. The check for a solved slab is also compared with the plain solver, on every way of cutting one small slab and on near misses in 25 trays.
 - That the tally and the burnt piece agree with that check. This is tried on every rival that the seams rule out, in 64 trays.
-- Icing, turning a stamp and copying borders, and that stamps draw all the borders that they should. On random work with no mistake, copying borders adds none, and icing a cookie's own squares keeps every mark. Icing a bare chip still has to guess if several ways would do, and may guess wrong.
+- Icing, turning a stamp and copying borders, and that stamps draw all the borders that they should. On random work with no mistake, copying borders adds none, and icing a cookie's own squares keeps every mark.
+- That icing true squares makes no mistake, turns no stamp red and takes no icing away. Each of the 120 trays numbered 1 to 30 is solved by icing out to every cherry and then the rest. In 744 games the squares come in a random order, most with *Stamp others*, copying and hints in between.
+- That open stamps keep the rules above. Icing, free choices, whole cookies, borders and red stamps are compared with a plain model, and *Copy borders* with what each way would copy, on right and wrong work in 27 trays.
 - That *Stamp others* is held up just when a stamp is drawn red, which is tried on random work in four trays.
-- That the line blames the right thing when the cutter can't go on a chip. Clicks, drags and *Stamp others* are compared with a plain model, on spoiled work in four trays.
+- That the line blames the right thing when the cutter can't go on a chip. Clicks, drags and *Stamp others* are compared with a plain model, on spoiled work in four trays. On an open stamp it's tried only by example.
 - That no move leaves work which the page would set aside when it reads it back.
-- That hints never make a wrong step, lead out of any mess, and give true reasons. A plain model tries every possibility behind each reason, in 610 games. A hint with new words fails that test until site/src/rules/reasons.tests can check it.
-- That hints take back no more than they must. What they take is counted in 360 games whose cutter and stamps are muddled, and in generated messes, and compared with what each way up would need.
+- That hints never make a wrong step, lead out of any mess, and give true reasons. A plain model tries every possibility behind each reason, in 976 games. A hint with new words fails that test until site/src/rules/reasons.tests can check it.
+- That hints take back no more than they must. What they take is counted in 360 games whose cutter and stamps are muddled, in 240 with open stamps, and in generated messes, and compared with what each way up would need.
 - All that the page draws and does: the pointer, touch, keys, undo, saving and a second tab.
 - That no message asks you to add to a whole cutter, which is tried with random cutters, in one piece or several, and random stamps and moves on 16 trays, and with the hints of 192 games. What copying says of the cutter is checked on random work too.
 - That the buttons can be read. A page test can't see colors, so test/buttons.py reads them from screenshots of each screen.
@@ -112,7 +115,7 @@ The proofs stop at site/src/rules, and take the rules as `Division.divides` stat
 | rules/division, cutter, slab, pose, grid | The rules, and their geometry |
 | rules/rivals, rival_proofs, puzzle | The search for other solutions, its proof, and the setter |
 | rules/baker, tray | Inventing slabs. A change here, or in which seams the setter picks, changes what links and saved games mean |
-| rules/work, sketch, moves, pieces, diary | What the player has done, and whether it's right |
+| rules/work, sketch, stamp, moves, pieces, diary | What the player has done, and whether it's right |
 | rules/piece_proofs, stamp_proofs | What "cut out" and "no mistake" mean, and the lemmas about them |
 | rules/deduction, hints | Hints |
 | game, hand, knife, stamping, cursor | The page's state, and its gestures |
