@@ -29,6 +29,21 @@ Two solutions count as the same if they put every square in the same cookie. A s
 
 In the cutter, *Dough* means plain dough. So it's a mistake on the cherry's square, even before the cherry is placed.
 
+## Repeats
+
+Two trays are the *same puzzle* if one, as it is or turned or flipped, is the other cut into the same cookies, toppings and all. Their seams may differ. Sharing a cutter isn't enough, and nor is sharing a slab that's cut another way. A tray is a *repeat* if it isn't in your jar, has no work of yours on it, and is the same puzzle as a tray that is in your jar.
+
+- ***Bake another tray*** gives the next tray that's neither solved nor a repeat, and **a size's button** gives the first.
+- ***Next tray* and *Previous tray*** pass over repeats, and stop at a solved tray. If there are only repeats behind you, there's no *Previous tray*.
+- Passing over a tray puts nothing in the jar.
+
+These edges were left to the programmer:
+
+- An address opens its own tray, even a repeat, and so does *Back*. A visit with no address still resumes the tray that was played last, or else Nibble no. 1.
+- Any cut, mark or stamp is work. A tray has none once they've all been taken back, by hand, by *Undo* or by *Start over*. Saved work that the page sets aside, because it doesn't suit the slab, still keeps its tray from being passed over.
+- A tray that's in the jar stays solved for these rules after *Start over*.
+- The baker knows only about a thousand different Nibbles, so a player could solve them all. So that the page can't then search forever, a link that has passed over 1,000 repeats in a row offers the next tray, even if that's a repeat too.
+
 ## Open stamps
 
 - **Icing** a bare chip keeps every way in which the cutter, plus the iced squares, would fit there and be no larger than a cookie. Ways that overrule *Not here* count only if there's no other. Icing that leaves no way is refused. With one way, the stamp is *settled*. With more it's *open*, and further icing narrows them. Copying a cut-out cookie counts as icing all of it.
