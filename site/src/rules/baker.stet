@@ -73,7 +73,7 @@ fn is_interesting(cutter: Cutter) -> Bool {
 // that's turned around, the twins can often trade squares, and it takes a seam to tell which is
 // right.
 fn pack_pairs(cutter: Cutter, pairs: Int, edit rng: Rng) -> List<Pose> {
-  twin = snuggest(cutter.squares, [:around], Set.of(cutter.cookie(at_rest)), edit rng)
+  twin = snuggest(cutter.squares, [:around], cutter.cookie(at_rest), edit rng)
   pair = cutter.squares + cutter.cookie(twin).map(square => at_rest.offset_of(square))
   pack(pair, pairs, edit rng).flat_map(pose => {
     chip = pose.place(at_rest.offset_of(twin.chip))
@@ -84,7 +84,7 @@ fn pack_pairs(cutter: Cutter, pairs: Int, edit rng: Rng) -> List<Pose> {
 fn pack(shape: [Offset], count: Int, edit rng: Rng) -> List<Pose> {
   var poses = [pick(Pose.all_at(center), edit rng)].list()
   while poses.size < count {
-    dough = Set.of(poses.flat_map(pose => shape.map(offset => pose.place(offset))))
+    dough = poses.flat_map(pose => shape.map(offset => pose.place(offset)))
     poses.push(snuggest(shape, Orientation.all, dough, edit rng))
   }
 
@@ -93,50 +93,83 @@ fn pack(shape: [Offset], count: Int, edit rng: Rng) -> List<Pose> {
 
 // Of the poses that touch the dough without overlapping it, this favors those that touch it most
 // and stay near the center. A little noise keeps the slab from becoming a regular pattern.
-fn snuggest(
-  shape: [Offset],
-  orientations: [Orientation],
-  dough: Set<Square>,
-  edit rng: Rng,
-) -> Pose {
-  rim = rim_of(dough)
-  var scored = List<(Pose, Int)>()
-  for pose in poses_over(rim.keys(), shape, orientations) {
-    if shape.any(offset => dough.has(pose.place(offset))) { continue }
-    squares = shape.map(offset => pose.place(offset))
-    contact = squares.sum(square => rim.get(square) else 0)
-    sprawl = squares.sum(square => square.x * square.x + 2 * square.y * square.y) / shape.size
-    scored.push((pose, 20 * contact - sprawl + rng.below(20)))
-  }
-
-  (scored.max_by(((_, score)) => score) else panic("there's always room outside the dough")).0
-}
-
-// The empty squares beside the dough, with how many sides of each touch it.
-fn rim_of(dough: Set<Square>) -> Map<Square, Int> {
-  var rim = Map<Square, Int>()
-  for square in dough {
-    for next in square.neighbors() {
-      if not dough.has(next) { rim.get_or_insert(next, 0) += 1 }
-    }
-  }
-
-  rim
-}
-
-// Every pose that puts some part of the shape on one of the squares.
-fn poses_over(squares: [Square], shape: [Offset], orientations: [Orientation]) -> List<Pose> {
-  var poses = List<Pose>()
+fn snuggest(shape: [Offset], orientations: [Orientation], dough: [Square], edit rng: Rng) -> Pose {
+  // A shape that has one square beside the dough can't reach any farther than this.
+  reach = 1 + 2 * (shape.map(offset => offset.ring()).max() else panic("a shape has its chip"))
+  sheet = Sheet.under(dough, reach)
+  var best: Pose? = none, best_score = 0
   for orientation in orientations {
-    for offset in shape {
-      turned = orientation.apply(offset)
-      for square in squares {
-        poses.push(Pose { chip: Square(square.x - turned.x, square.y - turned.y), orientation })
+    steps = shape.map(offset => sheet.step_by(orientation.apply(offset)))
+    for step in steps {
+      for beside in sheet.rim {
+        snugness = sheet.snugness(beside - step, steps) else continue
+        score = snugness + rng.below(20)
+        if best is none or score > best_score {
+          best = Pose { chip: sheet.square_at(beside - step), orientation }
+          best_score = score
+        }
       }
     }
   }
 
-  poses
+  best else panic("there's always room outside the dough")
+}
+
+// The dough and the room around it, with the squares numbered row by row. Looking for repeats bakes
+// many trays as the page opens, and these lists are far quicker to read than a Set of squares.
+type Sheet {
+  bounds: Bounds,
+  is_dough: List<Bool>,
+  // How many sides of each empty square touch the dough.
+  contacts: List<Int>,
+  // How far each square is from the center.
+  sprawls: List<Int> = [],
+  // The empty squares beside the dough. Their order decides which pose gets which noise.
+  rim: List<Int> = [],
+}
+
+fn Sheet.under(dough: [Square], margin: Int) -> Sheet {
+  bounds = Bounds.around(dough).widened(margin)
+  area = bounds.area()
+  var sheet = Sheet { bounds, is_dough: List.filled(area, false), contacts: List.filled(area, 0) }
+  for y in bounds.top..bounds.top + bounds.height {
+    for x in bounds.left..bounds.left + bounds.width { sheet.sprawls.push(x * x + 2 * y * y) }
+  }
+
+  for square in dough { sheet.is_dough[sheet.number_of(square)] = true }
+  for square in dough {
+    for next in square.neighbors() {
+      at = sheet.number_of(next)
+      if sheet.is_dough[at] { continue }
+      if sheet.contacts[at] == 0 { sheet.rim.push(at) }
+      sheet.contacts[at] += 1
+    }
+  }
+
+  sheet
+}
+
+fn Sheet.step_by(self, offset: Offset) -> Int { offset.y * @bounds.width + offset.x }
+
+fn Sheet.number_of(self, square: Square) -> Int {
+  @step_by(Offset(square.x - @bounds.left, square.y - @bounds.top))
+}
+
+fn Sheet.square_at(self, number: Int) -> Square {
+  Square(@bounds.left + number % @bounds.width, @bounds.top + number / @bounds.width)
+}
+
+// How well a shape lies with its chip on this square, or none if it would overlap the dough.
+fn Sheet.snugness(self, chip: Int, steps: [Int]) -> Int? {
+  var contact = 0, sprawl = 0
+  for step in steps {
+    at = chip + step
+    if @is_dough[at] { return none }
+    contact += @contacts[at]
+    sprawl += @sprawls[at]
+  }
+
+  20 * contact - sprawl / steps.size
 }
 
 fn pick<T: Copy>(items: [T], edit rng: Rng) -> T { items[rng.below(items.size)] }

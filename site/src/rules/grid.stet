@@ -84,5 +84,14 @@ pub fn Bounds.around(squares: [Square]) -> Bounds {
 
 pub fn Bounds.area(self) -> Int { @width * @height }
 
+pub fn Bounds.widened(self, margin: Int) -> Bounds {
+  Bounds {
+    left: @left - margin,
+    top: @top - margin,
+    width: @width + 2 * margin,
+    height: @height + 2 * margin,
+  }
+}
+
 expect Bounds.around([Square(2, 5), Square(-1, 6)])
   == Bounds { left: -1, top: 5, width: 4, height: 2 }
