@@ -1,6 +1,7 @@
 // A slow, plain solver for the tests to compare with. It knows nothing of cutters or poses: it
 // tries every way to cut the slab into connected pieces, and compares the pieces' pictures.
-import ./grid { Edge, Square }
+import ./grid { Bounds, Edge, Square }
+import ./puzzle { Puzzle }
 import ./slab { Slab }
 
 // Every solution, each as a list of pieces.
@@ -92,4 +93,37 @@ pub fn pieces_left_by(borders: [Edge], slab: Slab) -> Set<List<Square>> {
   }
 
   Set.of(pieces)
+}
+
+// Whether one, as it is or turned or flipped, is the other cut into the same cookies, toppings and
+// all. This moves the first slab about until it lies on the second.
+pub fn is_same_puzzle(a: Puzzle, b: Puzzle) -> Bool {
+  (squares, goal) = (a.slab.squares(), Bounds.around(b.slab.squares()))
+  if squares.size != b.slab.toppings.size { return false }
+  var turned = copy squares
+  for step in 0..8 {
+    turned = turned.map(it => if step == 4 { Square(-it.x, it.y) } else { Square(-it.y, it.x) })
+    bounds = Bounds.around(turned)
+    moved = turned.map(it => Square(it.x - bounds.left + goal.left, it.y - bounds.top + goal.top))
+    if lies_on(a, moved, b) { return true }
+  }
+
+  false
+}
+
+// `moved` has the place of each of the first slab's squares, in order.
+fn lies_on(a: Puzzle, moved: [Square], b: Puzzle) -> Bool {
+  squares = a.slab.squares()
+  for at, square in squares {
+    if a.slab.toppings.get(square) != b.slab.toppings.get(moved[at]) { return false }
+  }
+
+  for at, square in squares {
+    for other in 0..at {
+      are_together = a.answer.chip_of(square) == a.answer.chip_of(squares[other])
+      if are_together != (b.answer.chip_of(moved[at]) == b.answer.chip_of(moved[other])) { return false }
+    }
+  }
+
+  true
 }

@@ -1,6 +1,7 @@
 // The endless supply of puzzles. A tray's size and number decide its puzzle, so it can be shared.
 import random
 import ./baker
+import ./division { Division }
 import ./puzzle { Puzzle }
 
 // Many large cutters pack badly, so the baker gets several tries. There are few small ones, and
@@ -18,8 +19,12 @@ pub const first_tray = Tray { serving: :nibble, number: 1 }
 
 pub fn Tray.title(self) -> Text { "{@serving.title} no. {@number}" }
 
-pub fn Tray.puzzle(self) -> Puzzle {
+// The puzzle's answer. This is quicker than the whole puzzle, since it doesn't look for seams.
+pub fn Tray.cookies(self) -> Division {
   var rng = random.stream(@number, Int(@serving))
-  cookies = baker.bake(@serving.squares, @serving.cookies, @serving.cutters_tried, edit rng)
-  Puzzle.set(cookies) else panic("the baker's cookies keep the rules")
+  baker.bake(@serving.squares, @serving.cookies, @serving.cutters_tried, edit rng)
+}
+
+pub fn Tray.puzzle(self) -> Puzzle {
+  Puzzle.set(@cookies()) else panic("the baker's cookies keep the rules")
 }
