@@ -10,6 +10,7 @@ import ./turner { Turner }
 import ./bench { Bench }
 import ./status { Status }
 import ./board { Board }
+import ./tray_link { TrayLink }
 import ./game
 import ./rules/tray { Serving, Tray }
 
@@ -48,12 +49,13 @@ view Page() {
 view Servings() {
   <nav class="servings" aria-label="Size">
     for serving in Serving.all {
-      <a
-        href={game.address_of(game.diary.next_unsolved(Tray { serving, number: 1 }))}
+      <TrayLink
+        from={Tray { serving, number: 1 }}
+        link={:unsolved}
         aria-current={if serving == game.tray.serving { "true" }}
       >
         {serving.title}
-      </a>
+      </TrayLink>
     }
   </nav>
 }
@@ -66,21 +68,21 @@ view TrayTitle() {
       <h2>{@tray.title()}</h2>
       <p>"{game.slab.chips().size} cookies of {game.slab.cookie_size()} squares"</p>
     </hgroup>
-    if @tray.number > 1 {
-      <a
-        class="button icon ghost"
-        aria-label="Previous tray"
-        href={game.address_of(Tray { ..@tray, number: @tray.number - 1 })}
-      >
-        <Icon name={icons.chevron_left}/>
-      </a>
-    }
-    <a
+    <TrayLink
+      class="button icon ghost"
+      aria-label="Previous tray"
+      from={Tray { ..@tray, number: @tray.number - 1 }}
+      link={:previous}
+    >
+      <Icon name={icons.chevron_left}/>
+    </TrayLink>
+    <TrayLink
       class="button icon ghost"
       aria-label="Next tray"
-      href={game.address_of(Tray { ..@tray, number: @tray.number + 1 })}
+      from={Tray { ..@tray, number: @tray.number + 1 }}
+      link={:next}
     >
       <Icon name={icons.chevron_right}/>
-    </a>
+    </TrayLink>
   </div>
 }

@@ -6,6 +6,7 @@ import ./art/frame { Frame }
 import ./art/paths { Point }
 import ./game
 import ./rules/pose { Pose, at_rest }
+import ./tray_link { TrayLink }
 
 type Layout = fused | apart | lined_up
 
@@ -77,9 +78,9 @@ pub view Applause() {
     <Portrait cutter={@cutter} number={game.tray.number}/>
     <h2>"That's the cutter!"</h2>
     <p class="muted">"It made all {game.slab.chips().size} cookies. One of them is in your jar."</p>
-    <a class="button primary" autofocus href={game.address_of(game.diary.next_unsolved(game.tray))}>
+    <TrayLink class="button primary" autofocus from={game.tray} link={:unsolved}>
       "Bake another tray"<Icon name={icons.arrow_right}/>
-    </a>
+    </TrayLink>
     <button
       on.click={
         come_apart.stop()

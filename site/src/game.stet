@@ -107,8 +107,8 @@ pub fn take_hint() {
 
 fn addressed_tray() -> Tray? {
   serving = try Serving.from_name(try router.query("size"))
-  number = try (try router.query("tray")).to_int()
-  if 1 <= number < Int.max_value() { Tray { serving, number } } else { none }
+  named = Tray { serving, number: try (try router.query("tray")).to_int() }
+  if named.has_address() { named } else { none }
 }
 
 pub fn address_of(wanted: Tray) -> Href { "?size={wanted.serving.name}&tray={wanted.number}" }

@@ -91,3 +91,11 @@ test "a game that was saved by an earlier page opens as it was left" {
   tab.visit("/?size=nibble&tray=1")
   expect tab.is_visible("That's the cutter!")
 }
+
+test "a jar that was saved by an earlier page counts toward repeats" {
+  tab = open_tab("/?size=nibble&tray=721")
+  tab.store(:local, "diary", saved_game.utf8_lossy())
+  tab.reload()
+  tab.click("Next tray")
+  expect tab.is_visible("Nibble no. 723")
+}

@@ -7,11 +7,9 @@ import ./work { Work }
 pub type Keepsake = Cutter where it.is_sound()
 
 // The jar keeps each solved tray's cutter, so that showing it doesn't mean baking them all again.
-pub data Diary {
-  works: Map<Tray, Work> = Map(),
-  jar: Map<Tray, Keepsake> = Map(),
-  last_played: Tray = first_tray,
-}
+pub type Jar = Map<Tray, Keepsake>
+
+pub data Diary { works: Map<Tray, Work> = Map(), jar: Jar = Map(), last_played: Tray = first_tray }
 
 pub Diary is Json
 
@@ -20,9 +18,11 @@ pub fn Diary.record(edit self, tray: Tray, work: Work) {
   @last_played = tray
 }
 
-// The first tray of the same size, from this one on, that isn't in the jar.
-pub fn Diary.next_unsolved(self, from: Tray) -> Tray {
-  var next = from
-  while @jar.has(next) { next.number += 1 }
-  next
+// Starting over leaves a tray with empty work.
+pub fn Diary.has_begun(self, tray: Tray) -> Bool {
+  @works.get(tray) is some(work) and work != Work {}
+}
+
+pub fn Diary.jar_of(self, serving: Serving) -> Jar {
+  @jar.filter((tray, _) => tray.serving == serving)
 }

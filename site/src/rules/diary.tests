@@ -1,10 +1,10 @@
-import ./samples { ell }
+import ./samples { right_of }
 
-test "the next tray is the first of its size that isn't in the jar" {
+test "a tray is begun only while it has work on it" {
   var diary = Diary {}
-  for number in [1, 2, 3, 5] { diary.jar[Tray { serving: :nibble, number }] = ell() }
-  diary.jar[Tray { serving: :snack, number: 4 }] = ell()
-  (from, expected) = each((1, 4), (4, 4), (5, 6))
-  expect diary.next_unsolved(Tray { serving: :nibble, number: from })
-    == Tray { serving: :nibble, number: expected }
+  expect not diary.has_begun(first_tray)
+  diary.record(first_tray, Work { cuts: [right_of(1, 1)] })
+  expect diary.has_begun(first_tray) and not diary.has_begun(Tray { ..first_tray, number: 2 })
+  diary.record(first_tray, Work {})
+  expect not diary.has_begun(first_tray)
 }

@@ -17,6 +17,8 @@ pub data Tray { serving: Serving, number: Int }
 
 pub const first_tray = Tray { serving: :nibble, number: 1 }
 
+pub fn Tray.has_address(self) -> Bool { 1 <= @number < Int.max_value() }
+
 pub fn Tray.title(self) -> Text { "{@serving.title} no. {@number}" }
 
 // The puzzle's answer. This is quicker than the whole puzzle, since it doesn't look for seams.
