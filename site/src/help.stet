@@ -99,5 +99,9 @@ view Controls() {
     <dd>
       "A dark, dotted line is a true border. It's revealed because another cutter or another division would fit without it."
     </dd>
+    <dt>"Trays"</dt>
+    <dd>
+      "A tray's number is sometimes skipped because it's a puzzle that you've already solved, perhaps turned or flipped."
+    </dd>
   </dl>
 }

@@ -122,3 +122,12 @@ test "Bake another tray has the focus once a tray is solved, and is tall enough 
   expect tab.is_focused("Bake another tray")
     and tab.bounding_box("Bake another tray").height >= 44.0
 }
+
+test "How to play says why numbers are skipped" {
+  tab = open_tab("/")
+  tab.click("How to play")
+  expect tab.has_text(
+    css("dialog"),
+    "sometimes skipped because it's a puzzle that you've already solved",
+  )
+}
