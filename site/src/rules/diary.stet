@@ -7,9 +7,11 @@ import ./work { Work }
 pub type Keepsake = Cutter where it.is_sound()
 
 // The jar keeps each solved tray's cutter, so that showing it doesn't mean baking them all again.
-pub type Jar = Map<Tray, Keepsake>
-
-pub data Diary { works: Map<Tray, Work> = Map(), jar: Jar = Map(), last_played: Tray = first_tray }
+pub data Diary {
+  works: Map<Tray, Work> = Map(),
+  jar: Map<Tray, Keepsake> = Map(),
+  last_played: Tray = first_tray,
+}
 
 pub Diary is Json
 
@@ -23,6 +25,6 @@ pub fn Diary.has_begun(self, tray: Tray) -> Bool {
   @works.get(tray) is some(work) and work != Work {}
 }
 
-pub fn Diary.jar_of(self, serving: Serving) -> Jar {
+pub fn Diary.jar_of(self, serving: Serving) -> Map<Tray, Keepsake> {
   @jar.filter((tray, _) => tray.serving == serving)
 }

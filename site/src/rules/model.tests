@@ -121,7 +121,9 @@ fn lies_on(a: Puzzle, moved: [Square], b: Puzzle) -> Bool {
   for at, square in squares {
     for other in 0..at {
       are_together = a.answer.chip_of(square) == a.answer.chip_of(squares[other])
-      if are_together != (b.answer.chip_of(moved[at]) == b.answer.chip_of(moved[other])) { return false }
+      if are_together != (b.answer.chip_of(moved[at]) == b.answer.chip_of(moved[other])) {
+        return false
+      }
     }
   }
 

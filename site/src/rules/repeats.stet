@@ -1,5 +1,5 @@
 // Where a link to another tray leads, as it passes over the puzzles that have been solved.
-import ./diary { Diary, Jar }
+import ./diary { Diary, Keepsake }
 import ./likeness { Likeness, likeness_of, likeness_of_cutter }
 import ./tray { Tray }
 
@@ -21,7 +21,7 @@ pub data Route { twins: List<Tray>, end: Tray }
 pub fn Route.find(
   from: Tray,
   link: Link,
-  jar: Jar,
+  jar: Map<Tray, Keepsake>,
   most_in_a_row: Int = most_repeats_in_a_row,
 ) -> Route {
   var solved = Solved(jar), twins = List<Tray>(), next = from, in_a_row = 0
@@ -48,7 +48,7 @@ pub fn Route.destination(self, diary: Diary) -> Tray {
 // The puzzles in a jar. One is baked only when a tray turns up with its cutter, and only once.
 type Solved { cutters: Map<Tray, Likeness>, baked: Map<Tray, Likeness> = Map() }
 
-fn Solved.new(jar: Jar) -> Solved {
+fn Solved.new(jar: Map<Tray, Keepsake>) -> Solved {
   var cutters = Map<Tray, Likeness>()
   for tray, cutter in jar { cutters[tray] = likeness_of_cutter(cutter) }
   Solved { cutters }
