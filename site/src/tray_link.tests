@@ -1,5 +1,9 @@
+import json
 import test_tabs { BrowserTab, css, open_tab }
 import ./player { click_at, cuts }
+import ./rules/diary { Diary }
+import ./rules/likeness { Likeness, likeness_of }
+import ./rules/tray { Serving }
 
 with test_tabs
 
@@ -130,4 +134,27 @@ test "How to play says why numbers are skipped" {
     css("dialog"),
     "sometimes skipped because it's a puzzle that you've already solved",
   )
+}
+
+// slow/full_jar.py times the page with a jar like this one.
+test "with a hundred different puzzles of each size in the jar, each button finds a new one" {
+  set_time_limit(4m)
+  var diary = Diary {}
+  for serving in Serving.all {
+    var puzzles = Set<Likeness>(), tray = Tray { serving, number: 1 }
+    while puzzles.size < 100 {
+      cookies = tray.cookies()
+      puzzle = likeness_of(cookies)
+      if not puzzles.has(puzzle) { diary.jar[tray] = cookies.cutter }
+      puzzles.add(puzzle)
+      tray.number += 1
+    }
+  }
+
+  tab = open_tab("/")
+  tab.store(:local, "diary", json.encode(diary))
+  tab.reload()
+  expect tab.is_visible("Cookie jar, 400")
+  expect Serving.all.map(serving => follow(tab, serving.title))
+    == ["Nibble no. 173", "Snack no. 127", "Feast no. 105", "Giant no. 102"]
 }
