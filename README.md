@@ -100,6 +100,7 @@ These edges were left to the programmer:
 - If the player has made no mistake, icing a cookie's own squares is never refused on a bare chip or an open stamp. That it's never refused on a settled stamp, and that it makes no mistake, are only tested.
 - A cutter that's all or part of a solution's is never refused as one that "doesn't fit on this chip", whatever is stamped or cut, and even with Dough on the cherry's square. What gets the blame instead is only tested.
 - *Stamp others* settles just those bare chips and open stamps where one way fits, in that way. It changes nothing else but the marks under their waiting squares, which then match the slab. That those squares do join the cutter, and what follows if that makes another cookie whole, are only tested. It changes nothing at all if some stamp is red, or some bare chip has no way. If the player has made no mistake, neither happens, and it adds no wrong stamp or mark. A stamp is red if in each of its ways it has a square on the wrong topping, or crosses a seam, a cut or another stamp.
+- A link never passes over a tray that you've begun and not solved, or one whose *likeness* differs from that of every tray in the jar. A likeness is the picture of a tray's cookies that the page compares. *Next tray* and *Previous tray* never pass over a solved tray, and the other links never stop at one. Unless it has found 1,000 trays to pass over, a link never stops at an untouched, unsolved tray that has the likeness and the cutter of one of its size in the jar. That the same likeness means the same puzzle, and that the same puzzle has the same likeness and cutter, are only tested.
 - Turning or flipping keeps neighboring squares together, and placing a square on the slab can be undone exactly.
 
 The proofs stop at site/src/rules, and take the rules as `Division.divides` states them. "No mistake" means that the cuts, marks and stamps all agree with one solution, so an open stamp has its true way, and only its own squares wait. The proofs about borders, icing and open stamps take it as given that a cookie's size is the slab's squares divided by its chips. The proofs say nothing about a call that panics, as one would with coordinates that overflow 64 bits.
@@ -108,6 +109,8 @@ The proofs stop at site/src/rules, and take the rules as `Division.divides` stat
 
 - That `Division.divides` says what the brief does, that the setter succeeds, and that every seam is needed. 51 trays are compared with a plain solver that knows nothing of cutters.
 - That an address stays the same puzzle. 226 trays are pinned with their seams, including very large numbers. The page itself is checked at six addresses, and on a game in its saved form.
+- That likenesses tell just which trays are the same puzzle. Every pair among the first hundred of each size is compared with a plain model, and so is each link from 200 trays, with random jars and work. That a link gives up only after 1,000 repeats *in a row* is tried with a smaller limit.
+- That a full jar leaves the page quick. slow/full_jar.py solves a hundred trays of each size and times the page, and the gate doesn't run it. That jar adds about 0.3 seconds to opening, 0.1 to the move that solves a tray, and under 0.02 to any other. Opening slows as the jar grows, since the sizes' buttons bake each repeat that they pass over.
 - That the page asks the proved checks about the right work, and shows and saves what they return. The check for a solved slab is also compared with the plain solver, on every way of cutting one small slab and on near misses in 25 trays.
 - That the tally and the burnt piece agree with that check. This is tried on every rival that the seams rule out, in 64 trays.
 - Icing, turning a stamp and copying borders, and that stamps draw all the borders that they should. On random work with no mistake, copying borders adds none, and icing a cookie's own squares keeps every mark.
@@ -132,6 +135,7 @@ The proofs stop at site/src/rules, and take the rules as `Division.divides` stat
 | rules/baker, tray | Inventing slabs. A change here, or in which seams the setter picks, changes what links and saved games mean |
 | rules/work, sketch, stamp, moves, pieces, diary | What the player has done, and whether it's right |
 | rules/piece_proofs, stamp_proofs | What "cut out" and "no mistake" mean, and the lemmas about them |
+| rules/likeness, repeats, repeat_proofs | Which trays are the same puzzle, and where links lead |
 | rules/deduction, hints | Hints |
 | game, hand, knife, stamping, cursor | The page's state, and its gestures |
 | art/ and the rest | The views |

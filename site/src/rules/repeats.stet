@@ -1,10 +1,11 @@
 // Where a link to another tray leads, as it passes over the puzzles that have been solved.
 import ./diary { Diary, Keepsake }
 import ./likeness { Likeness, likeness_of, likeness_of_cutter }
+import ./repeat_proofs { has_puzzle, is_twin, leads_to }
 import ./tray { Tray }
 
 // The baker knows only so many puzzles. Once they're all solved, a search would never end.
-const most_repeats_in_a_row = 1000
+pub const most_repeats_in_a_row = 1000
 
 pub table Link | step: Int | stops_at_solved: Bool {
   unsolved     | 1         | false
@@ -24,8 +25,20 @@ pub fn Route.find(
   jar: Map<Tray, Keepsake>,
   most_in_a_row: Int = most_repeats_in_a_row,
 ) -> Route {
+  claim leads_to(result.end, result.twins, from, link, jar)
+  claim if result.end.has_address() {
+    if jar.has(result.end) {
+      link.stops_at_solved
+    } else {
+      result.twins.size >= most_in_a_row or not has_puzzle(jar, result.end)
+    }
+  }
+
   var solved = Solved(jar), twins = List<Tray>(), next = from, in_a_row = 0
   while next.has_address() {
+    invariant leads_to(next, twins, from, link, jar) and in_a_row <= twins.size
+    invariant solved.is_of(jar)
+
     if jar.has(next) {
       if link.stops_at_solved { break }
       in_a_row = 0
@@ -47,20 +60,37 @@ pub fn Route.destination(self, diary: Diary) -> Tray {
 
 // The puzzles in a jar. One is baked only when a tray turns up with its cutter, and only once.
 type Solved { cutters: Map<Tray, Likeness>, baked: Map<Tray, Likeness> = Map() }
+  claim every tray, puzzle in @baked { puzzle == likeness_of(tray.cookies()) }
+
+spec fn Solved.is_of(self, jar: Map<Tray, Keepsake>) -> Bool {
+  every tray: Tray {
+    @cutters.get(tray) == jar.get(tray).map(cutter => likeness_of_cutter(cutter))
+  }
+}
 
 fn Solved.new(jar: Map<Tray, Keepsake>) -> Solved {
+  claim result.is_of(jar)
+
   var cutters = Map<Tray, Likeness>()
   for tray, cutter in jar { cutters[tray] = likeness_of_cutter(cutter) }
   Solved { cutters }
 }
 
 fn Solved.has_puzzle_of(edit self, tray: Tray) -> Bool {
+  claim identical(@cutters, old @cutters)
+  claim result == any other, cutter in @cutters { is_twin(tray, other, cutter) }
+
   if @cutters.is_empty() { return false }
   cookies = tray.cookies()
   (cutter, puzzle) = (likeness_of_cutter(cookies.cutter), likeness_of(cookies))
   for other, its_cutter in @cutters {
+    invariant every tried, tried_cutter in @cutters {
+      _rest.has(tried) or not is_twin(tray, tried, tried_cutter)
+    }
+
     if its_cutter != cutter { continue }
     if not @baked.has(other) { @baked[other] = likeness_of(other.cookies()) }
+    prove is_twin(tray, other, its_cutter) == (@baked[other] == puzzle)
     if @baked[other] == puzzle { return true }
   }
 
