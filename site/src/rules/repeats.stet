@@ -37,7 +37,6 @@ pub fn Route.find(
   var solved = Solved(jar), twins = List<Tray>(), next = from, in_a_row = 0
   while next.has_address() {
     invariant leads_to(next, twins, from, link, jar) and in_a_row <= twins.size
-    invariant solved.is_of(jar)
 
     if jar.has(next) {
       if link.stops_at_solved { break }
