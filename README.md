@@ -110,7 +110,7 @@ The proofs stop at site/src/rules, and take the rules as `Division.divides` stat
 - That `Division.divides` says what the brief does, that the setter succeeds, and that every seam is needed. 51 trays are compared with a plain solver that knows nothing of cutters.
 - That an address stays the same puzzle. 226 trays are pinned with their seams, including very large numbers. The page itself is checked at six addresses, and on a game in its saved form.
 - That likenesses tell just which trays are the same puzzle. Every pair among the first hundred of each size is compared with a plain model, and so is each link from 200 trays, with random jars and work. That a link gives up only after 1,000 repeats *in a row* is tried with a smaller limit.
-- That a full jar leaves the page quick. slow/full_jar.py solves a hundred trays of each size and times the page, and the gate doesn't run it. That jar adds about 0.3 seconds to opening, 0.1 to the move that solves a tray, and under 0.02 to any other. Opening slows as the jar grows, since the sizes' buttons bake each repeat that they pass over.
+- That a full jar leaves the page quick. slow/full_jar.py solves a hundred trays of each size and times the page, and the gate doesn't run it. That jar adds about 0.3 seconds to opening, 0.1 to the move that solves a tray, and under 0.02 to any other. Opening slows as the jar grows, since the sizes' buttons bake each repeat that they pass over: with 500 different Nibbles it took over a second, and with 700 about four.
 - That the page asks the proved checks about the right work, and shows and saves what they return. The check for a solved slab is also compared with the plain solver, on every way of cutting one small slab and on near misses in 25 trays.
 - That the tally and the burnt piece agree with that check. This is tried on every rival that the seams rule out, in 64 trays.
 - Icing, turning a stamp and copying borders, and that stamps draw all the borders that they should. On random work with no mistake, copying borders adds none, and icing a cookie's own squares keeps every mark.
