@@ -92,18 +92,38 @@ These edges were left to the programmer:
 
 ## What's proved
 
-- A `Puzzle` can't exist unless its answer keeps rules 1 and 2, with no seam through a cookie, and no other cutter or division does too. Both are checked on every tray as it's set. The search behind that check is proved to miss no rival, whatever its cutter.
-- The check for a solved slab says yes just when the borders part it into the cookies of some solution: no two stick together, and none falls apart. Cutting around each cookie is always enough.
-- Every cut and seam between two neighboring squares is a border, and with no stamps nothing else is. If the player has made no mistake, no border runs through a cookie, whether the stamps are open or settled.
-- The player's cutter always has its chip and at most seven squares, and no square is both in it and ruled out. A mark is refused only if it's on the chip, is too far from it, or puts dough or the cherry in a full cutter, and then it changes nothing. One that's accepted is there afterward and changes no other, except that a cherry leaves its old square.
-- A way that's said to fit a chip puts each square on its own topping, waiting squares included, and crosses no seam, no cut and nothing that another stamp shows. Working out what a stamp shows is only tested. If the player has made no mistake, the cookie's true orientation is always among those ways, whether or not the cherry is placed. So where only one fits, it's the right one.
-- If the player has made no mistake, icing a cookie's own squares is never refused on a bare chip or an open stamp. That it's never refused on a settled stamp, and that it makes no mistake, are only tested.
-- A cutter that's all or part of a solution's is never refused as one that "doesn't fit on this chip", whatever is stamped or cut, and even with Dough on the cherry's square. What gets the blame instead is only tested.
-- *Stamp others* settles just those bare chips and open stamps where one way fits, in that way. It changes nothing else but the marks under their waiting squares, which then match the slab. That those squares do join the cutter, and what follows if that makes another cookie whole, are only tested. It changes nothing at all if some stamp is red, or some bare chip has no way. If the player has made no mistake, neither happens, and it adds no wrong stamp or mark. A stamp is red if in each of its ways it has a square on the wrong topping, or crosses a seam, a cut or another stamp.
-- A link never passes over a tray that you've begun and not solved, or one whose *likeness* differs from that of every tray in the jar. A likeness is the picture of a tray's cookies that the page compares. *Next tray* and *Previous tray* never pass over a solved tray, and the other links never stop at one. Unless it has found 1,000 trays to pass over, a link never stops at an untouched, unsolved tray that has the likeness and the cutter of one of its size in the jar. That the same likeness means the same puzzle, and that the same puzzle has the same likeness and cutter, are only tested.
-- Turning or flipping keeps neighboring squares together, and placing a square on the slab can be undone exactly.
+The proofs cover the rules in site/src/rules. That the page calls them properly, and shows and saves what they return, is only tested. Below, *no mistake* means that your cuts, marks and stamps all agree with the solution. An open stamp agrees if its true way is one of its ways, and only its own squares wait.
 
-The proofs stop at site/src/rules, and take the rules as `Division.divides` states them. "No mistake" means that the cuts, marks and stamps all agree with one solution, so an open stamp has its true way, and only its own squares wait. The proofs about borders, icing and open stamps take it as given that a cookie's size is the slab's squares divided by its chips. The proofs say nothing about a call that panics, as one would with coordinates that overflow 64 bits.
+**The puzzle**
+
+- Every tray has just one solution. It keeps rules 1 and 2, and no seam runs through a cookie. This is checked on each tray as it's set, by a search that's proved to miss no other cutter or division.
+- A slab counts as solved just when its borders part it into the solution's cookies: no two stick together, and none falls apart. Cutting around each cookie is always enough.
+- Every cut and seam is a border, and with no stamps nothing else is. If you've made no mistake, no border runs through a cookie.
+
+**The cutter**
+
+- Your cutter always has its chip and at most seven squares, and no square is both in it and marked *Not here*.
+- A mark is refused only if it's on the chip, is too far from it, or puts dough or the cherry in a full cutter. A refused mark changes nothing.
+- An accepted mark changes only its own square, except that a cherry leaves its old one. But if it makes a cookie with waiting squares whole, they join the cutter too, even over *Not here*, and other stamps may reopen. That part is only tested.
+- Turning or flipping the cutter keeps neighboring squares together, and each square of a stamp maps back to its own square of the cutter.
+
+**Stamps**
+
+- A way that's said to fit a chip puts each square on its own topping, waiting squares included. It crosses no seam, no cut and nothing that another stamp shows. A stamp with no such way is red. Working out what a stamp shows is only tested.
+- If you've made no mistake, no stamp is red, and a cookie's true way always fits. So where only one way fits, it's the right one.
+- If you've made no mistake, icing a cookie's own squares is never refused on a bare chip or an open stamp. That it's never refused on a settled stamp, and that it makes no mistake, are only tested.
+- The message line never says that a right cutter, or part of one, "doesn't fit on this chip". That holds whatever is stamped or cut, and even with Dough on the cherry's square. What it blames instead is only tested. The label under *Stamp it* can still read "Doesn't fit this chip", for that Dough or for an open stamp with no way left.
+- *Stamp others* changes nothing if a stamp is red, or a bare chip has no way that fits. Otherwise it settles just those bare chips and open stamps where one way fits. It changes no cut, and no mark except to match their waiting squares. If you've made no mistake, it's never refused and makes none. That the waiting squares do join the cutter, and what follows if that makes another cookie whole, are only tested.
+
+**Links to other trays**
+
+The page takes two trays for the same puzzle if they have the same *likeness*, which is a picture of their cookies. That this finds just the trays that are the same puzzle is only tested.
+
+- A link passes over a tray that isn't in your jar only if it has no work on it, and has the likeness of one that is.
+- *Next tray* and *Previous tray* never pass over a tray that's in your jar. *Bake another tray* and the sizes' buttons never stop at one, even if you've started it over.
+- A link never stops at a repeat whose likeness and cutter match a tray of its size in your jar, unless it has already found 1,000 to pass over.
+
+The proofs take it as given that `Division.divides` states rules 1 and 2, and that a cookie's size is the slab's squares divided by its chips. They say nothing about a call that panics, as one would with coordinates that overflow 64 bits.
 
 ## What's only tested
 
