@@ -1,5 +1,6 @@
-// On a phone, the whole slab and the message line stay in sight, whichever control is used.
-import test_tabs { BoundingBox, BrowserTab, css, open_blank_tab, open_tab, role, wait }
+// The whole slab and the message line stay in sight, whichever control is used. A tablet or a
+// laptop counts as a large phone here.
+import test_tabs { BoundingBox, BrowserTab, css, open_blank_tab, role, wait }
 import ./player { click_at, drag_along, status, tally, whole_but_undecided }
 
 with test_tabs
@@ -11,8 +12,10 @@ const sideways = [(844, 390), (932, 430), (800, 300), (667, 375), (568, 320)]
 
 data Phone { tab: BrowserTab, width: Int, height: Int }
 
-fn open_phone(address: Str, width: Int, height: Int) -> Phone {
-  tab = open_tab(address)
+fn open_phone(address: Str, width: Int, height: Int, has_touch: Bool = false) -> Phone {
+  tab = open_blank_tab()
+  if has_touch { tab.add_touch_screen() }
+  tab.visit(address)
   tab.resize(width, height)
   Phone { tab, width, height }
 }
@@ -36,6 +39,13 @@ fn Phone.play(self, control: Str) {
   @expect_slab_in_sight()
 }
 
+// The drawing of Giant no. 3 is 13 squares each way, with its margin.
+fn Phone.giant_square_width(self) -> F64 {
+  expect @tab.attribute(css("#board"), "viewBox") == "-1 -1 13 13"
+  board = @tab.bounding_box(css("#board"))
+  min(board.width, board.height) / 13.0
+}
+
 test "upright, Stamp others solves the slab in plain sight" {
   phone = open_phone("/", 390, 800)
   drag_along(phone.tab, [(2.0, 0.0), (1.0, 0.0), (1.0, 1.0), (1.0, 0.0), (2.0, 0.0), (3.0, 0.0)])
@@ -52,10 +62,25 @@ test "upright, a Giant stays in sight of the panel, with squares at least 24 pix
     phone.play(control)
   }
 
-  // The drawing is 13 squares each way, with its margin.
-  expect phone.tab.attribute(css("#board"), "viewBox") == "-1 -1 13 13"
-  board = phone.tab.bounding_box(css("#board"))
-  expect min(board.width, board.height) / 13.0 >= 24.0
+  expect phone.giant_square_width() >= 24.0
+}
+
+test "on a laptop or a tablet, a Giant and its message are on the screen together" {
+  set_time_limit(2m)
+  (width, height, least) =
+    each((1280, 551, 24.0), (1024, 600, 24.0), (960, 540, 24.0), (1280, 800, 43.0))
+  laptop = open_phone("/?size=giant&tray=3", width, height, has_touch: each(false, true))
+  for control in ["Hint", "Stamp others"] {
+    laptop.play(control)
+    expect laptop.giant_square_width() >= least
+  }
+}
+
+test "on an upright tablet, all of the first message can be read" {
+  tablet = open_phone("/", 834, 1100)
+  expect status(tablet.tab)
+    == "Drag from a chip over the squares that must be in its cookie, or drag along the lines to cut."
+  tablet.expect_slab_in_sight()
 }
 
 test "sideways, a hint's rings and its text are on the screen together" {
