@@ -1,4 +1,4 @@
-"""Opens the built site in Chromium, for what a page test can't see, which is colors."""
+"""Opens the built site in Chromium, for what a page test can't see, such as colors."""
 import contextlib
 import functools
 import http.server
@@ -51,15 +51,15 @@ class Tab:
             assert time.monotonic() < deadline, f"never true: {condition}"
             time.sleep(0.02)
 
-    def start_game(self, scheme, width, height):
-        """Opens Nibble no. 1 with nothing saved. At two pixels to one, thin letters show their color."""
+    def start_game(self, scheme, width, height, address="/"):
+        """Opens a tray with nothing saved. At two pixels to one, thin letters show their color."""
         self.call("Page.navigate", url="about:blank")
         self.wait_for("location.href == 'about:blank'")
         self.call("Storage.clearDataForOrigin", origin=self.origin, storageTypes="all")
         media = {"prefers-color-scheme": scheme, "prefers-reduced-motion": "reduce"}
         self.call("Emulation.setEmulatedMedia", features=[{"name": n, "value": v} for n, v in media.items()])
         self.call("Emulation.setDeviceMetricsOverride", width=width, height=height, deviceScaleFactor=2, mobile=False)
-        self.call("Page.navigate", url=self.origin)
+        self.call("Page.navigate", url=self.origin + address)
         self.wait_for("document.querySelector('#board')")
         self.root = self.call("DOM.getDocument")["root"]["nodeId"]
 
