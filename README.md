@@ -6,7 +6,7 @@ It's a web page of HTML and SVG, written in Stet. Stet's pages are experimental,
 
     stet run --watch    # serves the page, and needs Node 22.15 or later
     stet test           # runs the tests, many of which need Chromium
-    stet test --scripts # checks the buttons' colors too, and needs Python 3.10 or later
+    stet test --scripts # checks the colors and the layout too, and needs Python 3.10 or later
     stet prove          # proves the claims
     stet release        # writes the site to site/dist
 
@@ -87,8 +87,8 @@ These edges were left to the programmer:
 - *Start over* doesn't ask first. *Undo* brings the work back, but only until a reload or a change of tray.
 - A save that can't be read isn't recovered. If any of it is damaged, the page starts with no work and an empty jar, and doesn't say so.
 - Every button that can be pressed is easy to read, in light and dark mode and in the dialogs. Its words have a contrast of at least 4.5 to 1, or its icon 3 to 1. The squares of the cutter's grid are blank until they're marked.
-- On a phone, the whole slab and the message line stay on the screen, uncovered, while any move is made. Upright, they stick to the top and the controls scroll under them. Sideways, they fill the left and the controls scroll on the right. Nothing scrolls sideways.
-- Upright, at 360 by 640 or more, the squares of Giant no. 3 are at least 24 pixels wide. A wider slab or a smaller window gets smaller squares, so that the slab stays whole.
+- On a phone, a tablet or a laptop, the whole slab and the message line stay on the screen, uncovered, while any move is made. On an upright phone, they stick to the top and the controls scroll under them. Sideways, and in any wide window that's at most 640 pixels high, they fill the left and the controls scroll on the right. In a window over 832 by 640, only the side panel scrolls. Nothing scrolls sideways.
+- The squares of Giant no. 3 are at least 24 pixels wide upright from 360 by 640, and in any window from 960 by 540. From 1280 by 800 they're at least 43. A wider slab or a smaller window gets smaller squares, so that the slab stays whole.
 
 ## What's proved
 

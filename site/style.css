@@ -40,7 +40,7 @@ body { background: var(--tablecloth) }
 
 main { display: grid; grid-template-columns: minmax(0, 1fr) 21.5rem; gap: 1.5rem }
 
-.counter { display: grid; grid-template: auto minmax(20rem, 1fr) auto / minmax(0, 1fr); gap: 0.6rem }
+.counter { display: grid; grid-template: auto minmax(0, 1fr) auto / minmax(0, 1fr); gap: 0.4rem }
 .counter > header { display: flex; flex-wrap: wrap; align-items: center; justify-content: space-between }
 .tools { display: flex; gap: 0.3rem }
 .tray-title { display: flex; align-items: center }
@@ -79,7 +79,16 @@ main { display: grid; grid-template-columns: minmax(0, 1fr) 21.5rem; gap: 1.5rem
 .leaflet { width: min(42rem, 100vw - 1.5rem); max-width: none; border-radius: 20px; background: var(--paper) }
 .leaflet h2 { font-family: var(--font-heading); font-size: 1.4rem }
 
-@media (max-width: 52rem), (max-height: 32rem) {
+/* In a large window the page itself never scrolls, though the panel may. */
+@media (width > 52rem) and (height > 40rem) {
+  .kitchen { height: 100dvh }
+  .panel { overflow-y: auto }
+
+  /* A wider one would reach across to the slab. */
+  [role="tooltip"] { max-width: 13rem }
+}
+
+@media (max-width: 52rem), (max-height: 40rem) {
   .kitchen { gap: 0.5rem; padding: 0.5rem }
   .servings { order: 1; width: 100% }
   .servings a { padding-inline: 0 }
@@ -113,8 +122,8 @@ main { display: grid; grid-template-columns: minmax(0, 1fr) 21.5rem; gap: 1.5rem
   :is(.counter > header, .panel) * { scroll-margin-top: calc(var(--stage-height) + 0.5rem) }
 }
 
-/* On a phone that's sideways, they fill the left side, and everything else scrolls past on the right. */
-@media (orientation: landscape) and (width >= 34rem) and ((max-width: 52rem) or (max-height: 32rem)) {
+/* On a phone that's sideways, or in any short window, they fill the left side, and everything else scrolls past on the right. */
+@media (orientation: landscape) and (width >= 34rem) and ((max-width: 52rem) or (max-height: 40rem)) {
   .kitchen { grid-template: auto auto 1fr / minmax(0, 1fr) min(24rem, 53%) }
   .stage { position: sticky; top: 0.5rem; grid-area: 1 / 1 / -1; height: calc(100dvh - 1rem) }
   .masthead h1 { font-size: 1.05rem }

@@ -40,7 +40,7 @@ def windows(widths, heights):
 
 def least_square(width, height):
     """How wide README.md says that the squares of Giant no. 3 are."""
-    limits = [(1280, 800, 43), (960, 540, 24), (360, 640, 24)]
+    limits = [(1280, 800, 43), (960, 540, 24)] + ([(360, 640, 24)] if height >= width else [])
     return next((square for across, down, square in limits if width >= across and height >= down), 0)
 
 
@@ -52,7 +52,7 @@ def faults_in(tab, sizes):
             yield f"{width} by {height}: {'; '.join(faults)}"
 
 
-SIZES = windows((320, 479), (380, 1000)) + windows((568, 1920), (320, 1400))
+SIZES = windows((320, 479), (380, 1000)) + windows((568, 1920), (320, 1400)) + windows((960, 1280), (540, 800))
 
 faults = []
 with open_tab() as tab:

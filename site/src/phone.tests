@@ -9,6 +9,7 @@ with test_tabs
 // on a split screen.
 const upright = [(390, 800), (390, 664), (430, 932), (360, 640), (340, 700), (320, 520), (390, 380)]
 const sideways = [(844, 390), (932, 430), (800, 300), (667, 375), (568, 320)]
+const large = [(1280, 551), (900, 641), (834, 1100)]
 
 data Phone { tab: BrowserTab, width: Int, height: Int }
 
@@ -95,7 +96,7 @@ fn on_each_phone(address: Str, has_touch: Bool, check: fn(Phone)) {
   tab = open_blank_tab()
   if has_touch { tab.add_touch_screen() }
   tab.visit(address)
-  for (width, height) in upright[..] + sideways {
+  for (width, height) in upright[..] + sideways + large {
     tab.resize(width, height)
     check(Phone { tab, width, height })
   }

@@ -13,7 +13,7 @@
 p { flex: 1; max-height: 100%; margin: 0; overflow-y: auto; font-size: 0.98rem; line-height: 1.3 }
 .tally { color: var(--muted-foreground); font-weight: 600; text-align: center }
 
-@media (max-width: 52rem), (max-height: 32rem) {
+@media (max-width: 64rem), (max-height: 32rem) {
   .status-line { container-type: inline-size; gap: 0.5rem; height: 4.5rem; padding-inline: 0.75rem }
   p { font-size: clamp(0.75rem, 4.5cqi, 0.85rem) }
   .tally { width: 3.4rem; font-size: 0.8rem }

@@ -1,5 +1,6 @@
 // The tray's buttons, and the keyboard's shortcuts.
 import icons { Icon }
+import viewport
 import widgets/shortcuts { Command }
 import ./rules/work { Work }
 import ./game
@@ -30,11 +31,21 @@ pub fn press(event: KeyEvent) {
 }
 
 pub view Toolbar() {
+  var tip_side = "bottom"
+
+  // A tooltip opens away from the slab, which is under these buttons only in a wide window.
+  task follow_the_layout {
+    restart on viewport.width
+
+    @tip_side = if Window.matches_media("(width > 52rem)") { "top" } else { "bottom" }
+  }
+
   <div class="tools">
     <button
       class="icon"
       aria-label="Undo"
       data-tip="Undo"
+      data-tip-side={@tip_side}
       disabled={not game.history.can_undo()}
       on.click={game.undo_move()}
     >
@@ -44,6 +55,7 @@ pub view Toolbar() {
       class="icon"
       aria-label="Redo"
       data-tip="Redo"
+      data-tip-side={@tip_side}
       disabled={not game.history.can_redo()}
       on.click={game.redo_move()}
     >
@@ -53,6 +65,7 @@ pub view Toolbar() {
       class="icon"
       aria-label="Start over"
       data-tip="Start over"
+      data-tip-side={@tip_side}
       disabled={game.work == Work {}}
       on.click={game.start_over()}
     >
