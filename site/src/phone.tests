@@ -91,6 +91,18 @@ test "sideways, a hint's rings and its text are on the screen together" {
   phone.play("Stamp others")
 }
 
+test "sideways and zoomed in, the slab is on the left, and large enough to play" {
+  (width, height, least) = each((534, 265, 11.0), (480, 220, 8.0))
+  phone = open_phone("/?size=giant&tray=3", width, height, has_touch: true)
+  for control in ["Hint", "Not here", "Stamp others"] {
+    phone.tab.click(control)
+    (tray, panel) = (phone.tab.bounding_box(css(".tray")), phone.tab.bounding_box(css(".panel")))
+    expect phone.shows(tray) and tray.x + tray.width <= panel.x
+    expect phone.giant_square_width() >= least
+    expect not phone.tab.overflows_horizontally(css("html, .panel, .servings"))
+  }
+}
+
 // A touch screen makes the buttons and their words larger.
 fn on_each_phone(address: Str, has_touch: Bool, check: fn(Phone)) {
   tab = open_blank_tab()
