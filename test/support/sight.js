@@ -9,7 +9,7 @@ function isWhollyInSight(element) {
 
 function scrolls(element, size) { return element[`scroll${size}`] > element[`client${size}`] }
 
-function faultsOfSight({ messages, leastSquare }) {
+function faultsOfSight({ leastSquare, isSideways, messages }) {
   const [tray, line, words] = [".tray", ".status-line", ".status-line p"].map(it => document.querySelector(it))
   const faults = new Set()
 
@@ -24,6 +24,9 @@ function faultsOfSight({ messages, leastSquare }) {
   for (const part of document.querySelectorAll("html, .panel, .servings, .status-line, .brushes, .actions")) {
     if (scrolls(part, "Width")) faults.add(`${part.className || "the page"} overflows sideways`)
   }
+
+  const panel = document.querySelector(".panel").getBoundingClientRect()
+  if (isSideways && tray.getBoundingClientRect().right > panel.left) faults.add("the slab isn't on the left")
 
   const square = tray.querySelector("svg").getScreenCTM().a
   if (square < leastSquare) faults.add(`the squares are ${square.toFixed(1)} wide`)
