@@ -88,7 +88,15 @@ These edges were left to the programmer:
 - A save that can't be read isn't recovered. If any of it is damaged, the page starts with no work and an empty jar, and doesn't say so.
 - Every button that can be pressed is easy to read, in light and dark mode and in the dialogs. Its words have a contrast of at least 4.5 to 1, or its icon 3 to 1. The squares of the cutter's grid are blank until they're marked.
 - On a phone, a tablet or a laptop, the whole slab and the message line stay on the screen, uncovered, while any move is made. On an upright phone, they stick to the top and the controls scroll under them. Sideways, and in any wide window that's at most 640 pixels high, they fill the left and the controls scroll on the right. In a window over 832 by 640, only the side panel scrolls. Nothing scrolls sideways.
-- The squares of Giant no. 3 are at least 24 pixels wide upright from 360 by 640, and in any window from 960 by 540. From 1280 by 800 they're at least 43. A wider slab or a smaller window gets smaller squares, so that the slab stays whole.
+- That holds down to these sizes, in CSS pixels. A window under 480 wide counts as upright.
+
+  | The browser's font | Upright | Sideways |
+  |-|-|-|
+  | 16, as usual | 320 by 380 | 480 by 220 |
+  | Up to 24 | 390 by 664 | 667 by 331 |
+
+  A long message may scroll inside its line only if the font is enlarged, or the window is both under 568 wide and under 320 high.
+- With the usual font, the squares of Giant no. 3 are at least 8 pixels wide from 480 by 220, 11 from 534 by 265, 24 from 960 by 540 or upright from 360 by 640, and 43 from 1280 by 800. With a font up to 24, they're at least 11 from 667 by 331. A wider slab or a smaller window gets smaller squares, so that the slab stays whole.
 
 ## What's proved
 
@@ -144,7 +152,7 @@ The proofs take it as given that `Division.divides` states rules 1 and 2, and th
 - All that the page draws and does: the pointer, touch, keys, undo, saving and a second tab.
 - That no message asks you to add to a whole cutter, which is tried with random cutters, in one piece or several, and random stamps and moves on 16 trays, and with the hints of 192 games. What copying says of the cutter is checked on random work too.
 - That the buttons can be read. A page test can't see colors, so test/buttons.py reads them from screenshots of each screen.
-- That the slab stays in sight on a phone, which is tried in twelve sizes of window.
+- That the slab and the message line stay in sight. Moves are made in some twenty sizes of window. test/in_sight.py scrolls to the controls and measures every message in some 450 more, with a mouse and with touch, and with the font at 16, 20 and 24.
 
 ## The code
 

@@ -33,7 +33,7 @@ body { background: var(--tablecloth) }
 .masthead h1 { margin: 0; font-size: clamp(1.05rem, 2.4vw, 1.7rem); letter-spacing: -0.02em }
 .masthead em { white-space: nowrap; color: var(--primary-text) }
 
-.servings { display: flex; padding: 3px; border: 1px solid var(--paper-edge); border-radius: 2rem; background: var(--paper) }
+.servings { display: flex; flex-wrap: wrap; padding: 3px; border: 1px solid var(--paper-edge); border-radius: 2rem; background: var(--paper) }
 .servings a { flex: 1; padding: 0.4rem 1rem; border-radius: 2rem; color: inherit; font-weight: 600; text-align: center; text-decoration: none }
 .servings a:hover { background: var(--cloth) }
 .servings a[aria-current] { background: var(--primary); color: var(--primary-foreground) }
@@ -100,13 +100,16 @@ main { display: grid; grid-template-columns: minmax(0, 1fr) 21.5rem; gap: 1.5rem
 }
 
 /* On a phone that's upright, the slab and its message stick to the top, and the controls slide under them. */
-@media (max-width: 52rem) and (orientation: portrait), (width < 34rem) {
+@media (max-width: 52rem) and (orientation: portrait), (width < 480px) {
   .kitchen { display: flex; flex-direction: column }
   .counter > header, .panel { order: 1 }
 
   /* The stage leaves 21rem for the controls, but not at the cost of a Giant's 24-pixel squares.
      It always leaves room for the masthead. */
-  main { --stage-height: min(var(--slab-shape) * 96vw + 6rem, max(100svh - 21rem, 26.25rem), 100svh - 7rem) }
+  main { --stage-height: min(var(--slab-shape) * 96vw + 6rem, max(100svh - 21rem, 26.25rem), 100svh - var(--masthead-room, 7rem)) }
+
+  /* With a large font, the masthead wraps. */
+  @media (width < 20rem) { main { --masthead-room: 10.5rem } }
 
   .stage {
     position: sticky;
@@ -122,8 +125,9 @@ main { display: grid; grid-template-columns: minmax(0, 1fr) 21.5rem; gap: 1.5rem
   :is(.counter > header, .panel) * { scroll-margin-top: calc(var(--stage-height) + 0.5rem) }
 }
 
-/* On a phone that's sideways, or in any short window, they fill the left side, and everything else scrolls past on the right. */
-@media (orientation: landscape) and (width >= 34rem) and ((max-width: 52rem) or (max-height: 40rem)) {
+/* On a phone that's sideways, or in any short window, they fill the left side, and everything else scrolls past on the right.
+   The least width is in pixels, since a larger font leaves even less height to stack them in. */
+@media (orientation: landscape) and (width >= 480px) and ((max-width: 52rem) or (max-height: 40rem)) {
   .kitchen { grid-template: auto auto 1fr / minmax(0, 1fr) min(24rem, 53%) }
   .stage { position: sticky; top: 0.5rem; grid-area: 1 / 1 / -1; height: calc(100dvh - 1rem) }
   .masthead h1 { font-size: 1.05rem }

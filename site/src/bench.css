@@ -22,6 +22,6 @@
 .steel-shadow { fill: none; stroke: #00000030; stroke-width: 0.2 }
 .steel-shine { fill: none; stroke: #e6eef1; stroke-width: 0.05 }
 
-.brushes { display: flex; width: 100% }
+.brushes { display: flex; flex-wrap: wrap; width: 100% }
 .brushes button { flex: 1; gap: 0.3rem; padding-inline: 0.3rem; white-space: nowrap }
 .brushes svg { width: 1.15rem; height: 1.15rem }

@@ -18,3 +18,8 @@ p { flex: 1; max-height: 100%; margin: 0; overflow-y: auto; font-size: 0.98rem; 
   p { font-size: clamp(0.75rem, 4.5cqi, 0.85rem) }
   .tally { width: 3.4rem; font-size: 0.8rem }
 }
+
+/* Beside the controls of a narrow window, a message takes more lines. */
+@media (orientation: landscape) and (480px <= width < 568px) and (height >= 320px) {
+  .status-line { height: 7rem }
+}

@@ -7,5 +7,5 @@
 .way[aria-pressed="true"] { border-color: var(--primary-text); box-shadow: 0 0 0 2px var(--primary-text) }
 .shape { fill: #efc583; stroke: #c98a42; stroke-width: 0.08 }
 
-.actions { display: grid; grid-template-columns: 1fr 1fr; gap: 0.4rem }
-.actions button { min-height: 2.5rem; padding-inline: 0.4rem }
+.actions { display: flex; flex-wrap: wrap; gap: 0.4rem }
+.actions button { flex: 1; min-height: 2.5rem; padding-inline: 0.4rem }

@@ -13,8 +13,10 @@ function faultsOfSight({ leastSquare, isSideways, messages }) {
   const [tray, line, words] = [".tray", ".status-line", ".status-line p"].map(it => document.querySelector(it))
   const faults = new Set()
 
-  // Down the page and back up, since a control may come into view at either edge.
-  for (const control of [...pressable(), ...pressable().reverse()]) {
+  // Down the page and back up, since a control may come into view at either edge. The first and the
+  // last of the cutter's squares stand for them all.
+  const controls = pressable().filter(it => !it.matches(".cells :not(:first-of-type, :last-of-type)"))
+  for (const control of [...controls, ...controls.toReversed()]) {
     control.scrollIntoView({ block: "nearest" })
     if (!isInView(control)) faults.add("a control can't be reached")
     if (!isWhollyInSight(tray)) faults.add("the slab is out of sight")
