@@ -1,6 +1,9 @@
 // A refusal is true of what's on the screen.
-import test_tabs { BrowserTab, open_tab }
-import ./player { click_at, drag_along, hold_along, is_waiting, square_count, status }
+import random
+import test_tabs { BrowserTab, css, open_tab }
+import ./player { click_at, drag_along, hold_along, is_waiting, square_count, status, store_work }
+import ./rules/careful { open_work }
+import ./rules/tray { Tray }
 
 with test_tabs
 
@@ -38,4 +41,39 @@ test "a drag that has filled its cookie hasn't filled the cutter until it's let 
   tab = open_tab("/")
   hold_along(tab, [(1.0, 2.0), (2.0, 2.0), (0.0, 2.0), (0.0, 1.0), (1.0, 1.0)])
   expect square_count(tab) == "1 of 4 squares" and status(tab) != full
+}
+
+test "wherever a drag wanders, what's said of room is true at each step, and after it" {
+  set_time_limit(4m)
+  tray = Tray { serving: :nibble, number: each(1, 28) }
+  puzzle = tray.puzzle()
+  slab = puzzle.slab
+  var rng = random.new(tray.number), seen = Set<Text>()
+  tab = open_tab("/?size=nibble&tray={tray.number}")
+  for _ in 0..30 {
+    store_work(tab, tray, open_work(puzzle, edit rng))
+    if tab.is_disabled("Hint") { continue }
+    chip = slab.chips()[rng.below(4)]
+    var square = chip
+    hold_along(tab, [(F64(chip.x), F64(chip.y))])
+    for step in 0..=6 {
+      // It keeps mostly to its own cookie, so as to fill it.
+      near = square.neighbors().filter(it => puzzle.answer.chip_of(it) == chip or rng.chance(0.3))
+      square = near.get(rng.below(max(1, near.size))) else square
+      if step < 6 {
+        tab.point_at(css("#board"), F64(square.x), F64(square.y))
+      } else {
+        tab.pointer_up()
+      }
+
+      line = status(tab)
+      seen.add(line)
+      if line == full { expect square_count(tab) == "4 of 4 squares" }
+      if line == no_room {
+        expect tab.count(css(".stamp[data-chip='{chip.x},{chip.y}'] .waiting")) == 1
+      }
+    }
+  }
+
+  expect seen.has(full) and seen.has(no_room)
 }

@@ -37,6 +37,9 @@ pub fn ice(edit work: Work, slab: Slab, chip: Square, squares: [Square]) {
     every solution: Division { not is_true_icing(old work, slab, solution, chip, squares) }
   }
 
+  // Nobody is told to take a square from a cutter that's short of one.
+  claim if fails :full and squares.size == 1 { (old work).sketch.size() >= slab.cookie_size() }
+
   if work.pose_at(chip) is some(pose) { return spread(edit work, slab, pose, squares) }
   choices = work.choices_at(chip)
   var iced = Stamp { ..choices, ways: work.ways_at(slab, chip) }
