@@ -79,6 +79,7 @@ These edges were left to the programmer:
   On an open stamp, the first two go by its own ways, and after them the line says that none of its ways fits.
 - When no way is lit under *Stamp it*, the label reads "Blocked on this chip" if another stamp or a cut gets the blame, and otherwise "Doesn't fit this chip".
 - While any stamp is red, *Stamp others* changes nothing, leaves nothing to undo, and says to turn that stamp or change the cutter. This comes before all its other messages. It trusts a wrong stamp that fits.
+- A refusal is true of what's on the screen. When a cookie has no room for a square, the line says that the cutter has all its squares only if the panel shows that too. Otherwise it blames the cookie's waiting icing, or else the icing of a drag that's still held. During a drag, the reason follows what the slab shows, and it goes if the drag is interrupted.
 - A click on a seam does nothing, and a drag of a square or more is never taken for a click.
 - Copying a cut-out cookie never takes a square from the cutter, and is refused if the cutter sticks out of it. *Copy borders* is also refused while a seam or a cut runs through the stamp, in every one of its ways.
 - Hints take back as little as they can. The cutter may be held any way up, so they go by the way that leaves the fewest marks and stamps to take back, one each, and in a tie the fewest marks. Wrong cuts go first, then marks, and then stamps. If a mark is cleared while all the marks are right for another way up, the hint says that it doesn't suit the stamps, and not that it was wrong.
@@ -121,6 +122,7 @@ The proofs cover the rules in site/src/rules. That the page calls them properly,
 - If you've made no mistake, no stamp is red, and a cookie's true way always fits. So where only one way fits, it's the right one.
 - If you've made no mistake, icing a cookie's own squares is never refused on a bare chip or an open stamp. That it's never refused on a settled stamp, and that it makes no mistake, are only tested.
 - The message line never says that a right cutter, or part of one, "doesn't fit on this chip". That holds whatever is stamped or cut, and even with Dough on the cherry's square. What it blames instead is only tested. The label under *Stamp it* can still read "Doesn't fit this chip", for that Dough or for an open stamp with no way left.
+- When a click or a step of a drag is refused, the cutter is said to have all its squares only if it has. A step of a drag blames waiting icing only if some waits on that cookie. That the other refusals are true is only tested.
 - *Stamp others* changes nothing if a stamp is red, or a bare chip has no way that fits. Otherwise it settles just those bare chips and open stamps where one way fits. It changes no cut, and no mark except to match their waiting squares. If you've made no mistake, it's never refused and makes none. That the waiting squares do join the cutter, and what follows if that makes another cookie whole, are only tested.
 
 **Links to other trays**
@@ -146,6 +148,7 @@ The proofs take it as given that `Division.divides` states rules 1 and 2, and th
 - That open stamps keep the rules above. Icing, free choices, whole cookies, borders and red stamps are compared with a plain model, and *Copy borders* with what each way would copy, on right and wrong work in 27 trays.
 - That *Stamp others* is held up just when a stamp is drawn red, which is tried on random work in four trays.
 - That the line blames the right thing when the cutter can't go on a chip. Clicks, drags and *Stamp others* are compared with a plain model, on spoiled work in four trays. On an open stamp it's tried only by example.
+- That a refusal is true. Each reason for refusing a square or a cut-out cookie is checked on right and wrong work in 27 trays, and what's said of room is read beside the panel at each step of 60 random drags.
 - That no move leaves work which the page would set aside when it reads it back.
 - That hints never make a wrong step, lead out of any mess, and give true reasons. A plain model tries every possibility behind each reason, in 976 games. A hint with new words fails that test until site/src/rules/reasons.tests can check it.
 - That hints take back no more than they must. What they take is counted in 360 games whose cutter and stamps are muddled, in 240 with open stamps, and in generated messes, and compared with what each way up would need.

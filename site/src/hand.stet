@@ -20,13 +20,30 @@ const click_radius = 1.0
 
 pub type Target = line(Edge) | square(Square)
 type Tool = knife(Stroke) | icing(chip: Square, trail: List<Square>)
-data Drag { pointer: Int, start: Point, tool: Tool, has_moved: Bool = false }
+
+// `refused` is the last square that the icing couldn't spread to.
+data Drag {
+  pointer: Int,
+  start: Point,
+  tool: Tool,
+  has_moved: Bool = false,
+  refused: Square? = none,
+}
 
 var drag: Drag? = none
 pub var hovered: Target? = none
 
 // The work as it would be if the drag were let go now.
 pub live draft = drafted()
+
+// The reason follows the draft, so that it stays true as the drag goes on.
+pub live refusal = if @drag is some(drag)
+    and drag.tool is :icing(chip, _)
+    and drag.refused is some(square) {
+  some(moves.why_refused(game.work, @draft, game.slab, chip, square))
+} else {
+  none
+}
 
 // A drag makes sense only for the work that it began on.
 task drop_stale_drag {
@@ -80,10 +97,10 @@ pub fn move(pointer: Int, point: Point) {
   }
 
   if held.pointer != pointer { return }
-  var tool = held.tool
+  var tool = held.tool, refused = held.refused
   match edit tool {
     :knife(stroke) => stroke.extend_to(point)
-    :icing(chip, trail) => extend_trail(chip, edit trail, point)
+    :icing(chip, trail) => extend_trail(chip, edit trail, edit refused, point)
   }
 
   // Refused icing, or a knife that meets no corner, goes nowhere but mustn't be taken for a click.
@@ -92,11 +109,11 @@ pub fn move(pointer: Int, point: Point) {
     :icing(_, _) => point.square() != held.start.square()
   }
 
-  if tool != held.tool or has_left_start { @drag = Drag { ..held, tool, has_moved: true } }
+  if tool != held.tool or has_left_start { @drag = Drag { ..held, tool, refused, has_moved: true } }
 }
 
 // A trail may double back on itself, since that's how to draw a cookie that branches.
-fn extend_trail(chip: Square, edit trail: List<Square>, point: Point) {
+fn extend_trail(chip: Square, edit trail: List<Square>, edit refused: Square?, point: Point) {
   goal = point.square()
   if trail.last() == goal or point.off_center() > icing_radius { return }
 
@@ -104,8 +121,9 @@ fn extend_trail(chip: Square, edit trail: List<Square>, point: Point) {
   while trail.last() is some(last) and last.direction_to(goal) is some(direction) {
     longer = copy trail + [last.step(direction)]
     var trial = copy game.work
-    moves.ice(edit trial, game.slab, chip, longer) catch refusal {
-      return game.say(refusal.message)
+    moves.ice(edit trial, game.slab, chip, longer) catch _ {
+      refused = last.step(direction)
+      return
     }
 
     trail = longer
@@ -116,6 +134,7 @@ pub fn release(pointer: Int) {
   ended = @drag else return
   if ended.pointer != pointer { return }
   has_effect = @draft != game.work
+  if @refusal is some(refusal) and not has_effect { game.say(refusal.message) }
   @drag = none
   if not ended.has_moved { return tap(target_at(ended.start)) }
   if not has_effect { return }

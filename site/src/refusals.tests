@@ -9,6 +9,7 @@ with test_tabs
 
 const full = "The cutter has all its squares. Take one away first."
 const no_room = "With its waiting icing, this cookie has no room for that square."
+const filled_by_drag = "With the icing from this drag, this cookie has no room for that square."
 
 fn leave_no_room_on_nibble_28() -> BrowserTab {
   tab = open_tab("/?size=nibble&tray=28")
@@ -40,7 +41,21 @@ test "a cutter that has all its squares is still said to" {
 test "a drag that has filled its cookie hasn't filled the cutter until it's let go" {
   tab = open_tab("/")
   hold_along(tab, [(1.0, 2.0), (2.0, 2.0), (0.0, 2.0), (0.0, 1.0), (1.0, 1.0)])
-  expect square_count(tab) == "1 of 4 squares" and status(tab) != full
+  expect square_count(tab) == "1 of 4 squares"
+  expect status(tab) == filled_by_drag
+}
+
+test "a refusal follows its drag, and goes if the drag is interrupted" {
+  tab = leave_no_room_on_nibble_28()
+  tab.finger_down(css("#board"), 1.0, 2.0)
+  tab.finger_move(css("#board"), 2.0, 2.0)
+  expect status(tab) == no_room
+
+  // Going over the cookie's own squares lets its icing join the cutter.
+  for y in [2.0, 1.0] { tab.finger_move(css("#board"), 1.0, y) }
+  expect tab.count(css(".waiting")) == 0 and status(tab) == filled_by_drag
+  tab.cancel_touch()
+  expect status(tab).ends_with("that icing waits to join the cutter.")
 }
 
 test "wherever a drag wanders, what's said of room is true at each step, and after it" {
@@ -57,8 +72,9 @@ test "wherever a drag wanders, what's said of room is true at each step, and aft
     var square = chip
     hold_along(tab, [(F64(chip.x), F64(chip.y))])
     for step in 0..=6 {
-      // It keeps mostly to its own cookie, so as to fill it.
-      near = square.neighbors().filter(it => puzzle.answer.chip_of(it) == chip or rng.chance(0.3))
+      // It keeps mostly to its own cookie, so as to fill it, and never goes far off the slab.
+      near = square.neighbors()
+        .filter(it => puzzle.answer.chip_of(it) == chip or slab.has(square) and rng.chance(0.3))
       square = near.get(rng.below(max(1, near.size))) else square
       if step < 6 {
         tab.point_at(css("#board"), F64(square.x), F64(square.y))
@@ -68,12 +84,12 @@ test "wherever a drag wanders, what's said of room is true at each step, and aft
 
       line = status(tab)
       seen.add(line)
-      if line == full { expect square_count(tab) == "4 of 4 squares" }
-      if line == no_room {
-        expect tab.count(css(".stamp[data-chip='{chip.x},{chip.y}'] .waiting")) == 1
-      }
+      expect line != full or square_count(tab) == "4 of 4 squares"
+      expect line != no_room
+        or tab.count(css(".stamp[data-chip='{chip.x},{chip.y}'] .waiting")) == 1
+      expect line != filled_by_drag or step < 6
     }
   }
 
-  expect seen.has(full) and seen.has(no_room)
+  expect seen.has(full) and seen.has(filled_by_drag)
 }

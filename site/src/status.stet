@@ -1,5 +1,6 @@
 // The line under the tray, which says how it's going.
 import ./game
+import ./hand
 import ./rules/pieces { all_match }
 import ./stamping
 
@@ -14,6 +15,7 @@ pub view Status() {
 
 fn advice() -> Text {
   if game.is_solved { return "Every cookie matches, toppings and all." }
+  if hand.refusal is some(refusal) { return refusal.message }
   if game.notice is some(notice) { return notice.text }
   work = game.work
   if not work.misfits(game.slab).is_empty() {

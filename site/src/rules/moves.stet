@@ -26,7 +26,7 @@ pub fn play(edit work: Work, slab: Slab, move: fn(edit Work) fails Refusal) {
 }
 
 // Adds squares of the slab to a chip's cookie. A chip that isn't settled keeps every way that fits
-// with them.
+// with them. A refusal speaks of the work as it was, so a drag has to ask `why_refused` itself.
 pub fn ice(edit work: Work, slab: Slab, chip: Square, squares: [Square]) {
   claim if fails :no_fit and slab.chips().has(chip) {
     every solution: Division { not has_right_shape(old work.sketch.cutter, slab, solution) }
@@ -59,7 +59,7 @@ pub fn ice(edit work: Work, slab: Slab, chip: Square, squares: [Square]) {
     ways = work.fitting_ways(slab, trial)
     if ways.is_empty() {
       proof stamp_proofs.true_icing_leaves_a_way(work, slab, chip, squares, trial)
-      fail why_refused(work, slab, iced, square)
+      fail why_refused(work, work, slab, chip, square)
     }
 
     iced = Stamp { chip, ways, waiting }
@@ -105,13 +105,28 @@ fn reopen(edit work: Work, slab: Slab, chip: Square, shown: [Square]) {
   if not ways.is_empty() { work.put(Stamp { chip, ways }) }
 }
 
-// Why a square leaves no way, when those before it left some. This goes by the first of those.
-fn why_refused(take work: Work, slab: Slab, iced: Stamp, square: Square) -> Refusal {
-  take_in(edit work, slab, iced)
-  way = iced.ways[0]
-  if obstacle(work, slab, way, square) is some(refusal) { return refusal }
+// Why a cookie can't take a square, going by what's on the screen. The panel shows `work`, and the
+// slab shows `draft`, which differs only during a drag.
+pub fn why_refused(work: Work, draft: Work, slab: Slab, chip: Square, square: Square) -> Refusal {
+  claim if result == :full { work.sketch.size() == slab.cookie_size() }
+  claim if result == :no_room {
+    draft.open_stamps.get(chip) is some(it) and not it.waiting.is_empty()
+  }
+
+  claim if result == :no_fit and slab.chips().has(chip) {
+    every solution: Division { not has_right_shape(work.sketch.cutter, slab, solution) }
+  }
+
+  if not work.stamps.has(chip) and work.ways_at(slab, chip).is_empty() {
+    return why_stranded(work, slab, chip)
+  }
+
+  stamp = draft.stamp_at(chip) else draft.choices_at(chip)
+  way = draft.fitting_ways(slab, stamp).first() else stamp.ways[0]
+  if obstacle(draft, slab, way, square) is some(refusal) { return refusal }
   if way.offset_of(square).distance() >= slab.cookie_size() { return :too_far }
-  if work.has_whole_cutter(slab) { :full } else { :no_room }
+  if work.has_whole_cutter(slab) { return :full }
+  if stamp.waiting.is_empty() { :filled_by_drag } else { :no_room }
 }
 
 // Makes the cutter just like a cookie that has been cut out, without taking any square away.
@@ -124,6 +139,11 @@ pub fn copy_cookie(edit work: Work, slab: Slab, chip: Square, squares: [Square])
   if ways.is_empty() { fail why_stranded(work, slab, chip) }
   if not ways.any(way => work.sketch.cutter.cookie(way).all(square => squares.has(square))) {
     fail Refusal.sticks_out
+  }
+
+  // A nick may lie between two squares that aren't iced yet, where `why_refused` wouldn't look.
+  if work.cuts.any(cut => squares.has(cut.first) and squares.has(cut.second)) {
+    fail Refusal.border
   }
 
   ice(edit work, slab, chip, squares)
@@ -160,7 +180,11 @@ pub fn why_stranded(work: Work, slab: Slab, chip: Square) -> Refusal {
 
 // Ices a settled stamp. This never turns it, even if it's a misfit.
 fn spread(edit work: Work, slab: Slab, pose: Pose, squares: [Square]) {
-  for square in squares {
+  claim if fails :full and squares.size == 1 { (old work).sketch.size() >= slab.cookie_size() }
+
+  for at, square in squares {
+    invariant at > 0 or identical(work, old work)
+
     if work.sketch.cutter.covers(pose, square) { continue }
     if obstacle(work, slab, pose, square) is some(refusal) { fail refusal }
     is_cherry = slab.toppings.get(square) == :cherry

@@ -13,6 +13,7 @@ pub table Refusal | message: Str {
   too_far         | "That's too far from the chip to be in the same cookie."
   full            | "The cutter has all its squares. Take one away first."
   no_room         | "With its waiting icing, this cookie has no room for that square."
+  filled_by_drag  | "With the icing from this drag, this cookie has no room for that square."
   off_slab        | "There's no dough there."
   second_chip     | "A cookie has only one chip."
   second_cherry   | "A cookie has only one cherry."
