@@ -1,6 +1,11 @@
 // What happens to a message when another cookie is picked.
-import test_tabs { css, open_tab }
-import ./player { click_at, drag_along, mark_cutter, status, way_count }
+import random { Rng }
+import test_tabs { BrowserTab, css, open_tab }
+import ./player { click_at, drag_along, mark_cutter, saved_work, status, store_work, way_count }
+import ./rules/careful { open_work, slip }
+import ./rules/grid { Direction, Square }
+import ./rules/slab { Slab }
+import ./rules/tray { Tray }
 import ./stamping { icing_waits }
 
 with test_tabs
@@ -30,4 +35,65 @@ test "another stamp is said to be in the way only while the blocked chip is pick
   expect way_count(tab) == "Fits this chip 4 ways"
   expect status(tab)
     == "The burnt piece can't make whole cookies. Each needs 4 squares, one chip and one cherry."
+}
+
+// How each message begins that isn't about a cookie. Any other is, unless it's a hint.
+const outlasts_a_pick: List<Text> = [
+  "Stamped ",
+  "Every chip has a stamp",
+  "A stamp with a red edge",
+  "The cutter is whole",
+  "The cutter still fits",
+  "To ice a square",
+]
+
+fn wander(tab: BrowserTab, slab: Slab, edit cursor: Square, edit rng: Rng) {
+  direction = Direction.all[rng.below(4)]
+  tab.press_in(css("#board"), direction.name)
+  if slab.has(cursor.step(direction)) { cursor = cursor.step(direction) }
+}
+
+fn is_picked(tab: BrowserTab, chip: Square) -> Bool {
+  tab.count(css(".selected[cx='{chip.x}'][cy='{chip.y}']")) == 1
+}
+
+test "whatever was said of one cookie, picking another brings back the usual advice" {
+  set_time_limit(4m)
+  tray = Tray { serving: :nibble, number: each(1, 3, 28) }
+  puzzle = tray.puzzle()
+  slab = puzzle.slab
+  var rng = random.new(tray.number), cursor = slab.chips()[0], replaced = Set<Text>()
+  tab = open_tab("/?size=nibble&tray={tray.number}")
+  for _ in 0..60 {
+    var work = open_work(puzzle, edit rng)
+    if rng.chance(0.5) { slip(edit work, slab, edit rng) }
+    store_work(tab, tray, work)
+    if tab.is_disabled("Hint") { continue }
+
+    // These are a click, Copy borders, Stamp others and Hint.
+    key = ["enter", "enter", "c", "s", "h"][rng.below(5)]
+    wander(tab, slab, edit cursor, edit rng)
+    tab.press(key)
+    if tab.is_disabled("Hint") or tab.is_disabled("Start over") { continue }
+    said = status(tab)
+    while not slab.chips().has(cursor) or is_picked(tab, cursor) {
+      wander(tab, slab, edit cursor, edit rng)
+    }
+
+    tab.press(
+      if saved_work(tab, tray).open_stamps.has(cursor) and rng.chance(0.5) { "enter" } else { "p" }
+    )
+    line = status(tab)
+    expect is_picked(tab, cursor)
+    if key == "h" or outlasts_a_pick.any(start => said.starts_with(start)) {
+      expect line == said
+    } else {
+      // This leaves the work and the pick as they were, with no message.
+      for control in ["Start over", "Undo"] { tab.click(control) }
+      expect line == status(tab)
+      if line != said { replaced.add(said) }
+    }
+  }
+
+  expect replaced.size >= 4
 }
