@@ -84,6 +84,7 @@ These edges were left to the programmer:
 - Copying a cut-out cookie never takes a square from the cutter, and is refused if the cutter sticks out of it. *Copy borders* is also refused while a seam or a cut runs through the stamp, in every one of its ways.
 - Hints take back as little as they can. The cutter may be held any way up, so they go by the way that leaves the fewest marks and stamps to take back, one each, and in a tie the fewest marks. Wrong cuts go first, then marks, and then stamps. If a mark is cleared while all the marks are right for another way up, the hint says that it doesn't suit the stamps, and not that it was wrong.
 - A hint's reason is true of the work as it stands, taking the player's *Not here* marks as given. If a mark or a stamp leaves two different places for the cherry, the hint that picks one is a peek, even if both are the same distance from the chip.
+- A message about one cookie goes when you pick another, by pointer or by key, and the line gives its usual advice. That includes any refusal of a move on that cookie. A hint and its rings stay until your next move, and so does a message about the whole slab or from the cutter's panel.
 - A message about a move goes when another tab changes the same tray, and so do the steps of *Undo* and *Redo*. A move on another tray leaves them alone.
 - *Start over* doesn't ask first. *Undo* brings the work back, but only until a reload or a change of tray.
 - A save that can't be read isn't recovered. If any of it is damaged, the page starts with no work and an empty jar, and doesn't say so.
@@ -149,6 +150,7 @@ The proofs take it as given that `Division.divides` states rules 1 and 2, and th
 - That *Stamp others* is held up just when a stamp is drawn red, which is tried on random work in four trays.
 - That the line blames the right thing when the cutter can't go on a chip. Clicks, drags and *Stamp others* are compared with a plain model, on spoiled work in four trays. On an open stamp it's tried only by example.
 - That a refusal is true. Each reason for refusing a square or a cut-out cookie is checked on right and wrong work in 27 trays, and what's said of room is read beside the panel at each step of 60 random drags.
+- That a message about one cookie goes when another is picked, which is tried after random moves on three trays.
 - That no move leaves work which the page would set aside when it reads it back.
 - That hints never make a wrong step, lead out of any mess, and give true reasons. A plain model tries every possibility behind each reason, in 976 games. A hint with new words fails that test until site/src/rules/reasons.tests can check it.
 - That hints take back no more than they must. What they take is counted in 360 games whose cutter and stamps are muddled, in 240 with open stamps, and in generated messes, and compared with what each way up would need.

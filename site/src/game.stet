@@ -39,8 +39,9 @@ pub live is_solved = are_solution(@borders, @puzzle)
 pub live burnt_piece =
   @pieces.filter(piece => piece.is_spoiled(@slab)).min_by(piece => piece.squares.size)
 
-// What the page has to say about the last move, such as why it was refused.
-pub data Notice { text: Text, about: Work, spotlight: List<Square> = [] }
+// What the page has to say about the last move, such as why it was refused. If that's about one
+// cookie, `chip` says which.
+pub data Notice { text: Text, about: Work, chip: Square? = none, spotlight: List<Square> = [] }
 
 var last_notice: Notice? = none
 
@@ -59,10 +60,11 @@ fn drop_stale_history() {
   if @work != @own_work { @history.clear() }
 }
 
-// Every move goes through here. One that's refused changes nothing.
-pub fn change(move: fn(edit Work) fails Refusal) {
+// Every move goes through here. One that's refused changes nothing. A move on one cookie gives its
+// chip.
+pub fn change(move: fn(edit Work) fails Refusal, chip: Square? = none) {
   var changed = @work
-  moves.play(edit changed, @slab, move) catch refusal { return say(refusal.message) }
+  moves.play(edit changed, @slab, move) catch refusal { return say(refusal.message, chip: chip) }
   step_to(changed)
 }
 
@@ -97,7 +99,11 @@ fn save(take changed: Work) {
   })
 }
 
-pub fn say(text: Str) { @last_notice = Notice { text, about: @work } }
+pub fn say(text: Str, chip: Square? = none) { @last_notice = Notice { text, about: @work, chip } }
+
+pub fn drop_notice_of_other_cookie(picked: Square) {
+  if @last_notice?.chip is some(chip) and chip != picked { @last_notice = none }
+}
 
 pub fn take_hint() {
   hint = hint_for(@work, @puzzle) else return

@@ -134,7 +134,10 @@ pub fn release(pointer: Int) {
   ended = @drag else return
   if ended.pointer != pointer { return }
   has_effect = @draft != game.work
-  if @refusal is some(refusal) and not has_effect { game.say(refusal.message) }
+  if @refusal is some(refusal) and not has_effect {
+    game.say(refusal.message, chip: stamping.selected)
+  }
+
   @drag = none
   if not ended.has_moved { return tap(target_at(ended.start)) }
   if not has_effect { return }

@@ -64,7 +64,7 @@ test "whatever was said of one cookie, picking another brings back the usual adv
   slab = puzzle.slab
   var rng = random.new(tray.number), cursor = slab.chips()[0], replaced = Set<Text>()
   tab = open_tab("/?size=nibble&tray={tray.number}")
-  for _ in 0..60 {
+  for _ in 0..120 {
     var work = open_work(puzzle, edit rng)
     if rng.chance(0.5) { slip(edit work, slab, edit rng) }
     store_work(tab, tray, work)
@@ -74,6 +74,7 @@ test "whatever was said of one cookie, picking another brings back the usual adv
     key = ["enter", "enter", "c", "s", "h"][rng.below(5)]
     wander(tab, slab, edit cursor, edit rng)
     tab.press(key)
+    if rng.chance(0.5) and not tab.is_disabled("Hint") { tab.press(key) }
     if tab.is_disabled("Hint") or tab.is_disabled("Start over") { continue }
     said = status(tab)
     while not slab.chips().has(cursor) or is_picked(tab, cursor) {

@@ -14,7 +14,11 @@ task forget_old_tray {
   @selected = none
 }
 
-pub fn select(chip: Square) { @selected = chip }
+// Every pick goes through here, so that "this cookie" in a message is always the picked one.
+pub fn select(chip: Square) {
+  @selected = chip
+  game.drop_notice_of_other_cookie(chip)
+}
 
 // The chip of the cookie that a square is in, as far as the stamps say.
 pub fn cookie_at(square: Square) -> Square? {
@@ -26,8 +30,8 @@ pub fn tap(square: Square) {
   if game.slab.toppings.get(square) == :chip {
     tap_chip(square)
   } else if game.work.stamps_over(square).min_by(it => not it.waiting.has(square)) is some(stamp) {
-    @selected = stamp.chip
-    game.change(work => moves.scrape(edit work, game.slab, stamp, square))
+    select(stamp.chip)
+    game.change(work => moves.scrape(edit work, game.slab, stamp, square), chip: stamp.chip)
   } else if @selected is some(chip) and square.neighbors().any(next => cookie_at(next) == chip) {
     ice(chip, [square])
   } else if game.slab.has(square) {
@@ -39,8 +43,10 @@ pub const icing_waits =
   "This cookie could still lie more than one way, so that icing waits to join the cutter."
 
 pub fn ice(chip: Square, squares: [Square]) {
-  game.change(work => moves.ice(edit work, game.slab, chip, squares))
-  if game.work.choices_at(chip).waiting.any(square => squares.has(square)) { game.say(icing_waits) }
+  game.change(work => moves.ice(edit work, game.slab, chip, squares), chip: chip)
+  if game.work.choices_at(chip).waiting.any(square => squares.has(square)) {
+    game.say(icing_waits, chip: chip)
+  }
 }
 
 table advice_for(reach: Reach) -> Str {
@@ -52,15 +58,15 @@ table advice_for(reach: Reach) -> Str {
 fn tap_chip(chip: Square) {
   was_selected = @selected == chip
   is_stamped = game.work.stamp_at(chip) is not none
-  @selected = chip
+  select(chip)
 
   // Picking a cookie mustn't undo the work of orienting it, or lose its waiting icing.
   lies_wrongly = game.work.stamps.has(chip) and game.work.misfits(game.slab).has(chip)
   if is_stamped and not was_selected and not lies_wrongly { return }
   if not is_stamped and moves.cut_out_around(game.work, game.slab, chip) is some(squares) {
-    game.change(work => moves.copy_cookie(edit work, game.slab, chip, squares))
+    game.change(work => moves.copy_cookie(edit work, game.slab, chip, squares), chip: chip)
   } else {
-    game.change(work => moves.turn(edit work, game.slab, chip))
+    game.change(work => moves.turn(edit work, game.slab, chip), chip: chip)
   }
 }
 
@@ -75,14 +81,15 @@ pub fn toggle(pose: Pose) {
 pub fn copy_borders() {
   stamp = @selected_stamp else return
   before = game.work
-  game.change(work => moves.copy_borders(edit work, game.slab, stamp.chip))
+  game.change(work => moves.copy_borders(edit work, game.slab, stamp.chip), chip: stamp.chip)
   if game.work != before or game.notice is not none { return }
   game.say(
     if stamp.is_open() {
       "The cutter already has all the borders that hold whichever way this cookie lies."
     } else {
       "The cutter already has all of this cookie's borders."
-    }
+    },
+    chip: stamp.chip,
   )
 }
 
@@ -94,8 +101,8 @@ pub fn stamp_known() {
     )
     :no_bare_chips => game.say("Every chip has a stamp already.")
     :stranded(chip) => {
-      @selected = chip
-      game.say(moves.why_stranded(game.work, game.slab, chip).message)
+      select(chip)
+      game.say(moves.why_stranded(game.work, game.slab, chip).message, chip: chip)
     }
     :undecided => game.say(
       if game.work.has_whole_cutter(game.slab) {
