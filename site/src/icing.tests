@@ -1,11 +1,11 @@
-// Icing never guesses which way a cookie lies. These play Nibble no. 1.
+// Icing never guesses which way a cookie lies. Most of these play Nibble no. 1.
 import test_tabs { BrowserTab, css, open_tab }
 import ./player {
   chosen_way, click_at, cut_out_c, drag_along, is_iced, is_waiting, open_count, red_stamp_first,
   saved_work, square_count, stamp_count, status, store_work, way_count,
 }
 import ./rules/grid { Offset, Square }
-import ./rules/tray { first_tray }
+import ./rules/tray { Tray, first_tray }
 
 with test_tabs
 
@@ -183,6 +183,34 @@ test "a cookie stops waiting if the cutter grows until it's whole, in the same s
   expect open_count(tab) == 1 and red_count(tab) == 0 and tab.is_visible("1 left, 1 up: Dough")
   tab.click("Undo")
   expect saved_work(tab, first_tray) == work
+}
+
+type Obstacle = cut | stamp
+
+test "a cookie that became whole while it was red settles as soon as it isn't, in the same step" {
+  tray = Tray { serving: :nibble, number: 51 }
+  tab = open_tab("/?size=nibble&tray=51")
+  player.mark_cutter(tab, [], "1 right")
+  click_at(tab, 3.0, 2.0)
+  drag(tab, [(0, 2), (1, 2)])
+  obstacle = each(Obstacle.cut, Obstacle.stamp)
+  if obstacle == :cut {
+    click_at(tab, 0.5, 2.0)
+  } else {
+    click_at(tab, 1.0, 1.0)
+    tab.click("Turned right, doesn't fit")
+  }
+
+  tab.click("2 left")
+  before = saved_work(tab, tray)
+  if obstacle == :cut { click_at(tab, 0.5, 2.0) } else { tab.click(css(".way[aria-pressed=true]")) }
+  expect tab.count(css(".waiting")) == 0
+  expect saved_work(tab, tray).stamps.get(Square(0, 2)) == :right
+  expect square_count(tab) == "4 of 4 squares" and tab.is_visible("1 up: Dough")
+  tab.click("Undo")
+  expect saved_work(tab, tray) == before
+    and before.cuts.size == if obstacle == :cut { 1 } else { 0 }
+  expect tab.count(css(".waiting")) == 1 and square_count(tab) == "3 of 4 squares"
 }
 
 test "a square stops waiting once the cutter covers it in every way" {
