@@ -12,6 +12,15 @@ import ./work { Work }
 
 // Makes a move. If that adds to the cutter, every stamp grows, which may end some squares' wait.
 pub fn play(edit work: Work, slab: Slab, move: fn(edit Work) fails Refusal) {
+  // Whatever the move, it leaves no square waiting on a cookie that's iced whole and isn't red.
+  claim if succeeds and work != old work {
+    every stamp in work.all_stamps() {
+      stamp.waiting.is_empty()
+        or stamp.squares(work.sketch.cutter).size != slab.cookie_size()
+        or work.misfits(slab).has(stamp.chip)
+    }
+  }
+
   before = copy work.sketch.cutter
   move(edit work)
   if work.sketch.cutter == before or work.sketch.size() < before.squares.size { return }

@@ -2,6 +2,7 @@
 import random { Rng }
 import ./careful { careful_work, cut_around, open_slip, open_work, slip }
 import ./grid { Edge, Offset, Square }
+import ./hints { Step }
 import ./moves
 import ./pose { Pose }
 import ./puzzle { Puzzle }
@@ -147,6 +148,42 @@ test "icing a chip that isn't settled does what the model does" {
   })
 
   expect Outcome.all.all(outcome => (seen.get(outcome) else 0) >= 50)
+}
+
+// The chips of the cookies that are iced whole and aren't red, but have a square that waits.
+fn whole_but_waiting(work: Work, slab: Slab) -> List<Square> {
+  shape = shape_of(work)
+  slab.chips().filter(
+    chip => not waiting_on(chip, work).is_empty()
+      and shown_on(chip, shape, work).size == slab.cookie_size()
+      and not ways_to_lie(shape, chip, work, slab).is_empty()
+  )
+}
+
+test "whatever is taken back, no cookie that's whole and isn't red goes on waiting" {
+  set_time_limit(4m)
+  var freed = 0
+  on_many_trays((start, puzzle, rng) => {
+    slab = puzzle.slab
+    var work = copy start
+    for _ in 0..2 { slip(edit work, slab, edit rng) }
+    if not whole_but_waiting(work, slab).is_empty() { return }
+    marked = (work.sketch.cutter.squares[1..] + work.sketch.gaps)
+    steps = work.cuts.map(cut => Step.mend(cut))
+      + marked.map(offset => Step.mark(offset, none))
+      + work.all_stamps().map(stamp => Step.lift(stamp.chip))
+    for step in steps {
+      var after = copy work
+      moves.play(edit after, slab, it => {
+        step.apply(edit it, slab)
+        freed += whole_but_waiting(it, slab).size
+      })
+
+      expect whole_but_waiting(after, slab).is_empty() and after.belongs_on(slab)
+    }
+  })
+
+  expect freed >= 20
 }
 
 // Whether the work, as it stands, bears out the reason why these squares can't be iced.
