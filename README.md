@@ -61,7 +61,7 @@ These edges were left to the programmer:
 - A way that isn't one of the stamp's own is unlit too. It can still be chosen, which drops the waiting squares. To lift an open stamp, choose any way twice.
 - The first click on an open stamp's chip only picks it, even if it's red. If none of its ways fits, the next drops its waiting squares, and turns it to a way that the cutter fits, its own first, or else lifts it.
 - A square that the cutter covers in all of a stamp's ways doesn't wait, even if they cover it with different squares. A click on it clears the one that the first way puts there. Taking off a waiting square brings back no ways.
-- If the cutter grows, by any move, until a cookie with waiting squares is whole and isn't red, that counts as icing it whole, in the same step of *Undo*.
+- If any move leaves a cookie with waiting squares whole and not red, that counts as icing it whole, in the same step of *Undo*. The move may grow the cutter, or end the cookie's being red. A save that already has such a cookie opens as it is, and settles at the next move that changes anything.
 - A way's borders count its waiting squares, so it ends all round if they and the cutter make a whole cookie.
 - A drag that's refused at its first step leaves an open stamp as it was, and gives a bare chip a stamp with every way that fits.
 - If a stamp has both a wrong waiting square and no true way, the hint speaks of the square.
@@ -82,7 +82,7 @@ These edges were left to the programmer:
 - A refusal is true of what's on the screen. When a cookie has no room for a square, the line says that the cutter has all its squares only if the panel shows that too. Otherwise it blames the cookie's waiting icing, or else the icing of a drag that's still held. During a drag, the reason follows what the slab shows, and it goes if the drag is interrupted.
 - A click on a seam does nothing, and a drag of a square or more is never taken for a click.
 - Copying a cut-out cookie never takes a square from the cutter, and is refused if the cutter sticks out of it. *Copy borders* is also refused while a seam or a cut runs through the stamp, in every one of its ways.
-- Hints take back as little as they can. The cutter may be held any way up, so they go by the way that leaves the fewest marks and stamps to take back, one each, and in a tie the fewest marks. Wrong cuts go first, then marks, and then stamps. If a mark is cleared while all the marks are right for another way up, the hint says that it doesn't suit the stamps, and not that it was wrong.
+- Hints take back as little as they can. The cutter may be held any way up, so they go by the way that leaves the fewest marks and stamps to take back, one each, and in a tie the fewest marks. Wrong cuts go first, then marks, and then stamps. If a mark is cleared while all the marks are right for another way up, the hint says that it doesn't suit the stamps, and not that it was wrong. If what a hint takes back lets a whole cookie settle, it does so even if it's wrong, and later hints go by the work as it then stands.
 - A hint's reason is true of the work as it stands, taking the player's *Not here* marks as given. If a mark or a stamp leaves two different places for the cherry, the hint that picks one is a peek, even if both are the same distance from the chip.
 - A message about one cookie goes when you pick another, by pointer or by key, and the line gives its usual advice. That includes any refusal of a move on that cookie. A hint and its rings stay until your next move, and so does a message about the whole slab or from the cutter's panel.
 - A message about a move goes when another tab changes the same tray, and so do the steps of *Undo* and *Redo*. A move on another tray leaves them alone.
@@ -114,17 +114,18 @@ The proofs cover the rules in site/src/rules. That the page calls them properly,
 
 - Your cutter always has its chip and at most seven squares, and no square is both in it and marked *Not here*.
 - A mark is refused only if it's on the chip, is too far from it, or puts dough or the cherry in a full cutter. A refused mark changes nothing.
-- An accepted mark changes only its own square, except that a cherry leaves its old one. But if it makes a cookie with waiting squares whole, they join the cutter too, even over *Not here*, and other stamps may reopen. That part is only tested.
+- An accepted mark changes only its own square, except that a cherry leaves its old one. But if it leaves a cookie with waiting squares whole and not red, they join the cutter too, even over *Not here*, and other stamps may reopen. That part is only tested.
 - Turning or flipping the cutter keeps neighboring squares together, and each square of a stamp maps back to its own square of the cutter.
 
 **Stamps**
 
 - A way that's said to fit a chip puts each square on its own topping, waiting squares included. It crosses no seam, no cut and nothing that another stamp shows. A stamp with no such way is red. Working out what a stamp shows is only tested.
+- After any move that changes the work, a cookie that's iced whole and isn't red has no waiting square. *Undo* and *Redo* just bring back earlier work. That its squares join the cutter, and in which way, is only tested.
 - If you've made no mistake, no stamp is red, and a cookie's true way always fits. So where only one way fits, it's the right one.
 - If you've made no mistake, icing a cookie's own squares is never refused on a bare chip or an open stamp. That it's never refused on a settled stamp, and that it makes no mistake, are only tested.
 - The message line never says that a right cutter, or part of one, "doesn't fit on this chip". That holds whatever is stamped or cut, and even with Dough on the cherry's square. What it blames instead is only tested. The label under *Stamp it* can still read "Doesn't fit this chip", for that Dough or for an open stamp with no way left.
 - When a click or a step of a drag is refused, the cutter is said to have all its squares only if it has. A step of a drag blames waiting icing only if some waits on that cookie. That the other refusals are true is only tested.
-- *Stamp others* changes nothing if a stamp is red, or a bare chip has no way that fits. Otherwise it settles just those bare chips and open stamps where one way fits. It changes no cut, and no mark except to match their waiting squares. If you've made no mistake, it's never refused and makes none. That the waiting squares do join the cutter, and what follows if that makes another cookie whole, are only tested.
+- *Stamp others* changes nothing if a stamp is red, or a bare chip has no way that fits. Otherwise it settles just those bare chips and open stamps where one way fits. It changes no cut, and no mark except to match their waiting squares. If you've made no mistake, it's never refused and makes none. That the waiting squares do join the cutter, and what follows if that leaves another cookie whole and not red, are only tested.
 
 **Links to other trays**
 
@@ -153,7 +154,7 @@ The proofs take it as given that `Division.divides` states rules 1 and 2, and th
 - That a message about one cookie goes when another is picked, which is tried after random moves on three trays.
 - That no move leaves work which the page would set aside when it reads it back.
 - That hints never make a wrong step, lead out of any mess, and give true reasons. A plain model tries every possibility behind each reason, in 976 games. A hint with new words fails that test until site/src/rules/reasons.tests can check it.
-- That hints take back no more than they must. What they take is counted in 360 games whose cutter and stamps are muddled, in 240 with open stamps, and in generated messes, and compared with what each way up would need.
+- That hints take back no more than they must. What they take is counted in 360 games whose cutter and stamps are muddled, in 240 with open stamps, and in generated messes, and compared with what each way up would need. If a whole cookie settles on the way, the count starts again.
 - All that the page draws and does: the pointer, touch, keys, undo, saving and a second tab.
 - That no message asks you to add to a whole cutter, which is tried with random cutters, in one piece or several, and random stamps and moves on 16 trays, and with the hints of 192 games. What copying says of the cutter is checked on random work too.
 - That the buttons can be read. A page test can't see colors, so test/buttons.py reads them from screenshots of each screen.

@@ -185,7 +185,7 @@ test "a cookie stops waiting if the cutter grows until it's whole, in the same s
   expect saved_work(tab, first_tray) == work
 }
 
-type Obstacle = cut | stamp
+type Remedy = mend | lift
 
 test "a cookie that became whole while it was red settles as soon as it isn't, in the same step" {
   tray = Tray { serving: :nibble, number: 51 }
@@ -193,24 +193,52 @@ test "a cookie that became whole while it was red settles as soon as it isn't, i
   player.mark_cutter(tab, [], "1 right")
   click_at(tab, 3.0, 2.0)
   drag(tab, [(0, 2), (1, 2)])
-  obstacle = each(Obstacle.cut, Obstacle.stamp)
-  if obstacle == :cut {
-    click_at(tab, 0.5, 2.0)
-  } else {
+  remedy = each(Remedy.mend, Remedy.lift)
+  if remedy == :lift {
     click_at(tab, 1.0, 1.0)
     tab.click("Turned right, doesn't fit")
+  } else {
+    click_at(tab, 0.5, 2.0)
   }
 
   tab.click("2 left")
   before = saved_work(tab, tray)
-  if obstacle == :cut { click_at(tab, 0.5, 2.0) } else { tab.click(css(".way[aria-pressed=true]")) }
+  match remedy {
+    :mend => click_at(tab, 0.5, 2.0)
+    :lift => tab.click(css(".way[aria-pressed=true]"))
+  }
+
   expect tab.count(css(".waiting")) == 0
   expect saved_work(tab, tray).stamps.get(Square(0, 2)) == :right
   expect square_count(tab) == "4 of 4 squares" and tab.is_visible("1 up: Dough")
   tab.click("Undo")
-  expect saved_work(tab, tray) == before
-    and before.cuts.size == if obstacle == :cut { 1 } else { 0 }
+  expect saved_work(tab, tray) == before and before.cuts.size == if remedy == :lift { 0 } else { 1 }
   expect tab.count(css(".waiting")) == 1 and square_count(tab) == "3 of 4 squares"
+}
+
+test "so does one whose cut is mended by a hint" {
+  tab = settle_a_upright()
+  drag(tab, [(1, 2), (2, 2)])
+  click_at(tab, 0.5, 2.0)
+  var work = saved_work(tab, first_tray)
+  work.open_stamps[Square(1, 2)].waiting = [Square(0, 2), Square(0, 1)]
+  store_work(tab, first_tray, work)
+  tab.click("Hint")
+  expect status(tab).ends_with("has been mended.") and tab.count(css(".waiting")) == 0
+  expect is_iced(tab, [(1, 2), (2, 2), (0, 2), (0, 1)])
+}
+
+test "a whole cookie that an older page left waiting opens as it was, and settles at the next move" {
+  tab = settle_a_upright()
+  drag(tab, [(1, 2), (2, 2)])
+  var work = saved_work(tab, first_tray)
+  work.open_stamps[Square(1, 2)].waiting = [Square(0, 2), Square(0, 1)]
+  store_work(tab, first_tray, work)
+  tab.reload()
+  click_at(tab, 1.0, 2.0)
+  expect is_waiting(tab, [(1, 2), (2, 2), (0, 2), (0, 1)])
+  click_at(tab, 4.5, 1.0)
+  expect tab.count(css(".waiting")) == 0 and square_count(tab) == "4 of 4 squares"
 }
 
 test "a square stops waiting once the cutter covers it in every way" {

@@ -7,7 +7,17 @@ import ./tray { Serving, Tray }
 fn hints_to_the_end(take work: Work, puzzle: Puzzle) -> List<Hint> {
   var hints = List<Hint>()
   while hint_for(work, puzzle) is some(hint) {
+    var unsettled = copy work
+    hint.step.apply(edit unsettled, puzzle.slab)
     moves.play(edit work, puzzle.slab, it => hint.step.apply(edit it, puzzle.slab))
+
+    // Taking something back may let a whole cookie settle, which changes what's left to take back.
+    // So that game is counted afresh, and this one goes on as if the cookie hadn't settled.
+    if loss_of(hint.step) is not none and work != unsettled {
+      _ = expect_least_taken_back(work, puzzle)
+      work = unsettled
+    }
+
     hints.push(hint)
     expect hints.size < 200
   }
@@ -32,15 +42,18 @@ test "hints solve a fresh tray without a wrong step, and mostly without peeking"
 
 type Loss = cut | mark | stamp
 
+fn loss_of(step: Step) -> Loss? {
+  match step {
+    :mend(_) => :cut
+    :mark(_, none) => :mark
+    :lift(_) => :stamp
+    else => none
+  }
+}
+
 // Follows the hints to the end, and returns how many marks and stamps they took back.
 fn expect_least_taken_back(work: Work, puzzle: Puzzle) -> (Int, Int) {
-  losses = hints_to_the_end(work, puzzle).filter_map(hint => match hint.step {
-    :mend(_) => some(Loss.cut)
-    :mark(_, none) => some(Loss.mark)
-    :lift(_) => some(Loss.stamp)
-    else => none
-  })
-
+  losses = hints_to_the_end(work, puzzle).filter_map(hint => loss_of(hint.step))
   expect losses == losses.sorted_by(it => Int(it))
   expect losses.count(it => it == :cut) == work.cuts.count(cut => not puzzle.answer.separates(cut))
   (marks, stamps) = (losses.count(it => it == :mark), losses.count(it => it == :stamp))

@@ -10,7 +10,7 @@ import ./stamp { Stamp }
 import ./stamp_proofs { has_just_settled, has_right_shape, is_right_so_far, is_true_icing }
 import ./work { Work }
 
-// Makes a move. If that adds to the cutter, every stamp grows, which may end some squares' wait.
+// Makes a move. Any change may end some squares' wait, by making a cookie whole or no longer red.
 pub fn play(edit work: Work, slab: Slab, move: fn(edit Work) fails Refusal) {
   // Whatever the move, it leaves no square waiting on a cookie that's iced whole and isn't red.
   claim if succeeds and work != old work {
@@ -21,14 +21,14 @@ pub fn play(edit work: Work, slab: Slab, move: fn(edit Work) fails Refusal) {
     }
   }
 
-  before = copy work.sketch.cutter
+  before = copy work
   move(edit work)
-  if work.sketch.cutter == before or work.sketch.size() < before.squares.size { return }
+  if work == before { return }
   loop {
     for stamp in work.all_stamps() { work.put(stamp.caught_up_with(work.sketch.cutter)) }
-    misfits = work.misfits(slab)
     whole = work.all_stamps().first_where(
-      stamp => stamp.waits_whole(work.sketch.cutter, slab) and not misfits.has(stamp.chip)
+      stamp => stamp.waits_whole(work.sketch.cutter, slab)
+        and not work.misfits(slab).has(stamp.chip)
     ) else return
     take_in(edit work, slab, Stamp { ..whole, ways: work.fitting_ways(slab, whole) })
   }
