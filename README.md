@@ -120,11 +120,11 @@ The proofs cover the rules in site/src/rules. That the page calls them properly,
 **Stamps**
 
 - A way that's said to fit a chip puts each square on its own topping, waiting squares included. It crosses no seam, no cut and nothing that another stamp shows. A stamp with no such way is red. Working out what a stamp shows is only tested.
-- After any move that changes the work, a cookie that's iced whole and isn't red has no waiting square. *Undo* and *Redo* just bring back earlier work. That its squares join the cutter, and in which way, is only tested.
+- After any move that changes the work, a cookie that's iced whole and isn't red has no waiting square. *Undo* and *Redo* just bring back earlier work. Telling that it's whole, and how its squares then join the cutter, are only tested.
 - If you've made no mistake, no stamp is red, and a cookie's true way always fits. So where only one way fits, it's the right one.
 - If you've made no mistake, icing a cookie's own squares is never refused on a bare chip or an open stamp. That it's never refused on a settled stamp, and that it makes no mistake, are only tested.
 - The message line never says that a right cutter, or part of one, "doesn't fit on this chip". That holds whatever is stamped or cut, and even with Dough on the cherry's square. What it blames instead is only tested. The label under *Stamp it* can still read "Doesn't fit this chip", for that Dough or for an open stamp with no way left.
-- When a click or a step of a drag is refused, the cutter is said to have all its squares only if it has. A step of a drag blames waiting icing only if some waits on that cookie. That the other refusals are true is only tested.
+- When icing is refused, at a click or at a step of a drag, the cutter is said to have all its squares only if it has. A step of a drag blames waiting icing only if some waits on that cookie. That the other refusals are true is only tested.
 - *Stamp others* changes nothing if a stamp is red, or a bare chip has no way that fits. Otherwise it settles just those bare chips and open stamps where one way fits. It changes no cut, and no mark except to match their waiting squares. If you've made no mistake, it's never refused and makes none. That the waiting squares do join the cutter, and what follows if that leaves another cookie whole and not red, are only tested.
 
 **Links to other trays**
