@@ -1,6 +1,9 @@
 import random
 import test_tabs { css, open_tab }
-import ./player { click_at, cut_out_c, cuts, ice_stem_of_c, is_iced, tally }
+import ./player {
+  click_at, cut_out_c, cuts, ice_stem_of_c, is_iced, is_waiting, leave_a_square_waiting, open_count,
+  tally, way_count,
+}
 
 with test_tabs
 
@@ -118,4 +121,21 @@ test "a hint mends a wrong cut, shows where, and can be undone" {
   expect tab.count(css(".spotlight[cy='2']")) == 2
   tab.click("Undo")
   expect cuts(tab) == "M3.50 -0.50v1 M1.50 1.50v1" and tab.count(css(".spotlight")) == 0
+}
+
+const waiting_square_saved = `{"works":[[{"serving":"nibble","number":1},{"cuts":[],"sketch":{"cutter":{"squares":[{"x":0,"y":0},{"x":-1,"y":0}]},"gaps":[]},"stamps":[],"open_stamps":[[{"x":1,"y":2},{"orientations":["upright","flipped_around"],"waiting":[]}],[{"x":4,"y":2},{"orientations":["right","around","flipped","flipped_left"],"waiting":[{"x":5,"y":2}]}]]}]],"jar":[],"last_played":{"serving":"nibble","number":1}}`
+
+test "open stamps and a waiting square are saved as just this text" {
+  tab = open_tab("/")
+  leave_a_square_waiting(tab)
+  expect tab.stored(:local, "diary") == waiting_square_saved
+}
+
+test "saved text with open stamps opens as it was left" {
+  tab = open_tab("/")
+  tab.store(:local, "diary", waiting_square_saved)
+  tab.reload()
+  expect open_count(tab) == 2 and is_waiting(tab, [(4, 2), (5, 2)])
+  click_at(tab, 4.0, 2.0)
+  expect way_count(tab) == "Open: 4 ways"
 }

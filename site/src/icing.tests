@@ -1,8 +1,9 @@
 // Icing never guesses which way a cookie lies. Most of these play Nibble no. 1.
 import test_tabs { BrowserTab, css, open_tab }
 import ./player {
-  chosen_way, click_at, cut_out_c, drag_along, is_iced, is_waiting, open_count, red_stamp_first,
-  saved_work, square_count, stamp_count, status, store_work, way_count,
+  chosen_way, click_at, cut_out_c, drag_along, is_iced, is_picked, is_waiting,
+  leave_a_square_waiting, open_count, red_count, red_stamp_first, saved_work, square_count,
+  stamp_count, status, store_work, way_count,
 }
 import ./rules/grid { Offset, Square }
 import ./rules/tray { Tray, first_tray }
@@ -16,15 +17,6 @@ const waits =
 
 fn drag(tab: BrowserTab, squares: [(Int, Int)]) {
   drag_along(tab, squares.map(((x, y)) => (F64(x), F64(y))))
-}
-
-fn red_count(tab: BrowserTab) -> Int { tab.count(css(".misfit")) }
-
-fn leave_a_square_waiting() -> BrowserTab {
-  tab = open_tab("/")
-  drag(tab, [(1, 2), (0, 2)])
-  drag(tab, [(4, 2), (5, 2)])
-  tab
 }
 
 // The cutter has its cherry at "1 right", and cookie A is settled.
@@ -66,7 +58,8 @@ test "a free choice settles one stamp, and another stays open until it's iced" {
 }
 
 test "a square with no one place in the cutter waits, through a reload, until it's clicked" {
-  tab = leave_a_square_waiting()
+  tab = open_tab("/")
+  leave_a_square_waiting(tab)
   expect is_waiting(tab, [(4, 2), (5, 2)]) and status(tab) == waits
   expect way_count(tab) == "Open: 4 ways"
   expect square_count(tab) == "2 of 4 squares" and tab.is_visible("1 left: Dough")
@@ -78,7 +71,8 @@ test "a square with no one place in the cutter waits, through a reload, until it
 }
 
 test "the drag picks its cookie, so one click settles it" {
-  tab = leave_a_square_waiting()
+  tab = open_tab("/")
+  leave_a_square_waiting(tab)
   click_at(tab, 4.0, 2.0)
   expect chosen_way(tab) == "Turned right" and tab.is_visible("1 up: Dough")
   expect square_count(tab) == "3 of 4 squares"
@@ -242,9 +236,25 @@ test "a whole cookie that an older page left waiting opens as it was, and settle
 }
 
 test "a square stops waiting once the cutter covers it in every way" {
-  tab = leave_a_square_waiting()
+  tab = open_tab("/")
+  leave_a_square_waiting(tab)
   tab.click("1 up")
   expect is_waiting(tab, [(4, 2), (5, 2)])
   tab.click("1 down")
   expect tab.count(css(".waiting")) == 0 and is_iced(tab, [(4, 2), (4, 1), (5, 2)])
+}
+
+test "a click on a square that two stamps show takes off the one that waits first" {
+  tab = open_tab("/")
+  drag_along(tab, [(1.0, 2.0), (0.0, 2.0)])
+  drag_along(tab, [(4.0, 2.0), (4.0, 1.0)])
+  click_at(tab, 3.0, 1.0)
+  tab.click("Turned around, doesn't fit")
+  expect red_count(tab) == 2
+  expect is_waiting(tab, [(4, 2), (4, 1)]) and is_iced(tab, [(3, 1), (4, 1)])
+  click_at(tab, 4.0, 1.0)
+  expect tab.count(css(".waiting")) == 0 and is_picked(tab, Square(4, 2))
+  expect red_count(tab) == 0 and square_count(tab) == "2 of 4 squares"
+  click_at(tab, 4.0, 1.0)
+  expect is_picked(tab, Square(3, 1)) and square_count(tab) == "1 of 4 squares"
 }

@@ -1,8 +1,8 @@
 // Open stamps and waiting squares on the page, on Nibble no. 1.
 import test_tabs { BrowserTab, css, open_tab }
 import ./player {
-  chosen_way, click_at, drag_along, is_iced, is_waiting, open_count, red_stamp_first, saved_work,
-  square_count, stamp_count, status, store_work, way_count,
+  chosen_way, click_at, drag_along, is_iced, is_waiting, leave_a_square_waiting, open_count,
+  red_stamp_first, saved_work, square_count, stamp_count, status, store_work, way_count,
 }
 import ./rules/grid { Offset, Square }
 import ./rules/samples { stamp_of }
@@ -112,4 +112,15 @@ test "a stamp that's in the way of an open one gets the blame" {
   drag_along(tab, [(4.0, 2.0), (3.0, 2.0)])
   expect status(tab).starts_with("Another stamp is in the way")
   expect way_count(tab) == "Blocked on this chip" and saved_work(tab, first_tray) == work
+}
+
+test "choosing a way twice lifts an open stamp, and the square that joined the cutter stays" {
+  tab = open_tab("/")
+  leave_a_square_waiting(tab)
+  for _ in 0..2 { tab.click("Turned right") }
+  expect stamp_count(tab) == 1 and is_iced(tab, [(1, 2), (0, 2)])
+  expect square_count(tab) == "3 of 4 squares" and tab.is_visible("1 up: Dough")
+  for _ in 0..2 { tab.click("Undo") }
+  expect way_count(tab) == "Open: 4 ways" and is_waiting(tab, [(4, 2), (5, 2)])
+  expect square_count(tab) == "2 of 4 squares"
 }

@@ -221,3 +221,24 @@ test "so can the longest messages about what's in the way, and about a square th
   phone.play("Stamp others")
   expect status(phone.tab).starts_with("Another stamp is in the way")
 }
+
+type Side = above | right | below
+
+fn side_of_slab(tab: BrowserTab, part: BoundingBox) -> Side? {
+  slab = tab.bounding_box(css(".tray"))
+  if part.x >= slab.x + slab.width { return :right }
+  if part.y >= slab.y + slab.height { return :below }
+  if part.y + part.height <= slab.y { :above } else { none }
+}
+
+test "Hint and the panel change sides just where the layouts meet" {
+  (width, height, hint, panel) = each(
+    (1280, 641, Side.above, Side.right),
+    (833, 1100, :above, :right),
+    (1280, 640, :right, :right),
+    (832, 1100, :below, :below),
+  )
+  tab = open_phone("/", width, height).tab
+  expect side_of_slab(tab, tab.bounding_box("Hint")) == hint
+  expect side_of_slab(tab, tab.bounding_box(css(".panel"))) == panel
+}

@@ -1,7 +1,10 @@
 // What happens to a message when another cookie is picked.
 import random { Rng }
 import test_tabs { BrowserTab, css, open_tab }
-import ./player { click_at, drag_along, mark_cutter, saved_work, status, store_work, way_count }
+import ./player {
+  click_at, drag_along, is_picked, leave_a_square_waiting, mark_cutter, saved_work, stamp_count,
+  status, store_work, way_count,
+}
 import ./rules/careful { open_work, slip }
 import ./rules/grid { Direction, Square }
 import ./rules/slab { Slab }
@@ -53,10 +56,6 @@ fn wander(tab: BrowserTab, slab: Slab, edit cursor: Square, edit rng: Rng) {
   if slab.has(cursor.step(direction)) { cursor = cursor.step(direction) }
 }
 
-fn is_picked(tab: BrowserTab, chip: Square) -> Bool {
-  tab.count(css(".selected[cx='{chip.x}'][cy='{chip.y}']")) == 1
-}
-
 test "whatever was said of one cookie, picking another brings back the usual advice" {
   set_time_limit(4m)
   tray = Tray { serving: :nibble, number: each(1, 3, 28) }
@@ -97,4 +96,30 @@ test "whatever was said of one cookie, picking another brings back the usual adv
   }
 
   expect replaced.size >= 4
+}
+
+test "a refusal from the cutter's panel outlasts a pick, and one of a drag doesn't" {
+  tab = open_tab("/")
+  leave_a_square_waiting(tab)
+  chip_stays = "The chip stays where it is. Build the cutter around it."
+  tab.click("The chip")
+  expect status(tab) == chip_stays
+  click_at(tab, 1.0, 2.0)
+  expect status(tab) == chip_stays
+  drag_along(tab, [(0.0, 2.0), (0.0, 3.0)])
+  expect status(tab) == "There's no dough there."
+  click_at(tab, 4.0, 2.0)
+  expect status(tab)
+    == "This cookie could still lie more than one way, so that icing waits to join the cutter."
+}
+
+test "that every chip has a stamp is still said after a pick, and is no step to undo" {
+  tab = open_tab("/")
+  for (x, y) in [(2.0, 0.0), (3.0, 1.0), (1.0, 2.0), (4.0, 2.0)] { click_at(tab, x, y) }
+  tab.click("Stamp others")
+  expect status(tab) == "Every chip has a stamp already."
+  click_at(tab, 2.0, 0.0)
+  expect status(tab) == "Every chip has a stamp already."
+  tab.click("Undo")
+  expect stamp_count(tab) == 3
 }

@@ -113,3 +113,15 @@ pub fn square_count(tab: BrowserTab) -> Text { tab.texts(css(".square-count")).j
 pub fn chosen_way(tab: BrowserTab) -> Text { tab.name_of(css(".way[aria-pressed=true]")) }
 
 pub fn way_count(tab: BrowserTab) -> Text { tab.texts(css(".way-count")).join("") }
+
+pub fn red_count(tab: BrowserTab) -> Int { tab.count(css(".misfit")) }
+
+pub fn is_picked(tab: BrowserTab, chip: Square) -> Bool {
+  tab.count(css(".selected[cx='{chip.x}'][cy='{chip.y}']")) == 1
+}
+
+// Gives the cutter "1 left". Cookie C is then open in two ways, and D in four, with (5,2) waiting.
+pub fn leave_a_square_waiting(tab: BrowserTab) {
+  drag_along(tab, [(1.0, 2.0), (0.0, 2.0)])
+  drag_along(tab, [(4.0, 2.0), (5.0, 2.0)])
+}

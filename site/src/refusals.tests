@@ -93,3 +93,15 @@ test "wherever a drag wanders, what's said of room is true at each step, and aft
 
   expect seen.has(full) and seen.has(filled_by_drag)
 }
+
+test "a drag from a loose piece can be too far from its chip, and one can meet a second chip" {
+  tab = open_tab("/")
+  tab.click("3 left")
+  click_at(tab, 3.0, 1.0)
+  drag_along(tab, [(0.0, 1.0), (0.0, 2.0)])
+  expect status(tab) == "That's too far from the chip to be in the same cookie."
+  drag_along(tab, [(3.0, 1.0), (3.0, 0.0)])
+  drag_along(tab, [(3.0, 0.0), (2.0, 0.0)])
+  expect status(tab) == "A cookie has only one chip."
+  expect square_count(tab) == "3 of 4 squares" and tab.is_visible("1 up: Cherry")
+}

@@ -1,8 +1,8 @@
 import random
 import test_tabs { css, open_tab }
 import ./player {
-  click_at, cut_out_c, drag_along, ice_foot_of_c, ice_stem_of_c, is_iced, red_stamp_first,
-  stamp_count, status, tally,
+  chosen_way, click_at, cut_out_c, drag_along, ice_foot_of_c, ice_stem_of_c, is_iced,
+  red_stamp_first, square_count, stamp_count, status, tally,
 }
 import ./rules/careful { careful_work, has_no_mistake, slip }
 import ./rules/tray { Tray }
@@ -216,4 +216,17 @@ test "whatever the work is like, stamping the others is held up just when a stam
   }
 
   expect seen.size == 2
+}
+
+test "a cookie that's cut out isn't copied until the nick in it is mended" {
+  tab = open_tab("/?size=snack&tray=4")
+  for (x, y) in [(1.5, 0.0), (1.5, 1.0), (1.5, 2.0), (0.5, 2.0), (0.0, 1.5)] { click_at(tab, x, y) }
+  click_at(tab, 1.0, 0.5)
+  expect tally(tab) == "1 of 6 cut out"
+  click_at(tab, 0.0, 1.0)
+  expect status(tab) == "A cookie can't cross a border."
+  expect stamp_count(tab) == 0 and square_count(tab) == "1 of 5 squares"
+  click_at(tab, 1.0, 0.5)
+  click_at(tab, 0.0, 1.0)
+  expect chosen_way(tab) == "Upright" and square_count(tab) == "5 of 5 squares"
 }
