@@ -27,13 +27,15 @@ LIMITS = [
 SIGHT = (pathlib.Path(__file__).parent / "support/sight.js").read_text()
 SOURCE = pathlib.Path(__file__).parent.parent / "site/src"
 
-# Every sentence in the files that write to the message line. Each hole in one is a number.
+# These views have sentences of their own. One in any other file is taken for a message, and each hole in it for a number.
+OTHER_PROSE = [SOURCE / f"{name}.stet" for name in ["app", "board", "finale", "help", "jar"]]
 MESSAGES = [
     re.sub(r"\{.*?\}", "14", sentence)
-    for name in ["status", "stamping", "rules/hints", "rules/sketch"]
-    for sentence in re.findall(r'"([A-Z][^"\n]*[.?])"', (SOURCE / f"{name}.stet").read_text())
+    for path in sorted(SOURCE.rglob("*.stet"))
+    if path not in OTHER_PROSE
+    for sentence in re.findall(r'"([A-Z][^"\n]*[.?])"', path.read_text())
 ]
-assert len(MESSAGES) > 40
+assert len(set(MESSAGES)) == 52, f"found {len(set(MESSAGES))} messages: if you added or removed one, change this count"
 
 # A layout is tightest on either side of a size where it changes, so those are tried with the rest.
 STYLES = "".join(path.read_text() for path in [SOURCE.parent / "style.css", *SOURCE.glob("*.css")])
