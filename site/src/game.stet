@@ -6,8 +6,8 @@ import ./rules/grid { Square }
 import ./rules/hints { hint_for }
 import ./rules/moves
 import ./rules/diary { Diary }
-import ./rules/sketch { Refusal }
 import ./rules/pieces { are_solution, pieces_of }
+import ./rules/refusal { Refusal }
 import ./rules/work { Work }
 import ./rules/tray { Serving, Tray }
 

@@ -4,6 +4,7 @@
 import ./art/paths { Point }
 import ./game
 import ./knife { Stroke, nearest_edge }
+import ./rules/blame { why_drag_stops }
 import ./rules/grid { Edge, Square }
 import ./rules/moves
 import ./rules/work { Work }
@@ -40,7 +41,7 @@ pub live draft = drafted()
 pub live refusal = if @drag is some(drag)
     and drag.tool is :icing(chip, _)
     and drag.refused is some(square) {
-  some(moves.why_refused(game.work, @draft, game.slab, chip, square))
+  some(why_drag_stops(game.work, @draft, game.slab, chip, square))
 } else {
   none
 }

@@ -1,4 +1,5 @@
 // Which cookie the player has picked, and what a click on a square does.
+import ./rules/blame { why_stranded }
 import ./rules/pose { Pose }
 import ./game
 import ./rules/grid { Square }
@@ -102,7 +103,7 @@ pub fn stamp_known() {
     :no_bare_chips => game.say("Every chip has a stamp already.")
     :stranded(chip) => {
       select(chip)
-      game.say(moves.why_stranded(game.work, game.slab, chip).message, chip: chip)
+      game.say(why_stranded(game.work, game.slab, chip).message, chip: chip)
     }
     :undecided => game.say(
       if game.work.has_whole_cutter(game.slab) {

@@ -4,8 +4,8 @@ import ./art/baking { CutterToppings, Pointer }
 import ./art/frame { Frame }
 import ./art/paths
 import ./game
+import ./rules/blame { why_stranded }
 import ./rules/grid { Square }
-import ./rules/moves
 import ./rules/pose { Pose }
 import ./stamping
 
@@ -48,7 +48,7 @@ fn summary() -> Text {
     return if game.work.open_stamps.has(chip) { "Open: {count}" } else { "Fits this chip {count}" }
   }
 
-  match moves.why_stranded(game.work, game.slab, chip) {
+  match why_stranded(game.work, game.slab, chip) {
     :stamp_in_way | :cut_in_way => "Blocked on this chip"
     else => "Doesn't fit this chip"
   }

@@ -1,10 +1,11 @@
 // The moves that carry knowledge between a cookie on the slab and the cutter. A move that fails may
 // leave the work half changed, so callers make it on a copy.
+import ./blame { obstacle, why_refused, why_stranded }
 import ./division { Division }
-import ./grid { Edge, Offset, Square }
+import ./grid { Offset, Square }
 import ./pieces { pieces_of }
 import ./pose { Pose }
-import ./sketch { Refusal }
+import ./refusal { Refusal }
 import ./slab { Slab }
 import ./stamp { Stamp }
 import ./stamp_proofs { has_just_settled, has_right_shape, is_right_so_far, is_true_icing }
@@ -35,7 +36,7 @@ pub fn play(edit work: Work, slab: Slab, move: fn(edit Work) fails Refusal) {
 }
 
 // Adds squares of the slab to a chip's cookie. A chip that isn't settled keeps every way that fits
-// with them. A refusal speaks of the work as it was, so a drag has to ask `why_refused` itself.
+// with them. A refusal speaks of the work as it was, before any of these squares.
 pub fn ice(edit work: Work, slab: Slab, chip: Square, squares: [Square]) {
   claim if fails :no_fit and slab.chips().has(chip) {
     every solution: Division { not has_right_shape(old work.sketch.cutter, slab, solution) }
@@ -68,7 +69,7 @@ pub fn ice(edit work: Work, slab: Slab, chip: Square, squares: [Square]) {
     ways = work.fitting_ways(slab, trial)
     if ways.is_empty() {
       proof stamp_proofs.true_icing_leaves_a_way(work, slab, chip, squares, trial)
-      fail why_refused(work, work, slab, chip, square)
+      fail why_refused(work, slab, chip, square)
     }
 
     iced = Stamp { chip, ways, waiting }
@@ -114,30 +115,6 @@ fn reopen(edit work: Work, slab: Slab, chip: Square, shown: [Square]) {
   if not ways.is_empty() { work.put(Stamp { chip, ways }) }
 }
 
-// Why a cookie can't take a square, going by what's on the screen. The panel shows `work`, and the
-// slab shows `draft`, which differs only during a drag.
-pub fn why_refused(work: Work, draft: Work, slab: Slab, chip: Square, square: Square) -> Refusal {
-  claim if result == :full { work.sketch.size() == slab.cookie_size() }
-  claim if result == :no_room {
-    draft.open_stamps.get(chip) is some(it) and not it.waiting.is_empty()
-  }
-
-  claim if result == :no_fit and slab.chips().has(chip) {
-    every solution: Division { not has_right_shape(work.sketch.cutter, slab, solution) }
-  }
-
-  if not work.stamps.has(chip) and work.ways_at(slab, chip).is_empty() {
-    return why_stranded(work, slab, chip)
-  }
-
-  stamp = draft.stamp_at(chip) else draft.choices_at(chip)
-  way = draft.fitting_ways(slab, stamp).first() else stamp.ways[0]
-  if obstacle(draft, slab, way, square) is some(refusal) { return refusal }
-  if way.offset_of(square).distance() >= slab.cookie_size() { return :too_far }
-  if work.has_whole_cutter(slab) { return :full }
-  if stamp.waiting.is_empty() { :filled_by_drag } else { :no_room }
-}
-
 // Makes the cutter just like a cookie that has been cut out, without taking any square away.
 pub fn copy_cookie(edit work: Work, slab: Slab, chip: Square, squares: [Square]) {
   claim if fails :no_fit and slab.chips().has(chip) {
@@ -158,35 +135,6 @@ pub fn copy_cookie(edit work: Work, slab: Slab, chip: Square, squares: [Square])
   ice(edit work, slab, chip, squares)
 }
 
-// What to blame when the cutter has no way to lie on a chip. This never sees the answer.
-pub fn why_stranded(work: Work, slab: Slab, chip: Square) -> Refusal {
-  claim if result == :no_fit and slab.chips().has(chip) {
-    every solution: Division { not has_right_shape(work.sketch.cutter, slab, solution) }
-  }
-
-  if work.open_stamp_at(chip) is some(stamp) {
-    alone = Work { ..work, stamps: Map(), open_stamps: Map() }
-    if not alone.fitting_ways(slab, stamp).is_empty() { return :stamp_in_way }
-    is_cut = not Work { ..alone, cuts: [] }.fitting_ways(slab, stamp).is_empty()
-    return if is_cut { :cut_in_way } else { :no_way_left }
-  }
-
-  cutter = work.sketch.cutter
-  if cutter.fits_somehow(work.cut_slab(slab), chip) { return :stamp_in_way }
-  if cutter.fits_somehow(slab, chip) { return :cut_in_way }
-  if not cutter.has_cherry() and cutter.fits_with_a_cherry(slab, chip) { return :dough_on_cherry }
-
-  prove every solution: Division {
-    not (has_right_shape(cutter, slab, solution) and slab.chips().has(chip))
-  } by {
-    if has_right_shape(cutter, slab, solution) and slab.chips().has(chip) {
-      stamp_proofs.a_right_shape_fits_every_chip(cutter, slab, solution, chip)
-    }
-  }
-
-  :no_fit
-}
-
 // Ices a settled stamp. This never turns it, even if it's a misfit.
 fn spread(edit work: Work, slab: Slab, pose: Pose, squares: [Square]) {
   claim if fails :full and squares.size == 1 { (old work).sketch.size() >= slab.cookie_size() }
@@ -203,20 +151,6 @@ fn spread(edit work: Work, slab: Slab, pose: Pose, squares: [Square]) {
       slab.cookie_size(),
     )
   }
-}
-
-// Why a square can't be added to a cookie that lies this way, with any squares that wait on it.
-fn obstacle(work: Work, slab: Slab, pose: Pose, square: Square) -> Refusal? {
-  cutter = work.sketch.cutter.grown_by(work.choices_at(pose.chip).waiting, pose, slab)
-  if cutter.covers(pose, square) { return none }
-  topping = slab.toppings.get(square) else return :off_slab
-  if topping == :chip { return :second_chip }
-  if topping == :cherry and cutter.has_cherry() { return :second_cherry }
-  if not work.stamps_over(square).is_empty() { return :taken }
-  walls = work.cut_slab(slab).seams
-  is_walled_off = square.neighbors()
-    .any(next => cutter.covers(pose, next) and walls.has(Edge.between(square, next)))
-  if is_walled_off { :border } else { none }
 }
 
 // Takes the icing off a square that a stamp shows. Unless it was waiting, it leaves the cutter too.

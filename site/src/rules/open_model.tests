@@ -7,7 +7,8 @@ import ./moves
 import ./pose { Pose }
 import ./puzzle { Puzzle }
 import ./reasons { cookie_with, shape_of, shown_on, waiting_on, ways_of, ways_to_lie, ways_with }
-import ./sketch { Mark, Refusal }
+import ./refusal { Refusal }
+import ./sketch { Mark }
 import ./slab { Slab }
 import ./tray { Serving, Tray }
 import ./work { Work }
