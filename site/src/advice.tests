@@ -4,12 +4,15 @@ import random
 import test_tabs { BrowserTab, css, open_tab }
 import ./player { click_at, drag_along, saved_work, status, store_work, tally, whole_but_undecided }
 import ./rules/careful { careful_work, cut_around, offsets_within, slip }
+import ./rules/copying
 import ./rules/grid { Direction, Square }
 import ./rules/hints { hint_for }
+import ./rules/icing
 import ./rules/moves
 import ./rules/pose { Pose }
 import ./rules/puzzle { Puzzle }
 import ./rules/samples { work_with }
+import ./rules/settling
 import ./rules/sketch { Mark }
 import ./rules/slab { Slab }
 import ./rules/tray { Serving, Tray }
@@ -210,7 +213,7 @@ fn work_with_whole_cutter(build: Build, puzzle: Puzzle, edit rng: random.Rng) ->
 // A drag goes from square to square, and stops at the first that's refused. It may double back.
 fn can_be_dragged_to(goal: Square, trail: [Square], work: Work, slab: Slab) -> Bool {
   var trial = copy work
-  moves.ice(edit trial, slab, trail[0], trail) catch _ { return false }
+  icing.ice(edit trial, slab, trail[0], trail) catch _ { return false }
   trail.has(goal)
     or trail
       .flat_map(square => square.neighbors())
@@ -225,7 +228,7 @@ fn is_stamped_from_some_chip(work: Work, slab: Slab, square: Square) -> Bool {
   work.unsettled_chips(slab).any(chip => {
     var trial = copy work
     for _ in 0..8 {
-      moves.turn(edit trial, slab, chip) catch _ { return false }
+      settling.turn(edit trial, slab, chip) catch _ { return false }
       if not trial.stamps_over(square).is_empty() { return true }
     }
 
@@ -361,7 +364,7 @@ test "whatever the work is like, what's said of the cutter on copying a cookie i
       if line.starts_with("The cutter already has") {
         expect has_all_borders(ways[0], work, slab)
       } else if line.starts_with("Your cutter sticks out") {
-        piece = moves.cut_out_around(work, slab, chip) else panic("the cookie has been cut out")
+        piece = copying.cut_out_around(work, slab, chip) else panic("the cookie has been cut out")
         expect ways.all(way => work.sketch.cutter.cookie(way).any(square => not piece.has(square)))
       }
     }

@@ -6,6 +6,7 @@ import ./game
 import ./knife { Stroke, nearest_edge }
 import ./rules/blame { why_drag_stops }
 import ./rules/grid { Edge, Square }
+import ./rules/icing
 import ./rules/moves
 import ./rules/work { Work }
 import ./stamping
@@ -68,7 +69,7 @@ fn Tool.apply(self, edit work: Work) {
 
     // A drag that hasn't left its first square ices nothing, so it mustn't narrow the ways.
     :icing(chip, [_]) if work.open_stamps.has(chip) => {}
-    :icing(chip, trail) => moves.ice(edit work, game.slab, chip, trail)
+    :icing(chip, trail) => icing.ice(edit work, game.slab, chip, trail)
   }
 }
 
@@ -122,7 +123,7 @@ fn extend_trail(chip: Square, edit trail: List<Square>, edit refused: Square?, p
   while trail.last() is some(last) and last.direction_to(goal) is some(direction) {
     longer = copy trail + [last.step(direction)]
     var trial = copy game.work
-    moves.ice(edit trial, game.slab, chip, longer) catch _ {
+    icing.ice(edit trial, game.slab, chip, longer) catch _ {
       refused = last.step(direction)
       return
     }

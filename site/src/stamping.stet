@@ -1,9 +1,11 @@
 // Which cookie the player has picked, and what a click on a square does.
 import ./rules/blame { why_stranded }
+import ./rules/copying
+import ./rules/icing
 import ./rules/pose { Pose }
 import ./game
 import ./rules/grid { Square }
-import ./rules/moves
+import ./rules/settling
 import ./rules/work { Reach }
 
 pub var selected: Square? = none
@@ -32,7 +34,7 @@ pub fn tap(square: Square) {
     tap_chip(square)
   } else if game.work.stamps_over(square).min_by(it => not it.waiting.has(square)) is some(stamp) {
     select(stamp.chip)
-    game.change(work => moves.scrape(edit work, game.slab, stamp, square), chip: stamp.chip)
+    game.change(work => icing.scrape(edit work, game.slab, stamp, square), chip: stamp.chip)
   } else if @selected is some(chip) and square.neighbors().any(next => cookie_at(next) == chip) {
     ice(chip, [square])
   } else if game.slab.has(square) {
@@ -44,7 +46,7 @@ pub const icing_waits =
   "This cookie could still lie more than one way, so that icing waits to join the cutter."
 
 pub fn ice(chip: Square, squares: [Square]) {
-  game.change(work => moves.ice(edit work, game.slab, chip, squares), chip: chip)
+  game.change(work => icing.ice(edit work, game.slab, chip, squares), chip: chip)
   if game.work.choices_at(chip).waiting.any(square => squares.has(square)) {
     game.say(icing_waits, chip: chip)
   }
@@ -64,10 +66,10 @@ fn tap_chip(chip: Square) {
   // Picking a cookie mustn't undo the work of orienting it, or lose its waiting icing.
   lies_wrongly = game.work.stamps.has(chip) and game.work.misfits(game.slab).has(chip)
   if is_stamped and not was_selected and not lies_wrongly { return }
-  if not is_stamped and moves.cut_out_around(game.work, game.slab, chip) is some(squares) {
-    game.change(work => moves.copy_cookie(edit work, game.slab, chip, squares), chip: chip)
+  if not is_stamped and copying.cut_out_around(game.work, game.slab, chip) is some(squares) {
+    game.change(work => copying.copy_cookie(edit work, game.slab, chip, squares), chip: chip)
   } else {
-    game.change(work => moves.turn(edit work, game.slab, chip), chip: chip)
+    game.change(work => settling.turn(edit work, game.slab, chip), chip: chip)
   }
 }
 
@@ -75,14 +77,14 @@ pub fn toggle(pose: Pose) {
   game.change(work => if work.pose_at(pose.chip) == pose {
     work.lift(pose.chip)
   } else {
-    moves.settle(edit work, game.slab, pose)
+    settling.settle(edit work, game.slab, pose)
   })
 }
 
 pub fn copy_borders() {
   stamp = @selected_stamp else return
   before = game.work
-  game.change(work => moves.copy_borders(edit work, game.slab, stamp.chip), chip: stamp.chip)
+  game.change(work => copying.copy_borders(edit work, game.slab, stamp.chip), chip: stamp.chip)
   if game.work != before or game.notice is not none { return }
   game.say(
     if stamp.is_open() {
@@ -96,7 +98,7 @@ pub fn copy_borders() {
 
 pub fn stamp_known() {
   var stamped = copy game.work
-  match moves.stamp_known(edit stamped, game.slab) {
+  match settling.stamp_known(edit stamped, game.slab) {
     :has_misfit => game.say(
       "A stamp with a red edge doesn't fit. Turn it, or change the cutter, before you stamp others."
     )

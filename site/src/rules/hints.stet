@@ -4,9 +4,9 @@ import ./cutter { Cutter }
 import ./deduction { Deduction, deduce, is_only_place_for_cherry }
 import ./division { Division }
 import ./grid { Edge, Offset, Square }
-import ./moves
 import ./pose { Orientation, Pose, probe }
 import ./puzzle { Puzzle }
+import ./settling
 import ./sketch { Mark }
 import ./slab { Slab }
 import ./stamp { Stamp }
@@ -22,7 +22,7 @@ pub fn Step.apply(self, edit work: Work, slab: Slab) {
     :mend(edge) => work.set_cut(slab, edge, false)
     :mark(offset, mark) => work.sketch.set(offset, mark, slab.cookie_size())
     :lift(chip) => work.lift(chip)
-    :stamp(pose) => moves.settle(edit work, slab, pose)
+    :stamp(pose) => settling.settle(edit work, slab, pose)
   }
 }
 

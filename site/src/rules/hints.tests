@@ -3,6 +3,7 @@ import ./careful { muddled_work, open_slip, open_work, prices_of_repair, slip }
 import ./samples
 import ./pieces { are_solution }
 import ./tray { Serving, Tray }
+import ./moves
 
 fn hints_to_the_end(take work: Work, puzzle: Puzzle) -> List<Hint> {
   var hints = List<Hint>()

@@ -2,12 +2,15 @@
 // get.
 import random { Rng }
 import ./careful { careful_work, cut_around, has_no_mistake, open_work }
+import ./copying
 import ./grid { Square }
 import ./hints { hint_for }
+import ./icing
 import ./moves { play }
 import ./pieces { are_solution }
 import ./puzzle { Puzzle }
 import ./reasons { shape_of, shown_on, waiting_on }
+import ./settling
 import ./tray { Serving, Tray }
 import ./work { Work }
 
@@ -20,7 +23,7 @@ fn expect_all_is_well(work: Work, puzzle: Puzzle) {
 // Ices the squares, and expects every stamp to go on showing all that it did.
 fn ice_truly(edit work: Work, puzzle: Puzzle, chip: Square, squares: [Square]) {
   (before, slab) = (copy work, puzzle.slab)
-  play(edit work, slab, it => moves.ice(edit it, slab, chip, squares))
+  play(edit work, slab, it => icing.ice(edit it, slab, chip, squares))
   expect_all_is_well(work, puzzle)
   expect squares.all(square => shown_on(chip, shape_of(work), work).has(square))
   for other in slab.chips() {
@@ -58,12 +61,12 @@ fn use_aid(edit work: Work, puzzle: Puzzle, edit rng: Rng) {
   pose = answer.poses[rng.below(answer.poses.size)]
   aid = Aid.all[rng.below(4)]
   play(edit work, slab, it => match aid {
-    :stamp_others => expect moves.stamp_known(edit it, slab) is not (:has_misfit | :stranded(_))
-    :copy_borders => moves.copy_borders(edit it, slab, pose.chip)
+    :stamp_others => expect settling.stamp_known(edit it, slab) is not (:has_misfit | :stranded(_))
+    :copy_borders => copying.copy_borders(edit it, slab, pose.chip)
     :hint => if hint_for(it, puzzle) is some(hint) { hint.step.apply(edit it, slab) }
     :cut_out_and_copy => {
       cut_around(answer.cutter.cookie(pose), edit it, slab)
-      moves.copy_cookie(edit it, slab, pose.chip, answer.cutter.cookie(pose))
+      copying.copy_cookie(edit it, slab, pose.chip, answer.cutter.cookie(pose))
     }
   })
 

@@ -1,8 +1,10 @@
 // Compares open stamps with a plain model of the rules in README.md, on right and wrong work.
 import random { Rng }
 import ./careful { careful_work, cut_around, open_slip, open_work, slip }
+import ./copying
 import ./grid { Edge, Offset, Square }
 import ./hints { Step }
+import ./icing
 import ./moves
 import ./pose { Pose }
 import ./puzzle { Puzzle }
@@ -139,7 +141,7 @@ test "icing a chip that isn't settled does what the model does" {
       (outcome, expected) = model_icing(work, slab, pose.chip, squares)
       seen.get_or_insert(outcome, 0) += 1
       var iced = copy work
-      moves.ice(edit iced, slab, pose.chip, squares) catch _ {
+      icing.ice(edit iced, slab, pose.chip, squares) catch _ {
         expect outcome == :refused
         continue
       }
@@ -218,7 +220,7 @@ test "when a square or a cut-out cookie is refused, the reason is true of the wo
     (chip, cookie) = (pose.chip, puzzle.answer.cutter.cookie(pose))
     for square in Set.of(cookie.flat_map(it => it.neighbors())) {
       var iced = copy work
-      moves.ice(edit iced, slab, chip, [square]) catch refusal {
+      icing.ice(edit iced, slab, chip, [square]) catch refusal {
         expect is_true_of(refusal, work, slab, chip, [square])
         seen.add(refusal)
       }
@@ -232,9 +234,9 @@ test "when a square or a cut-out cookie is refused, the reason is true of the wo
       cut_out.set_cut(slab, inside[rng.below(inside.size)], true)
     }
 
-    if moves.cut_out_around(cut_out, slab, chip) is some(squares) {
+    if copying.cut_out_around(cut_out, slab, chip) is some(squares) {
       var copied = copy cut_out
-      moves.copy_cookie(edit copied, slab, chip, squares) catch refusal {
+      copying.copy_cookie(edit copied, slab, chip, squares) catch refusal {
         expect is_true_of(refusal, cut_out, slab, chip, squares)
       }
     }
@@ -247,8 +249,8 @@ test "when a square or a cut-out cookie is refused, the reason is true of the wo
 fn gaps_if_settled(way: Pose, work: Work, slab: Slab) -> Set<Offset>? {
   var settled = copy work
   settled.stamp(way)
-  if moves.cut_out_around(settled, slab, way.chip) is not none { return none }
-  moves.copy_borders(edit settled, slab, way.chip) catch _ { return none }
+  if copying.cut_out_around(settled, slab, way.chip) is not none { return none }
+  copying.copy_borders(edit settled, slab, way.chip) catch _ { return none }
   Set.of(settled.sketch.gaps)
 }
 
@@ -264,7 +266,7 @@ test "an open stamp copies the borders that each of its ways would, or a free ch
       is_free = picture_of(work, slab).is_free(ways)
       seen.get_or_insert(is_free, 0) += 1
       var copied = copy work
-      moves.copy_borders(edit copied, slab, chip)
+      copying.copy_borders(edit copied, slab, chip)
       expected = gaps[0].keys().filter(gap => is_free or gaps.all(it => it.has(gap)))
       expect Set.of(copied.sketch.gaps) == Set.of(expected)
       expect ways_of(chip, copied)
