@@ -36,16 +36,19 @@ pub fn why_stranded(work: Work, slab: Slab, chip: Square) -> Refusal {
   :no_fit
 }
 
-// Why a cookie can't take a square, though the cutter has a way to lie on its chip.
+// Why a cookie can't take a square.
 pub fn why_refused(work: Work, slab: Slab, chip: Square, square: Square) -> Refusal {
   claim if result == :full { work.sketch.size() == slab.cookie_size() }
   claim if result == :no_room {
     work.open_stamps.get(chip) is some(it) and not it.waiting.is_empty()
   }
 
-  claim result != :no_fit
+  claim if result == :no_fit and slab.chips().has(chip) {
+    every solution: Division { not has_right_shape(work.sketch.cutter, slab, solution) }
+  }
 
-  why_kept_out(work, slab, chip, square)
+  if is_stranded(work, slab, chip) { return why_stranded(work, slab, chip) }
+  why_kept_out(work, slab, first_way(work, slab, chip), square)
     else why_no_room(work.has_whole_cutter(slab), work.choices_at(chip).waiting)
 }
 
@@ -67,18 +70,33 @@ pub fn why_drag_stops(
     every solution: Division { not has_right_shape(work.sketch.cutter, slab, solution) }
   }
 
-  if not work.stamps.has(chip) and work.ways_at(slab, chip).is_empty() {
-    return why_stranded(work, slab, chip)
-  }
-
-  why_kept_out(draft, slab, chip, square)
+  if is_stranded(work, slab, chip) { return why_stranded(work, slab, chip) }
+  why_kept_out(draft, slab, first_way(draft, slab, chip), square)
     else why_no_room(work.has_whole_cutter(slab), draft.choices_at(chip).waiting)
 }
 
-// What would keep a square out of a chip's cookie even if that had room, going by its first way.
-fn why_kept_out(work: Work, slab: Slab, chip: Square, square: Square) -> Refusal? {
-  stamp = work.stamp_at(chip) else work.choices_at(chip)
-  way = work.fitting_ways(slab, stamp).first() else stamp.ways[0]
+// Why the cutter can't be made just like a cookie that has been cut out.
+pub fn why_not_copied(work: Work, slab: Slab, chip: Square, cookie: [Square]) -> Refusal? {
+  ways = if work.pose_at(chip) is some(pose) { [pose].list() } else { work.ways_at(slab, chip) }
+  if ways.is_empty() { return why_stranded(work, slab, chip) }
+  fits_inside = ways.any(way => work.sketch.cutter.cookie(way).all(square => cookie.has(square)))
+  if not fits_inside { return :sticks_out }
+  has_nick = work.cuts.any(cut => cookie.has(cut.first) and cookie.has(cut.second))
+  if has_nick { :border } else { none }
+}
+
+// A settled stamp keeps its way whether it fits or not.
+fn is_stranded(work: Work, slab: Slab, chip: Square) -> Bool {
+  not work.stamps.has(chip) and work.ways_at(slab, chip).is_empty()
+}
+
+// The way that a reason goes by, which is the first that fits if any does.
+fn first_way(work: Work, slab: Slab, chip: Square) -> Pose {
+  work.pose_at(chip) else work.ways_at(slab, chip).first() else work.choices_at(chip).ways[0]
+}
+
+// What would keep a square out of a cookie that lies this way, even if that had room for it.
+pub fn why_kept_out(work: Work, slab: Slab, way: Pose, square: Square) -> Refusal? {
   if obstacle(work, slab, way, square) is some(refusal) { return refusal }
   if way.offset_of(square).distance() >= slab.cookie_size() { :too_far } else { none }
 }

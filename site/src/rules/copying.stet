@@ -1,5 +1,5 @@
 // Copying the borders around one cookie into the cutter.
-import ./blame { obstacle, why_stranded }
+import ./blame { obstacle, why_not_copied, why_stranded }
 import ./division { Division }
 import ./grid { Offset, Square }
 import ./icing { ice }
@@ -9,6 +9,7 @@ import ./refusal { Refusal }
 import ./slab { Slab }
 import ./stamp { Stamp }
 import ./stamp_proofs { has_right_shape }
+import ./waiting { join_by_free_choice }
 import ./work { Work }
 
 // The squares of a chip's cookie, if it has been cut out.
@@ -23,17 +24,7 @@ pub fn copy_cookie(edit work: Work, slab: Slab, chip: Square, squares: [Square])
     every solution: Division { not has_right_shape(old work.sketch.cutter, slab, solution) }
   }
 
-  ways = if work.pose_at(chip) is some(pose) { [pose].list() } else { work.ways_at(slab, chip) }
-  if ways.is_empty() { fail why_stranded(work, slab, chip) }
-  if not ways.any(way => work.sketch.cutter.cookie(way).all(square => squares.has(square))) {
-    fail Refusal.sticks_out
-  }
-
-  // A nick may lie between two squares that aren't iced yet, where `why_refused` wouldn't look.
-  if work.cuts.any(cut => squares.has(cut.first) and squares.has(cut.second)) {
-    fail Refusal.border
-  }
-
+  if why_not_copied(work, slab, chip, squares) is some(refusal) { fail refusal }
   ice(edit work, slab, chip, squares)
 }
 
@@ -50,20 +41,27 @@ pub fn copy_borders(edit work: Work, slab: Slab, chip: Square) {
     return copy_cookie(edit work, slab, chip, squares)
   }
 
-  if work.is_free_choice(stamp.ways) {
-    // Going by the first way gives any waiting squares their place too.
-    if not stamp.waiting.is_empty() { ice(edit work, slab, chip, []) }
-    ways = (work.stamp_at(chip) else panic("icing lifts no stamp")).ways
-    first = gaps_around(work, slab, ways[0])
-    stamp = Stamp { chip, ways: ways.filter(way => gaps_around(work, slab, way) == first) }
-  }
-
+  if work.is_free_choice(stamp.ways) { go_by_first_way(edit work, slab, edit stamp) }
   gaps = stamp.ways.map(way => gaps_around(work, slab, way))
   for offset in gaps[0] {
     if gaps.all(it => it.has(offset)) { work.sketch.set(offset, :gap, slab.cookie_size()) }
   }
 
   work.put(stamp)
+}
+
+// Gives any waiting squares their place in the cutter, and leaves the stamp just the ways that have
+// the same borders as its first.
+fn go_by_first_way(edit work: Work, slab: Slab, edit stamp: Stamp) {
+  if not stamp.waiting.is_empty() {
+    stamp.ways = work.ways_at(slab, stamp.chip)
+    if stamp.ways.is_empty() { fail why_stranded(work, slab, stamp.chip) }
+    stamp = join_by_free_choice(edit work.sketch, slab, stamp)
+    work.put(stamp)
+  }
+
+  first = gaps_around(work, slab, stamp.ways[0])
+  stamp.ways.retain(way => gaps_around(work, slab, way) == first)
 }
 
 // Where the cutter couldn't grow, if its cookie lay this way.

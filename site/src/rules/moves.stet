@@ -1,9 +1,9 @@
 // What follows every move. The moves themselves are in icing, settling and copying. One that fails
 // may leave the work half changed, so callers make it on a copy.
-import ./icing { take_in }
 import ./refusal { Refusal }
 import ./slab { Slab }
 import ./stamp { Stamp }
+import ./waiting { put_iced }
 import ./work { Work }
 
 // Makes a move. Any change may end some squares' wait, by making a cookie whole or no longer red.
@@ -26,6 +26,6 @@ pub fn play(edit work: Work, slab: Slab, move: fn(edit Work) fails Refusal) {
       stamp => stamp.waits_whole(work.sketch.cutter, slab)
         and not work.misfits(slab).has(stamp.chip)
     ) else return
-    take_in(edit work, slab, Stamp { ..whole, ways: work.fitting_ways(slab, whole) })
+    put_iced(edit work, slab, Stamp { ..whole, ways: work.fitting_ways(slab, whole) })
   }
 }

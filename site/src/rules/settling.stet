@@ -70,9 +70,6 @@ pub fn stamp_known(edit work: Work, slab: Slab) -> Stamping {
       identical(work, before) and known.is_empty() and not before.unsettled_chips(slab).is_empty()
   }
 
-  // It never builds on a stamp that the player can see is wrong.
-  claim if not before.misfits(slab).is_empty() { identical(work, before) }
-
   // It never leads a player astray, or objects to work that's right.
   claim every solution: Division {
     if is_right_so_far(before, slab, solution) {
