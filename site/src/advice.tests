@@ -15,6 +15,7 @@ import ./rules/samples { work_with }
 import ./rules/settling
 import ./rules/sketch { Mark }
 import ./rules/slab { Slab }
+import ./rules/stamp { Stamp }
 import ./rules/tray { Serving, Tray }
 import ./rules/work { Reach, Work }
 
@@ -180,7 +181,7 @@ type Build = right | grown | loosened | scattered
 
 fn whole_cutter(build: Build, puzzle: Puzzle, edit rng: random.Rng) -> Work {
   limit = puzzle.slab.cookie_size()
-  var work = if build is :right | :loosened { work_with(puzzle.answer.cutter, []) } else { Work {} }
+  var work = if build is :right | :loosened { work_with(puzzle.answer.cutter, []) } else { Work() }
   if build == :loosened {
     work.sketch.set(work.sketch.cutter.squares[1 + rng.below(limit - 1)], none, limit)
   }
@@ -200,7 +201,9 @@ fn work_with_whole_cutter(build: Build, puzzle: Puzzle, edit rng: random.Rng) ->
   (slab, answer) = (puzzle.slab, puzzle.answer)
   var work = whole_cutter(build, puzzle, edit rng)
   for pose in answer.poses[..rng.below(3) * answer.poses.size / 2] {
-    work.stamp(if rng.chance(0.3) { Pose.all_at(pose.chip)[rng.below(8)] } else { pose })
+    work.put(
+      Stamp.settled(if rng.chance(0.3) { Pose.all_at(pose.chip)[rng.below(8)] } else { pose })
+    )
   }
 
   if rng.chance(0.5) {
@@ -292,7 +295,7 @@ test "no hint that leaves the cutter whole asks for more squares" {
       puzzle = Tray { serving, number }.puzzle()
       var rng = random.new(number)
       for round in 0..8 {
-        var work = if round == 0 { Work {} } else { careful_work(puzzle, edit rng) }
+        var work = if round == 0 { Work() } else { careful_work(puzzle, edit rng) }
         while hint_for(work, puzzle) is some(hint) {
           moves.play(edit work, puzzle.slab, it => hint.step.apply(edit it, puzzle.slab))
           if work.sketch.size() == serving.squares { expect_no_call_for_more(hint.text) }
@@ -331,7 +334,9 @@ test "each bare square is to be dragged to, or stamped, just when that would cov
 // square that's too far from the chip can't be marked, so it's left out.
 fn has_all_borders(pose: Pose, work: Work, slab: Slab) -> Bool {
   cookie = work.sketch.cutter.cookie(pose)
-  drawn = Work { ..work, cuts: [] }.borders(Slab { ..slab, seams: [] })
+  var uncut = copy work
+  uncut.cuts = []
+  drawn = uncut.borders(Slab { ..slab, seams: [] })
   (slab.seams + work.cuts).all(edge => {
     sides = [edge.first, edge.second]
     drawn.has(edge)
@@ -359,7 +364,12 @@ test "whatever the work is like, what's said of the cutter on copying a cookie i
       if tab.is_disabled("Hint") { break }
       tab.press_in(css("#board"), key)
       (work, line) = (saved_work(tab, tray), status(tab))
-      ways = if work.pose_at(chip) is some(pose) { [pose].list() } else { work.ways_at(slab, chip) }
+      ways = if work.state_of(chip) is :settled(pose) {
+        [pose].list()
+      } else {
+        work.ways_at(slab, chip)
+      }
+
       expect work.sketch.size() == slab.cookie_size() or not line.starts_with("The cutter has all")
       if line.starts_with("The cutter already has") {
         expect has_all_borders(ways[0], work, slab)

@@ -53,7 +53,7 @@ test "every mark has a square in the grid, wherever it is" {
   offsets = offsets_within(tray.serving.squares)
   var rng = random.new(1)
   for _ in 0..40 {
-    var work = Work {}
+    var work = Work()
     for _ in 0..=rng.below(3) {
       (offset, mark) = (offsets[rng.below(offsets.size)], Mark.all[rng.below(3)])
       work.sketch.set(offset, mark, tray.serving.squares)

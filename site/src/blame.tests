@@ -73,16 +73,14 @@ test "a cutter that wouldn't fit even a clean slab gets the blame itself" {
 fn blame_at(chip: Square, work: Work, slab: Slab) -> Text? {
   shape = shape_of(work)
   if not ways_to_lie(shape, chip, work, slab).is_empty() { return none }
-  if not ways_to_lie(shape, chip, Work { cuts: work.cuts }, slab).is_empty() {
-    return blames_a_stamp
-  }
+  if not ways_to_lie(shape, chip, Work(cuts: work.cuts), slab).is_empty() { return blames_a_stamp }
 
-  if not ways_to_lie(shape, chip, Work {}, slab).is_empty() { return blames_a_cut }
+  if not ways_to_lie(shape, chip, Work(), slab).is_empty() { return blames_a_cut }
   for at, (offset, topping) in shape {
     if topping != :plain or shape.any(it => it.1 == :cherry) { continue }
     var topped = copy shape
     topped[at] = (offset, Topping.cherry)
-    if not ways_to_lie(topped, chip, Work {}, slab).is_empty() { return blames_dough }
+    if not ways_to_lie(topped, chip, Work(), slab).is_empty() { return blames_dough }
   }
 
   blames_the_cutter
@@ -142,7 +140,7 @@ test "however the cutter is put on a chip that it doesn't fit, the right thing g
       :stamp_others => tab.click("Stamp others")
     }
 
-    is_right = has_no_mistake(Work { sketch: work.sketch }, puzzle)
+    is_right = has_no_mistake(Work(sketch: work.sketch), puzzle)
     expect status(tab) != blames_the_cutter or not is_right
     expect status(tab) == line and saved_work(tab, tray) == work
     is_blocked = line == blames_a_stamp or line == blames_a_cut

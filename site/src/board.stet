@@ -33,8 +33,8 @@ pub view Board() {
     <Stamps/>
     <Borders/>
     <Toppings slab={game.slab}/>
-    for pose in hand.draft.poses() key pose.chip { <Pointer pose={pose}/> }
-    for chip in hand.draft.open_stamps.keys() key chip { <QuestionMark chip={chip}/> }
+    for pose in hand.draft.settled_poses() key pose.chip { <Pointer pose={pose}/> }
+    for chip in hand.draft.open_chips() key chip { <QuestionMark chip={chip}/> }
     if stamping.selected is some(chip) {
       <circle class="selected" cx={chip.x} cy={chip.y} r="0.34"/>
     }

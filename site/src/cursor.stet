@@ -65,12 +65,12 @@ fn description() -> Text {
   stamps = game.work.stamps_over(@square)
   if not stamps.is_empty() { text.add(", iced") }
   if stamps.any(stamp => stamp.waiting.has(@square)) { text.add(", waiting to join the cutter") }
-  if game.work.open_stamps.has(@square) {
+  if game.work.is_open(@square) {
     count = game.work.ways_at(game.slab, @square).size
     text.add(", open stamp, {count.with_noun("way fits", "ways fit")}")
   }
 
-  if stamping.selected == @square and not game.work.stamps.has(@square) { text.add(", picked") }
+  if stamping.selected == @square and not game.work.is_settled(@square) { text.add(", picked") }
   borders = game.work.borders(game.slab)
   for direction in Direction.all {
     next = @square.step(direction)

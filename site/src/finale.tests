@@ -53,7 +53,7 @@ test "a tray is neither solved nor in the jar until its last cut, and its seams 
   slab = tray.puzzle().slab
   needed = model.lines_between(model.solutions(slab)[0], slab).filter(edge => slab.can_cut(edge))
   tab = open_tab("/?size={tray.serving.name}&tray=4")
-  store_work(tab, tray, Work { cuts: needed[1..] })
+  store_work(tab, tray, Work(cuts: needed[1..]))
 
   // The jar is filled when a move is saved, so this makes one that solves nothing.
   tab.click("1 up")
@@ -70,7 +70,7 @@ test "cookies that all match solve nothing if a seam runs through one" {
       .first_where(pieces => not model.solutions(slab).has(pieces))
     else panic("the seam is needed")
   tab = open_tab("/?size=nibble&tray=2")
-  store_work(tab, tray, Work { cuts: model.lines_between(rival, slab) })
+  store_work(tab, tray, Work(cuts: model.lines_between(rival, slab)))
   tab.click("1 up")
   expect tab.is_visible("Cookie jar, 0") and not tab.is_visible("That's the cutter!")
 }

@@ -16,7 +16,7 @@ pub live diary = @saved.value
 pub var history = undo.History<Work>.new()
 
 // The work as this tab last saved it, which is what the history's steps lead from.
-var own_work = Work {}
+var own_work = Work()
 
 // This is read once, so that a move in another tab doesn't change this one's tray.
 var resumed = @diary.last_played
@@ -28,7 +28,7 @@ pub live slab = @puzzle.slab
 pub live work = if @diary.works.get(@tray) is some(kept) and kept.belongs_on(@slab) {
   kept
 } else {
-  Work {}
+  Work()
 }
 
 live borders = @work.borders(@slab)
@@ -68,7 +68,7 @@ pub fn change(move: fn(edit Work) fails Refusal, chip: Square? = none) {
   step_to(changed)
 }
 
-pub fn start_over() { step_to(Work {}) }
+pub fn start_over() { step_to(Work()) }
 
 pub fn undo_move() {
   var earlier = @work

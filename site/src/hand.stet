@@ -68,7 +68,7 @@ fn Tool.apply(self, edit work: Work) {
     :knife(stroke) => stroke.apply(game.slab, edit work)
 
     // A drag that hasn't left its first square ices nothing, so it mustn't narrow the ways.
-    :icing(chip, [_]) if work.open_stamps.has(chip) => {}
+    :icing(chip, [_]) if work.is_open(chip) => {}
     :icing(chip, trail) => icing.ice(edit work, game.slab, chip, trail)
   }
 }

@@ -6,6 +6,7 @@ import ./player {
   stamp_count, status, store_work, way_count,
 }
 import ./rules/grid { Offset, Square }
+import ./rules/samples { pose_at, stamp_of }
 import ./rules/tray { Tray, first_tray }
 
 with test_tabs
@@ -170,7 +171,7 @@ test "a cookie stops waiting if the cutter grows until it's whole, in the same s
   tab = settle_a_upright()
   drag(tab, [(1, 2), (2, 2)])
   var work = saved_work(tab, first_tray)
-  work.open_stamps[Square(1, 2)].waiting = [Square(0, 1)]
+  work.put(stamp_of(1, 2, [:upright, :flipped_around], [Square(0, 1)]))
   store_work(tab, first_tray, work)
   each(tab.click("1 left"), drag(tab, [(2, 0), (1, 0)]))
   expect is_iced(tab, [(1, 2), (2, 2), (0, 2), (0, 1)]) and tab.count(css(".waiting")) == 0
@@ -203,7 +204,7 @@ test "a cookie that became whole while it was red settles as soon as it isn't, i
   }
 
   expect tab.count(css(".waiting")) == 0
-  expect saved_work(tab, tray).stamps.get(Square(0, 2)) == :right
+  expect saved_work(tab, tray).state_of(Square(0, 2)) == :settled(pose_at(0, 2, :right))
   expect square_count(tab) == "4 of 4 squares" and tab.is_visible("1 up: Dough")
   tab.click("Undo")
   expect saved_work(tab, tray) == before and before.cuts.size == if remedy == :lift { 0 } else { 1 }
@@ -215,7 +216,7 @@ test "so does one whose cut is mended by a hint" {
   drag(tab, [(1, 2), (2, 2)])
   click_at(tab, 0.5, 2.0)
   var work = saved_work(tab, first_tray)
-  work.open_stamps[Square(1, 2)].waiting = [Square(0, 2), Square(0, 1)]
+  work.put(stamp_of(1, 2, [:upright, :flipped_around], [Square(0, 2), Square(0, 1)]))
   store_work(tab, first_tray, work)
   tab.click("Hint")
   expect status(tab).ends_with("has been mended.") and tab.count(css(".waiting")) == 0
@@ -226,7 +227,7 @@ test "a whole cookie that an older page left waiting opens as it was, and settle
   tab = settle_a_upright()
   drag(tab, [(1, 2), (2, 2)])
   var work = saved_work(tab, first_tray)
-  work.open_stamps[Square(1, 2)].waiting = [Square(0, 2), Square(0, 1)]
+  work.put(stamp_of(1, 2, [:upright, :flipped_around], [Square(0, 2), Square(0, 1)]))
   store_work(tab, first_tray, work)
   tab.reload()
   click_at(tab, 1.0, 2.0)

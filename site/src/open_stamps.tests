@@ -13,7 +13,7 @@ with test_tabs
 
 // The cutter has "1 left". Cookie C is open in two ways, and D in four, with (5,2) waiting.
 fn open_c_and_d() -> BrowserTab {
-  var work = Work {}
+  var work = Work()
   work.sketch.set(Offset(-1, 0), :dough, 4)
   work.put(stamp_of(1, 2, [:upright, :flipped_around], []))
   work.put(stamp_of(4, 2, [:right, :around, :flipped, :flipped_left], [Square(5, 2)]))

@@ -80,9 +80,7 @@ test "whatever was said of one cookie, picking another brings back the usual adv
       wander(tab, slab, edit cursor, edit rng)
     }
 
-    tab.press(
-      if saved_work(tab, tray).open_stamps.has(cursor) and rng.chance(0.5) { "enter" } else { "p" }
-    )
+    tab.press(if saved_work(tab, tray).is_open(cursor) and rng.chance(0.5) { "enter" } else { "p" })
     line = status(tab)
     expect is_picked(tab, cursor)
     if key == "h" or outlasts_a_pick.any(start => said.starts_with(start)) {

@@ -47,7 +47,7 @@ pub const icing_waits =
 
 pub fn ice(chip: Square, squares: [Square]) {
   game.change(work => icing.ice(edit work, game.slab, chip, squares), chip: chip)
-  if game.work.choices_at(chip).waiting.any(square => squares.has(square)) {
+  if game.work.waiting_on(chip).any(square => squares.has(square)) {
     game.say(icing_waits, chip: chip)
   }
 }
@@ -60,13 +60,13 @@ table advice_for(reach: Reach) -> Str {
 
 fn tap_chip(chip: Square) {
   was_selected = @selected == chip
-  is_stamped = game.work.stamp_at(chip) is not none
+  is_bare = game.work.is_bare(chip)
   select(chip)
 
   // Picking a cookie mustn't undo the work of orienting it, or lose its waiting icing.
-  lies_wrongly = game.work.stamps.has(chip) and game.work.misfits(game.slab).has(chip)
-  if is_stamped and not was_selected and not lies_wrongly { return }
-  if not is_stamped and copying.cut_out_around(game.work, game.slab, chip) is some(squares) {
+  lies_wrongly = game.work.is_settled(chip) and game.work.misfits(game.slab).has(chip)
+  if not is_bare and not was_selected and not lies_wrongly { return }
+  if is_bare and copying.cut_out_around(game.work, game.slab, chip) is some(squares) {
     game.change(work => copying.copy_cookie(edit work, game.slab, chip, squares), chip: chip)
   } else {
     game.change(work => settling.turn(edit work, game.slab, chip), chip: chip)
@@ -74,7 +74,7 @@ fn tap_chip(chip: Square) {
 }
 
 pub fn toggle(pose: Pose) {
-  game.change(work => if work.pose_at(pose.chip) == pose {
+  game.change(work => if work.state_of(pose.chip) == :settled(pose) {
     work.lift(pose.chip)
   } else {
     settling.settle(edit work, game.slab, pose)

@@ -36,11 +36,8 @@ fn advice() -> Text {
   if work.has_whole_cutter(game.slab) { return "That's a whole cutter. Does it fit on every chip?" }
 
   // If a cookie is picked, "this cookie" has to be that one.
-  if work.open_stamps.any(
-    (chip, it) => (stamping.selected else chip) == chip and not it.waiting.is_empty()
-  ) {
-    return stamping.icing_waits
-  }
+  chips = if stamping.selected is some(chip) { [chip].list() } else { work.open_chips() }
+  if chips.any(chip => not work.waiting_on(chip).is_empty()) { return stamping.icing_waits }
 
   if work.all_stamps().is_empty() and not @cookies.is_empty() {
     return "Click the chip of a cookie that you've cut out, to copy it into the cutter."

@@ -66,7 +66,7 @@ pub view Toolbar() {
       aria-label="Start over"
       data-tip="Start over"
       data-tip-side={@tip_side}
-      disabled={game.work == Work {}}
+      disabled={game.work == Work()}
       on.click={game.start_over()}
     >
       <Icon name={icons.eraser}/>

@@ -45,7 +45,7 @@ fn summary() -> Text {
   chip = stamping.selected else return "Pick a chip on the slab"
   if not @ways.is_empty() {
     count = @ways.size.with_noun("way", "ways")
-    return if game.work.open_stamps.has(chip) { "Open: {count}" } else { "Fits this chip {count}" }
+    return if game.work.is_open(chip) { "Open: {count}" } else { "Fits this chip {count}" }
   }
 
   match why_stranded(game.work, game.slab, chip) {

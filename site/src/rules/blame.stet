@@ -13,10 +13,10 @@ pub fn why_stranded(work: Work, slab: Slab, chip: Square) -> Refusal {
     every solution: Division { not has_right_shape(work.sketch.cutter, slab, solution) }
   }
 
-  if work.open_stamp_at(chip) is some(stamp) {
-    alone = Work { ..work, stamps: Map(), open_stamps: Map() }
+  if work.state_of(chip) is :open(stamp) {
+    alone = Work(cuts: work.cuts, sketch: work.sketch)
     if not alone.fitting_ways(slab, stamp).is_empty() { return :stamp_in_way }
-    is_cut = not Work { ..alone, cuts: [] }.fitting_ways(slab, stamp).is_empty()
+    is_cut = not Work(sketch: work.sketch).fitting_ways(slab, stamp).is_empty()
     return if is_cut { :cut_in_way } else { :no_way_left }
   }
 
@@ -39,17 +39,14 @@ pub fn why_stranded(work: Work, slab: Slab, chip: Square) -> Refusal {
 // Why a cookie can't take a square.
 pub fn why_refused(work: Work, slab: Slab, chip: Square, square: Square) -> Refusal {
   claim if result == :full { work.sketch.size() == slab.cookie_size() }
-  claim if result == :no_room {
-    work.open_stamps.get(chip) is some(it) and not it.waiting.is_empty()
-  }
-
+  claim if result == :no_room { not work.waiting_on(chip).is_empty() }
   claim if result == :no_fit and slab.chips().has(chip) {
     every solution: Division { not has_right_shape(work.sketch.cutter, slab, solution) }
   }
 
   if is_stranded(work, slab, chip) { return why_stranded(work, slab, chip) }
   why_kept_out(work, slab, first_way(work, slab, chip), square)
-    else why_no_room(work.has_whole_cutter(slab), work.choices_at(chip).waiting)
+    else why_no_room(work.has_whole_cutter(slab), work.waiting_on(chip))
 }
 
 // Why a drag that's still held can't spread to a square. The panel shows `work`, and the slab shows
@@ -62,22 +59,24 @@ pub fn why_drag_stops(
   square: Square,
 ) -> Refusal {
   claim if result == :full { work.sketch.size() == slab.cookie_size() }
-  claim if result == :no_room {
-    draft.open_stamps.get(chip) is some(it) and not it.waiting.is_empty()
-  }
-
+  claim if result == :no_room { not draft.waiting_on(chip).is_empty() }
   claim if result == :no_fit and slab.chips().has(chip) {
     every solution: Division { not has_right_shape(work.sketch.cutter, slab, solution) }
   }
 
   if is_stranded(work, slab, chip) { return why_stranded(work, slab, chip) }
   why_kept_out(draft, slab, first_way(draft, slab, chip), square)
-    else why_no_room(work.has_whole_cutter(slab), draft.choices_at(chip).waiting)
+    else why_no_room(work.has_whole_cutter(slab), draft.waiting_on(chip))
 }
 
 // Why the cutter can't be made just like a cookie that has been cut out.
 pub fn why_not_copied(work: Work, slab: Slab, chip: Square, cookie: [Square]) -> Refusal? {
-  ways = if work.pose_at(chip) is some(pose) { [pose].list() } else { work.ways_at(slab, chip) }
+  ways = if work.state_of(chip) is :settled(pose) {
+    [pose].list()
+  } else {
+    work.ways_at(slab, chip)
+  }
+
   if ways.is_empty() { return why_stranded(work, slab, chip) }
   fits_inside = ways.any(way => work.sketch.cutter.cookie(way).all(square => cookie.has(square)))
   if not fits_inside { return :sticks_out }
@@ -87,12 +86,13 @@ pub fn why_not_copied(work: Work, slab: Slab, chip: Square, cookie: [Square]) ->
 
 // A settled stamp keeps its way whether it fits or not.
 fn is_stranded(work: Work, slab: Slab, chip: Square) -> Bool {
-  not work.stamps.has(chip) and work.ways_at(slab, chip).is_empty()
+  not work.is_settled(chip) and work.ways_at(slab, chip).is_empty()
 }
 
 // The way that a reason goes by, which is the first that fits if any does.
 fn first_way(work: Work, slab: Slab, chip: Square) -> Pose {
-  work.pose_at(chip) else work.ways_at(slab, chip).first() else work.choices_at(chip).ways[0]
+  if work.state_of(chip) is :settled(pose) { return pose }
+  work.ways_at(slab, chip).first() else work.choices_at(chip)[0]
 }
 
 // What would keep a square out of a cookie that lies this way, even if that had room for it.
@@ -108,7 +108,7 @@ fn why_no_room(is_cutter_whole: Bool, waiting: [Square]) -> Refusal {
 
 // Why a square can't be added to a cookie that lies this way, with any squares that wait on it.
 pub fn obstacle(work: Work, slab: Slab, pose: Pose, square: Square) -> Refusal? {
-  cutter = work.sketch.cutter.grown_by(work.choices_at(pose.chip).waiting, pose, slab)
+  cutter = work.sketch.cutter.grown_by(work.waiting_on(pose.chip), pose, slab)
   if cutter.covers(pose, square) { return none }
   topping = slab.toppings.get(square) else return :off_slab
   if topping == :chip { return :second_chip }

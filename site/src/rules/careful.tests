@@ -68,7 +68,7 @@ pub fn careful_work(puzzle: Puzzle, edit rng: Rng) -> Work {
   reading = readings_of(puzzle.answer)[rng.below(8)]
   (squares, gaps, stamps, cuts) =
     (rng.float(), share(edit rng) / 2.0, share(edit rng), share(edit rng))
-  var work = Work {}
+  var work = Work()
   for offset in offsets_within(limit) {
     mark = true_mark(reading.cutter, offset)
     if rng.chance(if mark == :gap { gaps } else { squares }) {
@@ -77,7 +77,7 @@ pub fn careful_work(puzzle: Puzzle, edit rng: Rng) -> Work {
   }
 
   for pose in reading.poses {
-    if rng.chance(stamps) { work.stamp(pose) }
+    if rng.chance(stamps) { work.put(Stamp.settled(pose)) }
   }
 
   for edge in slab.inner_edges() {
@@ -128,7 +128,7 @@ pub fn slip(edit work: Work, slab: Slab, edit rng: Rng) {
   (edges, chips, offsets) = (slab.inner_edges(), slab.chips(), offsets_within(3))
   match rng.below(3) {
     0 => work.set_cut(slab, edges[rng.below(edges.size)], true)
-    1 => work.stamp(Pose.all_at(chips[rng.below(chips.size)])[rng.below(8)])
+    1 => work.put(Stamp.settled(Pose.all_at(chips[rng.below(chips.size)])[rng.below(8)]))
     else => {
       (offset, mark) = (offsets[rng.below(offsets.size)], Mark.all[rng.below(3)])
       work.sketch.set(offset, mark, slab.cookie_size()) catch _ {}
@@ -143,7 +143,7 @@ pub fn muddled_work(puzzle: Puzzle, edit rng: Rng) -> Work {
   for _ in 0..1 + rng.below(2) {
     stamps = rng.float()
     for pose in readings[rng.below(8)].poses {
-      if rng.chance(stamps) { work.stamp(pose) }
+      if rng.chance(stamps) { work.put(Stamp.settled(pose)) }
     }
   }
 

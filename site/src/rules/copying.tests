@@ -27,11 +27,11 @@ test "a waiting square isn't taken for a border, and joins if the choice has com
   var work = work_with(Cutter { squares: [Offset(0, 0), Offset(2, 0)], cherry: Offset(2, 0) }, [])
   work.put(stamp_of(0, 0, [:upright, :flipped_around], [Square(0, 1)]))
   is_free = each(false, true)
-  if not is_free { work.stamp(pose_at(3, 1, :around)) }
+  if not is_free { work.put(Stamp.settled(pose_at(3, 1, :around))) }
   copy_borders(edit work, slab, chip)
   expect work.sketch.mark_at(Offset(-1, 0)) == :gap
   expect work.sketch.mark_at(Offset(0, 1)) == if is_free { some(Mark.dough) } else { none }
-  expect work.stamps.has(chip) == is_free
+  expect work.is_settled(chip) == is_free
 }
 
 test "copying borders, or icing a stamp's own squares, never puts a mistake in careful work" {
@@ -45,10 +45,10 @@ test "copying borders, or icing a stamp's own squares, never puts a mistake in c
       for _ in 0..10 {
         work = careful_work(puzzle, edit rng)
         expect work.borders(slab).all(edge => puzzle.answer.separates(edge))
-        for pose in work.poses() {
+        for pose in work.settled_poses() {
           var copied = copy work
           copy_borders(edit copied, slab, pose.chip)
-          expect has_no_mistake(copied, puzzle) and copied.stamps == work.stamps
+          expect has_no_mistake(copied, puzzle) and copied.settled_poses() == work.settled_poses()
           expect work.borders(slab).all(edge => copied.borders(slab).has(edge))
           gained += copied.sketch.gaps.size - work.sketch.gaps.size
           if copied.sketch.size() > work.sketch.size() { finished += 1 }

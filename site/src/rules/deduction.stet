@@ -41,7 +41,8 @@ fn is_viable(work: Work, slab: Slab, offset: Offset, mark: Mark) -> Bool {
 }
 
 fn possible_poses(work: Work, slab: Slab, chip: Square) -> List<Pose> {
-  work.ways_at(slab, chip).filter(way => (work.pose_at(chip) else way) == way)
+  ways = work.ways_at(slab, chip)
+  if work.state_of(chip) is :settled(pose) { ways.filter(way => way == pose) } else { ways }
 }
 
 fn only_owner(work: Work, slab: Slab) -> Deduction? {

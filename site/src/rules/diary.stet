@@ -22,7 +22,7 @@ pub fn Diary.record(edit self, tray: Tray, work: Work) {
 
 // Starting over leaves a tray with empty work.
 pub fn Diary.has_begun(self, tray: Tray) -> Bool {
-  @works.get(tray) is some(work) and work != Work {}
+  @works.get(tray) is some(work) and work != Work()
 }
 
 pub fn Diary.jar_of(self, serving: Serving) -> Map<Tray, Keepsake> {

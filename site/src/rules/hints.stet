@@ -113,7 +113,7 @@ fn images_of(offset: Offset, work: Work) -> List<Square> {
 
 fn cherry_hint(work: Work, slab: Slab, answer: Division) -> Hint? {
   cherry = try answer.cutter.cherry
-  pose = work.poses().first() else answer.poses[0]
+  pose = work.settled_poses().first() else answer.poses[0]
   text = if is_only_place_for_cherry(work, slab, cherry) {
     "Every chip needs a cherry the same distance away, and only this spacing works for them all."
   } else {
@@ -127,7 +127,7 @@ fn explained(found: Deduction, work: Work) -> Hint {
   match found {
     :only_way(pose) => Hint {
       step: :stamp(pose),
-      text: if work.open_stamps.has(pose.chip) {
+      text: if work.is_open(pose.chip) {
         "Your cutter fits on this chip in only one way of those that were open."
       } else {
         "Your cutter fits on this chip in only one way."
@@ -139,7 +139,7 @@ fn explained(found: Deduction, work: Work) -> Hint {
       text: "The cutter needed another square, and every cookie had room for only one beside it.",
       spotlight: images_of(offset, work),
     }
-    :only_owner(square, pose) if work.stamps.has(pose.chip) => Hint {
+    :only_owner(square, pose) if work.is_settled(pose.chip) => Hint {
       step: :mark(pose.offset_of(square), :dough),
       text: "Only one cookie can take this square, so every cookie has one like it.",
       spotlight: [square],
@@ -156,18 +156,18 @@ fn explained(found: Deduction, work: Work) -> Hint {
 // it.
 fn peek(work: Work, slab: Slab, answer: Division) -> Hint? {
   missing = answer.cutter.squares.first_where(offset => work.sketch.mark_at(offset) is none)
-  if missing is some(offset) and not work.stamps.is_empty() {
+  if missing is some(offset) and not work.settled_poses().is_empty() {
     text = "A peek at the answer: every cookie has this square."
     return Hint { step: :mark(offset, :dough), text, spotlight: images_of(offset, work) }
   }
 
-  unsettled = answer.poses.filter(pose => not work.stamps.has(pose.chip))
+  unsettled = answer.poses.filter(pose => not work.is_settled(pose.chip))
   pose = try unsettled.min_by(other => work.ways_at(slab, other.chip).size)
   is_free_choice =
     work.sketch.gaps.is_empty() and work.is_free_choice(work.ways_at(slab, pose.chip))
   text = if not is_free_choice {
     "A peek at the answer: this cookie lies this way."
-  } else if work.open_stamps.is_empty() {
+  } else if work.open_chips().is_empty() {
     "Your cutter covers the same squares here either way, so the first stamp can be either one."
   } else {
     "Your cutter covers the same squares here either way, so the first to settle can take either."

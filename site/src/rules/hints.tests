@@ -33,7 +33,7 @@ test "hints solve a fresh tray without a wrong step, and mostly without peeking"
   serving = Serving.all[each(0..4)]
   var hints = List<Hint>()
   for number in 1..=10 {
-    steps = hints_to_the_end(Work {}, Tray { serving, number }.puzzle())
+    steps = hints_to_the_end(Work(), Tray { serving, number }.puzzle())
     expect steps.size == serving.squares - 1 + serving.cookies
     hints.append(steps)
   }
@@ -114,12 +114,13 @@ const snack_tray = Tray { serving: :snack, number: 1 }
 test "hints lead out of any mess" (scribbles: List<Scribble>) {
   snack = snack_tray.puzzle()
   (edges, chips) = (snack.slab.inner_edges(), snack.slab.chips())
-  var work = Work {}
+  var work = Work()
   for scribble in scribbles {
     match scribble {
       :cut(at) => work.set_cut(snack.slab, edges[Int(at) % edges.size], true)
       :mark(x, y, mark) => work.sketch.set(Offset(x, y), mark, 5) catch _ {}
-      :stamp(at, orientation) => work.stamp(Pose { chip: chips[Int(at) % chips.size], orientation })
+      :stamp(at, orientation) =>
+        work.put(Stamp.settled(Pose { chip: chips[Int(at) % chips.size], orientation }))
     }
   }
 
@@ -139,14 +140,17 @@ fn next_hint(work: Work, serving: Serving, number: Int) -> Text {
 }
 
 test "the cherry's spacing isn't called the only one while another fits beside the marked square" {
-  var work = Work {}
+  var work = Work()
   work.sketch.set(Offset(0, -1), :dough, 5)
   expect next_hint(work, :snack, 37).starts_with("A peek")
 }
 
 test "a hint admits to a peek if a mark or a stamp leaves two places for the cherry at one spacing" {
-  expect next_hint(Work {}, :nibble, 1).starts_with("Every chip needs a cherry")
-  var work = Work {}
-  each(work.sketch.set(Offset(0, -1), :dough, 4), work.stamp(samples.pose_at(2, 0, :upright)))
+  expect next_hint(Work(), :nibble, 1).starts_with("Every chip needs a cherry")
+  var work = Work()
+  each(
+    work.sketch.set(Offset(0, -1), :dough, 4),
+    work.put(Stamp.settled(samples.pose_at(2, 0, :upright))),
+  )
   expect next_hint(work, :nibble, 1).starts_with("A peek")
 }

@@ -16,7 +16,7 @@ pub fn ice(edit work: Work, slab: Slab, chip: Square, squares: [Square]) {
   }
 
   // A player who has made no mistake can always ice a cookie's own squares.
-  claim if fails and not (old work.stamps).has(chip) {
+  claim if fails and not (old work).is_settled(chip) {
     every solution: Division { not is_true_icing(old work, slab, solution, chip, squares) }
   }
 
@@ -35,7 +35,7 @@ pub fn can_ice(work: Work, slab: Slab, chip: Square, squares: [Square]) -> Bool 
 
 // Returns the first square that the cookie can't take, if there is one.
 fn ice_until_stopped(edit work: Work, slab: Slab, chip: Square, squares: [Square]) -> Square? {
-  if work.pose_at(chip) is some(pose) {
+  if work.state_of(chip) is :settled(pose) {
     spread(edit work, slab, pose, squares)
   } else {
     narrow(edit work, slab, chip, squares)
@@ -61,24 +61,22 @@ fn spread(edit work: Work, slab: Slab, pose: Pose, squares: [Square]) -> Square?
 // Ices a bare chip or an open stamp, which keeps every way that fits with the squares. If none fits
 // even without them, it stops at the chip.
 fn narrow(edit work: Work, slab: Slab, chip: Square, squares: [Square]) -> Square? {
-  choices = work.choices_at(chip)
-  var iced = Stamp { ..choices, ways: work.ways_at(slab, chip) }
+  var iced = Stamp { chip, ways: work.ways_at(slab, chip), waiting: work.waiting_on(chip) }
   if iced.ways.is_empty() {
-    proof stamp_proofs.true_icing_leaves_a_way(work, slab, chip, squares, work.choices_at(chip))
+    proof stamp_proofs.true_icing_leaves_a_way(work, slab, chip, squares, iced.waiting)
     return chip
   }
 
   for square in squares {
-    invariant every it in iced.waiting { work.choices_at(chip).waiting.has(it) or squares.has(it) }
+    invariant every it in iced.waiting { work.waiting_on(chip).has(it) or squares.has(it) }
 
     if iced.waiting.has(square) { continue }
     waiting = iced.waiting + [square]
 
     // A way that was left out for overruling a gap may be needed now, so this tries them all again.
-    trial = Stamp { chip, ways: copy choices.ways, waiting }
-    ways = work.fitting_ways(slab, trial)
+    ways = work.fitting_ways(slab, Stamp { chip, ways: work.choices_at(chip), waiting })
     if ways.is_empty() {
-      proof stamp_proofs.true_icing_leaves_a_way(work, slab, chip, squares, trial)
+      proof stamp_proofs.true_icing_leaves_a_way(work, slab, chip, squares, waiting)
       return square
     }
 

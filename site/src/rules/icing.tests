@@ -27,10 +27,10 @@ test "a cookie with no room beside its waiting icing isn't said to have a full c
   slab = slab_of([".....", "..o..", "....o"])
   var work = work_with(Cutter { squares: [Offset(0, 0), Offset(1, 0)], cherry: none }, [])
   work.put(stamp_of(2, 1, [:upright, :around], []))
-  work.stamp(pose_at(4, 2, :left))
+  work.put(Stamp.settled(pose_at(4, 2, :left)))
   corners = [Square(1, 0), Square(3, 0), Square(1, 2), Square(3, 2), Square(2, 0)]
   ice(edit work, slab, Square(2, 1), corners)
-  expect work.sketch.size() == 2 and work.choices_at(Square(2, 1)).waiting == corners
+  expect work.sketch.size() == 2 and work.waiting_on(Square(2, 1)) == corners
   expect ice(edit work, slab, Square(2, 1), [Square(2, 2)]) fails Refusal.no_room
 }
 
@@ -63,7 +63,7 @@ test "icing any of a bare chip's own squares keeps all the marks of careful work
       for _ in 0..10 {
         work = careful_work(puzzle, edit rng)
         marked = work.sketch.cutter.squares + work.sketch.gaps
-        for pose in puzzle.answer.poses.filter(it => not work.stamps.has(it.chip)) {
+        for pose in puzzle.answer.poses.filter(it => not work.is_settled(it.chip)) {
           squares = puzzle.answer.cutter.cookie(pose)[..1 + rng.below(serving.squares)].list()
           var iced = copy work
           if squares.size == serving.squares and rng.chance(0.5) {

@@ -46,7 +46,7 @@ fn Move.make(self, edit work: Work, slab: Slab) {
 test "whatever moves are made, the work can be saved and read back" (moves: List<Move>) {
   tray = Tray { serving: :snack, number: 4 }
   slab = tray.puzzle().slab
-  var work = Work {}, diary = Diary {}
+  var work = Work(), diary = Diary {}
   for move in moves {
     var changed = copy work
     play(edit changed, slab, it => move.make(edit it, slab)) catch _ { continue }

@@ -43,7 +43,7 @@ test "on each of the first 120 trays, joining chips to cherries and icing the re
     puzzle = Tray { serving, number }.puzzle()
     (cutter, poses) = (puzzle.answer.cutter, puzzle.answer.poses)
     cherry = cutter.squares.find(cutter.cherry else panic("it has one")) else panic("it's a square")
-    var work = Work {}
+    var work = Work()
     for count in [cherry + 1, serving.squares] {
       for pose in poses {
         ice_truly(edit work, puzzle, pose.chip, cutter.cookie(pose)[..count])
@@ -83,7 +83,7 @@ test "true squares can be iced in any order, and no aid in between makes a mista
     var rng = random.stream(number, Int(serving))
     for round in 0..12 {
       var work = match round % 4 {
-        0 | 1 => Work {}
+        0 | 1 => Work()
         2 => careful_work(puzzle, edit rng)
         else => open_work(puzzle, edit rng)
       }

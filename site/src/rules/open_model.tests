@@ -12,6 +12,7 @@ import ./reasons { cookie_with, shape_of, shown_on, waiting_on, ways_of, ways_to
 import ./refusal { Refusal }
 import ./sketch { Mark }
 import ./slab { Slab }
+import ./stamp { Stamp }
 import ./tray { Serving, Tray }
 import ./work { Work }
 
@@ -132,7 +133,7 @@ test "icing a chip that isn't settled does what the model does" {
   var seen = Map<Outcome, Int>()
   on_many_trays((work, puzzle, rng) => {
     slab = puzzle.slab
-    for pose in puzzle.answer.poses.filter(it => not work.stamps.has(it.chip)) {
+    for pose in puzzle.answer.poses.filter(it => not work.is_settled(it.chip)) {
       var squares = puzzle.answer.cutter.cookie(pose)[..1 + rng.below(slab.cookie_size())].list()
       if rng.chance(0.3) {
         squares.push(squares[rng.below(squares.size)].neighbors()[rng.below(4)])
@@ -248,7 +249,7 @@ test "when a square or a cut-out cookie is refused, the reason is true of the wo
 // The gaps that a settled stamp would copy, unless it's refused or its cookie is cut out.
 fn gaps_if_settled(way: Pose, work: Work, slab: Slab) -> Set<Offset>? {
   var settled = copy work
-  settled.stamp(way)
+  settled.put(Stamp.settled(way))
   if copying.cut_out_around(settled, slab, way.chip) is not none { return none }
   copying.copy_borders(edit settled, slab, way.chip) catch _ { return none }
   Set.of(settled.sketch.gaps)
@@ -259,7 +260,7 @@ test "an open stamp copies the borders that each of its ways would, or a free ch
   var seen = Map<Bool, Int>()
   on_many_trays((work, puzzle, _) => {
     slab = puzzle.slab
-    for chip in work.open_stamps.keys().filter(it => waiting_on(it, work).is_empty()) {
+    for chip in work.open_chips().filter(it => waiting_on(it, work).is_empty()) {
       ways = ways_of(chip, work)
       gaps = ways.filter_map(way => gaps_if_settled(way, work, slab))
       if gaps.size < ways.size or not work.misfits(slab).is_empty() { continue }

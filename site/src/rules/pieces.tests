@@ -94,7 +94,7 @@ test "every piece counts as a cookie, and they all match, just when the slab is 
       puzzle = Tray { serving, number }.puzzle()
       slab = puzzle.slab
       for cookies in model.solutions(Slab { ..slab, seams: [] }) {
-        borders = Work { cuts: model.lines_between(cookies, slab) }.borders(slab)
+        borders = Work(cuts: model.lines_between(cookies, slab)).borders(slab)
         pieces = pieces_of(slab, borders)
         is_solved = are_solution(borders, puzzle)
         expect (pieces.all(piece => piece.is_cookie(slab)) and all_match(pieces, slab)) == is_solved

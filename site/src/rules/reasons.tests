@@ -11,6 +11,7 @@ import ./moves
 import ./pose { Pose }
 import ./puzzle { Puzzle }
 import ./slab { Slab, Topping }
+import ./stamp { Stamp }
 import ./tray { Serving, Tray }
 import ./work { Work }
 
@@ -154,19 +155,19 @@ fn checked_reason(hint: Hint, work: Work, puzzle: Puzzle) -> Reason {
     }
     (:wrong_mark, :mark(offset, none)) => {
       expect work.sketch.mark_at(offset) is not none
-      expect not has_no_mistake(Work { sketch: work.sketch }, puzzle)
+      expect not has_no_mistake(Work(sketch: work.sketch), puzzle)
     }
     (:ill_suited, :mark(offset, none)) => {
       expect work.sketch.mark_at(offset) is not none and not work.all_stamps().is_empty()
-      expect has_no_mistake(Work { sketch: work.sketch }, puzzle)
+      expect has_no_mistake(Work(sketch: work.sketch), puzzle)
     }
     (:wrong_stamp, :lift(chip)) => {
       expect work.stamps.has(chip) and hint.spotlight == [chip]
-      expect has_no_mistake(Work { sketch: work.sketch }, puzzle)
+      expect has_no_mistake(Work(sketch: work.sketch), puzzle)
     }
     (:no_true_way | :wrong_wait, :lift(chip)) => {
       expect work.open_stamps.has(chip) and hint.spotlight == [chip]
-      expect has_no_mistake(Work { sketch: work.sketch }, puzzle)
+      expect has_no_mistake(Work(sketch: work.sketch), puzzle)
       expect (reason == :wrong_wait) == waiting_on(chip, work).any(it => answer.chip_of(it) != chip)
     }
     (:spacing, :mark(cherry, some(:cherry))) => {
@@ -202,7 +203,7 @@ fn checked_reason(hint: Hint, work: Work, puzzle: Puzzle) -> Reason {
       for way in ways {
         expect in_order(squares_under(shape, way)) == in_order(squares_under(shape, pose))
         var guessed = copy work
-        guessed.stamp(way)
+        guessed.put(Stamp.settled(way))
         expect has_no_mistake(guessed, puzzle)
       }
     }
@@ -242,7 +243,7 @@ test "each hint's reason is true, from a fresh tray or from work that's under wa
       var rng = random.stream(number, Int(serving))
       for round in 0..16 {
         var work = match round {
-          0 => Work {}
+          0 => Work()
           1..=7 => careful_work(puzzle, edit rng)
           8 | 9 => muddled_work(puzzle, edit rng)
           else => open_work(puzzle, edit rng)

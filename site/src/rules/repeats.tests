@@ -51,7 +51,7 @@ test "a link stops where the addresses do" {
 // The ticket's words, with no likenesses and no looking at cutters first.
 fn is_repeat(tray: Tray, diary: Diary, puzzles: Map<Tray, Puzzle>) -> Bool {
   not diary.jar.has(tray)
-    and (diary.works.get(tray) else Work {}) == Work {}
+    and (diary.works.get(tray) else Work()) == Work()
     and diary.jar.any((solved, _) => model.is_same_puzzle(puzzles[solved], puzzles[tray]))
 }
 
@@ -69,7 +69,7 @@ test "every link agrees with a plain model, whatever has been solved, begun or s
     for tray in rng.sample(trays, trays.size).filter(it => it.number <= 100) {
       if rng.float() < share { diary.jar[tray] = puzzles[tray].answer.cutter }
       if rng.float() < 0.4 {
-        diary.record(tray, Work { cuts: [right_of(1, 1)][..rng.below(2)] })
+        diary.record(tray, Work(cuts: [right_of(1, 1)][..rng.below(2)]))
       }
     }
 

@@ -50,12 +50,12 @@ pub fn two_ells() -> Division {
 
 // Work that has this much of the cutter sketched, and these stamps.
 pub fn work_with(cutter: Cutter, stamps: [Pose]) -> Work {
-  var work = Work {}
+  var work = Work()
   for offset in cutter.squares[1..] {
     work.sketch.set(offset, if cutter.cherry == offset { :cherry } else { :dough }, 7)
   }
 
-  for pose in stamps { work.stamp(pose) }
+  for pose in stamps { work.put(Stamp.settled(pose)) }
   work
 }
 

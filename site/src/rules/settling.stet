@@ -12,11 +12,11 @@ import ./work { Work }
 pub fn settle(edit work: Work, slab: Slab, pose: Pose) {
   claim has_just_settled(work, old work, [pose], slab)
 
-  if work.open_stamp_at(pose.chip) is some(stamp) and work.fitting_ways(slab, stamp).has(pose) {
+  if work.state_of(pose.chip) is :open(stamp) and work.fitting_ways(slab, stamp).has(pose) {
     work.sketch.grow(stamp.waiting, pose, slab)
   }
 
-  work.stamp(pose)
+  work.put(Stamp.settled(pose))
 }
 
 // Stamps a chip in the next orientation that fits. After the last, the stamp is lifted. An open
@@ -27,21 +27,22 @@ pub fn turn(edit work: Work, slab: Slab, chip: Square) {
   }
 
   ways = work.ways_at(slab, chip)
-  if work.open_stamp_at(chip) is some(stamp) {
-    return settle(edit work, slab, ways.first() else return turn_misfit(edit work, slab, stamp))
+  match work.state_of(chip) {
+    :bare => work.put(Stamp.settled(ways.first() else fail why_stranded(work, slab, chip)))
+    :open(stamp) if ways.is_empty() => turn_misfit(edit work, slab, stamp)
+    :open(_) => settle(edit work, slab, ways[0])
+    :settled(current) => {
+      next = if ways.find(current) is some(at) { at + 1 } else { 0 }
+      if ways.get(next) is some(pose) { work.put(Stamp.settled(pose)) } else { work.lift(chip) }
+    }
   }
-
-  current =
-    work.pose_at(chip) else return work.stamp(ways.first() else fail why_stranded(work, slab, chip))
-  next = if ways.find(current) is some(at) { at + 1 } else { 0 }
-  if ways.get(next) is some(pose) { work.stamp(pose) } else { work.lift(chip) }
 }
 
 // An open stamp that's red starts again without its waiting squares, and tries its own ways first.
 fn turn_misfit(edit work: Work, slab: Slab, stamp: Stamp) {
   work.lift(stamp.chip)
   pose = work.ways_at(slab, stamp.chip).min_by(way => not stamp.ways.has(way)) else return
-  work.stamp(pose)
+  work.put(Stamp.settled(pose))
 }
 
 // What came of Stamp others. A chip is stranded if the cutter doesn't fit it in any way.

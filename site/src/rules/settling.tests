@@ -11,7 +11,7 @@ test "turning goes through the ways that fit, and then lifts the stamp" {
     [pose_at(0, 0, :upright)],
   ] {
     turn(edit work, two_ells_slab(), Square(0, 0))
-    expect work.poses() == expected
+    expect work.settled_poses() == expected
   }
 }
 

@@ -8,6 +8,8 @@ import ./slab { Slab }
 // `waiting` has the squares that are iced on this cookie, but have no one place in the cutter yet.
 pub data Stamp { chip: Square, ways: List<Pose>, waiting: List<Square> = [] }
 
+pub fn Stamp.settled(pose: Pose) -> Stamp { Stamp { chip: pose.chip, ways: [pose] } }
+
 pub fn Stamp.is_open(self) -> Bool { @ways.size > 1 }
 
 // Whether the cutter covers the square in every way.

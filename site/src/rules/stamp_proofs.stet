@@ -34,7 +34,7 @@ pub spec fn is_right_so_far(work: Work, slab: Slab, solution: Division) -> Bool 
   solution.divides(slab)
     and run_between_cookies(work.cuts, solution)
     and is_part_of(solution.cutter, work.sketch.cutter)
-    and is_within(work.poses(), solution.poses)
+    and is_within(work.settled_poses(), solution.poses)
     and (every chip, open in work.open_stamps {
       any orientation in open.orientations {
         is_true_way(Pose { chip, orientation }, open.waiting, solution)
@@ -65,8 +65,8 @@ pub proof fn each_stamp_has_its_true_way(work: Work, slab: Slab, solution: Divis
 
 pub proof fn the_true_way_is_a_choice(work: Work, slab: Slab, solution: Division, pose: Pose) {
   require is_right_so_far(work, slab, solution) and solution.poses.has(pose)
-  claim work.choices_at(pose.chip).ways.has(pose)
-  claim is_true_way(pose, work.choices_at(pose.chip).waiting, solution)
+  claim work.choices_at(pose.chip).has(pose)
+  claim is_true_way(pose, work.waiting_on(pose.chip), solution)
 
   prove Pose.all_at(pose.chip).has(pose)
   prove every other in solution.poses {
@@ -171,7 +171,9 @@ pub proof fn the_true_way_is_never_ruled_out(
   claim work.ways_at(slab, pose.chip).has(pose)
 
   the_true_way_is_a_choice(work, slab, solution, pose)
-  the_true_way_fits(work, slab, solution, work.choices_at(pose.chip), pose)
+  chip = pose.chip
+  trial = Stamp { chip, ways: work.choices_at(chip), waiting: work.waiting_on(chip) }
+  the_true_way_fits(work, slab, solution, trial, pose)
 }
 
 proof fn a_part_fits(whole: Cutter, part: Cutter, slab: Slab, pose: Pose) {
@@ -356,13 +358,11 @@ pub proof fn true_icing_leaves_a_way(
   slab: Slab,
   chip: Square,
   squares: [Square],
-  trial: Stamp,
+  waiting: List<Square>,
 ) {
-  require trial.chip == chip and trial.ways == work.choices_at(chip).ways
-  require every square in trial.waiting {
-    work.choices_at(chip).waiting.has(square) or squares.has(square)
-  }
+  require every square in waiting { work.waiting_on(chip).has(square) or squares.has(square) }
 
+  spec trial = Stamp { chip, ways: work.choices_at(chip), waiting }
   claim every solution: Division {
     if is_true_icing(work, slab, solution, chip, squares) {
       not work.fitting_ways(slab, trial).is_empty()

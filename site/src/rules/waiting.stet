@@ -48,7 +48,7 @@ fn settle_whole_cookie(edit work: Work, slab: Slab, whole: Stamp, before: Work) 
     reopen(edit work, slab, other.chip, other.squares(before.sketch.cutter))
   }
 
-  work.stamp(first)
+  work.put(Stamp.settled(first))
 }
 
 // Gives a chip every way that covers these squares, toppings and all, if there is one.

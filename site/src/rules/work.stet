@@ -1,5 +1,6 @@
 // All that the player has done on a slab. A stamp holds poses and no shape, so whatever is added to
 // the sketch shows at once on every cookie that has been stamped.
+import json { Json }
 import ./division { Division }
 import ./grid { Edge, Square }
 import ./pose { Orientation, Pose }
@@ -9,15 +10,26 @@ import ./slab { Slab, is_inner }
 import ./stamp { Stamp }
 import ./stamp_proofs { are_in_different_cookies, has_no_mistake, is_right_so_far, is_true_way }
 
-pub data OpenStamp { orientations: List<Orientation>, waiting: List<Square> = [] }
+// `stamps` and `open_stamps` are the saved form, which only this file, the proofs and the tests'
+// plain model should read. All else asks whether a chip is bare, open or settled. The open ones are
+// saved apart, so that a save from before there were any still reads as it did.
+pub type Work {
+  pub cuts: List<Edge> = [],
+  pub sketch: Sketch = Sketch(),
+  internal stamps: Map<Square, Orientation> = Map(),
+  internal open_stamps: Map<Square, OpenStamp> = Map(),
+}
 
-// `stamps` has the settled ones. The open ones are saved apart, so that a save from before there
-// were any still reads as it did.
-pub data Work {
-  cuts: List<Edge> = [],
-  sketch: Sketch = Sketch(),
-  stamps: Map<Square, Orientation> = Map(),
-  open_stamps: Map<Square, OpenStamp> = Map(),
+pub Work is Json
+
+internal data OpenStamp { orientations: List<Orientation>, waiting: List<Square> = [] }
+
+// A chip has no stamp, or one that could still lie several ways, or one that lies just one way.
+pub type ChipState = bare | open(Stamp) | settled(Pose)
+
+// Work with no stamps.
+pub fn Work.new(take cuts: List<Edge> = [], take sketch: Sketch = Sketch()) -> Work {
+  Work { cuts, sketch }
 }
 
 // Saved work may have been edited, or made on a slab that another version of the page baked.
@@ -50,37 +62,23 @@ pub fn Work.set_cut(edit self, slab: Slab, edge: Edge, is_cut: Bool) {
   }
 }
 
-pub fn Work.stamp(edit self, pose: Pose) {
-  @open_stamps.retain((other, _) => other != pose.chip)
-  @stamps[pose.chip] = pose.orientation
-}
-
-// Puts down a stamp of either kind, in place of any that's on its chip.
+// Puts down a stamp, in place of any that's on its chip.
 pub fn Work.put(edit self, stamp: Stamp) {
   require stamp.is_open() or stamp.ways.size == 1 and stamp.waiting.is_empty()
 
-  if not stamp.is_open() { return @stamp(stamp.ways[0]) }
-  @stamps.retain((other, _) => other != stamp.chip)
-  orientations = stamp.ways.map(way => way.orientation)
-  @open_stamps[stamp.chip] = OpenStamp { orientations, waiting: stamp.waiting }
+  if stamp.is_open() {
+    @stamps.retain((other, _) => other != stamp.chip)
+    orientations = stamp.ways.map(way => way.orientation)
+    @open_stamps[stamp.chip] = OpenStamp { orientations, waiting: stamp.waiting }
+  } else {
+    @open_stamps.retain((other, _) => other != stamp.chip)
+    @stamps[stamp.chip] = stamp.ways[0].orientation
+  }
 }
 
 pub fn Work.lift(edit self, chip: Square) {
   @stamps.retain((other, _) => other != chip)
   @open_stamps.retain((other, _) => other != chip)
-}
-
-// This is none unless the chip has a settled stamp.
-pub fn Work.pose_at(self, chip: Square) -> Pose? {
-  Pose { chip, orientation: try @stamps.get(chip) }
-}
-
-pub fn Work.poses(self) -> List<Pose> {
-  claim every pose: Pose {
-    result.has(pose) == (@stamps.get(pose.chip) == pose.orientation)
-  }
-
-  @stamps.map((chip, orientation) => Pose { chip, orientation })
 }
 
 fn OpenStamp.at(self, chip: Square) -> Stamp {
@@ -91,14 +89,42 @@ fn OpenStamp.at(self, chip: Square) -> Stamp {
   }
 }
 
-pub fn Work.open_stamp_at(self, chip: Square) -> Stamp? { (try @open_stamps.get(chip)).at(chip) }
+pub fn Work.state_of(self, chip: Square) -> ChipState {
+  if @stamps.get(chip) is some(orientation) { return :settled(Pose { chip, orientation }) }
+  if @open_stamps.get(chip) is some(open) { :open(open.at(chip)) } else { :bare }
+}
+
+pub fn Work.is_bare(self, chip: Square) -> Bool { not @is_open(chip) and not @is_settled(chip) }
+
+pub fn Work.is_open(self, chip: Square) -> Bool { @open_stamps.has(chip) }
+
+pub fn Work.is_settled(self, chip: Square) -> Bool { @stamps.has(chip) }
 
 pub fn Work.stamp_at(self, chip: Square) -> Stamp? {
-  if @pose_at(chip) is some(pose) { Stamp { chip, ways: [pose] } } else { @open_stamp_at(chip) }
+  match @state_of(chip) {
+    :bare => none
+    :open(stamp) => stamp
+    :settled(pose) => Stamp.settled(pose)
+  }
+}
+
+// Squares wait only on an open stamp.
+pub fn Work.waiting_on(self, chip: Square) -> List<Square> {
+  @open_stamps.get(chip)?.waiting else []
+}
+
+pub fn Work.open_chips(self) -> List<Square> { @open_stamps.keys() }
+
+pub fn Work.settled_poses(self) -> List<Pose> {
+  claim every pose: Pose {
+    result.has(pose) == (@stamps.get(pose.chip) == pose.orientation)
+  }
+
+  @stamps.map((chip, orientation) => Pose { chip, orientation })
 }
 
 pub fn Work.all_stamps(self) -> List<Stamp> {
-  @poses().map(pose => Stamp { chip: pose.chip, ways: [pose] })
+  @settled_poses().map(pose => Stamp.settled(pose))
     + @open_stamps.map((chip, open) => open.at(chip))
 }
 
@@ -123,18 +149,18 @@ spec fn lies_clear(pose: Pose, waiting: [Square], work: Work, slab: Slab) -> Boo
     }
 }
 
-// What a chip has to choose from: an open stamp's own ways, or else all eight.
-pub fn Work.choices_at(self, chip: Square) -> Stamp {
-  @open_stamp_at(chip) else Stamp { chip, ways: Pose.all_at(chip) }
+// The ways that a chip has to choose from: an open stamp's own, or else all eight.
+pub fn Work.choices_at(self, chip: Square) -> List<Pose> {
+  if @open_stamps.get(chip) is some(open) { open.at(chip).ways } else { Pose.all_at(chip) }
 }
 
 // The choices on a chip that fit the slab, the cuts and the other chips' stamps.
 pub fn Work.ways_at(self, slab: Slab, chip: Square) -> List<Pose> {
   claim every way in result {
-    way.chip == chip and lies_clear(way, @choices_at(chip).waiting, self, slab)
+    way.chip == chip and lies_clear(way, @waiting_on(chip), self, slab)
   }
 
-  @fitting_ways(slab, @choices_at(chip))
+  @fitting_ways(slab, Stamp { chip, ways: @choices_at(chip), waiting: @waiting_on(chip) })
 }
 
 // The ways of a stamp in which the cutter and the waiting squares fit, and make no more than a
@@ -201,7 +227,7 @@ pub fn Work.unsettled_chips(self, slab: Slab) -> List<Square> {
     result.has(square) == (slab.toppings.get(square) == :chip and not @stamps.has(square))
   }
 
-  slab.chips().filter(chip => not @stamps.has(chip))
+  slab.chips().filter(chip => not @is_settled(chip))
 }
 
 // The cookies that aren't settled yet, and can lie only one way.

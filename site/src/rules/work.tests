@@ -6,7 +6,7 @@ import ./samples {
 
 test "only dough can be cut, and only once" {
   slab = Slab { ..two_ells_slab(), seams: [below(1, 0)] }
-  var work = Work {}
+  var work = Work()
   for edge in [below(0, 0), below(0, 0), below(1, 0), below(0, 1)] {
     work.set_cut(slab, edge, true)
   }
@@ -42,7 +42,7 @@ test "a gap in the cutter is a border on every stamped cookie" {
   slab = two_ells_slab()
   var work = work_with(ell_stem(), [pose_at(0, 0, :upright)])
   expect work.borders(slab).is_empty()
-  work.stamp(pose_at(3, 1, :around))
+  work.put(Stamp.settled(pose_at(3, 1, :around)))
   expect work.borders(slab) == [below(1, 0), below(2, 0)]
   work.sketch.set(Offset(3, 0), :gap, 4)
   expect work.borders(slab) == [below(1, 0), right_of(2, 0), below(2, 0), right_of(0, 1)]
@@ -60,7 +60,7 @@ test "work doesn't belong on a slab that lacks its cuts, its chips or room for i
   var other = copy work
   each(
     other.cuts.push(below(3, 1)),
-    other.stamp(pose_at(3, 0, :around)),
+    other.put(Stamp.settled(pose_at(3, 0, :around))),
     other.sketch.set(Offset(1, 1), :dough, 7),
     other.sketch.set(Offset(2, 2), :gap, 7),
   )
