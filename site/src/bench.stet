@@ -113,7 +113,7 @@ fn is_shown(offset: Offset) -> Bool { offset.ring() <= @reach and offset.distanc
 
 fn toggle(offset: Offset, mark: Mark) {
   wanted = if @sketch.mark_at(offset) == mark { none } else { some(mark) }
-  game.change(work => work.sketch.set(offset, wanted, @limit))
+  game.attempt(:slab, work => work.sketch.set(offset, wanted, @limit))
 }
 
 fn label_of(offset: Offset) -> Text {

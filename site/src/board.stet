@@ -38,8 +38,8 @@ pub view Board() {
     if stamping.selected is some(chip) {
       <circle class="selected" cx={chip.x} cy={chip.y} r="0.34"/>
     }
-    if game.notice is some(notice) {
-      for square in Set.of(notice.spotlight) key square {
+    if game.notice?.topic is some(:hint(rings)) {
+      for square in Set.of(rings) key square {
         <circle class="spotlight" cx={square.x} cy={square.y} r="0.42"/>
       }
     }

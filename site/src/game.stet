@@ -39,14 +39,17 @@ pub live is_solved = are_solution(@borders, @puzzle)
 pub live burnt_piece =
   @pieces.filter(piece => piece.is_spoiled(@slab)).min_by(piece => piece.squares.size)
 
-// What the page has to say about the last move, such as why it was refused. If that's about one
-// cookie, `chip` says which.
-pub data Notice { text: Text, about: Work, chip: Square? = none, spotlight: List<Square> = [] }
+// What a message is about. One about a cookie goes when another is picked, and a hint puts rings on
+// its squares.
+pub type Topic = slab | cookie(chip: Square) | hint(rings: List<Square>)
+
+// What the page has to say about the last move, such as why it was refused, and the work after it.
+pub data Notice { topic: Topic, text: Text, work: Work }
 
 var last_notice: Notice? = none
 
 // Another tab may have changed the work since, and then the notice is out of date.
-pub live notice = if @last_notice?.about == @work { @last_notice } else { none }
+pub live notice = if @last_notice?.work == @work { @last_notice } else { none }
 
 task change_trays {
   restart on @tray
@@ -60,12 +63,25 @@ fn drop_stale_history() {
   if @work != @own_work { @history.clear() }
 }
 
-// Every move goes through here. One that's refused changes nothing. A move on one cookie gives its
-// chip.
-pub fn change(move: fn(edit Work) fails Refusal, chip: Square? = none) {
+// Every move goes through here, and gives back what it returns. One that fails changes nothing.
+pub fn play<T: Owned, E>(move: fn(edit Work) -> T fails E) -> T fails E {
   var changed = @work
-  moves.play(edit changed, @slab, move) catch refusal { return say(refusal.message, chip: chip) }
+  answer = moves.play(edit changed, @slab, move)
   step_to(changed)
+  answer
+}
+
+pub type Outcome = changed | unchanged | refused
+
+// Plays a move that may be refused, and says why if it is.
+pub fn attempt(topic: Topic, move: fn(edit Work) fails Refusal) -> ignorable Outcome {
+  before = @work
+  play(move) catch refusal {
+    say(topic, refusal.message)
+    return :refused
+  }
+
+  if @work == before { :unchanged } else { :changed }
 }
 
 pub fn start_over() { step_to(Work()) }
@@ -99,16 +115,16 @@ fn save(take changed: Work) {
   })
 }
 
-pub fn say(text: Str, chip: Square? = none) { @last_notice = Notice { text, about: @work, chip } }
+pub fn say(topic: Topic, text: Str) { @last_notice = Notice { topic, text, work: @work } }
 
 pub fn drop_notice_of_other_cookie(picked: Square) {
-  if @last_notice?.chip is some(chip) and chip != picked { @last_notice = none }
+  if @last_notice?.topic is some(:cookie(chip)) and chip != picked { @last_notice = none }
 }
 
 pub fn take_hint() {
   hint = hint_for(@work, @puzzle) else return
-  change(work => hint.step.apply(edit work, @slab))
-  @last_notice = Notice { text: hint.text, about: @work, spotlight: hint.spotlight }
+  attempt(:slab, work => hint.step.apply(edit work, @slab))
+  say(:hint(hint.spotlight), hint.text)
 }
 
 fn addressed_tray() -> Tray? {

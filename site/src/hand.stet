@@ -102,7 +102,7 @@ pub fn move(pointer: Int, point: Point) {
   var tool = held.tool, refused = held.refused
   match edit tool {
     :knife(stroke) => stroke.extend_to(point)
-    :icing(chip, trail) => extend_trail(chip, edit trail, edit refused, point)
+    :icing(chip, trail) => refused = extend_trail(chip, edit trail, point) else held.refused
   }
 
   // Refused icing, or a knife that meets no corner, goes nowhere but mustn't be taken for a click.
@@ -114,44 +114,42 @@ pub fn move(pointer: Int, point: Point) {
   if tool != held.tool or has_left_start { @drag = Drag { ..held, tool, refused, has_moved: true } }
 }
 
-// A trail may double back on itself, since that's how to draw a cookie that branches.
-fn extend_trail(chip: Square, edit trail: List<Square>, edit refused: Square?, point: Point) {
+// A trail may double back on itself, since that's how to draw a cookie that branches. This
+// returns the square that stopped it, if one did.
+fn extend_trail(chip: Square, edit trail: List<Square>, point: Point) -> Square? {
   goal = point.square()
-  if trail.last() == goal or point.off_center() > icing_radius { return }
+  if trail.last() == goal or point.off_center() > icing_radius { return none }
 
   stamping.select(chip)
   while trail.last() is some(last) and last.direction_to(goal) is some(direction) {
-    longer = copy trail + [last.step(direction)]
-    var trial = copy game.work
-    icing.ice(edit trial, game.slab, chip, longer) catch _ {
-      refused = last.step(direction)
-      return
-    }
-
-    trail = longer
+    next = last.step(direction)
+    if not icing.can_ice(game.work, game.slab, chip, copy trail + [next]) { return next }
+    trail.push(next)
   }
+
+  none
 }
 
 pub fn release(pointer: Int) {
   ended = @drag else return
   if ended.pointer != pointer { return }
   has_effect = @draft != game.work
-  if @refusal is some(refusal) and not has_effect {
-    game.say(refusal.message, chip: stamping.selected)
+  if @refusal is some(refusal) and not has_effect and stamping.selected is some(chip) {
+    game.say(:cookie(chip), refusal.message)
   }
 
   @drag = none
   if not ended.has_moved { return tap(target_at(ended.start)) }
   if not has_effect { return }
   match ended.tool {
-    :knife(_) => game.change(work => ended.tool.apply(edit work))
+    :knife(stroke) => game.play(work => stroke.apply(game.slab, edit work))
     :icing(chip, trail) => stamping.ice(chip, trail)
   }
 }
 
 pub fn tap(target: Target) {
   match target {
-    :line(edge) => game.change(work => work.set_cut(game.slab, edge, not work.cuts.has(edge)))
+    :line(edge) => game.play(work => work.set_cut(game.slab, edge, not work.cuts.has(edge)))
     :square(square) => stamping.tap(square)
   }
 }

@@ -3,7 +3,7 @@ import ./rules/blame { why_stranded }
 import ./rules/copying
 import ./rules/icing
 import ./rules/pose { Pose }
-import ./game
+import ./game { Topic }
 import ./rules/grid { Square }
 import ./rules/settling
 import ./rules/work { Reach }
@@ -34,11 +34,11 @@ pub fn tap(square: Square) {
     tap_chip(square)
   } else if game.work.stamps_over(square).min_by(it => not it.waiting.has(square)) is some(stamp) {
     select(stamp.chip)
-    game.change(work => icing.scrape(edit work, game.slab, stamp, square), chip: stamp.chip)
+    game.attempt(:cookie(stamp.chip), work => icing.scrape(edit work, game.slab, stamp, square))
   } else if @selected is some(chip) and square.neighbors().any(next => cookie_at(next) == chip) {
     ice(chip, [square])
   } else if game.slab.has(square) {
-    game.say(advice_for(game.work.reach_of(game.slab, square)))
+    game.say(:slab, advice_for(game.work.reach_of(game.slab, square)))
   }
 }
 
@@ -46,9 +46,9 @@ pub const icing_waits =
   "This cookie could still lie more than one way, so that icing waits to join the cutter."
 
 pub fn ice(chip: Square, squares: [Square]) {
-  game.change(work => icing.ice(edit work, game.slab, chip, squares), chip: chip)
+  game.attempt(:cookie(chip), work => icing.ice(edit work, game.slab, chip, squares))
   if game.work.waiting_on(chip).any(square => squares.has(square)) {
-    game.say(icing_waits, chip: chip)
+    game.say(:cookie(chip), icing_waits)
   }
 }
 
@@ -67,14 +67,14 @@ fn tap_chip(chip: Square) {
   lies_wrongly = game.work.is_settled(chip) and game.work.misfits(game.slab).has(chip)
   if not is_bare and not was_selected and not lies_wrongly { return }
   if is_bare and copying.cut_out_around(game.work, game.slab, chip) is some(squares) {
-    game.change(work => copying.copy_cookie(edit work, game.slab, chip, squares), chip: chip)
+    game.attempt(:cookie(chip), work => copying.copy_cookie(edit work, game.slab, chip, squares))
   } else {
-    game.change(work => settling.turn(edit work, game.slab, chip), chip: chip)
+    game.attempt(:cookie(chip), work => settling.turn(edit work, game.slab, chip))
   }
 }
 
 pub fn toggle(pose: Pose) {
-  game.change(work => if work.state_of(pose.chip) == :settled(pose) {
+  game.play(work => if work.state_of(pose.chip) == :settled(pose) {
     work.lift(pose.chip)
   } else {
     settling.settle(edit work, game.slab, pose)
@@ -83,40 +83,34 @@ pub fn toggle(pose: Pose) {
 
 pub fn copy_borders() {
   stamp = @selected_stamp else return
-  before = game.work
-  game.change(work => copying.copy_borders(edit work, game.slab, stamp.chip), chip: stamp.chip)
-  if game.work != before or game.notice is not none { return }
+  topic = Topic.cookie(stamp.chip)
+  outcome = game.attempt(topic, work => copying.copy_borders(edit work, game.slab, stamp.chip))
+  if outcome != :unchanged { return }
   game.say(
+    topic,
     if stamp.is_open() {
       "The cutter already has all the borders that hold whichever way this cookie lies."
     } else {
       "The cutter already has all of this cookie's borders."
     },
-    chip: stamp.chip,
   )
 }
 
 pub fn stamp_known() {
-  var stamped = copy game.work
-  match settling.stamp_known(edit stamped, game.slab) {
-    :has_misfit => game.say(
+  text = match game.play(work => settling.stamp_known(edit work, game.slab)) {
+    :stamped(count) =>
+      "Stamped {count.with_noun("cookie", "cookies")} where the cutter fits only one way."
+    :has_misfit =>
       "A stamp with a red edge doesn't fit. Turn it, or change the cutter, before you stamp others."
-    )
-    :no_bare_chips => game.say("Every chip has a stamp already.")
+    :no_bare_chips => "Every chip has a stamp already."
+    :undecided if game.work.has_whole_cutter(game.slab) =>
+      "The cutter is whole, but fits each bare chip in more than one way. Click a chip to try one."
+    :undecided => "The cutter still fits each bare chip in more than one way. Add to it first."
     :stranded(chip) => {
       select(chip)
-      game.say(why_stranded(game.work, game.slab, chip).message, chip: chip)
-    }
-    :undecided => game.say(
-      if game.work.has_whole_cutter(game.slab) {
-        "The cutter is whole, but fits each bare chip in more than one way. Click a chip to try one."
-      } else {
-        "The cutter still fits each bare chip in more than one way. Add to it first."
-      }
-    )
-    :stamped(count) => {
-      game.change(work => work = copy stamped)
-      game.say("Stamped {count.with_noun("cookie", "cookies")} where the cutter fits only one way.")
+      return game.say(:cookie(chip), why_stranded(game.work, game.slab, chip).message)
     }
   }
+
+  game.say(:slab, text)
 }

@@ -28,7 +28,12 @@ pub fn ice(edit work: Work, slab: Slab, chip: Square, squares: [Square]) {
   }
 }
 
+// Whether `ice` would take these squares. A drag asks this at each step, and needs no reason yet.
 pub fn can_ice(work: Work, slab: Slab, chip: Square, squares: [Square]) -> Bool {
+  claim if not result and not work.is_settled(chip) {
+    every solution: Division { not is_true_icing(work, slab, solution, chip, squares) }
+  }
+
   var trial = copy work
   ice_until_stopped(edit trial, slab, chip, squares) is none
 }
