@@ -11,12 +11,12 @@ import ./rules/icing
 import ./rules/moves
 import ./rules/pose { Pose }
 import ./rules/puzzle { Puzzle }
-import ./rules/samples { work_with }
+import ./rules/samples { first_trays, work_with }
 import ./rules/settling
 import ./rules/sketch { Mark }
 import ./rules/slab { Slab }
 import ./rules/stamp { Stamp }
-import ./rules/tray { Serving, Tray }
+import ./rules/tray { Tray }
 import ./rules/work { Reach, Work }
 
 with test_tabs
@@ -290,16 +290,14 @@ test "whatever a whole cutter is like, and whatever is pressed, the line asks fo
 // A hint is read after its step has been made, and that step may be the one that fills the cutter.
 test "no hint that leaves the cutter whole asks for more squares" {
   set_time_limit(2m)
-  for serving in [Serving.nibble, :snack] {
-    for number in 1..=12 {
-      puzzle = Tray { serving, number }.puzzle()
-      var rng = random.new(number)
-      for round in 0..8 {
-        var work = if round == 0 { Work() } else { careful_work(puzzle, edit rng) }
-        while hint_for(work, puzzle) is some(hint) {
-          moves.play(edit work, puzzle.slab, it => hint.step.apply(edit it, puzzle.slab))
-          if work.sketch.size() == serving.squares { expect_no_call_for_more(hint.text) }
-        }
+  for tray in first_trays(nibbles: 12, snacks: 12) {
+    puzzle = tray.puzzle()
+    var rng = random.new(tray.number)
+    for round in 0..8 {
+      var work = if round == 0 { Work() } else { careful_work(puzzle, edit rng) }
+      while hint_for(work, puzzle) is some(hint) {
+        moves.play(edit work, puzzle.slab, it => hint.step.apply(edit it, puzzle.slab))
+        if work.sketch.size() == tray.serving.squares { expect_no_call_for_more(hint.text) }
       }
     }
   }
@@ -309,20 +307,18 @@ test "no hint that leaves the cutter whole asks for more squares" {
 test "each bare square is to be dragged to, or stamped, just when that would cover it" {
   set_time_limit(2m)
   var seen = Set<Reach>()
-  for serving in [Serving.nibble, :snack] {
-    for number in 1..=8 {
-      puzzle = Tray { serving, number }.puzzle()
-      slab = puzzle.slab
-      var rng = random.new(number)
-      for round in 0..16 {
-        work = work_with_whole_cutter(Build.all[round % 4], puzzle, edit rng)
-        for square in slab.squares() {
-          if slab.chips().has(square) or not work.stamps_over(square).is_empty() { continue }
-          reach = work.reach_of(slab, square)
-          expect (reach == :by_dragging) == is_iced_from_some_chip(work, slab, square)
-          expect (reach != :out_of_reach) == is_stamped_from_some_chip(work, slab, square)
-          seen.add(reach)
-        }
+  for tray in first_trays(nibbles: 8, snacks: 8) {
+    puzzle = tray.puzzle()
+    slab = puzzle.slab
+    var rng = random.new(tray.number)
+    for round in 0..16 {
+      work = work_with_whole_cutter(Build.all[round % 4], puzzle, edit rng)
+      for square in slab.squares() {
+        if slab.chips().has(square) or not work.stamps_over(square).is_empty() { continue }
+        reach = work.reach_of(slab, square)
+        expect (reach == :by_dragging) == is_iced_from_some_chip(work, slab, square)
+        expect (reach != :out_of_reach) == is_stamped_from_some_chip(work, slab, square)
+        seen.add(reach)
       }
     }
   }

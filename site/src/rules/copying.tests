@@ -1,9 +1,10 @@
 import random
 import ./careful { careful_work, has_no_mistake }
 import ./cutter { Cutter }
-import ./samples { below, ell, ell_stem, pose_at, right_of, stamp_of, two_ells_slab, work_with }
+import ./samples {
+  below, ell, ell_stem, first_trays, pose_at, right_of, stamp_of, two_ells_slab, work_with,
+}
 import ./sketch { Mark }
-import ./tray { Serving, Tray }
 
 test "a cut beside one cookie can be copied onto the others" {
   slab = two_ells_slab()
@@ -37,27 +38,25 @@ test "a waiting square isn't taken for a border, and joins if the choice has com
 test "copying borders, or icing a stamp's own squares, never puts a mistake in careful work" {
   set_time_limit(2m)
   var gained = 0, finished = 0
-  for (serving, count) in [(Serving.nibble, 12), (:snack, 8), (:feast, 4)] {
-    for number in 1..=count {
-      puzzle = Tray { serving, number }.puzzle()
-      slab = puzzle.slab
-      var rng = random.new(number)
-      for _ in 0..10 {
-        work = careful_work(puzzle, edit rng)
-        expect work.borders(slab).all(edge => puzzle.answer.separates(edge))
-        for pose in work.settled_poses() {
-          var copied = copy work
-          copy_borders(edit copied, slab, pose.chip)
-          expect has_no_mistake(copied, puzzle) and copied.settled_poses() == work.settled_poses()
-          expect work.borders(slab).all(edge => copied.borders(slab).has(edge))
-          gained += copied.sketch.gaps.size - work.sketch.gaps.size
-          if copied.sketch.size() > work.sketch.size() { finished += 1 }
+  for tray in first_trays(nibbles: 12, snacks: 8, feasts: 4) {
+    puzzle = tray.puzzle()
+    slab = puzzle.slab
+    var rng = random.new(tray.number)
+    for _ in 0..10 {
+      work = careful_work(puzzle, edit rng)
+      expect work.borders(slab).all(edge => puzzle.answer.separates(edge))
+      for pose in work.settled_poses() {
+        var copied = copy work
+        copy_borders(edit copied, slab, pose.chip)
+        expect has_no_mistake(copied, puzzle) and copied.settled_poses() == work.settled_poses()
+        expect work.borders(slab).all(edge => copied.borders(slab).has(edge))
+        gained += copied.sketch.gaps.size - work.sketch.gaps.size
+        if copied.sketch.size() > work.sketch.size() { finished += 1 }
 
-          var iced = copy work
-          cookie = slab.squares().filter(square => puzzle.answer.chip_of(square) == pose.chip)
-          ice(edit iced, slab, pose.chip, cookie)
-          expect has_no_mistake(iced, puzzle) and iced.has_whole_cutter(slab)
-        }
+        var iced = copy work
+        cookie = slab.squares().filter(square => puzzle.answer.chip_of(square) == pose.chip)
+        ice(edit iced, slab, pose.chip, cookie)
+        expect has_no_mistake(iced, puzzle) and iced.has_whole_cutter(slab)
       }
     }
   }

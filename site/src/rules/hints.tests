@@ -1,24 +1,14 @@
-import random
 import ./careful { muddled_work, open_slip, open_work, prices_of_repair, slip }
-import ./samples
+import ./samples { first_trays, rng_for }
 import ./pieces { are_solution }
 import ./tray { Serving, Tray }
 import ./moves
 
+// Follows the hints until there are no more, by when they have to have solved the tray.
 fn hints_to_the_end(take work: Work, puzzle: Puzzle) -> List<Hint> {
   var hints = List<Hint>()
   while hint_for(work, puzzle) is some(hint) {
-    var unsettled = copy work
-    hint.step.apply(edit unsettled, puzzle.slab)
     moves.play(edit work, puzzle.slab, it => hint.step.apply(edit it, puzzle.slab))
-
-    // Taking something back may let a whole cookie settle, which changes what's left to take back.
-    // So that game is counted afresh, and this one goes on as if the cookie hadn't settled.
-    if loss_of(hint.step) is not none and work != unsettled {
-      _ = expect_least_taken_back(work, puzzle)
-      work = unsettled
-    }
-
     hints.push(hint)
     expect hints.size < 200
   }
@@ -52,9 +42,30 @@ fn loss_of(step: Step) -> Loss? {
   }
 }
 
-// Follows the hints to the end, and returns how many marks and stamps they took back.
+// Taking something back may let a whole cookie settle, which changes what's left to take back. So
+// a repair lets none settle, and `branches` has the work that a player would have had at each such
+// step.
+data Repair { work: Work, losses: List<Loss> = [], branches: List<Work> = [] }
+
+fn repair_by_hints(work: Work, puzzle: Puzzle) -> Repair {
+  var repair = Repair { work }
+  while hint_for(repair.work, puzzle) is some(hint) and loss_of(hint.step) is some(loss) {
+    var played = copy repair.work
+    moves.play(edit played, puzzle.slab, it => hint.step.apply(edit it, puzzle.slab))
+    hint.step.apply(edit repair.work, puzzle.slab)
+    if played != repair.work { repair.branches.push(played) }
+    repair.losses.push(loss)
+  }
+
+  repair
+}
+
+// Returns how many marks and stamps the hints took back. Each branch is counted afresh.
 fn expect_least_taken_back(work: Work, puzzle: Puzzle) -> (Int, Int) {
-  losses = hints_to_the_end(work, puzzle).filter_map(hint => loss_of(hint.step))
+  repair = repair_by_hints(work, puzzle)
+  for branch in repair.branches { _ = expect_least_taken_back(branch, puzzle) }
+  (losses, rest) = (repair.losses, hints_to_the_end(repair.work, puzzle))
+  expect rest.all(hint => loss_of(hint.step) is none) and losses.size + rest.size < 200
   expect losses == losses.sorted_by(it => Int(it))
   expect losses.count(it => it == :cut) == work.cuts.count(cut => not puzzle.answer.separates(cut))
   (marks, stamps) = (losses.count(it => it == :mark), losses.count(it => it == :stamp))
@@ -69,18 +80,16 @@ fn expect_least_taken_back(work: Work, puzzle: Puzzle) -> (Int, Int) {
 test "hints take back no more than they must, and in a tie they spare the marks" {
   set_time_limit(4m)
   var stamps_spared = 0, ties = 0
-  for (serving, count) in [(Serving.nibble, 16), (:snack, 8), (:feast, 4), (:giant, 2)] {
-    for number in 1..=count {
-      puzzle = Tray { serving, number }.puzzle()
-      var rng = random.stream(number, Int(serving))
-      for round in 0..12 {
-        var work = muddled_work(puzzle, edit rng)
-        for _ in 0..round % 4 { slip(edit work, puzzle.slab, edit rng) }
-        (marks, stamps) = expect_least_taken_back(work, puzzle)
-        prices = prices_of_repair(work, puzzle)
-        if prices.any(it => it.0 < marks) { stamps_spared += 1 }
-        if prices.any(it => it.0 > marks and it.0 + it.1 == marks + stamps) { ties += 1 }
-      }
+  for tray in first_trays(nibbles: 16, snacks: 8, feasts: 4, giants: 2) {
+    puzzle = tray.puzzle()
+    var rng = rng_for(tray)
+    for round in 0..12 {
+      var work = muddled_work(puzzle, edit rng)
+      for _ in 0..round % 4 { slip(edit work, puzzle.slab, edit rng) }
+      (marks, stamps) = expect_least_taken_back(work, puzzle)
+      prices = prices_of_repair(work, puzzle)
+      if prices.any(it => it.0 < marks) { stamps_spared += 1 }
+      if prices.any(it => it.0 > marks and it.0 + it.1 == marks + stamps) { ties += 1 }
     }
   }
 
@@ -90,16 +99,14 @@ test "hints take back no more than they must, and in a tie they spare the marks"
 test "hints lift an open stamp as one, and only if it's wrong" {
   set_time_limit(4m)
   var lifted = 0
-  for (serving, count) in [(Serving.nibble, 16), (:snack, 8), (:feast, 4), (:giant, 2)] {
-    for number in 1..=count {
-      puzzle = Tray { serving, number }.puzzle()
-      var rng = random.stream(number, Int(serving))
-      for round in 0..8 {
-        var work = open_work(puzzle, edit rng)
-        for _ in 0..round % 4 { open_slip(edit work, puzzle.slab, edit rng) }
-        if round >= 4 { slip(edit work, puzzle.slab, edit rng) }
-        lifted += expect_least_taken_back(work, puzzle).1
-      }
+  for tray in first_trays(nibbles: 16, snacks: 8, feasts: 4, giants: 2) {
+    puzzle = tray.puzzle()
+    var rng = rng_for(tray)
+    for round in 0..8 {
+      var work = open_work(puzzle, edit rng)
+      for _ in 0..round % 4 { open_slip(edit work, puzzle.slab, edit rng) }
+      if round >= 4 { slip(edit work, puzzle.slab, edit rng) }
+      lifted += expect_least_taken_back(work, puzzle).1
     }
   }
 

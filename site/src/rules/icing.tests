@@ -3,8 +3,9 @@ import ./careful { careful_work }
 import ./copying { copy_cookie }
 import ./cutter { Cutter }
 import ./grid { Offset }
-import ./samples { below, ell, ell_stem, pose_at, slab_of, stamp_of, two_ells_slab, work_with }
-import ./tray { Serving, Tray }
+import ./samples {
+  below, ell, ell_stem, first_trays, pose_at, slab_of, stamp_of, two_ells_slab, work_with,
+}
 import ./refusal { Refusal }
 
 test "icing one cookie ices every stamped cookie, each in its own orientation" {
@@ -55,26 +56,24 @@ test "icing is refused where a cookie can't go" {
 // The cookie's true way keeps every mark, so there's never a need to overrule one.
 test "icing any of a bare chip's own squares keeps all the marks of careful work" {
   set_time_limit(2m)
-  for (serving, count) in [(Serving.nibble, 12), (:snack, 8), (:feast, 4)] {
-    for number in 1..=count {
-      puzzle = Tray { serving, number }.puzzle()
-      slab = puzzle.slab
-      var rng = random.new(number)
-      for _ in 0..10 {
-        work = careful_work(puzzle, edit rng)
-        marked = work.sketch.cutter.squares + work.sketch.gaps
-        for pose in puzzle.answer.poses.filter(it => not work.is_settled(it.chip)) {
-          squares = puzzle.answer.cutter.cookie(pose)[..1 + rng.below(serving.squares)].list()
-          var iced = copy work
-          if squares.size == serving.squares and rng.chance(0.5) {
-            copy_cookie(edit iced, slab, pose.chip, squares)
-          } else {
-            ice(edit iced, slab, pose.chip, squares)
-          }
-
-          expect marked.all(offset => iced.sketch.mark_at(offset) == work.sketch.mark_at(offset))
-          expect squares.all(square => iced.stamps_over(square).any(it => it.chip == pose.chip))
+  for tray in first_trays(nibbles: 12, snacks: 8, feasts: 4) {
+    puzzle = tray.puzzle()
+    slab = puzzle.slab
+    var rng = random.new(tray.number)
+    for _ in 0..10 {
+      work = careful_work(puzzle, edit rng)
+      marked = work.sketch.cutter.squares + work.sketch.gaps
+      for pose in puzzle.answer.poses.filter(it => not work.is_settled(it.chip)) {
+        squares = puzzle.answer.cutter.cookie(pose)[..1 + rng.below(tray.serving.squares)].list()
+        var iced = copy work
+        if squares.size == tray.serving.squares and rng.chance(0.5) {
+          copy_cookie(edit iced, slab, pose.chip, squares)
+        } else {
+          ice(edit iced, slab, pose.chip, squares)
         }
+
+        expect marked.all(offset => iced.sketch.mark_at(offset) == work.sketch.mark_at(offset))
+        expect squares.all(square => iced.stamps_over(square).any(it => it.chip == pose.chip))
       }
     }
   }

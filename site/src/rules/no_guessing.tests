@@ -10,6 +10,7 @@ import ./moves { play }
 import ./pieces { are_solution }
 import ./puzzle { Puzzle }
 import ./reasons { shape_of, shown_on, waiting_on }
+import ./samples { first_trays, rng_for }
 import ./settling
 import ./tray { Serving, Tray }
 import ./work { Work }
@@ -75,12 +76,12 @@ fn use_aid(edit work: Work, puzzle: Puzzle, edit rng: Rng) {
 
 test "true squares can be iced in any order, and no aid in between makes a mistake" {
   set_time_limit(4m)
-  (serving, count) =
-    each((Serving.nibble, 30), (Serving.snack, 20), (Serving.feast, 8), (Serving.giant, 4))
+  serving = Serving.all[each(0..4)]
   var waited = 0
-  for number in 1..=count {
-    puzzle = Tray { serving, number }.puzzle()
-    var rng = random.stream(number, Int(serving))
+  for tray in first_trays(nibbles: 30, snacks: 20, feasts: 8, giants: 4) {
+    if tray.serving != serving { continue }
+    puzzle = tray.puzzle()
+    var rng = rng_for(tray)
     for round in 0..12 {
       var work = match round % 4 {
         0 | 1 => Work()

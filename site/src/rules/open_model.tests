@@ -10,10 +10,10 @@ import ./pose { Pose }
 import ./puzzle { Puzzle }
 import ./reasons { cookie_with, shape_of, shown_on, waiting_on, ways_of, ways_to_lie, ways_with }
 import ./refusal { Refusal }
+import ./samples { first_trays, rng_for }
 import ./sketch { Mark }
 import ./slab { Slab }
 import ./stamp { Stamp }
-import ./tray { Serving, Tray }
 import ./work { Work }
 
 // Work, without the order that things were done in.
@@ -119,12 +119,10 @@ fn any_work(round: Int, puzzle: Puzzle, edit rng: Rng) -> Work {
 }
 
 fn on_many_trays(check: fn(Work, Puzzle, edit Rng)) {
-  for (serving, count) in [(Serving.nibble, 16), (:snack, 8), (:feast, 3)] {
-    for number in 1..=count {
-      puzzle = Tray { serving, number }.puzzle()
-      var rng = random.stream(number, Int(serving))
-      for round in 0..40 { check(any_work(round, puzzle, edit rng), puzzle, edit rng) }
-    }
+  for tray in first_trays(nibbles: 16, snacks: 8, feasts: 3) {
+    puzzle = tray.puzzle()
+    var rng = rng_for(tray)
+    for round in 0..40 { check(any_work(round, puzzle, edit rng), puzzle, edit rng) }
   }
 }
 

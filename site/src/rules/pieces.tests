@@ -1,6 +1,5 @@
 import ./model
-import ./samples { below, right_of, slab_of, two_ells }
-import ./tray { Serving, Tray }
+import ./samples { below, first_trays, right_of, slab_of, two_ells }
 import ./work { Work }
 
 test "a cut that doesn't go all the way through leaves one piece" {
@@ -61,25 +60,23 @@ test "of all the ways to cut a small slab, just those that the plain solver allo
 test "on real trays, a near miss is a solution just when the plain solver says so" {
   set_time_limit(2m)
   var nicked = 0, rivals = 0
-  for (serving, count) in [(Serving.nibble, 12), (:snack, 8), (:feast, 4), (:giant, 1)] {
-    for number in 1..=count {
-      puzzle = Tray { serving, number }.puzzle()
-      slab = puzzle.slab
-      [cookies] = model.solutions(slab) else panic("a tray has one solution")
-      right = model.lines_between(cookies, slab)
-      expect are_solution(right, puzzle)
-      for changed in slab.inner_edges() {
-        borders = slab.inner_edges().filter(edge => right.has(edge) != (edge == changed))
-        is_solved = model.pieces_left_by(borders, slab) == Set.of(cookies)
-        expect are_solution(borders, puzzle) == is_solved
-        if is_solved { nicked += 1 }
-      }
+  for tray in first_trays(nibbles: 12, snacks: 8, feasts: 4, giants: 1) {
+    puzzle = tray.puzzle()
+    slab = puzzle.slab
+    [cookies] = model.solutions(slab) else panic("a tray has one solution")
+    right = model.lines_between(cookies, slab)
+    expect are_solution(right, puzzle)
+    for changed in slab.inner_edges() {
+      borders = slab.inner_edges().filter(edge => right.has(edge) != (edge == changed))
+      is_solved = model.pieces_left_by(borders, slab) == Set.of(cookies)
+      expect are_solution(borders, puzzle) == is_solved
+      if is_solved { nicked += 1 }
+    }
 
-      for pieces in model.solutions(Slab { ..slab, seams: [] }) {
-        if pieces == cookies { continue }
-        expect not are_solution(model.lines_between(pieces, slab), puzzle)
-        rivals += 1
-      }
+    for pieces in model.solutions(Slab { ..slab, seams: [] }) {
+      if pieces == cookies { continue }
+      expect not are_solution(model.lines_between(pieces, slab), puzzle)
+      rivals += 1
     }
   }
 
@@ -89,17 +86,15 @@ test "on real trays, a near miss is a solution just when the plain solver says s
 // The player sees the tally and the faults, so those mustn't show a finished slab that isn't one.
 test "every piece counts as a cookie, and they all match, just when the slab is solved" {
   set_time_limit(2m)
-  for (serving, count) in [(Serving.nibble, 40), (:snack, 20), (:feast, 4)] {
-    for number in 1..=count {
-      puzzle = Tray { serving, number }.puzzle()
-      slab = puzzle.slab
-      for cookies in model.solutions(Slab { ..slab, seams: [] }) {
-        borders = Work(cuts: model.lines_between(cookies, slab)).borders(slab)
-        pieces = pieces_of(slab, borders)
-        is_solved = are_solution(borders, puzzle)
-        expect (pieces.all(piece => piece.is_cookie(slab)) and all_match(pieces, slab)) == is_solved
-        expect pieces.any(piece => piece.is_spoiled(slab)) == not is_solved
-      }
+  for tray in first_trays(nibbles: 40, snacks: 20, feasts: 4) {
+    puzzle = tray.puzzle()
+    slab = puzzle.slab
+    for cookies in model.solutions(Slab { ..slab, seams: [] }) {
+      borders = Work(cuts: model.lines_between(cookies, slab)).borders(slab)
+      pieces = pieces_of(slab, borders)
+      is_solved = are_solution(borders, puzzle)
+      expect (pieces.all(piece => piece.is_cookie(slab)) and all_match(pieces, slab)) == is_solved
+      expect pieces.any(piece => piece.is_spoiled(slab)) == not is_solved
     }
   }
 }

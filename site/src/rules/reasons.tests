@@ -1,6 +1,5 @@
 // Reads each hint as a player would, and checks what it says by trying every possibility. None of
 // this uses the code that finds where a cutter fits or could grow.
-import random
 import ./careful {
   careful_work, has_no_mistake, muddled_work, offsets_within, open_slip, open_work, slip,
 }
@@ -10,9 +9,9 @@ import ./model { in_order }
 import ./moves
 import ./pose { Pose }
 import ./puzzle { Puzzle }
+import ./samples { first_trays, rng_for }
 import ./slab { Slab, Topping }
 import ./stamp { Stamp }
-import ./tray { Serving, Tray }
 import ./work { Work }
 
 // The squares of a cutter, with the topping of each.
@@ -237,22 +236,20 @@ fn reasons_to_the_end(take work: Work, puzzle: Puzzle) -> List<Reason> {
 test "each hint's reason is true, from a fresh tray or from work that's under way" {
   set_time_limit(4m)
   var given = Set<Reason>()
-  for (serving, count) in [(Serving.nibble, 30), (:snack, 20), (:feast, 8), (:giant, 3)] {
-    for number in 1..=count {
-      puzzle = Tray { serving, number }.puzzle()
-      var rng = random.stream(number, Int(serving))
-      for round in 0..16 {
-        var work = match round {
-          0 => Work()
-          1..=7 => careful_work(puzzle, edit rng)
-          8 | 9 => muddled_work(puzzle, edit rng)
-          else => open_work(puzzle, edit rng)
-        }
-
-        if round is 6 | 7 | 9 | 15 { slip(edit work, puzzle.slab, edit rng) }
-        if round >= 14 { open_slip(edit work, puzzle.slab, edit rng) }
-        for reason in reasons_to_the_end(work, puzzle) { given.add(reason) }
+  for tray in first_trays(nibbles: 30, snacks: 20, feasts: 8, giants: 3) {
+    puzzle = tray.puzzle()
+    var rng = rng_for(tray)
+    for round in 0..16 {
+      var work = match round {
+        0 => Work()
+        1..=7 => careful_work(puzzle, edit rng)
+        8 | 9 => muddled_work(puzzle, edit rng)
+        else => open_work(puzzle, edit rng)
       }
+
+      if round is 6 | 7 | 9 | 15 { slip(edit work, puzzle.slab, edit rng) }
+      if round >= 14 { open_slip(edit work, puzzle.slab, edit rng) }
+      for reason in reasons_to_the_end(work, puzzle) { given.add(reason) }
     }
   }
 

@@ -1,7 +1,7 @@
 import random
 import ./model
 import ./puzzle { Puzzle }
-import ./samples { right_of }
+import ./samples { first_trays, right_of }
 import ./tray { Serving }
 import ./work { Work }
 
@@ -57,11 +57,7 @@ fn is_repeat(tray: Tray, diary: Diary, puzzles: Map<Tray, Puzzle>) -> Bool {
 
 test "every link agrees with a plain model, whatever has been solved, begun or started over" {
   set_time_limit(4m)
-  trays = [Serving.nibble, :snack].flat_map(serving => List.filled_by(120, at => Tray {
-    serving,
-    number: at + 1,
-  }))
-
+  trays = first_trays(nibbles: 120, snacks: 120)
   puzzles = Map.of(trays, tray => (tray, tray.puzzle()))
   var rng = random.new(1), passed_over = 0
   for share in [0.05, 0.3, 0.6] {

@@ -1,10 +1,12 @@
-// Small slabs and cutters for the tests to share.
+// Small slabs, cutters and runs of trays for the tests to share.
+import random { Rng }
 import ./cutter { Cutter }
 import ./division { Division }
 import ./grid { Edge, Offset, Square }
 import ./pose { Orientation, Pose }
 import ./slab { Slab, Topping }
 import ./stamp { Stamp }
+import ./tray { Serving, Tray }
 import ./work { Work }
 
 // In a picture, "." is plain dough, "o" has a chip and "*" has a cherry.
@@ -61,3 +63,21 @@ pub fn work_with(cutter: Cutter, stamps: [Pose]) -> Work {
 
 // The ell without its foot.
 pub fn ell_stem() -> Cutter { Cutter { ..ell(), squares: ell().squares[..3] } }
+
+// This many trays of each size, from no. 1 on.
+pub fn first_trays(
+  nibbles: Int = 0,
+  snacks: Int = 0,
+  feasts: Int = 0,
+  giants: Int = 0,
+) -> List<Tray> {
+  [
+    (Serving.nibble, nibbles),
+    (Serving.snack, snacks),
+    (Serving.feast, feasts),
+    (Serving.giant, giants),
+  ].flat_map(((serving, count)) => List.filled_by(count, at => Tray { serving, number: at + 1 }))
+}
+
+// Random numbers that differ from tray to tray, and are the same on every run.
+pub fn rng_for(tray: Tray) -> Rng { random.stream(tray.number, Int(tray.serving)) }

@@ -2,20 +2,18 @@ import codec
 import sha256
 import ./grid { Bounds, Square }
 import ./model
-import ./samples { slab_of }
+import ./samples { first_trays, slab_of }
 import ./slab { Slab }
 
 test "the plain solver finds just the setter's answer, and needs every seam" {
   set_time_limit(4m)
-  for (serving, count) in [(Serving.nibble, 30), (:snack, 15), (:feast, 4), (:giant, 2)] {
-    for number in 1..=count {
-      puzzle = Tray { serving, number }.puzzle()
-      cookies = puzzle.answer.poses.map(pose => model.in_order(puzzle.answer.cutter.cookie(pose)))
-      expect model.solutions(puzzle.slab).map(pieces => Set.of(pieces)) == [Set.of(cookies)]
-      for seam in puzzle.slab.seams {
-        others = puzzle.slab.seams.filter(other => other != seam)
-        expect model.solutions(Slab { ..puzzle.slab, seams: others }).size > 1
-      }
+  for tray in first_trays(nibbles: 30, snacks: 15, feasts: 4, giants: 2) {
+    puzzle = tray.puzzle()
+    cookies = puzzle.answer.poses.map(pose => model.in_order(puzzle.answer.cutter.cookie(pose)))
+    expect model.solutions(puzzle.slab).map(pieces => Set.of(pieces)) == [Set.of(cookies)]
+    for seam in puzzle.slab.seams {
+      others = puzzle.slab.seams.filter(other => other != seam)
+      expect model.solutions(Slab { ..puzzle.slab, seams: others }).size > 1
     }
   }
 }
