@@ -2,10 +2,13 @@
 // the cutter has them all.
 import random
 import test_tabs { BrowserTab, css, open_tab }
-import ./player { click_at, drag_along, saved_work, status, store_work, tally, whole_but_undecided }
+import ./player {
+  click_at, cut_out_c, drag_along, ice_foot_of_c, ice_stem_of_c, is_iced, saved_work, square_count,
+  stamp_count, status, store_work, tally, wander, whole_but_undecided,
+}
 import ./rules/careful { careful_work, cut_around, offsets_within, slip }
 import ./rules/copying
-import ./rules/grid { Direction, Square }
+import ./rules/grid { Square }
 import ./rules/hints { hint_for }
 import ./rules/icing
 import ./rules/moves
@@ -54,7 +57,7 @@ test "a cutter that's a square short is still to be added to" {
   tab = open_tab(nibble_5)
   drag_along(tab, [(0.0, 2.0), (0.0, 0.0)])
   tab.click("Stamp others")
-  expect tab.texts(css(".square-count")) == ["3 of 4 squares"] and tab.count(css(".stamp")) == 1
+  expect square_count(tab) == "3 of 4 squares" and stamp_count(tab) == 1
   expect status(tab)
     == "The cutter still fits each bare chip in more than one way. Add to it first."
 }
@@ -75,12 +78,12 @@ test "a whole cutter that's wrong gets the same message as a right one" {
   tab = open_tab("/?size=nibble&tray=13")
   for square in ["1 right", "1 right, 1 up", "1 right, 1 down"] { tab.click(square) }
   tab.click("Stamp others")
-  expect status(tab) == whole_but_undecided and tab.count(css(".stamp")) == 0
+  expect status(tab) == whole_but_undecided and stamp_count(tab) == 0
 }
 
 test "a cookie that's been cut out isn't to be copied into a whole cutter" {
   tab = open_tab("/")
-  player.cut_out_c(tab)
+  cut_out_c(tab)
   for square in ["1 up", "1 down"] { tab.click(square) }
   expect status(tab).ends_with("to copy it into the cutter.")
   tab.click("1 left")
@@ -90,10 +93,10 @@ test "a cookie that's been cut out isn't to be copied into a whole cutter" {
 test "a square is to be dragged to only if that needs no more room in the cutter" {
   how_to_ice = "To ice a square, drag to it from its cookie's chip."
   tab = open_tab("/")
-  player.ice_stem_of_c(tab)
+  ice_stem_of_c(tab)
   click_at(tab, 5.0, 1.0)
   expect status(tab) == how_to_ice
-  player.ice_foot_of_c(tab)
+  ice_foot_of_c(tab)
   click_at(tab, 5.0, 1.0)
   expect status(tab) == how_to_ice
 
@@ -113,12 +116,12 @@ test "a square that only a loose piece covers is to be stamped, since a drag can
   expect status(tab)
     == "The cutter is whole, but has a loose piece. To cover that square, click a chip."
   click_at(tab, 1.0, 2.0)
-  expect player.is_iced(tab, [(1, 2), (0, 2), (1, 0), (2, 2)])
+  expect is_iced(tab, [(1, 2), (0, 2), (1, 0), (2, 2)])
 }
 
 test "a hint that adds the last square doesn't say that the cutter needs another" {
   tab = open_tab(nibble_5)
-  while tab.texts(css(".square-count")) != ["4 of 4 squares"] { tab.click("Hint") }
+  while square_count(tab) != "4 of 4 squares" { tab.click("Hint") }
   expect status(tab)
     == "The cutter needed another square, and every cookie had room for only one beside it."
 }
@@ -243,17 +246,6 @@ fn expect_no_call_for_more(line: Str) {
   expect suits_a_whole_cutter.any(start => line.starts_with(start))
 }
 
-// Walks the keyboard's cursor a little way at random, and clicks the square that it comes to.
-fn click_nearby(tab: BrowserTab, slab: Slab, edit cursor: Square, edit rng: random.Rng) {
-  for _ in 0..4 {
-    direction = Direction.all[rng.below(4)]
-    tab.press_in(css("#board"), direction.name)
-    if slab.has(cursor.step(direction)) { cursor = cursor.step(direction) }
-  }
-
-  tab.press("enter")
-}
-
 test "whatever a whole cutter is like, and whatever is pressed, the line asks for no more squares" {
   set_time_limit(4m)
   tray = Tray { serving: each(:nibble, :snack), number: each(1..=8) }
@@ -270,7 +262,8 @@ test "whatever a whole cutter is like, and whatever is pressed, the line asks fo
     for _ in 0..6 {
       if tab.is_disabled("Hint") { break }
       if rng.chance(0.4) {
-        click_nearby(tab, slab, edit cursor, edit rng)
+        for _ in 0..4 { wander(tab, slab, edit cursor, edit rng) }
+        tab.press("enter")
       } else {
         // These are Stamp others, Copy borders and Hint.
         tab.press_in(css("#board"), ["s", "s", "c", "h"][rng.below(4)])

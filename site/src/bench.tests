@@ -1,6 +1,6 @@
 import random
 import test_tabs { css, open_tab }
-import ./player { status, store_work }
+import ./player { square_count, status, store_work }
 import ./rules/careful { offsets_within }
 import ./rules/tray { Tray }
 import ./rules/work { Work }
@@ -10,7 +10,7 @@ with test_tabs
 test "the cutter is built a square at a time, up to a cookie's size" {
   tab = open_tab("/")
   for square in ["1 left", "1 left, 1 down", "Cherry", "1 right"] { tab.click(square) }
-  expect tab.texts(css(".square-count")) == ["4 of 4 squares"]
+  expect square_count(tab) == "4 of 4 squares"
   squares = [Square(0, 0), Square(-1, 0), Square(-1, 1), Square(1, 0)]
   expect tab.attribute(css(".steel"), "d") == paths.outline(squares, 0.02)
   expect tab.attribute(css(".pad .cherry"), "transform") == "translate(1 0)"
@@ -18,7 +18,7 @@ test "the cutter is built a square at a time, up to a cookie's size" {
   tab.click("1 up")
   expect status(tab).starts_with("The cutter has all its squares")
   tab.click("1 left: Dough")
-  expect tab.texts(css(".square-count")) == ["3 of 4 squares"]
+  expect square_count(tab) == "3 of 4 squares"
   expect not status(tab).starts_with("The cutter has all its squares")
 }
 
@@ -34,7 +34,7 @@ test "the grid grows to hold the longest cutter" {
   tab = open_tab("/?size=giant&tray=1")
   expect not tab.is_visible("4 right")
   for x in 1..=6 { tab.click("{x} right") }
-  expect tab.texts(css(".square-count")) == ["7 of 7 squares"] and not tab.is_visible("7 right")
+  expect square_count(tab) == "7 of 7 squares" and not tab.is_visible("7 right")
 }
 
 test "the grid doesn't shrink away from a square that's ruled out" {

@@ -1,8 +1,9 @@
 // When the cutter can't go on a chip, the message line blames what's really in the way.
 import random { Rng }
-import test_tabs { css, open_tab }
+import test_tabs { open_tab }
 import ./player {
-  click_at, drag_along, mark_cutter, saved_work, stamp_count, status, store_work, way_count,
+  chosen_way, click_at, cuts, drag_along, is_picked, mark_cutter, saved_work, stamp_count, status,
+  store_work, way_count,
 }
 import ./rules/careful { careful_work, cut_around, has_no_mistake, slip }
 import ./rules/grid { Square }
@@ -26,7 +27,7 @@ test "a wrong stamp that's in the way of a right cutter gets the blame" {
   tab = open_tab("/?size=nibble&tray=3")
   mark_cutter(tab, ["1 left", "1 left, 1 up"], "2 left")
   click_at(tab, 2.0, 2.0)
-  expect tab.name_of(css(".way[aria-pressed=true]")) == "Upright"
+  expect chosen_way(tab) == "Upright"
   each(
     click_at(tab, 2.0, 1.0),
     drag_along(tab, [(2.0, 1.0), (3.0, 1.0)]),
@@ -146,6 +147,6 @@ test "however the cutter is put on a chip that it doesn't fit, the right thing g
     is_blocked = line == blames_a_stamp or line == blames_a_cut
     expect way_count(tab)
       == if is_blocked { "Blocked on this chip" } else { "Doesn't fit this chip" }
-    expect tab.count(css(".selected[cx='{chip.x}'][cy='{chip.y}']")) == 1
+    expect is_picked(tab, chip)
   }
 }

@@ -1,8 +1,8 @@
 import random
 import test_tabs { css, open_tab }
 import ./player {
-  click_at, cut_out_c, cuts, ice_stem_of_c, is_iced, is_waiting, leave_a_square_waiting, open_count,
-  tally, way_count,
+  click_at, cut_out_c, cuts, hold_along, ice_stem_of_c, is_iced, is_waiting, leave_a_square_waiting,
+  open_count, square_count, status, tally, way_count,
 }
 
 with test_tabs
@@ -41,7 +41,7 @@ test "two tabs share a tray, and neither can undo the other's move" {
   (first, second) = (open_tab("/"), open_tab("/"))
   first.click("1 up")
   second.click("1 down")
-  expect first.texts(css(".square-count")) == ["3 of 4 squares"] and first.is_disabled("Undo")
+  expect square_count(first) == "3 of 4 squares" and first.is_disabled("Undo")
   second.click("Snack")
   second.click("1 down")
   expect first.is_visible("Nibble no. 1")
@@ -93,7 +93,7 @@ test "a tab keeps its steps until another changes the same tray, whoever moves w
 test "an undo in the middle of a drag drops the drag" {
   tab = open_tab("/")
   click_at(tab, 3.5, 0.0)
-  player.hold_along(tab, [(0.5, 1.5), (1.5, 1.5)])
+  hold_along(tab, [(0.5, 1.5), (1.5, 1.5)])
   tab.press("ctrl+z")
   tab.pointer_up()
   expect cuts(tab) == ""
@@ -109,7 +109,7 @@ test "saved work that doesn't suit the slab is set aside" {
     stored.replace(`"x":3`, each(`"x":4`, `"x":-9223372036854775808`, "oops")),
   )
   tab.reload()
-  expect tab.texts(css(".square-count")) == ["1 of 4 squares"]
+  expect square_count(tab) == "1 of 4 squares"
 }
 
 test "a hint mends a wrong cut, shows where, and can be undone" {
@@ -117,7 +117,7 @@ test "a hint mends a wrong cut, shows where, and can be undone" {
   click_at(tab, 3.5, 0.0)
   click_at(tab, 1.5, 2.0)
   tab.click("Hint")
-  expect cuts(tab) == "M3.50 -0.50v1" and player.status(tab).ends_with("has been mended.")
+  expect cuts(tab) == "M3.50 -0.50v1" and status(tab).ends_with("has been mended.")
   expect tab.count(css(".spotlight[cy='2']")) == 2
   tab.click("Undo")
   expect cuts(tab) == "M3.50 -0.50v1 M1.50 1.50v1" and tab.count(css(".spotlight")) == 0

@@ -1,5 +1,5 @@
 import test_tabs { open_tab }
-import ./player { click_at, drag_along, ice_stem_of_c, saved_work, store_work }
+import ./player { click_at, cuts, drag_along, ice_stem_of_c, is_iced, saved_work, store_work }
 import ./rules/samples { pose_at, work_with }
 import ./rules/tray { Tray, first_tray }
 
@@ -24,14 +24,14 @@ test "wherever a drag starts off center, it changes nothing if it keeps clear of
 test "a click still counts if the hand shakes" {
   tab = open_tab("/")
   drag_along(tab, [(1.4, 1.0), (1.7, 0.95), (1.3, 1.1)])
-  expect player.cuts(tab) == "M1.50 0.50v1"
+  expect cuts(tab) == "M1.50 0.50v1"
 }
 
 test "a click on a seam leaves the icing beside it alone" {
   tab = open_tab("/?size=nibble&tray=2")
   drag_along(tab, [(0.0, 1.0), (0.0, 2.0)])
   click_at(tab, 0.0, 2.47)
-  expect player.is_iced(tab, [(0, 1), (0, 2)])
+  expect is_iced(tab, [(0, 1), (0, 2)])
 }
 
 test "a click on either side of any line cuts just that line, or nothing if it's a seam" {

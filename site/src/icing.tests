@@ -2,8 +2,8 @@
 import test_tabs { BrowserTab, css, open_tab }
 import ./player {
   chosen_way, click_at, cut_out_c, drag_along, is_iced, is_picked, is_waiting,
-  leave_a_square_waiting, open_count, red_count, red_stamp_first, saved_work, square_count,
-  stamp_count, status, store_work, way_count,
+  leave_a_square_waiting, mark_cutter, open_count, red_count, red_stamp_first, saved_work,
+  square_count, stamp_count, status, store_work, waiting_count, way_count,
 }
 import ./rules/grid { Offset, Square }
 import ./rules/samples { pose_at, stamp_of }
@@ -16,43 +16,44 @@ const solved = "Every cookie matches, toppings and all."
 const waits =
   "This cookie could still lie more than one way, so that icing waits to join the cutter."
 
-fn drag(tab: BrowserTab, squares: [(Int, Int)]) {
-  drag_along(tab, squares.map(((x, y)) => (F64(x), F64(y))))
-}
-
 // The cutter has its cherry at "1 right", and cookie A is settled.
 fn settle_a_upright() -> BrowserTab {
   tab = open_tab("/")
-  drag(tab, [(2, 0), (3, 0)])
+  drag_along(tab, [(2.0, 0.0), (3.0, 0.0)])
   tab.click("Upright")
   tab
 }
 
 test "with each chip joined to its cherry, icing one cookie whole parts them all" {
   tab = open_tab("/")
-  for pair in [[(2, 0), (3, 0)], [(3, 1), (2, 1)], [(1, 2), (2, 2)], [(4, 2), (3, 2)]] {
-    drag(tab, pair)
+  for pair in [
+    [(2.0, 0.0), (3.0, 0.0)],
+    [(3.0, 1.0), (2.0, 1.0)],
+    [(1.0, 2.0), (2.0, 2.0)],
+    [(4.0, 2.0), (3.0, 2.0)],
+  ] {
+    drag_along(tab, pair)
   }
 
   expect open_count(tab) == 4 and way_count(tab) == "Open: 2 ways"
   expect square_count(tab) == "2 of 4 squares"
-  drag(tab, [(2, 0), (1, 0), (1, 1)])
+  drag_along(tab, [(2.0, 0.0), (1.0, 0.0), (1.0, 1.0)])
   expect status(tab) == solved
 }
 
 test "a free choice settles one stamp, and another stays open until it's iced" {
   tab = open_tab("/")
-  drag(tab, [(2, 0), (3, 0)])
-  drag(tab, [(1, 2), (2, 2)])
-  drag(tab, [(2, 0), (1, 0), (1, 1)])
+  drag_along(tab, [(2.0, 0.0), (3.0, 0.0)])
+  drag_along(tab, [(1.0, 2.0), (2.0, 2.0)])
+  drag_along(tab, [(2.0, 0.0), (1.0, 0.0), (1.0, 1.0)])
   expect chosen_way(tab) == "Upright"
   expect tab.is_visible("1 left: Dough") and tab.is_visible("1 left, 1 down: Dough")
   expect open_count(tab) == 1 and red_count(tab) == 0 and is_iced(tab, [(1, 2), (2, 2), (0, 2)])
 
   // A drag that's refused doesn't settle it, though only one way fits.
-  drag(tab, [(1, 2), (1, 1)])
+  drag_along(tab, [(1.0, 2.0), (1.0, 1.0)])
   expect status(tab) == "That square is already in another cookie." and open_count(tab) == 1
-  drag(tab, [(1, 2), (0, 2), (0, 1)])
+  drag_along(tab, [(1.0, 2.0), (0.0, 2.0), (0.0, 1.0)])
   expect chosen_way(tab) == "Flipped and turned around" and open_count(tab) == 0
   tab.click("Stamp others")
   expect status(tab) == solved
@@ -67,7 +68,7 @@ test "a square with no one place in the cutter waits, through a reload, until it
   tab.reload()
   expect is_waiting(tab, [(4, 2), (5, 2)]) and open_count(tab) == 2 and status(tab) == waits
   click_at(tab, 5.0, 2.0)
-  expect tab.count(css(".waiting")) == 0 and status(tab) != waits
+  expect waiting_count(tab) == 0 and status(tab) != waits
   expect square_count(tab) == "2 of 4 squares" and tab.is_visible("1 left: Dough")
 }
 
@@ -80,17 +81,17 @@ test "the drag picks its cookie, so one click settles it" {
   tab.click("Undo")
   expect open_count(tab) == 2 and is_waiting(tab, [(4, 2), (5, 2)])
   tab.click("Flipped")
-  expect open_count(tab) == 1 and tab.count(css(".waiting")) == 0
+  expect open_count(tab) == 1 and waiting_count(tab) == 0
   expect square_count(tab) == "2 of 4 squares"
 }
 
 test "the line says that icing waits even beside a burnt piece, and only of the picked cookie" {
   tab = open_tab("/")
-  drag(tab, [(1, 2), (0, 2)])
+  drag_along(tab, [(1.0, 2.0), (0.0, 2.0)])
   drag_along(tab, [(3.5, 0.5), (4.5, 0.5)])
   click_at(tab, 3.5, 0.0)
   expect status(tab).starts_with("The burnt piece")
-  drag(tab, [(4, 2), (5, 2)])
+  drag_along(tab, [(4.0, 2.0), (5.0, 2.0)])
   expect status(tab) == waits
   click_at(tab, 3.5, 0.0)
   click_at(tab, 1.0, 2.0)
@@ -99,9 +100,9 @@ test "the line says that icing waits even beside a burnt piece, and only of the 
 
 test "a cookie that's iced whole settles, and opens a stamp that would have gone wrong" {
   tab = settle_a_upright()
-  drag(tab, [(1, 2), (2, 2)])
+  drag_along(tab, [(1.0, 2.0), (2.0, 2.0)])
   before = saved_work(tab, first_tray)
-  drag(tab, [(1, 2), (0, 2), (0, 1)])
+  drag_along(tab, [(1.0, 2.0), (0.0, 2.0), (0.0, 1.0)])
   expect chosen_way(tab) == "Upright"
   expect tab.is_visible("1 left: Dough") and tab.is_visible("1 left, 1 up: Dough")
   expect open_count(tab) == 1 and red_count(tab) == 0 and is_iced(tab, [(2, 0), (3, 0), (1, 0)])
@@ -121,9 +122,9 @@ test "so does one that's copied after it's cut out" {
 
 test "a hint lifts a stamp with a wrong waiting square, and a cut makes another red for a while" {
   tab = open_tab("/")
-  drag(tab, [(1, 2), (0, 2)])
+  drag_along(tab, [(1.0, 2.0), (0.0, 2.0)])
   before = saved_work(tab, first_tray)
-  drag(tab, [(4, 2), (4, 1)])
+  drag_along(tab, [(4.0, 2.0), (4.0, 1.0)])
   expect is_waiting(tab, [(4, 2), (4, 1)])
   tab.click("Hint")
   expect status(tab) == "A waiting square belongs to another cookie, so this stamp has been lifted."
@@ -138,9 +139,9 @@ test "a hint lifts a stamp with a wrong waiting square, and a cut makes another 
 
 test "icing on a red open stamp is refused, and a cutter that would fit isn't blamed" {
   tab = open_tab("/")
-  drag(tab, [(1, 2), (0, 2)])
+  drag_along(tab, [(1.0, 2.0), (0.0, 2.0)])
   tab.click("1 right")
-  drag(tab, [(1, 2), (1, 1)])
+  drag_along(tab, [(1.0, 2.0), (1.0, 1.0)])
   expect status(tab)
     == "None of this stamp's ways fits. Click its chip to turn it, or change the cutter."
   expect red_count(tab) == 1 and open_count(tab) == 1
@@ -150,7 +151,7 @@ fn gaps(tab: BrowserTab) -> Set<Offset> { Set.of(saved_work(tab, first_tray).ske
 
 test "Copy borders takes from an open stamp only what holds in all its ways" {
   tab = settle_a_upright()
-  drag(tab, [(4, 2), (3, 2)])
+  drag_along(tab, [(4.0, 2.0), (3.0, 2.0)])
   tab.click("Copy borders")
   expect gaps(tab) == Set.of([Offset(2, 0), Offset(1, -1), Offset(1, 1)])
   expect way_count(tab) == "Open: 2 ways" and open_count(tab) == 1
@@ -161,7 +162,7 @@ test "Copy borders takes from an open stamp only what holds in all its ways" {
 
 test "if the choice is free, Copy borders goes by the first way" {
   tab = open_tab("/")
-  drag(tab, [(1, 2), (2, 2)])
+  drag_along(tab, [(1.0, 2.0), (2.0, 2.0)])
   tab.click("Copy borders")
   expect gaps(tab) == Set.of([Offset(2, 0), Offset(1, -1), Offset(1, 1), Offset(0, 1)])
   expect chosen_way(tab) == "Upright"
@@ -169,12 +170,12 @@ test "if the choice is free, Copy borders goes by the first way" {
 
 test "a cookie stops waiting if the cutter grows until it's whole, in the same step of Undo" {
   tab = settle_a_upright()
-  drag(tab, [(1, 2), (2, 2)])
+  drag_along(tab, [(1.0, 2.0), (2.0, 2.0)])
   var work = saved_work(tab, first_tray)
   work.put(stamp_of(1, 2, [:upright, :flipped_around], [Square(0, 1)]))
   store_work(tab, first_tray, work)
-  each(tab.click("1 left"), drag(tab, [(2, 0), (1, 0)]))
-  expect is_iced(tab, [(1, 2), (2, 2), (0, 2), (0, 1)]) and tab.count(css(".waiting")) == 0
+  each(tab.click("1 left"), drag_along(tab, [(2.0, 0.0), (1.0, 0.0)]))
+  expect is_iced(tab, [(1, 2), (2, 2), (0, 2), (0, 1)]) and waiting_count(tab) == 0
   expect open_count(tab) == 1 and red_count(tab) == 0 and tab.is_visible("1 left, 1 up: Dough")
   tab.click("Undo")
   expect saved_work(tab, first_tray) == work
@@ -185,9 +186,9 @@ type Remedy = mend | lift
 test "a cookie that became whole while it was red settles as soon as it isn't, in the same step" {
   tray = Tray { serving: :nibble, number: 51 }
   tab = open_tab("/?size=nibble&tray=51")
-  player.mark_cutter(tab, [], "1 right")
+  mark_cutter(tab, [], "1 right")
   click_at(tab, 3.0, 2.0)
-  drag(tab, [(0, 2), (1, 2)])
+  drag_along(tab, [(0.0, 2.0), (1.0, 2.0)])
   remedy = each(Remedy.mend, Remedy.lift)
   if remedy == :lift {
     click_at(tab, 1.0, 1.0)
@@ -203,29 +204,29 @@ test "a cookie that became whole while it was red settles as soon as it isn't, i
     :lift => tab.click(css(".way[aria-pressed=true]"))
   }
 
-  expect tab.count(css(".waiting")) == 0
+  expect waiting_count(tab) == 0
   expect saved_work(tab, tray).state_of(Square(0, 2)) == :settled(pose_at(0, 2, :right))
   expect square_count(tab) == "4 of 4 squares" and tab.is_visible("1 up: Dough")
   tab.click("Undo")
   expect saved_work(tab, tray) == before and before.cuts.size == if remedy == :lift { 0 } else { 1 }
-  expect tab.count(css(".waiting")) == 1 and square_count(tab) == "3 of 4 squares"
+  expect waiting_count(tab) == 1 and square_count(tab) == "3 of 4 squares"
 }
 
 test "so does one whose cut is mended by a hint" {
   tab = settle_a_upright()
-  drag(tab, [(1, 2), (2, 2)])
+  drag_along(tab, [(1.0, 2.0), (2.0, 2.0)])
   click_at(tab, 0.5, 2.0)
   var work = saved_work(tab, first_tray)
   work.put(stamp_of(1, 2, [:upright, :flipped_around], [Square(0, 2), Square(0, 1)]))
   store_work(tab, first_tray, work)
   tab.click("Hint")
-  expect status(tab).ends_with("has been mended.") and tab.count(css(".waiting")) == 0
+  expect status(tab).ends_with("has been mended.") and waiting_count(tab) == 0
   expect is_iced(tab, [(1, 2), (2, 2), (0, 2), (0, 1)])
 }
 
 test "a whole cookie that an older page left waiting opens as it was, and settles at the next move" {
   tab = settle_a_upright()
-  drag(tab, [(1, 2), (2, 2)])
+  drag_along(tab, [(1.0, 2.0), (2.0, 2.0)])
   var work = saved_work(tab, first_tray)
   work.put(stamp_of(1, 2, [:upright, :flipped_around], [Square(0, 2), Square(0, 1)]))
   store_work(tab, first_tray, work)
@@ -233,7 +234,7 @@ test "a whole cookie that an older page left waiting opens as it was, and settle
   click_at(tab, 1.0, 2.0)
   expect is_waiting(tab, [(1, 2), (2, 2), (0, 2), (0, 1)])
   click_at(tab, 4.5, 1.0)
-  expect tab.count(css(".waiting")) == 0 and square_count(tab) == "4 of 4 squares"
+  expect waiting_count(tab) == 0 and square_count(tab) == "4 of 4 squares"
 }
 
 test "a square stops waiting once the cutter covers it in every way" {
@@ -242,7 +243,7 @@ test "a square stops waiting once the cutter covers it in every way" {
   tab.click("1 up")
   expect is_waiting(tab, [(4, 2), (5, 2)])
   tab.click("1 down")
-  expect tab.count(css(".waiting")) == 0 and is_iced(tab, [(4, 2), (4, 1), (5, 2)])
+  expect waiting_count(tab) == 0 and is_iced(tab, [(4, 2), (4, 1), (5, 2)])
 }
 
 test "a click on a square that two stamps show takes off the one that waits first" {
@@ -254,7 +255,7 @@ test "a click on a square that two stamps show takes off the one that waits firs
   expect red_count(tab) == 2
   expect is_waiting(tab, [(4, 2), (4, 1)]) and is_iced(tab, [(3, 1), (4, 1)])
   click_at(tab, 4.0, 1.0)
-  expect tab.count(css(".waiting")) == 0 and is_picked(tab, Square(4, 2))
+  expect waiting_count(tab) == 0 and is_picked(tab, Square(4, 2))
   expect red_count(tab) == 0 and square_count(tab) == "2 of 4 squares"
   click_at(tab, 4.0, 1.0)
   expect is_picked(tab, Square(3, 1)) and square_count(tab) == "1 of 4 squares"

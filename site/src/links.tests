@@ -2,7 +2,7 @@
 // only these run the JavaScript that players get.
 import test_tabs { css, open_tab }
 import ./art/paths
-import ./player { cuts, is_iced }
+import ./player { cuts, is_iced, stamp_count }
 import ./rules/grid { Edge }
 import ./rules/samples { below, right_of, slab_of }
 import ./rules/slab { Topping }
@@ -84,7 +84,7 @@ test "a game that was saved by an earlier page opens as it was left" {
     expect tab.is_visible(mark)
   }
 
-  expect tab.count(css(".stamp")) == 3
+  expect stamp_count(tab) == 3
   expect is_iced(tab, [(2, 1), (1, 1), (3, 0)])
   expect is_iced(tab, [(5, 1), (5, 0), (4, 2)])
   expect is_iced(tab, [(6, 1), (6, 0), (7, 2)])

@@ -2,7 +2,8 @@
 import test_tabs { BrowserTab, css, open_tab }
 import ./player {
   chosen_way, click_at, drag_along, is_iced, is_waiting, leave_a_square_waiting, open_count,
-  red_stamp_first, saved_work, square_count, stamp_count, status, store_work, way_count,
+  red_count, red_stamp_first, saved_work, square_count, stamp_count, status, store_work,
+  waiting_count, way_count,
 }
 import ./rules/grid { Offset, Square }
 import ./rules/samples { stamp_of }
@@ -26,7 +27,7 @@ test "a saved open stamp has a question mark for a flag, and its waiting square 
   tab = open_c_and_d()
   tab.reload()
   expect tab.texts(css("#board .question")) == ["?", "?"] and tab.count(css("#board .pointer")) == 0
-  expect is_iced(tab, [(1, 2), (0, 2)]) and tab.count(css(".waiting")) == 1
+  expect is_iced(tab, [(1, 2), (0, 2)]) and waiting_count(tab) == 1
   expect is_iced(tab, [(4, 2)]) and is_waiting(tab, [(4, 2), (5, 2)])
 }
 
@@ -43,7 +44,7 @@ test "a click picks an open stamp, and Stamp it lights and counts its own ways t
 test "a click takes a waiting square off, and leaves the cutter alone" {
   tab = open_c_and_d()
   click_at(tab, 5.0, 2.0)
-  expect tab.count(css(".waiting")) == 0 and way_count(tab) == "Open: 4 ways"
+  expect waiting_count(tab) == 0 and way_count(tab) == "Open: 4 ways"
   expect square_count(tab) == "2 of 4 squares" and tab.is_visible("1 left: Dough")
 }
 
@@ -57,19 +58,19 @@ test "a second click settles it in its first way, and its waiting square joins, 
   tab = open_c_and_d()
   for _ in 0..2 { click_at(tab, 4.0, 2.0) }
   expect chosen_way(tab) == "Turned right" and tab.is_visible("1 up: Dough")
-  expect square_count(tab) == "3 of 4 squares" and tab.count(css(".waiting")) == 0
+  expect square_count(tab) == "3 of 4 squares" and waiting_count(tab) == 0
   tab.click("Undo")
   expect way_count(tab) == "Open: 4 ways" and is_waiting(tab, [(4, 2), (5, 2)])
   tab.click("Flipped")
   expect chosen_way(tab) == "Flipped" and open_count(tab) == 1
-  expect square_count(tab) == "2 of 4 squares" and tab.count(css(".waiting")) == 0
+  expect square_count(tab) == "2 of 4 squares" and waiting_count(tab) == 0
 }
 
 test "choosing a way that doesn't fit drops the waiting square" {
   tab = open_c_and_d()
   click_at(tab, 4.0, 2.0)
   tab.click("Turned left, doesn't fit")
-  expect is_iced(tab, [(4, 2), (4, 3)]) and tab.count(css(".waiting")) == 0
+  expect is_iced(tab, [(4, 2), (4, 3)]) and waiting_count(tab) == 0
   expect square_count(tab) == "2 of 4 squares"
 }
 
@@ -82,7 +83,7 @@ test "a cut through an open stamp makes it red until it's mended" {
   tab.click("Stamp others")
   expect status(tab) == red_stamp_first and stamp_count(tab) == 2
   click_at(tab, 0.5, 2.0)
-  expect way_count(tab) == "Open: 2 ways" and tab.count(css(".misfit")) == 0
+  expect way_count(tab) == "Open: 2 ways" and red_count(tab) == 0
 }
 
 test "a red open stamp is turned without its waiting square, and keeps to its own ways if it can" {

@@ -1,7 +1,10 @@
 // The whole slab and the message line stay in sight, whichever control is used. A tablet or a
 // laptop counts as a large phone here.
 import test_tabs { BoundingBox, BrowserTab, css, open_blank_tab, role, wait }
-import ./player { click_at, drag_along, status, tally, whole_but_undecided }
+import ./player {
+  click_at, drag_along, mark_cutter, red_stamp_first, stamp_nibble_5_wrongly, stamp_stems, status,
+  tally, whole_but_undecided,
+}
 
 with test_tabs
 
@@ -196,9 +199,9 @@ test "all of the message about a whole cutter can be read" {
 
 test "all of the message about a red stamp can be read" {
   phone = open_phone("/?size=nibble&tray=5", 320, 520)
-  player.stamp_nibble_5_wrongly(phone.tab)
+  stamp_nibble_5_wrongly(phone.tab)
   phone.play("Stamp others")
-  expect status(phone.tab) == player.red_stamp_first
+  expect status(phone.tab) == red_stamp_first
 }
 
 test "all of the message about waiting icing can be read, and of the hint that lifts it" {
@@ -212,11 +215,11 @@ test "all of the message about waiting icing can be read, and of the hint that l
 
 test "so can the longest messages about what's in the way, and about a square that's cleared" {
   phone = open_phone("/", 320, 520)
-  player.stamp_stems(phone.tab, 4)
+  stamp_stems(phone.tab, 4)
   for control in ["1 left, 1 down", "Hint"] { phone.play(control) }
   expect status(phone.tab).starts_with("One square of your cutter doesn't suit")
   phone.tab.visit("/?size=nibble&tray=3")
-  player.mark_cutter(phone.tab, ["1 left", "1 left, 1 up"], "2 left")
+  mark_cutter(phone.tab, ["1 left", "1 left, 1 up"], "2 left")
   click_at(phone.tab, 2.0, 2.0)
   phone.play("Stamp others")
   expect status(phone.tab).starts_with("Another stamp is in the way")

@@ -1,13 +1,11 @@
 // What happens to a message when another cookie is picked.
-import random { Rng }
-import test_tabs { BrowserTab, css, open_tab }
+import random
+import test_tabs { css, open_tab }
 import ./player {
   click_at, drag_along, is_picked, leave_a_square_waiting, mark_cutter, saved_work, stamp_count,
-  status, store_work, way_count,
+  status, store_work, wander, way_count,
 }
 import ./rules/careful { open_work, slip }
-import ./rules/grid { Direction, Square }
-import ./rules/slab { Slab }
 import ./rules/tray { Tray }
 import ./stamping { icing_waits }
 
@@ -15,8 +13,7 @@ with test_tabs
 
 test "icing is said to wait only while its cookie is picked, but a hint stays" {
   tab = open_tab("/")
-  drag_along(tab, [(1.0, 2.0), (0.0, 2.0)])
-  drag_along(tab, [(4.0, 2.0), (5.0, 2.0)])
+  leave_a_square_waiting(tab)
   click_at(tab, 1.0, 2.0)
   expect status(tab)
     == "Click a chip to stamp your cutter on it. Whatever you add to one cookie shows on them all."
@@ -49,12 +46,6 @@ const outlasts_a_pick: List<Text> = [
   "The cutter still fits",
   "To ice a square",
 ]
-
-fn wander(tab: BrowserTab, slab: Slab, edit cursor: Square, edit rng: Rng) {
-  direction = Direction.all[rng.below(4)]
-  tab.press_in(css("#board"), direction.name)
-  if slab.has(cursor.step(direction)) { cursor = cursor.step(direction) }
-}
 
 test "whatever was said of one cookie, picking another brings back the usual advice" {
   set_time_limit(4m)

@@ -5,10 +5,12 @@
 //     1  ..*o..    CABBBD
 //     2  .o**o.    CCCDDD
 import json
+import random { Rng }
 import test_tabs { BrowserTab, css }
 import ./art/paths
 import ./rules/diary { Diary }
-import ./rules/grid { Square }
+import ./rules/grid { Direction, Square }
+import ./rules/slab { Slab }
 import ./rules/tray { Tray }
 import ./rules/work { Work }
 
@@ -102,7 +104,7 @@ pub fn stamp_stems(tab: BrowserTab, count: Int) {
     (4.0, 2.0, "Flipped"),
   ][..count] {
     click_at(tab, x, y)
-    if tab.name_of(css(".way[aria-pressed=true]")) != way { tab.click(way) }
+    if chosen_way(tab) != way { tab.click(way) }
   }
 }
 
@@ -125,3 +127,12 @@ pub fn leave_a_square_waiting(tab: BrowserTab) {
   drag_along(tab, [(1.0, 2.0), (0.0, 2.0)])
   drag_along(tab, [(4.0, 2.0), (5.0, 2.0)])
 }
+
+// Moves the keyboard's cursor a step at random, and keeps `cursor` on the same square.
+pub fn wander(tab: BrowserTab, slab: Slab, edit cursor: Square, edit rng: Rng) {
+  direction = Direction.all[rng.below(4)]
+  tab.press_in(css("#board"), direction.name)
+  if slab.has(cursor.step(direction)) { cursor = cursor.step(direction) }
+}
+
+pub fn waiting_count(tab: BrowserTab) -> Int { tab.count(css(".waiting")) }

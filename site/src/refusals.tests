@@ -1,7 +1,9 @@
 // A refusal is true of what's on the screen.
 import random
 import test_tabs { BrowserTab, css, open_tab }
-import ./player { click_at, drag_along, hold_along, is_waiting, square_count, status, store_work }
+import ./player {
+  click_at, drag_along, hold_along, is_waiting, square_count, status, store_work, waiting_count,
+}
 import ./rules/careful { open_work }
 import ./rules/tray { Tray }
 
@@ -53,7 +55,7 @@ test "a refusal follows its drag, and goes if the drag is interrupted" {
 
   // Going over the cookie's own squares lets its icing join the cutter.
   for y in [2.0, 1.0] { tab.finger_move(css("#board"), 1.0, y) }
-  expect tab.count(css(".waiting")) == 0 and status(tab) == filled_by_drag
+  expect waiting_count(tab) == 0 and status(tab) == filled_by_drag
   tab.cancel_touch()
   expect status(tab).ends_with("that icing waits to join the cutter.")
 }

@@ -1,8 +1,9 @@
 import random
 import test_tabs { css, open_tab }
 import ./player {
-  chosen_way, click_at, cut_out_c, drag_along, ice_foot_of_c, ice_stem_of_c, is_iced,
-  red_stamp_first, square_count, stamp_count, status, tally,
+  chosen_way, click_at, cut_out_c, cuts, drag_along, hold_along, ice_foot_of_c, ice_stem_of_c,
+  is_iced, is_picked, red_count, red_stamp_first, saved_work, square_count, stamp_count,
+  stamp_nibble_5_wrongly, stamp_stems, status, store_work, tally, way_count,
 }
 import ./rules/careful { careful_work, has_no_mistake, slip }
 import ./rules/tray { Tray }
@@ -31,12 +32,12 @@ test "what's added to one cookie shows on another, and a wrong flip can be turne
   expect tab.attribute(css(".misfit"), "data-chip") == "2,0"
   expect status(tab).starts_with("A stamp with a red edge")
   click_at(tab, 2.0, 0.0)
-  expect is_iced(tab, [(2, 0), (3, 0), (1, 0), (1, 1)]) and tab.count(css(".misfit")) == 0
+  expect is_iced(tab, [(2, 0), (3, 0), (1, 0), (1, 1)]) and red_count(tab) == 0
 }
 
 test "icing stops at a second cherry, and says why" {
   tab = open_tab("/")
-  player.hold_along(tab, [(1.0, 2.0), (5.0, 2.0)])
+  hold_along(tab, [(1.0, 2.0), (5.0, 2.0)])
   expect status(tab) == "A cookie has only one cherry."
   tab.pointer_up()
   expect is_iced(tab, [(1, 2), (2, 2)])
@@ -46,7 +47,7 @@ test "a cookie that has been cut out is copied by a click on its chip" {
   tab = open_tab("/")
   cut_out_c(tab)
   click_at(tab, 1.0, 2.0)
-  expect tab.texts(css(".square-count")) == ["4 of 4 squares"]
+  expect square_count(tab) == "4 of 4 squares"
   click_at(tab, 4.0, 2.0)
   click_at(tab, 2.0, 0.0)
   expect status(tab).starts_with("Every cookie matches")
@@ -65,7 +66,7 @@ test "a cutter that sticks out of the cookie being copied is told so, and not th
   cut_out_c(tab)
   tab.click("2 up")
   click_at(tab, 1.0, 2.0)
-  expect tab.texts(css(".square-count")) == ["2 of 4 squares"]
+  expect square_count(tab) == "2 of 4 squares"
   expect status(tab) == "Your cutter sticks out of this cookie. Take a square away, or turn it."
 }
 
@@ -82,7 +83,7 @@ test "a cutter that can't fit a chip isn't stamped on it" {
   tab = open_tab("/")
   drag_along(tab, [(1.0, 2.0), (1.0, 1.0), (2.0, 1.0)])
   click_at(tab, 4.0, 2.0)
-  expect status(tab).starts_with("Your cutter doesn't fit") and tab.count(css(".stamp")) == 1
+  expect status(tab).starts_with("Your cutter doesn't fit") and stamp_count(tab) == 1
 }
 
 test "a stamp that fits is picked by one click, and turned by the next" {
@@ -91,10 +92,10 @@ test "a stamp that fits is picked by one click, and turned by the next" {
   tab.click("Upright")
   click_at(tab, 2.0, 0.0)
   click_at(tab, 1.0, 2.0)
-  expect tab.name_of(css(".way[aria-pressed=true]")) == "Upright"
-  expect tab.texts(css(".way-count")) == ["Fits this chip 2 ways"]
+  expect chosen_way(tab) == "Upright"
+  expect way_count(tab) == "Fits this chip 2 ways"
   click_at(tab, 1.0, 2.0)
-  expect tab.name_of(css(".way[aria-pressed=true]")) == "Flipped and turned around"
+  expect chosen_way(tab) == "Flipped and turned around"
 }
 
 test "the panel sets any orientation, and lifts the one that's set" {
@@ -104,14 +105,14 @@ test "the panel sets any orientation, and lifts the one that's set" {
   tab.click("Turned right, doesn't fit")
   expect is_iced(tab, [(1, 2), (1, 3), (1, 1)])
   tab.click("Turned right, doesn't fit")
-  expect tab.count(css(".stamp")) == 0
+  expect stamp_count(tab) == 0
 }
 
 test "the others are stamped only once their orientation is known" {
   tab = open_tab("/")
   ice_stem_of_c(tab)
   tab.click("Stamp others")
-  expect tab.count(css(".stamp")) == 1 and status(tab).contains("more than one way")
+  expect stamp_count(tab) == 1 and status(tab).contains("more than one way")
   ice_foot_of_c(tab)
   tab.click("Stamp others")
   expect status(tab).starts_with("Every cookie matches")
@@ -144,7 +145,7 @@ test "nor is a drag across the squares that starts off center" {
   drag_along(tab, [(2.0, 2.4), (3.0, 2.0), (4.0, 2.0)])
   expect is_iced(tab, [(1, 2), (2, 2), (0, 2)])
   drag_along(tab, [(1.4, 1.0), (4.0, 1.0)])
-  expect player.cuts(tab) == ""
+  expect cuts(tab) == ""
 }
 
 test "a chip's flag shows how its stamp is turned and flipped" {
@@ -159,8 +160,8 @@ test "if the cutter can't fit some chip, stamping the others picks that one and 
   tab = open_tab("/")
   drag_along(tab, [(1.0, 2.0), (1.0, 1.0), (2.0, 1.0)])
   tab.click("Stamp others")
-  expect tab.count(css(".stamp")) == 1 and tab.count(css(".selected[cx='2'][cy='0']")) == 1
-  expect tab.texts(css(".way-count")) == ["Doesn't fit this chip"]
+  expect stamp_count(tab) == 1 and is_picked(tab, Square(2, 0))
+  expect way_count(tab) == "Doesn't fit this chip"
 }
 
 test "with no cherry placed, stamping the others puts down just the stamps that it counts" {
@@ -168,27 +169,27 @@ test "with no cherry placed, stamping the others puts down just the stamps that 
   for square in ["1 left", "1 left, 1 up"] { tab.click(square) }
   tab.click("Stamp others")
   expect status(tab) == "Stamped 2 cookies where the cutter fits only one way."
-  expect tab.count(css(".stamp")) == 2
+  expect stamp_count(tab) == 2
   expect is_iced(tab, [(2, 0), (1, 0), (1, 1)]) and is_iced(tab, [(3, 1), (4, 1), (4, 0)])
   tab.click("Undo")
-  expect tab.count(css(".stamp")) == 0 and tab.is_visible("1 left, 1 up: Dough")
+  expect stamp_count(tab) == 0 and tab.is_visible("1 left, 1 up: Dough")
 }
 
 test "stamping the others waits for a red stamp to be turned, and leaves nothing to undo" {
   tab = open_tab("/?size=nibble&tray=5")
-  player.stamp_nibble_5_wrongly(tab)
+  stamp_nibble_5_wrongly(tab)
   expect tab.attribute(css(".misfit"), "data-chip") == "0,2"
   tab.click("Stamp others")
   expect status(tab) == red_stamp_first and stamp_count(tab) == 1
   tab.click("Undo")
-  expect tab.name_of(css(".way[aria-pressed=true]")) == "Upright"
+  expect chosen_way(tab) == "Upright"
   tab.click("Stamp others")
   expect status(tab) == "Stamped 1 cookie where the cutter fits only one way."
 }
 
 test "a red stamp is spoken of even when every chip has a stamp" {
   tab = open_tab("/")
-  player.stamp_stems(tab, 4)
+  stamp_stems(tab, 4)
   tab.click("1 left, 1 down")
   tab.click("Stamp others")
   expect status(tab) == red_stamp_first and stamp_count(tab) == 4
@@ -203,12 +204,12 @@ test "whatever the work is like, stamping the others is held up just when a stam
   for round in 0..40 {
     var work = careful_work(puzzle, edit rng)
     for _ in 0..round % 3 { slip(edit work, puzzle.slab, edit rng) }
-    player.store_work(tab, tray, work)
+    store_work(tab, tray, work)
     if tab.is_disabled("Hint") { continue }
-    has_red = tab.count(css(".misfit")) > 0
+    has_red = red_count(tab) > 0
     tab.click("Stamp others")
     if has_red {
-      expect player.saved_work(tab, tray) == work and not has_no_mistake(work, puzzle)
+      expect saved_work(tab, tray) == work and not has_no_mistake(work, puzzle)
     }
 
     expect (status(tab) == red_stamp_first) == has_red

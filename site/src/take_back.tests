@@ -1,6 +1,6 @@
 // What a hint takes back when the cutter and the stamps disagree, on Nibble no. 1.
-import test_tabs { css, open_tab }
-import ./player { saved_work, stamp_count, stamp_stems, status }
+import test_tabs { open_tab }
+import ./player { red_count, saved_work, square_count, stamp_count, stamp_stems, status }
 import ./rules/tray { first_tray }
 
 with test_tabs
@@ -13,7 +13,7 @@ test "a hint clears one mirrored square, and leaves four right stamps as they la
   expect status(tab)
     == "One square of your cutter doesn't suit the way your stamps lie, and has been cleared."
   expect saved_work(tab, first_tray) == before and stamp_count(tab) == 4
-  expect tab.is_visible("1 left, 1 down") and tab.count(css(".misfit")) == 0
+  expect tab.is_visible("1 left, 1 down") and red_count(tab) == 0
 }
 
 test "between one square and one stamp, a hint lifts the stamp" {
@@ -22,7 +22,7 @@ test "between one square and one stamp, a hint lifts the stamp" {
   for control in ["1 left, 1 down", "Hint"] { tab.click(control) }
   expect status(tab)
     == "This cookie is turned or flipped another way, so its stamp has been lifted."
-  expect stamp_count(tab) == 0 and tab.texts(css(".square-count")) == ["4 of 4 squares"]
+  expect stamp_count(tab) == 0 and square_count(tab) == "4 of 4 squares"
 }
 
 test "a square that's wrong any way up is said to be marked wrongly" {
