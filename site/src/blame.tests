@@ -9,8 +9,8 @@ import ./rules/careful { careful_work, cut_around, has_no_mistake, slip }
 import ./rules/grid { Square }
 import ./rules/pieces { are_solution }
 import ./rules/puzzle { Puzzle }
-import ./rules/reasons { shape_of, ways_to_lie }
 import ./rules/slab { Slab, Topping }
+import ./rules/stamp_model { shape_of, ways_to_lie }
 import ./rules/tray { Tray }
 import ./rules/work { Work }
 

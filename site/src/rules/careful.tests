@@ -6,6 +6,7 @@ import ./grid { Offset, Square }
 import ./model { in_order }
 import ./pose { Orientation, Pose }
 import ./puzzle { Puzzle }
+import ./samples { first_trays, rng_for }
 import ./sketch { Mark }
 import ./slab { Slab }
 import ./stamp { Stamp }
@@ -159,4 +160,25 @@ pub fn prices_of_repair(work: Work, puzzle: Puzzle) -> List<(Int, Int)> {
       work.all_stamps().count(stamp => not is_true(stamp, reading)),
     )
   )
+}
+
+fn any_work(round: Int, puzzle: Puzzle, edit rng: Rng) -> Work {
+  var work = if round % 3 == 0 {
+    careful_work(puzzle, edit rng)
+  } else {
+    open_work(puzzle, edit rng)
+  }
+
+  if round % 4 == 0 { slip(edit work, puzzle.slab, edit rng) }
+  if round % 5 == 0 { open_slip(edit work, puzzle.slab, edit rng) }
+  work
+}
+
+// Runs a check on right and wrong work, 40 times on each of 27 trays.
+pub fn on_many_trays(check: fn(Work, Puzzle, edit Rng)) {
+  for tray in first_trays(nibbles: 16, snacks: 8, feasts: 3) {
+    puzzle = tray.puzzle()
+    var rng = rng_for(tray)
+    for round in 0..40 { check(any_work(round, puzzle, edit rng), puzzle, edit rng) }
+  }
 }

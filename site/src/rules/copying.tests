@@ -1,10 +1,11 @@
 import random
-import ./careful { careful_work, has_no_mistake }
+import ./careful { careful_work, has_no_mistake, on_many_trays }
 import ./cutter { Cutter }
 import ./samples {
   below, ell, ell_stem, first_trays, pose_at, right_of, stamp_of, two_ells_slab, work_with,
 }
 import ./sketch { Mark }
+import ./stamp_model { picture_of, waiting_on, ways_of }
 
 test "a cut beside one cookie can be copied onto the others" {
   slab = two_ells_slab()
@@ -62,4 +63,36 @@ test "copying borders, or icing a stamp's own squares, never puts a mistake in c
   }
 
   expect gained > 0 and finished > 0
+}
+
+// The gaps that a settled stamp would copy, unless it's refused or its cookie is cut out.
+fn gaps_if_settled(way: Pose, work: Work, slab: Slab) -> Set<Offset>? {
+  var settled = copy work
+  settled.put(Stamp.settled(way))
+  if cut_out_around(settled, slab, way.chip) is not none { return none }
+  copy_borders(edit settled, slab, way.chip) catch _ { return none }
+  Set.of(settled.sketch.gaps)
+}
+
+test "an open stamp copies the borders that each of its ways would, or a free choice's first" {
+  set_time_limit(4m)
+  var seen = Map<Bool, Int>()
+  on_many_trays((work, puzzle, _) => {
+    slab = puzzle.slab
+    for chip in work.open_chips().filter(it => waiting_on(it, work).is_empty()) {
+      ways = ways_of(chip, work)
+      gaps = ways.filter_map(way => gaps_if_settled(way, work, slab))
+      if gaps.size < ways.size or not work.misfits(slab).is_empty() { continue }
+      is_free = picture_of(work, slab).is_free(ways)
+      seen.get_or_insert(is_free, 0) += 1
+      var copied = copy work
+      copy_borders(edit copied, slab, chip)
+      expected = gaps[0].keys().filter(gap => is_free or gaps.all(it => it.has(gap)))
+      expect Set.of(copied.sketch.gaps) == Set.of(expected)
+      expect ways_of(chip, copied)
+        == ways.filter(way => not is_free or gaps_if_settled(way, work, slab) == gaps[0])
+    }
+  })
+
+  expect seen.size == 2
 }

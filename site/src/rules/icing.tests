@@ -1,5 +1,5 @@
 import random
-import ./careful { careful_work }
+import ./careful { careful_work, on_many_trays }
 import ./copying { copy_cookie }
 import ./cutter { Cutter }
 import ./grid { Offset }
@@ -7,6 +7,7 @@ import ./samples {
   below, ell, ell_stem, first_trays, pose_at, slab_of, stamp_of, two_ells_slab, work_with,
 }
 import ./refusal { Refusal }
+import ./stamp_model { Outcome, model_icing, picture_of }
 
 test "icing one cookie ices every stamped cookie, each in its own orientation" {
   var work = work_with(ell_stem(), [pose_at(0, 0, :upright), pose_at(3, 1, :around)])
@@ -77,4 +78,30 @@ test "icing any of a bare chip's own squares keeps all the marks of careful work
       }
     }
   }
+}
+
+test "icing a chip that isn't settled does what the model does" {
+  set_time_limit(4m)
+  var seen = Map<Outcome, Int>()
+  on_many_trays((work, puzzle, rng) => {
+    slab = puzzle.slab
+    for pose in puzzle.answer.poses.filter(it => not work.is_settled(it.chip)) {
+      var squares = puzzle.answer.cutter.cookie(pose)[..1 + rng.below(slab.cookie_size())].list()
+      if rng.chance(0.3) {
+        squares.push(squares[rng.below(squares.size)].neighbors()[rng.below(4)])
+      }
+
+      (outcome, expected) = model_icing(work, slab, pose.chip, squares)
+      seen.get_or_insert(outcome, 0) += 1
+      var iced = copy work
+      ice(edit iced, slab, pose.chip, squares) catch _ {
+        expect outcome == :refused
+        continue
+      }
+
+      expect outcome != :refused and picture_of(iced, slab) == expected
+    }
+  })
+
+  expect Outcome.all.all(outcome => (seen.get(outcome) else 0) >= 50)
 }

@@ -1,12 +1,41 @@
 import json
+import ./careful { on_many_trays, slip }
 import ./copying { copy_borders }
 import ./grid { Offset, Square }
+import ./hints { Step }
 import ./icing { ice, scrape }
 import ./diary { Diary }
 import ./pose { Orientation, Pose }
 import ./settling { settle, stamp_known, turn }
 import ./sketch { Mark }
+import ./stamp_model { whole_but_waiting }
 import ./tray { Tray }
+
+test "whatever is taken back, no cookie that's whole and isn't red goes on waiting" {
+  set_time_limit(4m)
+  var freed = 0
+  on_many_trays((start, puzzle, rng) => {
+    slab = puzzle.slab
+    var work = copy start
+    for _ in 0..2 { slip(edit work, slab, edit rng) }
+    if not whole_but_waiting(work, slab).is_empty() { return }
+    marked = (work.sketch.cutter.squares[1..] + work.sketch.gaps)
+    steps = work.cuts.map(cut => Step.mend(cut))
+      + marked.map(offset => Step.mark(offset, none))
+      + work.all_stamps().map(stamp => Step.lift(stamp.chip))
+    for step in steps {
+      var after = copy work
+      play(edit after, slab, it => {
+        step.apply(edit it, slab)
+        freed += whole_but_waiting(it, slab).size
+      })
+
+      expect whole_but_waiting(after, slab).is_empty() and after.belongs_on(slab)
+    }
+  })
+
+  expect freed >= 20
+}
 
 type Near = Int where -5 <= it <= 5
 

@@ -9,9 +9,9 @@ import ./icing
 import ./moves { play }
 import ./pieces { are_solution }
 import ./puzzle { Puzzle }
-import ./reasons { shape_of, shown_on, waiting_on }
 import ./samples { first_trays, rng_for }
 import ./settling
+import ./stamp_model { shape_of, shown_on, waiting_on }
 import ./tray { Serving, Tray }
 import ./work { Work }
 

@@ -48,7 +48,7 @@ test "a link stops where the addresses do" {
   expect follow(:previous, nibble(0), diary) == 0
 }
 
-// The ticket's words, with no likenesses and no looking at cutters first.
+// A repeat as README.md defines it, with no likenesses and no looking at cutters first.
 fn is_repeat(tray: Tray, diary: Diary, puzzles: Map<Tray, Puzzle>) -> Bool {
   not diary.jar.has(tray)
     and (diary.works.get(tray) else Work()) == Work()

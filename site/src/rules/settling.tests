@@ -15,7 +15,7 @@ test "turning goes through the ways that fit, and then lifts the stamp" {
   }
 }
 
-test "the others can be stamped before the cherry is placed" {
+test "Stamp others works before the cherry is placed" {
   elbow = Cutter { squares: [Offset(0, 0), Offset(1, 0), Offset(1, 1)], cherry: none }
   slab = slab_of(["o.*o", "*..."])
   var work = work_with(elbow, [])

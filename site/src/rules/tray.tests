@@ -70,7 +70,7 @@ test "the first trays of each size are the ones that links already point to" {
   expect fingerprint(serving, List.filled_by(count, at => at + 1)) == expected
 }
 
-test "so are trays whose numbers need more than 32 or 53 bits, up to the last that has an address" {
+test "trays whose numbers need more than 32 or 53 bits are the ones that links already point to" {
   (serving, expected) = each(
     (Serving.nibble, "423bd773b99e"),
     (:snack, "52e96a18b609"),

@@ -1,8 +1,10 @@
+import ./careful { on_many_trays }
 import ./cutter { Cutter }
 import ./grid { Offset }
 import ./samples {
-  below, ell, ell_stem, pose_at, right_of, two_ells_slab, work_with, slab_of, stamp_of,
+  below, ell, ell_stem, pose_at, right_of, slab_of, stamp_of, two_ells_slab, work_with,
 }
+import ./stamp_model { is_border, shape_of, ways_of, ways_to_lie }
 
 test "only dough can be cut, and only once" {
   slab = Slab { ..two_ells_slab(), seams: [below(1, 0)] }
@@ -122,4 +124,17 @@ test "work doesn't belong on a slab if an open stamp couldn't have been made the
   }
 
   expect not work.belongs_on(two_ells_slab())
+}
+
+test "the borders and the red stamps agree with the plain model" {
+  set_time_limit(4m)
+  on_many_trays((work, puzzle, _) => {
+    slab = puzzle.slab
+    expect work.borders(slab) == slab.inner_edges().filter(edge => is_border(edge, work, slab))
+    for chip in slab.chips() {
+      is_red = not ways_of(chip, work).is_empty()
+        and ways_to_lie(shape_of(work), chip, work, slab).is_empty()
+      expect work.misfits(slab).has(chip) == is_red
+    }
+  })
 }

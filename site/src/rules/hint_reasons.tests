@@ -12,68 +12,8 @@ import ./puzzle { Puzzle }
 import ./samples { first_trays, rng_for }
 import ./slab { Slab, Topping }
 import ./stamp { Stamp }
+import ./stamp_model { Shape, shape_of, squares_under, waiting_on, ways_of, ways_to_lie }
 import ./work { Work }
-
-// The squares of a cutter, with the topping of each.
-pub type Shape = List<(Offset, Topping)>
-
-pub fn shape_of(work: Work) -> Shape {
-  cutter = work.sketch.cutter
-  cutter.squares.map(offset => (offset, cutter.topping(offset)))
-}
-
-fn squares_under(shape: Shape, pose: Pose) -> List<Square> {
-  shape.map(((offset, _)) => pose.place(offset))
-}
-
-// These are none for a bare chip.
-pub fn ways_of(chip: Square, work: Work) -> List<Pose> {
-  Pose.all_at(chip).filter(
-    pose => work.stamps.get(chip) == pose.orientation
-      or work.open_stamps.get(chip) is some(open) and open.orientations.has(pose.orientation)
-  )
-}
-
-pub fn waiting_on(chip: Square, work: Work) -> List<Square> {
-  work.open_stamps.get(chip)?.waiting else []
-}
-
-pub fn shown_on(chip: Square, shape: Shape, work: Work) -> List<Square> {
-  cookies = ways_of(chip, work).map(way => squares_under(shape, way))
-  shared = (cookies.first() else return []).filter(square => cookies.all(it => it.has(square)))
-  Set.of(shared + waiting_on(chip, work)).keys()
-}
-
-pub fn cookie_with(iced: [Square], shape: Shape, pose: Pose) -> List<Square> {
-  Set.of(squares_under(shape, pose) + iced).keys()
-}
-
-// The ways of a chip's stamp, or of a bare chip, that fit with these squares iced as well.
-pub fn ways_with(iced: [Square], shape: Shape, chip: Square, work: Work, slab: Slab) -> List<Pose> {
-  own = ways_of(chip, work)
-  fitting = Pose.all_at(chip).filter(pose => {
-    if not own.is_empty() and not own.has(pose) { return false }
-    if shape.any(((offset, topping)) => slab.toppings.get(pose.place(offset)) != topping) {
-      return false
-    }
-
-    cookie = cookie_with(iced, shape, pose)
-    taken = slab.chips().filter(it => it != chip).flat_map(it => shown_on(it, shape, work))
-    cookie.size <= slab.cookie_size()
-      and cookie.all(square => slab.has(square) and not taken.has(square))
-      and cookie.all(square => pose.offset_of(square).distance() < slab.cookie_size())
-      and cookie.count(square => slab.toppings.get(square) == :chip) == 1
-      and cookie.count(square => slab.toppings.get(square) == :cherry) <= 1
-      and not (slab.seams + work.cuts).any(it => cookie.has(it.first) and cookie.has(it.second))
-  })
-
-  keeping = fitting.filter(pose => not work.sketch.gaps.any(gap => iced.has(pose.place(gap))))
-  if keeping.is_empty() { fitting } else { keeping }
-}
-
-pub fn ways_to_lie(shape: Shape, chip: Square, work: Work, slab: Slab) -> List<Pose> {
-  ways_with(waiting_on(chip, work), shape, chip, work, slab)
-}
 
 fn every_cookie_has_room(shape: Shape, work: Work, slab: Slab) -> Bool {
   slab.chips().all(chip => not ways_to_lie(shape, chip, work, slab).is_empty())
