@@ -1,10 +1,10 @@
 // What the message line says of the cutter is true. Above all, it never asks for more squares once
 // the cutter has them all.
 import random
-import test_tabs { BrowserTab, css, open_tab }
+import test_tabs { css, open_tab }
 import ./player {
-  click_at, cut_out_c, drag_along, ice_foot_of_c, ice_stem_of_c, is_iced, saved_work, square_count,
-  stamp_count, status, store_work, tally, wander, whole_but_undecided,
+  click_at, cut_out_c, ice_foot_of_c, ice_stem_of_c, is_iced, nibble_5, saved_work, square_count,
+  status, store_work, wander,
 }
 import ./rules/careful { careful_work, cut_around, offsets_within, slip }
 import ./rules/copying
@@ -23,63 +23,6 @@ import ./rules/tray { Tray }
 import ./rules/work { Reach, Work }
 
 with test_tabs
-
-const nibble_5 = "/?size=nibble&tray=5"
-
-fn ice_top_left_of_nibble_5(tab: BrowserTab) {
-  drag_along(tab, [(0.0, 2.0), (0.0, 1.0), (1.0, 1.0), (0.0, 1.0), (0.0, 0.0)])
-}
-
-test "a whole cutter that fits each bare chip several ways says so, with nothing to undo" {
-  tab = open_tab(nibble_5)
-  ice_top_left_of_nibble_5(tab)
-  tab.click("Stamp others")
-  expect status(tab) == "Stamped 1 cookie where the cutter fits only one way."
-  saved = tab.stored(:local, "diary") else panic("the move was saved")
-  tab.click("Stamp others")
-  expect status(tab) == whole_but_undecided and tally(tab) == "2 of 4 cut out"
-  expect tab.stored(:local, "diary") == saved
-  tab.click("Undo")
-  expect tally(tab) == "1 of 4 cut out"
-}
-
-test "clicking a chip, as the line says to, solves the slab" {
-  tab = open_tab(nibble_5)
-  ice_top_left_of_nibble_5(tab)
-  for _ in 0..2 { tab.click("Stamp others") }
-  expect status(tab) == whole_but_undecided
-  (column, clicks) = each((1.0, 1), (2.0, 2))
-  for _ in 0..clicks { click_at(tab, column, 2.0) }
-  expect status(tab) == "Every cookie matches, toppings and all."
-}
-
-test "a cutter that's a square short is still to be added to" {
-  tab = open_tab(nibble_5)
-  drag_along(tab, [(0.0, 2.0), (0.0, 0.0)])
-  tab.click("Stamp others")
-  expect square_count(tab) == "3 of 4 squares" and stamp_count(tab) == 1
-  expect status(tab)
-    == "The cutter still fits each bare chip in more than one way. Add to it first."
-}
-
-test "a whole cutter is stamped for as long as some chip takes it in only one way" {
-  tab = open_tab("/?size=snack&tray=7")
-  drag_along(tab, [(1.0, 1.0), (1.0, 2.0), (0.0, 2.0), (1.0, 2.0), (1.0, 4.0)])
-  for stamped in ["2 cookies", "1 cookie"] {
-    tab.click("Stamp others")
-    expect status(tab) == "Stamped {stamped} where the cutter fits only one way."
-  }
-
-  tab.click("Stamp others")
-  expect status(tab) == whole_but_undecided and tally(tab) == "4 of 6 cut out"
-}
-
-test "a whole cutter that's wrong gets the same message as a right one" {
-  tab = open_tab("/?size=nibble&tray=13")
-  for square in ["1 right", "1 right, 1 up", "1 right, 1 down"] { tab.click(square) }
-  tab.click("Stamp others")
-  expect status(tab) == whole_but_undecided and stamp_count(tab) == 0
-}
 
 test "a cookie that's been cut out isn't to be copied into a whole cutter" {
   tab = open_tab("/")
@@ -124,18 +67,6 @@ test "a hint that adds the last square doesn't say that the cutter needs another
   while square_count(tab) != "4 of 4 squares" { tab.click("Hint") }
   expect status(tab)
     == "The cutter needed another square, and every cookie had room for only one beside it."
-}
-
-test "a message goes when another tab changes the work that it was about, and not before" {
-  (first, second) = (open_tab("/"), open_tab(nibble_5))
-  first.click("Cherry")
-  first.click("1 right")
-  first.click("Stamp others")
-  second.click("1 up")
-  expect status(first).ends_with("Add to it first.")
-  second.visit("/?size=nibble&tray=1")
-  for square in ["1 left", "1 left, 1 up"] { second.click(square) }
-  expect status(first) == "That's a whole cutter. Does it fit on every chip?"
 }
 
 // How each line begins that asks for no more squares. Any other has to be read, and added here,

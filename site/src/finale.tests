@@ -1,5 +1,5 @@
 import test_tabs { css, open_tab, wait }
-import ./player { click_at, cut_out_c, cut_out_the_rest, cuts, store_work }
+import ./player { click_at, cut_out_c, cut_out_the_rest, store_work }
 import ./rules/model
 import ./rules/slab { Slab }
 import ./rules/tray { Tray }

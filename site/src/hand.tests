@@ -1,5 +1,8 @@
-import test_tabs { open_tab }
-import ./player { click_at, cuts, drag_along, ice_stem_of_c, is_iced, saved_work, store_work }
+// Which gesture a pointer makes: a click, a cut or icing.
+import test_tabs { css, open_tab }
+import ./player {
+  click_at, cuts, drag_along, hold_along, ice_stem_of_c, is_iced, saved_work, status, store_work,
+}
 import ./rules/samples { pose_at, work_with }
 import ./rules/tray { Tray, first_tray }
 
@@ -19,6 +22,23 @@ test "wherever a drag starts off center, it changes nothing if it keeps clear of
     drag_along(tab, if comes_back { out + out.reversed() } else { out })
     expect tab.stored(:local, "diary") == saved
   }
+}
+
+test "a drag that's refused isn't taken for a click" {
+  tab = open_tab("/")
+  ice_stem_of_c(tab)
+  drag_along(tab, [(2.0, 2.0), (3.0, 2.0)])
+  expect is_iced(tab, [(1, 2), (2, 2), (0, 2)])
+  expect status(tab) == "A cookie has only one cherry."
+}
+
+test "a drag across the squares that starts off center isn't taken for a click" {
+  tab = open_tab("/")
+  ice_stem_of_c(tab)
+  drag_along(tab, [(2.0, 2.4), (3.0, 2.0), (4.0, 2.0)])
+  expect is_iced(tab, [(1, 2), (2, 2), (0, 2)])
+  drag_along(tab, [(1.4, 1.0), (4.0, 1.0)])
+  expect cuts(tab) == ""
 }
 
 test "a click still counts if the hand shakes" {
@@ -50,4 +70,33 @@ test "a click on either side of any line cuts just that line, or nothing if it's
       expect saved_work(tab, tray) == work
     }
   }
+}
+
+test "a touch that's interrupted cuts nothing" {
+  tab = open_tab("/")
+  tab.finger_down(css("#board"), 0.5, 1.5)
+  tab.finger_move(css("#board"), 1.5, 1.5)
+  expect cuts(tab) == "M0.50 1.50h1"
+  tab.cancel_touch()
+  expect cuts(tab) == ""
+}
+
+test "a second finger neither cuts nor ends the first one's stroke" {
+  tab = open_tab("/")
+  tab.finger_down(css("#board"), 0.5, 1.5)
+  tab.finger_move(css("#board"), 1.5, 1.5)
+  tab.finger_down(css("#board"), 3.5, 0.0, finger: 2)
+  tab.finger_up(finger: 2)
+  expect tab.is_disabled("Undo")
+  tab.finger_up()
+  expect cuts(tab) == "M0.50 1.50h1"
+}
+
+test "an undo in the middle of a drag drops the drag" {
+  tab = open_tab("/")
+  click_at(tab, 3.5, 0.0)
+  hold_along(tab, [(0.5, 1.5), (1.5, 1.5)])
+  tab.press("ctrl+z")
+  tab.pointer_up()
+  expect cuts(tab) == ""
 }

@@ -6,12 +6,13 @@
 //     2  .o**o.    CCCDDD
 import json
 import random { Rng }
-import test_tabs { BrowserTab, css }
+import test_tabs { BrowserTab, css, open_tab }
 import ./art/paths
 import ./rules/diary { Diary }
-import ./rules/grid { Direction, Square }
+import ./rules/grid { Direction, Offset, Square }
+import ./rules/samples { stamp_of }
 import ./rules/slab { Slab }
-import ./rules/tray { Tray }
+import ./rules/tray { Tray, first_tray }
 import ./rules/work { Work }
 
 pub fn hold_along(tab: BrowserTab, points: [(F64, F64)]) {
@@ -60,6 +61,10 @@ pub fn is_waiting(tab: BrowserTab, squares: [(Int, Int)]) -> Bool {
 pub fn ice_stem_of_c(tab: BrowserTab) { drag_along(tab, [(1.0, 2.0), (2.0, 2.0), (0.0, 2.0)]) }
 
 pub fn ice_foot_of_c(tab: BrowserTab) { drag_along(tab, [(0.0, 2.0), (0.0, 1.0)]) }
+
+pub const nibble_5 = "/?size=nibble&tray=5"
+
+pub const solved = "Every cookie matches, toppings and all."
 
 pub const whole_but_undecided =
   "The cutter is whole, but fits each bare chip in more than one way. Click a chip to try one."
@@ -136,3 +141,22 @@ pub fn wander(tab: BrowserTab, slab: Slab, edit cursor: Square, edit rng: Rng) {
 }
 
 pub fn waiting_count(tab: BrowserTab) -> Int { tab.count(css(".waiting")) }
+
+// Stores the work that `leave_a_square_waiting` makes, so that no cookie is picked.
+pub fn open_c_and_d() -> BrowserTab {
+  var work = Work()
+  work.sketch.set(Offset(-1, 0), :dough, 4)
+  work.put(stamp_of(1, 2, [:upright, :flipped_around], []))
+  work.put(stamp_of(4, 2, [:right, :around, :flipped, :flipped_left], [Square(5, 2)]))
+  tab = open_tab("/")
+  store_work(tab, first_tray, work)
+  tab
+}
+
+// The cutter has its cherry at "1 right", and cookie A is settled.
+pub fn settle_a_upright() -> BrowserTab {
+  tab = open_tab("/")
+  drag_along(tab, [(2.0, 0.0), (3.0, 0.0)])
+  tab.click("Upright")
+  tab
+}

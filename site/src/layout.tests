@@ -1,6 +1,6 @@
-// The whole slab and the message line stay in sight, whichever control is used. A tablet or a
-// laptop counts as a large phone here.
-import test_tabs { BoundingBox, BrowserTab, css, open_blank_tab, role, wait }
+// The three layouts. In each, the whole slab and the message line stay in sight, whichever control
+// is used.
+import test_tabs { BoundingBox, BrowserTab, css, open_blank_tab, open_tab, role, wait }
 import ./player {
   click_at, drag_along, mark_cutter, red_stamp_first, stamp_nibble_5_wrongly, stamp_stems, status,
   tally, whole_but_undecided,
@@ -14,21 +14,21 @@ const upright = [(390, 800), (390, 664), (430, 932), (360, 640), (340, 700), (32
 const sideways = [(844, 390), (932, 430), (800, 300), (667, 375), (568, 320), (480, 220)]
 const large = [(1280, 551), (900, 641), (834, 1100)]
 
-data Phone { tab: BrowserTab, width: Int, height: Int }
+data Screen { tab: BrowserTab, width: Int, height: Int }
 
-fn open_phone(address: Str, width: Int, height: Int, has_touch: Bool = false) -> Phone {
+fn open_screen(address: Str, width: Int, height: Int, has_touch: Bool = false) -> Screen {
   tab = open_blank_tab()
   if has_touch { tab.add_touch_screen() }
   tab.visit(address)
   tab.resize(width, height)
-  Phone { tab, width, height }
+  Screen { tab, width, height }
 }
 
-fn Phone.shows(self, box: BoundingBox) -> Bool {
+fn Screen.shows(self, box: BoundingBox) -> Bool {
   0.0 <= box.x <= F64(@width) - box.width and 0.0 <= box.y <= F64(@height) - box.height
 }
 
-fn Phone.expect_slab_in_sight(self) {
+fn Screen.expect_slab_in_sight(self) {
   (tray, line) = (@tab.bounding_box(css(".tray")), @tab.bounding_box(css(".status-line")))
   expect @shows(tray) and @shows(line)
   expect tray.y + tray.height <= line.y
@@ -40,82 +40,82 @@ fn Phone.expect_slab_in_sight(self) {
 }
 
 // A click scrolls to its control, and fails if that's covered.
-fn Phone.play(self, control: Str) {
+fn Screen.play(self, control: Str) {
   @tab.click(control)
   @expect_slab_in_sight()
 }
 
 // The drawing of Giant no. 3 is 13 squares each way, with its margin.
-fn Phone.giant_square_width(self) -> F64 {
+fn Screen.giant_square_width(self) -> F64 {
   expect @tab.attribute(css("#board"), "viewBox") == "-1 -1 13 13"
   board = @tab.bounding_box(css("#board"))
   min(board.width, board.height) / 13.0
 }
 
 test "upright, Stamp others solves the slab in plain sight" {
-  phone = open_phone("/", 390, 800)
-  drag_along(phone.tab, [(2.0, 0.0), (1.0, 0.0), (1.0, 1.0), (1.0, 0.0), (2.0, 0.0), (3.0, 0.0)])
-  phone.play("Stamp others")
-  expect status(phone.tab) == "Every cookie matches, toppings and all."
+  screen = open_screen("/", 390, 800)
+  drag_along(screen.tab, [(2.0, 0.0), (1.0, 0.0), (1.0, 1.0), (1.0, 0.0), (2.0, 0.0), (3.0, 0.0)])
+  screen.play("Stamp others")
+  expect status(screen.tab) == "Every cookie matches, toppings and all."
 }
 
 test "upright, a Giant stays in sight of the panel, with squares at least 24 pixels wide" {
   set_time_limit(2m)
   (width, height) = each((390, 800), (360, 640))
-  phone = open_phone("/?size=giant&tray=3", width, height)
-  click_at(phone.tab, 5.0, 5.0)
+  screen = open_screen("/?size=giant&tray=3", width, height)
+  click_at(screen.tab, 5.0, 5.0)
   for control in ["1 up", "Not here", "Flipped and turned left", "Copy borders"] {
-    phone.play(control)
+    screen.play(control)
   }
 
-  expect phone.giant_square_width() >= 24.0
+  expect screen.giant_square_width() >= 24.0
 }
 
 test "on a laptop or a tablet, a Giant and its message are on the screen together" {
   set_time_limit(2m)
   (width, height, least) =
     each((1280, 551, 24.0), (1024, 600, 24.0), (960, 540, 24.0), (1280, 800, 43.0))
-  laptop = open_phone("/?size=giant&tray=3", width, height, has_touch: each(false, true))
+  screen = open_screen("/?size=giant&tray=3", width, height, has_touch: each(false, true))
   for control in ["Hint", "Stamp others"] {
-    laptop.play(control)
-    expect laptop.giant_square_width() >= least
+    screen.play(control)
+    expect screen.giant_square_width() >= least
   }
 }
 
 test "on an upright tablet, all of the first message can be read" {
-  tablet = open_phone("/", 834, 1100)
-  expect status(tablet.tab)
+  screen = open_screen("/", 834, 1100)
+  expect status(screen.tab)
     == "Drag from a chip over the squares that must be in its cookie, or drag along the lines to cut."
-  tablet.expect_slab_in_sight()
+  screen.expect_slab_in_sight()
 }
 
 test "sideways, a hint's rings and its text are on the screen together" {
-  phone = open_phone("/?size=giant&tray=3", 844, 390)
-  phone.play("Hint")
-  expect phone.tab.bounding_boxes(css(".spotlight")).all(ring => phone.shows(ring))
-  phone.play("Stamp others")
+  screen = open_screen("/?size=giant&tray=3", 844, 390)
+  screen.play("Hint")
+  expect screen.tab.bounding_boxes(css(".spotlight")).all(ring => screen.shows(ring))
+  screen.play("Stamp others")
 }
 
 test "sideways and zoomed in, the slab is on the left, and large enough to play" {
   (width, height, least) = each((534, 265, 11.0), (480, 220, 8.0))
-  phone = open_phone("/?size=giant&tray=3", width, height, has_touch: true)
+  screen = open_screen("/?size=giant&tray=3", width, height, has_touch: true)
   for control in ["Hint", "Not here", "Stamp others"] {
-    phone.play(control)
-    (tray, panel) = (phone.tab.bounding_box(css(".tray")), phone.tab.bounding_box(css(".panel")))
+    screen.play(control)
+    (tray, panel) = (screen.tab.bounding_box(css(".tray")), screen.tab.bounding_box(css(".panel")))
     expect tray.x + tray.width <= panel.x
-    expect phone.giant_square_width() >= least
-    expect not phone.tab.overflows_horizontally(css("html, .panel, .servings"))
+    expect screen.giant_square_width() >= least
+    expect not screen.tab.overflows_horizontally(css("html, .panel, .servings"))
   }
 }
 
 // A touch screen makes the buttons and their words larger.
-fn on_each_phone(address: Str, has_touch: Bool, check: fn(Phone)) {
+fn on_each_screen(address: Str, has_touch: Bool, check: fn(Screen)) {
   tab = open_blank_tab()
   if has_touch { tab.add_touch_screen() }
   tab.visit(address)
   for (width, height) in upright[..] + sideways + large {
     tab.resize(width, height)
-    check(Phone { tab, width, height })
+    check(Screen { tab, width, height })
   }
 }
 
@@ -123,106 +123,106 @@ test "no scrolling takes the slab out of sight or covers it, and none goes sidew
   set_time_limit(4m)
   (address, has_touch) =
     each(("/", true), ("/?size=giant&tray=3", true), ("/?size=giant&tray=12", false))
-  on_each_phone(address, has_touch, phone => {
+  on_each_screen(address, has_touch, screen => {
     for distance in [-2000.0, 200.0, 2000.0] {
-      phone.tab.scroll_by(css(".tray"), 0.0, distance)
-      phone.expect_slab_in_sight()
+      screen.tab.scroll_by(css(".tray"), 0.0, distance)
+      screen.expect_slab_in_sight()
 
       // Hovering fails if something else is in the way.
-      for part in [".tray", ".status-line"] { phone.tab.hover(css(part)) }
+      for part in [".tray", ".status-line"] { screen.tab.hover(css(part)) }
     }
 
-    expect not phone.tab.overflows_horizontally(css("html, .panel, .servings"))
+    expect not screen.tab.overflows_horizontally(css("html, .panel, .servings"))
   })
 }
 
 test "each kind of control can be reached with the slab in sight" {
   set_time_limit(4m)
-  on_each_phone("/?size=giant&tray=3", true, phone => {
-    click_at(phone.tab, 5.0, 5.0)
+  on_each_screen("/?size=giant&tray=3", true, screen => {
+    click_at(screen.tab, 5.0, 5.0)
     for control in [
       "Cherry", "3 up", "Dough", "3 down", css(".way:nth-child(2)"), "Copy borders", "Stamp others",
       "Hint", "Undo", "Redo", "Start over",
     ] {
-      phone.play(control)
+      screen.play(control)
     }
   })
 }
 
 test "no tooltip covers the slab or the message line" {
   set_time_limit(4m)
-  on_each_phone("/?size=giant&tray=3", false, phone => {
+  on_each_screen("/?size=giant&tray=3", false, screen => {
     for control in ["Copy borders", "Stamp others", "Undo", "Redo", "Start over"] {
       // Scrolling to the control may hide its tooltip until the pointer comes to it again.
       button = role(:button, control)
-      for target in [button, css(".tally"), button] { phone.tab.hover(target) }
+      for target in [button, css(".tally"), button] { screen.tab.hover(target) }
       wait(500ms)
-      tip = phone.tab.bounding_box(role(:tooltip))
-      expect not phone.tab.bounding_boxes(css(".tray, .status-line")).any(it => it.overlaps(tip))
+      tip = screen.tab.bounding_box(role(:tooltip))
+      expect not screen.tab.bounding_boxes(css(".tray, .status-line")).any(it => it.overlaps(tip))
     }
   })
 }
 
 test "going back up the panel by keyboard shows each control, and the slab too" {
-  phone = open_phone("/?size=giant&tray=3", 390, 800)
-  phone.tab.focus("Stamp others")
-  while not phone.tab.is_focused("Hint") {
-    phone.tab.press("shift+tab")
-    phone.expect_slab_in_sight()
-    if phone.tab.is_focused(css("#board")) { continue }
+  screen = open_screen("/?size=giant&tray=3", 390, 800)
+  screen.tab.focus("Stamp others")
+  while not screen.tab.is_focused("Hint") {
+    screen.tab.press("shift+tab")
+    screen.expect_slab_in_sight()
+    if screen.tab.is_focused(css("#board")) { continue }
     (focused, line) =
-      (phone.tab.bounding_box(css(":focus")), phone.tab.bounding_box(css(".status-line")))
-    expect phone.shows(focused) and focused.y >= line.y + line.height
+      (screen.tab.bounding_box(css(":focus")), screen.tab.bounding_box(css(".status-line")))
+    expect screen.shows(focused) and focused.y >= line.y + line.height
   }
 }
 
 test "every hint of a game can be read whole, down to the last" {
   set_time_limit(4m)
   (width, height) = each((320, 520), (568, 320), (844, 390))
-  phone = open_phone("/?size=feast&tray=1", width, height)
-  while not phone.tab.is_disabled("Hint") { phone.play("Hint") }
-  for control in ["Line them up", "Bake another tray"] { phone.play(control) }
+  screen = open_screen("/?size=feast&tray=1", width, height)
+  while not screen.tab.is_disabled("Hint") { screen.play("Hint") }
+  for control in ["Line them up", "Bake another tray"] { screen.play(control) }
 }
 
 test "all of the message about a whole cutter can be read" {
   set_time_limit(2m)
   (width, height) = each((390, 800), (320, 520))
-  phone = open_phone("/?size=giant&tray=16", width, height)
-  drag_along(phone.tab, [
+  screen = open_screen("/?size=giant&tray=16", width, height)
+  drag_along(screen.tab, [
     (1.0, 8.0), (0.0, 8.0), (3.0, 8.0), (2.0, 8.0), (2.0, 7.0), (1.0, 7.0), (1.0, 6.0),
   ])
-  phone.play("Stamp others")
-  expect status(phone.tab) == "Stamped 9 cookies where the cutter fits only one way."
-  phone.play("Stamp others")
-  expect status(phone.tab) == whole_but_undecided and tally(phone.tab) == "10 of 14 cut out"
+  screen.play("Stamp others")
+  expect status(screen.tab) == "Stamped 9 cookies where the cutter fits only one way."
+  screen.play("Stamp others")
+  expect status(screen.tab) == whole_but_undecided and tally(screen.tab) == "10 of 14 cut out"
 }
 
 test "all of the message about a red stamp can be read" {
-  phone = open_phone("/?size=nibble&tray=5", 320, 520)
-  stamp_nibble_5_wrongly(phone.tab)
-  phone.play("Stamp others")
-  expect status(phone.tab) == red_stamp_first
+  screen = open_screen("/?size=nibble&tray=5", 320, 520)
+  stamp_nibble_5_wrongly(screen.tab)
+  screen.play("Stamp others")
+  expect status(screen.tab) == red_stamp_first
 }
 
 test "all of the message about waiting icing can be read, and of the hint that lifts it" {
-  phone = open_phone("/", 320, 520)
-  drag_along(phone.tab, [(1.0, 2.0), (0.0, 2.0)])
-  drag_along(phone.tab, [(4.0, 2.0), (4.0, 1.0)])
-  expect status(phone.tab).ends_with("waits to join the cutter.")
-  phone.expect_slab_in_sight()
-  phone.play("Hint")
+  screen = open_screen("/", 320, 520)
+  drag_along(screen.tab, [(1.0, 2.0), (0.0, 2.0)])
+  drag_along(screen.tab, [(4.0, 2.0), (4.0, 1.0)])
+  expect status(screen.tab).ends_with("waits to join the cutter.")
+  screen.expect_slab_in_sight()
+  screen.play("Hint")
 }
 
-test "so can the longest messages about what's in the way, and about a square that's cleared" {
-  phone = open_phone("/", 320, 520)
-  stamp_stems(phone.tab, 4)
-  for control in ["1 left, 1 down", "Hint"] { phone.play(control) }
-  expect status(phone.tab).starts_with("One square of your cutter doesn't suit")
-  phone.tab.visit("/?size=nibble&tray=3")
-  mark_cutter(phone.tab, ["1 left", "1 left, 1 up"], "2 left")
-  click_at(phone.tab, 2.0, 2.0)
-  phone.play("Stamp others")
-  expect status(phone.tab).starts_with("Another stamp is in the way")
+test "all of the longest messages can be read, about what's in the way and about a cleared square" {
+  screen = open_screen("/", 320, 520)
+  stamp_stems(screen.tab, 4)
+  for control in ["1 left, 1 down", "Hint"] { screen.play(control) }
+  expect status(screen.tab).starts_with("One square of your cutter doesn't suit")
+  screen.tab.visit("/?size=nibble&tray=3")
+  mark_cutter(screen.tab, ["1 left", "1 left, 1 up"], "2 left")
+  click_at(screen.tab, 2.0, 2.0)
+  screen.play("Stamp others")
+  expect status(screen.tab).starts_with("Another stamp is in the way")
 }
 
 type Side = above | right | below
@@ -241,7 +241,13 @@ test "Hint and the panel change sides just where the layouts meet" {
     (1280, 640, :right, :right),
     (832, 1100, :below, :below),
   )
-  tab = open_phone("/", width, height).tab
+  tab = open_screen("/", width, height).tab
   expect side_of_slab(tab, tab.bounding_box("Hint")) == hint
   expect side_of_slab(tab, tab.bounding_box(css(".panel"))) == panel
+}
+
+test "the largest tray fits a small phone" {
+  tab = open_tab("/?size=giant&tray=12")
+  tab.resize(340, 700)
+  expect not tab.overflows_horizontally(css("html"))
 }
