@@ -38,7 +38,7 @@ MESSAGES = [
 assert len(set(MESSAGES)) == 52, f"found {len(set(MESSAGES))} messages: if you added or removed one, change this count"
 
 # A layout is tightest on either side of a size where it changes, so those are tried with the rest.
-STYLES = "".join(path.read_text() for path in [SOURCE.parent / "style.css", *SOURCE.glob("*.css")])
+STYLES = "".join(path.read_text() for path in [*SOURCE.parent.glob("*.css"), *SOURCE.rglob("*.css")])
 QUERIES = " ".join(re.findall(r"@media[^{]*", STYLES))
 
 

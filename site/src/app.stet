@@ -21,7 +21,7 @@ view Page() {
     <header class="masthead">
       <div class="name">
         <h1>"One Cutter, " <em>"One Giant Cookie"</em></h1>
-        <p class="wide-only">
+        <p class="spare-words">
           "Cut the slab into identical cookies, toppings and all. They may be turned or flipped."
         </p>
       </div>

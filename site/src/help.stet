@@ -29,7 +29,7 @@ pub view Help() {
   var is_open = false
 
   <button class="ghost" aria-label="How to play" on.click={@is_open = true}>
-    <Icon name={icons.book_open}/><span class="wide-only">"How to play"</span>
+    <Icon name={icons.book_open}/><span class="spare-words">"How to play"</span>
   </button>
   if @is_open {
     <dialog.Dialog class="leaflet" aria-label="Rules" on.close={@is_open = false}>

@@ -251,3 +251,21 @@ test "the largest tray fits a small phone" {
   tab.resize(340, 700)
   expect not tab.overflows_horizontally(css("html"))
 }
+
+test "the toolbar's tooltips open upward just when the window has the large layout's width" {
+  (width, height, side) = each((833, 1100, "top"), (833, 400, "top"), (832, 1100, "bottom"))
+  expect open_screen("/", width, height).tab.attribute("Undo", "data-tip-side") == side
+}
+
+test "the subtitle and the words on Hint and How to play show only where there's room" {
+  (width, height, are_shown) =
+    each((1280, 641, true), (1280, 640, false), (769, 1100, true), (768, 1100, false))
+  tab = open_screen("/", width, height).tab
+  for words in [
+    css(".masthead p"),
+    css("[aria-label='Hint'] span"),
+    css("[aria-label='How to play'] span"),
+  ] {
+    expect tab.is_visible(words) == are_shown
+  }
+}

@@ -2,6 +2,7 @@
 import icons { Icon }
 import viewport
 import widgets/shortcuts { Command }
+import ./layout
 import ./rules/work { Work }
 import ./game
 import ./stamping
@@ -33,11 +34,11 @@ pub fn press(event: KeyEvent) {
 pub view Toolbar() {
   var tip_side = "bottom"
 
-  // A tooltip opens away from the slab, which is under these buttons only in a wide window.
+  // A tooltip opens away from the slab, which is under these buttons only in the large layout.
   task follow_the_layout {
     restart on viewport.width
 
-    @tip_side = if Window.matches_media("(width > 52rem)") { "top" } else { "bottom" }
+    @tip_side = if layout.is_wide() { "top" } else { "bottom" }
   }
 
   <div class="tools">
@@ -72,7 +73,7 @@ pub view Toolbar() {
       <Icon name={icons.eraser}/>
     </button>
     <button aria-label="Hint" disabled={game.is_solved} on.click={game.take_hint()}>
-      <Icon name={icons.lightbulb}/><span class="wide-only">"Hint"</span>
+      <Icon name={icons.lightbulb}/><span class="spare-words">"Hint"</span>
     </button>
   </div>
 }
