@@ -1,6 +1,18 @@
 import test_tabs { css, open_tab }
+import ./player { drag_along, open_count, square_count, status, tally }
 
 with test_tabs
+
+test "README.md's example solves Nibble no. 1, and shows what it says at each move" {
+  tab = open_tab("/?size=nibble&tray=1")
+  drag_along(tab, [(1.0, 2.0), (2.0, 2.0)])
+  expect square_count(tab) == "2 of 4 squares" and open_count(tab) == 1
+  drag_along(tab, [(1.0, 2.0), (0.0, 2.0), (0.0, 1.0)])
+  expect square_count(tab) == "4 of 4 squares" and open_count(tab) == 0
+  expect tally(tab) == "1 of 4 cut out"
+  tab.click("Stamp others")
+  expect status(tab) == "Every cookie matches, toppings and all."
+}
 
 test "the rules open and close, and shortcuts don't reach the game behind them" {
   tab = open_tab("/")
