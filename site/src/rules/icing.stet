@@ -49,6 +49,9 @@ fn ice_until_stopped(edit work: Work, slab: Slab, chip: Square, squares: [Square
 
 // Ices a settled stamp. This never turns it, even if it's a misfit.
 fn spread(edit work: Work, slab: Slab, pose: Pose, squares: [Square]) -> Square? {
+  // So the reason for refusing one square is about the work that's on the screen.
+  claim if result is not none and squares.size == 1 { identical(work, old work) }
+
   for at, square in squares {
     invariant at > 0 or identical(work, old work)
 
