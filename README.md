@@ -89,7 +89,7 @@ Every other rule is only tested, often against a slow, plain model that's writte
 - **Hints.** A plain model tries every possibility behind each reason in 976 games, and 600 more check that hints take back no more than they must.
 - **Links.** Likenesses are compared with a plain model on every pair of the first hundred trays of each size, and so is each link from 200 trays.
 - **The page.** Its pointer, touch, keys, messages, undo and saving are tried by example and with random moves. test/buttons.py reads the buttons' colors from screenshots, and test/in_sight.py measures the slab and all 52 messages in some 550 windows.
-- **Speed.** slow/full_jar.py, which is run by hand, solves a hundred trays of each size. That jar adds about 0.3 seconds to opening the page, 0.1 to the move that solves a tray, and under 0.02 to any other. Opening slows as the jar grows, and took about four seconds with 700 different Nibbles.
+- **Speed.** slow/full_jar.py, which is run by hand, solves a hundred trays of each size. Depending on the machine, that jar adds 0.3 to 0.7 seconds to opening the page, up to 0.2 to the move that solves a tray, and under 0.05 to any other. Opening slows as the jar grows, and took about four seconds with 700 different Nibbles.
 
 ## The rules
 
