@@ -1,5 +1,6 @@
 #!/usr/bin/env python3
 """Checks that the whole slab and the message line stay in sight, in windows of every size that README.md allows."""
+import concurrent.futures
 import itertools
 import json
 import pathlib
@@ -78,21 +79,23 @@ def faults_in(tab):
                 yield f"font {font}, {width} by {height}: {'; '.join(faults)}"
 
 
-faults = []
-with open_tab() as tab:
-    for has_touch in [False, True]:
+def faults_of(game):
+    """Checks a Giant that's being played with a mouse or by touch, or one that's been solved by touch."""
+    has_touch = game != "mouse"
+    with open_tab() as tab:
         tab.call("Emulation.setTouchEmulationEnabled", enabled=has_touch)
         tab.start_game("light", 1280, 800, "/?size=giant&tray=3")
         tab.run(SIGHT)
         assert tab.run("matchMedia('(pointer: coarse)').matches") == has_touch
-        device = "touch" if has_touch else "mouse"
 
         # This enables the buttons under Stamp it.
         tab.click_slab(5, 5)
-        faults += [f"{device}, {fault}" for fault in faults_in(tab)]
+        while game == "solved" and not tab.has(".applause"):
+            tab.press("Hint")
+        return [f"{game}, {fault}" for fault in faults_in(tab)]
 
-    while not tab.has(".applause"):
-        tab.press("Hint")
-    faults += [f"solved, {fault}" for fault in faults_in(tab)]
+
+with concurrent.futures.ThreadPoolExecutor() as pool:
+    faults = sum(pool.map(faults_of, ["mouse", "touch", "solved"]), [])
 
 sys.exit("\n".join(faults) or 0)
